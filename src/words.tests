@@ -1,0 +1,71 @@
+fn spoken(text: Str, format: Format = :plain) -> Text {
+  parse(text, format).words.map(word => word.text).join("|")
+}
+
+test "SRT has its words in cues" {
+  text =
+    "\u{feff}1\r\n00:00:01,000 --> 00:00:02,5\r\n\{\\an8}<i>Back</i> at 10:30, in\r\n1999\r\n\r\n"
+      + "2\r\n00:01:00,000 --> 01:00:00,000\r\nor\r\n\r\nso.\r\n3\r\n1:00:00 --> 1:00:01\r\n- Yes"
+  expect spoken(text, :srt) == "Back|at|10:30|in|1999|or|so|Yes"
+  expect parse(text, :srt).times == [1000, 2500, 60_000, 3_600_000, 3_600_000, 3_601_000]
+}
+
+test "WebVTT's header, notes, cue names and settings aren't speech" {
+  text = "WEBVTT Episode 1\n\nNOTE check this\nlater\n\nintro\n00:01.000 --> 00:02.000 line:0\n"
+    + "<v Ann Lee>Hello <00:01.500>there, 1 < 2\n\nNOTE done\n"
+  expect spoken(text, :vtt) == "Hello|there|1|2"
+}
+
+test "plain text may have timestamps anywhere" {
+  text = "[00:01]Hi Ann (0:02): 00:03.5 yes\n[00:04.000 --> 00:05.000] no 0:06-0:07"
+  expect spoken(text) == "Hi|Ann|yes|no"
+  expect parse(text, :plain).times == [1000, 2000, 3500, 4000, 5000, 6000, 7000]
+}
+
+expect spoken(`"Well," she said--twice... (really)—no?`) == "Well|she|said|twice|really|no"
+expect spoken("C++, C#, AT&T, Node.js and .NET.") == "C++|C#|AT&T|Node.js|and|.NET"
+expect spoken("it’s Zoe\u{308}\u{a0}here") == "it's|Zoë|here"
+expect spoken("a well-\nknown cut-") == "a|well-known|cut-"
+expect spoken("") == ""
+
+test "a word knows where it is, and whether it starts a sentence" {
+  words = parse("Olé, “Zoë”.\n  [0:01] Ann: so on", :plain).words
+  expect words.map(word => (word.position.line, word.position.column, word.starts_sentence))
+    == [(1, 1, true), (1, 7, false), (2, 10, true), (2, 15, true), (2, 18, false)]
+}
+
+table Piece | text: Str {
+  word      | "word"
+  name      | "Zoë,"
+  number    | "42"
+  cut_off   | "so-"
+  dash      | "--"
+  quoted    | `"Stop."`
+}
+
+type Gap = space | line | cue(start: u16)
+
+test "wrapping and timing don't change the words" (pieces: List<(Piece, Gap)>, format: Format) {
+  cue = "\n\n7\n00:00:00.000 --> 00:00:01.000\n"
+  var wrapped = copy cue
+  for (piece, gap) in pieces {
+    wrapped.add(piece.text)
+    wrapped.add(match gap {
+      :space => " "
+      :line => "\r\n"
+      :cue(start) => "\n\n{start}\n00:00:{start}.000 --> 00:00:{start}.500\n"
+    })
+  }
+
+  one_line = cue + pieces.map(((piece, _)) => piece.text).join(" ")
+  expect spoken(wrapped, format) == spoken(one_line, format)
+}
+
+test "any text can be read, and each word is where it's said to be" (text: Text, format: Format) {
+  lines = text.trim_prefix("\u{feff}").lines()
+  for word in parse(text, format).words {
+    chars = lines[word.position.line - 1].char_list()[word.position.column - 1..]
+    rest = chars.map(char => "{char}").join("")
+    expect standard_form(rest).starts_with(word.text.cut('-').0)
+  }
+}
