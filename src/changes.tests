@@ -1,0 +1,57 @@
+import random
+
+fn compare_texts(before: Str, after: Str) -> Comparison {
+  compare(words.parse(before, :plain).words, words.parse(after, :plain).words)
+}
+
+fn corrections(before: Str, after: Str) -> List<Text> {
+  found = compare_texts(before, after).changes.filter(change => change.is_correction())
+  found.map(change => "{change.from.join(" ")} > {change.to.join(" ")}")
+}
+
+expect corrections("we run Cooper Netties here", "we run Kubernetes here")
+  == ["cooper netties > Kubernetes"]
+
+expect corrections("Jon met Shivon", "John met Siobhan") == ["jon > John", "shivon > Siobhan"]
+
+test "the same fix in two places is one correction" {
+  expect corrections("Jon said that jon left", "John said that John left") == ["jon > John"]
+}
+
+test "insertions, deletions and long rewrites aren't corrections" {
+  expect corrections("so um we left", "so we all left").is_empty()
+  expect corrections("x a b c d y", "x e f g h y") == ["a b c d > e f g h"]
+  expect corrections("x a b c d e y", "x f y").is_empty()
+  expect corrections("x f y", "x a b c d e y").is_empty()
+}
+
+test "capitals count in a name, but not at the start of a sentence" {
+  expect corrections("on apple. github too", "on Apple. GitHub too")
+    == ["apple github > Apple GitHub"]
+  expect corrections("we left and then. So on", "We left. And then, so on").is_empty()
+  expect corrections("ask shivon and go", "ask Siobhan. And go") == ["shivon > Siobhan"]
+  expect corrections("ask jon smyth now", "ask Jon Smith now") == ["jon smyth > Jon Smith"]
+}
+
+test "punctuation, wrapping and timestamps aren't changes" {
+  comparison = compare_texts("[0:01] a well-known, name", "[0:03] a well-\nknown\n[0:04] name!")
+  expect comparison.changes.is_empty() and comparison.kept == 3
+}
+
+// Past 500 changed words the diff uses another method, which leans on words that occur once.
+test "a long episode with many fixes gives exactly those fixes" {
+  var rng = random.new(1), before = "", after = "", expected = Set<Text>()
+  for at in 0..12_000 {
+    word = "w{rng.below(1 + rng.below(1 + rng.below(3000)))}"
+    if at % 15 == 7 {
+      before.add("bad{at % 400} ")
+      expected.add("bad{at % 400} > {word}")
+    } else {
+      before.add("{word} ")
+    }
+
+    after.add("{word} ")
+  }
+
+  expect Set.of(corrections(before, after)) == expected
+}
