@@ -1,0 +1,59 @@
+const machine = "today Jon tells us how they run cooper netties at work"
+const fixed = "today John tells us how they run cooper netties at work"
+const other = "a wholly different take on the morning's news"
+
+// The outcome of each save after the first version, and then what the words were changed to.
+fn after_saves(versions: [Str]) -> Text {
+  var history = History.new(versions[0])
+  outcomes = versions[1..].map(text => history.record(text, :plain).name)
+  "{outcomes.join(" ")}: {history.edits(:plain).map(change => change.to.join(" ")).join(", ")}"
+}
+
+expect after_saves([machine, fixed, fixed]) == "edited unchanged: John"
+expect after_saves([machine, fixed, machine]) == "edited edited: "
+expect after_saves([machine, fixed, machine.replace(" ", "\n")]) == "edited edited: "
+expect after_saves([machine, fixed, machine.replace("Jon", "Joan")]) == "edited edited: Joan"
+
+test "a regeneration drops the corrections, and later fixes are measured against it" {
+  expect after_saves([machine, fixed, other]) == "edited regenerated: "
+  expect after_saves([machine, other, other.replace("take", "look")]) == "regenerated edited: look"
+}
+
+test "putting the edited version back undoes a regeneration" {
+  expect after_saves([machine, fixed, other, "yet more", fixed])
+    == "edited regenerated regenerated restored: John"
+}
+
+expect after_saves([machine, "", fixed]) == "emptied edited: John"
+
+test "a transcript that's still growing isn't being edited" {
+  expect after_saves(["", "today Jon tells us how they", machine, fixed])
+    == "extended extended edited: John"
+  expect after_saves([machine, fixed, fixed + " bye"]) == "edited edited: John, bye"
+}
+
+table Name | text: Str {
+  jon      | "Jon"
+  john     | "John"
+  joan     | "Joan"
+}
+
+data Version { first: Name, second: Name, is_wrapped: Bool }
+
+fn Version.text(self) -> Text {
+  text = "here is {@first.text} and over there is {@second.text} again"
+  if @is_wrapped { text.replace(" ", "\n[0:01] ") } else { text }
+}
+
+test "only the first and last versions matter" (first: Version, saves: List<Version>) {
+  var history = History.new(first.text())
+  for version in saves { _ = history.record(version.text(), :plain) }
+
+  last = saves.last() else first
+  var expected = Set<Change>()
+  for (from, to) in [(first.first, last.first), (first.second, last.second)] {
+    if from != to { expected.add(Change { from: [from.name], to: [to.text] }) }
+  }
+
+  expect history.edits(:plain) == expected
+}
