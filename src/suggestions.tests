@@ -1,0 +1,67 @@
+fn lesson(from: Str, to: Str, count: Size = 3) -> Lesson {
+  correction = changes.Change {
+    from: from.words().map(w => copy w),
+    to: to.words().map(w => copy w),
+  }
+
+  Lesson { correction, episodes: Set.of(List.filled_by(count, number => "{number}")) }
+}
+
+fn suggested(transcript: Str, lessons: [Lesson], format: Format = :plain) -> List<Text> {
+  file_text(transcript, format, lessons).lines()[1..].map(line => copy line)
+}
+
+test "the file names the version that it's for" {
+  expect file_text("abc", :plain, []) == """
+    # Suggestions for the version with SHA-256 ba7816bf8f01cfea414140de5dae2223b00361a396177a9cb410ff61f20015ad
+    # There are none yet.
+
+    """
+}
+
+test "a phrase is found across lines and cues, whatever its capitals" {
+  transcript = "1\n0:01 --> 0:02\nOlé, Cooper\n\n2\n0:02 --> 0:03\nnetties. cooper netties, cooper"
+  expect suggested(transcript, [lesson("cooper netties", "Kubernetes")], :srt) == [
+    `3:6: "Cooper netties" -> "Kubernetes" (3 episodes)`,
+    `7:10: "cooper netties" -> "Kubernetes" (3 episodes)`,
+  ]
+}
+
+test "rival corrections are all listed, with the most votes first" {
+  expect suggested("Jon", [lesson("jon", "Joan", 1), lesson("jon", "John", 4)])
+    == [`1:1: "Jon" -> "John" (4 episodes)`, `1:1: "Jon" -> "Joan" (1 episode)`]
+}
+
+test "only whole words match" {
+  expect suggested("Jonathan", [lesson("jon", "John")]) == ["# There are none yet."]
+}
+
+test "text that's already right is left alone" {
+  expect suggested("GitHub or github", [lesson("github", "GitHub")])
+    == [`1:11: "github" -> "GitHub" (3 episodes)`]
+  expect suggested("Dr Who and who", [lesson("who", "Dr Who")])
+    == [`1:12: "who" -> "Dr Who" (3 episodes)`]
+}
+
+table Sound | text: Str {
+  jon       | "Jon"
+  john      | "John"
+  other     | "é"
+  line      | "\n"
+}
+
+test "every place is listed once, at its line and column" (sounds: List<Sound>) {
+  transcript = sounds.map(sound => sound.text).join(" ")
+  var expected = List<Text>()
+  for row, line in transcript.lines() {
+    chars = line.char_list()
+    for at in 0..chars.size {
+      if chars[at..].first_items(3) == ['J', 'o', 'n'] {
+        expected.push("{row + 1}:{at + 1}: \"Jon\" -> \"John\" (3 episodes)")
+      }
+    }
+  }
+
+  if expected.is_empty() { expected.push("# There are none yet.") }
+  expect suggested(transcript, [lesson("jon", "John")]) == expected
+}
