@@ -1,0 +1,28 @@
+import system { FakeDisk }
+
+with Fs, Disk, FileInfo, FileControl = FakeDisk.new()
+
+fn with_one_fix(folder: io.Folder) -> Store {
+  var store = Store.open(folder)
+  for name in ["news/1.txt", "news/2.txt"] { store.add(folder, name, "so Jon said um hi") }
+  expect store.update(folder, "news/1.txt", "so John said hi") == :edited
+  store
+}
+
+test "histories outlive the program" {
+  folder = io.Folder.open_or_create("shows")
+  store = with_one_fix(folder)
+  expect Store.open(folder) == store
+  expect store.reviewed_episodes().keys() == ["news/1"]
+  expect store.ballots("news").map(ballot => ballot.corrections)
+    == [[Change { from: ["jon"], to: ["John"] }], []]
+  expect store.ballots("sport").is_empty()
+}
+
+test "a damaged history is reported, and not written over" {
+  folder = io.Folder.open_or_create("shows")
+  _ = with_one_fix(folder)
+  folder.save(layout.history_file(1), "junk")
+  expect Store.open(folder) fails error.Error { .. }
+  expect folder.read_text(layout.history_file(1)) == "junk"
+}
