@@ -1,0 +1,151 @@
+// Brings a folder of transcripts up to date: learns from the ones that have changed, and then makes
+// the suggestions files match. Each pass starts from what's on the disk, so it also repairs
+// whatever a crash, a missed event or a careless hand has left.
+import io
+import system
+import tasks
+import ./layout
+import ./store { Store }
+import ./suggestions
+import ./votes { Lesson }
+
+pub type Library {
+  folder: io.Folder,
+  min_votes: Int,
+  store: Store,
+  // The transcripts whose current version has been learned from, as they were when they were read.
+  seen: Map<Text, io.Stat> = Map(),
+  // Each show's lessons, and the shows whose votes may have changed since those were worked out.
+  lessons: Map<Text, List<Lesson>> = Map(),
+  shows_to_count: Set<Text> = Set(),
+  // The transcripts whose suggestions are up to date, with how that file was left.
+  published: Map<Text, io.Stat> = Map(),
+  // What went wrong in the latest pass, and in the one before, which needn't be logged again.
+  problems: Set<Text> = Set(),
+  logged_problems: Set<Text> = Set(),
+}
+
+// Everything in the library that isn't hidden, by name.
+type Listing = Map<Text, io.Stat>
+
+pub fn Library.open(take folder: io.Folder, min_votes: Int) -> Library {
+  store = Store.open(folder)
+  Library { folder, min_votes, store }
+}
+
+pub fn Library.has_problems(self) -> Bool { not @problems.is_empty() }
+
+// Trouble with one transcript or its suggestions is logged, and the others carry on. This fails if
+// a history can't be read or saved, since the votes in memory may then differ from those on disk.
+pub fn Library.refresh(edit self) {
+  @logged_problems = replace(edit @problems, Set())
+  listing = @list()
+  @seen.retain((name, stat) => listing.get(name) == stat)
+  @published.retain((name, stat) => {
+    @seen.has(name) and listing.get(layout.suggestions_for(name)) == stat
+  })
+
+  for name, stat in listing {
+    if not tasks.yield_now() { return }
+    if stat.kind is :file and layout.format_of(name) is not none and not @seen.has(name) {
+      @learn_from(name, stat)
+    }
+  }
+
+  @count_votes()
+  @publish_all(listing)
+}
+
+fn Library.list(edit self) -> Listing {
+  var failures = List<io.Error>()
+  entries = @folder.walk(
+    enter: name => not layout.is_hidden(name),
+    on_failure: (_, failure) => failures.push(failure),
+  )
+  for failure in failures { @report(failure) }
+  Map.of(entries, entry => (entry.name, entry.stat))
+}
+
+fn Library.learn_from(edit self, name: Str, stat: io.Stat) {
+  text = @read_whole(name, stat) else return
+  if not @store.has(name) {
+    @store.add(@folder, name, text)
+    Log.line("{name}: new")
+  } else {
+    outcome = @store.update(@folder, name, text)
+    if outcome is not :unchanged {
+      corrections = @store.correction_count(name).with_noun("correction", "corrections")
+      Log.line("{name}: {outcome.name}, {system.unquoted_line(corrections)}")
+    }
+  }
+
+  @seen[name] = stat
+  @shows_to_count.add(layout.show_of(name))
+}
+
+// Returns none, and reports why, unless the transcript is complete and is still as it was listed.
+fn Library.read_whole(edit self, name: Str, listed: io.Stat) -> Text? {
+  {
+    if @folder.is_open_for_writing(name) == true { fail @folder.error(name, :busy) }
+    text = @folder.read_text(name)
+    if @folder.stat(name) != listed { fail @folder.error(name, :changed) }
+    text
+  } catch e {
+    @report(e)
+    none
+  }
+}
+
+fn Library.count_votes(edit self) {
+  for show in replace(edit @shows_to_count, Set()) {
+    lessons = votes.lessons(@store.ballots(show), show, @min_votes)
+    if @lessons.get(show) != lessons {
+      @lessons[show] = lessons
+      @published.retain((name, _) => layout.show_of(name) != show)
+    }
+  }
+}
+
+fn Library.publish_all(edit self, listing: Listing) {
+  reviewed = @store.reviewed_episodes()
+  var unreviewed = copy @seen
+  unreviewed.retain((name, _) => not reviewed.has(layout.episode_of(name)))
+
+  for name, _ in listing {
+    transcript = layout.transcript_of(name) else continue
+    if not unreviewed.has(transcript) { @withdraw(transcript) }
+  }
+
+  for name, stat in unreviewed {
+    if not tasks.yield_now() { return }
+    if not @published.has(name) { @publish(name, stat) }
+  }
+}
+
+fn Library.publish(edit self, transcript: Str, stat: io.Stat) {
+  text = @read_whole(transcript, stat) else return @withdraw(transcript)
+  format = layout.format_of(transcript) else panic("only transcripts are seen")
+  contents = suggestions.file_text(text, format, @lessons[layout.show_of(transcript)])
+  name = layout.suggestions_for(transcript)
+  {
+    // Saving the same text again would disturb an editor who has the file open.
+    existing = @folder.read(name) catch io.Error { reason: :missing, .. } { [] }
+    if existing != contents.bytes { @folder.save(name, contents, durable: false) }
+    if @folder.stat(name) is some(saved) { @published[transcript] = saved }
+  } catch e {
+    @report(e)
+    @withdraw(transcript)  // No suggestions are better than an older version's.
+  }
+}
+
+fn Library.withdraw(edit self, transcript: Str) {
+  _ = @published.swap_remove(transcript)
+  @folder.remove(layout.suggestions_for(transcript), durable: false) catch e { @report(e) }
+}
+
+fn Library.report(edit self, failure: io.Error) {
+  if failure.reason is :canceled { return }
+  problem = "{failure}"
+  if not (@problems.has(problem) or @logged_problems.has(problem)) { Log.line("{failure}") }
+  @problems.add(problem)
+}
