@@ -35,9 +35,19 @@ pub fn Library.open(take folder: io.Folder, min_votes: Int) -> Library {
 
 pub fn Library.has_problems(self) -> Bool { not @problems.is_empty() }
 
+// Withdraws a transcript's suggestions at once, and has it read again even if its size and time
+// turn out to be the same.
+pub fn Library.expect_new_version(edit self, name: Str) {
+  if @seen.swap_remove(name) is not none { @withdraw(name) }
+}
+
+pub fn Library.expect_any_change(edit self) { @seen.clear() }
+
+// Makes one pass. The `unsettled` transcripts may be halfway through a save, so they aren't read.
+//
 // Trouble with one transcript or its suggestions is logged, and the others carry on. This fails if
 // a history can't be read or saved, since the votes in memory may then differ from those on disk.
-pub fn Library.refresh(edit self) {
+pub fn Library.refresh(edit self, unsettled: Set<Text>) {
   @logged_problems = replace(edit @problems, Set())
   listing = @list()
   @seen.retain((name, stat) => listing.get(name) == stat)
@@ -47,9 +57,8 @@ pub fn Library.refresh(edit self) {
 
   for name, stat in listing {
     if not tasks.yield_now() { return }
-    if stat.kind is :file and layout.format_of(name) is not none and not @seen.has(name) {
-      @learn_from(name, stat)
-    }
+    if @seen.has(name) or unsettled.has(name) { continue }
+    if stat.kind is :file and layout.format_of(name) is not none { @learn_from(name, stat) }
   }
 
   @count_votes()

@@ -1,11 +1,14 @@
-// transcript-fixes FOLDER [--votes N]
+// transcript-fixes FOLDER [--votes N] [--settle DURATION] [--once]
 //
 // Learns the corrections that editors make to the transcripts in FOLDER, and suggests them for the
 // episodes that nobody has reviewed.
 import cli
 import io
+import sockets
+import tasks
 import ./layout
 import ./library { Library }
+import ./watcher
 
 // Transcripts are never altered: nothing that's saved or removed has a transcript's name, and the
 // program has no other way to change a file.
@@ -23,13 +26,21 @@ claim never uses files except [
 
 // Suggests the corrections that editors keep making to a show's transcripts.
 data Options {
-  folder: cli.File,  // the library, which has a folder for each show
-  votes: Votes = 3,  // how many episodes have to make a correction before it's suggested
+  folder: cli.File,         // the library, which has a folder for each show
+  votes: Votes = 3,         // how many episodes have to make a correction before it's suggested
+  settle: SettleTime = 2s,  // how long a transcript has to be left alone before it's read
+  once: Bool,               // catch up and exit, instead of watching
 }
 
-Options is cli.Cli { folder as "FOLDER", votes as "--votes N" }
+Options is cli.Cli {
+  folder as "FOLDER", votes as "--votes N", settle as "--settle DURATION"
+}
 
 type Votes = Int where it >= 1
+type SettleTime = Duration where it > 0s
+
+// How long the save in hand has to finish after a signal.
+const grace = 5s
 
 fn run(options: Options) -> u8 {
   folder = io.Folder.open_to_edit(options.folder.path())
@@ -40,11 +51,24 @@ fn run(options: Options) -> u8 {
   }
 
   var shows = Library.open(folder, options.votes)
-  shows.refresh()
+  if not options.once {
+    watcher.run(options.folder.path(), shows, options.settle)
+    return 0
+  }
+
+  shows.refresh(unsettled: Set())
   if shows.has_problems() { 1 } else { 0 }
 }
 
 fn main() -> u8 {
   options = cli.read<Options>("transcript-fixes") catch e { return cli.report(e) }
-  run(options) catch e { io.report(1, "transcript-fixes: {e}") }
+  (exit_code, received) = sockets.until_signal([:int, :term, :hup], grace, () => {
+    // A signal makes the file calls fail, which isn't worth reporting.
+    run(options) catch e {
+      if tasks.is_canceled() { 0 } else { io.report(1, "transcript-fixes: {e}") }
+    }
+  })
+
+  if received is some(signal) { Signals.exit_with_signal(signal) }
+  exit_code
 }

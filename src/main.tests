@@ -2,7 +2,7 @@
 import server/scenarios { CommandResult, read_file, remove_file, run_command, write_file }
 import ./shows { fixed, john, machine, nothing, regenerated, save, suggested }
 
-const command = "shows --votes 2"
+const command = "shows --votes 2 --once"
 
 fn pass() -> Text {
   outcome = run_command(command)

@@ -5,16 +5,16 @@ set -eu
 mkdir -p shows/news
 echo 'here is Jon with the news' > shows/news/1.txt
 echo 'goodbye from Jon' > shows/news/2.txt
-"$PROGRAM" shows --votes 1
+"$PROGRAM" shows --votes 1 --once
 sed -i s/Jon/John/ shows/news/1.txt
-"$PROGRAM" shows --votes 1
+"$PROGRAM" shows --votes 1 --once
 grep -qF '1:14: "Jon" -> "John" (1 episode)' shows/news/2.txt.suggestions
 grep -q "$(sha256sum < shows/news/2.txt | cut -d' ' -f1)" shows/news/2.txt.suggestions
 
 # A link in the place of a suggestions file doesn't lead a write into a transcript.
 ln -f shows/news/1.txt shows/news/2.txt.suggestions
-"$PROGRAM" shows --votes 1
+"$PROGRAM" shows --votes 1 --once
 ln -sf 1.txt shows/news/2.txt.suggestions
-"$PROGRAM" shows --votes 1 2> log || test $? = 1
+"$PROGRAM" shows --votes 1 --once 2> log || test $? = 1
 grep -q 'link' log
 test "$(cat shows/news/1.txt)" = 'here is John with the news'

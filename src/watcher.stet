@@ -1,0 +1,74 @@
+// The event loop. Events only say which files to leave alone for now and when to look again, and
+// what's learned comes from the files themselves. So it doesn't matter how an editor saves: in
+// place, by renaming a new file over the old, or by moving the old one aside first.
+import file_watch
+import io
+import system
+import tasks
+import unix
+import ./layout
+import ./library { Library }
+
+// How often to look without an event, to retry what failed and to notice changes that the kernel
+// doesn't report, such as another machine's on a network disk.
+const rescan_interval = 1m
+
+// Even when a pass is overdue, the events that queued up during the last one are read first.
+const min_wait = 1ms
+
+type Watcher {
+  library: Library,
+  settle_time: Duration,
+  // The names that have changed lately, and when each will have been quiet for long enough.
+  settling: Map<Text, MonotonicTime> = Map(),
+  next_rescan: MonotonicTime = MonotonicTime.distant_past(),
+}
+
+// Keeps the library at `top` up to date until the task is canceled.
+pub fn run(top: Path, take library: Library, settle_time: Duration) {
+  // The watch begins before the first pass, so that no save can fall between the two.
+  var watch = file_watch.watch_tree_filtered(top, [], is_ignored)
+  var watcher = Watcher { library, settle_time }
+  watcher.refresh()
+  Log.line("watching {top.display()}")
+
+  while not tasks.is_canceled() {
+    wait = max(watcher.next_pass() - Clock.monotonic(), min_wait)
+    for change in tasks.limit_waits(wait, () => watch.next_skipping(is_ignored)) else [] {
+      if change.kind is :watch_ended { fail io.error(top, :missing) }
+      watcher.notice(change)
+    }
+
+    if Clock.monotonic() >= watcher.next_pass() { watcher.refresh() }
+  }
+}
+
+fn is_ignored(path: [u8], is_folder: Bool) -> Bool {
+  name = system.decode_file_name(path)
+  if is_folder { return layout.is_hidden(name) }
+  layout.format_of(name) is none and layout.transcript_of(name) is none
+}
+
+fn Watcher.next_pass(self) -> MonotonicTime {
+  var earliest = @next_rescan
+  for _, due in @settling { earliest = min(earliest, due) }
+  earliest
+}
+
+fn Watcher.notice(edit self, change: unix.Change) {
+  name = system.decode_file_name(change.name)
+  @settling[name] = Clock.monotonic() + @settle_time
+  match change.kind {
+    :created | :written | :closed_after_write | :removed | :moved_away | :moved_here =>
+      @library.expect_new_version(name)
+    :events_lost => @library.expect_any_change()
+    :metadata_changed | :unreadable | :watch_ended => {}
+  }
+}
+
+fn Watcher.refresh(edit self) {
+  now = Clock.monotonic()
+  @settling.retain((_, due) => due > now)
+  @library.refresh(unsettled: Set.of(@settling.keys()))
+  @next_rescan = Clock.monotonic() + rescan_interval
+}

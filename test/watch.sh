@@ -1,0 +1,69 @@
+#!/bin/sh
+# Tests the built program, $PROGRAM, as a watcher, with real events, editors' ways of saving and
+# signals. It runs in an empty folder.
+set -eu
+
+# wait_for TEST...: waits up to twenty seconds for the test to pass.
+wait_for() {
+  for _ in $(seq 400); do
+    if "$@"; then return; fi
+    sleep 0.05
+  done
+  echo "still not true: $*"
+  cat log
+  exit 1
+}
+
+has_votes() { grep -qsF "\"Jon\" -> \"John\" ($1 episode" shows/news/next.txt.suggestions; }
+
+machine='here is Jon with all of the news'
+fixed='here is John with all of the news'
+
+mkdir shows
+"$PROGRAM" shows --votes 1 --settle 100ms 2> log &
+watcher=$!
+trap 'kill $watcher 2> /dev/null || true' EXIT
+wait_for grep -q watching log
+
+# A whole show arrives.
+mkdir news
+for name in 1 2 3 4 next; do echo "$machine" > news/$name.txt; done
+mv news shows/
+for name in 1 2 3 4 next; do wait_for test -e shows/news/$name.txt.suggestions; done
+
+# Three editors save at once: in place, by a rename, and after moving the old file aside.
+echo "$fixed" > shows/news/1.txt &
+sed -i s/Jon/John/ shows/news/2.txt &
+(mv shows/news/3.txt shows/news/3.txt~; echo "$fixed" > shows/news/3.txt) &
+wait_for has_votes 3
+
+# A file that's still open is left alone, however long its writer pauses.
+exec 3> shows/news/4.txt
+printf 'here ' >&3
+wait_for grep -q 'news/4.txt.*busy' log
+echo "${fixed#here }" >&3
+exec 3>&-
+wait_for has_votes 4
+
+# An edit that keeps the size and the time is noticed too.
+touch -r shows/news/4.txt stamp
+echo 'here is Joan with all of the news' > shows/news/4.txt
+touch -r stamp shows/news/4.txt
+wait_for has_votes 3
+
+kill -TERM $watcher
+status=0
+wait $watcher || status=$?
+test $status = 143  # This is how the shell reports SIGTERM.
+
+# The next run catches up, and it stops if the library is taken away.
+echo "$machine" > shows/news/1.txt
+rm log
+"$PROGRAM" shows --votes 1 2> log &
+watcher=$!
+wait_for grep -qs watching log
+has_votes 2
+mv shows elsewhere
+status=0
+wait $watcher || status=$?
+test $status = 1
