@@ -5,6 +5,7 @@ import io
 import system
 import tasks
 import ./layout
+import ./moves { Moves }
 import ./store { Store }
 import ./suggestions
 import ./votes { Lesson }
@@ -47,7 +48,7 @@ pub fn Library.expect_any_change(edit self) { @seen.clear() }
 //
 // Trouble with one transcript or its suggestions is logged, and the others carry on. This fails if
 // a history can't be read or saved, since the votes in memory may then differ from those on disk.
-pub fn Library.refresh(edit self, unsettled: Set<Text>) {
+pub fn Library.refresh(edit self, unsettled: Set<Text> = Set(), moves: Moves = Moves.new()) {
   @logged_problems = replace(edit @problems, Set())
   listing = @list()
   @seen.retain((name, stat) => listing.get(name) == stat)
@@ -58,7 +59,9 @@ pub fn Library.refresh(edit self, unsettled: Set<Text>) {
   for name, stat in listing {
     if not tasks.yield_now() { return }
     if @seen.has(name) or unsettled.has(name) { continue }
-    if stat.kind is :file and layout.format_of(name) is not none { @learn_from(name, stat) }
+    if stat.kind is :file and layout.format_of(name) is not none {
+      @learn_from(name, listing, moves)
+    }
   }
 
   @count_votes()
@@ -75,21 +78,46 @@ fn Library.list(edit self) -> Listing {
   Map.of(entries, entry => (entry.name, entry.stat))
 }
 
-fn Library.learn_from(edit self, name: Str, stat: io.Stat) {
-  text = @read_whole(name, stat) else return
+fn Library.learn_from(edit self, name: Str, listing: Listing, moves: Moves) {
+  text = @read_whole(name, listing[name]) else return
+  if not @store.is_latest(name, text) {
+    if @former_name(name, text, listing, moves) is some(former) { @follow_rename(former, name) }
+    @record_version(name, text)
+  }
+
+  @seen[name] = listing[name]
+  @shows_to_count.add(layout.show_of(name))
+}
+
+// Finds the transcript that has gone from the library and turned up under this name.
+fn Library.former_name(self, name: Str, text: Str, listing: Listing, moves: Moves) -> Text? {
+  candidates = moves.former_names(name) + @store.names_with_latest(text)
+  candidates.first_where(former => {
+    @store.has(former)
+      and not listing.has(former)
+      and layout.format_of(former) == layout.format_of(name)
+  })
+}
+
+fn Library.follow_rename(edit self, from: Str, to: Str) {
+  // A working copy that's moved over its original brings its fixes along in its text. If it kept
+  // its own history too, the episode would vote twice.
+  if @store.has(to) { @store.forget(@folder, from) } else { @store.rename(@folder, from, to) }
+  @shows_to_count.add(layout.show_of(from))
+  Log.line("{to}: moved from {from}")
+}
+
+fn Library.record_version(edit self, name: Str, text: Str) {
   if not @store.has(name) {
     @store.add(@folder, name, text)
     Log.line("{name}: new")
-  } else {
-    outcome = @store.update(@folder, name, text)
-    if outcome is not :unchanged {
-      corrections = @store.correction_count(name).with_noun("correction", "corrections")
-      Log.line("{name}: {outcome.name}, {system.unquoted_line(corrections)}")
-    }
+    return
   }
 
-  @seen[name] = stat
-  @shows_to_count.add(layout.show_of(name))
+  outcome = @store.update(@folder, name, text)
+  if outcome is :unchanged { return }
+  corrections = @store.correction_count(name).with_noun("correction", "corrections")
+  Log.line("{name}: {outcome.name}, {system.unquoted_line(corrections)}")
 }
 
 // Returns none, and reports why, unless the transcript is complete and is still as it was listed.

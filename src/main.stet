@@ -56,7 +56,7 @@ fn run(options: Options) -> u8 {
     return 0
   }
 
-  shows.refresh(unsettled: Set())
+  shows.refresh()
   if shows.has_problems() { 1 } else { 0 }
 }
 

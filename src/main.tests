@@ -76,6 +76,44 @@ test "a removed transcript keeps its vote, and loses its suggestions" with scena
   })
 }
 
+fn move(from: Str, to: Str) {
+  save(to, read_file("shows/{from}") else panic("there's a file to move"))
+  remove_file("shows/{from}")
+}
+
+test "a renamed transcript keeps its one vote, and can still take it back" with scenarios {
+  with_two_votes(() => {
+    move("news/1.txt", "news/final.txt")
+    expect pass() == "\"news/final.txt\": moved from news/1.txt\n"
+    expect suggested() == john(2) and suggested("news/final.txt") is none
+
+    save("news/final.txt", machine)
+    _ = pass()
+    expect suggested() == nothing
+  })
+}
+
+test "a transcript that moves to another show takes its vote along" with scenarios {
+  with_two_votes(() => {
+    move("news/1.txt", "sport/1.txt")
+    _ = pass()
+    expect suggested() == nothing
+  })
+}
+
+test "a working copy that's moved over its original doesn't vote twice" with scenarios {
+  with_library(() => {
+    for text in [machine, fixed] {
+      save("news/copy.txt", text)
+      _ = pass()
+    }
+
+    move("news/copy.txt", "news/1.txt")
+    _ = pass()
+    expect suggested() == nothing and suggested("news/1.txt") is none
+  })
+}
+
 test "a transcript that can't be read has no suggestions, and holds nobody up" with scenarios {
   with_library(() => {
     write_file("shows/news/1.txt", [0xff])

@@ -68,6 +68,15 @@ fn Store.save(edit self, folder: io.Folder, number: Int, record: Record) {
 
 pub fn Store.has(self, name: Str) -> Bool { @summaries.has(name) }
 
+pub fn Store.is_latest(self, name: Str, text: Str) -> Bool {
+  @summaries.get(name)?.digest == sha256.sha256(text)
+}
+
+pub fn Store.names_with_latest(self, text: Str) -> List<Text> {
+  digest = sha256.sha256(text)
+  @summaries.filter_map((name, summary) => if summary.digest == digest { copy name } else { none })
+}
+
 // Starts a history, with this text as the machine's version.
 pub fn Store.add(edit self, folder: io.Folder, name: Str, text: Str) {
   require not @has(name)
@@ -78,12 +87,27 @@ pub fn Store.add(edit self, folder: io.Folder, name: Str, text: Str) {
 pub fn Store.update(edit self, folder: io.Folder, name: Str, text: Str) -> Outcome {
   require @has(name)
 
-  if @summaries[name].digest == sha256.sha256(text) { return :unchanged }
   number = @summaries[name].number
   var record = load(folder, number)
   outcome = record.history.record(text, format_of(name))
   @save(folder, number, record)
   outcome
+}
+
+// The record stays in its file, so no crash can leave it under both names.
+pub fn Store.rename(edit self, folder: io.Folder, from: Str, to: Str) {
+  require @has(from) and not @has(to)
+
+  number = @summaries[from].number
+  @save(folder, number, Record { ..load(folder, number), name: to })
+  _ = @summaries.swap_remove(from)
+}
+
+pub fn Store.forget(edit self, folder: io.Folder, name: Str) {
+  require @has(name)
+
+  folder.remove(layout.history_file(@summaries[name].number))
+  _ = @summaries.swap_remove(name)
 }
 
 pub fn Store.correction_count(self, name: Str) -> Size { @summaries[name].corrections.size }

@@ -8,6 +8,7 @@ import tasks
 import unix
 import ./layout
 import ./library { Library }
+import ./moves { Moves }
 
 // How often to look without an event, to retry what failed and to notice changes that the kernel
 // doesn't report, such as another machine's on a network disk.
@@ -21,6 +22,7 @@ type Watcher {
   settle_time: Duration,
   // The names that have changed lately, and when each will have been quiet for long enough.
   settling: Map<Text, MonotonicTime> = Map(),
+  moves: Moves = Moves.new(),
   next_rescan: MonotonicTime = MonotonicTime.distant_past(),
 }
 
@@ -58,6 +60,8 @@ fn Watcher.next_pass(self) -> MonotonicTime {
 fn Watcher.notice(edit self, change: unix.Change) {
   name = system.decode_file_name(change.name)
   @settling[name] = Clock.monotonic() + @settle_time
+  if change.kind is :moved_away { @moves.begin(change.move_id, name) }
+  if change.kind is :moved_here { @moves.end(change.move_id, name) }
   match change.kind {
     :created | :written | :closed_after_write | :removed | :moved_away | :moved_here =>
       @library.expect_new_version(name)
@@ -69,6 +73,7 @@ fn Watcher.notice(edit self, change: unix.Change) {
 fn Watcher.refresh(edit self) {
   now = Clock.monotonic()
   @settling.retain((_, due) => due > now)
-  @library.refresh(unsettled: Set.of(@settling.keys()))
+  @library.refresh(unsettled: Set.of(@settling.keys()), moves: @moves)
+  if @settling.is_empty() { @moves = Moves.new() }
   @next_rescan = Clock.monotonic() + rescan_interval
 }

@@ -51,6 +51,13 @@ echo 'here is Joan with all of the news' > shows/news/4.txt
 touch -r stamp shows/news/4.txt
 wait_for has_votes 3
 
+# A transcript that's edited and renamed in one go keeps its history.
+echo "$fixed" | tr ' ' '\n' > shows/news/4.txt
+mv shows/news/4.txt shows/news/final.txt
+wait_for has_votes 4
+echo "$machine" > shows/news/final.txt
+wait_for has_votes 3
+
 kill -TERM $watcher
 status=0
 wait $watcher || status=$?
