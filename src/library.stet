@@ -26,12 +26,26 @@ pub type Library {
   logged_problems: Set<Text> = Set(),
 }
 
-// Everything in the library that isn't hidden, by name.
+// Everything in the library, by name, apart from what's inside hidden folders.
 type Listing = Map<Text, io.Stat>
 
 pub fn Library.open(take folder: io.Folder, min_votes: Int) -> Library {
   store = Store.open(folder)
-  Library { folder, min_votes, store }
+  var library = Library { folder, min_votes, store }
+  library.sync_folders()
+  library
+}
+
+// A run that was killed may have left a rename that isn't on the disk yet. This run would find that
+// file in order and leave it, and a power cut could then bring back the one before.
+fn Library.sync_folders(edit self) {
+  @folder.sync(layout.state_folder)
+  @folder.sync()
+  for name, stat in @list() {
+    if stat.kind is :folder and not layout.is_hidden(name) {
+      @folder.sync(name) catch e { @report(e) }
+    }
+  }
 }
 
 pub fn Library.has_problems(self) -> Bool { not @problems.is_empty() }
@@ -56,12 +70,19 @@ pub fn Library.refresh(edit self, unsettled: Set<Text> = Set(), moves: Moves = M
     @seen.has(name) and listing.get(layout.suggestions_for(name)) == stat
   })
 
-  for name, stat in listing {
+  var changed = listing.keys().filter(name => {
+    listing[name].kind is :file
+      and layout.format_of(name) is not none
+      and not @seen.has(name)
+      and not unsettled.has(name)
+  })
+
+  // New names go first, so that a renamed transcript claims its history before a known one with the
+  // same text can be mistaken for it.
+  changed.sort_by(name => @store.has(name))
+  for name in changed {
     if not tasks.yield_now() { return }
-    if @seen.has(name) or unsettled.has(name) { continue }
-    if stat.kind is :file and layout.format_of(name) is not none {
-      @learn_from(name, listing, moves)
-    }
+    @learn_from(name, listing, moves)
   }
 
   @count_votes()
@@ -80,7 +101,7 @@ fn Library.list(edit self) -> Listing {
 
 fn Library.learn_from(edit self, name: Str, listing: Listing, moves: Moves) {
   text = @read_whole(name, listing[name]) else return
-  if not @store.is_latest(name, text) {
+  if not @store.is_up_to_date(name, text) {
     if @former_name(name, text, listing, moves) is some(former) { @follow_rename(former, name) }
     @record_version(name, text)
   }
@@ -101,8 +122,8 @@ fn Library.former_name(self, name: Str, text: Str, listing: Listing, moves: Move
 
 fn Library.follow_rename(edit self, from: Str, to: Str) {
   // A working copy that's moved over its original brings its fixes along in its text. If it kept
-  // its own history too, the episode would vote twice.
-  if @store.has(to) { @store.forget(@folder, from) } else { @store.rename(@folder, from, to) }
+  // its own votes too, the episode would vote twice.
+  if @store.has(to) { @store.supersede(@folder, from) } else { @store.rename(@folder, from, to) }
   @shows_to_count.add(layout.show_of(from))
   Log.line("{to}: moved from {from}")
 }
@@ -167,7 +188,7 @@ fn Library.publish(edit self, transcript: Str, stat: io.Stat) {
   {
     // Saving the same text again would disturb an editor who has the file open.
     existing = @folder.read(name) catch io.Error { reason: :missing, .. } { [] }
-    if existing != contents.bytes { @folder.save(name, contents, durable: false) }
+    if existing != contents.bytes { @folder.save(name, contents) }
     if @folder.stat(name) is some(saved) { @published[transcript] = saved }
   } catch e {
     @report(e)
@@ -177,7 +198,7 @@ fn Library.publish(edit self, transcript: Str, stat: io.Stat) {
 
 fn Library.withdraw(edit self, transcript: Str) {
   _ = @published.swap_remove(transcript)
-  @folder.remove(layout.suggestions_for(transcript), durable: false) catch e { @report(e) }
+  @folder.remove(layout.suggestions_for(transcript)) catch e { @report(e) }
 }
 
 fn Library.report(edit self, failure: io.Error) {

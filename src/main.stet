@@ -20,6 +20,7 @@ claim never uses files except [
   io.Folder.open_to_edit,
   io.Folder.lock,
   io.Folder.make_folders,
+  io.Folder.sync,
   io.Folder.save,
   io.Folder.remove,
 ]

@@ -131,3 +131,20 @@ test "a wrong command line or folder is refused" with scenarios {
       == CommandResult { exit_code: 1, stderr: "transcript-fixes: \"x\": no such file or folder\n" }
   })
 }
+
+// The pass changes several files, so it needn't be all or nothing. But the next one has to finish
+// it.
+test "no vote is lost or doubled by a kill, a power cut or a failing disk" with scenarios {
+  with_two_votes(() => {
+    move("news/1.txt", "news/final.txt")
+    save("news/2.txt", machine)
+    save("news/3.txt", fixed)
+    save("news/4.txt", machine)
+    simulate(() => { _ = run_command(command) })
+
+    _ = pass()
+    expect suggested() == john(2) and suggested("news/final.txt") is none
+    expect suggested("news/2.txt") == `1:7: "Jon" -> "John" (2 episodes)`
+    expect read_file("shows/news/final.txt") == fixed and read_file("shows/news/2.txt") == machine
+  })
+}

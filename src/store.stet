@@ -10,13 +10,19 @@ import ./layout
 import ./votes { Ballot }
 import ./words { Format }
 
-data Record { name: Text, history: History }
+data Record {
+  name: Text,
+  history: History,
+  // Another transcript has taken this one's text and votes for it, until this one turns up again.
+  is_superseded: Bool = false,
+}
 
 Record is Bytes { is_saved = true }
 
 data Summary {
   number: Int,       // Which file has the record.
   digest: [u8; 32],  // Of the latest version.
+  is_superseded: Bool,
   is_edited: Bool,
   corrections: List<Change>,
 }
@@ -50,10 +56,16 @@ fn format_of(transcript: Str) -> Format {
 }
 
 fn Store.remember(edit self, number: Int, record: Record) {
-  edits = record.history.edits(format_of(record.name))
+  edits: Set<Change> = if record.is_superseded {
+    Set()
+  } else {
+    record.history.edits(format_of(record.name))
+  }
+
   @summaries[record.name] = Summary {
     number,
     digest: sha256.sha256(record.history.draft.latest),
+    is_superseded: record.is_superseded,
     is_edited: not edits.is_empty(),
     corrections: edits.keys().filter(change => change.is_correction()),
   }
@@ -68,8 +80,9 @@ fn Store.save(edit self, folder: io.Folder, number: Int, record: Record) {
 
 pub fn Store.has(self, name: Str) -> Bool { @summaries.has(name) }
 
-pub fn Store.is_latest(self, name: Str, text: Str) -> Bool {
-  @summaries.get(name)?.digest == sha256.sha256(text)
+pub fn Store.is_up_to_date(self, name: Str, text: Str) -> Bool {
+  summary = @summaries.get(name) else return false
+  not summary.is_superseded and summary.digest == sha256.sha256(text)
 }
 
 pub fn Store.names_with_latest(self, text: Str) -> List<Text> {
@@ -88,9 +101,9 @@ pub fn Store.update(edit self, folder: io.Folder, name: Str, text: Str) -> Outco
   require @has(name)
 
   number = @summaries[name].number
-  var record = load(folder, number)
-  outcome = record.history.record(text, format_of(name))
-  @save(folder, number, record)
+  var updated = load(folder, number).history
+  outcome = updated.record(text, format_of(name))
+  @save(folder, number, Record { name, history: updated, is_superseded: false })
   outcome
 }
 
@@ -99,15 +112,15 @@ pub fn Store.rename(edit self, folder: io.Folder, from: Str, to: Str) {
   require @has(from) and not @has(to)
 
   number = @summaries[from].number
-  @save(folder, number, Record { ..load(folder, number), name: to })
+  @save(folder, number, Record { ..load(folder, number), name: to, is_superseded: false })
   _ = @summaries.swap_remove(from)
 }
 
-pub fn Store.forget(edit self, folder: io.Folder, name: Str) {
+pub fn Store.supersede(edit self, folder: io.Folder, name: Str) {
   require @has(name)
 
-  folder.remove(layout.history_file(@summaries[name].number))
-  _ = @summaries.swap_remove(name)
+  number = @summaries[name].number
+  @save(folder, number, Record { ..load(folder, number), is_superseded: true })
 }
 
 pub fn Store.correction_count(self, name: Str) -> Size { @summaries[name].corrections.size }

@@ -63,3 +63,54 @@ test "a second copy is refused until a signal stops the first" with scenarios {
     expect run_command("shows --once").exit_code == 0
   })
 }
+
+type Episode = Int where 0 <= it <= 2
+type Step = fix(Episode) | undo(Episode) | rewrap(Episode) | regenerate(Episode) | restart
+type Steps = List<Step> where it.size <= 12
+
+// What the spec says about one episode. Each take is a different run of the machine.
+data Model { take_number: Int = 0, is_fixed: Bool = false, is_wrapped: Bool = false }
+
+fn Model.text(self) -> Text {
+  if @take_number == 0 {
+    return @wrap(if @is_fixed { fixed } else { machine })
+  }
+
+  filler = " take{@take_number}".repeat(8)
+  @wrap("today {if @is_fixed { "John" } else { "Jon" }}{filler}")
+}
+
+fn Model.wrap(self, text: Str) -> Text {
+  if @is_wrapped { text.replace(" ", "\n") } else { text }
+}
+
+test "any run of saves and restarts matches a simple model" (steps: Steps) with scenarios {
+  with_watcher(first => {
+    var process = first, episodes = List.filled(3, Model {})
+    for step in steps {
+      match step {
+        :fix(at) => episodes[at].is_fixed = true
+        :undo(at) => episodes[at].is_fixed = false
+        :rewrap(at) => episodes[at].is_wrapped = not episodes[at].is_wrapped
+        :regenerate(at) => episodes[at] = Model { take_number: episodes[at].take_number + 1 }
+        :restart => {
+          process.signal(:kill)
+          _ = process.wait_for_exit(1s)
+          process = start_command("shows --votes 2")
+        }
+      }
+
+      for at, episode in episodes { save("news/{at + 1}.txt", episode.text()) }
+      wait(3s)
+
+      votes = episodes.count(episode => episode.is_fixed)
+      expect suggested() == if votes >= 2 { john(votes) } else { nothing }
+      for at, episode in episodes {
+        place = if episode.is_wrapped { "2:1" } else { "1:7" }
+        offer: Text = if votes >= 2 { "{place}: \"Jon\" -> \"John\" (2 episodes)" } else { nothing }
+        expect suggested("news/{at + 1}.txt") == if episode.is_fixed { none } else { offer }
+        expect read_file("shows/news/{at + 1}.txt") == episode.text()
+      }
+    }
+  })
+}
