@@ -1,0 +1,89 @@
+#!/usr/bin/env python3
+# Runs the built program, $PROGRAM, on a show of hour-long episodes, and on awkward large files.
+# It runs in an empty folder. The number of episodes may be given as an argument.
+import itertools, os, pathlib, random, re, subprocess, sys, time
+
+EPISODES = int(sys.argv[1]) if len(sys.argv) > 1 else 120
+VOCABULARY = [f"w{rank}" for rank in range(1, 8001)]
+WEIGHTS = list(itertools.accumulate(1 / rank for rank in range(1, 8001)))
+rng = random.Random(1)
+show = pathlib.Path("shows/news")
+show.mkdir(parents=True)
+
+
+def speech(size):
+    return rng.choices(VOCABULARY, cum_weights=WEIGHTS, k=size)
+
+
+def misheard(words, share):
+    return [speech(1)[0] if rng.random() < share else word for word in words]
+
+
+def stamp(ms):
+    return f"{ms // 3600000:02}:{ms // 60000 % 60:02}:{ms // 1000 % 60:02},{ms % 1000:03}"
+
+
+def save(number, words, cut, shift=0):
+    cuts, cues, at, start = random.Random(cut), [], 0, shift
+    while at < len(words):
+        size, end = cuts.randint(6, 14), start + 20 * cuts.randint(100, 300)
+        text = " ".join(words[at : at + size])
+        cues.append(f"{len(cues) + 1}\n{stamp(start)} --> {stamp(end)}\n{text}\n\n")
+        at, start = at + size, end
+    (show / f"{number}.srt").write_text("".join(cues))
+
+
+def run(title):
+    began = time.monotonic()
+    command = [os.environ["PROGRAM"], "shows", "--once"]
+    log = subprocess.run(command, check=True, stderr=subprocess.PIPE, text=True).stderr
+    print(f"{title}: {time.monotonic() - began:.1f} s")
+    return log
+
+
+episodes = [speech(10_000) for _ in range(EPISODES)]
+for number, words in enumerate(episodes):
+    words[500::2000] = ["Shivon"] * 5
+    words[700] = "Jon"
+    save(number, words, cut=number)
+assert run("first look").count(": new") == EPISODES
+
+# Editors fix one name and about a hundred other words in a third of the episodes, and shift them.
+# A new model writes another third again. It hears 3% differently, and always gets Jon wrong.
+third = EPISODES // 3
+for number, words in enumerate(episodes[:third]):
+    fixed = ["Siobhan" if word == "Shivon" else word for word in words]
+    fixed[50::100] = [f"fix{number}x{at}" for at in range(100)]
+    save(number, fixed, cut=number, shift=1500)
+for number in range(third, 2 * third):
+    save(number, ["Yon" if w == "Jon" else w for w in misheard(episodes[number], 0.03)], -number - EPISODES)
+log = run("edits and regenerations")
+assert log.count(": edited") == third and log.count(": regenerated") == third, log
+
+for number in range(EPISODES):
+    path = show / f"{number}.srt.suggestions"
+    assert path.exists() == (number >= third)
+    if number < third:
+        continue
+    lines = (show / f"{number}.srt").read_text().split("\n")
+    expected = [
+        f'{row + 1}:{match.start() + 1}: "Shivon" -> "Siobhan" ({third} episodes)'
+        for row, line in enumerate(lines)
+        for match in re.finditer("Shivon", line)
+    ]
+    assert path.read_text().splitlines()[1:] == expected, number
+assert run("restart") == ""
+
+# None of these may take quadratic time.
+awkward = {
+    "one-line.txt": " ".join(speech(500_000)),
+    "one-word.txt": "Shivon " * 200_000,
+    "hyphens.txt": "a- " * 200_000,
+    "tags.srt": "0:01 --> 0:02\n" + "<a {\\b " * 200_000,
+}
+for name, text in awkward.items():
+    (show / name).write_text(text)
+run("awkward files")
+for name, text in awkward.items():
+    (show / name).write_text(" ".join(misheard(text.split(" "), 0.01)))
+run("awkward edits")
