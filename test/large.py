@@ -67,7 +67,7 @@ for number in range(EPISODES):
         continue
     lines = (show / f"{number}.srt").read_text().split("\n")
     expected = [
-        f'{row + 1}:{match.start() + 1}: "Shivon" -> "Siobhan" ({third} episodes)'
+        f'{row + 1}:{match.start() + 1}: "Shivon" -> "Siobhan" ({third:,} episodes)'
         for row, line in enumerate(lines)
         for match in re.finditer("Shivon", line)
     ]
