@@ -3,7 +3,6 @@
 // whatever a crash, a missed event or a careless hand has left.
 import io
 import system
-import tasks
 import ./layout
 import ./moves { Moves }
 import ./store { Store }
@@ -14,6 +13,7 @@ pub type Library {
   folder: io.Folder,
   min_votes: Int,
   store: Store,
+  pass: Pass = Pass {},
   // The transcripts whose current version has been learned from, as they were when they were read.
   seen: Map<Text, io.Stat> = Map(),
   // Each show's lessons, and the shows whose votes may have changed since those were worked out.
@@ -28,6 +28,10 @@ pub type Library {
 
 // Everything in the library, by name, apart from what's inside hidden folders.
 type Listing = Map<Text, io.Stat>
+
+data Pass { listing: Listing = Map(), unsettled: Set<Text> = Set(), steps: Deque<Step> = Deque() }
+
+type Step = learn(Text) | count | withdraw(Text) | publish(Text)
 
 pub fn Library.open(take folder: io.Folder, min_votes: Int) -> Library {
   store = Store.open(folder)
@@ -53,16 +57,17 @@ pub fn Library.has_problems(self) -> Bool { not @problems.is_empty() }
 // Withdraws a transcript's suggestions at once, and has it read again even if its size and time
 // turn out to be the same.
 pub fn Library.expect_new_version(edit self, name: Str) {
+  @pass.unsettled.add(name)
   if @seen.swap_remove(name) is not none { @withdraw(name) }
 }
 
 pub fn Library.expect_any_change(edit self) { @seen.clear() }
 
-// Makes one pass. The `unsettled` transcripts may be halfway through a save, so they aren't read.
-//
-// Trouble with one transcript or its suggestions is logged, and the others carry on. This fails if
-// a history can't be read or saved, since the votes in memory may then differ from those on disk.
-pub fn Library.refresh(edit self, unsettled: Set<Text> = Set(), moves: Moves = Moves.new()) {
+// Plans a pass, for `step` to carry out. The `unsettled` transcripts may be halfway through a save,
+// so they aren't read.
+pub fn Library.begin_pass(edit self, unsettled: Set<Text> = Set()) {
+  require not @is_in_pass()
+
   @logged_problems = replace(edit @problems, Set())
   listing = @list()
   @seen.retain((name, stat) => listing.get(name) == stat)
@@ -71,22 +76,33 @@ pub fn Library.refresh(edit self, unsettled: Set<Text> = Set(), moves: Moves = M
   })
 
   var changed = listing.keys().filter(name => {
-    listing[name].kind is :file
-      and layout.format_of(name) is not none
-      and not @seen.has(name)
-      and not unsettled.has(name)
+    listing[name].kind is :file and layout.format_of(name) is not none and not @seen.has(name)
   })
 
   // New names go first, so that a renamed transcript claims its history before a known one with the
   // same text can be mistaken for it.
   changed.sort_by(name => @store.has(name))
-  for name in changed {
-    if not tasks.yield_now() { return }
-    @learn_from(name, listing, moves)
-  }
+  @pass = Pass { listing, unsettled }
+  for name in changed { @pass.steps.push_back(:learn(name)) }
+  @pass.steps.push_back(:count)
+}
 
-  @count_votes()
-  @publish_all(listing)
+pub fn Library.is_in_pass(self) -> Bool { not @pass.steps.is_empty() }
+
+// Does one transcript's worth of the pass, so that a watcher can attend to events in between.
+//
+// Trouble with one transcript or its suggestions is logged, and the others carry on. This fails if
+// a history can't be read or saved, since the votes in memory may then differ from those on disk.
+pub fn Library.step(edit self, moves: Moves = Moves.new()) {
+  match @pass.steps.pop_front() else return {
+    :learn(name) => if not @pass.unsettled.has(name) { @learn_from(name, moves) }
+    :count => {
+      @count_votes()
+      @plan_publishing()
+    }
+    :withdraw(name) => @withdraw(name)
+    :publish(name) => if @seen.has(name) { @publish(name) }
+  }
 }
 
 fn Library.list(edit self) -> Listing {
@@ -99,23 +115,24 @@ fn Library.list(edit self) -> Listing {
   Map.of(entries, entry => (entry.name, entry.stat))
 }
 
-fn Library.learn_from(edit self, name: Str, listing: Listing, moves: Moves) {
-  text = @read_whole(name, listing[name]) else return
+fn Library.learn_from(edit self, name: Str, moves: Moves) {
+  text = @read_whole(name) else return
   if not @store.is_up_to_date(name, text) {
-    if @former_name(name, text, listing, moves) is some(former) { @follow_rename(former, name) }
+    if @pass.listing.has(layout.suggestions_for(name)) { @withdraw(name) }
+    if @former_name(name, text, moves) is some(former) { @follow_rename(former, name) }
     @record_version(name, text)
   }
 
-  @seen[name] = listing[name]
+  @seen[name] = @pass.listing[name]
   @shows_to_count.add(layout.show_of(name))
 }
 
 // Finds the transcript that has gone from the library and turned up under this name.
-fn Library.former_name(self, name: Str, text: Str, listing: Listing, moves: Moves) -> Text? {
+fn Library.former_name(self, name: Str, text: Str, moves: Moves) -> Text? {
   candidates = moves.former_names(name) + @store.names_with_latest(text)
   candidates.first_where(former => {
     @store.has(former)
-      and not listing.has(former)
+      and not @pass.listing.has(former)
       and layout.format_of(former) == layout.format_of(name)
   })
 }
@@ -142,11 +159,11 @@ fn Library.record_version(edit self, name: Str, text: Str) {
 }
 
 // Returns none, and reports why, unless the transcript is complete and is still as it was listed.
-fn Library.read_whole(edit self, name: Str, listed: io.Stat) -> Text? {
+fn Library.read_whole(edit self, name: Str) -> Text? {
   {
     if @folder.is_open_for_writing(name) == true { fail @folder.error(name, :busy) }
     text = @folder.read_text(name)
-    if @folder.stat(name) != listed { fail @folder.error(name, :changed) }
+    if @folder.stat(name) != @pass.listing[name] { fail @folder.error(name, :changed) }
     text
   } catch e {
     @report(e)
@@ -164,24 +181,22 @@ fn Library.count_votes(edit self) {
   }
 }
 
-fn Library.publish_all(edit self, listing: Listing) {
+fn Library.plan_publishing(edit self) {
   reviewed = @store.reviewed_episodes()
-  var unreviewed = copy @seen
-  unreviewed.retain((name, _) => not reviewed.has(layout.episode_of(name)))
+  unreviewed = Set.of(@seen.keys().filter(name => not reviewed.has(layout.episode_of(name))))
 
-  for name, _ in listing {
+  for name, _ in @pass.listing {
     transcript = layout.transcript_of(name) else continue
-    if not unreviewed.has(transcript) { @withdraw(transcript) }
+    if not unreviewed.has(transcript) { @pass.steps.push_back(:withdraw(transcript)) }
   }
 
-  for name, stat in unreviewed {
-    if not tasks.yield_now() { return }
-    if not @published.has(name) { @publish(name, stat) }
+  for name in unreviewed {
+    if not @published.has(name) { @pass.steps.push_back(:publish(name)) }
   }
 }
 
-fn Library.publish(edit self, transcript: Str, stat: io.Stat) {
-  text = @read_whole(transcript, stat) else return @withdraw(transcript)
+fn Library.publish(edit self, transcript: Str) {
+  text = @read_whole(transcript) else return @withdraw(transcript)
   format = layout.format_of(transcript) else panic("only transcripts are seen")
   contents = suggestions.file_text(text, format, @lessons[layout.show_of(transcript)])
   name = layout.suggestions_for(transcript)

@@ -57,7 +57,8 @@ fn run(options: Options) -> u8 {
     return 0
   }
 
-  shows.refresh()
+  shows.begin_pass()
+  while shows.is_in_pass() and tasks.yield_now() { shows.step() }
   if shows.has_problems() { 1 } else { 0 }
 }
 

@@ -14,8 +14,12 @@ import ./moves { Moves }
 // doesn't report, such as another machine's on a network disk.
 const rescan_interval = 1m
 
-// Even when a pass is overdue, the events that queued up during the last one are read first.
-const min_wait = 1ms
+// A long pass stops this often to read events, so that stale suggestions don't wait for its end.
+const work_slice = 100ms
+
+// Even when work is overdue, the watch gets long enough to hand over the events that have queued
+// up.
+const min_wait = 10ms
 
 type Watcher {
   library: Library,
@@ -31,17 +35,18 @@ pub fn run(top: Path, take library: Library, settle_time: Duration) {
   // The watch begins before the first pass, so that no save can fall between the two.
   var watch = file_watch.watch_tree_filtered(top, [], is_ignored)
   var watcher = Watcher { library, settle_time }
-  watcher.refresh()
   Log.line("watching {top.display()}")
 
   while not tasks.is_canceled() {
-    wait = max(watcher.next_pass() - Clock.monotonic(), min_wait)
+    wait = max(watcher.next_work() - Clock.monotonic(), min_wait)
     for change in tasks.limit_waits(wait, () => watch.next_skipping(is_ignored)) else [] {
       if change.kind is :watch_ended { fail io.error(top, :missing) }
       watcher.notice(change)
     }
 
-    if Clock.monotonic() >= watcher.next_pass() { watcher.refresh() }
+    if Clock.monotonic() < watcher.next_work() { continue }
+    if not watcher.library.is_in_pass() { watcher.begin_pass() }
+    watcher.work()
   }
 }
 
@@ -51,7 +56,8 @@ fn is_ignored(path: [u8], is_folder: Bool) -> Bool {
   layout.format_of(name) is none and layout.transcript_of(name) is none
 }
 
-fn Watcher.next_pass(self) -> MonotonicTime {
+fn Watcher.next_work(self) -> MonotonicTime {
+  if @library.is_in_pass() { return MonotonicTime.distant_past() }
   var earliest = @next_rescan
   for _, due in @settling { earliest = min(earliest, due) }
   earliest
@@ -70,10 +76,20 @@ fn Watcher.notice(edit self, change: unix.Change) {
   }
 }
 
-fn Watcher.refresh(edit self) {
+fn Watcher.begin_pass(edit self) {
   now = Clock.monotonic()
   @settling.retain((_, due) => due > now)
-  @library.refresh(unsettled: Set.of(@settling.keys()), moves: @moves)
+  @library.begin_pass(unsettled: Set.of(@settling.keys()))
+}
+
+// Carries on with the pass for one slice of time.
+fn Watcher.work(edit self) {
+  deadline = Clock.monotonic() + work_slice
+  while @library.is_in_pass() {
+    if not tasks.yield_now() or Clock.monotonic() > deadline { return }
+    @library.step(@moves)
+  }
+
   if @settling.is_empty() { @moves = Moves.new() }
   @next_rescan = Clock.monotonic() + rescan_interval
 }

@@ -47,6 +47,20 @@ test "a save that takes several steps is read once, and holds nobody else up" wi
   })
 }
 
+test "a long pass doesn't keep stale suggestions waiting" with scenarios {
+  with_watcher(process => {
+    for number in 0..200 { save("sport/{number}.txt", machine) }
+    wait(2200ms)
+    save("news/next.txt", "Goodbye")
+    wait(200ms)
+    expect suggested() is none and process.stderr().contains("sport/0.txt")
+    expect suggested("sport/99.txt") is none
+
+    wait(1m)
+    expect suggested() == nothing and suggested("sport/99.txt") == nothing
+  })
+}
+
 test "a suggestions file that's removed comes back" with scenarios {
   with_watcher(_ => {
     remove_file("shows/news/next.txt.suggestions")

@@ -65,11 +65,9 @@ test $status = 143  # This is how the shell reports SIGTERM.
 
 # The next run catches up, and it stops if the library is taken away.
 echo "$machine" > shows/news/1.txt
-rm log
 "$PROGRAM" shows --votes 1 2> log &
 watcher=$!
-wait_for grep -qs watching log
-has_votes 2
+wait_for has_votes 2
 mv shows elsewhere
 status=0
 wait $watcher || status=$?
