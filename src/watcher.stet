@@ -14,6 +14,10 @@ import ./moves { Moves }
 // doesn't report, such as another machine's on a network disk.
 const rescan_interval = 1m
 
+// How long a writer may pause before it closes the file. The library also asks the kernel whether a
+// file is open, but that only works for this user's own files.
+const writer_pause = 1m
+
 // A long pass stops this often to read events, so that stale suggestions don't wait for its end.
 const work_slice = 100ms
 
@@ -65,7 +69,8 @@ fn Watcher.next_work(self) -> MonotonicTime {
 
 fn Watcher.notice(edit self, change: unix.Change) {
   name = system.decode_file_name(change.name)
-  @settling[name] = Clock.monotonic() + @settle_time
+  quiet_time = if change.kind is :written { max(@settle_time, writer_pause) } else { @settle_time }
+  @settling[name] = Clock.monotonic() + quiet_time
   if change.kind is :moved_away { @moves.begin(change.move_id, name) }
   if change.kind is :moved_here { @moves.end(change.move_id, name) }
   match change.kind {

@@ -37,10 +37,12 @@ sed -i s/Jon/John/ shows/news/2.txt &
 (mv shows/news/3.txt shows/news/3.txt~; echo "$fixed" > shows/news/3.txt) &
 wait_for has_votes 3
 
-# A file that's still open is left alone, however long its writer pauses.
+# A file that's still open is left alone while its writer pauses.
 exec 3> shows/news/4.txt
 printf 'here ' >&3
-wait_for grep -q 'news/4.txt.*busy' log
+wait_for test ! -e shows/news/4.txt.suggestions
+sleep 0.5
+test "$(grep -c news/4.txt log)" = 1  # That's the line that says it's new.
 echo "${fixed#here }" >&3
 exec 3>&-
 wait_for has_votes 4
