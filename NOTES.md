@@ -2,6 +2,7 @@
 
 ## Open questions
 - **When is an episode reviewed?** The spec names no sign-off. Here it's reviewed while the words of any of its transcripts differ from the machine's. So its suggestions go at the editor's first saved fix, and an episode that needed no fix stays unreviewed.
+- **Where does editing end and regeneration begin?** Nothing marks a regeneration, so it's judged by the thresholds below, which want trying on real transcripts. A very heavy edit in one save is taken for one, and teaches nothing. A regeneration that stays under them is taken for an edit.
 - **Do earlier votes outlive a regeneration?** Here they don't: the fixes are no longer in the text, and the episode is unreviewed again.
 - **Do votes outlive the transcript?** Here they do, since moving a finished episode to an archive undoes nothing.
 
@@ -13,3 +14,30 @@
 5. Every suggestion points to text in the current version.
 6. I'm only offered corrections that were made in enough separate episodes of the same show.
 7. Rewrapping lines or adjusting timestamps isn't a correction.
+
+## Other rules
+### Words and corrections
+- Words are separated by spaces, dashes and brackets, so a language that's written without spaces isn't served. Punctuation around a word, subtitle markup, cue numbers and WebVTT notes are ignored. A word that ends in a hyphen joins the next.
+- In a .txt file, anything like 1:02 or 00:01:02.500 is a timestamp, even if it was spoken.
+- A correction replaces one to four words with one to four. Insertions, deletions and longer rewrites make an episode reviewed, but teach nothing.
+- A change of capitals is a correction, except for the capital that starts a sentence. The misheard phrase matches whatever its capitals.
+- A vote stays until the correction is undone in every place, and in every format of the episode.
+- Rival corrections for one place are all listed, with the most votes first.
+
+### Regeneration
+- A save is a regeneration if it keeps under half of the words of the longer version.
+- It's also one if it makes at least 10 different changes, and one for every 20 words. One for every 100 is enough if most cues have new lengths too. The same change in many places counts once.
+- Putting back the exact edited text that a regeneration replaced brings back its votes.
+- Words that are only added at the end of an unedited transcript count as the machine's.
+- A version with no words is passed over, and the history stays as it was.
+- Saves that come within the settle time, or while the program is stopped, count as one.
+
+### Files
+- An episode is a transcript's path without its extension, so ep1.srt and ep1.txt share a vote and a review. A copy under another name is another episode.
+- Transcripts at the top of the folder make up one more show. Hidden names and symbolic links are passed over.
+- A renamed transcript keeps its history, and its votes go to the show that it's now in. It's recognized if the watcher saw the rename, or if its text is just that of a transcript that has gone.
+- A transcript that's moved over another counts as a save of that one, and gives up its own votes.
+- An unreviewed transcript has a suggestions file even when there's nothing to suggest. Any file named TRANSCRIPT.suggestions belongs to the program, which rewrites or removes it.
+- A transcript that can't be read, or is still open for writing, is logged, keeps its votes and has no suggestions file. For another user's file, a writer that pauses for over a minute is taken to have finished.
+- The watcher also looks every minute, to retry what failed and to find changes that had no event.
+- The program stops if a history can't be read or saved, if the folder is moved away, or if another copy is using it.
