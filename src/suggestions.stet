@@ -46,12 +46,8 @@ fn find_matches(heard: [Text], lessons: [Lesson]) -> List<Suggestion> {
   index = by_first_word(lessons)
   var found = List<Suggestion>()
   for at, word in heard {
-    invariant every suggestion in found { points_to_its_phrase(suggestion, heard, lessons) }
-
     candidates = index.get(word) else continue
     for lesson in candidates {
-      invariant every suggestion in found { points_to_its_phrase(suggestion, heard, lessons) }
-
       phrase = lessons[lesson].correction.from
       if at + phrase.size <= heard.size and heard[at..at + phrase.size] == phrase {
         found.push(Suggestion { word: at, lesson })

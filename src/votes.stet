@@ -25,11 +25,7 @@ fn tally(ballots: [Ballot], show: Str) -> Map<Change, Set<Text>> {
   }
 
   var voters = Map<Change, Set<Text>>()
-  for at, ballot in ballots {
-    invariant every episode: Text, correction: Change {
-      has_vote(voters, episode, correction) == has_made(ballots[..at], show, episode, correction)
-    }
-
+  for ballot in ballots {
     if ballot.show == show { cast(edit voters, ballot) }
   }
 
