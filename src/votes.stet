@@ -52,7 +52,7 @@ fn cast(edit voters: Map<Change, Set<Text>>, ballot: Ballot) {
 
 pub fn lessons(ballots: [Ballot], show: Str, min_votes: Int) -> List<Lesson> {
   // A lesson has enough votes, and they're from just those episodes of this show that made it.
-  claim every lesson in result { lesson.votes() >= min_votes }
+  claim every lesson in result { lesson.episodes.size >= min_votes }
   claim every lesson in result {
     every episode: Text {
       lesson.episodes.has(episode) == has_made(ballots, show, episode, lesson.correction)
