@@ -29,7 +29,13 @@ pub type Library {
 // Everything in the library, by name, apart from what's inside hidden folders.
 type Listing = Map<Text, io.Stat>
 
-data Pass { listing: Listing = Map(), unsettled: Set<Text> = Set(), steps: Deque<Step> = Deque() }
+data Pass {
+  listing: Listing = Map(),
+  unsettled: Set<Text> = Set(),
+  steps: Deque<Step> = Deque(),
+  // Something couldn't be read that a later pass may be able to read.
+  has_gaps: Bool = false,
+}
 
 type Step = learn(Text) | count | withdraw(Text) | publish(Text)
 
@@ -69,6 +75,7 @@ pub fn Library.begin_pass(edit self, unsettled: Set<Text> = Set()) {
   require not @is_in_pass()
 
   @logged_problems = replace(edit @problems, Set())
+  @pass = Pass { unsettled }
   listing = @list()
   @seen.retain((name, stat) => listing.get(name) == stat)
   @published.retain((name, stat) => {
@@ -82,7 +89,7 @@ pub fn Library.begin_pass(edit self, unsettled: Set<Text> = Set()) {
   // New names go first, so that a renamed transcript claims its history before a known one with the
   // same text can be mistaken for it.
   changed.sort_by(name => @store.has(name))
-  @pass = Pass { listing, unsettled }
+  @pass.listing = listing
   for name in changed { @pass.steps.push_back(:learn(name)) }
   @pass.steps.push_back(:count)
 }
@@ -97,6 +104,8 @@ pub fn Library.step(edit self, moves: Moves = Moves.new()) {
   match @pass.steps.pop_front() else return {
     :learn(name) => if not @pass.unsettled.has(name) { @learn_from(name, moves) }
     :count => {
+      // A superseded transcript may only have been renamed, to a name that this pass didn't read.
+      if @pass.unsettled.is_empty() and not @pass.has_gaps { @store.forget_superseded(@folder) }
       @count_votes()
       @plan_publishing()
     }
@@ -217,6 +226,7 @@ fn Library.withdraw(edit self, transcript: Str) {
 }
 
 fn Library.report(edit self, failure: io.Error) {
+  if failure.reason is not :denied | :not_utf8 { @pass.has_gaps = true }
   if failure.reason is :canceled { return }
   problem = "{failure}"
   if not (@problems.has(problem) or @logged_problems.has(problem)) { Log.line("{failure}") }

@@ -4,9 +4,9 @@ import ./shows { fixed, john, machine, nothing, regenerated, save, suggested }
 
 const command = "shows --votes 2 --once"
 
-fn pass() -> Text {
+fn pass(exit_code: Int = 0) -> Text {
   outcome = run_command(command)
-  expect outcome.exit_code == 0
+  expect outcome.exit_code == exit_code
   outcome.stderr
 }
 
@@ -111,6 +111,26 @@ test "a working copy that's moved over its original doesn't vote twice" with sce
     move("news/copy.txt", "news/1.txt")
     _ = pass()
     expect suggested() == nothing and suggested("news/1.txt") is none
+  })
+}
+
+test "a working copy's vote doesn't come back with a later copy or a rename" with scenarios {
+  with_library(() => {
+    // A file that can never be read mustn't keep the working copy's history around.
+    exit_code = each(0, 1)
+    if exit_code == 1 { write_file("shows/sport/latin-1.txt", [0xff]) }
+    for text in [machine, fixed] {
+      save("news/0-copy.txt", text)
+      _ = pass(exit_code)
+    }
+
+    move("news/0-copy.txt", "news/1.txt")
+    _ = pass(exit_code)
+
+    name = each("news/0-copy.txt", "news/backup.txt")
+    if each(false, true) { move("news/1.txt", name) } else { save(name, fixed) }
+    _ = pass(exit_code)
+    expect suggested() == nothing
   })
 }
 

@@ -13,7 +13,8 @@ import ./words { Format }
 data Record {
   name: Text,
   history: History,
-  // Another transcript has taken this one's text and votes for it, until this one turns up again.
+  // Another transcript has taken this one's text, and votes for it. The record is only kept until
+  // it's certain that this one has gone.
   is_superseded: Bool = false,
 }
 
@@ -85,9 +86,12 @@ pub fn Store.is_up_to_date(self, name: Str, text: Str) -> Bool {
   not summary.is_superseded and summary.digest == sha256.sha256(text)
 }
 
+// Superseded ones come last, since reviving one would double the votes of the one that replaced it.
 pub fn Store.names_with_latest(self, text: Str) -> List<Text> {
   digest = sha256.sha256(text)
-  @summaries.filter_map((name, summary) => if summary.digest == digest { copy name } else { none })
+  @summaries
+    .filter_map((name, summary) => if summary.digest == digest { copy name } else { none })
+    .sorted_by(name => @summaries[name].is_superseded)
 }
 
 // Starts a history, with this text as the machine's version.
@@ -121,6 +125,15 @@ pub fn Store.supersede(edit self, folder: io.Folder, name: Str) {
 
   number = @summaries[name].number
   @save(folder, number, Record { ..load(folder, number), is_superseded: true })
+}
+
+// Otherwise a later copy of its text, or a new file with its name, would bring its votes back.
+pub fn Store.forget_superseded(edit self, folder: io.Folder) {
+  for _, summary in @summaries {
+    if summary.is_superseded { folder.remove(layout.history_file(summary.number)) }
+  }
+
+  @summaries.retain((_, summary) => not summary.is_superseded)
 }
 
 pub fn Store.correction_count(self, name: Str) -> Size { @summaries[name].corrections.size }

@@ -26,3 +26,16 @@ test "a damaged history is reported, and not written over" {
   expect Store.open(folder) fails error.Error { .. }
   expect folder.read_text(layout.history_file(1)) == "junk"
 }
+
+test "a superseded history has no votes, is the last choice for a rename, and can be forgotten" {
+  folder = io.Folder.open_or_create("shows")
+  var store = with_one_fix(folder)
+  _ = store.update(folder, "news/2.txt", "so John said hi")
+  store.supersede(folder, "news/1.txt")
+  expect store.ballots("news").map(ballot => ballot.corrections.size) == [0, 1]
+  expect store.names_with_latest("so John said hi") == ["news/2.txt", "news/1.txt"]
+
+  store.forget_superseded(folder)
+  expect store.names_with_latest("so John said hi") == ["news/2.txt"]
+  expect Store.open(folder) == store
+}
