@@ -24,7 +24,7 @@ pub fn parse(text: Str, format: Format) -> Speech {
 
     if format is not :plain and is_timing(line) {
       is_in_cue = true
-      reader.speech.times.append(line.words().filter_map(piece => parse_timestamp(piece)))
+      reader.speech.times.append(line.words().filter_map(piece => parse_cue_time(piece)))
     } else if format is :vtt and line.is_blank() {
       is_in_cue = false  // What follows may be a note, a style or a cue's name.
     } else if format is :plain or is_in_cue {
@@ -40,7 +40,13 @@ fn is_cue_number(line: Str) -> Bool { line.trim().parse_digits(10) is not none }
 
 fn is_timing(line: Str) -> Bool {
   (start, rest) = line.cut_text("-->")
-  rest is not none and parse_timestamp(start.trim()) is not none
+  rest is not none and parse_cue_time(start.trim()) is not none
+}
+
+// Shifting a whole file can move its first cues to before the start.
+fn parse_cue_time(text: Str) -> Int? {
+  time = try parse_timestamp(text.trim_prefix("-"))
+  if text.starts_with("-") { -time } else { time }
 }
 
 // Reads minutes and seconds, with optional hours and a fraction, as in 1:02 or 00:01:02,500.
@@ -123,9 +129,12 @@ fn Reader.read_piece(edit self, piece: Str, position: Position) {
   start = Position { ..position, column: position.column + opening.char_count() }
   var next = @hyphenated.take()
     else Word { text: "", position: start, starts_sentence: @is_sentence_start }
+
+  // Punctuation beside a hyphen is inside the joined word, as in U.S.-based or rock-'n'-roll.
+  if not next.text.is_empty() { next.text.add(standard_form(opening)) }
   next.text.add(standard_form(word))
-  if closing == "-" {
-    next.text.push('-')
+  if closing.ends_with("-") {
+    next.text.add(standard_form(closing))
     @hyphenated = next
   } else {
     @speech.words.push(next)

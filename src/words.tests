@@ -28,6 +28,17 @@ expect spoken("it’s Zoe\u{308}\u{a0}here") == "it's|Zoë|here"
 expect spoken("a well-\nknown cut-") == "a|well-known|cut-"
 expect spoken("") == ""
 
+test "a line may be wrapped after any hyphen in a word" {
+  word = each("U.S.-based", "rock-'n'-roll", "C++-style", "mid-’90s", "10-20", "Yahoo!-owned")
+  expect spoken("a {word.replace("-", "-\n")} thing") == spoken("a {word} thing")
+}
+
+test "cues that were shifted to before the start are still cues" {
+  text = "1\n-00:00:03,000 --> -00:00:01,000\nHi\n\n2\n-00:00:01,000 --> 00:00:01,000\nthere\n"
+  expect spoken(text, each(Format.srt, :vtt)) == "Hi|there"
+  expect parse(text, :srt).times == [-3000, -1000, -1000, 1000]
+}
+
 test "a word knows where it is, and whether it starts a sentence" {
   words = parse("Olé, “Zoë”.\n  [0:01] Ann: so on", :plain).words
   expect words.map(word => (word.position.line, word.position.column, word.starts_sentence))
