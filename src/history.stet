@@ -4,7 +4,8 @@
 import bytes { Bytes }
 import ./changes { Change }
 import ./regeneration
-import ./words { Format }
+import ./tokens { Format }
+import ./words
 
 pub data Draft { original: Text, latest: Text }
 

@@ -1,6 +1,6 @@
 // What a file's name says about it. Names are paths below the library's folder, such as
 // morning-show/2027/ep12.srt.
-import ./words { Format }
+import ./tokens { Format }
 
 pub const state_folder = ".transcript-fixes"
 pub const history_ending = ".history"

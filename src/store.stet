@@ -8,7 +8,7 @@ import ./changes { Change }
 import ./history { History, Outcome }
 import ./layout
 import ./votes { Ballot }
-import ./words { Format }
+import ./tokens { Format }
 
 data Record {
   name: Text,

@@ -2,14 +2,16 @@
 import codec
 import sha256
 import ./changes { without_case }
+import ./tokens { Format, Position }
 import ./votes { Lesson }
-import ./words { Format, Word }
+import ./words { Word }
 
 // Says to apply lessons[lesson] to the words that start at words[word].
 data Suggestion { word: Size, lesson: Size }
 
 pub fn file_text(transcript: Str, format: Format, lessons: [Lesson]) -> Text {
-  spoken = words.parse(transcript, format).words
+  speech = words.parse(transcript, format)
+  spoken = speech.words
   found = find_matches(spoken.map(without_case), lessons)
     .filter(place => not is_already_made(spoken, place.word, lessons[place.lesson].correction))
 
@@ -17,14 +19,14 @@ pub fn file_text(transcript: Str, format: Format, lessons: [Lesson]) -> Text {
   var text = "# Suggestions for the version with SHA-256 {codec.hex(sha256.sha256(transcript))}\n"
   if found.is_empty() { text.add("# There are none yet.\n") }
   for suggestion in found {
-    text.add(describe(spoken[suggestion.word..], lessons[suggestion.lesson]))
+    start = speech.positions[suggestion.word]
+    text.add(describe(start, spoken[suggestion.word..], lessons[suggestion.lesson]))
   }
 
   text
 }
 
-fn describe(spoken: [Word], lesson: Lesson) -> Text {
-  start = spoken[0].position
+fn describe(start: Position, spoken: [Word], lesson: Lesson) -> Text {
   heard = spoken[..lesson.correction.from.size].map(word => word.text).join(" ")
   fix = lesson.correction.to.join(" ")
   episodes = lesson.votes().with_noun("episode", "episodes")

@@ -1,97 +1,100 @@
-// Finds the spoken words in a transcript, and leaves out its layout: line breaks, timestamps, cue
-// numbers, markup and the punctuation around words.
+// Finds the spoken words in a transcript, and leaves out markup and the punctuation around words.
+// The words are read from its tokens alone, so they can't depend on its layout.
 import unicode
+import ./tokens { Format, Position }
 
-pub table Format | extension: Str {
-  srt            | ".srt"
-  vtt            | ".vtt"
-  plain          | ".txt"
+pub data Word { text: Text, starts_sentence: Bool }
+
+// A transcript's words, where each one starts, and its timestamps in milliseconds. All are in the
+// file's order.
+pub data Speech { words: List<Word>, positions: List<Position>, times: List<Int> }
+
+pub fn spoken_in(text: Str, format: Format) -> List<Word> {
+  read_words(tokens.read(text, format).texts.join(" "), format).words
 }
 
-// Lines and columns count from 1, and a column counts characters.
-pub data Position { line: Int, column: Int }
+// Rewrapping lines or adjusting timestamps never changes the words.
+pub proof fn layout_is_ignored(one: Str, other: Str, format: Format) {
+  require tokens.spoken(one, format) == tokens.spoken(other, format)
 
-pub data Word { text: Text, position: Position, starts_sentence: Bool }
-
-// A transcript's words, and its timestamps in milliseconds. Both are in the file's order.
-pub data Speech { words: List<Word> = [], times: List<Int> = [] }
+  claim if spoken_in(one, format) returns words and spoken_in(other, format) returns same {
+    same == words
+  }
+}
 
 pub fn parse(text: Str, format: Format) -> Speech {
-  var reader = Reader { format }, is_in_cue = false
-  lines = text.trim_prefix("\u{feff}").lines()
-  for index, line in lines {
-    if is_cue_number(line) and lines.get(index + 1) is some(next) and is_timing(next) { continue }
+  claim result.words == spoken_in(text, format)
 
-    if format is not :plain and is_timing(line) {
-      is_in_cue = true
-      reader.speech.times.append(line.words().filter_map(piece => parse_cue_time(piece)))
-    } else if format is :vtt and line.is_blank() {
-      is_in_cue = false  // What follows may be a note, a style or a cue's name.
-    } else if format is :plain or is_in_cue {
-      reader.read_line(line, index + 1)
-    }
+  found = tokens.read(text, format)
+  reader = read_words(found.texts.join(" "), format)
+  positions = reader.starts.map(start => {
+    token = found.positions[start.token]
+    Position { ..token, column: token.column + start.offset }
+  })
+
+  times = if format is :plain { times_in_plain_text(text) } else { found.times }
+  Speech { words: reader.words, positions, times }
+}
+
+fn times_in_plain_text(text: Str) -> List<Int> {
+  var times = List<Int>()
+  for token in text.words() {
+    if token.has(':') { times.append(read_words(token, :plain).times) }
   }
 
-  reader.end_hyphenated_word()
-  reader.speech
+  times
 }
 
-fn is_cue_number(line: Str) -> Bool { line.trim().parse_digits(10) is not none }
-
-fn is_timing(line: Str) -> Bool {
-  (start, rest) = line.cut_text("-->")
-  rest is not none and parse_cue_time(start.trim()) is not none
-}
-
-// Shifting a whole file can move its first cues to before the start.
-fn parse_cue_time(text: Str) -> Int? {
-  time = try parse_timestamp(text.trim_prefix("-"))
-  if text.starts_with("-") { -time } else { time }
-}
-
-// Reads minutes and seconds, with optional hours and a fraction, as in 1:02 or 00:01:02,500.
-fn parse_timestamp(text: Str) -> Int? {
-  if not text.has(':') { return none }
-  (clock, fraction) = text.cut(if text.has(',') { ',' } else { '.' })
-  var seconds = 0
-  for part in clock.split(':') {
-    number = try Int.of(try part.parse_digits(10))
-    seconds = try (try seconds.checked_mul(60)).checked_add(number)
-  }
-
-  milliseconds = try (fraction else "").first_bytes(3).pad_end(3, '0').parse_digits(10)
-  (try seconds.checked_mul(1000)).checked_add(try Int.of(milliseconds))
-}
+// The index of a token, and a number of characters into it.
+data Place { token: Size = 0, offset: Size = 0 }
 
 type Reader {
   format: Format,
-  speech: Speech = Speech {},
+  words: List<Word> = [],
+  starts: List<Place> = [],
+  times: List<Int> = [],
   is_sentence_start: Bool = true,
-  // A word that ended in a hyphen. The next word joins it, since a line may be wrapped there.
-  hyphenated: Word? = none,
+  // The last word ended in a hyphen. The next word joins it, since a line may be wrapped there.
+  is_hyphenated: Bool = false,
 }
 
-fn Reader.read_line(edit self, line: Str, line_number: Int) {
-  var rest = line, column = 1
+// `speech` is tokens with one space between each two.
+fn read_words(speech: Str, format: Format) -> Reader {
+  var reader = Reader { format }, rest = speech, place = Place {}
   while not rest.is_empty() {
-    markup = if @format is :plain { 0 } else { markup_size(rest) }
+    markup = if format is :plain { 0 } else { markup_size(rest) }
     piece = rest[..if markup > 0 { markup } else { piece_size(rest) }]
-    if markup == 0 { @read_piece(piece, Position { line: line_number, column }) }
-    column += piece.char_count()
+    if markup == 0 and piece != " " { reader.read_piece(piece, place) }
+    place.advance(piece)
     rest = rest[piece.size..]
+  }
+
+  reader
+}
+
+fn Place.advance(edit self, passed: Str) {
+  for char in passed.chars {
+    if char == ' ' { self = Place { token: @token + 1 } } else { @offset += 1 }
   }
 }
 
 // The size of the tag that the text starts with, such as <v Ann> or {\an8}, or else 0.
 fn markup_size(text: Str) -> Int {
-  if not (text.starts_with("<") or text.starts_with(`{\`)) or text.starts_with("< ") { return 0 }
+  if not (text.starts_with("<") or text.starts_with(`{\`)) { return 0 }
 
-  // Stopping at the next opening keeps a line of unclosed tags from taking quadratic time.
+  // Stopping at the next opening keeps a run of unclosed tags from taking quadratic time.
   end = text[1..].find_in(tag_edges) else return 0
-  if text[end + 1] is '>' | '}' { end + 2 } else { 0 }
+  if text[end + 1] is not '>' | '}' { return 0 }
+
+  // A tag may be wrapped like any other text, but the < of "<5 people" mustn't hide all the speech
+  // up to the next speaker's >>.
+  has_name = text[1].is_letter() or text[1] is '/' | '\\'
+  if text[..end + 1].has(' ') and not (has_name and end + 2 <= max_spaced_tag_bytes) { return 0 }
+  end + 2
 }
 
 const tag_edges = ascii_set("<>\{}")
+const max_spaced_tag_bytes = 200
 
 // The size of the separator that the text starts with, or else of all that comes before one.
 fn piece_size(text: Str) -> Int {
@@ -114,10 +117,10 @@ fn separator_size(first: Char, text: Str) -> Int {
   }
 }
 
-fn Reader.read_piece(edit self, piece: Str, position: Position) {
+fn Reader.read_piece(edit self, piece: Str, place: Place) {
   (opening, word, closing) = split_punctuation(piece)
-  if @format is :plain and timestamps_in(word) is some(times) {
-    @speech.times.append(times)
+  if @format is :plain and tokens.timestamps_in(word) is some(times) {
+    @times.append(times)
     return
   }
 
@@ -126,37 +129,21 @@ fn Reader.read_piece(edit self, piece: Str, position: Position) {
     return
   }
 
-  start = Position { ..position, column: position.column + opening.char_count() }
-  var next = @hyphenated.take()
-    else Word { text: "", position: start, starts_sentence: @is_sentence_start }
-
   // Punctuation beside a hyphen is inside the joined word, as in U.S.-based or rock-'n'-roll.
-  if not next.text.is_empty() { next.text.add(standard_form(opening)) }
-  next.text.add(standard_form(word))
-  if closing.ends_with("-") {
-    next.text.add(standard_form(closing))
-    @hyphenated = next
+  if @is_hyphenated {
+    @words[@words.size - 1].text.add(standard_form(opening) + standard_form(word))
   } else {
-    @speech.words.push(next)
+    @words.push(Word { text: standard_form(word), starts_sentence: @is_sentence_start })
+    @starts.push(Place { ..place, offset: place.offset + opening.char_count() })
   }
 
+  @is_hyphenated = closing.ends_with("-")
+  if @is_hyphenated { @words[@words.size - 1].text.add(standard_form(closing)) }
   @is_sentence_start = closing.find_in(sentence_ends) is not none
 }
 
 // The colon is there for the first word after a speaker's name.
 const sentence_ends = ascii_set(".!?:")
-
-fn Reader.end_hyphenated_word(edit self) {
-  if @hyphenated.take() is some(word) { @speech.words.push(word) }
-}
-
-// Reads one timestamp, or a range such as 1:02-1:07.
-fn timestamps_in(word: Str) -> List<Int>? {
-  (start, end) = word.cut('-')
-  var times: List<Int> = [try parse_timestamp(start)]
-  if end is some(text) { times.push(try parse_timestamp(text)) }
-  times
-}
 
 // Returns the punctuation before a word, the word, and the punctuation after it.
 fn split_punctuation(piece: Str) -> (Str, Str, Str) {

@@ -33,6 +33,14 @@ test "a line may be wrapped after any hyphen in a word" {
   expect spoken("a {word.replace("-", "-\n")} thing") == spoken("a {word} thing")
 }
 
+test "a tag may be wrapped, but a stray < hides no speech" {
+  expect spoken("0:01 --> 0:02\n<font\ncolor=\"red\">Hi</font>", :srt) == "Hi"
+  expect spoken("0:01 --> 0:02\n<5 people >> Ann <b", :srt) == "5|people|Ann|b"
+  for (size, count) in [(98, 1), (99, 101)] {
+    expect parse("0:01 --> 0:02\n<vv{" a".repeat(size)}> Hi", :srt).words.size == count
+  }
+}
+
 test "cues that were shifted to before the start are still cues" {
   text = "1\n-00:00:03,000 --> -00:00:01,000\nHi\n\n2\n-00:00:01,000 --> 00:00:01,000\nthere\n"
   expect spoken(text, each(Format.srt, :vtt)) == "Hi|there"
@@ -40,9 +48,10 @@ test "cues that were shifted to before the start are still cues" {
 }
 
 test "a word knows where it is, and whether it starts a sentence" {
-  words = parse("Olé, “Zoë”.\n  [0:01] Ann: so on", :plain).words
-  expect words.map(word => (word.position.line, word.position.column, word.starts_sentence))
-    == [(1, 1, true), (1, 7, false), (2, 10, true), (2, 15, true), (2, 18, false)]
+  speech = parse("Olé, “Zoë”.\n  [0:01] Ann: so on", :plain)
+  expect speech.positions.map(start => (start.line, start.column))
+    == [(1, 1), (1, 7), (2, 10), (2, 15), (2, 18)]
+  expect speech.words.map(word => word.starts_sentence) == [true, false, true, true, false]
 }
 
 table Piece | text: Str {
@@ -52,20 +61,29 @@ table Piece | text: Str {
   cut_off   | "so-"
   dash      | "--"
   quoted    | `"Stop."`
+  tag_start | "<v"
+  tag_end   | "Ann>"
+  less      | "<3"
+  speaker   | ">>"
 }
 
-type Gap = space | line | cue(start: u16)
+type Gap = space | line | indent | cue(start: u16)
+
+fn Gap.text(self) -> Text {
+  match self {
+    :space => " "
+    :line => "\r\n"
+    :indent => " \n\t "
+    :cue(start) => "\n\n{start}\n00:00:{start}.000 --> 00:00:{start}.500\n"
+  }
+}
 
 test "wrapping and timing don't change the words" (pieces: List<(Piece, Gap)>, format: Format) {
   cue = "\n\n7\n00:00:00.000 --> 00:00:01.000\n"
   var wrapped = copy cue
   for (piece, gap) in pieces {
     wrapped.add(piece.text)
-    wrapped.add(match gap {
-      :space => " "
-      :line => "\r\n"
-      :cue(start) => "\n\n{start}\n00:00:{start}.000 --> 00:00:{start}.500\n"
-    })
+    wrapped.add(gap.text())
   }
 
   one_line = cue + pieces.map(((piece, _)) => piece.text).join(" ")
@@ -73,9 +91,25 @@ test "wrapping and timing don't change the words" (pieces: List<(Piece, Gap)>, f
 }
 
 test "any text can be read, and each word is where it's said to be" (text: Text, format: Format) {
-  lines = text.trim_prefix("\u{feff}").lines()
-  for word in parse(text, format).words {
-    chars = lines[word.position.line - 1].char_list()[word.position.column - 1..]
+  expect_true_positions(text, format)
+}
+
+// Random text seldom has a cue, so this puts it in some.
+test "each word in a cue is where it's said to be" (
+  parts: List<(Text, Piece, Gap)>,
+  format: Format,
+) {
+  text = parts.map(((noise, piece, gap)) => noise + piece.text + gap.text()).join("")
+  expect_true_positions("\u{feff}0:00 --> 0:01\n" + text, format)
+}
+
+fn expect_true_positions(text: Str, format: Format) {
+  lines = text.lines()
+  speech = parse(text, format)
+  expect speech.positions.size == speech.words.size
+  for at, word in speech.words {
+    start = speech.positions[at]
+    chars = lines[start.line - 1].char_list()[start.column - 1..]
     rest = chars.map(char => "{char}").join("")
     expect standard_form(rest).starts_with(word.text.cut('-').0)
   }
