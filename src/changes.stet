@@ -21,42 +21,91 @@ pub fn Change.is_correction(self) -> Bool {
 
 pub fn without_case(word: Word) -> Text { unicode.lower(word.text) }
 
+// A place between words, in both versions.
+data Point { before: Size = 0, after: Size = 0 }
+
+// The words between two points.
+data Run { start: Point, end: Point }
+
 pub fn compare(before: [Word], after: [Word]) -> Comparison {
-  var changes = Set<Change>(), kept = 0
-  var removed = List<Word>(), added = List<Word>()
-  for step in diff.items(before.map(without_case), after.map(without_case)) {
-    match step {
-      :removed(at) => removed.push(before[at])
-      :added(at) => added.push(after[at])
-      :same(before_at, after_at) => {
-        kept += 1
-        if is_recapitalized(before[before_at], after[after_at]) {
-          removed.push(before[before_at])
-          added.push(after[after_at])
-        } else {
-          end_run(edit changes, edit removed, edit added)
-        }
-      }
+  claim every change in result.changes { was_made(change, before, after) }
+  claim result.changes.is_empty() == have_same_words(before, after)
+  claim if have_same_words(before, after) { result.kept == before.size }
+
+  // Each run of words that differ gives a change.
+  claim if not have_same_words(before, after) {
+    every run in differences(before, after, common_words(before, after)) {
+      any change in result.changes { spells(change, run, before, after) }
     }
   }
 
-  end_run(edit changes, edit removed, edit added)
-  Comparison { changes, kept }
+  if are_alike(before, after) { return Comparison { changes: Set(), kept: before.size } }
+  common = common_words(before, after)
+  var changes = Set<Change>()
+  for run in differences(before, after, common) { changes.add(change_in(run, before, after)) }
+  Comparison { changes, kept: common.size }
 }
 
-fn end_run(edit changes: Set<Change>, edit removed: List<Word>, edit added: List<Word>) {
-  if removed.is_empty() and added.is_empty() { return }
-  changes.add(Change { from: removed.map(without_case), to: added.map(word => word.text) })
-  removed.clear()
-  added.clear()
+// Pairs up the words that the versions share. Nothing that's proved depends on how well it does so.
+fn common_words(before: [Word], after: [Word]) -> List<Point> {
+  diff.items(before.map(without_case), after.map(without_case)).filter_map(step => {
+    :same(before_at, after_at) = step else return none
+    Point { before: before_at, after: after_at }
+  })
+}
+
+fn differences(before: [Word], after: [Word], common: [Point]) -> List<Run> {
+  claim explain(result, Point { before: before.size, after: after.size }, before, after)
+
+  var runs = List<Run>(), start = Point {}
+  for point in common {
+    invariant explain(runs, start, before, after) and follows_kept_word(start, before, after)
+
+    if not is_alike(before[point.before], after[point.after]) { continue }
+    add_if_different(edit runs, Run { start, end: point }, before, after)
+    start = Point { before: point.before + 1, after: point.after + 1 }
+  }
+
+  end = Point { before: before.size, after: after.size }
+  add_if_different(edit runs, Run { start, end }, before, after)
+  runs
+}
+
+fn add_if_different(edit runs: List<Run>, run: Run, before: [Word], after: [Word]) {
+  proved require explain(runs, run.start, before, after)
+  proved require follows_kept_word(run.start, before, after)
+  proved require precedes_kept_word(run.end, before, after)
+  claim explain(runs, run.end, before, after)
+
+  if not are_alike(
+    before[run.start.before..run.end.before],
+    after[run.start.after..run.end.after],
+  ) {
+    runs.push(run)
+  }
+}
+
+fn change_in(run: Run, before: [Word], after: [Word]) -> Change {
+  claim spells(result, run, before, after)
+
+  Change {
+    from: before[run.start.before..run.end.before].map(without_case),
+    to: after[run.start.after..run.end.after].map(word => word.text),
+  }
+}
+
+fn are_alike(before: [Word], after: [Word]) -> Bool {
+  claim result == have_same_words(before, after)
+
+  before.size == after.size and every at in 0..before.size { is_alike(before[at], after[at]) }
 }
 
 // A capital that comes or goes with the start of a sentence is only punctuation. If it counted,
 // editors who split sentences would teach that every "and" should be "And".
-fn is_recapitalized(before: Word, after: Word) -> Bool {
-  before.text != after.text
-    and not is_sentence_case(before, after)
-    and not is_sentence_case(after, before)
+fn is_alike(before: Word, after: Word) -> Bool {
+  claim result == is_kept(before, after)
+
+  before.text == after.text or is_sentence_case(before, after) or is_sentence_case(after, before)
 }
 
 fn is_sentence_case(word: Word, other: Word) -> Bool {
@@ -66,4 +115,80 @@ fn is_sentence_case(word: Word, other: Word) -> Bool {
 fn capitalized(text: Str) -> Text {
   first = unicode.first_graphemes(text, 1)
   unicode.upper(first) + text[first.size..]
+}
+
+// The rest of this file defines the terms of the claims above.
+
+// The word is as it was, apart from the capital that starts a sentence.
+spec fn is_kept(before: Word, after: Word) -> Bool {
+  before.text == after.text
+    or (before.starts_sentence and before.text == capitalized(after.text))
+    or (after.starts_sentence and after.text == capitalized(before.text))
+}
+
+spec fn is_within(start: Point, end: Point, before: [Word], after: [Word]) -> Bool {
+  start.before <= end.before <= before.size and start.after <= end.after <= after.size
+}
+
+spec fn is_all_kept(start: Point, end: Point, before: [Word], after: [Word]) -> Bool {
+  is_within(start, end, before, after)
+    and end.before - start.before == end.after - start.after
+    and every at in start.before..end.before {
+      is_kept(before[at], after[at - start.before + start.after])
+    }
+}
+
+pub spec fn have_same_words(before: [Word], after: [Word]) -> Bool {
+  before.size == after.size and every at in 0..before.size { is_kept(before[at], after[at]) }
+}
+
+// The run's words differ, and on each side of it there's a kept word or the end of both versions.
+spec fn is_difference(run: Run, before: [Word], after: [Word]) -> Bool {
+  (start, end) = (run.start, run.end)
+  is_within(start, end, before, after)
+    and not is_all_kept(start, end, before, after)
+    and follows_kept_word(start, before, after)
+    and precedes_kept_word(end, before, after)
+}
+
+spec fn follows_kept_word(point: Point, before: [Word], after: [Word]) -> Bool {
+  (point.before == 0 and point.after == 0)
+    or (0 < point.before <= before.size
+      and 0 < point.after <= after.size
+      and is_kept(before[point.before - 1], after[point.after - 1]))
+}
+
+spec fn precedes_kept_word(point: Point, before: [Word], after: [Word]) -> Bool {
+  (point.before == before.size and point.after == after.size)
+    or (point.before < before.size
+      and point.after < after.size
+      and is_kept(before[point.before], after[point.after]))
+}
+
+spec fn spells(change: Change, run: Run, before: [Word], after: [Word]) -> Bool {
+  is_within(run.start, run.end, before, after)
+    and change.from.size == run.end.before - run.start.before
+    and change.to.size == run.end.after - run.start.after
+    and (every at, word in change.from {
+      word == unicode.lower(before[run.start.before + at].text)
+    })
+    and every at, word in change.to { word == after[run.start.after + at].text }
+}
+
+// Somewhere that `before` has the change's old words, `after` has its new ones in their place.
+pub spec fn was_made(change: Change, before: [Word], after: [Word]) -> Bool {
+  any run: Run {
+    is_difference(run, before, after) and spells(change, run, before, after)
+  }
+}
+
+spec fn end_of(runs: [Run], count: Int) -> Point {
+  if 0 < count <= runs.size { runs[count - 1].end } else { Point {} }
+}
+
+// The runs are differences, they're in order, and all the other words up to `end` were kept.
+spec fn explain(runs: [Run], end: Point, before: [Word], after: [Word]) -> Bool {
+  (every run in runs { is_difference(run, before, after) })
+    and (every at, run in runs { is_all_kept(end_of(runs, at), run.start, before, after) })
+    and is_all_kept(end_of(runs, runs.size), end, before, after)
 }

@@ -55,3 +55,28 @@ test "a long episode with many fixes gives exactly those fixes" {
 
   expect Set.of(corrections(before, after)) == expected
 }
+
+// What a word became: itself, another word, or two others.
+type Fate = kept | respelled | split
+
+test "each run of changed words is one change" (fates: List<Fate>) {
+  var before = "", after = "", expected = Set<Change>(), run = Change { from: [], to: [] }
+  for at, fate in fates + [:kept] {
+    became: List<Text> = match fate {
+      :kept => ["Word{at}"]
+      :respelled => ["Fix{at}"]
+      :split => ["Fix{at}", "more"]
+    }
+
+    before.add("Word{at} ")
+    after.add(became.join(" ") + " ")
+    if fate is not :kept {
+      run = Change { from: run.from + ["word{at}"], to: run.to + became }
+    } else if not run.from.is_empty() {
+      expected.add(replace(edit run, Change { from: [], to: [] }))
+    }
+  }
+
+  kept = fates.count(fate => fate is :kept) + 1
+  expect compare_texts(before, after) == Comparison { changes: expected, kept }
+}
