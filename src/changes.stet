@@ -94,7 +94,7 @@ fn change_in(run: Run, before: [Word], after: [Word]) -> Change {
   }
 }
 
-fn are_alike(before: [Word], after: [Word]) -> Bool {
+pub fn are_alike(before: [Word], after: [Word]) -> Bool {
   claim result == have_same_words(before, after)
 
   before.size == after.size and every at in 0..before.size { is_alike(before[at], after[at]) }

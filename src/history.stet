@@ -2,10 +2,10 @@
 // are the difference between those two, so the saves in between can't add up, and a correction
 // that was undone isn't there.
 import bytes { Bytes }
-import ./changes { Change }
+import ./changes { Change, have_same_words, was_made }
 import ./regeneration
 import ./tokens { Format }
-import ./words
+import ./words { spoken_in }
 
 pub data Draft { original: Text, latest: Text }
 
@@ -28,55 +28,134 @@ pub fn History.new(text: Str) -> History {
 }
 
 // Everything that editors have changed, and not changed back.
-pub fn History.edits(self, format: Format) -> Set<Change> {
-  claim if @draft.latest == @draft.original { result.is_empty() }
+pub fn Draft.edits(self, format: Format) -> Set<Change> {
+  // Each one turns words of the machine's version into the words that the latest has there.
+  claim every change in result {
+    was_made(change, spoken_in(@original, format), spoken_in(@latest, format))
+  }
 
-  if @draft.latest == @draft.original { return Set() }
-  original = words.parse(@draft.original, format)
-  changes.compare(original.words, words.parse(@draft.latest, format).words).changes
+  claim if @latest == @original { result.is_empty() }
+  claim if @latest != @original {
+    result.is_empty() == have_same_words(spoken_in(@original, format), spoken_in(@latest, format))
+  }
+
+  if @latest == @original { return Set() }
+  changes.compare(spoken_in(@original, format), spoken_in(@latest, format)).changes
 }
+
+pub fn History.edits(self, format: Format) -> Set<Change> { @draft.edits(format) }
 
 pub fn History.record(edit self, text: Str, format: Format) -> Outcome {
   // Saving the same text again changes nothing.
   claim if text == old @draft.latest { result is :unchanged and self == old self }
+
+  // Any other version that has words becomes the latest.
+  claim @draft.latest == text or (spoken_in(text, format).is_empty() and self == old self)
 
   // An editor's save is always measured against the machine's version.
   claim if result is :edited {
     @draft.original == old @draft.original and @draft.latest == text
   }
 
-  // Going back to the machine's version takes back every correction.
+  // Going back to the machine's version takes back every correction, and so does going back to its
+  // words in any layout.
   claim if text == old @draft.original { @edits(format).is_empty() }
+  claim if spoken_in(old @draft.original, format) returns machine
+      and spoken_in(text, format) returns saved
+      and @edits(format) returns edits {
+    if not saved.is_empty() and have_same_words(machine, saved) { edits.is_empty() }
+  }
+
+  // Rewrapping or retiming the latest version neither adds a correction nor takes one away.
+  claim if tokens.spoken(text, format) == tokens.spoken(old @draft.latest, format) {
+    @draft.original == old @draft.original
+      and if (old self).edits(format) returns had and @edits(format) returns has { has == had }
+  }
 
   // A regenerated transcript has no corrections, and later ones are measured against it.
-  claim if result is :regenerated { @edits(format).is_empty() and @draft.original == text }
+  claim if result is :regenerated | :extended {
+    @edits(format).is_empty() and @draft.original == text
+  }
 
+  // A save that looks like a regeneration is never taken for an editor's corrections.
+  claim if result is :edited and text != old @draft.original {
+    not regeneration.is_regeneration(
+      words.parse(old @draft.latest, format),
+      words.parse(text, format),
+    )
+  }
+
+  // A restored version has just the corrections that it had when it was replaced.
+  claim if result is :restored { old @replaced == @draft }
+
+  spec before = @draft
   outcome = @classify(text, format)
   match outcome {
     :unchanged | :emptied => {}
     :edited => @draft.latest = text
-    :restored => @replace_draft(@replaced.take() else panic("there's a draft to restore"))
-    :extended | :regenerated => @replace_draft(Draft { original: text, latest: text })
+    :restored => @replace_draft(@replaced.take() else panic("there's a draft to restore"), format)
+    :extended | :regenerated => @replace_draft(Draft { original: text, latest: text }, format)
+  }
+
+  proof if tokens.spoken(text, format) == tokens.spoken(before.latest, format) {
+    layout_changes_no_edits(before, Draft { ..before, latest: text }, format)
   }
 
   outcome
 }
 
-fn History.replace_draft(edit self, take draft: Draft) {
+proof fn layout_changes_no_edits(one: Draft, other: Draft, format: Format) {
+  require one.original == other.original
+  require tokens.spoken(one.latest, format) == tokens.spoken(other.latest, format)
+
+  claim if one.edits(format) returns had and other.edits(format) returns has { has == had }
+
+  words.layout_is_ignored(one.latest, other.latest, format)
+}
+
+fn History.replace_draft(edit self, take draft: Draft, format: Format) {
   previous = replace(edit @draft, draft)
-  if previous.latest != previous.original { @replaced = previous }
+  if not previous.edits(format).is_empty() { @replaced = previous }
 }
 
 fn History.classify(self, text: Str, format: Format) -> Outcome {
+  claim (result is :unchanged) == (text == @draft.latest)
+  claim if text == @draft.original { result is :unchanged | :edited }
+  claim if result is :emptied { spoken_in(text, format).is_empty() }
+  claim if result is :restored {
+    @replaced is some(draft)
+      and text == draft.latest
+      and not have_same_words(spoken_in(@draft.original, format), spoken_in(text, format))
+  }
+
+  claim if tokens.spoken(text, format) == tokens.spoken(@draft.latest, format) {
+    result is :unchanged | :emptied | :edited
+  }
+
+  claim if result is :edited and text != @draft.original {
+    not regeneration.is_regeneration(words.parse(@draft.latest, format), words.parse(text, format))
+  }
+
   if text == @draft.latest { return :unchanged }
   if text == @draft.original { return :edited }
-  if @replaced is some(draft) and text == draft.latest { return :restored }
 
   // A failed save often leaves an empty file, which shouldn't cost the episode its history.
   after = words.parse(text, format)
   if after.words.is_empty() { return :emptied }
 
   before = words.parse(@draft.latest, format)
+  proof if tokens.spoken(text, format) == tokens.spoken(@draft.latest, format) {
+    words.layout_is_ignored(text, @draft.latest, format)
+  }
+
+  // It isn't putting the replaced version back if it only rewraps this one, or undoes its edits.
+  if @replaced is some(draft)
+      and text == draft.latest
+      and not changes.are_alike(before.words, after.words)
+      and not changes.are_alike(spoken_in(@draft.original, format), after.words) {
+    return :restored
+  }
+
   if only_grew(before.words, after.words) and @edits(format).is_empty() { return :extended }
   if regeneration.is_regeneration(before, after) { :regenerated } else { :edited }
 }

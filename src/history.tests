@@ -24,6 +24,20 @@ test "putting the edited version back undoes a regeneration" {
     == "edited regenerated regenerated restored: John"
 }
 
+test "rewrapping a regenerated transcript doesn't lose the edited version" {
+  expect after_saves([machine, fixed, other, other + "\n", "yet more", fixed])
+    == "edited regenerated edited regenerated restored: John"
+}
+
+test "rewrapping or undoing doesn't bring back a replaced version's corrections" {
+  // The machine's third try has the editor's words, in other lines.
+  third = fixed.replace(" ", "\n")
+  expect after_saves([machine, fixed, other, third, fixed])
+    == "edited regenerated regenerated edited: "
+  expect after_saves([machine, fixed, other, third, third.replace("work", "home"), fixed])
+    == "edited regenerated regenerated edited edited: "
+}
+
 expect after_saves([machine, "", fixed]) == "emptied edited: John"
 
 test "a transcript that's still growing isn't being edited" {

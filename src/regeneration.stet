@@ -15,6 +15,9 @@ const words_per_change = 20
 const words_per_change_if_recut = 100
 
 pub fn is_regeneration(before: Speech, after: Speech) -> Bool {
+  // However much the timestamps change, a save with the same words isn't one.
+  claim if changes.have_same_words(before.words, after.words) { not result }
+
   comparison = changes.compare(before.words, after.words)
   size = max(before.words.size, after.words.size)
   if comparison.kept * 2 < size { return true }
