@@ -104,6 +104,13 @@ pub fn History.record(edit self, text: Str, format: Format) -> Outcome {
   outcome
 }
 
+// This lets other modules' claims refer to what `record` does.
+pub fn History.after_saving(self, text: Str, format: Format) -> History {
+  var next = copy self
+  _ = next.record(text, format)
+  next
+}
+
 proof fn layout_changes_no_edits(one: Draft, other: Draft, format: Format) {
   require one.original == other.original
   require tokens.spoken(one.latest, format) == tokens.spoken(other.latest, format)

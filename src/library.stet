@@ -182,7 +182,7 @@ fn Library.read_whole(edit self, name: Str) -> Text? {
 
 fn Library.count_votes(edit self) {
   for show in replace(edit @shows_to_count, Set()) {
-    lessons = votes.lessons(@store.ballots(show), show, @min_votes)
+    lessons = @store.lessons(show, @min_votes)
     if @lessons.get(show) != lessons {
       @lessons[show] = lessons
       @published.retain((name, _) => layout.show_of(name) != show)

@@ -5,9 +5,9 @@ import error
 import io
 import sha256
 import ./changes { Change }
-import ./history { History, Outcome }
+import ./history { Draft, History, Outcome }
 import ./layout
-import ./votes { Ballot }
+import ./votes { Ballot, Lesson }
 import ./tokens { Format }
 
 data Record {
@@ -26,9 +26,17 @@ data Summary {
   is_superseded: Bool,
   is_edited: Bool,
   corrections: List<Change>,
+  draft: ProofOnly<Draft>,  // The versions that this sums up.
 }
 
 pub type Store { summaries: Map<Text, Summary> = Map(), next_number: Int = 1 }
+  // What's kept in memory is never out of step with the versions that were last saved or loaded.
+  claim every name, summary in @summaries { is_true_summary(summary, name) }
+  claim every name, summary in @summaries {
+    summary.is_edited == (not summary.is_superseded and is_edited(summary.draft, name))
+  }
+  // A new history never takes another's file.
+  claim every _, summary in @summaries { summary.number < @next_number }
 
 pub fn Store.open(folder: io.Folder) -> Store {
   // Histories hold whole transcripts, which not everyone may be allowed to read.
@@ -57,6 +65,10 @@ fn format_of(transcript: Str) -> Format {
 }
 
 fn Store.remember(edit self, number: Int, record: Record) {
+  claim @differs_only_in(old self, [record.name])
+  claim @draft_of(record.name)
+    == if record.is_superseded { none } else { some(record.history.draft) }
+
   edits: Set<Change> = if record.is_superseded {
     Set()
   } else {
@@ -69,6 +81,7 @@ fn Store.remember(edit self, number: Int, record: Record) {
     is_superseded: record.is_superseded,
     is_edited: not edits.is_empty(),
     corrections: edits.keys().filter(change => change.is_correction()),
+    draft: proof_only(record.history.draft),
   }
 
   @next_number = max(@next_number, number + 1)
@@ -97,12 +110,25 @@ pub fn Store.names_with_latest(self, text: Str) -> List<Text> {
 // Starts a history, with this text as the machine's version.
 pub fn Store.add(edit self, folder: io.Folder, name: Str, text: Str) {
   require not @has(name)
+  claim @differs_only_in(old self, [name])
+  claim if succeeds { @draft_of(name) == Draft { original: text, latest: text } }
 
   @save(folder, @next_number, Record { name, history: History.new(text) })
 }
 
 pub fn Store.update(edit self, folder: io.Folder, name: Str, text: Str) -> Outcome {
   require @has(name)
+  claim @differs_only_in(old self, [name])
+
+  // From now on the transcript votes by its saved history, with this version recorded in it.
+  claim if succeeds {
+    last load returned saved
+      and @draft_of(name) == saved.history.after_saving(text, format_of(name)).draft
+  }
+
+  claim if succeeds and result is :regenerated {
+    every correction: Change { not @votes_for(name, correction) }
+  }
 
   number = @summaries[name].number
   var updated = load(folder, number).history
@@ -114,6 +140,12 @@ pub fn Store.update(edit self, folder: io.Folder, name: Str, text: Str) -> Outco
 // The record stays in its file, so no crash can leave it under both names.
 pub fn Store.rename(edit self, folder: io.Folder, from: Str, to: Str) {
   require @has(from) and not @has(to)
+  claim @differs_only_in(old self, [from, to])
+
+  // The votes move, and aren't copied.
+  claim if succeeds {
+    @draft_of(from) is none and last load returned saved and @draft_of(to) == saved.history.draft
+  }
 
   number = @summaries[from].number
   @save(folder, number, Record { ..load(folder, number), name: to, is_superseded: false })
@@ -122,13 +154,17 @@ pub fn Store.rename(edit self, folder: io.Folder, from: Str, to: Str) {
 
 pub fn Store.supersede(edit self, folder: io.Folder, name: Str) {
   require @has(name)
+  claim @differs_only_in(old self, [name])
+  claim if succeeds { @draft_of(name) is none }
 
   number = @summaries[name].number
-  @save(folder, number, Record { ..load(folder, number), is_superseded: true })
+  @save(folder, number, Record { ..load(folder, number), name, is_superseded: true })
 }
 
 // Otherwise a later copy of its text, or a new file with its name, would bring its votes back.
 pub fn Store.forget_superseded(edit self, folder: io.Folder) {
+  claim @differs_only_in(old self, [])
+
   for _, summary in @summaries {
     if summary.is_superseded { folder.remove(layout.history_file(summary.number)) }
   }
@@ -138,8 +174,18 @@ pub fn Store.forget_superseded(edit self, folder: io.Folder) {
 
 pub fn Store.correction_count(self, name: Str) -> Size { @summaries[name].corrections.size }
 
+pub fn Store.lessons(self, show: Str, min_votes: Int) -> List<Lesson> {
+  claim @teaches(result, show, min_votes)
+
+  votes.lessons(@ballots(show), show, min_votes)
+}
+
 // These include the transcripts that have since been removed.
-pub fn Store.ballots(self, show: Str) -> List<Ballot> {
+fn Store.ballots(self, show: Str) -> List<Ballot> {
+  claim every episode: Text, correction: Change {
+    votes.has_made(result, show, episode, correction) == @has_made(show, episode, correction)
+  }
+
   @summaries.filter_map((name, summary) => {
     if layout.show_of(name) != show { return none }
     Ballot { show, episode: layout.episode_of(name), corrections: summary.corrections }
@@ -147,10 +193,92 @@ pub fn Store.ballots(self, show: Str) -> List<Ballot> {
 }
 
 pub fn Store.reviewed_episodes(self) -> Set<Text> {
+  claim every episode: Text {
+    result.has(episode) == any name: Text {
+      layout.episode_of(name) == episode
+        and @draft_of(name) is some(draft)
+        and is_edited(draft, name)
+    }
+  }
+
   var episodes = Set<Text>()
   for name, summary in @summaries {
+    invariant every episode: Text {
+      episodes.has(episode) == any done: Text {
+        not _rest.has(done)
+          and layout.episode_of(done) == episode
+          and @summaries.get(done) is some(known)
+          and known.is_edited
+      }
+    }
+
     if summary.is_edited { episodes.add(layout.episode_of(name)) }
   }
 
   episodes
+}
+
+// The rest of this file defines the terms of the claims above.
+
+spec fn is_true_summary(summary: Summary, name: Str) -> Bool {
+  every change: Change {
+    summary.corrections.has(change)
+      == (not summary.is_superseded and has_correction(summary.draft, name, change))
+  }
+}
+
+// The latest version replaces one to four of the machine's words with one to four others.
+spec fn has_correction(draft: Draft, name: Str, change: Change) -> Bool {
+  layout.format_of(name) is some(format)
+    and draft.edits(format).has(change)
+    and 1 <= change.from.size <= 4
+    and 1 <= change.to.size <= 4
+}
+
+spec fn is_edited(draft: Draft, name: Str) -> Bool {
+  layout.format_of(name) is some(format) and not draft.edits(format).is_empty()
+}
+
+// The versions that a transcript votes by, which is none if it's unknown or superseded.
+pub spec fn Store.draft_of(self, name: Text) -> Draft? {
+  if @summaries.get(name) is some(summary) and not summary.is_superseded {
+    summary.draft
+  } else {
+    none
+  }
+}
+
+pub spec fn Store.votes_for(self, name: Text, correction: Change) -> Bool {
+  @draft_of(name) is some(draft) and has_correction(draft, name, correction)
+}
+
+// One of this episode's transcripts has the correction.
+pub spec fn Store.has_made(self, show: Str, episode: Text, correction: Change) -> Bool {
+  any name: Text {
+    layout.show_of(name) == show
+      and layout.episode_of(name) == episode
+      and @votes_for(name, correction)
+  }
+}
+
+// These are just the corrections that enough separate episodes of the show have made, once each,
+// and each one's votes are just those episodes.
+pub spec fn Store.teaches(self, lessons: [Lesson], show: Str, min_votes: Int) -> Bool {
+  (every lesson in lessons { lesson.episodes.size >= min_votes })
+    and (every lesson in lessons {
+      every episode: Text {
+        lesson.episodes.has(episode) == @has_made(show, episode, lesson.correction)
+      }
+    })
+    and lessons.all_distinct(lesson => lesson.correction)
+    and every correction: Change, voters: Set<Text> {
+      if voters.size >= max(min_votes, 1)
+          and every episode in voters { @has_made(show, episode, correction) } {
+        any lesson in lessons { lesson.correction == correction }
+      }
+    }
+}
+
+pub spec fn Store.differs_only_in(self, other: Store, names: [Text]) -> Bool {
+  every name: Text { names.has(name) or @draft_of(name) == other.draft_of(name) }
 }

@@ -9,10 +9,19 @@ fn with_one_fix(folder: io.Folder) -> Store {
   store
 }
 
+// Every field but the one that only proofs keep, which can't be compared.
+fn Store.contents(self) -> (Map<Text, (Int, [u8; 32], Bool, Bool, List<Change>)>, Int) {
+  summaries = @summaries.map((name, it) => {
+    (copy name, (it.number, it.digest, it.is_superseded, it.is_edited, copy it.corrections))
+  })
+
+  (Map.of_pairs(summaries), @next_number)
+}
+
 test "histories outlive the program" {
   folder = io.Folder.open_or_create("shows")
   store = with_one_fix(folder)
-  expect Store.open(folder) == store
+  expect Store.open(folder).contents() == store.contents()
   expect store.reviewed_episodes().keys() == ["news/1"]
   expect store.ballots("news").map(ballot => ballot.corrections)
     == [[Change { from: ["jon"], to: ["John"] }], []]
@@ -37,5 +46,5 @@ test "a superseded history has no votes, is the last choice for a rename, and ca
 
   store.forget_superseded(folder)
   expect store.names_with_latest("so John said hi") == ["news/2.txt"]
-  expect Store.open(folder) == store
+  expect Store.open(folder).contents() == store.contents()
 }

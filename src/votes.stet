@@ -9,7 +9,7 @@ pub data Lesson { correction: Change, episodes: Set<Text> }
 
 pub fn Lesson.votes(self) -> Size { @episodes.size }
 
-spec fn has_made(ballots: [Ballot], show: Str, episode: Text, correction: Change) -> Bool {
+pub spec fn has_made(ballots: [Ballot], show: Str, episode: Text, correction: Change) -> Bool {
   any ballot in ballots {
     ballot.show == show and ballot.episode == episode and ballot.corrections.has(correction)
   }
@@ -66,9 +66,32 @@ pub fn lessons(ballots: [Ballot], show: Str, min_votes: Int) -> List<Lesson> {
     }
   }
 
+  claim every correction: Change, voters: Set<Text> {
+    if voters.size >= max(min_votes, 1)
+        and every episode in voters { has_made(ballots, show, episode, correction) } {
+      any lesson in result { lesson.correction == correction }
+    }
+  }
+
+  // No correction is learned twice.
+  claim result.all_distinct(lesson => lesson.correction)
+
   var learned = List<Lesson>()
   for correction, episodes in tally(ballots, show) {
     if episodes.size >= min_votes { learned.push(Lesson { correction, episodes }) }
+  }
+
+  spec tallied = tally(ballots, show)
+  prove every correction: Change, voters: Set<Text> {
+    if not voters.is_empty()
+        and every episode in voters { has_made(ballots, show, episode, correction) } {
+      tallied.get(correction) is some(episodes) and episodes.size >= voters.size
+    }
+  } by {
+    prove has_made(ballots, show, voters.keys()[0], correction)
+    if tallied.get(correction) is some(episodes) {
+      pigeonhole(voters.keys(), episode => episode, episodes.keys())
+    }
   }
 
   learned
