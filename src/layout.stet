@@ -29,15 +29,27 @@ pub fn format_of(name: Str) -> Format? {
 
 // A show is a folder at the top. Transcripts that lie beside those folders make up one more show.
 pub fn show_of(transcript: Str) -> Str {
+  claim if transcript.has('/') {
+    transcript.starts_with(result + "/") and not result.has('/')
+  } else {
+    result.is_empty()
+  }
+
   (top, rest) = transcript.cut('/')
   if rest is none { "" } else { top }
 }
 
 // ep12.srt and ep12.txt are the same episode.
-pub fn episode_of(transcript: Str) -> Str { transcript.cut_last('.').0 }
+pub fn episode_of(transcript: Str) -> Str {
+  claim if transcript.has('.') {
+    transcript.starts_with(result + ".") and not transcript.bytes[result.size + 1..].has('.')
+  }
+
+  transcript.cut_last('.').0
+}
 
 pub fn suggestions_for(transcript: Str) -> Text {
-  claim is_own_file(result)
+  claim is_own_file(result) and result == transcript + ".suggestions"
 
   transcript + suggestions_ending
 }

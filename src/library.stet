@@ -25,6 +25,24 @@ pub type Library {
   problems: Set<Text> = Set(),
   logged_problems: Set<Text> = Set(),
 }
+  // A show's lessons are those of its histories as they are now, unless it's due to be counted.
+  claim every show, lessons in @lessons {
+    @shows_to_count.has(show) or @store.teaches(lessons, show, @min_votes)
+  }
+
+  // Counting ends the learning, and suggestions are only written once it's done.
+  claim every at, step in @pass.steps { step is not :count or at == @pass.steps.size - 1 }
+  claim if is_publishing(@pass) {
+    @shows_to_count.is_empty() and every step in @pass.steps { step is :withdraw(_) | :publish(_) }
+  }
+
+spec fn was_just_read(transcript: Str, text: Str) -> Bool {
+  last io.Folder.read_text(_, name, _) returned contents and name == transcript and contents == text
+}
+
+spec fn is_publishing(pass: Pass) -> Bool {
+  any step in pass.steps { step is :publish(_) }
+}
 
 // Everything in the library, by name, apart from what's inside hidden folders.
 type Listing = Map<Text, io.Stat>
@@ -125,7 +143,14 @@ fn Library.list(edit self) -> Listing {
 }
 
 fn Library.learn_from(edit self, name: Str, moves: Moves) {
+  proved require not is_publishing(@pass)
+
+  // A history is only given the text that was just read from its own transcript.
+  claim before Store.add(_, _, known, version) { was_just_read(known, version) }
+  claim before Store.update(_, _, known, version) { was_just_read(known, version) }
+
   text = @read_whole(name) else return
+  @shows_to_count.add(layout.show_of(name))
   if not @store.is_up_to_date(name, text) {
     if @pass.listing.has(layout.suggestions_for(name)) { @withdraw(name) }
     if @former_name(name, text, moves) is some(former) { @follow_rename(former, name) }
@@ -133,7 +158,6 @@ fn Library.learn_from(edit self, name: Str, moves: Moves) {
   }
 
   @seen[name] = @pass.listing[name]
-  @shows_to_count.add(layout.show_of(name))
 }
 
 // Finds the transcript that has gone from the library and turned up under this name.
@@ -147,14 +171,20 @@ fn Library.former_name(self, name: Str, text: Str, moves: Moves) -> Text? {
 }
 
 fn Library.follow_rename(edit self, from: Str, to: Str) {
+  proved require not is_publishing(@pass) and @shows_to_count.has(layout.show_of(to))
+  claim @shows_to_count.has(layout.show_of(to))
+
+  @shows_to_count.add(layout.show_of(from))
+
   // A working copy that's moved over its original brings its fixes along in its text. If it kept
   // its own votes too, the episode would vote twice.
   if @store.has(to) { @store.supersede(@folder, from) } else { @store.rename(@folder, from, to) }
-  @shows_to_count.add(layout.show_of(from))
   Log.line("{to}: moved from {from}")
 }
 
 fn Library.record_version(edit self, name: Str, text: Str) {
+  proved require @shows_to_count.has(layout.show_of(name))
+
   if not @store.has(name) {
     @store.add(@folder, name, text)
     Log.line("{name}: new")
@@ -181,16 +211,26 @@ fn Library.read_whole(edit self, name: Str) -> Text? {
 }
 
 fn Library.count_votes(edit self) {
-  for show in replace(edit @shows_to_count, Set()) {
+  claim @shows_to_count.is_empty()
+
+  shows = replace(edit @shows_to_count, Set())
+  for show in shows {
+    invariant every other, known in @lessons {
+      _rest.has(other) or @store.teaches(known, other, @min_votes)
+    }
+
     lessons = @store.lessons(show, @min_votes)
     if @lessons.get(show) != lessons {
-      @lessons[show] = lessons
       @published.retain((name, _) => layout.show_of(name) != show)
     }
+
+    @lessons[show] = lessons
   }
 }
 
 fn Library.plan_publishing(edit self) {
+  proved require @pass.steps.is_empty() and @shows_to_count.is_empty()
+
   reviewed = @store.reviewed_episodes()
   unreviewed = Set.of(@seen.keys().filter(name => not reviewed.has(layout.episode_of(name))))
 
@@ -205,6 +245,24 @@ fn Library.plan_publishing(edit self) {
 }
 
 fn Library.publish(edit self, transcript: Str) {
+  proved require @shows_to_count.is_empty()
+
+  claim before io.Folder.save(_, name, _, _, _) {
+    layout.is_own_file(name) and layout.format_of(name) is none
+  }
+
+  // What's saved beside a transcript is made from the text that was just read from it, and from
+  // just the lessons that the histories of its show teach.
+  claim before io.Folder.save(_, name, contents, _, _) {
+    name == layout.suggestions_for(transcript)
+      and layout.format_of(transcript) is some(format)
+      and (old @lessons).get(layout.show_of(transcript)) is some(lessons)
+      and (old @store).teaches(lessons, layout.show_of(transcript), old @min_votes)
+      and last io.Folder.read_text(_, source, _) returned text
+      and source == transcript
+      and contents == suggestions.file_text(text, format, lessons)
+  }
+
   text = @read_whole(transcript) else return @withdraw(transcript)
   format = layout.format_of(transcript) else panic("only transcripts are seen")
   contents = suggestions.file_text(text, format, @lessons[layout.show_of(transcript)])

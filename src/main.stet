@@ -8,12 +8,20 @@ import sockets
 import tasks
 import ./layout
 import ./library { Library }
+import ./store { Store }
 import ./watcher
 
 // Transcripts are never altered: nothing that's saved or removed has a transcript's name, and the
 // program has no other way to change a file.
 claim before io.Folder.save(_, name, _, _, _) { layout.format_of(name) is none }
 claim before io.Folder.remove(_, name, _) { layout.format_of(name) is none }
+
+// That doesn't depend on telling transcripts by their names: it only touches its own two kinds.
+claim before io.Folder.save(_, name, _, _, _) { layout.is_own_file(name) }
+claim before io.Folder.remove(_, name, _) { layout.is_own_file(name) }
+
+// So that the claims on these two cover every file that's written.
+claim never uses io.Folder.save except [Library.publish, Store.save]
 
 claim never uses files except [
   files.read,

@@ -229,6 +229,7 @@ spec fn is_true_summary(summary: Summary, name: Str) -> Bool {
 
 // The latest version replaces one to four of the machine's words with one to four others.
 spec fn has_correction(draft: Draft, name: Str, change: Change) -> Bool {
+  opaque
   layout.format_of(name) is some(format)
     and draft.edits(format).has(change)
     and 1 <= change.from.size <= 4
@@ -264,6 +265,7 @@ pub spec fn Store.has_made(self, show: Str, episode: Text, correction: Change) -
 // These are just the corrections that enough separate episodes of the show have made, once each,
 // and each one's votes are just those episodes.
 pub spec fn Store.teaches(self, lessons: [Lesson], show: Str, min_votes: Int) -> Bool {
+  opaque
   (every lesson in lessons { lesson.episodes.size >= min_votes })
     and (every lesson in lessons {
       every episode: Text {
@@ -281,4 +283,21 @@ pub spec fn Store.teaches(self, lessons: [Lesson], show: Str, min_votes: Int) ->
 
 pub spec fn Store.differs_only_in(self, other: Store, names: [Text]) -> Bool {
   every name: Text { names.has(name) or @draft_of(name) == other.draft_of(name) }
+}
+
+// A show's lessons don't depend on other shows' transcripts.
+pub proof fn other_shows_are_unaffected(
+  now: Store,
+  before: Store,
+  names: [Text],
+  lessons: [Lesson],
+  show: Str,
+  min_votes: Int,
+) {
+  about now.differs_only_in(before, names), before.teaches(lessons, show, min_votes)
+  claim if now.differs_only_in(before, names)
+      and before.teaches(lessons, show, min_votes)
+      and every name in names { layout.show_of(name) != show } {
+    now.teaches(lessons, show, min_votes)
+  }
 }
