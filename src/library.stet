@@ -82,7 +82,12 @@ pub fn Library.has_problems(self) -> Bool { not @problems.is_empty() }
 // turn out to be the same.
 pub fn Library.expect_new_version(edit self, name: Str) {
   @pass.unsettled.add(name)
-  if @seen.swap_remove(name) is not none { @withdraw(name) }
+  _ = @seen.swap_remove(name)
+
+  // One that hasn't been seen may have suggestions too, from an earlier run or before events were
+  // lost.
+  if layout.format_of(name) is none { return }
+  if (@folder.exists(layout.suggestions_for(name)) catch _ { true }) { @withdraw(name) }
 }
 
 pub fn Library.expect_any_change(edit self) { @seen.clear() }

@@ -1,0 +1,96 @@
+// These tests take a pass one step at a time, so that a save can fall between any two steps.
+import codec
+import sha256
+import system { FakeDisk, FakeLog }
+import ./shows { fixed, machine }
+
+with Fs, Disk, FileInfo, FileControl = FakeDisk.new(), Log = FakeLog.new()
+
+const transcripts: List<Text> = ["news/1.txt", "news/2.txt", "news/3.txt"]
+
+fn open() -> Library { Library.open(io.Folder.open_to_edit("shows"), 1) }
+
+fn Library.catch_up(edit self) {
+  while @is_in_pass() { @step() }
+  @begin_pass()
+  while @is_in_pass() { @step() }
+}
+
+fn new_library() -> Library {
+  io.make_folders("shows/news")
+  for name in transcripts { Fs.files["shows/{name}"] = copy machine.bytes }
+  var library = open()
+  library.catch_up()
+  library
+}
+
+fn Library.suggestions_of(self, name: Str) -> Text? {
+  @folder.read_text("{name}.suggestions") catch io.Error { reason: :missing, .. } { none }
+}
+
+fn Library.has_stale_suggestions(self, name: Str) -> Bool {
+  text = @suggestions_of(name) else return false
+  not text.lines()[0].ends_with(codec.hex(sha256.sha256(@folder.read(name))))
+}
+
+type Episode = Int where 0 <= it <= 2
+type Action = save(Episode, is_fixed: Bool) | step | restart | lose_events
+type Actions = List<Action> where it.size <= 30
+
+test "no suggestions outlast the news of a save, and a pass puts them right" (actions: Actions) {
+  var library = new_library(), is_fixed = [false; 3]
+  for number, action in actions {
+    match action {
+      :save(at, has_fix) => {
+        is_fixed[at] = has_fix
+        library.folder.save(
+          transcripts[at],
+          "\n".repeat(number) + if has_fix { fixed } else { machine },
+        )
+        library.expect_new_version(transcripts[at])
+      }
+      :step => if library.is_in_pass() { library.step() } else { library.begin_pass() }
+      :restart => library = open()
+      :lose_events => library.expect_any_change()
+    }
+
+    expect not transcripts.any(name => library.has_stale_suggestions(name))
+  }
+
+  library.catch_up()
+  votes = is_fixed.count(it => it)
+  ending = if votes == 0 { "none yet.\n" } else { "\"John\" ({votes.with_noun("episode")})\n" }
+  for at, name in transcripts {
+    expect not library.has_stale_suggestions(name)
+    expect library.suggestions_of(name)?.ends_with(ending) == if is_fixed[at] { none } else { true }
+  }
+}
+
+test "a save that has no event isn't read until the next pass, wherever it falls in this one" {
+  var library = new_library()
+  library.folder.save("news/1.txt", fixed)
+  library.folder.save("news/3.txt", "\n" + machine)
+  library.begin_pass()
+  for _ in 0..each(0..=5) { library.step() }
+
+  // That's before the pass has written the suggestions for news/3.txt, which is its last step.
+  library.folder.save("news/3.txt", "today Joan tells us how they run cooper netties at work")
+  while library.is_in_pass() { library.step() }
+  expect library.has_problems() and library.suggestions_of("news/3.txt") is none
+
+  library.catch_up()
+  expect library.suggestions_of("news/2.txt")?.lines().size == 3 and not library.has_problems()
+}
+
+test "suggestions that can't be saved are removed, so that an undone correction isn't offered" {
+  var library = new_library()
+  library.folder.save("news/1.txt", fixed)
+  library.catch_up()
+
+  library.folder.save("news/1.txt", machine)
+  library.begin_pass()
+  library.step()
+  Fs.max_file_size = 0  // A full disk would have room again after the first removal.
+  while library.is_in_pass() { library.step() }
+  expect library.has_problems() and transcripts.all(name => library.suggestions_of(name) is none)
+}
