@@ -168,3 +168,107 @@ test "no vote is lost or doubled by a kill, a power cut or a failing disk" with 
     expect read_file("shows/news/final.txt") == fixed and read_file("shows/news/2.txt") == machine
   })
 }
+
+type Number = Int where 0 <= it <= 2
+
+type Chore =
+  | toggle_name(Number)
+  | toggle_phrase(Number)
+  | toggle_name_in_copy(Number)
+  | retime(Number)
+  | regenerate(Number)
+  | rename(Number, to_sport: Bool)
+  | back_up(Number)
+
+type Chores = List<Chore> where it.size <= 10
+
+// What the spec says about one real episode, whatever its file is called.
+data Episode {
+  number: Int,
+  name: Text,
+  run: Int = 0,
+  has_name: Bool = false,
+  has_phrase: Bool = false,
+  shift: Int = 0,
+}
+
+fn Episode.text(self) -> Text {
+  name: Str = if @has_name { "John" } else { "Jon" }
+  phrase: Str = if @has_phrase { "Kubernetes" } else { "cooper netties" }
+  speech = "so {name} runs {phrase} on" + " part{@number}run{@run}".repeat(8)
+  wrapped = speech.replace(" ", if @shift % 2 == 0 { " " } else { "\n" })
+  "1\n00:00:{@shift},000 --> 00:01:{@shift},000\n{wrapped}\n"
+}
+
+// The votes that a show's next episode is offered for a fix, or 0 if it isn't offered.
+fn offered(show: Str, fix: Str) -> Int {
+  lines = suggested("{show}/next.txt") else panic("the next episode is unreviewed")
+  (_, rest) = lines.cut_text("-> \"{fix}\" (")
+  rest?.cut(' ').0.to_int() else 0
+}
+
+fn expect_votes(episodes: [Episode]) {
+  expect run_command("shows --votes 1 --once").exit_code == 0
+  for show in ["news", "sport"] {
+    own = episodes.filter(episode => episode.name.starts_with(show))
+    expect offered(show, "John") == own.count(episode => episode.has_name)
+    expect offered(show, "Kubernetes") == own.count(episode => episode.has_phrase)
+  }
+
+  for episode in episodes {
+    expect (suggested(episode.name) is none) == (episode.has_name or episode.has_phrase)
+    expect read_file("shows/{episode.name}") == episode.text()
+  }
+}
+
+fn try_chores(chores: [Chore]) {
+  scenarios.run(main, autostart: false, () => {
+    for show in ["news", "sport"] { save("{show}/next.txt", "Jon on cooper netties in {show}") }
+    var episodes = List.filled_by(3, number => Episode { number, name: "news/{number}.srt" })
+    for episode in episodes { save(episode.name, episode.text()) }
+    expect_votes(episodes)
+
+    for step, chore in chores {
+      do_chore(chore, step, edit episodes)
+      for episode in episodes { save(episode.name, episode.text()) }
+      expect_votes(episodes)
+    }
+  })
+}
+
+fn do_chore(chore: Chore, step: Int, edit episodes: List<Episode>) {
+  match chore {
+    :toggle_name(at) => episodes[at].has_name = not episodes[at].has_name
+    :toggle_phrase(at) => episodes[at].has_phrase = not episodes[at].has_phrase
+    :retime(at) => episodes[at].shift += 1
+    :regenerate(at) => episodes[at] = Episode { number: at, name: episodes[at].name, run: step + 1 }
+    :toggle_name_in_copy(at) => {
+      save("news/copy.srt", episodes[at].text())
+      _ = pass()
+      episodes[at].has_name = not episodes[at].has_name
+      save("news/copy.srt", episodes[at].text())
+      _ = pass()
+      move("news/copy.srt", episodes[at].name)
+    }
+    :rename(at, to_sport) => {
+      name = "{if to_sport { "sport" } else { "news" }}/renamed{step}.srt"
+      move(replace(edit episodes[at].name, name), name)
+    }
+    :back_up(at) => {
+      save("news/backup{step}.srt", episodes[at].text())
+      expect_votes(episodes)
+      remove_file("shows/news/backup{step}.srt")
+    }
+  }
+}
+
+test "each real episode has one vote, through renames, copies and retiming" (chores: Chores)
+    with scenarios {
+  try_chores(chores)
+}
+
+test "a renamed transcript doesn't take a removed backup's history for its own" with scenarios {
+  // The other backups make this one's history the tenth, so that its file is listed early.
+  others = List.filled_by(8, at => if at % 2 == 0 { Chore.retime(0) } else { :back_up(0) })
+  try_chores(others + [:toggle_name(2), :back_up(2), :rename(2, false), :toggle_name(2)])
+}

@@ -99,12 +99,13 @@ pub fn Store.is_up_to_date(self, name: Str, text: Str) -> Bool {
   not summary.is_superseded and summary.digest == sha256.sha256(text)
 }
 
-// Superseded ones come last, since reviving one would double the votes of the one that replaced it.
+// Edited ones come first: if a renamed transcript took a mere copy's history, its own votes could
+// never be taken back. Superseded ones come last, since reviving one would double its votes.
 pub fn Store.names_with_latest(self, text: Str) -> List<Text> {
   digest = sha256.sha256(text)
   @summaries
     .filter_map((name, summary) => if summary.digest == digest { copy name } else { none })
-    .sorted_by(name => @summaries[name].is_superseded)
+    .sorted_by(name => (@summaries[name].is_superseded, not @summaries[name].is_edited))
 }
 
 // Starts a history, with this text as the machine's version.
