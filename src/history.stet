@@ -117,6 +117,7 @@ proof fn layout_changes_no_edits(one: Draft, other: Draft, format: Format) {
 
   claim if one.edits(format) returns had and other.edits(format) returns has { has == had }
 
+  // The edits depend only on the words, and these are the same.
   words.layout_is_ignored(one.latest, other.latest, format)
 }
 
@@ -151,9 +152,6 @@ fn History.classify(self, text: Str, format: Format) -> Outcome {
   if after.words.is_empty() { return :emptied }
 
   before = words.parse(@draft.latest, format)
-  proof if tokens.spoken(text, format) == tokens.spoken(@draft.latest, format) {
-    words.layout_is_ignored(text, @draft.latest, format)
-  }
 
   // It isn't putting the replaced version back if it only rewraps this one, or undoes its edits.
   if @replaced is some(draft)

@@ -69,11 +69,6 @@ fn find_matches(heard: [Text], lessons: [Lesson]) -> List<Suggestion> {
   index = by_first_word(lessons)
   var found = List<Suggestion>()
   for at, word in heard {
-    invariant found.all_distinct(place => place)
-    invariant every place: Suggestion {
-      found.has(place) == (place.word < at and points_to_its_phrase(place, heard, lessons))
-    }
-
     candidates = index.get(word) else continue
     for tried, lesson in candidates {
       invariant found.all_distinct(place => place)

@@ -88,7 +88,6 @@ pub fn lessons(ballots: [Ballot], show: Str, min_votes: Int) -> List<Lesson> {
       tallied.get(correction) is some(episodes) and episodes.size >= voters.size
     }
   } by {
-    prove has_made(ballots, show, voters.keys()[0], correction)
     if tallied.get(correction) is some(episodes) {
       pigeonhole(voters.keys(), episode => episode, episodes.keys())
     }
