@@ -18,6 +18,13 @@ pub fn is_regeneration(before: Speech, after: Speech) -> Bool {
   // However much the timestamps change, a save with the same words isn't one.
   claim if changes.have_same_words(before.words, after.words) { not result }
 
+  // One that keeps under half of the words is, and so is one with ten different changes, if that's
+  // one for every 20 words.
+  spec found = changes.compare(before.words, after.words)
+  spec longer = max(before.words.size, after.words.size)
+  claim if 2 * found.kept < longer { result }
+  claim if found.changes.size >= 10 and 20 * found.changes.size >= longer { result }
+
   comparison = changes.compare(before.words, after.words)
   size = max(before.words.size, after.words.size)
   if comparison.kept * 2 < size { return true }
