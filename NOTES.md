@@ -5,6 +5,7 @@
 - **Where does editing end and regeneration begin?** Nothing marks a regeneration, so it's judged by the thresholds below, which want trying on real transcripts. A very heavy edit in one save is taken for one, and teaches nothing. A regeneration that stays under them is taken for an edit.
 - **Do earlier votes outlive a regeneration?** Here they don't: the fixes are no longer in the text, and the episode is unreviewed again.
 - **Do votes outlive the transcript?** Here they do, since moving a finished episode to an archive undoes nothing.
+- **What makes two files one episode?** Here it's only the name, so one real episode can still vote twice: if a fixed working copy is copied over its original and isn't removed until a later pass, or if just one of an episode's fixed formats is renamed. The extra vote outlives its file. Telling episodes by their words would stop that.
 
 ## Rules that must always hold
 1. My transcripts are never altered.
@@ -17,8 +18,9 @@
 
 ## Other rules
 ### Words and corrections
-- Words are separated by spaces, dashes and brackets, so a language that's written without spaces isn't served. Punctuation around a word, subtitle markup, cue numbers and WebVTT notes are ignored. A word that ends in a hyphen joins the next.
-- In a .txt file, anything like 1:02 or 00:01:02.500 is a timestamp, even if it was spoken.
+- Words are separated by spaces, dashes and brackets, so a language that's written without spaces isn't served. Punctuation around a word, subtitle markup, cue numbers and WebVTT notes are ignored. A word that ends in a hyphen joins the next, with any punctuation between them.
+- A subtitle tag may be wrapped. One that has a space in it has to start with a name and be at most 200 bytes, or it's read as speech. A cue's times may be negative.
+- In a .txt file, anything like 1:02 or 00:01:02.500 is a timestamp, even if it was spoken, or if it's half of a word that was wrapped at a hyphen, as in 9:00-ish. A time with no colon, such as 12.5s, is a word.
 - A correction replaces one to four words with one to four. Insertions, deletions and longer rewrites make an episode reviewed, but teach nothing.
 - A change of capitals is a correction, except for the capital that starts a sentence. The misheard phrase matches whatever its capitals.
 - A vote stays until the correction is undone in every place, and in every format of the episode.
@@ -27,7 +29,7 @@
 ### Regeneration
 - A save is a regeneration if it keeps under half of the words of the longer version.
 - It's also one if it makes at least 10 different changes, and one for every 20 words. One for every 100 is enough if most cues have new lengths too. The same change in many places counts once.
-- Putting back the exact edited text that a regeneration replaced brings back its votes.
+- Putting back the exact edited text that a regeneration replaced brings back its votes, unless it has the same words as the latest version or the machine's new one.
 - Words that are only added at the end of an unedited transcript count as the machine's.
 - A version with no words is passed over, and the history stays as it was.
 - Saves that come within the settle time, or while the program is stopped, count as one.
@@ -35,8 +37,8 @@
 ### Files
 - An episode is a transcript's path without its extension, so ep1.srt and ep1.txt share a vote and a review. A copy under another name is another episode.
 - Transcripts at the top of the folder make up one more show. Hidden names and symbolic links are passed over.
-- A renamed transcript keeps its history, and its votes go to the show that it's now in. It's recognized if the watcher saw the rename, or if its text is just that of a transcript that has gone.
-- A transcript that's moved over another counts as a save of that one, and gives up its own votes. Its history is dropped at the first pass that finds no file busy, changing or failing.
+- A renamed transcript keeps its history, and its votes go to the show that it's now in. It's recognized if the watcher saw the rename, or if its text is just that of a transcript that has gone, and only if its old name isn't in use again by the next pass. If several have gone with that text, an edited one is chosen.
+- A transcript that's moved over another counts as a save of that one, and gives up its own votes. Its history is dropped at the first pass in which no file is settling, busy or failing, apart from those that are forbidden or aren't UTF-8.
 - An unreviewed transcript has a suggestions file even when there's nothing to suggest. Any file named TRANSCRIPT.suggestions belongs to the program, which rewrites or removes it.
 - A transcript that can't be read, or is still open for writing, is logged, keeps its votes and has no suggestions file. For another user's file, a writer that pauses for over a minute is taken to have finished.
 - The watcher also looks every minute, to retry what failed and to find changes that had no event.

@@ -31,14 +31,20 @@ While it's watching, a suggestions file goes as soon as its transcript changes, 
 It logs to standard error, and keeps what it has learned in FOLDER/.transcript-fixes, which is about twice the size of the transcripts. It exits with 1 if it can't go on, or if `--once` had to skip a file, and with 2 for a wrong command line. NOTES.md has the finer rules, such as what counts as reviewed or regenerated.
 
 ## What's proved
-- It never saves or removes a file with a transcript's name. Its only other changes to the disk are to make folders, lock and sync.
-- Given each transcript's corrections, a correction's votes are exactly the separate episodes of that show that made it, and it's learned just when it has enough.
-- Saving the same text again leaves a transcript's history as it was, and an edit is always measured against the machine's version. Going back to that exact text leaves no corrections.
-- A version that's recognized as regenerated has no corrections, and becomes the machine's version.
-- Given a transcript's words, each match is at a place that has the misheard phrase.
+The numbers are those of the rules in NOTES.md. Apart from the first, the proofs are about calls that return, and don't rule out a panic.
+
+- **Transcripts aren't altered (1).** It only saves or removes files whose names end in `.history` or `.suggestions`. Its only other changes to the disk are to make folders, lock and sync. What happens when one of those names is a link is only tested.
+- **Corrections are real.** Each one is a place where the machine's version has the old words and the latest has the new ones, with an unchanged word or the transcript's edge on each side. There are no changes just when the words are the same, apart from the capital that starts a sentence. That a change is as short as it could be, and so that undoing one among several takes back just that one, is only tested.
+- **Votes are counted from the histories (2, 6).** Whenever a suggestions file is saved, it's made from exactly the corrections that enough episodes of that show have in their histories, with one vote for each episode. A history is only given text that was just read from its transcript. An episode here is a path without its extension. Telling a rename from a new episode, and that a history reads back as it was saved, are only tested.
+- **Undoing (3).** An edit is always measured against the machine's version, and saving the same text again changes nothing. Saving the machine's words again, in any layout, leaves no corrections.
+- **Regeneration (4).** A version that's taken for one has no votes, and becomes the machine's version. A save that's over the thresholds is never taken for an edit, unless it's the machine's exact text. Counting the words that were kept, and the threshold for new cue lengths, are only tested.
+- **Suggestions (5).** A file is made from the text that was just read from its transcript, and has that text's checksum. It has one line for each place that has a learned phrase and doesn't have its fix yet, and no other suggestion. The line has that place's words, fix and votes, and the position that the reader gave its first word. That those positions are right, and the order of the lines, are only tested.
+- **Layout (7).** Two versions have the same words if their speech has the same runs of text between spaces and line breaks, whatever their cue numbers, timings and free-standing timestamps. Saving one over the other leaves its corrections as they were. Recognizing a timing or a timestamp, splitting those runs into words, and wrapping at a hyphen are only tested.
+
+The comparison uses a diff library. That its matches are in order and in range is checked on every call.
 
 ## What's only tested
-Reading words and their positions, extracting corrections, undoing one among several, telling a show and an episode by name, and the text of a suggestions file. So is all that touches the system: events, renames, links, keeping suggestions current, and recovery from a kill, a power cut or a failing disk.
+Besides what's named above, all that touches the system: noticing a save, which episodes get a suggestions file, rewriting or removing one that has gone stale, and recovery from a kill, a power cut or a failing disk. Generated runs of edits, retimings, regenerations, renames, working copies and restarts are compared with simple models, and another test puts saves between any two steps of a pass.
 
 Recognizing a regeneration is a heuristic. It's tested at its thresholds and on made-up episodes, but not on a real recognizer's output.
 
@@ -46,7 +52,7 @@ With 3,000 hour-long episodes in one show, it started in 8 s and used under 200 
 
 | In src/ | What it has |
 |-|-|
-| words, changes | A transcript's words, and the replacements between two versions |
+| tokens, words, changes | A transcript without its layout, its words, and the replacements between two versions |
 | regeneration, history | What a new version is, and what's remembered of it |
 | votes, suggestions | What a show has learned, and where it applies |
 | layout, store | File names, and the saved histories |
