@@ -16,6 +16,11 @@ test "WebVTT's header, notes, cue names and settings aren't speech" {
   expect spoken(text, :vtt) == "Hello|there|1|2"
 }
 
+test "a WebVTT cue may start with a line that's only a space, as YouTube's do" {
+  text = "WEBVTT\n\n00:00.000 --> 00:02.000 align:start\n \nhello<00:00.480><c> Jon</c>\n"
+  expect spoken(text, :vtt) == "hello|Jon"
+}
+
 test "plain text may have timestamps anywhere" {
   text = "[00:01]Hi Ann (0:02): 00:03.5 yes\n[00:04.000 --> 00:05.000] no 0:06-0:07"
   expect spoken(text) == "Hi|Ann|yes|no"
