@@ -95,6 +95,37 @@ test "wrapping and timing don't change the words" (pieces: List<(Piece, Gap)>, f
   expect spoken(wrapped, format) == spoken(one_line, format)
 }
 
+// The blocks of a WebVTT file, as its standard gives them. Only an empty line ends one.
+type Block = note(lines: List<Line>) | cue(has_name: Bool, lines: List<Line>)
+type Line = word | indented_word | space | tab
+
+fn Line.text(self, word: Str) -> Text {
+  match self {
+    :word => "{word}\n"
+    :indented_word => "  {word} \r\n"
+    :space => " \n"
+    :tab => "\t\r\n"
+  }
+}
+
+test "a WebVTT file's words are just those of its cues" (blocks: List<Block>) {
+  var text = "WEBVTT\n", expected = List<Text>()
+  for at, block in blocks {
+    match block {
+      :note(lines) => text.add("\nNOTE\n" + lines.map(line => line.text("aside")).join(""))
+      :cue(has_name, lines) => {
+        text.add("\n{if has_name { "name\n" } else { "" }}00:01.000 --> 00:02.000\n")
+        for line in lines {
+          text.add(line.text("said{at}"))
+          if line is :word | :indented_word { expected.push("said{at}") }
+        }
+      }
+    }
+  }
+
+  expect spoken(text, :vtt) == expected.join("|")
+}
+
 test "any text can be read, and each word is where it's said to be" (text: Text, format: Format) {
   expect_true_positions(text, format)
 }
