@@ -37,14 +37,14 @@ spec fn is_speech(lines: [Str], at: Int, format: Format) -> Bool {
     and (format is :plain or (is_in_cue(lines, at + 1, format) and not is_timing(lines[at])))
 }
 
-// A cue starts at its timing. In WebVTT it ends at a blank line, which a note or a style may
-// follow.
+// A cue starts at its timing. In WebVTT it ends at an empty line, which a note or a style may
+// follow. A line of spaces isn't empty.
 spec fn is_in_cue(lines: [Str], end: Int, format: Format) -> Bool {
   decreases end
 
   if not (0 < end <= lines.size) { return false }
   is_timing(lines[end - 1])
-    or (is_in_cue(lines, end - 1, format) and not (format is :vtt and lines[end - 1].is_blank()))
+    or (is_in_cue(lines, end - 1, format) and not (format is :vtt and lines[end - 1].is_empty()))
 }
 
 pub fn read(text: Str, format: Format) -> Tokens {
@@ -62,7 +62,7 @@ pub fn read(text: Str, format: Format) -> Tokens {
         tokens.times.append(line.words().filter_map(token => parse_cue_time(token)))
         continue
       }
-    } else if format is :vtt and line.is_blank() {
+    } else if format is :vtt and line.is_empty() {
       is_inside = false
     }
 
