@@ -46,6 +46,16 @@ test "a tag may be wrapped, but a stray < hides no speech" {
   }
 }
 
+test "a tag inside a word doesn't split it" {
+  text = "0:01 --> 0:02\nthe <i>Times</i>'s view of a <b>Sky</b>-owned firm"
+  expect spoken(text, each(Format.srt, :vtt)) == "the|Times's|view|of|a|Sky-owned|firm"
+}
+
+test "a character reference is read as its character" {
+  text = "0:01 --> 0:02\n&gt;&gt; AT&amp;T, Ben &amp; Jerry and Dr&nbsp;Who&#39;s &nothing;"
+  expect spoken(text, each(Format.srt, :vtt)) == "AT&T|Ben|&|Jerry|and|Dr|Who's|&nothing"
+}
+
 test "cues that were shifted to before the start are still cues" {
   text = "1\n-00:00:03,000 --> -00:00:01,000\nHi\n\n2\n-00:00:01,000 --> 00:00:01,000\nthere\n"
   expect spoken(text, each(Format.srt, :vtt)) == "Hi|there"
