@@ -105,6 +105,40 @@ test "wrapping and timing don't change the words" (pieces: List<(Piece, Gap)>, f
   expect spoken(wrapped, format) == spoken(one_line, format)
 }
 
+table Style | tag: Str {
+  plain     | ""
+  italic    | "<i>"
+  bold_end  | "</B>"
+  class     | "<c.loud>"
+  color     | "<font\ncolor=\"red\">"
+  karaoke   | "<00:01.500>"
+  placement | `{\an8}`
+}
+
+// Each character that a viewer may see, and a way to escape it.
+table Letter | shown: Str | escaped: Str {
+  small      | "a"        | "&#97;"
+  accented   | "É"        | "&Eacute;"
+  space      | " "        | "&nbsp;"
+  apostrophe | "'"        | "&#x27;"
+  hyphen     | "-"        | "&#45;"
+  stop       | "."        | "&period;"
+  ampersand  | "&"        | "&amp;"
+  greater    | ">"        | "&gt;"
+}
+
+data Styled { style: Style, letter: Letter, is_escaped: Bool }
+
+fn Styled.text(self) -> Text {
+  @style.tag + if @is_escaped { @letter.escaped } else { @letter.shown }
+}
+
+test "styles and escapes never change the words" (letters: List<Styled>) {
+  marked_up = "0:01 --> 0:02\n" + letters.map(it => it.text()).join("")
+  shown = letters.map(it => it.letter.shown).join("")
+  expect parse(marked_up, each(Format.srt, :vtt)).words == parse(shown, :plain).words
+}
+
 // The blocks of a WebVTT file, as its standard gives them. Only an empty line ends one.
 type Block = note(lines: List<Line>) | cue(has_name: Bool, lines: List<Line>)
 type Line = word | indented_word | space | tab
