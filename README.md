@@ -52,7 +52,7 @@ With 3,000 hour-long episodes in one show, it started in 8 s and used under 200 
 
 | In src/ | What it has |
 |-|-|
-| tokens, words, changes | A transcript without its layout, its words, and the replacements between two versions |
+| tokens, markup, words, changes | A transcript without its layout or markup, its words, and the replacements between two versions |
 | regeneration, history | What a new version is, and what's remembered of it |
 | votes, suggestions | What a show has learned, and where it applies |
 | layout, store | File names, and the saved histories |

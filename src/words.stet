@@ -1,6 +1,7 @@
 // Finds the spoken words in a transcript, and leaves out markup and the punctuation around words.
 // The words are read from its tokens alone, so they can't depend on its layout.
 import unicode
+import ./markup
 import ./tokens { Format, Position }
 
 pub data Word { text: Text, starts_sentence: Bool }
@@ -10,7 +11,7 @@ pub data Word { text: Text, starts_sentence: Bool }
 pub data Speech { words: List<Word>, positions: List<Position>, times: List<Int> }
 
 pub fn spoken_in(text: Str, format: Format) -> List<Word> {
-  read_words(tokens.read(text, format).texts.join(" "), format).words
+  read_words(shown(tokens.read(text, format).texts.join(" "), format).text, format).words
 }
 
 // Rewrapping lines or adjusting timestamps never changes the words.
@@ -26,14 +27,33 @@ pub fn parse(text: Str, format: Format) -> Speech {
   claim result.words == spoken_in(text, format)
 
   found = tokens.read(text, format)
-  reader = read_words(found.texts.join(" "), format)
-  positions = reader.starts.map(start => {
-    token = found.positions[start.token]
-    Position { ..token, column: token.column + start.offset }
-  })
-
+  speech = found.texts.join(" ")
+  visible = shown(speech, format)
+  reader = read_words(visible.text, format)
+  positions = locate(reader.starts.map(start => visible.source_of(start)), speech, found.positions)
   times = if format is :plain { times_in_plain_text(text) } else { found.times }
   Speech { words: reader.words, positions, times }
+}
+
+fn shown(speech: Str, format: Format) -> markup.Shown {
+  if format is :plain { markup.verbatim(speech) } else { markup.strip(speech) }
+}
+
+// `offsets` are in order, and count bytes of `speech`, which is tokens with a space between each
+// two.
+fn locate(offsets: [Int], speech: Str, token_starts: [Position]) -> List<Position> {
+  var positions = List<Position>(), done = 0, token = 0, chars = 0
+  for offset in offsets {
+    for char in speech[done..offset].chars {
+      if char == ' ' { token += 1 }
+      chars = if char == ' ' { 0 } else { chars + 1 }
+    }
+
+    done = offset
+    positions.push(Position { ..token_starts[token], column: token_starts[token].column + chars })
+  }
+
+  positions
 }
 
 fn times_in_plain_text(text: Str) -> List<Int> {
@@ -45,56 +65,26 @@ fn times_in_plain_text(text: Str) -> List<Int> {
   times
 }
 
-// The index of a token, and a number of characters into it.
-data Place { token: Size = 0, offset: Size = 0 }
-
 type Reader {
   format: Format,
   words: List<Word> = [],
-  starts: List<Place> = [],
+  starts: List<Size> = [],  // Each word's offset, in bytes.
   times: List<Int> = [],
   is_sentence_start: Bool = true,
   // The last word ended in a hyphen. The next word joins it, since a line may be wrapped there.
   is_hyphenated: Bool = false,
 }
 
-// `speech` is tokens with one space between each two.
-fn read_words(speech: Str, format: Format) -> Reader {
-  var reader = Reader { format }, rest = speech, place = Place {}
+fn read_words(text: Str, format: Format) -> Reader {
+  var reader = Reader { format }, rest = text
   while not rest.is_empty() {
-    markup = if format is :plain { 0 } else { markup_size(rest) }
-    piece = rest[..if markup > 0 { markup } else { piece_size(rest) }]
-    if markup == 0 and piece != " " { reader.read_piece(piece, place) }
-    place.advance(piece)
+    piece = rest[..piece_size(rest)]
+    if piece != " " { reader.read_piece(piece, text.size - rest.size) }
     rest = rest[piece.size..]
   }
 
   reader
 }
-
-fn Place.advance(edit self, passed: Str) {
-  for char in passed.chars {
-    if char == ' ' { self = Place { token: @token + 1 } } else { @offset += 1 }
-  }
-}
-
-// The size of the tag that the text starts with, such as <v Ann> or {\an8}, or else 0.
-fn markup_size(text: Str) -> Int {
-  if not (text.starts_with("<") or text.starts_with(`{\`)) { return 0 }
-
-  // Stopping at the next opening keeps a run of unclosed tags from taking quadratic time.
-  end = text[1..].find_in(tag_edges) else return 0
-  if text[end + 1] is not '>' | '}' { return 0 }
-
-  // A tag may be wrapped like any other text, but the < of "<5 people" mustn't hide all the speech
-  // up to the next speaker's >>.
-  has_name = text[1].is_letter() or text[1] is '/' | '\\'
-  if text[..end + 1].has(' ') and not (has_name and end + 2 <= max_spaced_tag_bytes) { return 0 }
-  end + 2
-}
-
-const tag_edges = ascii_set("<>\{}")
-const max_spaced_tag_bytes = 200
 
 // The size of the separator that the text starts with, or else of all that comes before one.
 fn piece_size(text: Str) -> Int {
@@ -117,7 +107,7 @@ fn separator_size(first: Char, text: Str) -> Int {
   }
 }
 
-fn Reader.read_piece(edit self, piece: Str, place: Place) {
+fn Reader.read_piece(edit self, piece: Str, offset: Size) {
   (opening, word, closing) = split_punctuation(piece)
   if @format is :plain and tokens.timestamps_in(word) is some(times) {
     @times.append(times)
@@ -134,7 +124,7 @@ fn Reader.read_piece(edit self, piece: Str, place: Place) {
     @words[@words.size - 1].text.add(standard_form(opening) + standard_form(word))
   } else {
     @words.push(Word { text: standard_form(word), starts_sentence: @is_sentence_start })
-    @starts.push(Place { ..place, offset: place.offset + opening.char_count() })
+    @starts.push(offset + opening.size)
   }
 
   @is_hyphenated = closing.ends_with("-")

@@ -69,6 +69,12 @@ test "a word knows where it is, and whether it starts a sentence" {
   expect speech.words.map(word => word.starts_sentence) == [true, false, true, true, false]
 }
 
+test "a word's column counts the markup before it" {
+  speech = parse("0:01 --> 0:02\n&quot;<i>Zoë</i>'s&nbsp;&Eacute;t<b>é<br>so", :vtt)
+  expect speech.words.map(word => word.text) == ["Zoë's", "Été", "so"]
+  expect speech.positions.map(start => start.column) == [10, 25, 42]
+}
+
 table Piece | text: Str {
   word      | "word"
   name      | "Zoë,"
@@ -80,6 +86,8 @@ table Piece | text: Str {
   tag_end   | "Ann>"
   less      | "<3"
   speaker   | ">>"
+  styled    | "<i>Jaws</i>'s"
+  escaped   | "&gt;&#90;o&euml;&nbsp;R&amp;D"
 }
 
 type Gap = space | line | indent | cue(start: u16)
@@ -184,13 +192,18 @@ test "each word in a cue is where it's said to be" (
 }
 
 fn expect_true_positions(text: Str, format: Format) {
-  lines = text.lines()
+  (lines, found) = (text.lines(), tokens.read(text, format))
   speech = parse(text, format)
   expect speech.positions.size == speech.words.size
   for at, word in speech.words {
     start = speech.positions[at]
     chars = lines[start.line - 1].char_list()[start.column - 1..]
     rest = chars.map(char => "{char}").join("")
-    expect standard_form(rest).starts_with(word.text.cut('-').0)
+    expect not rest[0].is_space() and rest[0] is not '<' | '{'
+
+    // A tag inside the word may be wrapped.
+    later = found.texts[found.positions.count(token => token.line <= start.line)..]
+    speech_from_here = (rest.words().list() + later).join(" ")
+    expect standard_form(shown(speech_from_here, format).text).starts_with(word.text.cut('-').0)
   }
 }

@@ -79,6 +79,7 @@ awkward = {
     "one-line.txt": " ".join(speech(500_000)),
     "one-word.txt": "Shivon " * 200_000,
     "hyphens.txt": "a- " * 200_000,
+    "references.vtt": "0:01 --> 0:02\n" + "&amp;&#<i>a&b " * 200_000,
     "tags.srt": "0:01 --> 0:02\n" + "<a {\\b " * 200_000,
 }
 for name, text in awkward.items():
