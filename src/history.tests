@@ -71,3 +71,8 @@ test "only the first and last versions matter" (first: Version, saves: List<Vers
 
   expect history.edits(:plain) == expected
 }
+
+test "adjusting times that are written in seconds isn't an edit" {
+  versions = ["[0.00s -> 5.00s] {machine}", "[0.50s -> 5.50s] {machine}"]
+  expect after_saves(versions.map(text => text[..])) == "edited: "
+}
