@@ -113,6 +113,31 @@ test "wrapping and timing don't change the words" (pieces: List<(Piece, Gap)>, f
   expect spoken(wrapped, format) == spoken(one_line, format)
 }
 
+// The ways that transcription tools write a line's times in a .txt file.
+type Notation = minutes | whisper | unspaced | seconds | youtube | frames | drop_frames | premiere
+
+fn Notation.text(self, start: Int, end: Int) -> Text {
+  (from, to) = (start.zero_pad(2), end.zero_pad(2))
+  match self {
+    :minutes => "(1:{from}) "
+    :whisper => "[00:{from}.000 --> 00:{to}.500] "
+    :unspaced => "[00:{from}.000]"
+    :seconds => "[{start}.00s -> {end}.5s] "
+    :youtube => "0:00:{from}.000,0:00:{to}.500\n"
+    :frames => "00:00:{from}:12 - 00:00:{to}:03\n"
+    :drop_frames => "[00:00:{from};12] "
+    :premiere => "00;00;{from};12 - 00;00;{to};03\n"
+  }
+}
+
+test "a line's times are never words, and its words are never times" (times: List<(u8, u8)>) {
+  notation = each(Notation.all)
+  speech = "1990s 30s 2.5 1,000 1;2 v1.2s 1.250ms"
+  text = times.map(((start, end)) => notation.text(start, end) + speech).join("\n")
+  expect spoken(text) == times.map(_ => speech.replace(" ", "|")).join("|")
+  expect parse(text, :plain).times.size >= times.size
+}
+
 table Style | tag: Str {
   plain     | ""
   italic    | "<i>"
