@@ -21,7 +21,7 @@
 - Words are separated by spaces, dashes and brackets, so a language that's written without spaces isn't served. Punctuation around a word, subtitle markup, cue numbers and WebVTT notes are ignored. A word that ends in a hyphen joins the next, with any punctuation between them.
 - In subtitles, a character reference such as `&amp;` is read as its character. A style or a karaoke time may be inside a word, and any other tag separates words.
 - A subtitle tag may be wrapped. One that has a space in it has to start with a name and be at most 200 bytes, or it's read as speech. A cue's times may be negative.
-- In a .txt file, anything like 1:02 or 00:01:02.500 is a timestamp, even if it was spoken, or if it's half of a word that was wrapped at a hyphen, as in 9:00-ish. A time with no colon, such as 12.5s, is a word.
+- In a .txt file, anything like 1:02, 00:01:02.500, 00;01;02;12 or 62.5s is a timestamp, even if it was spoken, or if it's half of a word that was wrapped at a hyphen, as in 9:00-ish. A time such as 62.5, 62s or 1m02s is a word.
 - A correction replaces one to four words with one to four. Insertions, deletions and longer rewrites make an episode reviewed, but teach nothing.
 - A change of capitals is a correction, except for the capital that starts a sentence. The misheard phrase matches whatever its capitals.
 - A vote stays until the correction is undone in every place, and in every format of the episode.

@@ -106,17 +106,33 @@ fn is_timing(line: Str) -> Bool {
 
 // Only plain text has timestamps among its words, as in [1:02] or (1:02-1:07).
 fn is_timestamp(token: Str, format: Format) -> Bool {
-  format is :plain and timestamps_in(token.trim_chars(brackets)) is not none
+  if format is not :plain { return false }
+  inside = token.trim_chars(brackets)
+  inside.find_in(brackets) is none and timestamps_in(inside) is not none
 }
 
 const brackets = ascii_set("[]()")
 
-// Reads one timestamp, or a range such as 1:02-1:07.
+// Reads one timestamp, or a range such as 1:02-1:07 or 0:01:02.000,0:01:07.000.
 pub fn timestamps_in(word: Str) -> List<Int>? {
-  (start, end) = word.cut('-')
-  var times: List<Int> = [try parse_timestamp(start)]
-  if end is some(text) { times.push(try parse_timestamp(text)) }
+  if not (try word.get(0)).is_digit() { return none }
+  (start, end) = word.cut(if word.has(',') and word.count(".") == 2 { ',' } else { '-' })
+  var times: List<Int> = [try parse_plain_time(start)]
+  if end is some(text) { times.push(try parse_plain_time(text)) }
   times
+}
+
+// Plain text also has timecodes, as in 00;01;02;12, and seconds, as in 62.5s. Seconds need their
+// fraction, since 1990s is a word.
+fn parse_plain_time(text: Str) -> Int? {
+  if text.count(":") + text.count(";") == 3 { return parse_timestamp(text.replace(";", ":")) }
+  if text.strip_suffix("s") is some(seconds)
+      and seconds.has('.')
+      and seconds.to_float() is not none {
+    return parse_timestamp("0:" + seconds)
+  }
+
+  parse_timestamp(text)
 }
 
 // Shifting a whole file can move its first cues to before the start.

@@ -59,7 +59,7 @@ fn locate(offsets: [Int], speech: Str, token_starts: [Position]) -> List<Positio
 fn times_in_plain_text(text: Str) -> List<Int> {
   var times = List<Int>()
   for token in text.words() {
-    if token.has(':') { times.append(read_words(token, :plain).times) }
+    if token.bytes.any(byte => byte.is_digit()) { times.append(read_words(token, :plain).times) }
   }
 
   times
