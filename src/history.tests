@@ -24,6 +24,14 @@ test "putting the edited version back undoes a regeneration" {
     == "edited regenerated regenerated restored: John"
 }
 
+test "the edited version can be put back after the machine writes its first text again" {
+  // It took two saves, each of which kept most of the words.
+  half = "today John tells us how they run Kubernetes at home"
+  whole = "tonight John shows you why they run Kubernetes at home"
+  expect after_saves([machine, half, whole, machine, whole])
+    == "edited edited regenerated restored: tonight John shows you why, Kubernetes, home"
+}
+
 test "rewrapping a regenerated transcript doesn't lose the edited version" {
   expect after_saves([machine, fixed, other, other + "\n", "yet more", fixed])
     == "edited regenerated edited regenerated restored: John"
