@@ -78,11 +78,21 @@ pub fn History.record(edit self, text: Str, format: Format) -> Outcome {
   }
 
   // A save that looks like a regeneration is never taken for an editor's corrections.
-  claim if result is :edited and text != old @draft.original {
+  claim if result is :edited {
     not regeneration.is_regeneration(
       words.parse(old @draft.latest, format),
       words.parse(text, format),
     )
+  }
+
+  // No corrections are overwritten wholesale without being kept, so that they can be put back.
+  claim if not spoken_in(text, format).is_empty()
+      and not (old self).edits(format).is_empty()
+      and regeneration.is_regeneration(
+        words.parse(old @draft.latest, format),
+        words.parse(text, format),
+      ) {
+    text == old @draft.latest or @replaced == old @draft
   }
 
   // A restored version has just the corrections that it had when it was replaced.
