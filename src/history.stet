@@ -138,7 +138,7 @@ fn History.replace_draft(edit self, take draft: Draft, format: Format) {
 
 fn History.classify(self, text: Str, format: Format) -> Outcome {
   claim (result is :unchanged) == (text == @draft.latest)
-  claim if text == @draft.original { result is :unchanged | :edited }
+  claim if text == @draft.original { result is :unchanged | :edited | :regenerated }
   claim if result is :emptied { spoken_in(text, format).is_empty() }
   claim if result is :restored {
     @replaced is some(draft)
@@ -150,18 +150,18 @@ fn History.classify(self, text: Str, format: Format) -> Outcome {
     result is :unchanged | :emptied | :edited
   }
 
-  claim if result is :edited and text != @draft.original {
+  claim if result is :edited {
     not regeneration.is_regeneration(words.parse(@draft.latest, format), words.parse(text, format))
   }
 
   if text == @draft.latest { return :unchanged }
-  if text == @draft.original { return :edited }
+  (before, after) = (words.parse(@draft.latest, format), words.parse(text, format))
+
+  // This is an undo, or else the same machine has been run again.
+  if text == @draft.original { return edit_or_regeneration(before, after) }
 
   // A failed save often leaves an empty file, which shouldn't cost the episode its history.
-  after = words.parse(text, format)
   if after.words.is_empty() { return :emptied }
-
-  before = words.parse(@draft.latest, format)
 
   // It isn't putting the replaced version back if it only rewraps this one, or undoes its edits.
   if @replaced is some(draft)
@@ -172,6 +172,10 @@ fn History.classify(self, text: Str, format: Format) -> Outcome {
   }
 
   if only_grew(before.words, after.words) and @edits(format).is_empty() { return :extended }
+  edit_or_regeneration(before, after)
+}
+
+fn edit_or_regeneration(before: words.Speech, after: words.Speech) -> Outcome {
   if regeneration.is_regeneration(before, after) { :regenerated } else { :edited }
 }
 
