@@ -94,3 +94,77 @@ test "suggestions that can't be saved are removed, so that an undone correction 
   while library.is_in_pass() { library.step() }
   expect library.has_problems() and transcripts.all(name => library.suggestions_of(name) is none)
 }
+
+// One real episode with twelve places to fix, in a library that's otherwise left alone.
+type Desk {
+  library: Library,
+  // Some other transcript is being written all along, as a live show's would be.
+  is_busy: Bool,
+  name: Text = "news/0.txt",
+  fixes: Fixes = 0,
+}
+
+type Fixes = Int where 0 <= it <= 12
+
+fn with_fixes(fixes: Int) -> Text {
+  List.filled_by(12, at => "w{at} {if at < fixes { "Fix" } else { "bad" }}{at} x{at}").join(" ")
+}
+
+fn Desk.new(is_busy: Bool) -> Desk {
+  io.make_folders("shows/news")
+  var desk = Desk { library: open(), is_busy }
+  desk.save("news/next.txt", "{with_fixes(0)} {with_fixes(12)}")
+  desk.save("news/0.txt", with_fixes(0))
+  desk
+}
+
+fn Desk.pass(edit self) {
+  @library.begin_pass(unsettled: if @is_busy { Set.of(["news/live.txt"]) } else { Set() })
+  while @library.is_in_pass() { @library.step() }
+}
+
+fn Desk.save(edit self, name: Str, text: Str) {
+  @library.folder.save(name, text)
+  @library.expect_new_version(name)
+  @pass()
+}
+
+fn Desk.remove(edit self, name: Str) {
+  @library.folder.remove(name)
+  @pass()
+}
+
+fn Desk.move(edit self, from: Str, to: Str) {
+  text = @library.folder.read_text(from)
+  @library.folder.remove(from)
+  @save(to, text)
+}
+
+// Makes or undoes one fix with each save.
+fn Desk.edit_until(edit self, name: Str, fixes: Fixes) {
+  while @fixes != fixes {
+    @fixes += (fixes - @fixes).sign()
+    @save(name, with_fixes(@fixes))
+  }
+}
+
+fn Desk.edit_a_copy(edit self, fixes: Fixes) {
+  @save("news/copy.txt", with_fixes(@fixes))
+  @edit_until("news/copy.txt", fixes)
+}
+
+// Each fix that the episode has now has one vote, and nothing else has any.
+fn Desk.expect_votes(self) {
+  lines = @library.suggestions_of("news/next.txt") else panic("the next episode is unreviewed")
+  expect lines.lines().filter_map(line => line.cut_text(": ").1).join("\n")
+    == List.filled_by(@fixes, at => "\"bad{at}\" -> \"Fix{at}\" (1 episode)").join("\n")
+  expect (@library.suggestions_of(@name) is none) == (@fixes > 0)
+}
+
+test "a backup doesn't revive a moved working copy's vote while another file is busy" {
+  var desk = Desk.new(is_busy: true)
+  desk.edit_a_copy(1)
+  desk.move("news/copy.txt", "news/0.txt")
+  desk.save("news/backup.txt", with_fixes(1))
+  desk.expect_votes()
+}
