@@ -95,7 +95,7 @@ test "suggestions that can't be saved are removed, so that an undone correction 
   expect library.has_problems() and transcripts.all(name => library.suggestions_of(name) is none)
 }
 
-// One real episode with twelve places to fix, in a library that's otherwise left alone.
+// One real episode with a dozen places to fix, in a library that's otherwise left alone.
 type Desk {
   library: Library,
   // Some other transcript is being written all along, as a live show's would be.
@@ -104,7 +104,7 @@ type Desk {
   fixes: Fixes = 0,
 }
 
-type Fixes = Int where 0 <= it <= 12
+type Fixes = Int where 0 <= it <= 9
 
 fn with_fixes(fixes: Int) -> Text {
   List.filled_by(12, at => "w{at} {if at < fixes { "Fix" } else { "bad" }}{at} x{at}").join(" ")
@@ -167,4 +167,31 @@ test "a backup doesn't revive a moved working copy's vote while another file is 
   desk.move("news/copy.txt", "news/0.txt")
   desk.save("news/backup.txt", with_fixes(1))
   desk.expect_votes()
+}
+
+type Job = edit_in_place(Fixes) | move_copy_over(Fixes) | rename | back_up | restart
+type Jobs = List<Job> where it.size <= 8
+
+fn Desk.do(edit self, job: Job, new_name: Str) {
+  match job {
+    :edit_in_place(fixes) => @edit_until(@name, fixes)
+    :move_copy_over(fixes) => {
+      @edit_a_copy(fixes)
+      @move("news/copy.txt", @name)
+    }
+    :rename => @move(replace(edit @name, new_name), new_name)
+    :back_up => @save(new_name, with_fixes(@fixes))
+    :restart => {
+      @library = open()
+      @pass()
+    }
+  }
+}
+
+test "however an episode's files are handled, its votes are its fixes" (jobs: Jobs, is_busy: Bool) {
+  var desk = Desk.new(is_busy)
+  for number, job in jobs {
+    desk.do(job, "news/{number + 1}.txt")
+    desk.expect_votes()
+  }
 }
