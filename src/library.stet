@@ -47,11 +47,15 @@ spec fn is_publishing(pass: Pass) -> Bool {
 // Everything in the library, by name, apart from what's inside hidden folders.
 type Listing = Map<Text, io.Stat>
 
+fn is_transcript(name: Str, stat: io.Stat) -> Bool {
+  stat.kind is :file and layout.format_of(name) is not none
+}
+
 data Pass {
   listing: Listing = Map(),
   unsettled: Set<Text> = Set(),
   steps: Deque<Step> = Deque(),
-  // Something couldn't be read that a later pass may be able to read.
+  // Something couldn't be listed that a later pass may be able to list.
   has_gaps: Bool = false,
 }
 
@@ -105,9 +109,8 @@ pub fn Library.begin_pass(edit self, unsettled: Set<Text> = Set()) {
     @seen.has(name) and listing.get(layout.suggestions_for(name)) == stat
   })
 
-  var changed = listing.keys().filter(name => {
-    listing[name].kind is :file and layout.format_of(name) is not none and not @seen.has(name)
-  })
+  var changed =
+    listing.keys().filter(name => is_transcript(name, listing[name]) and not @seen.has(name))
 
   // New names go first, so that a renamed transcript claims its history before a known one with the
   // same text can be mistaken for it.
@@ -127,8 +130,6 @@ pub fn Library.step(edit self, moves: Moves = Moves.new()) {
   match @pass.steps.pop_front() else return {
     :learn(name) => if not @pass.unsettled.has(name) { @learn_from(name, moves) }
     :count => {
-      // A superseded transcript may only have been renamed, to a name that this pass didn't read.
-      if @pass.unsettled.is_empty() and not @pass.has_gaps { @store.forget_superseded(@folder) }
       @count_votes()
       @plan_publishing()
     }
@@ -144,6 +145,7 @@ fn Library.list(edit self) -> Listing {
     on_failure: (_, failure) => failures.push(failure),
   )
   for failure in failures { @report(failure) }
+  @pass.has_gaps = failures.any(failure => failure.reason is not :denied)
   Map.of(entries, entry => (entry.name, entry.stat))
 }
 
@@ -167,11 +169,26 @@ fn Library.learn_from(edit self, name: Str, moves: Moves) {
 
 // Finds the transcript that has gone from the library and turned up under this name.
 fn Library.former_name(self, name: Str, text: Str, moves: Moves) -> Text? {
-  candidates = moves.former_names(name) + @store.names_with_latest(text)
-  candidates.first_where(former => {
-    @store.has(former)
-      and not @pass.listing.has(former)
-      and layout.format_of(former) == layout.format_of(name)
+  if moves.former_names(name).first_where(former => @could_be(former, name)) is some(former) {
+    return former
+  }
+
+  former = try @store.names_with_latest(text).first_where(former => @could_be(former, name))
+  if @store.has(name) and @may_have_missed_a_copy_of(name) { none } else { former }
+}
+
+fn Library.could_be(self, former: Str, name: Str) -> Bool {
+  @store.has(former)
+    and not @pass.listing.has(former)
+    and layout.format_of(former) == layout.format_of(name)
+}
+
+// If so, a transcript that had this one's text may only have been renamed, and its new name will
+// need its history.
+fn Library.may_have_missed_a_copy_of(self, name: Str) -> Bool {
+  size = @pass.listing[name].size
+  @pass.has_gaps or @pass.listing.any((other, stat) => {
+    stat.size == size and is_transcript(other, stat) and not @store.has(other)
   })
 }
 
@@ -183,7 +200,7 @@ fn Library.follow_rename(edit self, from: Str, to: Str) {
 
   // A working copy that's moved over its original brings its fixes along in its text. If it kept
   // its own votes too, the episode would vote twice.
-  if @store.has(to) { @store.supersede(@folder, from) } else { @store.rename(@folder, from, to) }
+  if @store.has(to) { @store.forget(@folder, from) } else { @store.rename(@folder, from, to) }
   Log.line("{to}: moved from {from}")
 }
 
@@ -289,7 +306,6 @@ fn Library.withdraw(edit self, transcript: Str) {
 }
 
 fn Library.report(edit self, failure: io.Error) {
-  if failure.reason is not :denied | :not_utf8 { @pass.has_gaps = true }
   if failure.reason is :canceled { return }
   problem = "{failure}"
   if not (@problems.has(problem) or @logged_problems.has(problem)) { Log.line("{failure}") }

@@ -13,8 +13,7 @@ import ./tokens { Format }
 data Record {
   name: Text,
   history: History,
-  // Another transcript has taken this one's text, and votes for it. The record is only kept until
-  // it's certain that this one has gone.
+  // Earlier versions of the program set this on a history that they had yet to remove.
   is_superseded: Bool = false,
 }
 
@@ -23,7 +22,6 @@ Record is Bytes { is_saved = true }
 data Summary {
   number: Int,       // Which file has the record.
   digest: [u8; 32],  // Of the latest version.
-  is_superseded: Bool,
   is_edited: Bool,
   corrections: List<Change>,
   draft: ProofOnly<Draft>,  // The versions that this sums up.
@@ -32,9 +30,7 @@ data Summary {
 pub type Store { summaries: Map<Text, Summary> = Map(), next_number: Int = 1 }
   // What's kept in memory is never out of step with the versions that were last saved or loaded.
   claim every name, summary in @summaries { is_true_summary(summary, name) }
-  claim every name, summary in @summaries {
-    summary.is_edited == (not summary.is_superseded and is_edited(summary.draft, name))
-  }
+  claim every name, summary in @summaries { summary.is_edited == is_edited(summary.draft, name) }
   // A new history never takes another's file.
   claim every _, summary in @summaries { summary.number < @next_number }
 
@@ -44,7 +40,12 @@ pub fn Store.open(folder: io.Folder) -> Store {
   var store = Store {}
   for file in folder.list_names(layout.state_folder) {
     number = file.strip_suffix(layout.history_ending)?.to_int() else continue
-    store.remember(number, load(folder, number))
+    record = load(folder, number)
+    if record.is_superseded {
+      folder.remove(layout.history_file(number))
+    } else {
+      store.remember(number, record)
+    }
   }
 
   store
@@ -66,19 +67,12 @@ fn format_of(transcript: Str) -> Format {
 
 fn Store.remember(edit self, number: Int, record: Record) {
   claim @differs_only_in(old self, [record.name])
-  claim @draft_of(record.name)
-    == if record.is_superseded { none } else { some(record.history.draft) }
+  claim @draft_of(record.name) == record.history.draft
 
-  edits: Set<Change> = if record.is_superseded {
-    Set()
-  } else {
-    record.history.edits(format_of(record.name))
-  }
-
+  edits = record.history.edits(format_of(record.name))
   @summaries[record.name] = Summary {
     number,
     digest: sha256.sha256(record.history.draft.latest),
-    is_superseded: record.is_superseded,
     is_edited: not edits.is_empty(),
     corrections: edits.keys().filter(change => change.is_correction()),
     draft: proof_only(record.history.draft),
@@ -96,16 +90,16 @@ pub fn Store.has(self, name: Str) -> Bool { @summaries.has(name) }
 
 pub fn Store.is_up_to_date(self, name: Str, text: Str) -> Bool {
   summary = @summaries.get(name) else return false
-  not summary.is_superseded and summary.digest == sha256.sha256(text)
+  summary.digest == sha256.sha256(text)
 }
 
 // Edited ones come first: if a renamed transcript took a mere copy's history, its own votes could
-// never be taken back. Superseded ones come last, since reviving one would double its votes.
+// never be taken back.
 pub fn Store.names_with_latest(self, text: Str) -> List<Text> {
   digest = sha256.sha256(text)
   @summaries
     .filter_map((name, summary) => if summary.digest == digest { copy name } else { none })
-    .sorted_by(name => (@summaries[name].is_superseded, not @summaries[name].is_edited))
+    .sorted_by(name => not @summaries[name].is_edited)
 }
 
 // Starts a history, with this text as the machine's version.
@@ -134,7 +128,7 @@ pub fn Store.update(edit self, folder: io.Folder, name: Str, text: Str) -> Outco
   number = @summaries[name].number
   var updated = load(folder, number).history
   outcome = updated.record(text, format_of(name))
-  @save(folder, number, Record { name, history: updated, is_superseded: false })
+  @save(folder, number, Record { name, history: updated })
   outcome
 }
 
@@ -149,28 +143,17 @@ pub fn Store.rename(edit self, folder: io.Folder, from: Str, to: Str) {
   }
 
   number = @summaries[from].number
-  @save(folder, number, Record { ..load(folder, number), name: to, is_superseded: false })
+  @save(folder, number, Record { ..load(folder, number), name: to })
   _ = @summaries.swap_remove(from)
 }
 
-pub fn Store.supersede(edit self, folder: io.Folder, name: Str) {
+pub fn Store.forget(edit self, folder: io.Folder, name: Str) {
   require @has(name)
   claim @differs_only_in(old self, [name])
   claim if succeeds { @draft_of(name) is none }
 
-  number = @summaries[name].number
-  @save(folder, number, Record { ..load(folder, number), name, is_superseded: true })
-}
-
-// Otherwise a later copy of its text, or a new file with its name, would bring its votes back.
-pub fn Store.forget_superseded(edit self, folder: io.Folder) {
-  claim @differs_only_in(old self, [])
-
-  for _, summary in @summaries {
-    if summary.is_superseded { folder.remove(layout.history_file(summary.number)) }
-  }
-
-  @summaries.retain((_, summary) => not summary.is_superseded)
+  folder.remove(layout.history_file(@summaries[name].number))
+  _ = @summaries.swap_remove(name)
 }
 
 pub fn Store.correction_count(self, name: Str) -> Size { @summaries[name].corrections.size }
@@ -223,8 +206,7 @@ pub fn Store.reviewed_episodes(self) -> Set<Text> {
 
 spec fn is_true_summary(summary: Summary, name: Str) -> Bool {
   every change: Change {
-    summary.corrections.has(change)
-      == (not summary.is_superseded and has_correction(summary.draft, name, change))
+    summary.corrections.has(change) == has_correction(summary.draft, name, change)
   }
 }
 
@@ -241,13 +223,9 @@ spec fn is_edited(draft: Draft, name: Str) -> Bool {
   layout.format_of(name) is some(format) and not draft.edits(format).is_empty()
 }
 
-// The versions that a transcript votes by, which is none if it's unknown or superseded.
+// The versions that a transcript votes by, which is none if it's unknown.
 pub spec fn Store.draft_of(self, name: Text) -> Draft? {
-  if @summaries.get(name) is some(summary) and not summary.is_superseded {
-    summary.draft
-  } else {
-    none
-  }
+  if @summaries.get(name) is some(summary) { summary.draft } else { none }
 }
 
 pub spec fn Store.votes_for(self, name: Text, correction: Change) -> Bool {

@@ -10,9 +10,9 @@ fn with_one_fix(folder: io.Folder) -> Store {
 }
 
 // Every field but the one that only proofs keep, which can't be compared.
-fn Store.contents(self) -> (Map<Text, (Int, [u8; 32], Bool, Bool, List<Change>)>, Int) {
+fn Store.contents(self) -> (Map<Text, (Int, [u8; 32], Bool, List<Change>)>, Int) {
   summaries = @summaries.map((name, it) => {
-    (copy name, (it.number, it.digest, it.is_superseded, it.is_edited, copy it.corrections))
+    (copy name, (it.number, it.digest, it.is_edited, copy it.corrections))
   })
 
   (Map.of_pairs(summaries), @next_number)
@@ -36,15 +36,20 @@ test "a damaged history is reported, and not written over" {
   expect folder.read_text(layout.history_file(1)) == "junk"
 }
 
-test "a superseded history has no votes, is the last choice for a rename, and can be forgotten" {
+test "a forgotten history has no votes, and no rename can take it" {
   folder = io.Folder.open_or_create("shows")
   var store = with_one_fix(folder)
   _ = store.update(folder, "news/2.txt", "so John said hi")
-  store.supersede(folder, "news/1.txt")
-  expect store.ballots("news").map(ballot => ballot.corrections.size) == [0, 1]
-  expect store.names_with_latest("so John said hi") == ["news/2.txt", "news/1.txt"]
-
-  store.forget_superseded(folder)
+  store.forget(folder, "news/1.txt")
+  expect store.ballots("news").map(ballot => ballot.corrections.size) == [1]
   expect store.names_with_latest("so John said hi") == ["news/2.txt"]
   expect Store.open(folder).contents() == store.contents()
+}
+
+test "a history that an earlier version marked as superseded is dropped" {
+  folder = io.Folder.open_or_create("shows")
+  _ = with_one_fix(folder)
+  file = layout.history_file(1)
+  folder.save(file, bytes.encode(Record { ..load(folder, 1), is_superseded: true }))
+  expect not Store.open(folder).has("news/1.txt") and not folder.exists(file)
 }
