@@ -104,7 +104,7 @@ type Desk {
   fixes: Fixes = 0,
 }
 
-type Fixes = Int where 0 <= it <= 9
+type Fixes = Int where 0 <= it <= 12
 
 fn with_fixes(fixes: Int) -> Text {
   List.filled_by(12, at => "w{at} {if at < fixes { "Fix" } else { "bad" }}{at} x{at}").join(" ")
@@ -166,6 +166,13 @@ test "a backup doesn't revive a moved working copy's vote while another file is 
   desk.edit_a_copy(1)
   desk.move("news/copy.txt", "news/0.txt")
   desk.save("news/backup.txt", with_fixes(1))
+  desk.expect_votes()
+}
+
+test "a working copy's fixes are all kept when it's moved over its original, however many" {
+  var desk = Desk.new(is_busy: false)
+  desk.edit_a_copy(12)
+  desk.move("news/copy.txt", "news/0.txt")
   desk.expect_votes()
 }
 
