@@ -176,14 +176,23 @@ test "a working copy's fixes are all kept when it's moved over its original, how
   desk.expect_votes()
 }
 
-type Job = edit_in_place(Fixes) | move_copy_over(Fixes) | rename | back_up | restart
+// Ten or more changes in one save would be a regeneration.
+table Progress | fixes: Fixes {
+  untouched    | 0
+  begun        | 1
+  halfway      | 6
+  nearly       | 11
+  finished     | 12
+}
+
+type Job = edit_in_place(Progress) | move_copy_over(Progress) | rename | back_up | restart
 type Jobs = List<Job> where it.size <= 8
 
 fn Desk.do(edit self, job: Job, new_name: Str) {
   match job {
-    :edit_in_place(fixes) => @edit_until(@name, fixes)
-    :move_copy_over(fixes) => {
-      @edit_a_copy(fixes)
+    :edit_in_place(progress) => @edit_until(@name, progress.fixes)
+    :move_copy_over(progress) => {
+      @edit_a_copy(progress.fixes)
       @move("news/copy.txt", @name)
     }
     :rename => @move(replace(edit @name, new_name), new_name)
