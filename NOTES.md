@@ -39,7 +39,7 @@
 - An episode is a transcript's path without its extension, so ep1.srt and ep1.txt share a vote and a review. A copy under another name is another episode.
 - Transcripts at the top of the folder make up one more show. Hidden names and symbolic links are passed over.
 - A renamed transcript keeps its history, and its votes go to the show that it's now in. It's recognized if the watcher saw the rename, or if its text is just that of a transcript that has gone, and only if its old name isn't in use again by the next pass. If several have gone with that text, an edited one is chosen.
-- A transcript that's moved over another counts as a save of that one, and gives up its own votes.
+- A transcript that's moved over another gives up its own votes. Its first version counts as a save of the other, and its edits stay edits, however many there are.
 - An unreviewed transcript has a suggestions file even when there's nothing to suggest. Any file named TRANSCRIPT.suggestions belongs to the program, which rewrites or removes it.
 - A transcript that can't be read, or is still open for writing, is logged, keeps its votes and has no suggestions file. For another user's file, a writer that pauses for over a minute is taken to have finished.
 - The watcher also looks every minute, to retry what failed and to find changes that had no event.

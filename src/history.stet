@@ -114,6 +114,16 @@ pub fn History.record(edit self, text: Str, format: Format) -> Outcome {
   outcome
 }
 
+// Takes in a working copy. The version that it began with is a save like any other, but what was
+// done to it since is known to be editing, however much it adds up to.
+pub fn History.absorb(edit self, working_copy: Draft, format: Format) {
+  claim @draft.latest == working_copy.latest
+  claim @draft.original == (old self).after_saving(working_copy.original, format).draft.original
+
+  self = @after_saving(working_copy.original, format)
+  @draft.latest = working_copy.latest
+}
+
 // This lets other modules' claims refer to what `record` does.
 pub fn History.after_saving(self, text: Str, format: Format) -> History {
   var next = copy self

@@ -198,9 +198,9 @@ fn Library.follow_rename(edit self, from: Str, to: Str) {
 
   @shows_to_count.add(layout.show_of(from))
 
-  // A working copy that's moved over its original brings its fixes along in its text. If it kept
-  // its own votes too, the episode would vote twice.
-  if @store.has(to) { @store.forget(@folder, from) } else { @store.rename(@folder, from, to) }
+  // If a working copy that's moved over its original kept its own votes, the episode would vote
+  // twice.
+  if @store.has(to) { @store.absorb(@folder, from, to) } else { @store.rename(@folder, from, to) }
   Log.line("{to}: moved from {from}")
 }
 

@@ -147,6 +147,23 @@ pub fn Store.rename(edit self, folder: io.Folder, from: Str, to: Str) {
   _ = @summaries.swap_remove(from)
 }
 
+// Puts a working copy's edits in its original's history, and drops its own.
+pub fn Store.absorb(edit self, folder: io.Folder, from: Str, into: Str) {
+  require @has(from) and @has(into)
+  claim @differs_only_in(old self, [from, into])
+  claim if succeeds { @draft_of(from) is none }
+
+  if @summaries[from].is_edited {
+    working_copy = load(folder, @summaries[from].number).history.draft
+    number = @summaries[into].number
+    var updated = load(folder, number).history
+    updated.absorb(working_copy, format_of(into))
+    @save(folder, number, Record { name: into, history: updated })
+  }
+
+  @forget(folder, from)
+}
+
 pub fn Store.forget(edit self, folder: io.Folder, name: Str) {
   require @has(name)
   claim @differs_only_in(old self, [name])
