@@ -176,6 +176,23 @@ test "a working copy's fixes are all kept when it's moved over its original, how
   desk.expect_votes()
 }
 
+test "a working copy that's copied back, and removed later, leaves no vote behind" {
+  var desk = Desk.new(is_busy: false)
+  desk.edit_a_copy(1)
+  desk.save("news/0.txt", with_fixes(1))
+  desk.remove("news/copy.txt")
+  desk.expect_votes()
+}
+
+test "a fix can be undone after a rename that was done by copying, and removing later" {
+  var desk = Desk.new(is_busy: false)
+  desk.edit_until("news/0.txt", 1)
+  desk.save("news/final.txt", with_fixes(1))
+  desk.remove(replace(edit desk.name, "news/final.txt"))
+  desk.edit_until("news/final.txt", 0)
+  desk.expect_votes()
+}
+
 // Ten or more changes in one save would be a regeneration.
 table Progress | fixes: Fixes {
   untouched    | 0
