@@ -134,8 +134,14 @@ fn Desk.remove(edit self, name: Str) {
   @pass()
 }
 
-fn Desk.move(edit self, from: Str, to: Str) {
+// A slow move is a copy and a removal, with a pass between them.
+fn Desk.move(edit self, from: Str, to: Str, is_slow: Bool = false) {
   text = @library.folder.read_text(from)
+  if is_slow {
+    @save(to, text)
+    return @remove(from)
+  }
+
   @library.folder.remove(from)
   @save(to, text)
 }
@@ -202,17 +208,23 @@ table Progress | fixes: Fixes {
   finished     | 12
 }
 
-type Job = edit_in_place(Progress) | move_copy_over(Progress) | rename | back_up | restart
+type Job =
+  | edit_in_place(Progress)
+  | move_copy_over(Progress, is_slow: Bool)
+  | rename(is_slow: Bool)
+  | back_up
+  | restart
+
 type Jobs = List<Job> where it.size <= 8
 
 fn Desk.do(edit self, job: Job, new_name: Str) {
   match job {
     :edit_in_place(progress) => @edit_until(@name, progress.fixes)
-    :move_copy_over(progress) => {
+    :move_copy_over(progress, is_slow) => {
       @edit_a_copy(progress.fixes)
-      @move("news/copy.txt", @name)
+      @move("news/copy.txt", @name, is_slow)
     }
-    :rename => @move(replace(edit @name, new_name), new_name)
+    :rename(is_slow) => @move(replace(edit @name, new_name), new_name, is_slow)
     :back_up => @save(new_name, with_fixes(@fixes))
     :restart => {
       @library = open()
