@@ -5,7 +5,7 @@
 - **Where does editing end and regeneration begin?** Nothing marks a regeneration, so it's judged by the thresholds below, which want trying on real transcripts. A very heavy edit in one save is taken for one, and teaches nothing. A regeneration that stays under them is taken for an edit.
 - **Do earlier votes outlive a regeneration?** Here they don't: the fixes are no longer in the text, and the episode is unreviewed again.
 - **Do votes outlive the transcript?** Here they do, since moving a finished episode to an archive undoes nothing.
-- **What makes two files one episode?** Here it's only the name, so one real episode can still vote twice: if a fixed working copy is copied over its original and isn't removed until a later pass, or if just one of an episode's fixed formats is renamed. The extra vote outlives its file. Telling episodes by their words would stop that.
+- **What makes two files one episode?** Here it's the name, so one real episode votes twice while it has fixed files under two names, such as a working copy that's kept, or ep1.srt and final.txt. Telling episodes by their words would stop that.
 
 ## Rules that must always hold
 1. My transcripts are never altered.
@@ -40,6 +40,7 @@
 - Transcripts at the top of the folder make up one more show. Hidden names and symbolic links are passed over.
 - A renamed transcript keeps its history, and its votes go to the show that it's now in. It's recognized if the watcher saw the rename, or if its text is just that of a transcript that has gone, and only if its old name isn't in use again by the next pass. If several have gone with that text, an edited one is chosen.
 - A transcript that's moved over another gives up its own votes. Its first version counts as a save of the other, and its edits stay edits, however many there are.
+- A move may be a copy and a later removal. So an edited transcript that has gone is merged with one in its show and format that has just its text, or has made all of its corrections to the same machine's version. That waits while a new file of the same size can't be read.
 - An unreviewed transcript has a suggestions file even when there's nothing to suggest. Any file named TRANSCRIPT.suggestions belongs to the program, which rewrites or removes it.
 - A transcript that can't be read, or is still open for writing, is logged, keeps its votes and has no suggestions file. For another user's file, a writer that pauses for over a minute is taken to have finished.
 - The watcher also looks every minute, to retry what failed and to find changes that had no event.

@@ -130,6 +130,7 @@ pub fn Library.step(edit self, moves: Moves = Moves.new()) {
   match @pass.steps.pop_front() else return {
     :learn(name) => if not @pass.unsettled.has(name) { @learn_from(name, moves) }
     :count => {
+      @follow_slow_moves(moves)
       @count_votes()
       @plan_publishing()
     }
@@ -202,6 +203,26 @@ fn Library.follow_rename(edit self, from: Str, to: Str) {
   // twice.
   if @store.has(to) { @store.absorb(@folder, from, to) } else { @store.rename(@folder, from, to) }
   Log.line("{to}: moved from {from}")
+}
+
+// A move may be a copy and a later removal, so that a pass sees both names. Without this, the
+// removed one would keep votes that nobody could take back.
+fn Library.follow_slow_moves(edit self, moves: Moves) {
+  proved require @pass.steps.is_empty()
+  claim @pass.steps.is_empty()
+
+  // These may be halfway through a save, or have been renamed to a file that hasn't been read yet.
+  var pending = copy @pass.unsettled
+  for name in @pass.unsettled { pending.extend(moves.former_names(name)) }
+
+  present = @seen.keys().sorted_by(name => @seen[name].modified)
+  found = @store.twins(name => not (@pass.listing.has(name) or pending.has(name)), present)
+  for twins in found {
+    if @may_have_missed_a_copy_of(twins.present) { continue }
+    @shows_to_count.extend([layout.show_of(twins.gone), layout.show_of(twins.present)])
+    @store.merge(@folder, twins)
+    Log.line("{twins.present}: same episode as {twins.gone}, which has gone")
+  }
 }
 
 fn Library.record_version(edit self, name: Str, text: Str) {

@@ -234,9 +234,69 @@ fn Desk.do(edit self, job: Job, new_name: Str) {
 }
 
 test "however an episode's files are handled, its votes are its fixes" (jobs: Jobs, is_busy: Bool) {
+  try_jobs(jobs, is_busy)
+}
+
+fn try_jobs(jobs: [Job], is_busy: Bool) {
   var desk = Desk.new(is_busy)
   for number, job in jobs {
     desk.do(job, "news/{number + 1}.txt")
     desk.expect_votes()
   }
+}
+
+test "a working copy that's removed after more editing leaves no vote behind" {
+  var desk = Desk.new(is_busy: false)
+  desk.edit_a_copy(1)
+  desk.save("news/0.txt", with_fixes(1))
+  desk.edit_until("news/0.txt", 2)
+  desk.remove("news/copy.txt")
+  desk.expect_votes()
+}
+
+test "a removed transcript keeps the votes that no other in its show has" {
+  var desk = Desk.new(is_busy: false)
+  io.make_folders("shows/sport")
+  for fixes in [0, 3] { desk.save("sport/0.txt", with_fixes(fixes)) }
+  for fixes in [0, 1] { desk.save("news/abandoned.txt", with_fixes(fixes)) }
+  desk.edit_until("news/0.txt", 3)
+  desk.remove("news/0.txt")
+  expect desk.library.suggestions_of("news/next.txt")?.contains(`"Fix2" (1 episode)`) == true
+}
+
+test "a backup doesn't take the history of a transcript that's being saved or renamed" {
+  var desk = Desk.new(is_busy: false), moves = Moves.new()
+  desk.edit_until("news/0.txt", 1)
+  desk.save("news/backup.txt", with_fixes(1))
+
+  desk.name = each("news/0.txt", "news/final.txt")
+  desk.library.folder.remove("news/0.txt")
+  if desk.name != "news/0.txt" {
+    moves.begin(1, "news/0.txt")
+    moves.end(1, desk.name)
+  }
+
+  for unsettled in [Set.of([desk.name]), Set()] {
+    desk.library.begin_pass(unsettled)
+    while desk.library.is_in_pass() { desk.library.step(moves) }
+    desk.library.folder.save(desk.name, with_fixes(2))
+  }
+
+  desk.fixes = 2
+  desk.expect_votes()
+}
+
+test "an older backup doesn't take a working copy's history" {
+  undo_in_copy = Job.move_copy_over(:untouched, true)
+  try_jobs([:back_up, :rename(true), :edit_in_place(:finished), undo_in_copy], is_busy: false)
+}
+
+test "an older backup doesn't take a renamed transcript's history" {
+  (fix, undo) = (Job.edit_in_place(:nearly), Job.edit_in_place(:untouched))
+  try_jobs([fix, :back_up, undo, :rename(true), fix, :rename(true)], is_busy: false)
+}
+
+test "a working copy doesn't start from an earlier one's history" {
+  earlier: List<Job> = [:edit_in_place(:halfway), :move_copy_over(:halfway, false)]
+  try_jobs(earlier + [:edit_in_place(:begun), :move_copy_over(:nearly, true)], is_busy: false)
 }

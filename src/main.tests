@@ -69,8 +69,14 @@ test "an episode's formats share one vote and one review" with scenarios {
 }
 
 test "a removed transcript keeps its vote, and loses its suggestions" with scenarios {
-  with_two_votes(() => {
-    for name in ["1", "3"] { remove_file("shows/news/{name}.txt") }
+  with_library(() => {
+    save("news/2.txt", fixed)
+    for text in [machine, fixed] {
+      save("news/4.txt", "and {text}")
+      _ = pass()
+    }
+
+    for name in ["4", "3"] { remove_file("shows/news/{name}.txt") }
     _ = pass()
     expect suggested() == john(2) and suggested("news/3.txt") is none
   })
@@ -166,6 +172,25 @@ test "no vote is lost or doubled by a kill, a power cut or a failing disk" with 
     expect suggested() == john(2) and suggested("news/final.txt") is none
     expect suggested("news/2.txt") == `1:7: "Jon" -> "John" (2 episodes)`
     expect read_file("shows/news/final.txt") == fixed and read_file("shows/news/2.txt") == machine
+  })
+}
+
+test "a move that takes two passes survives a kill, a power cut or a failing disk" with scenarios {
+  with_library(() => {
+    // The first episode is renamed, and the second is fixed in a working copy.
+    save("news/a.txt", "so {machine}")
+    for name in ["b", "c"] { save("news/{name}.txt", "and {machine}") }
+    _ = pass()
+    save("news/a.txt", "so {fixed}")
+    for name in ["c", "b"] { save("news/{name}.txt", "and {fixed}") }
+    _ = pass()
+    save("news/final.txt", "so {fixed}")
+    _ = pass()
+    for name in ["a", "c"] { remove_file("shows/news/{name}.txt") }
+    simulate(() => { _ = run_command(command) })
+
+    _ = pass()
+    expect suggested() == john(2) and suggested("news/final.txt") is none
   })
 }
 

@@ -19,9 +19,12 @@ data Record {
 
 Record is Bytes { is_saved = true }
 
+type Digest = [u8; 32]
+
 data Summary {
-  number: Int,       // Which file has the record.
-  digest: [u8; 32],  // Of the latest version.
+  number: Int,     // Which file has the record. An older history has a lower one.
+  digest: Digest,  // Of the latest version.
+  original_digest: Digest,
   is_edited: Bool,
   corrections: List<Change>,
   draft: ProofOnly<Draft>,  // The versions that this sums up.
@@ -73,6 +76,7 @@ fn Store.remember(edit self, number: Int, record: Record) {
   @summaries[record.name] = Summary {
     number,
     digest: sha256.sha256(record.history.draft.latest),
+    original_digest: sha256.sha256(record.history.draft.original),
     is_edited: not edits.is_empty(),
     corrections: edits.keys().filter(change => change.is_correction()),
     draft: proof_only(record.history.draft),
@@ -171,6 +175,75 @@ pub fn Store.forget(edit self, folder: io.Folder, name: Str) {
 
   folder.remove(layout.history_file(@summaries[name].number))
   _ = @summaries.swap_remove(name)
+}
+
+// A transcript that has gone, and one that's still there and is the same episode.
+pub data Twins { gone: Text, present: Text }
+
+// `present` is in the order that the files were last saved.
+pub fn Store.twins(self, is_gone: fn(Str) -> Bool, present: [Text]) -> List<Twins> {
+  var by_version = Map<Digest, List<Text>>()
+  for name in present {
+    summary = @summaries.get(name) else continue
+    by_version.get_or_insert(summary.digest, []).push(name)
+    by_version.get_or_insert(summary.original_digest, []).push(name)
+  }
+
+  @summaries.filter_map((gone, summary) => {
+    if not is_gone(gone) { return none }
+    var found = List<Text>()
+    for digest in [summary.original_digest, summary.digest] {
+      if by_version.get(digest) is some(names) {
+        found.append(names.filter(name => @is_twin(gone, name)))
+      }
+    }
+
+    // There may be backups too, which are unedited, and were saved before this move began.
+    edited = found.last_where(name => @summaries[name].is_edited)
+    Twins { gone, present: try (edited else found.last()) }
+  })
+}
+
+// The other has its edited text, or has made all of its corrections to the same machine's version.
+// An unedited transcript may only be out for editing, so a copy of the machine's text isn't enough.
+fn Store.is_twin(self, name: Str, other: Str) -> Bool {
+  if layout.show_of(name) != layout.show_of(other) or format_of(name) != format_of(other) {
+    return false
+  }
+
+  (own, theirs) = (@summaries[name], @summaries[other])
+  if own.digest == theirs.digest { return own.is_edited or theirs.is_edited }
+  own.is_edited and own.original_digest == theirs.original_digest and theirs.has_edits_of(own)
+}
+
+fn Store.is_older(self, name: Str, other: Str) -> Bool {
+  @summaries[name].number < @summaries[other].number
+}
+
+fn Summary.has_edits_of(self, other: Summary) -> Bool {
+  @is_edited and Set.of(@corrections).has_all(Set.of(other.corrections))
+}
+
+// Leaves the twins with one history, under the name that's still in use.
+pub fn Store.merge(edit self, folder: io.Folder, twins: Twins) {
+  require @has(twins.gone) and @has(twins.present) and twins.gone != twins.present
+  claim @differs_only_in(old self, [twins.gone, twins.present])
+  claim if succeeds { @draft_of(twins.gone) is none }
+
+  Twins { gone, present } = twins
+  has_same_text = @summaries[gone].digest == @summaries[present].digest
+  if has_same_text
+      and @is_older(gone, present)
+      and @summaries[gone].has_edits_of(@summaries[present]) {
+    // It was renamed. If this stops halfway, the next pass finds a new name with the same text.
+    @forget(folder, present)
+    @rename(folder, gone, present)
+  } else if has_same_text and not @summaries[present].is_edited {
+    // It was copied back, in a save that undid everything or was taken for a regeneration.
+    @absorb(folder, gone, present)
+  } else {
+    @forget(folder, gone)
+  }
 }
 
 pub fn Store.correction_count(self, name: Str) -> Size { @summaries[name].corrections.size }

@@ -10,9 +10,9 @@ fn with_one_fix(folder: io.Folder) -> Store {
 }
 
 // Every field but the one that only proofs keep, which can't be compared.
-fn Store.contents(self) -> (Map<Text, (Int, [u8; 32], Bool, List<Change>)>, Int) {
+fn Store.contents(self) -> (Map<Text, (Int, [Digest; 2], Bool, List<Change>)>, Int) {
   summaries = @summaries.map((name, it) => {
-    (copy name, (it.number, it.digest, it.is_edited, copy it.corrections))
+    (copy name, (it.number, [it.digest, it.original_digest], it.is_edited, copy it.corrections))
   })
 
   (Map.of_pairs(summaries), @next_number)
