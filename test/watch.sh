@@ -60,6 +60,25 @@ wait_for has_votes 4
 echo "$machine" > shows/news/final.txt
 wait_for has_votes 3
 
+# While a live show is being written, a name is reused for an episode that's fixed and archived.
+# Saving the file that once had that name doesn't cost the archived episode its vote.
+exec 3> shows/news/live.txt
+echo 'coming up' >&3
+echo 'the first show of the year' > shows/news/today.txt
+wait_for test -e shows/news/today.txt.suggestions
+mv shows/news/today.txt shows/news/monday.txt
+wait_for test -e shows/news/monday.txt.suggestions
+echo "today $machine" > shows/news/today.txt
+wait_for test -e shows/news/today.txt.suggestions
+echo "today $fixed" > shows/news/today.txt
+wait_for has_votes 4
+mv shows/news/today.txt archived.txt
+echo 'the first show of this year' > shows/news/monday.txt
+wait_for grep -q 'monday.txt": \(edited\|regenerated\)' log
+test "$(grep -c 'monday.txt": moved' log)" = 1
+has_votes 4
+exec 3>&-
+
 kill -TERM $watcher
 status=0
 wait $watcher || status=$?
@@ -69,7 +88,7 @@ test $status = 143  # This is how the shell reports SIGTERM.
 echo "$machine" > shows/news/1.txt
 "$PROGRAM" shows --votes 1 2> log &
 watcher=$!
-wait_for has_votes 2
+wait_for has_votes 3
 mv shows elsewhere
 status=0
 wait $watcher || status=$?
