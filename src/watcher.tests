@@ -1,4 +1,5 @@
 // These tests run the real main as a watcher, on a simulated machine.
+import io
 import server/scenarios { HostProcess, read_file, remove_file, run_command, start_command, wait }
 import ./main
 import ./shows { fixed, john, machine, nothing, save, suggested }
@@ -125,6 +126,52 @@ test "any run of saves and restarts matches a simple model" (steps: Steps) with 
         expect suggested("news/{at + 1}.txt") == if episode.is_fixed { none } else { offer }
         expect read_file("shows/news/{at + 1}.txt") == episode.text()
       }
+    }
+  })
+}
+
+// Each new episode arrives as today.txt, and is fixed there.
+type Routine = file_away | archive | resave_filed
+type Routines = List<Routine> where it.size <= 5
+
+// Lets saves settle, while a live show's transcript never does.
+fn wait_during_live_show() {
+  for second in 0..3 {
+    save("sport/live.txt", "minute {second}")
+    wait(1s)
+  }
+}
+
+fn of_day(day: Int, name: Str) -> Text { "says {name}" + " on{day}".repeat(8) }
+
+test "a rename is followed just once, though a name is reused" (routines: Routines) with scenarios {
+  with_watcher(_ => {
+    var filed = List<Int>(), has_archived = false
+    for day, routine in routines {
+      if routine is not :resave_filed {
+        for name in ["Jon", "John"] {
+          save("news/today.txt", of_day(day, name))
+          wait_during_live_show()
+        }
+
+        // A new file with a removed transcript's name counts as its regeneration.
+        has_archived = routine is :archive
+      }
+
+      match routine {
+        :file_away => {
+          io.rename("shows/news/today.txt", "shows/news/day{day}.txt")
+          filed.push(day)
+        }
+        :archive => remove_file("shows/news/today.txt")
+        :resave_filed => for earlier in filed {
+          save("news/day{earlier}.txt", of_day(earlier, "John") + "\n".repeat(day))
+        }
+      }
+
+      wait_during_live_show()
+      votes = filed.size + if has_archived { 1 } else { 0 }
+      expect suggested() == if votes >= 2 { john(votes) } else { nothing }
     }
   })
 }
