@@ -7,6 +7,8 @@ pub type Moves {
   // The old names of the renames whose second half hasn't been seen, by the kernel's number for it.
   begun: Map<Int, Text> = Map(),
   done: List<Move> = [],
+  // The former names, from before those renames, of the files that are still to be read.
+  earlier: Map<Text, List<Text>> = Map(),
 }
 
 pub fn Moves.new() -> Moves { Moves {} }
@@ -26,7 +28,15 @@ pub fn Moves.former_names(self, name: Str) -> List<Text> {
     if rest.is_empty() or rest.starts_with("/") { names.push(move.from + rest) }
   }
 
-  names
+  oldest = if names.last() is some(last) { last[..] } else { name }
+  if @earlier.get(oldest) is some(earlier) { names + earlier } else { names }
+}
+
+// Once a file has been read, its old names may be given to others.
+pub fn Moves.forget_all_but(edit self, unread: Set<Text>) {
+  @earlier = Map.of(unread.keys(), name => (copy name, @former_names(name)))
+  @done.clear()
+  @begun.retain((_, from) => unread.has(from))
 }
 
 test "a name is traced back through renames of the file and of its folder" {
@@ -39,4 +49,18 @@ test "a name is traced back through renames of the file and of its folder" {
   moves.end(9, "b/2.srt")  // This one came from outside the library.
   expect moves.former_names("b/2.srt") == ["a/2.srt", "a/1.srt"]
   expect moves.former_names("bb/2.srt").is_empty()
+}
+
+test "only the files that are still to be read keep their former names" {
+  var moves = Moves.new()
+  for id, (from, to) in [("a/1.srt", "a/2.srt"), ("a", "b")] {
+    moves.begin(id, from)
+    moves.end(id, to)
+  }
+
+  moves.begin(2, "b/2.srt")
+  moves.forget_all_but(Set.of(["b/2.srt"]))
+  moves.end(2, "c.srt")
+  expect moves.former_names("c.srt") == ["b/2.srt", "a/2.srt", "a/1.srt"]
+  expect moves.former_names("b/3.srt").is_empty()
 }

@@ -95,6 +95,6 @@ fn Watcher.work(edit self) {
     @library.step(@moves)
   }
 
-  if @settling.is_empty() { @moves = Moves.new() }
+  @moves.forget_all_but(Set.of(@settling.keys()))
   @next_rescan = Clock.monotonic() + rescan_interval
 }
