@@ -146,6 +146,18 @@ fn Desk.move(edit self, from: Str, to: Str, is_slow: Bool = false) {
   @save(to, text)
 }
 
+// Moves the episode and its backups to a new folder, with no events.
+fn Desk.move_all(edit self, folder: Str) {
+  @library.folder.make_folders(folder)
+  for name in @library.seen.keys().filter(name => name != "news/next.txt") {
+    moved = "{folder}/{name.cut_last('/').1 else name}"
+    @library.folder.rename(name, moved)
+    if name == @name { @name = moved }
+  }
+
+  @pass()
+}
+
 // Makes or undoes one fix with each save.
 fn Desk.edit_until(edit self, name: Str, fixes: Fixes) {
   while @fixes != fixes {
@@ -299,4 +311,13 @@ test "an older backup doesn't take a renamed transcript's history" {
 test "a working copy doesn't start from an earlier one's history" {
   earlier: List<Job> = [:edit_in_place(:halfway), :move_copy_over(:halfway, false)]
   try_jobs(earlier + [:edit_in_place(:begun), :move_copy_over(:nearly, true)], is_busy: false)
+}
+
+test "a transcript and its backup keep their own histories when their folder is moved" {
+  var desk = Desk.new(is_busy: false)
+  desk.edit_until("news/0.txt", 1)
+  desk.save("news/0-backup.txt", with_fixes(1))
+  desk.move_all("news/2027")
+  desk.edit_until("news/2027/0.txt", 0)
+  desk.expect_votes()
 }
