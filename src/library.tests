@@ -225,6 +225,7 @@ type Job =
   | move_copy_over(Progress, is_slow: Bool)
   | rename(is_slow: Bool)
   | back_up
+  | move_all
   | restart
 
 type Jobs = List<Job> where it.size <= 8
@@ -238,6 +239,7 @@ fn Desk.do(edit self, job: Job, new_name: Str) {
     }
     :rename(is_slow) => @move(replace(edit @name, new_name), new_name, is_slow)
     :back_up => @save(new_name, with_fixes(@fixes))
+    :move_all => @move_all(new_name + ".d")
     :restart => {
       @library = open()
       @pass()
@@ -252,7 +254,8 @@ test "however an episode's files are handled, its votes are its fixes" (jobs: Jo
 fn try_jobs(jobs: [Job], is_busy: Bool) {
   var desk = Desk.new(is_busy)
   for number, job in jobs {
-    desk.do(job, "news/{number + 1}.txt")
+    // Each new name is listed before the earlier ones.
+    desk.do(job, "news/0-{9 - number}.txt")
     desk.expect_votes()
   }
 }
