@@ -38,7 +38,7 @@
 ### Files
 - An episode is a transcript's path without its extension, so ep1.srt and ep1.txt share a vote and a review. A copy under another name is another episode.
 - Transcripts at the top of the folder make up one more show. Hidden names and symbolic links are passed over.
-- A renamed transcript keeps its history, and its votes go to the show that it's now in. It's recognized if the watcher saw the rename, or if its text is just that of a transcript that has gone, and only if its old name isn't in use again by the next pass. If several have gone with that text, an edited one is chosen.
+- A renamed transcript keeps its history, and its votes go to the show that it's now in. It's recognized if the watcher saw the rename, or if its text is just that of a transcript that has gone, and only if its old name isn't in use again by the next pass. If several have gone with that text, one with the same file name is chosen, or else an edited one.
 - A transcript that's moved over another gives up its own votes. Its first version counts as a save of the other, and its edits stay edits, however many there are.
 - A move may be a copy and a later removal. So an edited transcript that has gone is merged with one in its show and format that has just its text, or has made all of its corrections to the same machine's version. That waits while a new file of the same size can't be read.
 - An unreviewed transcript has a suggestions file even when there's nothing to suggest. Any file named TRANSCRIPT.suggestions belongs to the program, which rewrites or removes it.

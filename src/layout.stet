@@ -48,6 +48,8 @@ pub fn episode_of(transcript: Str) -> Str {
   transcript.cut_last('.').0
 }
 
+pub fn without_folders(name: Str) -> Str { name.cut_last('/').1 else name }
+
 pub fn suggestions_for(transcript: Str) -> Text {
   claim is_own_file(result) and result == transcript + ".suggestions"
 

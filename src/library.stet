@@ -174,7 +174,9 @@ fn Library.former_name(self, name: Str, text: Str, moves: Moves) -> Text? {
     return former
   }
 
-  former = try @store.names_with_latest(text).first_where(former => @could_be(former, name))
+  // A transcript and its backup may have been moved together.
+  candidates = @store.names_with_latest(text).filter(former => @could_be(former, name))
+  former = try candidates.min_by(it => layout.without_folders(it) != layout.without_folders(name))
   if @store.has(name) and @may_have_missed_a_copy_of(name) { none } else { former }
 }
 

@@ -150,7 +150,7 @@ fn Desk.move(edit self, from: Str, to: Str, is_slow: Bool = false) {
 fn Desk.move_all(edit self, folder: Str) {
   @library.folder.make_folders(folder)
   for name in @library.seen.keys().filter(name => name != "news/next.txt") {
-    moved = "{folder}/{name.cut_last('/').1 else name}"
+    moved = "{folder}/{layout.without_folders(name)}"
     @library.folder.rename(name, moved)
     if name == @name { @name = moved }
   }
