@@ -2,10 +2,14 @@
 
 ## Open questions
 - **When is an episode reviewed?** The spec names no sign-off. Here it's reviewed while the words of any of its transcripts differ from the machine's. So its suggestions go at the editor's first saved fix, and an episode that needed no fix stays unreviewed.
-- **Where does editing end and regeneration begin?** Nothing marks a regeneration, so it's judged by the thresholds below, which want trying on real transcripts. A very heavy edit in one save is taken for one, and teaches nothing. A regeneration that stays under them is taken for an edit.
+- **Where does editing end and regeneration begin?** Nothing marks a regeneration, so it's judged by the thresholds below, which want trying on real transcripts. A very heavy edit in one save is taken for one, and teaches nothing. A regeneration that stays under them is taken for an edit, and breaks rule 4. In a .txt file with no timestamps, that's one that hears under about 5% of the words differently.
+- **Should a nearly exact version bring replaced votes back?** Here only the exact text does. So if a save is cut short or a machine overwrites the file, and the editor then saves their own version with one more fix, its votes are lost and it's unreviewed again. Being looser could let a regeneration teach.
 - **Do earlier votes outlive a regeneration?** Here they don't: the fixes are no longer in the text, and the episode is unreviewed again.
-- **Do votes outlive the transcript?** Here they do, since moving a finished episode to an archive undoes nothing.
-- **What makes two files one episode?** Here it's the name, so one real episode votes twice while it has fixed files under two names, such as a working copy that's kept, or ep1.srt and final.txt. Telling episodes by their words would stop that.
+- **Do votes outlive the transcript?** Here they do, since moving a finished episode to an archive undoes nothing. They stay under its old name, so they don't follow a show that's renamed later.
+- **Can a name be reused for another episode?** Here a new file under an old name, such as today.txt, counts as a regeneration. The earlier episode loses its votes if it was removed, or if it was renamed and no pass came in between, as when episodes are renumbered.
+- **What makes two files one episode?** Here it's the name, so one real episode votes twice while it has fixed files under two names, such as a working copy that's kept, or ep1.srt and final.txt. A fixed file that's converted to another format, or is both renamed and edited while the program is stopped, starts a new history: undoing the fix there leaves its vote, and teaches the opposite. Telling episodes by their words would help with both.
+- **When are two fixes the same?** Here it's when the whole run of changed words is. So deleting the "um" before a fixed "Jon" turns its vote into one for "um Jon" -> "John", and "Kubectl" at the start of a sentence is a rival to "kubectl". Naming "Speaker 1" in a .txt file counts as a fix.
+- **Which other layouts are in use?** Times such as 62.5 or 1m02s are read as words, and so is a subtitle's `\N`, so changing them breaks rule 7. So does wrapping 9:00-ish at its hyphen. A subtitle file whose lines end in CR alone has no words.
 
 ## Rules that must always hold
 1. My transcripts are never altered.
@@ -24,7 +28,7 @@
 - In a .txt file, anything like 1:02, 00:01:02.500, 00;01;02;12 or 62.5s is a timestamp, even if it was spoken, or if it's half of a word that was wrapped at a hyphen, as in 9:00-ish. A time such as 62.5, 62s or 1m02s is a word.
 - A correction replaces one to four words with one to four. Insertions, deletions and longer rewrites make an episode reviewed, but teach nothing.
 - A change of capitals is a correction, except for the capital that starts a sentence. The misheard phrase matches whatever its capitals.
-- A vote stays until the correction is undone in every place, and in every format of the episode.
+- A vote stays until the correction is undone, or joined to a change beside it, in every place, and in every format of the episode.
 - Rival corrections for one place are all listed, with the most votes first.
 
 ### Regeneration
@@ -40,8 +44,8 @@
 - Transcripts at the top of the folder make up one more show. Hidden names and symbolic links are passed over.
 - A renamed transcript keeps its history, and its votes go to the show that it's now in. It's recognized if the watcher saw the rename, or if its text is just that of a transcript that has gone, and only if its old name isn't in use again by the next pass. If several have gone with that text, one with the same file name is chosen, or else an edited one.
 - A transcript that's moved over another gives up its own votes. Its first version counts as a save of the other, and its edits stay edits, however many there are.
-- A move may be a copy and a later removal. So an edited transcript that has gone is merged with one in its show and format that has just its text, or has made all of its corrections to the same machine's version. That waits while a new file of the same size can't be read.
+- A move may be a copy and a later removal. So a transcript that has gone is merged with one in its show and format that has just its edited text, or has made all of its corrections to the same machine's version. That waits while a new file of the same size can't be read.
 - An unreviewed transcript has a suggestions file even when there's nothing to suggest. Any file named TRANSCRIPT.suggestions belongs to the program, which rewrites or removes it.
 - A transcript that can't be read, or is still open for writing, is logged, keeps its votes and has no suggestions file. For another user's file, a writer that pauses for over a minute is taken to have finished.
 - The watcher also looks every minute, to retry what failed and to find changes that had no event.
-- The program stops if a history can't be read or saved, if the folder is moved away, or if another copy is using it.
+- The program stops if a history can't be read or saved, if the folder is moved away, or if another copy is using it. A copy that watches a folder inside it isn't noticed, and the two keep rewriting each other's suggestions.

@@ -35,16 +35,16 @@ The numbers are those of the rules in NOTES.md. Apart from the first, the proofs
 
 - **Transcripts aren't altered (1).** It only saves or removes files whose names end in `.history` or `.suggestions`. Its only other changes to the disk are to make folders, lock and sync. What happens when one of those names is a link is only tested.
 - **Corrections are real.** Each one is a place where the machine's version has the old words and the latest has the new ones, with an unchanged word or the transcript's edge on each side. There are no changes just when the words are the same, apart from the capital that starts a sentence. That a change is as short as it could be, and so that undoing one among several takes back just that one, is only tested.
-- **Votes are counted from the histories (2, 6).** Whenever a suggestions file is saved, it's made from exactly the corrections that enough episodes of that show have in their histories, with one vote for each episode. A history is only given text that was just read from its transcript. An episode here is a path without its extension. Telling a rename from a new episode, and that a history reads back as it was saved, are only tested.
+- **Votes are counted from the histories (2, 6).** Whenever a suggestions file is saved, it's made from exactly the corrections that enough episodes of that show have in their histories, with one vote for each episode. A save only gives a history the text that was just read from its transcript. An episode here is a path without its extension, so fixed copies under two names have two votes. Telling a rename from a new episode, merging a working copy's history into its original's, and that a history reads back as it was saved, are only tested.
 - **Undoing (3).** An edit is always measured against the machine's version, and saving the same text again changes nothing. Saving the machine's words again, in any layout, leaves no corrections.
-- **Regeneration (4).** A version that's taken for one has no votes, and becomes the machine's version. A save that's over the thresholds is never taken for an edit, and the edited version that it replaces is kept. Counting the words that were kept, and the threshold for new cue lengths, are only tested.
+- **Regeneration (4).** A version that's taken for one has no votes, and becomes the machine's version. A save that's over the thresholds is never taken for an edit, and the edited version that it replaces is kept. A working copy's saves are judged one at a time, and not again when it's moved. Counting the words that were kept, and the threshold for new cue lengths, are only tested.
 - **Suggestions (5).** A file is made from the text that was just read from its transcript, and has that text's checksum. It has one line for each place that has a learned phrase and doesn't have its fix yet, and no other suggestion. The line has that place's words, fix and votes, and the position that the reader gave its first word. That those positions are right, and the order of the lines, are only tested.
-- **Layout (7).** Two versions have the same words if their speech has the same runs of text between spaces and line breaks, whatever their cue numbers, timings and free-standing timestamps. Saving one over the other leaves its corrections as they were. Recognizing a timing or a timestamp, splitting those runs into words, and wrapping at a hyphen are only tested.
+- **Layout (7).** Two versions have the same words if their speech has the same runs of text between spaces and line breaks, whatever their cue numbers, timings and free-standing timestamps. Saving one over the other leaves its corrections as they were. Recognizing a timing or a timestamp, taking out markup, splitting those runs into words, and wrapping at a hyphen are only tested.
 
 The comparison uses a diff library. That its matches are in order and in range is checked on every call.
 
 ## What's only tested
-Besides what's named above, all that touches the system: noticing a save, which episodes get a suggestions file, rewriting or removing one that has gone stale, and recovery from a kill, a power cut or a failing disk. Generated runs of edits, retimings, regenerations, renames, working copies and restarts are compared with simple models, and another test puts saves between any two steps of a pass.
+Besides what's named above, all that touches the system: noticing a save, which episodes get a suggestions file, rewriting or removing one that has gone stale, and recovery from a kill, a power cut or a failing disk. Generated runs of edits, retimings, regenerations, renames, working copies, backups and restarts are compared with simple models, and another test puts saves between any two steps of a pass.
 
 Recognizing a regeneration is a heuristic. It's tested at its thresholds and on made-up episodes, but not on a real recognizer's output.
 
