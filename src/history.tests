@@ -84,3 +84,22 @@ test "adjusting times that are written in seconds isn't an edit" {
   versions = ["[0.00s -> 5.00s] {machine}", "[0.50s -> 5.50s] {machine}"]
   expect after_saves(versions.map(text => text[..])) == "edited: "
 }
+
+// Whether one text has edits when it's saved over the other.
+fn is_an_edit(before: Str, after: Str, format: Format = :plain) -> Bool {
+  not Draft { original: before, latest: after }.edits(format).is_empty()
+}
+
+test "moving a subtitle's line break isn't an edit" {
+  cue = "1\n00:00:01,000 --> 00:00:04,000\n"
+  expect not is_an_edit(
+    cue + `Today we talk\Nabout the weather and the rest of it.`,
+    cue + `Today we talk about the weather\Nand the rest of it.`,
+    each(Format.srt, :vtt),
+  )
+}
+
+test "a subtitle whose lines end in CR alone has words to fix" {
+  cue = "1\r00:00:01,000 --> 00:00:04,000\r"
+  expect is_an_edit("{cue}{machine}\r", "{cue}{fixed}\r", each(Format.srt, :vtt))
+}
