@@ -232,3 +232,24 @@ fn expect_true_positions(text: Str, format: Format) {
     expect standard_form(shown(speech_from_here, format).text).starts_with(word.text.cut('-').0)
   }
 }
+
+table Ending | text: Str {
+  lf         | "\n"
+  cr_lf      | "\r\n"
+  cr         | "\r"
+}
+
+test "words, positions and times don't depend on how lines end" (pieces: List<(Piece, Gap)>) {
+  body = pieces.map(((piece, gap)) => piece.text + gap.text().replace("\r", "")).join("")
+  text = "WEBVTT\n\n0:01 --> 0:02\n{body}\nbye\n\nNOTE aside\n"
+  format = each(Format.all)
+  expect parse(text.replace("\n", each(Ending.all).text), format) == parse(text, format)
+}
+
+test "a break inside a subtitle's line is read as a space" (pieces: List<(Piece, Bool)>) {
+  broken = pieces.map(((piece, has_break)) => piece.text + if has_break { `\N` } else { " " })
+  spaced = pieces.map(((piece, _)) => piece.text + " ")
+  (cue, format) = ("0:01 --> 0:02\n", each(Format.srt, :vtt))
+  expect parse(cue + broken.join(""), format).words == parse(cue + spaced.join(""), format).words
+  expect_true_positions(cue + broken.join(""), format)
+}
