@@ -9,7 +9,7 @@
 - **Can a name be reused for another episode?** Here a new file under an old name, such as today.txt, counts as a regeneration. The earlier episode loses its votes if it was removed, or if it was renamed and no pass came in between, as when episodes are renumbered.
 - **What makes two files one episode?** Here it's the name, so one real episode votes twice while it has fixed files under two names, such as a working copy that's kept, or ep1.srt and final.txt. A fixed file that's converted to another format, or is both renamed and edited while the program is stopped, starts a new history: undoing the fix there leaves its vote, and teaches the opposite. Telling episodes by their words would help with both.
 - **When are two fixes the same?** Here it's when the whole run of changed words is. So deleting the "um" before a fixed "Jon" turns its vote into one for "um Jon" -> "John", and "Kubectl" at the start of a sentence is a rival to "kubectl". Naming "Speaker 1" in a .txt file counts as a fix.
-- **Which other layouts are in use?** Times such as 62.5 or 1m02s are read as words, and so is a subtitle's `\N`, so changing them breaks rule 7. So does wrapping 9:00-ish at its hyphen. A subtitle file whose lines end in CR alone has no words.
+- **Which other layouts are in use?** Times such as 62.5 or 1m02s are read as words, so changing them breaks rule 7. So does wrapping 9:00-ish at its hyphen.
 
 ## Rules that must always hold
 1. My transcripts are never altered.
@@ -23,7 +23,8 @@
 ## Other rules
 ### Words and corrections
 - Words are separated by spaces, dashes and brackets, so a language that's written without spaces isn't served. Punctuation around a word, subtitle markup, cue numbers and WebVTT notes are ignored. A word that ends in a hyphen joins the next, with any punctuation between them.
-- In subtitles, a character reference such as `&amp;` is read as its character. A style or a karaoke time may be inside a word, and any other tag separates words.
+- In subtitles, a character reference such as `&amp;` is read as its character. A style or a karaoke time may be inside a word, and any other tag separates words, as `\N` does.
+- A line ends in LF, CR LF or CR alone. A `\N` doesn't start a new line in a suggestion's position.
 - A subtitle tag may be wrapped. One that has a space in it has to start with a name and be at most 200 bytes, or it's read as speech. A cue's times may be negative.
 - In a .txt file, anything like 1:02, 00:01:02.500, 00;01;02;12 or 62.5s is a timestamp, even if it was spoken, or if it's half of a word that was wrapped at a hyphen, as in 9:00-ish. A time such as 62.5, 62s or 1m02s is a word.
 - A correction replaces one to four words with one to four. Insertions, deletions and longer rewrites make an episode reviewed, but teach nothing.

@@ -10,14 +10,16 @@ data Anchor { shown: Size, source: Size }
 pub fn verbatim(source: Str) -> Shown { Shown { text: source } }
 
 pub fn strip(source: Str) -> Shown {
-  var shown = Shown {}, rest = source
+  // A \N breaks the line. Two spaces take its place, so that the offsets stay as they were.
+  spaced = source.replace(`\N`, "  ")
+  var shown = Shown {}, rest = spaced[..]
   while rest.find_in(openings) is some(start) {
     shown.text.add(rest[..start])
     rest = rest[start..]
     if (tag_at(rest) else reference_at(rest)) is some(markup) {
       shown.text.add(markup.shown)
       rest = rest[markup.size..]
-      shown.anchors.push(Anchor { shown: shown.text.size, source: source.size - rest.size })
+      shown.anchors.push(Anchor { shown: shown.text.size, source: spaced.size - rest.size })
     } else {
       shown.text.add(rest[..1])
       rest = rest[1..]

@@ -15,7 +15,7 @@ pub data Tokens { texts: List<Str> = [], positions: List<Position> = [], times: 
 
 // Two versions with the same tokens differ only in their layout.
 pub spec fn spoken(text: Str, format: Format) -> [[u8]] {
-  spoken_until(text.lines(), text.lines().size, format)
+  spoken_until(lines_of(text), lines_of(text).size, format)
 }
 
 spec fn spoken_until(lines: [Str], end: Int, format: Format) -> [[u8]] {
@@ -51,7 +51,7 @@ pub fn read(text: Str, format: Format) -> Tokens {
   claim result.texts == spoken(text, format)
 
   var tokens = Tokens {}, is_inside = false
-  lines = text.lines()
+  lines = lines_of(text)
   for index, line in lines {
     invariant is_inside == is_in_cue(lines, index, format)
     invariant tokens.texts == spoken_until(lines, index, format)
@@ -71,6 +71,16 @@ pub fn read(text: Str, format: Format) -> Tokens {
   }
 
   tokens
+}
+
+// A line ends in LF, CR LF or CR alone.
+fn lines_of(text: Str) -> List<Str> {
+  var lines = List<Str>()
+  for line in text.lines() {
+    for part in line.split('\r') { lines.push(part) }
+  }
+
+  lines
 }
 
 fn Tokens.add_line(edit self, line: Str, line_number: Int, format: Format) {

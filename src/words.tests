@@ -217,7 +217,8 @@ test "each word in a cue is where it's said to be" (
 }
 
 fn expect_true_positions(text: Str, format: Format) {
-  (lines, found) = (text.lines(), tokens.read(text, format))
+  with_lf = text.replace("\r\n", "\n").replace("\r", "\n")
+  (lines, found) = (with_lf.lines(), tokens.read(text, format))
   speech = parse(text, format)
   expect speech.positions.size == speech.words.size
   for at, word in speech.words {
