@@ -103,3 +103,8 @@ test "a subtitle whose lines end in CR alone has words to fix" {
   cue = "1\r00:00:01,000 --> 00:00:04,000\r"
   expect is_an_edit("{cue}{machine}\r", "{cue}{fixed}\r", each(Format.srt, :vtt))
 }
+
+test "adjusting times such as 1m02s or [62.5] isn't an edit" {
+  (before, after) = each(("[1m02s]", "[1m03s]"), ("1h01m02s", "1h01m03s"), ("[62.5]", "[63.0]"))
+  expect not is_an_edit("{before} {machine}", "{after} {machine}")
+}
