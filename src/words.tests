@@ -114,7 +114,20 @@ test "wrapping and timing don't change the words" (pieces: List<(Piece, Gap)>, f
 }
 
 // The ways that transcription tools write a line's times in a .txt file.
-type Notation = minutes | whisper | unspaced | seconds | youtube | frames | drop_frames | premiere
+type Notation =
+  | minutes
+  | whisper
+  | unspaced
+  | seconds
+  | youtube
+  | frames
+  | drop_frames
+  | premiere
+  | units
+  | units_range
+  | decimal
+  | unspaced_decimal
+  | padded_decimal
 
 fn Notation.text(self, start: Int, end: Int) -> Text {
   (from, to) = (start.zero_pad(2), end.zero_pad(2))
@@ -127,12 +140,17 @@ fn Notation.text(self, start: Int, end: Int) -> Text {
     :frames => "00:00:{from}:12 - 00:00:{to}:03\n"
     :drop_frames => "[00:00:{from};12] "
     :premiere => "00;00;{from};12 - 00;00;{to};03\n"
+    :units => "[{start}m{to}s] "
+    :units_range => "1h{from}m02s-1h{to}m02.5s: "
+    :decimal => "[{start}.{end}] "
+    :unspaced_decimal => "[{start - 9}.5]"
+    :padded_decimal => "[  {start}.50 ]\n"
   }
 }
 
 test "a line's times are never words, and its words are never times" (times: List<(u8, u8)>) {
   notation = each(Notation.all)
-  speech = "1990s 30s 2.5 1,000 1;2 v1.2s 1.250ms"
+  speech = "1990s 30s 2.5 1,000 1;2 v1.2s 1.250ms 62.5 62s 5m 2h30m 3ms m2s"
   text = times.map(((start, end)) => notation.text(start, end) + speech).join("\n")
   expect spoken(text) == times.map(_ => speech.replace(" ", "|")).join("|")
   expect parse(text, :plain).times.size >= times.size
@@ -253,4 +271,11 @@ test "a break inside a subtitle's line is read as a space" (pieces: List<(Piece,
   (cue, format) = ("0:01 --> 0:02\n", each(Format.srt, :vtt))
   expect parse(cue + broken.join(""), format).words == parse(cue + spaced.join(""), format).words
   expect_true_positions(cue + broken.join(""), format)
+}
+
+test "a number is only a time if it has a point, and is alone in square brackets in a .txt file" {
+  expect spoken("[62] (62.5) [62.5 km] [at 62.5] [1.2.3] [.] [62.5")
+    == "62|62.5|62.5|km|at|62.5|1.2.3|62.5"
+  expect spoken("0:01 --> 0:02\n[62.5] 1m02s", :srt) == "62.5|1m02s"
+  expect parse("[62.5] a 1m02s b 1h01m02s", :plain).times == [62_500, 62_000, 3_662_000]
 }
