@@ -117,11 +117,27 @@ fn is_timing(line: Str) -> Bool {
 // Only plain text has timestamps among its words, as in [1:02] or (1:02-1:07).
 fn is_timestamp(token: Str, format: Format) -> Bool {
   if format is not :plain { return false }
+  if bracketed_time_at(token)?.size == token.size { return true }
   inside = token.trim_chars(brackets)
   inside.find_in(brackets) is none and timestamps_in(inside) is not none
 }
 
 const brackets = ascii_set("[]()")
+
+// A time in milliseconds, and how many bytes it takes.
+pub data BracketedTime { time: Int, size: Int }
+
+// The time that the text starts with, if it's like [62.5]. Anywhere else, 62.5 is a word.
+pub fn bracketed_time_at(text: Str) -> BracketedTime? {
+  if not text.starts_with("[") { return none }
+  end = text.bytes.skip(1, number_bytes)
+  if text.get(end) != ']' { return none }
+  number = text[1..end].trim()
+  time = try parse_seconds(number.trim_prefix("-"))
+  BracketedTime { time: if number.starts_with("-") { -time } else { time }, size: end + 1 }
+}
+
+const number_bytes = ascii_set("0123456789.- ")
 
 // Reads one timestamp, or a range such as 1:02-1:07 or 0:01:02.000,0:01:07.000.
 pub fn timestamps_in(word: Str) -> List<Int>? {
@@ -132,17 +148,18 @@ pub fn timestamps_in(word: Str) -> List<Int>? {
   times
 }
 
-// Plain text also has timecodes, as in 00;01;02;12, and seconds, as in 62.5s. Seconds need their
-// fraction, since 1990s is a word.
+// Plain text also has timecodes, as in 00;01;02;12, and units, as in 62.5s, 1m02s or 1h01m02s.
 fn parse_plain_time(text: Str) -> Int? {
   if text.count(":") + text.count(";") == 3 { return parse_timestamp(text.replace(";", ":")) }
-  if text.strip_suffix("s") is some(seconds)
-      and seconds.has('.')
-      and seconds.to_float() is not none {
-    return parse_timestamp("0:" + seconds)
-  }
+  clock = text.strip_suffix("s") else return parse_timestamp(text)
+  (minutes, some(seconds)) = clock.cut('m') else return parse_seconds(clock)
+  if minutes.has('.') or minutes.has(',') or seconds.to_float() is none { return none }
+  parse_timestamp(minutes.replace("h", ":") + ":" + seconds)
+}
 
-  parse_timestamp(text)
+// Seconds on their own need their point, since 1990s and [62] are words.
+fn parse_seconds(text: Str) -> Int? {
+  if text.has('.') and text.to_float() is not none { parse_timestamp("0:0" + text) } else { none }
 }
 
 // Shifting a whole file can move its first cues to before the start.

@@ -57,9 +57,12 @@ fn locate(offsets: [Int], speech: Str, token_starts: [Position]) -> List<Positio
 }
 
 fn times_in_plain_text(text: Str) -> List<Int> {
-  var times = List<Int>()
-  for token in text.words() {
+  var times = List<Int>(), rest = text.trim_start()
+  while rest.words().first() is some(first) {
+    // A time may have spaces inside its brackets.
+    token = rest[..tokens.bracketed_time_at(rest)?.size else first.size]
     if token.bytes.any(byte => byte.is_digit()) { times.append(read_words(token, :plain).times) }
+    rest = rest[token.size..].trim_start()
   }
 
   times
@@ -78,6 +81,12 @@ type Reader {
 fn read_words(text: Str, format: Format) -> Reader {
   var reader = Reader { format }, rest = text
   while not rest.is_empty() {
+    if format is :plain and tokens.bracketed_time_at(rest) is some(found) {
+      reader.times.push(found.time)
+      rest = rest[found.size..]
+      continue
+    }
+
     piece = rest[..piece_size(rest)]
     if piece != " " { reader.read_piece(piece, text.size - rest.size) }
     rest = rest[piece.size..]
