@@ -108,3 +108,10 @@ test "adjusting times such as 1m02s or [62.5] isn't an edit" {
   (before, after) = each(("[1m02s]", "[1m03s]"), ("1h01m02s", "1h01m03s"), ("[62.5]", "[63.0]"))
   expect not is_an_edit("{before} {machine}", "{after} {machine}")
 }
+
+test "wrapping 9:00-ish at its hyphen isn't an edit" {
+  expect not is_an_edit(
+    "We start at 9:00-ish with the team",
+    "We start at 9:00-\nish with the team",
+  )
+}
