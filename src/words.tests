@@ -279,3 +279,33 @@ test "a number is only a time if it has a point, and is alone in square brackets
   expect spoken("0:01 --> 0:02\n[62.5] 1m02s", :srt) == "62.5|1m02s"
   expect parse("[62.5] a 1m02s b 1h01m02s", :plain).times == [62_500, 62_000, 3_662_000]
 }
+
+table Part | text: Str {
+  clock    | "9:00"
+  units    | "1m02s"
+  suffix   | "ish"
+  word     | "pre"
+  name     | "U.S."
+  number   | "10"
+}
+
+// A wrapped line may be given a timestamp, or be joined up again with a space.
+table Wrap  | text: Str {
+  unwrapped | ""
+  line      | "\n"
+  space     | " "
+  timed     | "\n0:07 "
+  unspaced  | "\n[7.5]"
+}
+
+test "no way of wrapping at hyphens changes the words" (first: Part, rest: List<(Wrap, Part)>) {
+  whole = rest.map(((_, part)) => "-" + part.text).join("")
+  wrapped = rest.map(((wrap, part)) => "-" + wrap.text + part.text).join("")
+  expect spoken("at {first.text}{wrapped} sharp") == spoken("at {first.text}{whole} sharp")
+}
+
+test "9:00-ish is a word, but a timestamp that ends in a hyphen isn't half of one" {
+  speech = parse("0:01- Start at 9:00-\nish.\n0:05- or 9:00-\n10:00 today", :plain)
+  expect speech.words.map(word => word.text) == ["Start", "at", "9:00-ish", "or", "today"]
+  expect speech.positions[2] == Position { line: 1, column: 16 }
+}
