@@ -9,7 +9,6 @@
 - **Can a name be reused for another episode?** Here a new file under an old name, such as today.txt, counts as a regeneration. The earlier episode loses its votes if it was removed, or if it was renamed and no pass came in between, as when episodes are renumbered.
 - **What makes two files one episode?** Here it's the name, so one real episode votes twice while it has fixed files under two names, such as a working copy that's kept, or ep1.srt and final.txt. A fixed file that's converted to another format, or is both renamed and edited while the program is stopped, starts a new history: undoing the fix there leaves its vote, and teaches the opposite. Telling episodes by their words would help with both.
 - **When are two fixes the same?** Here it's when the whole run of changed words is. So deleting the "um" before a fixed "Jon" turns its vote into one for "um Jon" -> "John", and "Kubectl" at the start of a sentence is a rival to "kubectl". Naming "Speaker 1" in a .txt file counts as a fix.
-- **Which other layouts are in use?** Wrapping 9:00-ish at its hyphen breaks rule 7.
 
 ## Rules that must always hold
 1. My transcripts are never altered.
@@ -26,7 +25,7 @@
 - In subtitles, a character reference such as `&amp;` is read as its character. A style or a karaoke time may be inside a word, and any other tag separates words, as `\N` does.
 - A line ends in LF, CR LF or CR alone. A `\N` doesn't start a new line in a suggestion's position.
 - A subtitle tag may be wrapped. One that has a space in it has to start with a name and be at most 200 bytes, or it's read as speech. A cue's times may be negative.
-- In a .txt file, anything like 1:02, 00:01:02.500, 00;01;02;12, 62.5s, 1m02s, 1h01m02s or [62.5] is a timestamp, even if it was spoken, or if it's half of a word that was wrapped at a hyphen, as in 9:00-ish. A bare 62.5 or 62s is a word.
+- In a .txt file, anything like 1:02, 00:01:02.500, 00;01;02;12, 62.5s, 1m02s, 1h01m02s or [62.5] is a timestamp, even if it was spoken, or is joined to a word by a hyphen, as in pre-9:00. The one exception is 9:00-ish, which is a word however it's wrapped. A bare 62.5 or 62s is a word.
 - A correction replaces one to four words with one to four. Insertions, deletions and longer rewrites make an episode reviewed, but teach nothing.
 - A change of capitals is a correction, except for the capital that starts a sentence. The misheard phrase matches whatever its capitals.
 - A vote stays until the correction is undone, or joined to a change beside it, in every place, and in every format of the episode.

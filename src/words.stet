@@ -76,7 +76,12 @@ type Reader {
   is_sentence_start: Bool = true,
   // The last word ended in a hyphen. The next word joins it, since a line may be wrapped there.
   is_hyphenated: Bool = false,
+  // A time that ended in a hyphen, if no word has come since.
+  open_time: Half? = none,
 }
+
+// The first half of a word, and its offset in bytes.
+data Half { text: Text, start: Size }
 
 fn read_words(text: Str, format: Format) -> Reader {
   var reader = Reader { format }, rest = text
@@ -95,13 +100,16 @@ fn read_words(text: Str, format: Format) -> Reader {
   reader
 }
 
-// The size of the separator that the text starts with, or else of all that comes before one.
+// The size of the separator that the text starts with, or else of all that comes before one. A
+// piece also ends after a hyphen, so that wrapping a line there makes no difference.
 fn piece_size(text: Str) -> Int {
   for (at, char) in unicode.char_indices(text) {
     size = separator_size(char, text[at..])
     if size > 0 {
       return if at == 0 { size } else { at }
     }
+
+    if char == '-' { return at + 1 }
   }
 
   text.size
@@ -120,6 +128,10 @@ fn Reader.read_piece(edit self, piece: Str, offset: Size) {
   (opening, word, closing) = split_punctuation(piece)
   if @format is :plain and tokens.timestamps_in(word) is some(times) {
     @times.append(times)
+    if closing == "-" {
+      @open_time = Half { text: "{word}-", start: offset + opening.size }
+    }
+
     return
   }
 
@@ -128,17 +140,28 @@ fn Reader.read_piece(edit self, piece: Str, offset: Size) {
     return
   }
 
-  // Punctuation beside a hyphen is inside the joined word, as in U.S.-based or rock-'n'-roll.
-  if @is_hyphenated {
-    @words[@words.size - 1].text.add(standard_form(opening) + standard_form(word))
-  } else {
-    @words.push(Word { text: standard_form(word), starts_sentence: @is_sentence_start })
-    @starts.push(offset + opening.size)
+  // A time is only half of a word before "ish", which can't stand alone. Before any other word it
+  // may be a line's timestamp, as in "0:05- and then".
+  if @open_time.take() is some(half) and word.equals_no_case_ascii("ish") {
+    @add_part("", half.text, half.start)
+    @is_hyphenated = true
   }
 
+  @add_part(opening, word, offset)
   @is_hyphenated = closing.ends_with("-")
   if @is_hyphenated { @words[@words.size - 1].text.add(standard_form(closing)) }
   @is_sentence_start = closing.find_in(sentence_ends) is not none
+}
+
+// Starts a word, or carries on with one that ended in a hyphen.
+fn Reader.add_part(edit self, opening: Str, part: Str, offset: Size) {
+  // Punctuation beside a hyphen is inside the joined word, as in U.S.-based or rock-'n'-roll.
+  if @is_hyphenated {
+    @words[@words.size - 1].text.add(standard_form(opening) + standard_form(part))
+  } else {
+    @words.push(Word { text: standard_form(part), starts_sentence: @is_sentence_start })
+    @starts.push(offset + opening.size)
+  }
 }
 
 // The colon is there for the first word after a speaker's name.
