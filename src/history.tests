@@ -115,3 +115,9 @@ test "wrapping 9:00-ish at its hyphen isn't an edit" {
     "We start at 9:00-\nish with the team",
   )
 }
+
+test "overwritten work comes back when it's saved again with one more fix" {
+  more = fixed.replace("cooper netties", "Kubernetes")
+  expect after_saves([machine, fixed, each("today", "today John", other), more])
+    .ends_with(": John, Kubernetes")
+}
