@@ -121,3 +121,58 @@ test "overwritten work comes back when it's saved again with one more fix" {
   expect after_saves([machine, fixed, each("today", "today John", other), more])
     .ends_with(": John, Kubernetes")
 }
+
+// A transcript with 30 places to fix, of which those in `first..end` are fixed.
+fn with_fixes(first: Int, end: Int) -> Text {
+  List
+    .filled_by(30, at => "w{at} {if first <= at < end { "Fix" } else { "bad" }}{at} x{at}")
+    .join(" ")
+}
+
+type Accident = cut_short(words: Kept) | overwritten | overwritten_and_rewrapped
+type Kept = Int where 0 <= it < 45  // That's under half.
+type Accidents = List<Accident> where 1 <= it.size <= 3
+type Few = Int where 1 <= it <= 9
+
+fn History.suffer(edit self, accident: Accident) {
+  match accident {
+    :cut_short(kept) => _ = @record(with_fixes(0, 0).words().list()[..kept].join(" "), :plain)
+    :overwritten => _ = @record(other, :plain)
+    :overwritten_and_rewrapped => for text in [other, "\n{other}"] { _ = @record(text, :plain) }
+  }
+}
+
+test "an accident costs an editor none of their fixes" (
+  had: Few,
+  accidents: Accidents,
+  added: Few,
+) {
+  var history = History.new(with_fixes(0, 0))
+  _ = history.record(with_fixes(30 - had, 30), :plain)
+  for accident in accidents { history.suffer(accident) }
+
+  _ = history.record(with_fixes(30 - had - added, 30), :plain)
+  expect history.edits(:plain).map(change => change.to.join(" "))
+    == List.filled_by(had + added, at => "Fix{30 - had - added + at}")
+}
+
+test "a save that's far from the overwritten work, or has none of its fixes, is the machine's" {
+  // The rest of a long transcript keeps ten changes under the thresholds for a regeneration.
+  rest = List.filled_by(200, at => " more{at}").join("")
+  (first, edited) = (with_fixes(0, 0) + rest, with_fixes(0, 2) + rest)
+  for (last, has_fixes) in [
+    (with_fixes(0, 11) + rest, true),
+    (with_fixes(0, 12) + rest, false),
+    (with_fixes(1, 3) + rest, true),
+    (with_fixes(2, 3) + rest, false),
+    (with_fixes(0, 2), false),
+  ] {
+    expect after_saves([first, edited, other, last]).contains("Fix") == has_fixes
+  }
+}
+
+test "an insertion isn't a fix that brings overwritten work back" {
+  longer = machine.replace("us", "us all")
+  expect after_saves([machine, longer, other, longer.replace("Jon", "John")])
+    == "edited regenerated regenerated: "
+}
