@@ -3,7 +3,6 @@
 ## Open questions
 - **When is an episode reviewed?** The spec names no sign-off. Here it's reviewed while the words of any of its transcripts differ from the machine's. So its suggestions go at the editor's first saved fix, and an episode that needed no fix stays unreviewed.
 - **Where does editing end and regeneration begin?** Nothing marks a regeneration, so it's judged by the thresholds below, which want trying on real transcripts. A very heavy edit in one save is taken for one, and teaches nothing. A regeneration that stays under them is taken for an edit, and breaks rule 4. In a .txt file with no timestamps, that's one that hears under about 5% of the words differently.
-- **Should a nearly exact version bring replaced votes back?** Here only the exact text does. So if a save is cut short or a machine overwrites the file, and the editor then saves their own version with one more fix, its votes are lost and it's unreviewed again. Being looser could let a regeneration teach.
 - **Do earlier votes outlive a regeneration?** Here they don't: the fixes are no longer in the text, and the episode is unreviewed again.
 - **Do votes outlive the transcript?** Here they do, since moving a finished episode to an archive undoes nothing. They stay under its old name, so they don't follow a show that's renamed later.
 - **Can a name be reused for another episode?** Here a new file under an old name, such as today.txt, counts as a regeneration. The earlier episode loses its votes if it was removed, or if it was renamed and no pass came in between, as when episodes are renumbered.
@@ -36,6 +35,7 @@
 - It's also one if it makes at least 10 different changes, and one for every 20 words. One for every 100 is enough if most cues have new lengths too. The same change in many places counts once.
 - Putting back the exact edited text that a regeneration replaced brings back its votes, unless it has the same words as the latest version or the machine's new one.
 - Words that are only added at the end of an unedited transcript count as the machine's.
+- A save that would count as a regeneration, or as the machine adding words, is instead an edit of the last edited version that was replaced, if it would be an ordinary edit of that version, with under 10 different changes, and still has one of its corrections. A save with the words of the machine's current version never is, by rules 3 and 4.
 - A version with no words is passed over, and the history stays as it was.
 - Saves that come within the settle time, or while the program is stopped, count as one.
 

@@ -7,6 +7,9 @@ import ./regeneration
 import ./tokens { Format }
 import ./words { spoken_in }
 
+// How far a save may be from a replaced version, and still be an edit of it.
+const max_later_changes = 9
+
 pub data Draft { original: Text, latest: Text }
 
 pub type History {
@@ -19,7 +22,14 @@ pub History is Bytes
 
 // What a new version turned out to be. It's `extended` if words were only added at the end of a
 // transcript that nobody has edited, as by a machine that's still listening.
-pub type Outcome = unchanged | emptied | restored | extended | regenerated | edited
+pub type Outcome =
+  | unchanged
+  | emptied
+  | restored
+  | restored_and_edited
+  | extended
+  | regenerated
+  | edited
 
 pub fn History.new(text: Str) -> History {
   claim result.draft.original == text and result.draft.latest == text
@@ -41,6 +51,27 @@ pub fn Draft.edits(self, format: Format) -> Set<Change> {
 
   if @latest == @original { return Set() }
   changes.compare(spoken_in(@original, format), spoken_in(@latest, format)).changes
+}
+
+// Whether the text is this draft after a little more editing, and not some machine's work.
+fn Draft.is_continued_by(self, text: Str, format: Format) -> Bool {
+  claim result == continues(text, self, format)
+
+  (before, after) = (words.parse(@latest, format), words.parse(text, format))
+  if regeneration.is_regeneration(before, after) { return false }
+  if changes.compare(before.words, after.words).changes.size > max_later_changes { return false }
+  kept = Draft { ..self, latest: text }.edits(format)
+  @edits(format).any(change => change.is_correction() and kept.has(change))
+}
+
+// The text would be an ordinary edit of the draft, with under 10 different changes, and still has
+// one of its corrections.
+spec fn continues(text: Str, draft: Draft, format: Format) -> Bool {
+  not regeneration.is_regeneration(words.parse(draft.latest, format), words.parse(text, format))
+    and changes.compare(spoken_in(draft.latest, format), spoken_in(text, format)).changes.size < 10
+    and any change in draft.edits(format) {
+      change.is_correction() and Draft { ..draft, latest: text }.edits(format).has(change)
+    }
 }
 
 pub fn History.edits(self, format: Format) -> Set<Change> { @draft.edits(format) }
@@ -98,12 +129,28 @@ pub fn History.record(edit self, text: Str, format: Format) -> Outcome {
   // A restored version has just the corrections that it had when it was replaced.
   claim if result is :restored { old @replaced == @draft }
 
+  // A save that carries on from the replaced version is measured against that one's machine's
+  // version, and no other save is.
+  claim if result is :restored_and_edited {
+    old @replaced is some(work)
+      and continues(text, work, format)
+      and @draft.original == work.original
+  }
+
+  claim if result is :regenerated | :extended and old @replaced is some(work) {
+    not continues(text, work, format)
+      or have_same_words(spoken_in(old @draft.original, format), spoken_in(text, format))
+  }
+
   spec before = @draft
   outcome = @classify(text, format)
   match outcome {
     :unchanged | :emptied => {}
     :edited => @draft.latest = text
-    :restored => @replace_draft(@replaced.take() else panic("there's a draft to restore"), format)
+    :restored | :restored_and_edited => {
+      @replace_draft(@replaced.take() else panic("there's a draft to restore"), format)
+      @draft.latest = text
+    }
     :extended | :regenerated => @replace_draft(Draft { original: text, latest: text }, format)
   }
 
@@ -156,6 +203,12 @@ fn History.classify(self, text: Str, format: Format) -> Outcome {
       and not have_same_words(spoken_in(@draft.original, format), spoken_in(text, format))
   }
 
+  claim if result is :restored_and_edited {
+    @replaced is some(draft)
+      and continues(text, draft, format)
+      and not have_same_words(spoken_in(@draft.original, format), spoken_in(text, format))
+  }
+
   claim if tokens.spoken(text, format) == tokens.spoken(@draft.latest, format) {
     result is :unchanged | :emptied | :edited
   }
@@ -173,16 +226,23 @@ fn History.classify(self, text: Str, format: Format) -> Outcome {
   // A failed save often leaves an empty file, which shouldn't cost the episode its history.
   if after.words.is_empty() { return :emptied }
 
-  // It isn't putting the replaced version back if it only rewraps this one, or undoes its edits.
-  if @replaced is some(draft)
-      and text == draft.latest
-      and not changes.are_alike(before.words, after.words)
-      and not changes.are_alike(spoken_in(@draft.original, format), after.words) {
-    return :restored
+  outcome = if only_grew(before.words, after.words) and @edits(format).is_empty() {
+    Outcome.extended
+  } else {
+    edit_or_regeneration(before, after)
   }
 
-  if only_grew(before.words, after.words) and @edits(format).is_empty() { return :extended }
-  edit_or_regeneration(before, after)
+  work = @replaced else return outcome
+  is_exact = text == work.latest and not changes.are_alike(before.words, after.words)
+  is_near = outcome is not :edited and work.is_continued_by(text, format)
+
+  // Going back to the machine's words is an undo, even if the replaced version had them too.
+  if not (is_exact or is_near)
+      or changes.are_alike(spoken_in(@draft.original, format), after.words) {
+    return outcome
+  }
+
+  if is_exact { :restored } else { :restored_and_edited }
 }
 
 fn edit_or_regeneration(before: words.Speech, after: words.Speech) -> Outcome {

@@ -37,13 +37,20 @@ test "rewrapping a regenerated transcript doesn't lose the edited version" {
     == "edited regenerated edited regenerated restored: John"
 }
 
-test "rewrapping or undoing doesn't bring back a replaced version's corrections" {
-  // The machine's third try has the editor's words, in other lines.
-  third = fixed.replace(" ", "\n")
-  expect after_saves([machine, fixed, other, third, fixed])
+test "rewrapping or undoing doesn't bring back a replaced version's edits" {
+  // The machine's third try has the editor's words, in other lines. The editor only added a word,
+  // or it would be taken for their version.
+  longer = machine.replace("us", "us all")
+  third = longer.replace(" ", "\n")
+  expect after_saves([machine, longer, other, third, longer])
     == "edited regenerated regenerated edited: "
-  expect after_saves([machine, fixed, other, third, third.replace("work", "home"), fixed])
+  expect after_saves([machine, longer, other, third, third.replace("work", "home"), longer])
     == "edited regenerated regenerated edited edited: "
+}
+
+test "the edited version can be put back in other lines" {
+  expect after_saves([machine, fixed, other, fixed.replace(" ", "\n")])
+    == "edited regenerated restored_and_edited: John"
 }
 
 expect after_saves([machine, "", fixed]) == "emptied edited: John"
@@ -149,7 +156,12 @@ test "an accident costs an editor none of their fixes" (
 ) {
   var history = History.new(with_fixes(0, 0))
   _ = history.record(with_fixes(30 - had, 30), :plain)
-  for accident in accidents { history.suffer(accident) }
+  for accident in accidents {
+    history.suffer(accident)
+
+    // A stub that's cut a little shorter is an edited version too, and only the last one is kept.
+    if not history.edits(:plain).is_empty() and history.replaced is not none { break }
+  }
 
   _ = history.record(with_fixes(30 - had - added, 30), :plain)
   expect history.edits(:plain).map(change => change.to.join(" "))

@@ -239,7 +239,7 @@ fn Library.record_version(edit self, name: Str, text: Str) {
   outcome = @store.update(@folder, name, text)
   if outcome is :unchanged { return }
   corrections = @store.correction_count(name).with_noun("correction", "corrections")
-  Log.line("{name}: {outcome.name}, {system.unquoted_line(corrections)}")
+  Log.line("{name}: {system.unquoted_line("{outcome.name.replace("_", " ")}, {corrections}")}")
 }
 
 // Returns none, and reports why, unless the transcript is complete and is still as it was listed.
