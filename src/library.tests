@@ -18,7 +18,7 @@ fn Library.catch_up(edit self) {
 
 fn new_library() -> Library {
   io.make_folders("shows/news")
-  for name in transcripts { Fs.files["shows/{name}"] = copy machine.bytes }
+  for at, name in transcripts { Fs.files["shows/{name}"] = machine(at + 1).into_bytes() }
   var library = open()
   library.catch_up()
   library
@@ -45,7 +45,7 @@ test "no suggestions outlast the news of a save, and a pass puts them right" (ac
         is_fixed[at] = has_fix
         library.folder.save(
           transcripts[at],
-          "\n".repeat(number) + if has_fix { fixed } else { machine },
+          "\n".repeat(number) + if has_fix { fixed(at + 1) } else { machine(at + 1) },
         )
         library.expect_new_version(transcripts[at])
       }
@@ -68,8 +68,8 @@ test "no suggestions outlast the news of a save, and a pass puts them right" (ac
 
 test "a save that has no event isn't read until the next pass, wherever it falls in this one" {
   var library = new_library()
-  library.folder.save("news/1.txt", fixed)
-  library.folder.save("news/3.txt", "\n" + machine)
+  library.folder.save("news/1.txt", fixed(1))
+  library.folder.save("news/3.txt", "\n" + machine(3))
   library.begin_pass()
   for _ in 0..each(0..=5) { library.step() }
 
@@ -84,10 +84,10 @@ test "a save that has no event isn't read until the next pass, wherever it falls
 
 test "suggestions that can't be saved are removed, so that an undone correction isn't offered" {
   var library = new_library()
-  library.folder.save("news/1.txt", fixed)
+  library.folder.save("news/1.txt", fixed(1))
   library.catch_up()
 
-  library.folder.save("news/1.txt", machine)
+  library.folder.save("news/1.txt", machine(1))
   library.begin_pass()
   library.step()
   Fs.max_file_size = 0  // A full disk would have room again after the first removal.

@@ -1,6 +1,6 @@
 // These tests run single passes of the real main on a simulated machine.
 import server/scenarios { CommandResult, read_file, remove_file, run_command, write_file }
-import ./shows { fixed, john, machine, nothing, regenerated, save, suggested }
+import ./shows { fix, fixed, john, machine, nothing, regenerated, save, suggested }
 
 const command = "shows --votes 2 --once"
 
@@ -19,7 +19,7 @@ fn with_library(scene: fn()) {
 
 fn with_two_votes(scene: fn()) {
   with_library(() => {
-    for name in ["news/1.txt", "news/2.txt"] { save(name, fixed) }
+    fix([1, 2])
     _ = pass()
     scene()
   })
@@ -27,11 +27,11 @@ fn with_two_votes(scene: fn()) {
 
 test "a fix in enough episodes is suggested for that show's unreviewed ones" with scenarios {
   with_library(() => {
-    save("news/1.txt", fixed)
+    save("news/1.txt", fixed(1))
     expect pass() == "\"news/1.txt\": edited, 1 correction\n"
     expect suggested() == nothing and suggested("news/1.txt") is none
 
-    save("news/2.txt", fixed)
+    save("news/2.txt", fixed(2))
     _ = pass()
     expect suggested() == john(2) and suggested("sport/next.txt") == nothing
     expect pass() == ""
@@ -40,7 +40,7 @@ test "a fix in enough episodes is suggested for that show's unreviewed ones" wit
 
 test "undoing takes the vote back, and the episode is unreviewed again" with scenarios {
   with_two_votes(() => {
-    save("news/2.txt", machine)
+    save("news/2.txt", machine(2))
     _ = pass()
     expect suggested() == nothing and suggested("news/2.txt") == nothing
   })
@@ -56,13 +56,13 @@ test "a regenerated transcript teaches nothing" with scenarios {
 
 test "an episode's formats share one vote and one review" with scenarios {
   with_library(() => {
-    for text in [machine, fixed] {
+    for text in [machine(1), fixed(1)] {
       save("news/1.srt", "1\n0:01 --> 0:02\n{text}")
       _ = pass()
     }
 
     expect suggested("news/1.txt") is none
-    save("news/1.txt", fixed)
+    save("news/1.txt", fixed(1))
     _ = pass()
     expect suggested() == nothing
   })
@@ -70,9 +70,9 @@ test "an episode's formats share one vote and one review" with scenarios {
 
 test "a removed transcript keeps its vote, and loses its suggestions" with scenarios {
   with_library(() => {
-    save("news/2.txt", fixed)
-    for text in [machine, fixed] {
-      save("news/4.txt", "and {text}")
+    save("news/2.txt", fixed(2))
+    for text in [machine(4), fixed(4)] {
+      save("news/4.txt", text)
       _ = pass()
     }
 
@@ -93,7 +93,7 @@ test "a renamed transcript keeps its one vote, and can still take it back" with 
     expect pass() == "\"news/final.txt\": moved from news/1.txt\n"
     expect suggested() == john(2) and suggested("news/final.txt") is none
 
-    save("news/final.txt", machine)
+    save("news/final.txt", machine(1))
     _ = pass()
     expect suggested() == nothing
   })
@@ -109,7 +109,7 @@ test "a transcript that moves to another show takes its vote along" with scenari
 
 test "a working copy that's moved over its original doesn't vote twice" with scenarios {
   with_library(() => {
-    for text in [machine, fixed] {
+    for text in [machine(1), fixed(1)] {
       save("news/copy.txt", text)
       _ = pass()
     }
@@ -125,7 +125,7 @@ test "a working copy's vote doesn't come back with a later copy or a rename" wit
     // A file that can never be read mustn't keep the working copy's history around.
     exit_code = each(0, 1)
     if exit_code == 1 { write_file("shows/sport/latin-1.txt", [0xff]) }
-    for text in [machine, fixed] {
+    for text in [machine(1), fixed(1)] {
       save("news/0-copy.txt", text)
       _ = pass(exit_code)
     }
@@ -134,7 +134,7 @@ test "a working copy's vote doesn't come back with a later copy or a rename" wit
     _ = pass(exit_code)
 
     name = each("news/0-copy.txt", "news/backup.txt")
-    if each(false, true) { move("news/1.txt", name) } else { save(name, fixed) }
+    if each(false, true) { move("news/1.txt", name) } else { save(name, fixed(1)) }
     _ = pass(exit_code)
     expect suggested() == nothing
   })
@@ -143,7 +143,7 @@ test "a working copy's vote doesn't come back with a later copy or a rename" wit
 test "a transcript that can't be read has no suggestions, and holds nobody up" with scenarios {
   with_library(() => {
     write_file("shows/news/1.txt", [0xff])
-    for name in ["news/2.txt", "news/3.txt"] { save(name, fixed) }
+    fix([2, 3])
     outcome = run_command(command)
     expect outcome.exit_code == 1 and outcome.stderr.contains("news/1.txt")
     expect suggested("news/1.txt") is none and suggested() == john(2)
@@ -163,28 +163,29 @@ test "a wrong command line or folder is refused" with scenarios {
 test "no vote is lost or doubled by a kill, a power cut or a failing disk" with scenarios {
   with_two_votes(() => {
     move("news/1.txt", "news/final.txt")
-    save("news/2.txt", machine)
-    save("news/3.txt", fixed)
-    save("news/4.txt", machine)
+    save("news/2.txt", machine(2))
+    save("news/3.txt", fixed(3))
+    save("news/4.txt", machine(4))
     simulate(() => { _ = run_command(command) })
 
     _ = pass()
     expect suggested() == john(2) and suggested("news/final.txt") is none
     expect suggested("news/2.txt") == `1:7: "Jon" -> "John" (2 episodes)`
-    expect read_file("shows/news/final.txt") == fixed and read_file("shows/news/2.txt") == machine
+    expect read_file("shows/news/final.txt") == fixed(1)
+    expect read_file("shows/news/2.txt") == machine(2)
   })
 }
 
 test "a move that takes two passes survives a kill, a power cut or a failing disk" with scenarios {
   with_library(() => {
     // The first episode is renamed, and the second is fixed in a working copy.
-    save("news/a.txt", "so {machine}")
-    for name in ["b", "c"] { save("news/{name}.txt", "and {machine}") }
+    save("news/a.txt", machine(4))
+    for name in ["b", "c"] { save("news/{name}.txt", machine(5)) }
     _ = pass()
-    save("news/a.txt", "so {fixed}")
-    for name in ["c", "b"] { save("news/{name}.txt", "and {fixed}") }
+    save("news/a.txt", fixed(4))
+    for name in ["c", "b"] { save("news/{name}.txt", fixed(5)) }
     _ = pass()
-    save("news/final.txt", "so {fixed}")
+    save("news/final.txt", fixed(4))
     _ = pass()
     for name in ["a", "c"] { remove_file("shows/news/{name}.txt") }
     simulate(() => { _ = run_command(command) })

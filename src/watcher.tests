@@ -2,7 +2,7 @@
 import io
 import server/scenarios { HostProcess, read_file, remove_file, run_command, start_command, wait }
 import ./main
-import ./shows { fixed, john, machine, nothing, save, suggested }
+import ./shows { fix, fixed, john, machine, nothing, save, suggested }
 
 fn with_watcher(scene: fn(HostProcess)) {
   scenarios.run(main.main, autostart: false, files: shows.files, () => {
@@ -14,7 +14,7 @@ fn with_watcher(scene: fn(HostProcess)) {
 
 test "editors who save at the same time each get a vote" with scenarios {
   with_watcher(_ => {
-    for name in ["1", "2", "3", "1", "1"] { save("news/{name}.txt", fixed) }
+    fix([1, 2, 3, 1, 1])
     wait(3s)
     expect suggested() == john(3)
   })
@@ -23,7 +23,7 @@ test "editors who save at the same time each get a vote" with scenarios {
 test "suggestions go as soon as their transcript changes, and come back for the new version"
     with scenarios {
   with_watcher(_ => {
-    for name in ["1", "2"] { save("news/{name}.txt", fixed) }
+    fix([1, 2])
     wait(3s)
     save("news/next.txt", "Hello, says Jon.")
     wait(100ms)
@@ -35,14 +35,14 @@ test "suggestions go as soon as their transcript changes, and come back for the 
 
 test "a save that takes several steps is read once, and holds nobody else up" with scenarios {
   with_watcher(process => {
-    save("news/2.txt", fixed)
+    save("news/2.txt", fixed(2))
     for size in [0, 9, 15, 21] {
-      save("news/1.txt", fixed[..size])
+      save("news/1.txt", fixed(1)[..size])
       wait(1s)
     }
 
     expect process.stderr().contains(`"news/2.txt": edited`)
-    save("news/1.txt", fixed)
+    save("news/1.txt", fixed(1))
     wait(3s)
     expect suggested() == john(2) and not process.stderr().contains("regenerated")
   })
@@ -50,7 +50,7 @@ test "a save that takes several steps is read once, and holds nobody else up" wi
 
 test "a long pass doesn't keep stale suggestions waiting" with scenarios {
   with_watcher(process => {
-    for number in 0..200 { save("sport/{number}.txt", machine) }
+    for number in 0..200 { save("sport/{number}.txt", machine(number)) }
     wait(2200ms)
     save("news/next.txt", "Goodbye")
     wait(200ms)
@@ -84,14 +84,14 @@ type Step = fix(Episode) | undo(Episode) | rewrap(Episode) | regenerate(Episode)
 type Steps = List<Step> where it.size <= 12
 
 // What the spec says about one episode. Each take is a different run of the machine.
-data Model { take_number: Int = 0, is_fixed: Bool = false, is_wrapped: Bool = false }
+data Model { number: Int, take_number: Int = 0, is_fixed: Bool = false, is_wrapped: Bool = false }
 
 fn Model.text(self) -> Text {
   if @take_number == 0 {
-    return @wrap(if @is_fixed { fixed } else { machine })
+    return @wrap(if @is_fixed { fixed(@number) } else { machine(@number) })
   }
 
-  filler = " take{@take_number}".repeat(8)
+  filler = " part{@number}take{@take_number}".repeat(8)
   @wrap("today {if @is_fixed { "John" } else { "Jon" }}{filler}")
 }
 
@@ -101,13 +101,16 @@ fn Model.wrap(self, text: Str) -> Text {
 
 test "any run of saves and restarts matches a simple model" (steps: Steps) with scenarios {
   with_watcher(first => {
-    var process = first, episodes = List.filled(3, Model {})
+    var process = first, episodes = List.filled_by(3, at => Model { number: at + 1 })
     for step in steps {
       match step {
         :fix(at) => episodes[at].is_fixed = true
         :undo(at) => episodes[at].is_fixed = false
         :rewrap(at) => episodes[at].is_wrapped = not episodes[at].is_wrapped
-        :regenerate(at) => episodes[at] = Model { take_number: episodes[at].take_number + 1 }
+        :regenerate(at) => episodes[at] = Model {
+          number: at + 1,
+          take_number: episodes[at].take_number + 1,
+        }
         :restart => {
           process.signal(:kill)
           _ = process.wait_for_exit(1s)

@@ -16,8 +16,8 @@ wait_for() {
 
 has_votes() { grep -qsF "\"Jon\" -> \"John\" ($1 episode" shows/news/next.txt.suggestions; }
 
-machine='here is Jon with all of the news'
-fixed='here is John with all of the news'
+machine() { echo "here is Jon with all of the news in part $1"; }
+fixed() { echo "here is John with all of the news in part $1"; }
 
 mkdir shows
 "$PROGRAM" shows --votes 1 --settle 100ms 2> log &
@@ -27,14 +27,14 @@ wait_for grep -q watching log
 
 # A whole show arrives.
 mkdir news
-for name in 1 2 3 4 next; do echo "$machine" > news/$name.txt; done
+for name in 1 2 3 4 next; do machine $name > news/$name.txt; done
 mv news shows/
 for name in 1 2 3 4 next; do wait_for test -e shows/news/$name.txt.suggestions; done
 
 # Three editors save at once: in place, by a rename, and after moving the old file aside.
-echo "$fixed" > shows/news/1.txt &
+fixed 1 > shows/news/1.txt &
 sed -i s/Jon/John/ shows/news/2.txt &
-(mv shows/news/3.txt shows/news/3.txt~; echo "$fixed" > shows/news/3.txt) &
+(mv shows/news/3.txt shows/news/3.txt~; fixed 3 > shows/news/3.txt) &
 wait_for has_votes 3
 
 # A file that's still open is left alone while its writer pauses.
@@ -43,21 +43,21 @@ printf 'here ' >&3
 wait_for test ! -e shows/news/4.txt.suggestions
 sleep 0.5
 test "$(grep -c news/4.txt log)" = 1  # That's the line that says it's new.
-echo "${fixed#here }" >&3
+fixed 4 | cut -d' ' -f2- >&3
 exec 3>&-
 wait_for has_votes 4
 
 # An edit that keeps the size and the time is noticed too.
 touch -r shows/news/4.txt stamp
-echo 'here is Joan with all of the news' > shows/news/4.txt
+fixed 4 | sed s/John/Joan/ > shows/news/4.txt
 touch -r stamp shows/news/4.txt
 wait_for has_votes 3
 
 # A transcript that's edited and renamed in one go keeps its history.
-echo "$fixed" | tr ' ' '\n' > shows/news/4.txt
+fixed 4 | tr ' ' '\n' > shows/news/4.txt
 mv shows/news/4.txt shows/news/final.txt
 wait_for has_votes 4
-echo "$machine" > shows/news/final.txt
+machine 4 > shows/news/final.txt
 wait_for has_votes 3
 
 # While a live show is being written, a name is reused for an episode that's fixed and archived.
@@ -68,9 +68,9 @@ echo 'the first show of the year' > shows/news/today.txt
 wait_for test -e shows/news/today.txt.suggestions
 mv shows/news/today.txt shows/news/monday.txt
 wait_for test -e shows/news/monday.txt.suggestions
-echo "today $machine" > shows/news/today.txt
+machine 5 > shows/news/today.txt
 wait_for test -e shows/news/today.txt.suggestions
-echo "today $fixed" > shows/news/today.txt
+fixed 5 > shows/news/today.txt
 wait_for has_votes 4
 mv shows/news/today.txt archived.txt
 echo 'the first show of this year' > shows/news/monday.txt
@@ -85,7 +85,7 @@ wait $watcher || status=$?
 test $status = 143  # This is how the shell reports SIGTERM.
 
 # The next run catches up, and it stops if the library is taken away.
-echo "$machine" > shows/news/1.txt
+machine 1 > shows/news/1.txt
 "$PROGRAM" shows --votes 1 2> log &
 watcher=$!
 wait_for has_votes 3
