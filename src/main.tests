@@ -298,3 +298,31 @@ test "a renamed transcript doesn't take a removed backup's history for its own" 
   others = List.filled_by(8, at => if at % 2 == 0 { Chore.retime(0) } else { :back_up(0) })
   try_chores(others + [:toggle_name(2), :back_up(2), :rename(2, false), :toggle_name(2)])
 }
+
+const heard = "We run cooper netties with shivon and the rest of the team.\n"
+const corrected = "We run Kubernetes with shivon and the rest of the team.\n"
+const srt_cue = "1\n00:00:01,000 --> 00:00:04,000\n"
+
+// Returns the log.
+fn pass_with(votes: Int) -> Text {
+  outcome = run_command("shows --once --votes {votes}")
+  expect outcome.exit_code == 0 and outcome.stdout == ""
+  outcome.stderr
+}
+
+test "a fix in a transcript and in its copy has one vote" with scenarios {
+  scenarios.run(main, autostart: false, () => {
+    copies: List<Str> = ["news/1.txt", "news/1 (copy).txt"]
+    for name in copies { save(name, heard) }
+    save("news/raw.srt", srt_cue + heard)
+    save("news/2.txt", "Is cooper netties any good?\n")
+    save("news/3.txt", "Last week cooper netties went down for a whole day.\n")
+    expect pass_with(votes: 2).contains("new")
+
+    for name in copies { save(name, corrected) }
+    save("news/3.txt", "Last week Kubernetes went down for a whole day.\n")
+    expect pass_with(votes: 2).contains("edited")
+    expect suggested("news/2.txt") == `1:4: "cooper netties" -> "Kubernetes" (2 episodes)`
+    expect (copies + ["news/raw.srt", "news/3.txt"]).all(name => suggested(name) is none)
+  })
+}
