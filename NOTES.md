@@ -11,7 +11,7 @@
 
 ## Rules that must always hold
 1. My transcripts are never altered.
-2. One episode gives a correction at most one vote, however often I save it.
+2. One episode gives a correction at most one vote, however often I save it, and however many copies I keep.
 3. When I undo a correction, its vote is taken back.
 4. A regenerated transcript teaches nothing.
 5. Every suggestion points to text in the current version.
@@ -39,8 +39,10 @@
 - A version with no words is passed over, and the history stays as it was.
 - Saves that come within the settle time, or while the program is stopped, count as one.
 
+### Episodes and copies
+- Transcripts are one episode, with one vote and one review, if they have the same path without its extension, as ep1.srt and ep1.txt do. They're also one while their machine's versions have the same words, in any format or layout, within one show. So is any chain of those. A file without words is only joined by its name.
+
 ### Files
-- An episode is a transcript's path without its extension, so ep1.srt and ep1.txt share a vote and a review. A copy under another name is another episode.
 - Transcripts at the top of the folder make up one more show. Hidden names and symbolic links are passed over.
 - A renamed transcript keeps its history, and its votes go to the show that it's now in. It's recognized if the watcher saw the rename, or if its text is just that of a transcript that has gone, and only if its old name isn't in use again by the next pass. If several have gone with that text, one with the same file name is chosen, or else an edited one.
 - A transcript that's moved over another gives up its own votes. Its first version counts as a save of the other, and its edits stay edits, however many there are.

@@ -112,7 +112,7 @@ fn is_sentence_case(word: Word, other: Word) -> Bool {
   word.starts_sentence and word.text == capitalized(other.text)
 }
 
-fn capitalized(text: Str) -> Text {
+pub fn capitalized(text: Str) -> Text {
   first = unicode.first_graphemes(text, 1)
   unicode.upper(first) + text[first.size..]
 }

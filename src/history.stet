@@ -5,6 +5,7 @@ import bytes { Bytes }
 import ./changes { Change, have_same_words, was_made }
 import ./regeneration
 import ./tokens { Format }
+import ./wording { Wording }
 import ./words { spoken_in }
 
 // How far a save may be from a replaced version, and still be an edit of it.
@@ -51,6 +52,20 @@ pub fn Draft.edits(self, format: Format) -> Set<Change> {
 
   if @latest == @original { return Set() }
   changes.compare(spoken_in(@original, format), spoken_in(@latest, format)).changes
+}
+
+// What's worth keeping in memory about a draft.
+pub data Survey { machine: Frozen<Wording>, edits: Set<Change> }
+
+// This reads each version just once, since that's most of the time that the program takes to start.
+pub fn Draft.survey(self, format: Format) -> Survey {
+  claim result.machine.value == Wording.of(spoken_in(@original, format))
+  claim result.edits == @edits(format)
+
+  heard = spoken_in(@original, format)
+  machine = Frozen.of(Wording.of(heard))
+  if @latest == @original { return Survey { machine, edits: Set() } }
+  Survey { machine, edits: changes.compare(heard, spoken_in(@latest, format)).changes }
 }
 
 // Whether the text is this draft after a little more editing, and not some machine's work.

@@ -39,7 +39,7 @@ pub fn show_of(transcript: Str) -> Str {
   if rest is none { "" } else { top }
 }
 
-// ep12.srt and ep12.txt are the same episode.
+// ep12.srt and ep12.txt are the same episode. Others may be too, by their words.
 pub fn episode_of(transcript: Str) -> Str {
   claim if transcript.has('.') {
     transcript.starts_with(result + ".") and not transcript.bytes[result.size + 1..].has('.')

@@ -16,8 +16,10 @@ pub type Library {
   pass: Pass = Pass {},
   // The transcripts whose current version has been learned from, as they were when they were read.
   seen: Map<Text, io.Stat> = Map(),
-  // Each show's lessons, and the shows whose votes may have changed since those were worked out.
+  // Each show's lessons and reviewed transcripts, and the shows whose histories may have changed
+  // since those were worked out.
   lessons: Map<Text, List<Lesson>> = Map(),
+  reviewed: Map<Text, Set<Text>> = Map(),
   shows_to_count: Set<Text> = Set(),
   // The transcripts whose suggestions are up to date, with how that file was left.
   published: Map<Text, io.Stat> = Map(),
@@ -270,14 +272,14 @@ fn Library.count_votes(edit self) {
     }
 
     @lessons[show] = lessons
+    @reviewed[show] = @store.reviewed(show)
   }
 }
 
 fn Library.plan_publishing(edit self) {
   proved require @pass.steps.is_empty() and @shows_to_count.is_empty()
 
-  reviewed = @store.reviewed_episodes()
-  unreviewed = Set.of(@seen.keys().filter(name => not reviewed.has(layout.episode_of(name))))
+  unreviewed = Set.of(@seen.keys().filter(name => not @reviewed[layout.show_of(name)].has(name)))
 
   for name, _ in @pass.listing {
     transcript = layout.transcript_of(name) else continue

@@ -5,10 +5,13 @@ import error
 import io
 import sha256
 import ./changes { Change }
-import ./history { Draft, History, Outcome }
+import ./episodes { Episodes, Versions }
+import ./history { Draft, History, Outcome, Survey }
 import ./layout
 import ./votes { Ballot, Lesson }
 import ./tokens { Format }
+import ./wording { Digest, Wording }
+import ./words
 
 data Record {
   name: Text,
@@ -19,12 +22,11 @@ data Record {
 
 Record is Bytes { is_saved = true }
 
-type Digest = [u8; 32]
-
 data Summary {
   number: Int,     // Which file has the record. An older history has a lower one.
   digest: Digest,  // Of the latest version.
   original_digest: Digest,
+  machine: Frozen<Wording>,
   is_edited: Bool,
   corrections: List<Change>,
   draft: ProofOnly<Draft>,  // The versions that this sums up.
@@ -34,6 +36,7 @@ pub type Store { summaries: Map<Text, Summary> = Map(), next_number: Int = 1 }
   // What's kept in memory is never out of step with the versions that were last saved or loaded.
   claim every name, summary in @summaries { is_true_summary(summary, name) }
   claim every name, summary in @summaries { summary.is_edited == is_edited(summary.draft, name) }
+  claim every name, summary in @summaries { has_machine(summary.draft, name, summary.machine) }
   // A new history never takes another's file.
   claim every _, summary in @summaries { summary.number < @next_number }
 
@@ -72,11 +75,12 @@ fn Store.remember(edit self, number: Int, record: Record) {
   claim @differs_only_in(old self, [record.name])
   claim @draft_of(record.name) == record.history.draft
 
-  edits = record.history.edits(format_of(record.name))
+  Survey { machine, edits } = record.history.draft.survey(format_of(record.name))
   @summaries[record.name] = Summary {
     number,
     digest: sha256.sha256(record.history.draft.latest),
     original_digest: sha256.sha256(record.history.draft.original),
+    machine,
     is_edited: not edits.is_empty(),
     corrections: edits.keys().filter(change => change.is_correction()),
     draft: proof_only(record.history.draft),
@@ -251,45 +255,49 @@ pub fn Store.correction_count(self, name: Str) -> Size { @summaries[name].correc
 pub fn Store.lessons(self, show: Str, min_votes: Int) -> List<Lesson> {
   claim @teaches(result, show, min_votes)
 
-  votes.lessons(@ballots(show), show, min_votes)
+  votes.lessons(@ballots(show, episodes.group(@versions(show))), show, min_votes)
 }
 
 // These include the transcripts that have since been removed.
-fn Store.ballots(self, show: Str) -> List<Ballot> {
-  claim every episode: Text, correction: Change {
-    votes.has_made(result, show, episode, correction) == @has_made(show, episode, correction)
+fn Store.versions(self, show: Str) -> Versions {
+  claim @has_versions(result, show)
+
+  var versions = Versions()
+  for name, summary in @summaries {
+    if layout.show_of(name) == show { versions[name] = summary.machine }
   }
 
-  @summaries.filter_map((name, summary) => {
-    if layout.show_of(name) != show { return none }
-    Ballot { show, episode: layout.episode_of(name), corrections: summary.corrections }
+  versions
+}
+
+fn Store.ballots(self, show: Str, grouped: Episodes) -> List<Ballot> {
+  claim every episode: Text, correction: Change {
+    votes.has_made(result, show, episode, correction) == @has_made(grouped, episode, correction)
+  }
+
+  grouped.map((name, episode) => Ballot {
+    show,
+    episode,
+    corrections: @summaries[name].corrections,
   })
 }
 
-pub fn Store.reviewed_episodes(self) -> Set<Text> {
-  claim every episode: Text {
-    result.has(episode) == any name: Text {
-      layout.episode_of(name) == episode
-        and @draft_of(name) is some(draft)
-        and is_edited(draft, name)
-    }
-  }
-
-  var episodes = Set<Text>()
-  for name, summary in @summaries {
-    invariant every episode: Text {
-      episodes.has(episode) == any done: Text {
-        not _rest.has(done)
-          and layout.episode_of(done) == episode
-          and @summaries.get(done) is some(known)
-          and known.is_edited
+// The show's transcripts whose episode has an edited one.
+pub fn Store.reviewed(self, show: Str) -> Set<Text> {
+  claim any grouped: Episodes {
+    @has_episodes(grouped, show) and every name: Text {
+      result.has(name) == any other: Text {
+        grouped.has(name)
+          and grouped.get(other) == grouped.get(name)
+          and @draft_of(other) is some(draft)
+          and is_edited(draft, other)
       }
     }
-
-    if summary.is_edited { episodes.add(layout.episode_of(name)) }
   }
 
-  episodes
+  grouped = episodes.group(@versions(show))
+  edited = Set.of(grouped.filter((name, _) => @summaries[name].is_edited).values())
+  Set.of(grouped.filter((_, episode) => edited.has(episode)).keys())
 }
 
 // The rest of this file defines the terms of the claims above.
@@ -313,6 +321,12 @@ spec fn is_edited(draft: Draft, name: Str) -> Bool {
   layout.format_of(name) is some(format) and not draft.edits(format).is_empty()
 }
 
+spec fn has_machine(draft: Draft, name: Str, machine: Wording) -> Bool {
+  opaque
+  layout.format_of(name) is some(format)
+    and machine == Wording.of(words.spoken_in(draft.original, format))
+}
+
 // The versions that a transcript votes by, which is none if it's unknown.
 pub spec fn Store.draft_of(self, name: Text) -> Draft? {
   if @summaries.get(name) is some(summary) { summary.draft } else { none }
@@ -322,36 +336,60 @@ pub spec fn Store.votes_for(self, name: Text, correction: Change) -> Bool {
   @draft_of(name) is some(draft) and has_correction(draft, name, correction)
 }
 
-// One of this episode's transcripts has the correction.
-pub spec fn Store.has_made(self, show: Str, episode: Text, correction: Change) -> Bool {
-  any name: Text {
-    layout.show_of(name) == show
-      and layout.episode_of(name) == episode
-      and @votes_for(name, correction)
+spec fn Store.machine_of(self, name: Text) -> Frozen<Wording>? {
+  if @summaries.get(name) is some(summary) { summary.machine } else { none }
+}
+
+spec fn Store.has_versions(self, versions: Versions, show: Str) -> Bool {
+  every name: Text {
+    versions.get(name) == if layout.show_of(name) == show { @machine_of(name) } else { none }
   }
 }
 
-// These are just the corrections that enough separate episodes of the show have made, once each,
-// and each one's votes are just those episodes.
+// These are the show's transcripts, each with the episode that its name and its words put it in.
+spec fn Store.has_episodes(self, grouped: Episodes, show: Str) -> Bool {
+  any versions: Versions {
+    @has_versions(versions, show) and episodes.is_grouping(grouped, versions)
+  }
+}
+
+// One of this episode's transcripts has the correction.
+spec fn Store.has_made(self, grouped: Episodes, episode: Text, correction: Change) -> Bool {
+  any name: Text {
+    grouped.get(name) == episode and @votes_for(name, correction)
+  }
+}
+
 pub spec fn Store.teaches(self, lessons: [Lesson], show: Str, min_votes: Int) -> Bool {
   opaque
+  any grouped: Episodes {
+    @has_episodes(grouped, show) and @episodes_teach(grouped, lessons, min_votes)
+  }
+}
+
+// These are just the corrections that enough separate episodes have made, once each, and each one's
+// votes are just those episodes.
+spec fn Store.episodes_teach(self, grouped: Episodes, lessons: [Lesson], min_votes: Int) -> Bool {
   (every lesson in lessons { lesson.episodes.size >= min_votes })
     and (every lesson in lessons {
       every episode: Text {
-        lesson.episodes.has(episode) == @has_made(show, episode, lesson.correction)
+        lesson.episodes.has(episode) == @has_made(grouped, episode, lesson.correction)
       }
     })
     and lessons.all_distinct(lesson => lesson.correction)
     and every correction: Change, voters: Set<Text> {
       if voters.size >= max(min_votes, 1)
-          and every episode in voters { @has_made(show, episode, correction) } {
+          and every episode in voters { @has_made(grouped, episode, correction) } {
         any lesson in lessons { lesson.correction == correction }
       }
     }
 }
 
 pub spec fn Store.differs_only_in(self, other: Store, names: [Text]) -> Bool {
-  every name: Text { names.has(name) or @draft_of(name) == other.draft_of(name) }
+  every name: Text {
+    names.has(name)
+      or (@draft_of(name) == other.draft_of(name) and @machine_of(name) == other.machine_of(name))
+  }
 }
 
 // A show's lessons don't depend on other shows' transcripts.

@@ -4,15 +4,21 @@ with Fs, Disk, FileInfo, FileControl = FakeDisk.new()
 
 fn with_one_fix(folder: io.Folder) -> Store {
   var store = Store.open(folder)
-  for name in ["news/1.txt", "news/2.txt"] { store.add(folder, name, "so Jon said um hi") }
+  store.add(folder, "news/1.txt", "so Jon said um hi")
+  store.add(folder, "news/2.txt", "so Jon said er hi")
   expect store.update(folder, "news/1.txt", "so John said hi") == :edited
   store
 }
 
+fn Store.all_ballots(self, show: Str) -> List<Ballot> {
+  @ballots(show, episodes.group(@versions(show)))
+}
+
 // Every field but the one that only proofs keep, which can't be compared.
-fn Store.contents(self) -> (Map<Text, (Int, [Digest; 2], Bool, List<Change>)>, Int) {
+fn Store.contents(self) -> (Map<Text, (Int, [Digest; 3], Bool, List<Change>)>, Int) {
   summaries = @summaries.map((name, it) => {
-    (copy name, (it.number, [it.digest, it.original_digest], it.is_edited, copy it.corrections))
+    digests = [it.digest, it.original_digest, it.machine.spelling]
+    (copy name, (it.number, digests, it.is_edited, copy it.corrections))
   })
 
   (Map.of_pairs(summaries), @next_number)
@@ -22,10 +28,10 @@ test "histories outlive the program" {
   folder = io.Folder.open_or_create("shows")
   store = with_one_fix(folder)
   expect Store.open(folder).contents() == store.contents()
-  expect store.reviewed_episodes().keys() == ["news/1"]
-  expect store.ballots("news").map(ballot => ballot.corrections)
+  expect store.reviewed("news").keys() == ["news/1.txt"]
+  expect store.all_ballots("news").map(ballot => ballot.corrections)
     == [[Change { from: ["jon"], to: ["John"] }], []]
-  expect store.ballots("sport").is_empty()
+  expect store.all_ballots("sport").is_empty()
 }
 
 test "a damaged history is reported, and not written over" {
@@ -41,7 +47,7 @@ test "a forgotten history has no votes, and no rename can take it" {
   var store = with_one_fix(folder)
   _ = store.update(folder, "news/2.txt", "so John said hi")
   store.forget(folder, "news/1.txt")
-  expect store.ballots("news").map(ballot => ballot.corrections.size) == [1]
+  expect store.all_ballots("news").map(ballot => ballot.corrections.size) == [1]
   expect store.names_with_latest("so John said hi") == ["news/2.txt"]
   expect Store.open(folder).contents() == store.contents()
 }
