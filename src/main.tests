@@ -326,3 +326,55 @@ test "a fix in a transcript and in its copy has one vote" with scenarios {
     expect (copies + ["news/raw.srt", "news/3.txt"]).all(name => suggested(name) is none)
   })
 }
+
+const vtt_cue = "WEBVTT\n\n00:01.000 --> 00:04.000\n"
+
+test "overwritten work comes back, and copies hold no vote that was taken back" with scenarios {
+  scenarios.run(main, autostart: false, () => {
+    save("cut/2.txt", "Is cooper netties good for shivon?\n")
+    for show in ["converted", "backup"] {
+      save("{show}/2.txt", "Is cooper netties like Kubernetes?\n")
+    }
+
+    for (text, outcome) in [(heard, "new"), (corrected, "edited")] {
+      for name in ["cut/1.txt", "backup/1.txt"] { save(name, text) }
+      save("converted/1.srt", srt_cue + text)
+      expect pass_with(votes: 1).contains(outcome)
+    }
+
+    save("cut/1.txt", "We run")
+    save("converted/1.vtt", vtt_cue + corrected)
+    save("backup/kept.txt", corrected)
+    expect pass_with(votes: 1).contains("regenerated")
+
+    save("cut/1.txt", corrected.replace("shivon", "Siobhan"))
+    save("converted/1.srt", srt_cue + heard)
+    save("converted/1.vtt", vtt_cue + heard)
+    save("backup/1.txt", heard)
+    expect pass_with(votes: 1).contains("2 corrections")
+    expect suggested("cut/2.txt") == """
+      1:4: "cooper netties" -> "Kubernetes" (1 episode)
+      1:28: "shivon" -> "Siobhan" (1 episode)
+      """
+    expect suggested("converted/2.txt") == nothing and suggested("backup/2.txt") == nothing
+  })
+}
+
+test "a change of layout casts no vote, and reviews nothing" with scenarios {
+  scenarios.run(main, autostart: false, () => {
+    save("news/1.srt", srt_cue + "Today we talk\\Nabout the weather and the rest of it.\n")
+    lunch = "Then we all go out for lunch.\n"
+    save("news/2.txt", "[1m02s] We start at 9:00-ish with the whole team.\n[62.5] {lunch}")
+    save("news/3.txt", heard)
+    save("news/4.srt", "1\r00:00:01,000 --> 00:00:04,000\rIs cooper netties any good?\r")
+    expect pass_with(votes: 1).contains("new")
+
+    save("news/1.srt", srt_cue + "Today we talk about the weather\\Nand the rest of it.\n")
+    save("news/2.txt", "[1m03s] We start at 9:00-\nish with the whole team.\n[63.0] {lunch}")
+    save("news/3.txt", corrected)
+    expect pass_with(votes: 1).contains("0 corrections")
+    expect suggested("news/1.srt") == nothing and suggested("news/2.txt") == nothing
+    expect suggested("news/3.txt") is none
+    expect suggested("news/4.srt") == `3:4: "cooper netties" -> "Kubernetes" (1 episode)`
+  })
+}
