@@ -1,0 +1,170 @@
+// These tests follow one episode, with three places to fix, as its transcripts are copied.
+import system { FakeDisk, FakeLog }
+import ./shelf { Layout, Shelf, is_reviewed, votes }
+
+with Fs, Disk, FileInfo, FileControl = FakeDisk.new(), Log = FakeLog.new()
+
+table Fix | heard: Str | right: Str {
+  john    | "Jon"      | "John"
+  siobhan | "shivon"   | "Siobhan"
+  anne    | "Ann"      | "Anne"
+}
+
+data File {
+  name: Text,
+  layout: Layout = :plain,
+  fixes: Set<Fix> = Set(),
+  made_here: Set<Fix> = Set(),  // The ones that it didn't come with.
+}
+
+fn File.text(self) -> Text {
+  said = Fix.all.map(fix => if @fixes.has(fix) { copy fix.right } else { copy fix.heard })
+  @layout.write("so we asked {said[0]} about {said[1]} today. And then {said[2]} left the room")
+}
+
+// `files` are those that haven't been removed.
+type Episode { shelf: Shelf, files: List<File>, copies: Int = 0 }
+
+fn Episode.new() -> Episode {
+  var episode = Episode { shelf: Shelf.new(), files: [File { name: "news/5.txt" }] }
+  places = Fix.all.map(fix => "{fix.heard} or {fix.right}").join(" or ")
+  episode.shelf.save("news/next.txt", "Hi {places}")
+  episode.save(0)
+  episode.shelf.pass()
+  episode
+}
+
+fn Episode.save(edit self, at: Int) { @shelf.save(@files[at].name, @files[at].text()) }
+
+fn Episode.toggle(edit self, at: Int, fix: Fix) {
+  edit file = @files[at]
+  if file.fixes.has(fix) {
+    _ = file.fixes.swap_remove(fix)
+    _ = file.made_here.swap_remove(fix)
+  } else {
+    file.fixes.add(fix)
+    file.made_here.add(fix)
+  }
+
+  @save(at)
+}
+
+// The copies are listed before and after the first file by turns.
+fn Episode.copy_file(edit self, at: Int, layout: Layout) {
+  @copies += 1
+  name = "news/{if @copies % 2 == 0 { 9 } else { 0 }}-{@copies}{layout.extension}"
+  @files.push(File { name, layout, fixes: @files[at].fixes })
+  @save(@files.size - 1)
+}
+
+// Runs a pass, and returns the fixes that have a vote.
+fn Episode.voted(edit self) -> List<Fix> {
+  @shelf.pass()
+  for fix in Fix.all {
+    expect votes("news/next.txt", fix.right) <= 1 and votes("news/next.txt", fix.heard) == 0
+  }
+
+  voted = Fix.all.filter(fix => votes("news/next.txt", fix.right) == 1)
+  expect @files.all(file => is_reviewed(file.name) != voted.is_empty())
+  voted
+}
+
+type Job =
+  | toggle(u8, Fix)
+  | copy_file(u8, Layout)
+  | toggle_and_copy(u8, Fix, Layout, is_copied_first: Bool)
+  | reformat(u8)
+  | restart
+
+type Jobs = List<Job> where it.size <= 10
+
+fn Episode.do(edit self, job: Job) {
+  count = @files.size
+  match job {
+    :toggle(at, fix) => @toggle(at % count, fix)
+    :copy_file(at, layout) => @copy_file(at % count, layout)
+    :toggle_and_copy(at, fix, layout, is_copied_first) => {
+      if is_copied_first { @copy_file(at % count, layout) }
+      @toggle(at % count, fix)
+      if not is_copied_first { @copy_file(at % count, layout) }
+    }
+    :reformat(at) => @shelf.save(@files[at % count].name, "\n{@files[at % count].text()}")
+    :restart => @shelf = Shelf.new()
+  }
+}
+
+test "a fix has a vote just while a file that it was made in still has it" (jobs: Jobs) {
+  var episode = Episode.new()
+  for job in jobs {
+    episode.do(job)
+    expect episode.voted() == Fix.all.filter(fix => episode.files.any(it => it.made_here.has(fix)))
+  }
+}
+
+// An episode whose first file has one fix.
+fn Episode.fixed() -> Episode {
+  var episode = Episode.new()
+  episode.toggle(0, :john)
+  expect episode.voted() == [:john]
+  episode
+}
+
+fn Episode.expect_after(edit self, jobs: [Job], voted: [Fix]) {
+  for job in jobs {
+    @do(job)
+    _ = @voted()
+  }
+
+  expect @voted() == voted
+}
+
+test "a fix that's undone in a copy and made again is the copy's own" {
+  var episode = Episode.fixed()
+  episode.expect_after([:copy_file(0, :vtt), :toggle(0, :john), :toggle(1, :john)], [])
+  episode.expect_after([:toggle(1, :john)], [:john])
+}
+
+test "a fix that a copy came with is its own while it's also made in another place" {
+  var shelf = Shelf.new()
+  shelf.save("news/next.txt", "Hi Jon")
+  for (name, first, second, count) in [
+    ("1", "Jon", "Jon", 0),
+    ("1", "John", "Jon", 1),
+    ("copy", "John", "Jon", 1),
+    ("1", "Jon", "Jon", 0),
+    ("copy", "John", "John", 1),
+    ("copy", "John", "Jon", 0),
+  ] {
+    shelf.save("news/{name}.txt", "we met {first} and then {second} left")
+    shelf.pass()
+    expect votes("news/next.txt", "John") == count
+  }
+}
+
+test "a backup that's cut short and put back still holds no vote" {
+  var episode = Episode.fixed()
+  episode.expect_after([:copy_file(0, :srt), :toggle(0, :john)], [])
+  episode.shelf.save(episode.files[1].name, Layout.srt.write("so we"))
+  episode.shelf.pass()
+  episode.expect_after([:toggle(1, :anne)], [:anne])
+}
+
+test "a backup holds no vote once its original has been regenerated" {
+  var episode = Episode.fixed()
+  episode.expect_after([:copy_file(0, :plain)], [:john])
+  episode.shelf.save(episode.files[0].name, "a wholly different take on the morning's news")
+  expect episode.voted() == []
+}
+
+test "a file that was first seen empty can be a copy" {
+  var episode = Episode.fixed()
+  episode.shelf.save("news/0-1.vtt", "WEBVTT\n")
+  episode.shelf.pass()
+  episode.expect_after([:copy_file(0, :vtt), :toggle(1, :john), :toggle(0, :john)], [])
+}
+
+test "a file in another show is no copy" {
+  var episode = Episode.fixed()
+  episode.shelf.save("sport/5.txt", episode.files[0].text())
+  expect episode.voted() == [:john] and not is_reviewed("sport/5.txt")
+}
