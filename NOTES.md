@@ -12,7 +12,7 @@
 ## Rules that must always hold
 1. My transcripts are never altered.
 2. One episode gives a correction at most one vote, however often I save it, and however many copies I keep.
-3. When I undo a correction, its vote is taken back.
+3. When I undo a correction, its vote is taken back, and its opposite isn't taught.
 4. A regenerated transcript teaches nothing.
 5. Every suggestion points to text in the current version.
 6. I'm only offered corrections that were made in enough separate episodes of the same show.
@@ -41,6 +41,8 @@
 
 ### Episodes and copies
 - Transcripts are one episode, with one vote and one review, if they have the same path without its extension, as ep1.srt and ep1.txt do. They're also one while their machine's versions have the same words, in any format or layout, within one show. So is any chain of those. A file without words is only joined by its name.
+- A new transcript with just the words of another's latest version in its show is its copy, even if that one has gone, or was saved at the same time. It starts with that one's machine's version. A file is new until it has words. If several have those words, its original is one with the same text, or else the one that came with the fewest edits, or else the oldest.
+- Edits that a copy came with count only while the original has them, for votes and for the review. One becomes the copy's own if it's undone there and made again, or is made in another place too.
 
 ### Files
 - Transcripts at the top of the folder make up one more show. Hidden names and symbolic links are passed over.

@@ -46,6 +46,16 @@ pub fn compare(before: [Word], after: [Word]) -> Comparison {
   Comparison { changes, kept: common.size }
 }
 
+// How many places each change was made in.
+pub fn places(before: [Word], after: [Word]) -> Map<Change, Int> {
+  var counts = Map<Change, Int>()
+  for run in differences(before, after, common_words(before, after)) {
+    counts.increment(change_in(run, before, after))
+  }
+
+  counts
+}
+
 // Pairs up the words that the versions share. Nothing that's proved depends on how well it does so.
 fn common_words(before: [Word], after: [Word]) -> List<Point> {
   diff.items(before.map(without_case), after.map(without_case)).filter_map(step => {

@@ -11,7 +11,15 @@ import ./words { spoken_in }
 // How far a save may be from a replaced version, and still be an edit of it.
 const max_later_changes = 9
 
-pub data Draft { original: Text, latest: Text }
+pub data Draft {
+  original: Text,
+  latest: Text,
+  // A copy starts with its original's machine's version, which may be in another format.
+  other_format: Format? = none,
+  // The edits that a copy came with, and in how many places it has had them ever since. They count
+  // through the transcript that they were made in, and not here.
+  borrowed: Map<Change, Int> = Map(),
+}
 
 pub type History {
   pub readonly draft: Draft,
@@ -38,34 +46,93 @@ pub fn History.new(text: Str) -> History {
   History { draft: Draft { original: text, latest: text } }
 }
 
+// Starts the history of a transcript in `copy_format` that has the words of this one's latest
+// version.
+pub fn History.for_copy(self, format: Format, text: Str, copy_format: Format) -> History {
+  claim result.draft.latest == text and result.draft.heard(copy_format) == @draft.heard(format)
+
+  // Copying casts no vote.
+  claim result.draft.own_edits(copy_format).is_empty()
+
+  machine_format = @draft.other_format else format
+  other_format = if machine_format == copy_format { none } else { machine_format }
+  var draft = Draft { ..@draft, latest: text, other_format }
+  draft.borrowed = draft.places(copy_format)
+  History { draft }
+}
+
+// The words of the machine's version.
+pub fn Draft.heard(self, format: Format) -> List<words.Word> {
+  spoken_in(@original, @other_format else format)
+}
+
+fn Draft.is_original(self, text: Str) -> Bool { text == @original and @other_format is none }
+
 // Everything that editors have changed, and not changed back.
 pub fn Draft.edits(self, format: Format) -> Set<Change> {
   // Each one turns words of the machine's version into the words that the latest has there.
-  claim every change in result {
-    was_made(change, spoken_in(@original, format), spoken_in(@latest, format))
+  claim every change in result { was_made(change, @heard(format), spoken_in(@latest, format)) }
+
+  claim if @is_original(@latest) { result.is_empty() }
+  claim if not @is_original(@latest) {
+    result.is_empty() == have_same_words(@heard(format), spoken_in(@latest, format))
   }
 
-  claim if @latest == @original { result.is_empty() }
-  claim if @latest != @original {
-    result.is_empty() == have_same_words(spoken_in(@original, format), spoken_in(@latest, format))
-  }
+  if @is_original(@latest) { return Set() }
+  changes.compare(@heard(format), spoken_in(@latest, format)).changes
+}
 
-  if @latest == @original { return Set() }
-  changes.compare(spoken_in(@original, format), spoken_in(@latest, format)).changes
+fn Draft.places(self, format: Format) -> Map<Change, Int> {
+  changes.places(@heard(format), spoken_in(@latest, format))
+}
+
+// The edits that count here, which are all of them unless this is a copy.
+pub fn Draft.own_edits(self, format: Format) -> Set<Change> {
+  claim @edits(format).has_all(result)
+  claim if @borrowed.is_empty() { result == @edits(format) }
+
+  @without_borrowed(@edits(format), format)
+}
+
+fn Draft.without_borrowed(self, edits: Set<Change>, format: Format) -> Set<Change> {
+  if @borrowed.is_empty() { return edits }
+  places = @places(format)
+  edits.filter(change => places[change] > (@borrowed.get(change) else 0))
+}
+
+// An edit that's undone is no longer borrowed, so it counts if it's made again.
+fn Draft.set_latest(edit self, text: Str, format: Format) {
+  @latest = text
+  if @borrowed.is_empty() { return }
+  places = @places(format)
+  @borrowed = Map.of_pairs(
+    @borrowed.filter_map((change, count) => (copy change, min(count, try places.get(change))))
+  )
 }
 
 // What's worth keeping in memory about a draft.
-pub data Survey { machine: Frozen<Wording>, edits: Set<Change> }
+pub data Survey {
+  machine: Frozen<Wording>,
+  latest: Frozen<Wording>,
+  own: List<Change> = [],
+  borrowed: List<Change> = [],  // The rest of its edits.
+}
 
-// This reads each version just once, since that's most of the time that the program takes to start.
+// This shares the reading of each version, which is most of the time that the program takes to
+// start.
 pub fn Draft.survey(self, format: Format) -> Survey {
-  claim result.machine.value == Wording.of(spoken_in(@original, format))
-  claim result.edits == @edits(format)
+  claim result.machine.value == Wording.of(@heard(format))
+  claim every change: Change { result.own.has(change) == @own_edits(format).has(change) }
 
-  heard = spoken_in(@original, format)
+  heard = @heard(format)
   machine = Frozen.of(Wording.of(heard))
-  if @latest == @original { return Survey { machine, edits: Set() } }
-  Survey { machine, edits: changes.compare(heard, spoken_in(@latest, format)).changes }
+  if @is_original(@latest) { return Survey { machine, latest: machine } }
+
+  said = spoken_in(@latest, format)
+  edits = changes.compare(heard, said).changes
+  own = @without_borrowed(edits, format)
+  latest = Frozen.of(Wording.of(said))
+  Survey { machine, latest, own: own.keys(), borrowed: edits.difference(own).keys() }
 }
 
 // Whether the text is this draft after a little more editing, and not some machine's work.
@@ -105,8 +172,8 @@ pub fn History.record(edit self, text: Str, format: Format) -> Outcome {
 
   // Going back to the machine's version takes back every correction, and so does going back to its
   // words in any layout.
-  claim if text == old @draft.original { @edits(format).is_empty() }
-  claim if spoken_in(old @draft.original, format) returns machine
+  claim if (old @draft).is_original(text) { @edits(format).is_empty() }
+  claim if (old @draft).heard(format) returns machine
       and spoken_in(text, format) returns saved
       and @edits(format) returns edits {
     if not saved.is_empty() and have_same_words(machine, saved) { edits.is_empty() }
@@ -154,37 +221,56 @@ pub fn History.record(edit self, text: Str, format: Format) -> Outcome {
 
   claim if result is :regenerated | :extended and old @replaced is some(work) {
     not continues(text, work, format)
-      or have_same_words(spoken_in(old @draft.original, format), spoken_in(text, format))
+      or have_same_words((old @draft).heard(format), spoken_in(text, format))
   }
 
   spec before = @draft
   outcome = @classify(text, format)
   match outcome {
     :unchanged | :emptied => {}
-    :edited => @draft.latest = text
+    :edited => @draft.set_latest(text, format)
     :restored | :restored_and_edited => {
       @replace_draft(@replaced.take() else panic("there's a draft to restore"), format)
-      @draft.latest = text
+      if outcome is :restored_and_edited { @draft.set_latest(text, format) }
     }
     :extended | :regenerated => @replace_draft(Draft { original: text, latest: text }, format)
   }
 
   proof if tokens.spoken(text, format) == tokens.spoken(before.latest, format) {
-    layout_changes_no_edits(before, Draft { ..before, latest: text }, format)
+    layout_changes_no_edits(before, @draft, format)
   }
 
   outcome
 }
 
 // Takes in a working copy. The version that it began with is a save like any other, but what was
-// done to it since is known to be editing, however much it adds up to.
-pub fn History.absorb(edit self, working_copy: Draft, format: Format) {
+// done to it since is known to be editing, however much it adds up to. One that began as a copy of
+// an edited transcript has the machine's version already, and takes this one's place.
+//
+// If it `is_same_episode`, the move is as good as a save, and makes new edits this one's own.
+pub fn History.absorb(edit self, working_copy: Draft, format: Format, is_same_episode: Bool) {
   claim @draft.latest == working_copy.latest
-  claim @draft.original == (old self).after_saving(working_copy.original, format).draft.original
+  claim @draft.original
+    == if working_copy.came_with_edits() {
+      working_copy.original
+    } else {
+      (old self).after_saving(working_copy.original, format).draft.original
+    }
 
-  self = @after_saving(working_copy.original, format)
-  @draft.latest = working_copy.latest
+  if working_copy.came_with_edits() {
+    var draft = copy working_copy
+    if is_same_episode {
+      draft.borrowed.retain((change, _) => @draft.borrowed.has(change))
+    }
+
+    @replace_draft(draft, format)
+  } else {
+    self = @after_saving(working_copy.original, format)
+    @draft.set_latest(working_copy.latest, format)
+  }
 }
+
+fn Draft.came_with_edits(self) -> Bool { @other_format is not none or not @borrowed.is_empty() }
 
 // This lets other modules' claims refer to what `record` does.
 pub fn History.after_saving(self, text: Str, format: Format) -> History {
@@ -194,7 +280,7 @@ pub fn History.after_saving(self, text: Str, format: Format) -> History {
 }
 
 proof fn layout_changes_no_edits(one: Draft, other: Draft, format: Format) {
-  require one.original == other.original
+  require one.original == other.original and one.other_format == other.other_format
   require tokens.spoken(one.latest, format) == tokens.spoken(other.latest, format)
 
   claim if one.edits(format) returns had and other.edits(format) returns has { has == had }
@@ -210,18 +296,18 @@ fn History.replace_draft(edit self, take draft: Draft, format: Format) {
 
 fn History.classify(self, text: Str, format: Format) -> Outcome {
   claim (result is :unchanged) == (text == @draft.latest)
-  claim if text == @draft.original { result is :unchanged | :edited | :regenerated }
+  claim if @draft.is_original(text) { result is :unchanged | :edited | :regenerated }
   claim if result is :emptied { spoken_in(text, format).is_empty() }
   claim if result is :restored {
     @replaced is some(draft)
       and text == draft.latest
-      and not have_same_words(spoken_in(@draft.original, format), spoken_in(text, format))
+      and not have_same_words(@draft.heard(format), spoken_in(text, format))
   }
 
   claim if result is :restored_and_edited {
     @replaced is some(draft)
       and continues(text, draft, format)
-      and not have_same_words(spoken_in(@draft.original, format), spoken_in(text, format))
+      and not have_same_words(@draft.heard(format), spoken_in(text, format))
   }
 
   claim if tokens.spoken(text, format) == tokens.spoken(@draft.latest, format) {
@@ -236,7 +322,7 @@ fn History.classify(self, text: Str, format: Format) -> Outcome {
   (before, after) = (words.parse(@draft.latest, format), words.parse(text, format))
 
   // This is an undo, or else the same machine has been run again.
-  if text == @draft.original { return edit_or_regeneration(before, after) }
+  if @draft.is_original(text) { return edit_or_regeneration(before, after) }
 
   // A failed save often leaves an empty file, which shouldn't cost the episode its history.
   if after.words.is_empty() { return :emptied }
@@ -252,8 +338,7 @@ fn History.classify(self, text: Str, format: Format) -> Outcome {
   is_near = outcome is not :edited and work.is_continued_by(text, format)
 
   // Going back to the machine's words is an undo, even if the replaced version had them too.
-  if not (is_exact or is_near)
-      or changes.are_alike(spoken_in(@draft.original, format), after.words) {
+  if not (is_exact or is_near) or changes.are_alike(@draft.heard(format), after.words) {
     return outcome
   }
 

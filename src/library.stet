@@ -59,9 +59,13 @@ data Pass {
   steps: Deque<Step> = Deque(),
   // Something couldn't be listed that a later pass may be able to list.
   has_gaps: Bool = false,
+  // A known transcript may have changed. Otherwise new ones needn't be read twice.
+  has_saves: Bool = false,
 }
 
-type Step = learn(Text) | count | withdraw(Text) | publish(Text)
+// `start` is for a new transcript, which `learn` leaves unless it finds its history or its
+// original.
+type Step = learn(Text) | start(Text) | count | withdraw(Text) | publish(Text)
 
 pub fn Library.open(take folder: io.Folder, min_votes: Int) -> Library {
   store = Store.open(folder)
@@ -115,10 +119,13 @@ pub fn Library.begin_pass(edit self, unsettled: Set<Text> = Set()) {
     listing.keys().filter(name => is_transcript(name, listing[name]) and not @seen.has(name))
 
   // New names go first, so that a renamed transcript claims its history before a known one with the
-  // same text can be mistaken for it.
-  changed.sort_by(name => @store.has(name))
+  // same text can be mistaken for it, and a copy finds its original before that moves on. They're
+  // tried again at the end, since a copy may have been saved along with its original.
+  changed.sort_by(name => (@store.has(name), not @store.is_new(name)))
   @pass.listing = listing
+  @pass.has_saves = changed.any(name => not @store.is_new(name))
   for name in changed { @pass.steps.push_back(:learn(name)) }
+  for name in changed.filter(name => @store.is_new(name)) { @pass.steps.push_back(:start(name)) }
   @pass.steps.push_back(:count)
 }
 
@@ -130,7 +137,10 @@ pub fn Library.is_in_pass(self) -> Bool { not @pass.steps.is_empty() }
 // a history can't be read or saved, since the votes in memory may then differ from those on disk.
 pub fn Library.step(edit self, moves: Moves = Moves.new()) {
   match @pass.steps.pop_front() else return {
-    :learn(name) => if not @pass.unsettled.has(name) { @learn_from(name, moves) }
+    :learn(name) => if @pass.has_saves or not moves.former_names(name).is_empty() {
+      @learn_from(name, moves, may_start: false)
+    }
+    :start(name) => @learn_from(name, moves, may_start: true)
     :count => {
       @follow_slow_moves(moves)
       @count_votes()
@@ -152,19 +162,27 @@ fn Library.list(edit self) -> Listing {
   Map.of(entries, entry => (entry.name, entry.stat))
 }
 
-fn Library.learn_from(edit self, name: Str, moves: Moves) {
+fn Library.learn_from(edit self, name: Str, moves: Moves, may_start: Bool) {
   proved require not is_publishing(@pass)
 
   // A history is only given the text that was just read from its own transcript.
   claim before Store.add(_, _, known, version) { was_just_read(known, version) }
+  claim before Store.add_copy(_, _, known, version, _) { was_just_read(known, version) }
   claim before Store.update(_, _, known, version) { was_just_read(known, version) }
 
+  if @seen.has(name) or @pass.unsettled.has(name) { return }
   text = @read_whole(name) else return
   @shows_to_count.add(layout.show_of(name))
   if not @store.is_up_to_date(name, text) {
     if @pass.listing.has(layout.suggestions_for(name)) { @withdraw(name) }
     if @former_name(name, text, moves) is some(former) { @follow_rename(former, name) }
-    @record_version(name, text)
+    if @store.is_new(name) and @store.original_of(name, text) is some(original) {
+      @store.add_copy(@folder, name, text, original)
+      Log.line("{name}: new, a copy of {original}")
+    } else {
+      if @store.is_new(name) and not may_start { return }
+      @record_version(name, text)
+    }
   }
 
   @seen[name] = @pass.listing[name]

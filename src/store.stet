@@ -18,6 +18,7 @@ data Record {
   history: History,
   // Earlier versions of the program set this on a history that they had yet to remove.
   is_superseded: Bool = false,
+  source: Int? = none,  // If it began as a copy, the number of its original's history.
 }
 
 Record is Bytes { is_saved = true }
@@ -27,15 +28,22 @@ data Summary {
   digest: Digest,  // Of the latest version.
   original_digest: Digest,
   machine: Frozen<Wording>,
-  is_edited: Bool,
-  corrections: List<Change>,
+  latest: Frozen<Wording>,
+  own: List<Change>,       // The edits that count here.
+  borrowed: List<Change>,  // Its other edits.
+  source: Int?,
   draft: ProofOnly<Draft>,  // The versions that this sums up.
 }
+
+fn Summary.is_edited(self) -> Bool { not @own.is_empty() }
+
+fn Summary.differs_from_machine(self) -> Bool { @is_edited() or not @borrowed.is_empty() }
+
+fn Summary.corrections(self) -> List<Change> { @own.filter(change => change.is_correction()) }
 
 pub type Store { summaries: Map<Text, Summary> = Map(), next_number: Int = 1 }
   // What's kept in memory is never out of step with the versions that were last saved or loaded.
   claim every name, summary in @summaries { is_true_summary(summary, name) }
-  claim every name, summary in @summaries { summary.is_edited == is_edited(summary.draft, name) }
   claim every name, summary in @summaries { has_machine(summary.draft, name, summary.machine) }
   // A new history never takes another's file.
   claim every _, summary in @summaries { summary.number < @next_number }
@@ -75,14 +83,16 @@ fn Store.remember(edit self, number: Int, record: Record) {
   claim @differs_only_in(old self, [record.name])
   claim @draft_of(record.name) == record.history.draft
 
-  Survey { machine, edits } = record.history.draft.survey(format_of(record.name))
+  Survey { machine, latest, own, borrowed } = record.history.draft.survey(format_of(record.name))
   @summaries[record.name] = Summary {
     number,
     digest: sha256.sha256(record.history.draft.latest),
     original_digest: sha256.sha256(record.history.draft.original),
     machine,
-    is_edited: not edits.is_empty(),
-    corrections: edits.keys().filter(change => change.is_correction()),
+    latest,
+    own,
+    borrowed,
+    source: record.source,
     draft: proof_only(record.history.draft),
   }
 
@@ -96,6 +106,9 @@ fn Store.save(edit self, folder: io.Folder, number: Int, record: Record) {
 
 pub fn Store.has(self, name: Str) -> Bool { @summaries.has(name) }
 
+// Whether its next version will be its first with any words.
+pub fn Store.is_new(self, name: Str) -> Bool { @summaries.get(name)?.latest.has_words() != true }
+
 pub fn Store.is_up_to_date(self, name: Str, text: Str) -> Bool {
   summary = @summaries.get(name) else return false
   summary.digest == sha256.sha256(text)
@@ -107,7 +120,7 @@ pub fn Store.names_with_latest(self, text: Str) -> List<Text> {
   digest = sha256.sha256(text)
   @summaries
     .filter_map((name, summary) => if summary.digest == digest { copy name } else { none })
-    .sorted_by(name => not @summaries[name].is_edited)
+    .sorted_by(name => not @summaries[name].is_edited())
 }
 
 // Starts a history, with this text as the machine's version.
@@ -117,6 +130,47 @@ pub fn Store.add(edit self, folder: io.Folder, name: Str, text: Str) {
   claim if succeeds { @draft_of(name) == Draft { original: text, latest: text } }
 
   @save(folder, @next_number, Record { name, history: History.new(text) })
+}
+
+// The transcript that a new one with this text is a copy of. A copy of the machine's words needs
+// none, since it starts with those anyway.
+pub fn Store.original_of(self, name: Str, text: Str) -> Text? {
+  candidates = @summaries.filter_map((other, summary) => {
+    if not summary.differs_from_machine() or layout.show_of(other) != layout.show_of(name) {
+      return none
+    }
+
+    copy other
+  })
+
+  if candidates.is_empty() { return none }
+  (said, digest) = (wording_of(name, text), sha256.sha256(text))
+
+  // If several have these words, one with the very same text is likeliest, and then no backup.
+  candidates.filter(other => @summaries[other].latest.matches(said)).min_by(other => {
+    summary = @summaries[other]
+    (summary.digest != digest, summary.borrowed.size, summary.number)
+  })
+}
+
+pub fn wording_of(name: Str, text: Str) -> Wording {
+  Wording.of(words.spoken_in(text, format_of(name)))
+}
+
+pub fn Store.add_copy(edit self, folder: io.Folder, name: Str, text: Str, original: Str) {
+  require @is_new(name) and @has(original)
+  claim @differs_only_in(old self, [name])
+  claim if succeeds { @draft_of(name) is some(draft) and draft.latest == text }
+
+  // However many copies are made, they add no vote.
+  claim if succeeds {
+    every correction: Change { not @votes_for(name, correction) }
+  }
+
+  source = @summaries[original].number
+  copied = load(folder, source).history.for_copy(format_of(original), text, format_of(name))
+  number = @summaries.get(name)?.number else @next_number
+  @save(folder, number, Record { name, history: copied, source })
 }
 
 pub fn Store.update(edit self, folder: io.Folder, name: Str, text: Str) -> Outcome {
@@ -136,7 +190,7 @@ pub fn Store.update(edit self, folder: io.Folder, name: Str, text: Str) -> Outco
   number = @summaries[name].number
   var updated = load(folder, number).history
   outcome = updated.record(text, format_of(name))
-  @save(folder, number, Record { name, history: updated })
+  @save(folder, number, Record { name, history: updated, source: @summaries[name].source })
   outcome
 }
 
@@ -161,12 +215,13 @@ pub fn Store.absorb(edit self, folder: io.Folder, from: Str, into: Str) {
   claim @differs_only_in(old self, [from, into])
   claim if succeeds { @draft_of(from) is none }
 
-  if @summaries[from].is_edited {
-    working_copy = load(folder, @summaries[from].number).history.draft
-    number = @summaries[into].number
-    var updated = load(folder, number).history
-    updated.absorb(working_copy, format_of(into))
-    @save(folder, number, Record { name: into, history: updated })
+  (moved, kept) = (@summaries[from], @summaries[into])
+  if moved.differs_from_machine() {
+    is_same_episode = moved.source == kept.number or moved.machine.matches(kept.machine)
+    source = if is_same_episode { kept.source } else { moved.source }
+    var updated = load(folder, kept.number).history
+    updated.absorb(load(folder, moved.number).history.draft, format_of(into), is_same_episode)
+    @save(folder, kept.number, Record { name: into, history: updated, source })
   }
 
   @forget(folder, from)
@@ -202,8 +257,9 @@ pub fn Store.twins(self, is_gone: fn(Str) -> Bool, present: [Text]) -> List<Twin
       }
     }
 
-    // There may be backups too, which are unedited, and were saved before this move began.
-    edited = found.last_where(name => @summaries[name].is_edited)
+    // There may be backups too, which have no edits of their own, and were saved before this move
+    // began.
+    edited = found.last_where(name => @summaries[name].is_edited())
     Twins { gone, present: try (edited else found.last()) }
   })
 }
@@ -216,8 +272,11 @@ fn Store.is_twin(self, name: Str, other: Str) -> Bool {
   }
 
   (own, theirs) = (@summaries[name], @summaries[other])
-  if own.digest == theirs.digest { return own.is_edited or theirs.is_edited }
-  own.is_edited and own.original_digest == theirs.original_digest and theirs.has_edits_of(own)
+  if own.digest == theirs.digest {
+    return own.differs_from_machine() or theirs.differs_from_machine()
+  }
+
+  own.is_edited() and own.original_digest == theirs.original_digest and theirs.has_edits_of(own)
 }
 
 fn Store.is_older(self, name: Str, other: Str) -> Bool {
@@ -225,7 +284,7 @@ fn Store.is_older(self, name: Str, other: Str) -> Bool {
 }
 
 fn Summary.has_edits_of(self, other: Summary) -> Bool {
-  @is_edited and Set.of(@corrections).has_all(Set.of(other.corrections))
+  @is_edited() and Set.of(@corrections()).has_all(Set.of(other.corrections()))
 }
 
 // Leaves the twins with one history, under the name that's still in use.
@@ -242,7 +301,7 @@ pub fn Store.merge(edit self, folder: io.Folder, twins: Twins) {
     // It was renamed. If this stops halfway, the next pass finds a new name with the same text.
     @forget(folder, present)
     @rename(folder, gone, present)
-  } else if has_same_text and not @summaries[present].is_edited {
+  } else if has_same_text and not @summaries[present].is_edited() {
     // It was copied back, in a save that undid everything or was taken for a regeneration.
     @absorb(folder, gone, present)
   } else {
@@ -250,7 +309,10 @@ pub fn Store.merge(edit self, folder: io.Folder, twins: Twins) {
   }
 }
 
-pub fn Store.correction_count(self, name: Str) -> Size { @summaries[name].corrections.size }
+pub fn Store.correction_count(self, name: Str) -> Size {
+  summary = @summaries[name]
+  (summary.own + summary.borrowed).count(change => change.is_correction())
+}
 
 pub fn Store.lessons(self, show: Str, min_votes: Int) -> List<Lesson> {
   claim @teaches(result, show, min_votes)
@@ -278,7 +340,7 @@ fn Store.ballots(self, show: Str, grouped: Episodes) -> List<Ballot> {
   grouped.map((name, episode) => Ballot {
     show,
     episode,
-    corrections: @summaries[name].corrections,
+    corrections: @summaries[name].corrections(),
   })
 }
 
@@ -296,7 +358,7 @@ pub fn Store.reviewed(self, show: Str) -> Set<Text> {
   }
 
   grouped = episodes.group(@versions(show))
-  edited = Set.of(grouped.filter((name, _) => @summaries[name].is_edited).values())
+  edited = Set.of(grouped.filter((name, _) => @summaries[name].is_edited()).values())
   Set.of(grouped.filter((_, episode) => edited.has(episode)).keys())
 }
 
@@ -304,27 +366,28 @@ pub fn Store.reviewed(self, show: Str) -> Set<Text> {
 
 spec fn is_true_summary(summary: Summary, name: Str) -> Bool {
   every change: Change {
-    summary.corrections.has(change) == has_correction(summary.draft, name, change)
+    summary.own.has(change) == has_own_edit(summary.draft, name, change)
   }
 }
 
-// The latest version replaces one to four of the machine's words with one to four others.
-spec fn has_correction(draft: Draft, name: Str, change: Change) -> Bool {
+spec fn has_own_edit(draft: Draft, name: Str, change: Change) -> Bool {
   opaque
-  layout.format_of(name) is some(format)
-    and draft.edits(format).has(change)
-    and 1 <= change.from.size <= 4
-    and 1 <= change.to.size <= 4
+  layout.format_of(name) is some(format) and draft.own_edits(format).has(change)
+}
+
+// The latest version replaces one to four of the machine's words with one to four others, and that
+// counts here.
+spec fn has_correction(draft: Draft, name: Str, change: Change) -> Bool {
+  has_own_edit(draft, name, change) and 1 <= change.from.size <= 4 and 1 <= change.to.size <= 4
 }
 
 spec fn is_edited(draft: Draft, name: Str) -> Bool {
-  layout.format_of(name) is some(format) and not draft.edits(format).is_empty()
+  any change: Change { has_own_edit(draft, name, change) }
 }
 
 spec fn has_machine(draft: Draft, name: Str, machine: Wording) -> Bool {
   opaque
-  layout.format_of(name) is some(format)
-    and machine == Wording.of(words.spoken_in(draft.original, format))
+  layout.format_of(name) is some(format) and machine == Wording.of(draft.heard(format))
 }
 
 // The versions that a transcript votes by, which is none if it's unknown.
