@@ -378,3 +378,23 @@ test "a change of layout casts no vote, and reviews nothing" with scenarios {
     expect suggested("news/4.srt") == `3:4: "cooper netties" -> "Kubernetes" (1 episode)`
   })
 }
+
+test "a fix can be undone in a converted file" with scenarios {
+  scenarios.run(main, autostart: false, () => {
+    save("news/2.txt", "Is cooper netties like Kubernetes?\n")
+    for text in [heard, corrected] {
+      save("news/1.srt", srt_cue + text)
+      _ = pass_with(votes: 1)
+    }
+
+    save("news/1.vtt", vtt_cue + corrected)
+    if each(false, true) { _ = pass_with(votes: 1) }
+    remove_file("shows/news/1.srt")
+    _ = pass_with(votes: 1)
+    expect suggested("news/2.txt") == `1:4: "cooper netties" -> "Kubernetes" (1 episode)`
+
+    save("news/1.vtt", vtt_cue + heard)
+    _ = pass_with(votes: 1)
+    expect suggested("news/2.txt") == nothing and suggested("news/1.vtt") == nothing
+  })
+}
