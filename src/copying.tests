@@ -15,6 +15,7 @@ data File {
   layout: Layout = :plain,
   fixes: Set<Fix> = Set(),
   made_here: Set<Fix> = Set(),  // The ones that it didn't come with.
+  undone: Set<Fix> = Set(),
 }
 
 fn File.text(self) -> Text {
@@ -41,6 +42,7 @@ fn Episode.toggle(edit self, at: Int, fix: Fix) {
   if file.fixes.has(fix) {
     _ = file.fixes.swap_remove(fix)
     _ = file.made_here.swap_remove(fix)
+    file.undone.add(fix)
   } else {
     file.fixes.add(fix)
     file.made_here.add(fix)
@@ -56,6 +58,8 @@ fn Episode.copy_file(edit self, at: Int, layout: Layout) {
   @files.push(File { name, layout, fixes: @files[at].fixes })
   @save(@files.size - 1)
 }
+
+fn Episode.remove(edit self, at: Int) { @shelf.remove(@files.remove(at).name) }
 
 // Runs a pass, and returns the fixes that have a vote.
 fn Episode.voted(edit self) -> List<Fix> {
@@ -167,4 +171,114 @@ test "a file in another show is no copy" {
   var episode = Episode.fixed()
   episode.shelf.save("sport/5.txt", episode.files[0].text())
   expect episode.voted() == [:john] and not is_reviewed("sport/5.txt")
+}
+
+type Chore = job(Job) | remove(u8) | convert(u8, Layout)
+type Chores = List<Chore> where it.size <= 12
+
+test "a removal neither casts nor costs a vote, and every vote can be undone" (chores: Chores) {
+  var episode = Episode.fixed(), had = episode.voted()
+  for chore in chores {
+    count = episode.files.size
+    match chore {
+      :job(job) => episode.do(job)
+      :remove(at) => if count > 1 { episode.remove(at % count) }
+      :convert(at, layout) => {
+        episode.copy_file(at % count, layout)
+        episode.remove(at % count)
+      }
+    }
+
+    has = episode.voted()
+    if chore is not :job(:toggle(_, _) | :toggle_and_copy(_, _, _, _)) {
+      // It may leave only files in which a fix was undone.
+      expect has.all(fix => had.has(fix))
+      expect had.all(fix => has.has(fix) or episode.files.any(file => file.undone.has(fix)))
+    }
+
+    had = has
+  }
+
+  for fix in Fix.all { episode.expect_to_undo(fix) }
+}
+
+// The vote goes once the fix is undone in each file that has it, after being made in one if need
+// be.
+fn Episode.expect_to_undo(edit self, fix: Fix) {
+  if not @files.any(file => file.fixes.has(fix)) {
+    @toggle(0, fix)
+    expect @voted().has(fix)
+  }
+
+  for at in 0..@files.size {
+    if @files[at].fixes.has(fix) { @toggle(at, fix) }
+  }
+
+  expect not @voted().has(fix)
+}
+
+test "a removed original's fix counts until it's undone in each of its copies" {
+  var episode = Episode.fixed()
+  episode.expect_after([:copy_file(0, :srt), :copy_file(0, :vtt)], [:john])
+  episode.remove(0)
+  first = each(u8(0), 1)
+  episode.expect_after([:restart, :toggle(first, :john)], [:john])
+  episode.expect_after([:toggle(1 - first, :john)], [])
+}
+
+test "a fix can be undone in one file as the other that had it is removed" {
+  var episode = Episode.new()
+  (copy_it, fix_it) = (Job.copy_file(0, :vtt), Job.toggle(0, :john))
+  jobs: List<Job> = if each(false, true) {
+    [fix_it, copy_it]
+  } else {
+    [copy_it, fix_it, :toggle(1, :john)]
+  }
+
+  episode.expect_after(jobs, [:john])
+
+  undone = each(0, 1)
+  episode.toggle(undone, :john)
+  if each(false, true) { _ = episode.voted() }
+  episode.remove(1 - undone)
+  expect episode.voted() == []
+}
+
+test "a removed original keeps the votes that its copies never had" {
+  var episode = Episode.fixed()
+  episode.expect_after([:copy_file(0, :vtt), :toggle(0, :anne)], [:john, :anne])
+  episode.remove(0)
+  episode.expect_after([:toggle(0, :john)], [:anne])
+}
+
+test "a fix that was undone before the original went doesn't count in its backup" {
+  var episode = Episode.fixed()
+  episode.expect_after([:copy_file(0, each(Layout.all)), :toggle(0, :john)], [])
+  episode.remove(0)
+  expect episode.voted() == []
+}
+
+test "a converted file's backup holds no vote when the first file goes" {
+  var episode = Episode.fixed()
+  episode.expect_after([:copy_file(0, :vtt), :copy_file(1, :vtt)], [:john])
+  episode.remove(0)
+  episode.expect_after([:restart, :toggle(0, :john)], [])
+}
+
+test "undoing a fix in a copy that's thrown away costs the original nothing" {
+  var episode = Episode.fixed()
+  episode.expect_after([:copy_file(0, :vtt), :toggle(1, :john)], [:john])
+  for at in [1, 0] {
+    episode.remove(at)
+    expect episode.voted() == [:john]
+  }
+}
+
+test "a converted file keeps its vote when the original's name is reused" {
+  var episode = Episode.fixed()
+  episode.copy_file(0, :vtt)
+  episode.remove(0)
+  expect episode.voted() == [:john]
+  episode.shelf.save("news/5.txt", "a wholly different take on the morning's news")
+  expect episode.voted() == [:john] and not is_reviewed("news/5.txt")
 }

@@ -398,3 +398,21 @@ test "a fix can be undone in a converted file" with scenarios {
     expect suggested("news/2.txt") == nothing and suggested("news/1.vtt") == nothing
   })
 }
+
+test "a conversion survives a kill, a power cut or a failing disk" with scenarios {
+  with_two_votes(() => {
+    copies: List<(Str, Str)> = [("news/a.srt", srt_cue), ("news/b.vtt", vtt_cue)]
+    for (name, cue) in copies { save(name, cue + fixed(1)) }
+    remove_file("shows/news/1.txt")
+    simulate(() => { _ = run_command(command) })
+
+    for (name, cue) in copies {
+      _ = pass()
+      expect suggested() == john(2)
+      save(name, cue + machine(1))
+    }
+
+    _ = pass()
+    expect suggested() == nothing
+  })
+}

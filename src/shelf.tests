@@ -35,6 +35,8 @@ pub fn Shelf.save(edit self, name: Str, text: Str) {
   @library.expect_new_version(name)
 }
 
+pub fn Shelf.remove(self, name: Str) { io.Folder.open_to_edit("shows").remove(name) }
+
 pub fn Shelf.pass(edit self) {
   @library.begin_pass()
   while @library.is_in_pass() { @library.step() }
