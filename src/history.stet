@@ -17,7 +17,8 @@ pub data Draft {
   // A copy starts with its original's machine's version, which may be in another format.
   other_format: Format? = none,
   // The edits that a copy came with, and in how many places it has had them ever since. They count
-  // through the transcript that they were made in, and not here.
+  // through the transcript that they were made in, and not here. The same goes for the edits that
+  // a transcript has handed over.
   borrowed: Map<Change, Int> = Map(),
 }
 
@@ -271,6 +272,18 @@ pub fn History.absorb(edit self, working_copy: Draft, format: Format, is_same_ep
 }
 
 fn Draft.came_with_edits(self) -> Bool { @other_format is not none or not @borrowed.is_empty() }
+
+// Has these edits count here, as the transcript that they were borrowed from has gone.
+pub fn History.take_over(edit self, edits: Set<Change>) {
+  @draft.borrowed.retain((change, _) => not edits.has(change))
+}
+
+// Has these edits count here no longer.
+pub fn History.release(edit self, edits: Set<Change>, format: Format) {
+  for change, count in @draft.places(format) {
+    if edits.has(change) { @draft.borrowed[change] = count }
+  }
+}
 
 // This lets other modules' claims refer to what `record` does.
 pub fn History.after_saving(self, text: Str, format: Format) -> History {

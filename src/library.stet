@@ -197,7 +197,7 @@ fn Library.former_name(self, name: Str, text: Str, moves: Moves) -> Text? {
   // A transcript and its backup may have been moved together.
   candidates = @store.names_with_latest(text).filter(former => @could_be(former, name))
   former = try candidates.min_by(it => layout.without_folders(it) != layout.without_folders(name))
-  if @store.has(name) and @may_have_missed_a_copy_of(name) { none } else { former }
+  if @store.has(name) and @may_have_missed_a_file_of(text.size) { none } else { former }
 }
 
 fn Library.could_be(self, former: Str, name: Str) -> Bool {
@@ -206,10 +206,9 @@ fn Library.could_be(self, former: Str, name: Str) -> Bool {
     and layout.format_of(former) == layout.format_of(name)
 }
 
-// If so, a transcript that had this one's text may only have been renamed, and its new name will
-// need its history.
-fn Library.may_have_missed_a_copy_of(self, name: Str) -> Bool {
-  size = @pass.listing[name].size
+// If so, a transcript of that size may only have been renamed, and its new name will need its
+// history.
+fn Library.may_have_missed_a_file_of(self, size: Int) -> Bool {
   @pass.has_gaps or @pass.listing.any((other, stat) => {
     stat.size == size and is_transcript(other, stat) and not @store.has(other)
   })
@@ -237,14 +236,27 @@ fn Library.follow_slow_moves(edit self, moves: Moves) {
   var pending = copy @pass.unsettled
   for name in @pass.unsettled { pending.extend(moves.former_names(name)) }
 
+  listed = @pass.listing.keys().sorted_by(name => @pass.listing[name].modified)
+  handovers = @store.handovers(name => @is_gone(name, pending), listed)
+  for handover in handovers {
+    if @may_have_missed_a_file_of(handover.size) { continue }
+    @shows_to_count.add(layout.show_of(handover.gone))
+    @store.hand_over(@folder, handover)
+    Log.line("{handover.gone}: gone, and its copies now decide its votes")
+  }
+
   present = @seen.keys().sorted_by(name => @seen[name].modified)
-  found = @store.twins(name => not (@pass.listing.has(name) or pending.has(name)), present)
+  found = @store.twins(name => @is_gone(name, pending), present)
   for twins in found {
-    if @may_have_missed_a_copy_of(twins.present) { continue }
+    if @may_have_missed_a_file_of(@pass.listing[twins.present].size) { continue }
     @shows_to_count.extend([layout.show_of(twins.gone), layout.show_of(twins.present)])
     @store.merge(@folder, twins)
     Log.line("{twins.present}: same episode as {twins.gone}, which has gone")
   }
+}
+
+fn Library.is_gone(self, name: Str, pending: Set<Text>) -> Bool {
+  not (@pass.listing.has(name) or pending.has(name))
 }
 
 fn Library.record_version(edit self, name: Str, text: Str) {

@@ -1,5 +1,7 @@
 // Keeps each transcript's history in a file of its own, and a summary of each in memory. A save
 // replaces one whole file, so a crash leaves a transcript's history either old or new.
+part handover
+
 import bytes { Bytes }
 import error
 import io
@@ -19,6 +21,8 @@ data Record {
   // Earlier versions of the program set this on a history that they had yet to remove.
   is_superseded: Bool = false,
   source: Int? = none,  // If it began as a copy, the number of its original's history.
+  // Edits that were undone here while they counted in another transcript, which may yet go.
+  undone: List<Change> = [],
 }
 
 Record is Bytes { is_saved = true }
@@ -26,12 +30,14 @@ Record is Bytes { is_saved = true }
 data Summary {
   number: Int,     // Which file has the record. An older history has a lower one.
   digest: Digest,  // Of the latest version.
+  size: Size,
   original_digest: Digest,
   machine: Frozen<Wording>,
   latest: Frozen<Wording>,
   own: List<Change>,       // The edits that count here.
   borrowed: List<Change>,  // Its other edits.
   source: Int?,
+  undone: List<Change>,
   draft: ProofOnly<Draft>,  // The versions that this sums up.
 }
 
@@ -87,12 +93,14 @@ fn Store.remember(edit self, number: Int, record: Record) {
   @summaries[record.name] = Summary {
     number,
     digest: sha256.sha256(record.history.draft.latest),
+    size: record.history.draft.latest.size,
     original_digest: sha256.sha256(record.history.draft.original),
     machine,
     latest,
     own,
     borrowed,
     source: record.source,
+    undone: record.undone,
     draft: proof_only(record.history.draft),
   }
 
@@ -190,7 +198,8 @@ pub fn Store.update(edit self, folder: io.Folder, name: Str, text: Str) -> Outco
   number = @summaries[name].number
   var updated = load(folder, number).history
   outcome = updated.record(text, format_of(name))
-  @save(folder, number, Record { name, history: updated, source: @summaries[name].source })
+  (source, undone) = (@summaries[name].source, @undone_in(name, updated))
+  @save(folder, number, Record { name, history: updated, source, undone })
   outcome
 }
 
@@ -221,7 +230,8 @@ pub fn Store.absorb(edit self, folder: io.Folder, from: Str, into: Str) {
     source = if is_same_episode { kept.source } else { moved.source }
     var updated = load(folder, kept.number).history
     updated.absorb(load(folder, moved.number).history.draft, format_of(into), is_same_episode)
-    @save(folder, kept.number, Record { name: into, history: updated, source })
+    undone = @undone_in(into, updated)
+    @save(folder, kept.number, Record { name: into, history: updated, source, undone })
   }
 
   @forget(folder, from)

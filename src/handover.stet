@@ -1,0 +1,112 @@
+// When a transcript goes, the others with its machine's words take over the edits that they have
+// too. It would otherwise keep votes that nobody could take back.
+part of store
+
+// An heir gets some of the edits that it had borrowed.
+pub data Share { heir: Text, edits: Set<Change> }
+
+pub data Handover {
+  gone: Text,
+  size: Size,  // Of its latest version, in bytes.
+  shares: List<Share>,
+  released: Set<Change>,  // The edits that are to count in it no longer.
+}
+
+// The transcripts that are still there.
+data Survivors {
+  by_machine: Map<Digest, List<Text>>,
+  // When each was saved, as a place in their order, and the last such place of each show's texts.
+  saved_at: Map<Text, Int> = Map(),
+  last_saved: Map<(Text, Digest), Int> = Map(),
+  numbers: Set<Int> = Set(),
+}
+
+// `present` is in the order that the files were last saved.
+pub fn Store.handovers(self, is_gone: fn(Str) -> Bool, present: [Text]) -> List<Handover> {
+  known = present.filter(name => @has(name))
+  var survivors = Survivors {
+    by_machine: known.group_by(name => @summaries[name].machine.spelling),
+  }
+
+  for at, name in known {
+    survivors.saved_at[name] = at
+    survivors.last_saved[(copy layout.show_of(name), @summaries[name].digest)] = at
+    survivors.numbers.add(@summaries[name].number)
+  }
+
+  @summaries.filter_map((name, _) => if is_gone(name) { @handover(name, survivors) } else { none })
+}
+
+fn Store.handover(self, gone: Str, survivors: Survivors) -> Handover? {
+  summary = @summaries[gone]
+  kin = (try survivors.by_machine.get(summary.machine.spelling)).filter(
+    name => @are_kin(gone, name)
+  )
+  left = Set.of(summary.own)
+  held = left.intersection(Set.of(kin.flat_map(name => @summaries[name].own)))
+  undone = left.intersection(Set.of(kin.flat_map(name => @summaries[name].undone)))
+
+  var shares = List<Share>(), released = held.union(undone)
+  for heir in kin.filter(name => @may_inherit(name, gone, survivors)) {
+    var edits = left.intersection(Set.of(@summaries[heir].borrowed))
+
+    // A copy whose own original went earlier only gets what would have nowhere else to count.
+    if @summaries[heir].source != summary.number { edits = edits.difference(held) }
+    released.add_all(edits)
+    if not edits.is_empty() { shares.push(Share { heir, edits }) }
+  }
+
+  if released.is_empty() { none } else { Handover { gone, size: summary.size, shares, released } }
+}
+
+fn Store.are_kin(self, name: Str, other: Str) -> Bool {
+  @summaries[name].machine.matches(@summaries[other].machine)
+    and layout.show_of(name) == layout.show_of(other)
+}
+
+fn Store.may_inherit(self, name: Str, gone: Str, survivors: Survivors) -> Bool {
+  if @summaries[name].source is some(number) and survivors.numbers.has(number) { return false }
+
+  // A move may be a copy and a later removal. So the last file that was saved with the very text of
+  // the one that has gone stands in for it, and the earlier ones in its format stay backups.
+  text = (copy layout.show_of(gone), @summaries[gone].digest)
+  moved_at = survivors.last_saved.get(text) else return true
+  survivors.saved_at[name] >= moved_at or format_of(name) != format_of(gone)
+}
+
+// The heirs are saved first, so that if this stops halfway, the next pass finishes it.
+pub fn Store.hand_over(edit self, folder: io.Folder, handover: Handover) {
+  claim @differs_only_in(old self, [handover.gone] + handover.shares.map(share => share.heir))
+
+  for share in handover.shares {
+    var record = @record_of(folder, share.heir)
+    record.history.take_over(share.edits)
+    @save(folder, @summaries[share.heir].number, record)
+  }
+
+  var record = @record_of(folder, handover.gone)
+  record.history.release(handover.released, format_of(handover.gone))
+  @save(folder, @summaries[handover.gone].number, record)
+}
+
+fn Store.record_of(self, folder: io.Folder, name: Str) -> Record {
+  Record { ..load(folder, @summaries[name].number), name }
+}
+
+// The edits that a transcript has had and `updated` lacks, if they still count in one of its kin.
+fn Store.undone_in(self, name: Str, updated: History) -> List<Change> {
+  summary = @summaries[name]
+  var had = Set.of(summary.own + summary.borrowed + summary.undone)
+  if had.is_empty() { return [] }
+
+  var held = Set<Change>()
+  for other, theirs in @summaries {
+    if theirs.machine.spelling == summary.machine.spelling
+        and other != name
+        and @are_kin(name, other) {
+      held.extend(theirs.own.filter(change => had.has(change)))
+    }
+  }
+
+  if held.is_empty() { [] } else { held.difference(updated.edits(format_of(name))).keys() }
+}
