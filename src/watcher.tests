@@ -178,3 +178,14 @@ test "a rename is followed just once, though a name is reused" (routines: Routin
     }
   })
 }
+
+test "a copy that's saved just before its original is still its copy" with scenarios {
+  with_watcher(_ => {
+    fix([2, 3])
+    save("news/copy.txt", fixed(1))
+    wait(1s)
+    fix([1])
+    wait(4s)
+    expect suggested() == john(3) and suggested("news/copy.txt") is none
+  })
+}
