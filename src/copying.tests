@@ -73,10 +73,13 @@ fn Episode.voted(edit self) -> List<Fix> {
   voted
 }
 
+// The watcher may read one of two files a pass before the other.
+type Settling = together | original_first | copy_first
+
 type Job =
   | toggle(u8, Fix)
   | copy_file(u8, Layout)
-  | toggle_and_copy(u8, Fix, Layout, is_copied_first: Bool)
+  | toggle_and_copy(u8, Fix, Layout, is_copied_first: Bool, Settling)
   | reformat(u8)
   | restart
 
@@ -87,10 +90,19 @@ fn Episode.do(edit self, job: Job) {
   match job {
     :toggle(at, fix) => @toggle(at % count, fix)
     :copy_file(at, layout) => @copy_file(at % count, layout)
-    :toggle_and_copy(at, fix, layout, is_copied_first) => {
+    :toggle_and_copy(at, fix, layout, is_copied_first, settling) => {
       if is_copied_first { @copy_file(at % count, layout) }
       @toggle(at % count, fix)
       if not is_copied_first { @copy_file(at % count, layout) }
+      match settling {
+        :together => {}
+        :copy_first => @shelf.pass(unsettled: [copy @files[at % count].name])
+
+        // A copy of the earlier version would be first seen with other words.
+        :original_first => if not is_copied_first {
+          @shelf.pass(unsettled: [copy @files[count].name])
+        }
+      }
     }
     :reformat(at) => @shelf.save(@files[at % count].name, "\n{@files[at % count].text()}")
     :restart => @shelf = Shelf.new()
@@ -190,7 +202,7 @@ test "a removal neither casts nor costs a vote, and every vote can be undone" (c
     }
 
     has = episode.voted()
-    if chore is not :job(:toggle(_, _) | :toggle_and_copy(_, _, _, _)) {
+    if chore is not :job(:toggle(_, _) | :toggle_and_copy(_, _, _, _, _)) {
       // It may leave only files in which a fix was undone.
       expect has.all(fix => had.has(fix))
       expect had.all(fix => has.has(fix) or episode.files.any(file => file.undone.has(fix)))
@@ -281,4 +293,12 @@ test "a converted file keeps its vote when the original's name is reused" {
   expect episode.voted() == [:john]
   episode.shelf.save("news/5.txt", "a wholly different take on the morning's news")
   expect episode.voted() == [:john] and not is_reviewed("news/5.txt")
+}
+
+test "a new transcript doesn't wait for a save that has other words" {
+  var episode = Episode.fixed()
+  episode.toggle(0, :anne)
+  episode.shelf.save("news/new.txt", "bye Jon")
+  episode.shelf.pass(unsettled: [copy episode.files[0].name])
+  expect votes("news/new.txt", "John") == 1
 }

@@ -37,8 +37,8 @@ pub fn Shelf.save(edit self, name: Str, text: Str) {
 
 pub fn Shelf.remove(self, name: Str) { io.Folder.open_to_edit("shows").remove(name) }
 
-pub fn Shelf.pass(edit self) {
-  @library.begin_pass()
+pub fn Shelf.pass(edit self, unsettled: [Text] = []) {
+  @library.begin_pass(Set.of(unsettled))
   while @library.is_in_pass() { @library.step() }
   expect not @library.has_problems()
 }
