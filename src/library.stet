@@ -8,6 +8,7 @@ import ./moves { Moves }
 import ./store { Store }
 import ./suggestions
 import ./votes { Lesson }
+import ./wording { Wording }
 
 pub type Library {
   folder: io.Folder,
@@ -61,11 +62,13 @@ data Pass {
   has_gaps: Bool = false,
   // A known transcript may have changed. Otherwise new ones needn't be read twice.
   has_saves: Bool = false,
+  // For each show, the words of the saves that this pass has had to leave for a later one.
+  awaited: Map<Text, List<Wording>> = Map(),
 }
 
 // `start` is for a new transcript, which `learn` leaves unless it finds its history or its
 // original.
-type Step = learn(Text) | start(Text) | count | withdraw(Text) | publish(Text)
+type Step = learn(Text) | peek(Text) | start(Text) | count | withdraw(Text) | publish(Text)
 
 pub fn Library.open(take folder: io.Folder, min_votes: Int) -> Library {
   store = Store.open(folder)
@@ -103,7 +106,7 @@ pub fn Library.expect_new_version(edit self, name: Str) {
 pub fn Library.expect_any_change(edit self) { @seen.clear() }
 
 // Plans a pass, for `step` to carry out. The `unsettled` transcripts may be halfway through a save,
-// so they aren't read.
+// so nothing is learned from them.
 pub fn Library.begin_pass(edit self, unsettled: Set<Text> = Set()) {
   require not @is_in_pass()
 
@@ -125,7 +128,14 @@ pub fn Library.begin_pass(edit self, unsettled: Set<Text> = Set()) {
   @pass.listing = listing
   @pass.has_saves = changed.any(name => not @store.is_new(name))
   for name in changed { @pass.steps.push_back(:learn(name)) }
-  for name in changed.filter(name => @store.is_new(name)) { @pass.steps.push_back(:start(name)) }
+  arrivals = changed.filter(name => @store.is_new(name))
+  if not arrivals.is_empty() {
+    for name in changed.filter(name => not @store.is_new(name)) {
+      @pass.steps.push_back(:peek(name))
+    }
+  }
+
+  for name in arrivals { @pass.steps.push_back(:start(name)) }
   @pass.steps.push_back(:count)
 }
 
@@ -140,6 +150,7 @@ pub fn Library.step(edit self, moves: Moves = Moves.new()) {
     :learn(name) => if @pass.has_saves or not moves.former_names(name).is_empty() {
       @learn_from(name, moves, may_start: false)
     }
+    :peek(name) => if not @seen.has(name) { @peek(name) }
     :start(name) => @learn_from(name, moves, may_start: true)
     :count => {
       @follow_slow_moves(moves)
@@ -180,12 +191,26 @@ fn Library.learn_from(edit self, name: Str, moves: Moves, may_start: Bool) {
       @store.add_copy(@folder, name, text, original)
       Log.line("{name}: new, a copy of {original}")
     } else {
-      if @store.is_new(name) and not may_start { return }
+      if @store.is_new(name) and (not may_start or @is_awaited(name, text)) { return }
       @record_version(name, text)
     }
   }
 
   @seen[name] = @pass.listing[name]
+}
+
+// Looks at a save that isn't ready to be learned from, so that a copy of it can wait until it is.
+fn Library.peek(edit self, name: Str) {
+  // It may be halfway through a save. If it stays unreadable, learning from it reports that.
+  text = @folder.read_text(name) catch _ { return }
+  if @store.is_up_to_date(name, text) { return }
+  @pass.awaited.get_or_insert(layout.show_of(name), []).push(store.wording_of(name, text))
+}
+
+fn Library.is_awaited(self, name: Str, text: Str) -> Bool {
+  awaited = @pass.awaited.get(layout.show_of(name)) else return false
+  said = store.wording_of(name, text)
+  awaited.any(wording => wording.matches(said))
 }
 
 // Finds the transcript that has gone from the library and turned up under this name.
