@@ -302,3 +302,11 @@ test "a new transcript doesn't wait for a save that has other words" {
   episode.shelf.pass(unsettled: [copy episode.files[0].name])
   expect votes("news/new.txt", "John") == 1
 }
+
+test "a backup holds no vote when it has the name of one that was removed" {
+  var episode = Episode.new()
+  episode.expect_after([:copy_file(0, :plain), :toggle(0, :john)], [:john])
+  episode.remove(1)
+  episode.copies = 0
+  episode.expect_after([:restart, :copy_file(0, :plain), :toggle(0, :john)], [])
+}
