@@ -113,7 +113,29 @@ test "a fix has a vote just while a file that it was made in still has it" (jobs
   var episode = Episode.new()
   for job in jobs {
     episode.do(job)
-    expect episode.voted() == Fix.all.filter(fix => episode.files.any(it => it.made_here.has(fix)))
+    expect episode.voted() == episode.made()
+  }
+}
+
+fn Episode.made(self) -> List<Fix> {
+  Fix.all.filter(fix => @files.any(file => file.made_here.has(fix)))
+}
+
+type Rounds = List<(Job, u8?)> where it.size <= 8
+
+test "backups that come and go under one name change no vote" (rounds: Rounds) {
+  var episode = Episode.new()
+  for (job, backed_up) in rounds {
+    if backed_up is some(at) {
+      episode.shelf.remove("news/backup.txt")
+      episode.shelf.pass()
+      file = File { ..episode.files[at % episode.files.size], layout: :timed }
+      episode.shelf.save("news/backup.txt", file.text())
+      expect episode.voted() == episode.made()
+    }
+
+    episode.do(job)
+    expect episode.voted() == episode.made()
   }
 }
 
@@ -309,4 +331,16 @@ test "a backup holds no vote when it has the name of one that was removed" {
   episode.remove(1)
   episode.copies = 0
   episode.expect_after([:restart, :copy_file(0, :plain), :toggle(0, :john)], [])
+}
+
+test "a transcript that was out for editing keeps its history, though it has a backup" {
+  var episode = Episode.new()
+  episode.expect_after([:copy_file(0, :plain), :toggle(0, :john)], [:john])
+  for fix in [Fix.anne, :john] {
+    episode.shelf.remove(episode.files[0].name)
+    episode.shelf.pass()
+    if each(false, true) { episode.expect_after([:reformat(0)], episode.made()) }
+    episode.toggle(0, fix)
+    expect episode.voted() == episode.made()
+  }
 }
