@@ -42,6 +42,8 @@ fn Store.handover(self, gone: Str, survivors: Survivors) -> Handover? {
   kin = (try survivors.by_machine.get(summary.machine.spelling)).filter(
     name => @are_kin(gone, name)
   )
+  if kin.is_empty() { return none }
+
   left = Set.of(summary.own)
   held = left.intersection(Set.of(kin.flat_map(name => @summaries[name].own)))
   undone = left.intersection(Set.of(kin.flat_map(name => @summaries[name].undone)))
@@ -56,7 +58,8 @@ fn Store.handover(self, gone: Str, survivors: Survivors) -> Handover? {
     if not edits.is_empty() { shares.push(Share { heir, edits }) }
   }
 
-  if released.is_empty() { none } else { Handover { gone, size: summary.size, shares, released } }
+  if released.is_empty() and summary.has_gone { return none }
+  Handover { gone, size: summary.size, shares, released }
 }
 
 fn Store.are_kin(self, name: Str, other: Str) -> Bool {
@@ -85,6 +88,7 @@ pub fn Store.hand_over(edit self, folder: io.Folder, handover: Handover) {
   }
 
   var record = @record_of(folder, handover.gone)
+  record.has_gone = true
   record.history.release(handover.released, format_of(handover.gone))
   @save(folder, @summaries[handover.gone].number, record)
 }

@@ -23,6 +23,8 @@ data Record {
   source: Int? = none,  // If it began as a copy, the number of its original's history.
   // Edits that were undone here while they counted in another transcript, which may yet go.
   undone: List<Change> = [],
+  // Its transcript went, and left others with its machine's words.
+  has_gone: Bool = false,
 }
 
 Record is Bytes { is_saved = true }
@@ -38,6 +40,7 @@ data Summary {
   borrowed: List<Change>,  // Its other edits.
   source: Int?,
   undone: List<Change>,
+  has_gone: Bool,
   draft: ProofOnly<Draft>,  // The versions that this sums up.
 }
 
@@ -101,6 +104,7 @@ fn Store.remember(edit self, number: Int, record: Record) {
     borrowed,
     source: record.source,
     undone: record.undone,
+    has_gone: record.has_gone,
     draft: proof_only(record.history.draft),
   }
 
@@ -114,12 +118,15 @@ fn Store.save(edit self, folder: io.Folder, number: Int, record: Record) {
 
 pub fn Store.has(self, name: Str) -> Bool { @summaries.has(name) }
 
-// Whether its next version will be its first with any words.
-pub fn Store.is_new(self, name: Str) -> Bool { @summaries.get(name)?.latest.has_words() != true }
+// Whether a file under this name may be a new transcript, and so a copy.
+pub fn Store.is_new(self, name: Str) -> Bool {
+  summary = @summaries.get(name) else return true
+  summary.has_gone or not summary.latest.has_words()
+}
 
 pub fn Store.is_up_to_date(self, name: Str, text: Str) -> Bool {
   summary = @summaries.get(name) else return false
-  summary.digest == sha256.sha256(text)
+  not summary.has_gone and summary.digest == sha256.sha256(text)
 }
 
 // Edited ones come first: if a renamed transcript took a mere copy's history, its own votes could
@@ -153,6 +160,9 @@ pub fn Store.original_of(self, name: Str, text: Str) -> Text? {
 
   if candidates.is_empty() { return none }
   (said, digest) = (wording_of(name, text), sha256.sha256(text))
+
+  // It has only come back.
+  if @summaries.get(name) is some(summary) and summary.latest.matches(said) { return none }
 
   // If several have these words, one with the very same text is likeliest, and then no backup.
   candidates.filter(other => @summaries[other].latest.matches(said)).min_by(other => {
