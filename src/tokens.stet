@@ -75,6 +75,7 @@ pub fn read(text: Str, format: Format) -> Tokens {
 
 // A line ends in LF, CR LF or CR alone.
 fn lines_of(text: Str) -> List<Str> {
+  if not text.has('\r') { return text.lines() }
   var lines = List<Str>()
   for line in text.lines() {
     for part in line.split('\r') { lines.push(part) }

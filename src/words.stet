@@ -103,6 +103,10 @@ fn read_words(text: Str, format: Format) -> Reader {
 // The size of the separator that the text starts with, or else of all that comes before one. A
 // piece also ends after a hyphen, so that wrapping a line there makes no difference.
 fn piece_size(text: Str) -> Int {
+  if text.starts_with(" ") { return 1 }
+  plain_size = text.bytes.skip(0, plain_bytes)
+  if text.get(plain_size) == ' ' { return plain_size }
+
   for (at, char) in unicode.char_indices(text) {
     size = separator_size(char, text[at..])
     if size > 0 {
@@ -114,6 +118,9 @@ fn piece_size(text: Str) -> Int {
 
   text.size
 }
+
+// Most words have only these, which are quick to skip.
+const plain_bytes = ascii_set_where(byte => byte.is_letter() or byte.is_digit())
 
 fn separator_size(first: Char, text: Str) -> Int {
   match first {
@@ -179,6 +186,8 @@ fn split_punctuation(piece: Str) -> (Str, Str, Str) {
 
 // Whether a word may begin or end with this character. The symbols are for C++, C#, $5 and so on.
 fn is_spelling(char: Char) -> Bool {
+  // Most are these, and Unicode's tables are slow.
+  if char is 'a'..='z' | 'A'..='Z' | '0'..='9' { return true }
   if char is '+' | '#' | '&' | '@' | '%' | '$' { return true }
   not (char.is_space() or char.is_unsafe_to_print() or unicode.is_punctuation_or_symbol(char))
 }
