@@ -48,6 +48,9 @@ pub fn compare(before: [Word], after: [Word]) -> Comparison {
 
 // How many places each change was made in.
 pub fn places(before: [Word], after: [Word]) -> Map<Change, Int> {
+  claim every _, count in result { count >= 1 }
+  claim if result.is_empty() { have_same_words(before, after) }
+
   var counts = Map<Change, Int>()
   for run in differences(before, after, common_words(before, after)) {
     counts.increment(change_in(run, before, after))

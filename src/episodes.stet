@@ -19,32 +19,81 @@ fn are_linked(versions: Versions, one: Str, other: Str) -> Bool {
 pub fn group(versions: Versions) -> Episodes {
   claim is_grouping(result, versions)
 
-  // Only transcripts that share one of these lists can be linked.
+  lists = candidates(versions)
+  var episodes = Map.of(versions.keys(), name => (copy name, copy name))
+  loop {
+    invariant joins_only_links(episodes, versions)
+
+    if not join_linked(edit episodes, lists, versions) { return episodes }
+  }
+}
+
+// Short lists of transcripts, which save comparing each one with all of the others.
+fn candidates(versions: Versions) -> List<List<Text>> {
+  claim every one: Text, other: Text {
+    if are_linked(versions, one, other) {
+      any names in result { names.has(one) and names.has(other) }
+    }
+  }
+
   names = versions.keys()
   by_name = names.group_by(name => copy layout.episode_of(name))
   by_words =
     names.filter(name => versions[name].has_words()).group_by(name => versions[name].spelling)
-  lists = by_name.values() + by_words.values()
 
-  var episodes = Map.of(names, name => (copy name, copy name))
-  while join_linked(edit episodes, lists, versions) {}
-  episodes
+  prove every one in names {
+    by_name.get(layout.episode_of(one)) is some(list) and list.has(one)
+  }
+
+  prove every one in names {
+    if versions[one].has_words() {
+      by_words.get(versions[one].spelling) is some(list) and list.has(one)
+    }
+  }
+
+  by_name.values() + by_words.values()
 }
 
-// Gives each two linked transcripts the first of their episodes' names. Returns whether any
-// changed.
+// Returns whether any transcript's episode changed.
 fn join_linked(edit episodes: Episodes, lists: [List<Text>], versions: Versions) -> Bool {
+  proved require joins_only_links(episodes, versions)
+  claim joins_only_links(episodes, versions)
+  claim result or every names in lists { agree(episodes, names, names, versions) }
+
   var has_changed = false
-  for names in lists {
-    for one in names {
-      for other in names {
-        if episodes[one] != episodes[other] and are_linked(versions, one, other) {
-          first = copy min(episodes[one], episodes[other])
-          episodes[one] = first
-          episodes[other] = first
-          has_changed = true
-        }
-      }
+  for done, names in lists {
+    invariant joins_only_links(episodes, versions)
+    invariant has_changed or every list in lists[..done] { agree(episodes, list, list, versions) }
+
+    for at, one in names {
+      invariant joins_only_links(episodes, versions)
+      invariant has_changed or every list in lists[..done] { agree(episodes, list, list, versions) }
+      invariant has_changed or agree(episodes, names[..at], names, versions)
+
+      if join(edit episodes, one, names, versions) { has_changed = true }
+    }
+  }
+
+  has_changed
+}
+
+// Gives a transcript and each one that it's linked to the first of their episodes' names.
+fn join(edit episodes: Episodes, one: Text, names: [Text], versions: Versions) -> Bool {
+  proved require joins_only_links(episodes, versions)
+  claim joins_only_links(episodes, versions)
+  claim result or (identical(episodes, old episodes) and agree(episodes, [one], names, versions))
+
+  var has_changed = false
+  for at, other in names {
+    invariant joins_only_links(episodes, versions)
+    invariant has_changed
+      or (identical(episodes, old episodes) and agree(episodes, [one], names[..at], versions))
+
+    if episodes[one] != episodes[other] and are_linked(versions, one, other) {
+      first = copy min(episodes[one], episodes[other])
+      episodes[one] = first
+      episodes[other] = first
+      has_changed = true
     }
   }
 
@@ -72,5 +121,11 @@ spec fn joins_only_links(episodes: Episodes, versions: Versions) -> Bool {
 spec fn is_closed(side: Set<Text>, versions: Versions) -> Bool {
   every one: Text, other: Text {
     if are_linked(versions, one, other) { side.has(one) == side.has(other) }
+  }
+}
+
+spec fn agree(episodes: Episodes, ones: [Text], others: [Text], versions: Versions) -> Bool {
+  every one in ones, other in others {
+    if are_linked(versions, one, other) { episodes.get(one) == episodes.get(other) }
   }
 }

@@ -3,14 +3,16 @@
 part of store
 
 // An heir gets some of the edits that it had borrowed.
-pub data Share { heir: Text, edits: Set<Change> }
+data Share { heir: Text, edits: Set<Change> }
 
-pub data Handover {
-  gone: Text,
-  size: Size,  // Of its latest version, in bytes.
+pub type Handover {
+  pub readonly gone: Text,
+  pub readonly size: Size,  // Of its latest version, in bytes.
   shares: List<Share>,
   released: Set<Change>,  // The edits that are to count in it no longer.
 }
+  // Votes stay in their show.
+  claim every share in @shares { layout.show_of(share.heir) == layout.show_of(@gone) }
 
 // The transcripts that are still there.
 data Survivors {
@@ -79,9 +81,11 @@ fn Store.may_inherit(self, name: Str, gone: Str, survivors: Survivors) -> Bool {
 
 // The heirs are saved first, so that if this stops halfway, the next pass finishes it.
 pub fn Store.hand_over(edit self, folder: io.Folder, handover: Handover) {
-  claim @differs_only_in(old self, [handover.gone] + handover.shares.map(share => share.heir))
+  claim @differs_only_within(old self, layout.show_of(handover.gone))
 
   for share in handover.shares {
+    invariant @differs_only_within(old self, layout.show_of(handover.gone))
+
     var record = @record_of(folder, share.heir)
     record.history.take_over(share.edits)
     @save(folder, @summaries[share.heir].number, record)

@@ -53,12 +53,13 @@ pub fn History.for_copy(self, format: Format, text: Str, copy_format: Format) ->
   claim result.draft.latest == text and result.draft.heard(copy_format) == @draft.heard(format)
 
   // Copying casts no vote.
-  claim result.draft.own_edits(copy_format).is_empty()
+  claim if result.draft.survey(copy_format) returns survey { survey.own.is_empty() }
 
   machine_format = @draft.other_format else format
   other_format = if machine_format == copy_format { none } else { machine_format }
   var draft = Draft { ..@draft, latest: text, other_format }
   draft.borrowed = draft.places(copy_format)
+  prove draft.places(copy_format) == draft.borrowed
   History { draft }
 }
 
@@ -84,21 +85,24 @@ pub fn Draft.edits(self, format: Format) -> Set<Change> {
 }
 
 fn Draft.places(self, format: Format) -> Map<Change, Int> {
+  claim every _, count in result { count >= 1 }
+
   changes.places(@heard(format), spoken_in(@latest, format))
 }
 
-// The edits that count here, which are all of them unless this is a copy.
-pub fn Draft.own_edits(self, format: Format) -> Set<Change> {
-  claim @edits(format).has_all(result)
-  claim if @borrowed.is_empty() { result == @edits(format) }
-
-  @without_borrowed(@edits(format), format)
-}
-
 fn Draft.without_borrowed(self, edits: Set<Change>, format: Format) -> Set<Change> {
+  claim edits.has_all(result)
+    and every change in edits { result.has(change) or @borrowed.has(change) }
+  claim if not @borrowed.is_empty() and @places(format) == @borrowed { result.is_empty() }
+
   if @borrowed.is_empty() { return edits }
   places = @places(format)
-  edits.filter(change => places[change] > (@borrowed.get(change) else 0))
+  var own = Set<Change>()
+  for change in edits {
+    if places[change] > (@borrowed.get(change) else 0) { own.add(change) }
+  }
+
+  own
 }
 
 // An edit that's undone is no longer borrowed, so it counts if it's made again.
@@ -115,7 +119,7 @@ fn Draft.set_latest(edit self, text: Str, format: Format) {
 pub data Survey {
   machine: Frozen<Wording>,
   latest: Frozen<Wording>,
-  own: List<Change> = [],
+  own: List<Change> = [],       // The edits that count here.
   borrowed: List<Change> = [],  // The rest of its edits.
 }
 
@@ -123,7 +127,16 @@ pub data Survey {
 // start.
 pub fn Draft.survey(self, format: Format) -> Survey {
   claim result.machine.value == Wording.of(@heard(format))
-  claim every change: Change { result.own.has(change) == @own_edits(format).has(change) }
+
+  // Nothing but an edit counts here, and every edit does unless it's borrowed.
+  claim if @edits(format) returns edits {
+    (every change in result.own { edits.has(change) })
+      and every change in edits { result.own.has(change) or @borrowed.has(change) }
+  }
+
+  claim if @places(format) returns places {
+    if places == @borrowed { result.own.is_empty() }
+  }
 
   heard = @heard(format)
   machine = Frozen.of(Wording.of(heard))

@@ -367,19 +367,31 @@ fn Store.ballots(self, show: Str, grouped: Episodes) -> List<Ballot> {
 // The show's transcripts whose episode has an edited one.
 pub fn Store.reviewed(self, show: Str) -> Set<Text> {
   claim any grouped: Episodes {
-    @has_episodes(grouped, show) and every name: Text {
-      result.has(name) == any other: Text {
-        grouped.has(name)
-          and grouped.get(other) == grouped.get(name)
-          and @draft_of(other) is some(draft)
-          and is_edited(draft, other)
-      }
-    }
+    @has_episodes(grouped, show) and @are_reviewed(result, grouped)
   }
 
   grouped = episodes.group(@versions(show))
-  edited = Set.of(grouped.filter((name, _) => @summaries[name].is_edited()).values())
-  Set.of(grouped.filter((_, episode) => edited.has(episode)).keys())
+  found = @reviewed_among(grouped)
+  prove @has_episodes(grouped, show) and @are_reviewed(found, grouped)
+  found
+}
+
+fn Store.reviewed_among(self, grouped: Episodes) -> Set<Text> {
+  claim @are_reviewed(result, grouped)
+
+  var edited = Set<Text>()
+  for name, episode in grouped {
+    invariant every wanted: Text {
+      edited.has(wanted) == any done: Text {
+        not _rest.has(done) and grouped.get(done) == wanted and @is_edited(done)
+      }
+    }
+
+    prove if @summaries.get(name) is some(summary) { @is_edited(name) == summary.is_edited() }
+    if @summaries[name].is_edited() { edited.add(episode) }
+  }
+
+  Set.of(grouped.keys().filter(name => edited.has(grouped[name])))
 }
 
 // The rest of this file defines the terms of the claims above.
@@ -392,7 +404,7 @@ spec fn is_true_summary(summary: Summary, name: Str) -> Bool {
 
 spec fn has_own_edit(draft: Draft, name: Str, change: Change) -> Bool {
   opaque
-  layout.format_of(name) is some(format) and draft.own_edits(format).has(change)
+  layout.format_of(name) is some(format) and draft.survey(format).own.has(change)
 }
 
 // The latest version replaces one to four of the machine's words with one to four others, and that
@@ -401,8 +413,16 @@ spec fn has_correction(draft: Draft, name: Str, change: Change) -> Bool {
   has_own_edit(draft, name, change) and 1 <= change.from.size <= 4 and 1 <= change.to.size <= 4
 }
 
-spec fn is_edited(draft: Draft, name: Str) -> Bool {
-  any change: Change { has_own_edit(draft, name, change) }
+spec fn Store.is_edited(self, name: Text) -> Bool {
+  @draft_of(name) is some(draft) and any change: Change { has_own_edit(draft, name, change) }
+}
+
+spec fn Store.are_reviewed(self, names: Set<Text>, grouped: Episodes) -> Bool {
+  every name: Text {
+    names.has(name)
+      == (grouped.get(name) is some(episode)
+        and any other: Text { grouped.get(other) == episode and @is_edited(other) })
+  }
 }
 
 spec fn has_machine(draft: Draft, name: Str, machine: Wording) -> Bool {
@@ -469,10 +489,15 @@ spec fn Store.episodes_teach(self, grouped: Episodes, lessons: [Lesson], min_vot
 }
 
 pub spec fn Store.differs_only_in(self, other: Store, names: [Text]) -> Bool {
-  every name: Text {
-    names.has(name)
-      or (@draft_of(name) == other.draft_of(name) and @machine_of(name) == other.machine_of(name))
-  }
+  every name: Text { names.has(name) or @agrees_on(other, name) }
+}
+
+pub spec fn Store.differs_only_within(self, other: Store, show: Str) -> Bool {
+  every name: Text { layout.show_of(name) == show or @agrees_on(other, name) }
+}
+
+spec fn Store.agrees_on(self, other: Store, name: Text) -> Bool {
+  identical(@draft_of(name), other.draft_of(name)) and @machine_of(name) == other.machine_of(name)
 }
 
 // A show's lessons don't depend on other shows' transcripts.
@@ -489,5 +514,58 @@ pub proof fn other_shows_are_unaffected(
       and before.teaches(lessons, show, min_votes)
       and every name in names { layout.show_of(name) != show } {
     now.teaches(lessons, show, min_votes)
+  }
+
+  same_transcripts_teach_the_same(now, before, lessons, show, min_votes)
+}
+
+pub proof fn one_show_affects_no_other(
+  now: Store,
+  before: Store,
+  changed: Str,
+  lessons: [Lesson],
+  show: Str,
+  min_votes: Int,
+) {
+  about now.differs_only_within(before, changed), before.teaches(lessons, show, min_votes)
+  claim if now.differs_only_within(before, changed)
+      and before.teaches(lessons, show, min_votes)
+      and changed != show {
+    now.teaches(lessons, show, min_votes)
+  }
+
+  same_transcripts_teach_the_same(now, before, lessons, show, min_votes)
+}
+
+proof fn same_transcripts_teach_the_same(
+  now: Store,
+  before: Store,
+  lessons: [Lesson],
+  show: Str,
+  min_votes: Int,
+) {
+  spec is_same = every name: Text { layout.show_of(name) != show or now.agrees_on(before, name) }
+  claim if is_same and before.teaches(lessons, show, min_votes) {
+    now.teaches(lessons, show, min_votes)
+  }
+
+  prove every grouped: Episodes {
+    if is_same
+        and before.has_episodes(grouped, show)
+        and before.episodes_teach(grouped, lessons, min_votes) {
+      now.has_episodes(grouped, show) and now.episodes_teach(grouped, lessons, min_votes)
+    }
+  } by {
+    prove every versions: Versions {
+      before.has_versions(versions, show) == now.has_versions(versions, show)
+    }
+
+    prove every name: Text {
+      if grouped.has(name) { layout.show_of(name) == show }
+    }
+
+    prove every episode: Text, correction: Change {
+      before.has_made(grouped, episode, correction) == now.has_made(grouped, episode, correction)
+    }
   }
 }
