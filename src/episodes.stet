@@ -21,11 +21,8 @@ pub fn group(versions: Versions) -> Episodes {
 
   lists = candidates(versions)
   var episodes = Map.of(versions.keys(), name => (copy name, copy name))
-  loop {
-    invariant joins_only_links(episodes, versions)
-
-    if not join_linked(edit episodes, lists, versions) { return episodes }
-  }
+  while join_linked(edit episodes, lists, versions) {}
+  episodes
 }
 
 // Short lists of transcripts, which save comparing each one with all of the others.
@@ -62,11 +59,7 @@ fn join_linked(edit episodes: Episodes, lists: [List<Text>], versions: Versions)
 
   var has_changed = false
   for done, names in lists {
-    invariant joins_only_links(episodes, versions)
-    invariant has_changed or every list in lists[..done] { agree(episodes, list, list, versions) }
-
     for at, one in names {
-      invariant joins_only_links(episodes, versions)
       invariant has_changed or every list in lists[..done] { agree(episodes, list, list, versions) }
       invariant has_changed or agree(episodes, names[..at], names, versions)
 
@@ -85,7 +78,6 @@ fn join(edit episodes: Episodes, one: Text, names: [Text], versions: Versions) -
 
   var has_changed = false
   for at, other in names {
-    invariant joins_only_links(episodes, versions)
     invariant has_changed
       or (identical(episodes, old episodes) and agree(episodes, [one], names[..at], versions))
 

@@ -84,8 +84,6 @@ pub fn Store.hand_over(edit self, folder: io.Folder, handover: Handover) {
   claim @differs_only_within(old self, layout.show_of(handover.gone))
 
   for share in handover.shares {
-    invariant @differs_only_within(old self, layout.show_of(handover.gone))
-
     var record = @record_of(folder, share.heir)
     record.history.take_over(share.edits)
     @save(folder, @summaries[share.heir].number, record)

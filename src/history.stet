@@ -59,7 +59,6 @@ pub fn History.for_copy(self, format: Format, text: Str, copy_format: Format) ->
   other_format = if machine_format == copy_format { none } else { machine_format }
   var draft = Draft { ..@draft, latest: text, other_format }
   draft.borrowed = draft.places(copy_format)
-  prove draft.places(copy_format) == draft.borrowed
   History { draft }
 }
 

@@ -370,10 +370,7 @@ pub fn Store.reviewed(self, show: Str) -> Set<Text> {
     @has_episodes(grouped, show) and @are_reviewed(result, grouped)
   }
 
-  grouped = episodes.group(@versions(show))
-  found = @reviewed_among(grouped)
-  prove @has_episodes(grouped, show) and @are_reviewed(found, grouped)
-  found
+  @reviewed_among(episodes.group(@versions(show)))
 }
 
 fn Store.reviewed_among(self, grouped: Episodes) -> Set<Text> {
@@ -556,14 +553,6 @@ proof fn same_transcripts_teach_the_same(
       now.has_episodes(grouped, show) and now.episodes_teach(grouped, lessons, min_votes)
     }
   } by {
-    prove every versions: Versions {
-      before.has_versions(versions, show) == now.has_versions(versions, show)
-    }
-
-    prove every name: Text {
-      if grouped.has(name) { layout.show_of(name) == show }
-    }
-
     prove every episode: Text, correction: Change {
       before.has_made(grouped, episode, correction) == now.has_made(grouped, episode, correction)
     }
