@@ -74,10 +74,30 @@ for number in range(EPISODES):
     assert path.read_text().splitlines()[1:] == expected, number
 assert run("restart") == ""
 
+
+def offered():
+    return set(re.findall(r'-> "(.*)" \((.*) episodes', (show / f"{third}.srt.suggestions").read_text()))
+
+
+# The edited episodes are converted under other names, and their fix is then undone.
+for number in range(third):
+    source = show / f"{number}.srt"
+    (show / f"final-{number}.vtt").write_text("WEBVTT\n\n" + source.read_text().replace(",", "."))
+    source.unlink()
+assert run("conversions").count(": new, a copy of") == third
+assert offered() == {("Siobhan", f"{third:,}")}
+for number in range(third):
+    path = show / f"final-{number}.vtt"
+    path.write_text(path.read_text().replace("Siobhan", "Shivon"))
+run("undoing")
+assert offered() == set()
+
 # None of these may take quadratic time.
 awkward = {
     "one-line.txt": " ".join(speech(500_000)),
     "one-word.txt": "Shivon " * 200_000,
+    "times.txt": "[62.5] 9:00-ish [ 1 " * 100_000,
+    "breaks.srt": "0:01 --> 0:02\r" + "a\\Nb \r" * 200_000,
     "hyphens.txt": "a- " * 200_000,
     "references.vtt": "0:01 --> 0:02\n" + "&amp;&#<i>a&b " * 200_000,
     "tags.srt": "0:01 --> 0:02\n" + "<a {\\b " * 200_000,
