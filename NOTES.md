@@ -1,13 +1,10 @@
 # Notes
 
 ## Open questions
-- **When is an episode reviewed?** The spec names no sign-off. Here it's reviewed while the words of any of its transcripts differ from the machine's. So its suggestions go at the editor's first saved fix, and an episode that needed no fix stays unreviewed.
-- **Where does editing end and regeneration begin?** Nothing marks a regeneration, so it's judged by the thresholds below, which want trying on real transcripts. A very heavy edit in one save is taken for one, and teaches nothing. A regeneration that stays under them is taken for an edit, and breaks rule 4. In a .txt file with no timestamps, that's one that hears under about 5% of the words differently.
-- **Do earlier votes outlive a regeneration?** Here they don't: the fixes are no longer in the text, and the episode is unreviewed again.
-- **Do votes outlive the transcript?** Here they do, since moving a finished episode to an archive undoes nothing. They stay under its old name, so they don't follow a show that's renamed later.
-- **Can a name be reused for another episode?** Here a new file under an old name, such as today.txt, counts as a regeneration. The earlier episode loses its votes if it was removed, or if it was renamed and no pass came in between, as when episodes are renumbered.
-- **What makes two files one episode?** Here it's the name, so one real episode votes twice while it has fixed files under two names, such as a working copy that's kept, or ep1.srt and final.txt. A fixed file that's converted to another format, or is both renamed and edited while the program is stopped, starts a new history: undoing the fix there leaves its vote, and teaches the opposite. Telling episodes by their words would help with both.
-- **When are two fixes the same?** Here it's when the whole run of changed words is. So deleting the "um" before a fixed "Jon" turns its vote into one for "um Jon" -> "John", and "Kubectl" at the start of a sentence is a rival to "kubectl". Naming "Speaker 1" in a .txt file counts as a fix.
+- **Does a removed original's fix have to be undone in every copy?** Here it does, so a backup in another format holds the vote until it's undone there too, or is removed. The exception is a move by copying, which is described under "Episodes and copies".
+- **Is a backup that's written over again a new copy?** Here it isn't, since that looks just like making the same fixes in both. So the fixes that it gains are its own, and keep their votes until they're undone there too. Removing it first, with a pass in between, avoids that.
+- **Should a spoken time stop a .txt file from being a copy?** Here it does. 10:30 is a word in a subtitle and a timestamp in a .txt file, so converting between those two gives other words, and another episode if the name changes too.
+- **Which times are half of a word?** Here only those before "-ish". A wrapped "9:00-" looks just like the timestamp in "0:05- and then", so rule 7 needs 10:30-slot to be read as a time and "slot", even on one line.
 
 ## Rules that must always hold
 1. My transcripts are never altered.
@@ -26,13 +23,17 @@
 - A subtitle tag may be wrapped. One that has a space in it has to start with a name and be at most 200 bytes, or it's read as speech. A cue's times may be negative.
 - In a .txt file, anything like 1:02, 00:01:02.500, 00;01;02;12, 62.5s, 1m02s, 1h01m02s or [62.5] is a timestamp, even if it was spoken, or is joined to a word by a hyphen, as in pre-9:00. The one exception is 9:00-ish, which is a word however it's wrapped. A bare 62.5 or 62s is a word.
 - A correction replaces one to four words with one to four. Insertions, deletions and longer rewrites make an episode reviewed, but teach nothing.
+- A fix is the whole run of changed words, as it was typed. So deleting the "um" before a fixed "Jon" turns its vote into one for "um Jon" -> "John", and "Kubectl" at the start of a sentence is a rival to "kubectl". Naming "Speaker 1" in a .txt file is a fix.
+- An episode is reviewed while the words of any of its transcripts differ from the machine's, by an edit that counts. So its suggestions go at the first saved fix, and one that needed no fix stays unreviewed.
 - A change of capitals is a correction, except for the capital that starts a sentence. The misheard phrase matches whatever its capitals.
-- A vote stays until the correction is undone, or joined to a change beside it, in every place, and in every format of the episode.
+- A vote stays until the correction is undone, or joined to a change beside it, in every place, and in every transcript of the episode that it counts in.
 - Rival corrections for one place are all listed, with the most votes first.
 
 ### Regeneration
 - A save is a regeneration if it keeps under half of the words of the longer version.
 - It's also one if it makes at least 10 different changes, and one for every 20 words. One for every 100 is enough if most cues have new lengths too. The same change in many places counts once.
+- Those thresholds alone decide, so they set the reach of rule 4.
+- A regeneration ends a transcript's votes and its review.
 - Putting back the exact edited text that a regeneration replaced brings back its votes, unless it has the same words as the latest version or the machine's new one.
 - Words that are only added at the end of an unedited transcript count as the machine's.
 - A save that would count as a regeneration, or as the machine adding words, is instead an edit of the last edited version that was replaced, if it would be an ordinary edit of that version, with under 10 different changes, and still has one of its corrections. A save with the words of the machine's current version never is, by rules 3 and 4.
@@ -41,17 +42,19 @@
 
 ### Episodes and copies
 - Transcripts are one episode, with one vote and one review, if they have the same path without its extension, as ep1.srt and ep1.txt do. They're also one while their machine's versions have the same words, in any format or layout, within one show. So is any chain of those. A file without words is only joined by its name.
-- A new transcript with just the words of another's latest version in its show is its copy, even if that one has gone, or was saved at the same time. It starts with that one's machine's version. It waits, with no suggestions file, while that save settles. A file is new until it has words, and so is one that takes the name of a removed copy. If several have those words, its original is one with the same text, or else the one that came with the fewest edits, or else the oldest.
+- A new transcript with just the words of another's latest version in its show is its copy, even if that one has gone, or was saved at the same time. It starts with that one's machine's version. It waits, with no suggestions file, while that save settles. A file is new until it has words, and so is one that takes the name of a removed transcript that left a copy. If several have those words, its original is one with the same text, or else the one that came with the fewest edits, or else the oldest.
 - Edits that a copy came with count only while the original has them, for votes and for the review. One becomes the copy's own if it's undone there and made again, or is made in another place too.
 - Those that the original had when it went count until they're undone in all of its copies. If a file has the original's very text, the last one that was saved is taken for its new name, and the earlier ones in that format stay backups.
 - A transcript that has gone gives up each edit that one with its machine's words has too, or has undone, so that every vote can be taken back. If it returns, it's as a copy.
 
 ### Files
 - Transcripts at the top of the folder make up one more show. Hidden names and symbolic links are passed over.
+- Votes outlive a transcript's removal. They stay under its old name, so they don't follow a show that's renamed later.
+- A new file under an old name, such as today.txt, counts as a regeneration. The earlier episode loses its votes if it was removed and left no copy, or if it was renamed and no pass came in between, as when episodes are renumbered.
 - A renamed transcript keeps its history, and its votes go to the show that it's now in. It's recognized if the watcher saw the rename, or if its text is just that of a transcript that has gone, and only if its old name isn't in use again by the next pass. If several have gone with that text, one with the same file name is chosen, or else an edited one.
-- A transcript that's moved over another gives up its own votes. Its first version counts as a save of the other, and its edits stay edits, however many there are.
+- A transcript that's moved over another gives up its own votes. Its first version counts as a save of the other, and its edits stay edits, however many there are. One that came with edits brings its machine's version along.
 - A move may be a copy and a later removal. So a transcript that has gone is merged with one in its show and format that has just its edited text, or has made all of its corrections to the same machine's version. That waits while a new file of the same size can't be read.
 - An unreviewed transcript has a suggestions file even when there's nothing to suggest. Any file named TRANSCRIPT.suggestions belongs to the program, which rewrites or removes it.
 - A transcript that can't be read, or is still open for writing, is logged, keeps its votes and has no suggestions file. For another user's file, a writer that pauses for over a minute is taken to have finished.
 - The watcher also looks every minute, to retry what failed and to find changes that had no event.
-- The program stops if a history can't be read or saved, if the folder is moved away, or if another copy is using it. A copy that watches a folder inside it isn't noticed, and the two keep rewriting each other's suggestions.
+- The program stops if a history can't be read or saved, if the folder is moved away, or if another watcher is using it.

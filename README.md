@@ -30,31 +30,42 @@ While it's watching, a suggestions file goes as soon as its transcript changes, 
 
 It logs to standard error, and keeps what it has learned in FOLDER/.transcript-fixes, which is about twice the size of the transcripts. It exits with 1 if it can't go on, or if `--once` had to skip a file, and with 2 for a wrong command line. NOTES.md has the finer rules, such as what counts as reviewed or regenerated.
 
+Copies of a transcript in one show are one episode, whatever their names and formats, and a fix can be undone in a converted file.
+
+## Limits
+- A rerun that changes under about 5% of an untimed .txt file is taken for editing, and a heavier edit in one save is taken for a rerun.
+- A file that's first seen with other words, under another name, is another episode, unless its rename was seen.
+- Two watchers can't share a folder, even if one watches only part of it. A second one on the same folder is refused, but one on a part of it isn't noticed, and they keep rewriting each other's suggestions.
+
 ## What's proved
 The numbers are those of the rules in NOTES.md. Apart from the first, the proofs are about calls that return, and don't rule out a panic.
 
 - **Transcripts aren't altered (1).** It only saves or removes files whose names end in `.history` or `.suggestions`. Its only other changes to the disk are to make folders, lock and sync. What happens when one of those names is a link is only tested.
 - **Corrections are real.** Each one is a place where the machine's version has the old words and the latest has the new ones, with an unchanged word or the transcript's edge on each side. There are no changes just when the words are the same, apart from the capital that starts a sentence. That a change is as short as it could be, and so that undoing one among several takes back just that one, is only tested.
-- **Votes are counted from the histories (2, 6).** Whenever a suggestions file is saved, it's made from exactly the corrections that enough episodes of that show have in their histories, with one vote for each episode. A save only gives a history the text that was just read from its transcript. An episode here is a path without its extension, so fixed copies under two names have two votes. Telling a rename from a new episode, merging a working copy's history into its original's, and that a history reads back as it was saved, are only tested.
-- **Undoing (3).** An edit is always measured against the machine's version, and saving the same text again changes nothing. Saving the machine's words again, in any layout, leaves no corrections.
-- **Regeneration (4).** A version that's taken for one has no votes, and becomes the machine's version. A save that's over the thresholds is never taken for an edit, and the edited version that it replaces is kept. A working copy's saves are judged one at a time, and not again when it's moved. Counting the words that were kept, and the threshold for new cue lengths, are only tested.
+- **Votes are counted from the histories (2, 6).** Whenever a suggestions file is saved, it's made from exactly the corrections that count in the histories of enough episodes of that show, with one vote for each episode. A save only gives a history the text that was just read from its transcript. Telling a rename from a new episode, merging a working copy's history into its original's, and that a history reads back as it was saved, are only tested.
+- **Episodes (2).** Transcripts are one episode just when a chain joins them, in which each has the same path as the next without its extension, or is in the same show with a matching fingerprint of its machine's words. That fingerprints match just when the words do is only tested.
+- **Copies (2, 3).** A new transcript that's taken for a copy starts with the machine's words of the history that was loaded for its original, and with no vote. Nothing counts in a transcript but its edits, and they all do unless it came with them or has handed them over. Finding the original, when a later save makes such an edit count, and handing over a removed transcript's votes, are only tested.
+- **Undoing (3).** An edit is always measured against a machine's version, and saving the same text again changes nothing. Saving the machine's words again, in any layout, leaves that transcript no corrections.
+- **Regeneration (4).** A version that's taken for one has no votes, and becomes the machine's version. A save that's over the thresholds is never taken for an edit of the version before it, and that version is kept if it was edited. A working copy's saves are judged one at a time, and not again when it's moved. Counting the words that were kept, and the threshold for new cue lengths, are only tested.
+- **Overwritten work.** A save that would be an ordinary edit of the kept version, with under 10 different changes and one of its corrections, is never taken for the machine's, unless it has the words of the machine's current version. Only such a save, or the exact text, brings the kept version back.
 - **Suggestions (5).** A file is made from the text that was just read from its transcript, and has that text's checksum. It has one line for each place that has a learned phrase and doesn't have its fix yet, and no other suggestion. The line has that place's words, fix and votes, and the position that the reader gave its first word. That those positions are right, and the order of the lines, are only tested.
-- **Layout (7).** Two versions have the same words if their speech has the same runs of text between spaces and line breaks, whatever their cue numbers, timings and free-standing timestamps. Saving one over the other leaves its corrections as they were. Recognizing a timing or a timestamp, taking out markup, splitting those runs into words, and wrapping at a hyphen are only tested.
+- **Layout (7).** Two versions have the same words if their speech has the same runs of text between spaces and line breaks, whatever their cue numbers, timings and free-standing timestamps. Saving one over the other leaves its corrections as they were. Finding where lines end, recognizing a timing or a timestamp, taking out markup and `\N`, splitting those runs into words, and wrapping at a hyphen are only tested.
 
 The comparison uses a diff library. That its matches are in order and in range is checked on every call.
 
 ## What's only tested
-Besides what's named above, all that touches the system: noticing a save, which episodes get a suggestions file, rewriting or removing one that has gone stale, and recovery from a kill, a power cut or a failing disk. Generated runs of edits, retimings, regenerations, renames, working copies, backups and restarts are compared with simple models, and another test puts saves between any two steps of a pass.
+Besides what's named above, all that touches the system: noticing a save, which episodes get a suggestions file, rewriting or removing one that has gone stale, and recovery from a kill, a power cut or a failing disk. Generated runs of edits, retimings, regenerations, renames, working copies, backups, conversions, removals and restarts are compared with simple models, and another test puts saves between any two steps of a pass.
 
 Recognizing a regeneration is a heuristic. It's tested at its thresholds and on made-up episodes, but not on a real recognizer's output.
 
-With 3,000 hour-long episodes in one show, it started in 8 s and used under 200 MB. Bringing 2,000 suggestions files up to date after a save took 5 s.
+With 3,000 hour-long episodes in one show, it started in 11 s. Once a third of them had been converted, it used 230 MB. Bringing 2,000 suggestions files up to date after a save took 5 s.
 
 | In src/ | What it has |
 |-|-|
 | tokens, markup, words, changes | A transcript without its layout or markup, its words, and the replacements between two versions |
+| wording, episodes | A fingerprint of a version's words, and which transcripts are one episode |
 | regeneration, history | What a new version is, and what's remembered of it |
 | votes, suggestions | What a show has learned, and where it applies |
-| layout, store | File names, and the saved histories |
+| layout, store, handover | File names, the saved histories, and what a removed transcript leaves to its copies |
 | library | One pass over the folder |
 | watcher, moves, main | The event loop, renames, options and signals |
