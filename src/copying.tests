@@ -344,3 +344,17 @@ test "a transcript that was out for editing keeps its history, though it has a b
     expect episode.voted() == episode.made()
   }
 }
+
+test "a copy may take the name of another episode's transcript that was removed" {
+  var episode = Episode.fixed()
+  layout = each(Layout.all)
+  name = "news/0-1{layout.extension}"
+  for said in ["Jon", each("Jon", "Joan")] {
+    episode.shelf.save(name, layout.write("last week {said} had the weather"))
+    episode.shelf.pass()
+  }
+
+  episode.shelf.remove(name)
+  episode.expect_after([:restart, :copy_file(0, layout)], [:john])
+  episode.expect_after([:toggle(1, :john), :toggle(0, :john)], [])
+}
