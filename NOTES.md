@@ -32,8 +32,7 @@
 ### Regeneration
 - A save is a regeneration if it keeps under half of the words of the longer version.
 - It's also one if it makes at least 10 different changes, and one for every 20 words. One for every 100 is enough if most cues have new lengths too. The same change in many places counts once.
-- Those thresholds alone decide, so they set the reach of rule 4.
-- A regeneration ends a transcript's votes and its review.
+- A rerun that stays under those thresholds is taken for an edit. A regeneration ends a transcript's votes and its review.
 - Putting back the exact edited text that a regeneration replaced brings back its votes, unless it has the same words as the latest version or the machine's new one.
 - Words that are only added at the end of an unedited transcript count as the machine's.
 - A save that would count as a regeneration, or as the machine adding words, is instead an edit of the last edited version that was replaced, if it would be an ordinary edit of that version, with under 10 different changes, and still has one of its corrections. A save with the words of the machine's current version never is, by rules 3 and 4.
@@ -42,7 +41,7 @@
 
 ### Episodes and copies
 - Transcripts are one episode, with one vote and one review, if they have the same path without its extension, as ep1.srt and ep1.txt do. They're also one while their machine's versions have the same words, in any format or layout, within one show. So is any chain of those. A file without words is only joined by its name.
-- A new transcript with just the words of another's latest version in its show is its copy, even if that one has gone, or was saved at the same time. It starts with that one's machine's version. It waits, with no suggestions file, while that save settles. A file is new until it has words, and so is one that takes the name of a removed transcript that left a copy. If several have those words, its original is one with the same text, or else the one that came with the fewest edits, or else the oldest.
+- A new transcript with just the words of another's latest version in its show is its copy, even if that one has gone, or was saved at the same time. It starts with that one's machine's version. It waits, with no suggestions file, while that save settles. A file is new until it has words, and so is one that takes the name of a transcript that an earlier pass found gone. If several have those words, its original is one with the same text, or else the one that came with the fewest edits, or else the oldest.
 - Edits that a copy came with count only while the original has them, for votes and for the review. One becomes the copy's own if it's undone there and made again, or is made in another place too.
 - Those that the original had when it went count until they're undone in all of its copies. If a file has the original's very text, the last one that was saved is taken for its new name, and the earlier ones in that format stay backups.
 - A transcript that has gone gives up each edit that one with its machine's words has too, or has undone, so that every vote can be taken back. If it returns, it's as a copy.
@@ -50,7 +49,7 @@
 ### Files
 - Transcripts at the top of the folder make up one more show. Hidden names and symbolic links are passed over.
 - Votes outlive a transcript's removal. They stay under its old name, so they don't follow a show that's renamed later.
-- A new file under an old name, such as today.txt, counts as a regeneration. The earlier episode loses its votes if it was removed and left no copy, or if it was renamed and no pass came in between, as when episodes are renumbered.
+- A new file under an old name, such as today.txt, counts as a regeneration, unless it's a copy. The earlier episode loses the votes that no copy took over if it was removed, or if it was renamed and no pass came in between, as when episodes are renumbered.
 - A renamed transcript keeps its history, and its votes go to the show that it's now in. It's recognized if the watcher saw the rename, or if its text is just that of a transcript that has gone, and only if its old name isn't in use again by the next pass. If several have gone with that text, one with the same file name is chosen, or else an edited one.
 - A transcript that's moved over another gives up its own votes. Its first version counts as a save of the other, and its edits stay edits, however many there are. One that came with edits brings its machine's version along.
 - A move may be a copy and a later removal. So a transcript that has gone is merged with one in its show and format that has just its edited text, or has made all of its corrections to the same machine's version. That waits while a new file of the same size can't be read.

@@ -1,5 +1,6 @@
 // When a transcript goes, the others with its machine's words take over the edits that they have
-// too. It would otherwise keep votes that nobody could take back.
+// too. It would otherwise keep votes that nobody could take back. Its history is also marked, so
+// that a new copy may take its name.
 part of store
 
 // An heir gets some of the edits that it had borrowed.
@@ -13,6 +14,8 @@ pub type Handover {
 }
   // Votes stay in their show.
   claim every share in @shares { layout.show_of(share.heir) == layout.show_of(@gone) }
+
+pub fn Handover.moves_edits(self) -> Bool { not @released.is_empty() }
 
 // The transcripts that are still there.
 data Survivors {
@@ -41,10 +44,9 @@ pub fn Store.handovers(self, is_gone: fn(Str) -> Bool, present: [Text]) -> List<
 
 fn Store.handover(self, gone: Str, survivors: Survivors) -> Handover? {
   summary = @summaries[gone]
-  kin = (try survivors.by_machine.get(summary.machine.spelling)).filter(
-    name => @are_kin(gone, name)
-  )
-  if kin.is_empty() { return none }
+  alike = survivors.by_machine.get(summary.machine.spelling)
+  kin = alike.map(names => names.filter(name => @are_kin(gone, name))) else []
+  if kin.is_empty() and summary.has_gone { return none }
 
   left = Set.of(summary.own)
   held = left.intersection(Set.of(kin.flat_map(name => @summaries[name].own)))

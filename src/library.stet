@@ -267,7 +267,9 @@ fn Library.follow_slow_moves(edit self, moves: Moves) {
     if @may_have_missed_a_file_of(handover.size) { continue }
     @shows_to_count.add(layout.show_of(handover.gone))
     @store.hand_over(@folder, handover)
-    Log.line("{handover.gone}: gone, but its episode has other transcripts")
+    if handover.moves_edits() {
+      Log.line("{handover.gone}: gone, and handed over to its copies")
+    }
   }
 
   present = @seen.keys().sorted_by(name => @seen[name].modified)

@@ -23,8 +23,7 @@ data Record {
   source: Int? = none,  // If it began as a copy, the number of its original's history.
   // Edits that were undone here while they counted in another transcript, which may yet go.
   undone: List<Change> = [],
-  // Its transcript went, and left others with its machine's words.
-  has_gone: Bool = false,
+  has_gone: Bool = false,  // A pass found its transcript missing, and none has read it since.
 }
 
 Record is Bytes { is_saved = true }
