@@ -44,7 +44,7 @@ The numbers are those of the rules in NOTES.md. Apart from the first, the proofs
 - **Corrections are real.** Each one is a place where the machine's version has the old words and the latest has the new ones, with an unchanged word or the transcript's edge on each side. There are no changes just when the words are the same, apart from the capital that starts a sentence. That a change is as short as it could be, and so that undoing one among several takes back just that one, is only tested.
 - **Votes are counted from the histories (2, 6).** Whenever a suggestions file is saved, it's made from exactly the corrections that count in the histories of enough episodes of that show, with one vote for each episode. A save only gives a history the text that was just read from its transcript. Telling a rename from a new episode, merging a working copy's history into its original's, and that a history reads back as it was saved, are only tested.
 - **Episodes (2).** Transcripts are one episode just when a chain joins them, in which each has the same path as the next without its extension, or is in the same show with a matching fingerprint of its machine's words. That fingerprints match just when the words do is only tested.
-- **Copies (2, 3).** A new transcript that's taken for a copy starts with the machine's words of the history that was loaded for its original, and with no vote. Nothing counts in a transcript but its edits, and they all do unless it came with them or has handed them over. Finding the original, when a later save makes such an edit count, and handing over a removed transcript's votes, are only tested.
+- **Copies (2, 3).** A new transcript that's taken for a copy starts with the machine's words of the history that was loaded for its original, and with no vote. Nothing counts in a transcript but its edits, and they all do unless they're marked as borrowed. Finding the original, keeping those marks right through later saves, and handing over a removed transcript's votes, are only tested.
 - **Undoing (3).** An edit is always measured against a machine's version, and saving the same text again changes nothing. Saving the machine's words again, in any layout, leaves that transcript no corrections.
 - **Regeneration (4).** A version that's taken for one has no votes, and becomes the machine's version. A save that's over the thresholds is never taken for an edit of the version before it, and that version is kept if it was edited. A working copy's saves are judged one at a time, and not again when it's moved. Counting the words that were kept, and the threshold for new cue lengths, are only tested.
 - **Overwritten work.** A save that would be an ordinary edit of the kept version, with under 10 different changes and one of its corrections, is never taken for the machine's, unless it has the words of the machine's current version. Only such a save, or the exact text, brings the kept version back.

@@ -177,7 +177,12 @@ pub fn wording_of(name: Str, text: Str) -> Wording {
 pub fn Store.add_copy(edit self, folder: io.Folder, name: Str, text: Str, original: Str) {
   require @is_new(name) and @has(original)
   claim @differs_only_in(old self, [name])
-  claim if succeeds { @draft_of(name) is some(draft) and draft.latest == text }
+  claim if succeeds {
+    last load returned saved
+      and @draft_of(name) is some(draft)
+      and draft.latest == text
+      and draft.heard(format_of(name)) == saved.history.draft.heard(format_of(original))
+  }
 
   // However many copies are made, they add no vote.
   claim if succeeds {
