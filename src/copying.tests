@@ -358,3 +358,10 @@ test "a copy may take the name of another episode's transcript that was removed"
   episode.expect_after([:restart, :copy_file(0, layout)], [:john])
   episode.expect_after([:toggle(1, :john), :toggle(0, :john)], [])
 }
+
+test "a transcript that comes back edited is the original of a copy that comes with it" {
+  var episode = Episode.fixed()
+  episode.shelf.remove(episode.files[0].name)
+  episode.shelf.pass()
+  episode.expect_after([:toggle_and_copy(0, :anne, :vtt, false, :together)], [:john, :anne])
+}

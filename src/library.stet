@@ -128,7 +128,9 @@ pub fn Library.begin_pass(edit self, unsettled: Set<Text> = Set()) {
   @pass.listing = listing
   @pass.has_saves = changed.any(name => not @store.is_new(name))
   for name in changed { @pass.steps.push_back(:learn(name)) }
-  arrivals = changed.filter(name => @store.is_new(name))
+
+  // One that has come back may be the original of the others.
+  arrivals = changed.filter(name => @store.is_new(name)).sorted_by(name => not @store.has(name))
   if not arrivals.is_empty() {
     for name in changed.filter(name => not @store.is_new(name)) {
       @pass.steps.push_back(:peek(name))
