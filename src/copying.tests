@@ -365,3 +365,13 @@ test "a transcript that comes back edited is the original of a copy that comes w
   episode.shelf.pass()
   episode.expect_after([:toggle_and_copy(0, :anne, :vtt, false, :together)], [:john, :anne])
 }
+
+test "a copy that can't be read yet when its original goes still gets its share" {
+  var episode = Episode.fixed()
+  for layout in [Layout.srt, :vtt] { episode.copy_file(0, layout) }
+  episode.remove(0)
+  late = each(u8(0), 1)
+  episode.shelf.pass(unsettled: [copy episode.files[late].name])
+  episode.expect_after([:restart, :toggle(1 - late, :john)], [:john])
+  episode.expect_after([:toggle(late, :john)], [])
+}
