@@ -44,7 +44,7 @@
 - A new transcript with just the words of another's latest version in its show is its copy, even if that one has gone, or was saved at the same time. It starts with that one's machine's version. It waits, with no suggestions file, while that save settles. A file is new until it has words, and so is one that takes the name of a transcript that an earlier pass found gone. If several have those words, its original is one with the same text, or else the one that came with the fewest edits, or else the oldest.
 - Edits that a copy came with count only while the original has them, for votes and for the review. One becomes the copy's own if it's undone there and made again, or is made in another place too.
 - Those that the original had when it went count until they're undone in all of its copies. If a file has the original's very text, the last one that was saved is taken for its new name, and the earlier ones in that format stay backups.
-- A transcript that has gone gives up each edit that one with its machine's words has too, or has undone, so that every vote can be taken back. If it returns, it's as a copy.
+- A transcript that has gone gives up each edit that one with its machine's words has too, or has undone, so that every vote can be taken back. That waits while a file that may be its copy has yet to be read. If it returns, it's as a copy.
 
 ### Files
 - Transcripts at the top of the folder make up one more show. Hidden names and symbolic links are passed over.

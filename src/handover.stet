@@ -8,7 +8,9 @@ data Share { heir: Text, edits: Set<Change> }
 
 pub type Handover {
   pub readonly gone: Text,
-  pub readonly size: Size,  // Of its latest version, in bytes.
+  // Its latest version's words, and its size in bytes.
+  pub readonly latest: Frozen<Wording>,
+  pub readonly size: Size,
   shares: List<Share>,
   released: Set<Change>,  // The edits that are to count in it no longer.
 }
@@ -63,7 +65,7 @@ fn Store.handover(self, gone: Str, survivors: Survivors) -> Handover? {
   }
 
   if released.is_empty() and summary.has_gone { return none }
-  Handover { gone, size: summary.size, shares, released }
+  Handover { gone, latest: summary.latest, size: summary.size, shares, released }
 }
 
 fn Store.are_kin(self, name: Str, other: Str) -> Bool {

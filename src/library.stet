@@ -58,7 +58,7 @@ data Pass {
   listing: Listing = Map(),
   unsettled: Set<Text> = Set(),
   steps: Deque<Step> = Deque(),
-  // Something couldn't be listed that a later pass may be able to list.
+  // Something couldn't be listed or looked at, and a later pass may do better.
   has_gaps: Bool = false,
   // A known transcript may have changed. Otherwise new ones needn't be read twice.
   has_saves: Bool = false,
@@ -138,6 +138,7 @@ pub fn Library.begin_pass(edit self, unsettled: Set<Text> = Set()) {
   }
 
   for name in arrivals { @pass.steps.push_back(:start(name)) }
+  for name in arrivals { @pass.steps.push_back(:peek(name)) }
   @pass.steps.push_back(:count)
 }
 
@@ -193,7 +194,11 @@ fn Library.learn_from(edit self, name: Str, moves: Moves, may_start: Bool) {
       @store.add_copy(@folder, name, text, original)
       Log.line("{name}: new, a copy of {original}")
     } else {
-      if @store.is_new(name) and (not may_start or @is_awaited(name, text)) { return }
+      if @store.is_new(name)
+          and (not may_start or @is_awaited(name, () => store.wording_of(name, text))) {
+        return
+      }
+
       @record_version(name, text)
     }
   }
@@ -201,18 +206,23 @@ fn Library.learn_from(edit self, name: Str, moves: Moves, may_start: Bool) {
   @seen[name] = @pass.listing[name]
 }
 
-// Looks at a save that isn't ready to be learned from, so that a copy of it can wait until it is.
+// Looks at a save that isn't ready to be learned from, so that its copy or its original can wait
+// until it is.
 fn Library.peek(edit self, name: Str) {
   // It may be halfway through a save. If it stays unreadable, learning from it reports that.
-  text = @folder.read_text(name) catch _ { return }
+  text = @folder.read_text(name) catch e {
+    if @store.is_new(name) and e.reason is not :not_utf8 | :denied { @pass.has_gaps = true }
+    return
+  }
+
   if @store.is_up_to_date(name, text) { return }
   @pass.awaited.get_or_insert(layout.show_of(name), []).push(store.wording_of(name, text))
 }
 
-fn Library.is_awaited(self, name: Str, text: Str) -> Bool {
+fn Library.is_awaited(self, name: Str, said: fn() -> Wording) -> Bool {
   awaited = @pass.awaited.get(layout.show_of(name)) else return false
-  said = store.wording_of(name, text)
-  awaited.any(wording => wording.matches(said))
+  wanted = said()
+  awaited.any(wording => wording.matches(wanted))
 }
 
 // Finds the transcript that has gone from the library and turned up under this name.
@@ -267,6 +277,7 @@ fn Library.follow_slow_moves(edit self, moves: Moves) {
   handovers = @store.handovers(name => @is_gone(name, pending), listed)
   for handover in handovers {
     if @may_have_missed_a_file_of(handover.size) { continue }
+    if @is_awaited(handover.gone, () => handover.latest.value) { continue }
     @shows_to_count.add(layout.show_of(handover.gone))
     @store.hand_over(@folder, handover)
     if handover.moves_edits() {
