@@ -375,3 +375,10 @@ test "a copy that can't be read yet when its original goes still gets its share"
   episode.expect_after([:restart, :toggle(1 - late, :john)], [:john])
   episode.expect_after([:toggle(late, :john)], [])
 }
+
+test "a fix that's made again in a backup counts, though another backup was merged with it" {
+  var episode = Episode.fixed()
+  episode.expect_after([:copy_file(0, :vtt), :copy_file(1, :vtt), :toggle(0, :john)], [])
+  episode.remove(1)
+  episode.expect_after([:restart, :toggle(1, :john), :toggle(1, :john)], [:john])
+}
