@@ -276,7 +276,12 @@ pub fn History.absorb(edit self, working_copy: Draft, format: Format, is_same_ep
       draft.borrowed.retain((change, _) => @draft.borrowed.has(change))
     }
 
-    @replace_draft(draft, format)
+    (before, after) = (words.parse(@draft.latest, format), words.parse(draft.latest, format))
+    if regeneration.is_regeneration(before, after) {
+      @replace_draft(draft, format)
+    } else {
+      @draft = draft
+    }
   } else {
     self = @after_saving(working_copy.original, format)
     @draft.set_latest(working_copy.latest, format)
