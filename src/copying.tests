@@ -382,3 +382,13 @@ test "a fix that's made again in a backup counts, though another backup was merg
   episode.remove(1)
   episode.expect_after([:restart, :toggle(1, :john), :toggle(1, :john)], [:john])
 }
+
+test "a removed original keeps its vote when it's merged with a copy of its backup" {
+  var episode = Episode.fixed()
+  copies: List<Job> = [:copy_file(0, :timed), :copy_file(1, :timed), :toggle(0, :anne)]
+  episode.expect_after(copies, [:john, :anne])
+  episode.files[2].layout = :plain
+  episode.expect_after([:toggle(2, :anne)], [:john, :anne])
+  episode.remove(0)
+  expect episode.voted() == [:john, :anne]
+}
