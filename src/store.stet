@@ -325,8 +325,9 @@ pub fn Store.merge(edit self, folder: io.Folder, twins: Twins) {
     // It was renamed. If this stops halfway, the next pass finds a new name with the same text.
     @forget(folder, present)
     @rename(folder, gone, present)
-  } else if has_same_text and not @summaries[present].is_edited() {
-    // It was copied back, in a save that undid everything or was taken for a regeneration.
+  } else if has_same_text and not @summaries[present].has_edits_of(@summaries[gone]) {
+    // Its fixes don't all count there, as when it was copied back in a save that was taken for a
+    // regeneration.
     @absorb(folder, gone, present)
   } else {
     @forget(folder, gone)
