@@ -24,7 +24,7 @@ fn File.text(self) -> Text {
 }
 
 // `files` are those that haven't been removed.
-type Episode { shelf: Shelf, files: List<File>, copies: Int = 0 }
+type Episode { shelf: Shelf, files: List<File>, removed: List<File> = [], copies: Int = 0 }
 
 fn Episode.new() -> Episode {
   var episode = Episode { shelf: Shelf.new(), files: [File { name: "news/5.txt" }] }
@@ -59,7 +59,19 @@ fn Episode.copy_file(edit self, at: Int, layout: Layout) {
   @save(@files.size - 1)
 }
 
-fn Episode.remove(edit self, at: Int) { @shelf.remove(@files.remove(at).name) }
+fn Episode.remove(edit self, at: Int) {
+  @shelf.remove(@files[at].name)
+  @removed.push(@files.remove(at))
+}
+
+// A file with the very text of one that was removed is that one, under another name.
+fn Episode.follow_renames(edit self) {
+  for edit file in @files {
+    for gone in @removed {
+      if gone.text() == file.text() { file.undone.add_all(gone.undone) }
+    }
+  }
+}
 
 // Runs a pass, and returns the fixes that have a vote.
 fn Episode.voted(edit self) -> List<Fix> {
@@ -223,6 +235,7 @@ test "a removal neither casts nor costs a vote, and every vote can be undone" (c
       }
     }
 
+    episode.follow_renames()
     has = episode.voted()
     if chore is not :job(:toggle(_, _) | :toggle_and_copy(_, _, _, _, _)) {
       // It may leave only files in which a fix was undone.
