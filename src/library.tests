@@ -324,3 +324,8 @@ test "a transcript and its backup keep their own histories when their folder is 
   desk.edit_until("news/2027/0.txt", 0)
   desk.expect_votes()
 }
+
+test "a history that's merged under a name in use is no longer one that has gone" {
+  copy_back = [Job.move_copy_over(:nearly, true), :move_copy_over(:finished, true)]
+  try_jobs([Job.rename(true)] + copy_back, is_busy: false)
+}
