@@ -228,7 +228,7 @@ pub fn Store.rename(edit self, folder: io.Folder, from: Str, to: Str) {
   }
 
   number = @summaries[from].number
-  @save(folder, number, Record { ..load(folder, number), name: to })
+  @save(folder, number, Record { ..load(folder, number), name: to, has_gone: false })
   _ = @summaries.swap_remove(from)
 }
 
