@@ -329,3 +329,8 @@ test "a history that's merged under a name in use is no longer one that has gone
   copy_back = [Job.move_copy_over(:nearly, true), :move_copy_over(:finished, true)]
   try_jobs([Job.rename(true)] + copy_back, is_busy: false)
 }
+
+test "a working copy isn't taken for the original because its name is older" {
+  earlier: List<Job> = [:move_copy_over(:untouched, false), :edit_in_place(:begun), :rename(true)]
+  try_jobs(earlier + [:move_copy_over(:nearly, true)], is_busy: false)
+}
