@@ -321,6 +321,7 @@ pub fn Store.merge(edit self, folder: io.Folder, twins: Twins) {
   has_same_text = @summaries[gone].digest == @summaries[present].digest
   if has_same_text
       and @is_older(gone, present)
+      and @summaries[gone].borrowed.is_empty()
       and @summaries[gone].has_edits_of(@summaries[present]) {
     // It was renamed. If this stops halfway, the next pass finds a new name with the same text.
     @forget(folder, present)
