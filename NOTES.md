@@ -1,10 +1,9 @@
 # Notes
 
 ## Open questions
-- **Does a removed original's fix have to be undone in every copy?** Here it does, so a backup in another format holds the vote until it's undone there too, or is removed. The exception is a move by copying, which is described under "Episodes and copies".
-- **Is a backup that's written over again a new copy?** Here it isn't, since that looks just like making the same fixes in both. So the fixes that it gains are its own, and keep their votes until they're undone there too. Removing it first, with a pass in between, avoids that.
-- **Should a spoken time stop a .txt file from being a copy?** Here it does. 10:30 is a word in a subtitle and a timestamp in a .txt file, so converting between those two gives other words, and another episode if the name changes too.
-- **Which times are half of a word?** Here only those before "-ish". A wrapped "9:00-" looks just like the timestamp in "0:05- and then", so rule 7 needs 10:30-slot to be read as a time and "slot", even on one line.
+- **Is a sign-off with no edits "work" that can come back?** Here it is. If a transcript that was signed off unedited is overwritten, and a later machine's version has just its words, that's signed off again. It's kept apart from the last edited version, so no vote depends on it.
+- **Can a transcript be signed off while it's open for writing?** Here it can't, since it may be half a save. The command names it and exits with 1, as it does if the transcript changes while the command waits for another to finish.
+- **What does "only logging files that it skips" leave out?** Here a command's catching up logs nothing but the files that it skips, and those don't change its exit code.
 
 ## Rules that must always hold
 1. My transcripts are never altered.
@@ -14,6 +13,9 @@
 5. Every suggestion points to text in the current version.
 6. I'm only offered corrections that were made in enough separate episodes of the same show.
 7. Rewrapping lines or adjusting timestamps isn't a correction.
+8. A sign-off covers only the version that I signed and later edits of it, never a machine's later text, even if that arrives before the watcher next looks.
+9. Once a command has printed its line, no kill or restart loses that sign-off or reopening.
+10. Only signed-off episodes count for or against a correction, each at most once, and neither signing off nor reopening changes a vote.
 
 ## Other rules
 ### Words and corrections
@@ -21,29 +23,47 @@
 - In subtitles, a character reference such as `&amp;` is read as its character. A style or a karaoke time may be inside a word, and any other tag separates words, as `\N` does.
 - A line ends in LF, CR LF or CR alone. A `\N` doesn't start a new line in a suggestion's position.
 - A subtitle tag may be wrapped. One that has a space in it has to start with a name and be at most 200 bytes, or it's read as speech. A cue's times may be negative.
-- In a .txt file, anything like 1:02, 00:01:02.500, 00;01;02;12, 62.5s, 1m02s, 1h01m02s or [62.5] is a timestamp, even if it was spoken, or is joined to a word by a hyphen, as in pre-9:00. The one exception is 9:00-ish, which is a word however it's wrapped. A bare 62.5 or 62s is a word.
-- A correction replaces one to four words with one to four. Insertions, deletions and longer rewrites make an episode reviewed, but teach nothing.
+- In a .txt file, anything like 1:02, 00:01:02.500, 00;01;02;12, 62.5s, 1m02s, 1h01m02s or [62.5] is a timestamp, even if it was spoken, or is joined to a word by a hyphen, as in pre-9:00. So 10:30-slot is a time and "slot", even on one line. The one exception is a time before "-ish", which is a word however it's wrapped. A bare 62.5 or 62s is a word.
+- A correction replaces one to four words with one to four. Insertions, deletions and longer rewrites teach nothing.
 - A fix is the whole run of changed words, as it was typed. So deleting the "um" before a fixed "Jon" turns its vote into one for "um Jon" -> "John", and "Kubectl" at the start of a sentence is a rival to "kubectl". Naming "Speaker 1" in a .txt file is a fix.
-- An episode is reviewed while the words of any of its transcripts differ from the machine's, by an edit that counts. So its suggestions go at the first saved fix, and one that needed no fix stays unreviewed.
+- No suggestion covers a word that editors changed or added in that transcript, or in its original before it was copied. A phrase that a deletion has only closed up is still suggested.
 - A change of capitals is a correction, except for the capital that starts a sentence. The misheard phrase matches whatever its capitals.
 - A vote stays until the correction is undone, or joined to a change beside it, in every place, and in every transcript of the episode that it counts in.
 - Rival corrections for one place are all listed, with the most votes first.
 
+### Signing off
+- An episode is reviewed while any of its transcripts is signed off, edited or not, even one that has gone. Until then, they all have suggestions files.
+- A sign-off survives restarts, later edits, rewrapping and renames. A regeneration of that transcript ends it, as does the machine adding words. A copy doesn't start with one.
+- When overwritten work comes back, so does its sign-off, unless the episode was reopened meanwhile, through that transcript or one with the overwritten machine's words.
+- A removed transcript's sign-off passes to the copies that have just its words, then or later, and stays with its last version until there is one.
+- A transcript that's moved over another brings its sign-off. The other's lasts only if the result is an edit of the same machine's version.
+- Reopening ends every sign-off in the episode.
+- A version that's named in a command is learned from at once, as a save of its own. So is an unsettled save that's a new copy, or the original of a named one.
+- A FILE may be reached through linked folders, but can't be a link itself. A command that refuses a FILE doesn't catch up.
+
+### For and against
+- In a signed-off transcript's latest version, a correction has places where it's been made, including those that a copy came with, and places left, where it would be suggested if it were offered.
+- The transcript is against it if more places are left than made. Otherwise it's for it, if any is made.
+- An episode is for it if any of its signed-off transcripts is, and otherwise against it if any is.
+- A correction is withheld from its show's suggestions while at least `--votes` episodes are against it, and they outnumber those for it. It keeps its votes.
+
 ### Regeneration
 - A save is a regeneration if it keeps under half of the words of the longer version.
 - It's also one if it makes at least 10 different changes, and one for every 20 words. One for every 100 is enough if most cues have new lengths too. The same change in many places counts once.
-- A rerun that stays under those thresholds is taken for an edit. A regeneration ends a transcript's votes and its review.
+- A rerun that stays under those thresholds is taken for an edit. A regeneration ends a transcript's votes and its sign-off.
 - Putting back the exact edited text that a regeneration replaced brings back its votes, unless it has the same words as the latest version or the machine's new one.
 - Words that are only added at the end of an unedited transcript count as the machine's.
 - A save that would count as a regeneration, or as the machine adding words, is instead an edit of the last edited version that was replaced, if it would be an ordinary edit of that version, with under 10 different changes, and still has one of its corrections. A save with the words of the machine's current version never is, by rules 3 and 4.
 - A version with no words is passed over, and the history stays as it was.
-- Saves that come within the settle time, or while the program is stopped, count as one.
+- Saves that come within the settle time, or while the program is stopped, count as one, unless a command names the transcript in between.
 
 ### Episodes and copies
 - Transcripts are one episode, with one vote and one review, if they have the same path without its extension, as ep1.srt and ep1.txt do. They're also one while their machine's versions have the same words, in any format or layout, within one show. So is any chain of those. A file without words is only joined by its name.
+- A spoken 10:30 is a word in a subtitle and a timestamp in a .txt file. So converting between those two gives other words, and another episode if the name changes too.
 - A new transcript with just the words of another's latest version in its show is its copy, even if that one has gone, or was saved at the same time. It starts with that one's machine's version. It waits, with no suggestions file, while that save settles. A file is new until it has words, and so is one that takes the name of a transcript that an earlier pass found gone. If several have those words, its original is one with the same text, or else the one that came with the fewest edits, or else the oldest.
-- Edits that a copy came with count only while the original has them, for votes and for the review. One becomes the copy's own if it's undone there and made again, or is made in another place too.
-- Those that the original had when it went count until they're undone in all of its copies. If a file has the original's very text, the last one that was saved is taken for its new name, and the earlier ones in that format stay backups.
+- Edits that a copy came with have votes only while the original has them. One becomes the copy's own if it's undone there and made again, or is made in another place too.
+- A backup that's written over isn't a new copy, so the fixes that it gains are its own. Removing it first, with a pass in between, avoids that.
+- Those that the original had when it went count until they're undone in all of its copies, even a backup in another format. If a file has the original's very text, the last one that was saved is taken for its new name, and the earlier ones in that format stay backups.
 - A transcript that has gone gives up each edit that one with its machine's words has too, or has undone, so that every vote can be taken back. That waits while a file that may be its copy has yet to be read. If it returns, it's as a copy.
 
 ### Files
@@ -52,8 +72,8 @@
 - A new file under an old name, such as today.txt, counts as a regeneration, unless it's a copy. The earlier episode loses the votes that no copy took over if it was removed, or if it was renamed and no pass came in between, as when episodes are renumbered.
 - A renamed transcript keeps its history, and its votes go to the show that it's now in. It's recognized if the watcher saw the rename, or if its text is just that of a transcript that has gone, and only if its old name isn't in use again by the next pass. If several have gone with that text, one with the same file name is chosen, or else an edited one.
 - A transcript that's moved over another gives up its own votes. Its first version counts as a save of the other, and its edits stay edits, however many there are. One that came with edits brings its machine's version along.
-- A move may be a copy and a later removal. So a transcript that has gone is merged with one in its show and format that has just its edited text, or has made all of its corrections to the same machine's version. That waits while a new file of the same size can't be read.
+- A move may be a copy and a later removal. So a transcript that has gone is merged with one in its show and format that has just its edited text, or has made all of its corrections to the same machine's version. That waits while a new file of the same size can't be read, and one that's signed off is only merged with one that has its text.
 - An unreviewed transcript has a suggestions file even when there's nothing to suggest. Any file named TRANSCRIPT.suggestions belongs to the program, which rewrites or removes it.
 - A transcript that can't be read, or is still open for writing, is logged, keeps its votes and has no suggestions file. For another user's file, a writer that pauses for over a minute is taken to have finished.
 - The watcher also looks every minute, to retry what failed and to find changes that had no event.
-- The program stops if a history can't be read or saved, if the folder is moved away, or if another watcher is using it.
+- The program stops if a history can't be read or saved, if the folder is moved away, or if another watcher is using it. A run that starts while a command or `--once` is catching up waits for that to finish.
