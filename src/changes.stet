@@ -11,8 +11,9 @@ const max_phrase_words = 4
 pub data Change { from: List<Text>, to: List<Text> }
 
 pub data Comparison {
-  changes: Set<Change>,  // A change that was made in many places is here once.
-  kept: Size,            // How many words are in both versions, whatever their capitals.
+  changes: Set<Change>,   // A change that was made in many places is here once.
+  kept: Size,             // How many words are in both versions, whatever their capitals.
+  typed: List<Int> = [],  // The positions of the later version's words that were changed or added.
 }
 
 pub fn Change.is_correction(self) -> Bool {
@@ -39,11 +40,31 @@ pub fn compare(before: [Word], after: [Word]) -> Comparison {
     }
   }
 
+  // The words of those runs were typed, and no others.
+  claim if have_same_words(before, after) { result.typed.is_empty() }
+  claim if not have_same_words(before, after) {
+    every at: Int {
+      result.typed.has(at) == is_in_run(at, differences(before, after, common_words(before, after)))
+    }
+  }
+
   if are_alike(before, after) { return Comparison { changes: Set(), kept: before.size } }
   common = common_words(before, after)
+  runs = differences(before, after, common)
   var changes = Set<Change>()
-  for run in differences(before, after, common) { changes.add(change_in(run, before, after)) }
-  Comparison { changes, kept: common.size }
+  for run in runs { changes.add(change_in(run, before, after)) }
+  Comparison { changes, kept: common.size, typed: positions_in(runs) }
+}
+
+fn positions_in(runs: [Run]) -> List<Int> {
+  claim every at: Int { result.has(at) == is_in_run(at, runs) }
+
+  var positions = List<Int>()
+  for run in runs {
+    for at in run.start.after..run.end.after { positions.push(at) }
+  }
+
+  positions
 }
 
 // How many places each change was made in.
@@ -137,6 +158,10 @@ spec fn is_kept(before: Word, after: Word) -> Bool {
   before.text == after.text
     or (before.starts_sentence and before.text == capitalized(after.text))
     or (after.starts_sentence and after.text == capitalized(before.text))
+}
+
+spec fn is_in_run(at: Int, runs: [Run]) -> Bool {
+  any run in runs { run.start.after <= at < run.end.after }
 }
 
 spec fn is_within(start: Point, end: Point, before: [Word], after: [Word]) -> Bool {

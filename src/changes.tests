@@ -61,11 +61,17 @@ type Fate = kept | respelled | split
 
 test "each run of changed words is one change" (fates: List<Fate>) {
   var before = "", after = "", expected = Set<Change>(), run = Change { from: [], to: [] }
+  var typed = List<Int>(), position = 0
   for at, fate in fates + [:kept] {
     became: List<Text> = match fate {
       :kept => ["Word{at}"]
       :respelled => ["Fix{at}"]
       :split => ["Fix{at}", "more"]
+    }
+
+    for _ in became {
+      if fate is not :kept { typed.push(position) }
+      position += 1
     }
 
     before.add("Word{at} ")
@@ -78,5 +84,5 @@ test "each run of changed words is one change" (fates: List<Fate>) {
   }
 
   kept = fates.count(fate => fate is :kept) + 1
-  expect compare_texts(before, after) == Comparison { changes: expected, kept }
+  expect compare_texts(before, after) == Comparison { changes: expected, kept, typed }
 }

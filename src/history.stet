@@ -120,6 +120,7 @@ pub data Survey {
   latest: Frozen<Wording>,
   own: List<Change> = [],       // The edits that count here.
   borrowed: List<Change> = [],  // The rest of its edits.
+  typed: List<Int> = [],        // The positions of the words that all of those changed or added.
 }
 
 // This shares the reading of each version, which is most of the time that the program takes to
@@ -137,15 +138,22 @@ pub fn Draft.survey(self, format: Format) -> Survey {
     if places == @borrowed { result.own.is_empty() }
   }
 
+  claim result.typed
+    == if @is_original(@latest) {
+      []
+    } else {
+      changes.compare(@heard(format), spoken_in(@latest, format)).typed
+    }
+
   heard = @heard(format)
   machine = Frozen.of(Wording.of(heard))
   if @is_original(@latest) { return Survey { machine, latest: machine } }
 
   said = spoken_in(@latest, format)
-  edits = changes.compare(heard, said).changes
+  changes.Comparison { changes: edits, typed, .. } = changes.compare(heard, said)
   own = @without_borrowed(edits, format)
   latest = Frozen.of(Wording.of(said))
-  Survey { machine, latest, own: own.keys(), borrowed: edits.difference(own).keys() }
+  Survey { machine, latest, own: own.keys(), borrowed: edits.difference(own).keys(), typed }
 }
 
 // Whether the text is this draft after a little more editing, and not some machine's work.

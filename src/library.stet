@@ -377,12 +377,14 @@ fn Library.publish(edit self, transcript: Str) {
       and (old @store).teaches(lessons, layout.show_of(transcript), old @min_votes)
       and last io.Folder.read_text(_, source, _) returned text
       and source == transcript
-      and contents == suggestions.file_text(text, format, lessons)
+      and contents
+        == suggestions.file_text(text, format, lessons, (old @store).typed_in(transcript))
   }
 
   text = @read_whole(transcript) else return @withdraw(transcript)
   format = layout.format_of(transcript) else panic("only transcripts are seen")
-  contents = suggestions.file_text(text, format, @lessons[layout.show_of(transcript)])
+  lessons = @lessons[layout.show_of(transcript)]
+  contents = suggestions.file_text(text, format, lessons, @store.typed_in(transcript))
   name = layout.suggestions_for(transcript)
   {
     // Saving the same text again would disturb an editor who has the file open.

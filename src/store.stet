@@ -37,6 +37,7 @@ data Summary {
   latest: Frozen<Wording>,
   own: List<Change>,       // The edits that count here.
   borrowed: List<Change>,  // Its other edits.
+  typed: List<Int>,        // The positions of the words that editors changed or added.
   source: Int?,
   undone: List<Change>,
   has_gone: Bool,
@@ -91,7 +92,8 @@ fn Store.remember(edit self, number: Int, record: Record) {
   claim @differs_only_in(old self, [record.name])
   claim @draft_of(record.name) == record.history.draft
 
-  Survey { machine, latest, own, borrowed } = record.history.draft.survey(format_of(record.name))
+  Survey { machine, latest, own, borrowed, typed } =
+    record.history.draft.survey(format_of(record.name))
   @summaries[record.name] = Summary {
     number,
     digest: sha256.sha256(record.history.draft.latest),
@@ -101,6 +103,7 @@ fn Store.remember(edit self, number: Int, record: Record) {
     latest,
     own,
     borrowed,
+    typed,
     source: record.source,
     undone: record.undone,
     has_gone: record.has_gone,
@@ -339,6 +342,8 @@ pub fn Store.correction_count(self, name: Str) -> Size {
   summary = @summaries[name]
   (summary.own + summary.borrowed).count(change => change.is_correction())
 }
+
+pub fn Store.typed_in(self, name: Str) -> Set<Int> { Set.of(@summaries[name].typed) }
 
 pub fn Store.lessons(self, show: Str, min_votes: Int) -> List<Lesson> {
   claim @teaches(result, show, min_votes)

@@ -10,30 +10,36 @@ import ./words { Speech, Word }
 // Says to apply lessons[lesson] to the words that start at words[word].
 data Suggestion { word: Size, lesson: Size }
 
-pub fn file_text(transcript: Str, format: Format, lessons: [Lesson]) -> Text {
+// `typed` has the positions of the words that editors changed or added.
+pub fn file_text(transcript: Str, format: Format, lessons: [Lesson], typed: Set<Int>) -> Text {
   // The file names this version, and has a line for each suggestion and for nothing else.
   spec parsed = words.parse(transcript, format)
   claim result
     == "# Suggestions for the version with SHA-256 "
       + codec.hex(sha256.sha256(transcript))
       + "\n"
-      + lines_for(find_suggestions(parsed.words, lessons), parsed, lessons)
+      + lines_for(find_suggestions(parsed.words, lessons, typed), parsed, lessons)
 
   speech = words.parse(transcript, format)
 
   // The checksum lets a reader tell a file that went stale while the watcher was stopped.
   heading = "# Suggestions for the version with SHA-256 {codec.hex(sha256.sha256(transcript))}\n"
-  heading + describe_all(find_suggestions(speech.words, lessons), speech, lessons)
+  heading + describe_all(find_suggestions(speech.words, lessons, typed), speech, lessons)
 }
 
-fn find_suggestions(spoken: [Word], lessons: [Lesson]) -> List<Suggestion> {
-  // Every place that has a lesson's misheard phrase, and doesn't have its fix yet, is listed once.
-  // No other place is.
-  claim every place: Suggestion { result.has(place) == applies(place, spoken, lessons) }
+fn find_suggestions(spoken: [Word], lessons: [Lesson], typed: Set<Int>) -> List<Suggestion> {
+  // Every place that has a lesson's misheard phrase, in words that no editor typed, and doesn't
+  // have its fix yet, is listed once. No other place is.
+  claim every place: Suggestion { result.has(place) == applies(place, spoken, lessons, typed) }
   claim result.all_distinct(place => place)
 
   find_matches(spoken.map(without_case), lessons)
-    .filter(place => not is_already_made(spoken, place.word, lessons[place.lesson].correction))
+    .filter(place => is_left(spoken, place.word, lessons[place.lesson].correction, typed))
+}
+
+fn is_left(spoken: [Word], start: Size, correction: changes.Change, typed: Set<Int>) -> Bool {
+  not is_already_made(spoken, start, correction)
+    and every at in start..start + correction.from.size { not typed.has(at) }
 }
 
 fn describe_all(found: [Suggestion], speech: Speech, lessons: [Lesson]) -> Text {
@@ -142,12 +148,13 @@ spec fn points_to_its_phrase(suggestion: Suggestion, heard: [Text], lessons: [Le
   end <= heard.size and heard[suggestion.word..end] == phrase
 }
 
-spec fn applies(place: Suggestion, spoken: [Word], lessons: [Lesson]) -> Bool {
+spec fn applies(place: Suggestion, spoken: [Word], lessons: [Lesson], typed: Set<Int>) -> Bool {
   if place.lesson >= lessons.size { return false }
   correction = lessons[place.lesson].correction
   place.word + correction.from.size <= spoken.size
     and (every at, word in correction.from { word == unicode.lower(spoken[place.word + at].text) })
     and not is_inside_fix(spoken, place.word, correction)
+    and every at in typed { at < place.word or at >= place.word + correction.from.size }
 }
 
 // The phrase at `start` is within words that are exactly the correction's new ones.

@@ -8,11 +8,11 @@ fn lesson(from: Str, to: Str, count: Size = 3) -> Lesson {
 }
 
 fn suggested(transcript: Str, lessons: [Lesson], format: Format = :plain) -> List<Text> {
-  file_text(transcript, format, lessons).lines()[1..].map(line => copy line)
+  file_text(transcript, format, lessons, typed: Set()).lines()[1..].map(line => copy line)
 }
 
 test "the file names the version that it's for" {
-  expect file_text("abc", :plain, []) == """
+  expect file_text("abc", :plain, [], typed: Set()) == """
     # Suggestions for the version with SHA-256 ba7816bf8f01cfea414140de5dae2223b00361a396177a9cb410ff61f20015ad
     # There are none yet.
 
@@ -41,6 +41,27 @@ test "text that's already right is left alone" {
     == [`1:11: "github" -> "GitHub" (3 episodes)`]
   expect suggested("Dr Who and who", [lesson("who", "Dr Who")])
     == [`1:12: "who" -> "Dr Who" (3 episodes)`]
+}
+
+// The places that are suggested once an editor has turned the machine's version into the latest.
+fn places_after(machine: Str, latest: Str) -> List<Text> {
+  typed = changes.compare(words.spoken_in(machine, :plain), words.spoken_in(latest, :plain)).typed
+  lessons = [lesson("there", "their"), lesson("cooper netties", "Kubernetes")]
+  lines = file_text(latest, :plain, lessons, Set.of(typed)).lines().map(line => copy line)
+  lines.filter_map(line => if line.starts_with("#") { none } else { copy line.cut(' ').0 })
+}
+
+test "no suggestion covers a word that an editor changed or added" {
+  expect places_after("go they're and stay there", "go there and stay there") == ["1:19:"]
+  expect places_after("go and stay there", "go there and stay there") == ["1:19:"]
+  expect places_after("on copper netties", "on cooper netties") == []
+  expect places_after("on cooper nettles", "on cooper netties") == []
+}
+
+test "a deletion, a new sentence or a fix nearby hides no suggestion" {
+  expect places_after("on cooper um netties", "on cooper netties") == ["1:4:"]
+  expect places_after("go there it is", "go. There it is") == ["1:5:"]
+  expect places_after("Jon there Jon", "John there John") == ["1:6:"]
 }
 
 table Sound | text: Str {
