@@ -26,6 +26,12 @@ pub type History {
   pub readonly draft: Draft,
   // The last edited draft that a regeneration replaced, in case someone puts it back.
   replaced: Draft? = none,
+  // Whether an editor signed off the latest version, or one that it's an edit of.
+  pub readonly is_signed_off: Bool = false,
+  was_replaced_signed_off: Bool = false,
+  // The last version that was replaced while it was signed off with no edits. If it took the place
+  // of `replaced`, signing off could cost that one its votes.
+  approved: Text? = none,
 }
 
 pub History is Bytes
@@ -43,6 +49,7 @@ pub type Outcome =
 
 pub fn History.new(text: Str) -> History {
   claim result.draft.original == text and result.draft.latest == text
+  claim not result.is_signed_off
 
   History { draft: Draft { original: text, latest: text } }
 }
@@ -52,8 +59,9 @@ pub fn History.new(text: Str) -> History {
 pub fn History.for_copy(self, format: Format, text: Str, copy_format: Format) -> History {
   claim result.draft.latest == text and result.draft.heard(copy_format) == @draft.heard(format)
 
-  // Copying casts no vote.
+  // Copying casts no vote, and signs nothing off.
   claim if result.draft.survey(copy_format) returns survey { survey.own.is_empty() }
+  claim not result.is_signed_off
 
   machine_format = @draft.other_format else format
   other_format = if machine_format == copy_format { none } else { machine_format }
@@ -245,16 +253,34 @@ pub fn History.record(edit self, text: Str, format: Format) -> Outcome {
       or have_same_words((old @draft).heard(format), spoken_in(text, format))
   }
 
+  // A sign-off lasts through edits, and comes back with the work that it was given to.
+  claim if result is :unchanged | :emptied | :edited { @is_signed_off == old @is_signed_off }
+  claim if result is :restored | :restored_and_edited {
+    @is_signed_off == old @was_replaced_signed_off
+  }
+
+  // It never covers a machine's later text, unless that has the very words that were signed off.
+  claim if result is :regenerated | :extended and @is_signed_off {
+    old @approved is some(signed)
+      and have_same_words(spoken_in(signed, format), spoken_in(text, format))
+  }
+
   spec before = @draft
   outcome = @classify(text, format)
   match outcome {
     :unchanged | :emptied => {}
     :edited => @draft.set_latest(text, format)
     :restored | :restored_and_edited => {
-      @replace_draft(@replaced.take() else panic("there's a draft to restore"), format)
+      work = @replaced.take() else panic("there's a draft to restore")
+      is_signed_off = replace(edit @was_replaced_signed_off, false)
+      @replace_draft(work, format, is_signed_off)
       if outcome is :restored_and_edited { @draft.set_latest(text, format) }
     }
-    :extended | :regenerated => @replace_draft(Draft { original: text, latest: text }, format)
+    :extended | :regenerated => {
+      is_signed_off = @approved is some(signed)
+        and changes.are_alike(spoken_in(signed, format), spoken_in(text, format))
+      @replace_draft(Draft { original: text, latest: text }, format, is_signed_off)
+    }
   }
 
   proof if tokens.spoken(text, format) == tokens.spoken(before.latest, format) {
@@ -284,11 +310,13 @@ pub fn History.absorb(edit self, working_copy: Draft, format: Format, is_same_ep
       draft.borrowed.retain((change, _) => @draft.borrowed.has(change))
     }
 
+    is_signed_off = @has_signed_off_work_on(draft.heard(format), format)
     (before, after) = (words.parse(@draft.latest, format), words.parse(draft.latest, format))
     if regeneration.is_regeneration(before, after) {
-      @replace_draft(draft, format)
+      @replace_draft(draft, format, is_signed_off)
     } else {
       @draft = draft
+      @is_signed_off = is_signed_off
     }
   } else {
     self = @after_saving(working_copy.original, format)
@@ -297,6 +325,39 @@ pub fn History.absorb(edit self, working_copy: Draft, format: Format, is_same_ep
 }
 
 fn Draft.came_with_edits(self) -> Bool { @other_format is not none or not @borrowed.is_empty() }
+
+// Whether the latest version or an overwritten one is signed off, and began with these words.
+fn History.has_signed_off_work_on(self, heard: [words.Word], format: Format) -> Bool {
+  (@is_signed_off and changes.are_alike(@draft.heard(format), heard))
+    or @kept_sign_offs(format).any(machine => machine.matches(Wording.of(heard)))
+}
+
+// The machine's words of each overwritten version whose sign-off would come back with it.
+pub fn History.kept_sign_offs(self, format: Format) -> List<Wording> {
+  var machines = List<Wording>()
+  if @was_replaced_signed_off and @replaced is some(work) {
+    machines.push(Wording.of(work.heard(format)))
+  }
+
+  if @approved is some(text) { machines.push(Wording.of(spoken_in(text, format))) }
+  machines
+}
+
+// A change to a transcript's sign-offs. The last two also end those of its overwritten versions.
+pub type Mark = sign_off | pass_on | reopen | reopen_overwritten
+
+pub fn History.mark(edit self, mark: Mark) {
+  // The versions stay as they were, and so do their votes.
+  claim identical(@draft, old @draft) and identical(@replaced, old @replaced)
+  claim @is_signed_off
+    == (mark is :sign_off or (mark is :reopen_overwritten and old @is_signed_off))
+
+  if mark is not :reopen_overwritten { @is_signed_off = mark is :sign_off }
+  if mark is :reopen | :reopen_overwritten {
+    @was_replaced_signed_off = false
+    @approved = none
+  }
+}
 
 // Has these edits count here, as the transcript that they were borrowed from has gone.
 pub fn History.take_over(edit self, edits: Set<Change>) {
@@ -327,9 +388,15 @@ proof fn layout_changes_no_edits(one: Draft, other: Draft, format: Format) {
   words.layout_is_ignored(one.latest, other.latest, format)
 }
 
-fn History.replace_draft(edit self, take draft: Draft, format: Format) {
+fn History.replace_draft(edit self, take draft: Draft, format: Format, is_signed_off: Bool) {
   previous = replace(edit @draft, draft)
-  if not previous.edits(format).is_empty() { @replaced = previous }
+  was_signed_off = replace(edit @is_signed_off, is_signed_off)
+  if not previous.edits(format).is_empty() {
+    @replaced = previous
+    @was_replaced_signed_off = was_signed_off
+  } else if was_signed_off {
+    @approved = previous.latest
+  }
 }
 
 fn History.classify(self, text: Str, format: Format) -> Outcome {

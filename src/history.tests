@@ -188,3 +188,78 @@ test "an insertion isn't a fix that brings overwritten work back" {
   expect after_saves([machine, longer, other, longer.replace("Jon", "John")])
     == "edited regenerated regenerated: "
 }
+
+// Whether the transcript is signed off after these saves. "sign" and "reopen" stand for commands.
+fn is_signed_off_after(steps: [Str]) -> Bool {
+  var history = History.new(machine)
+  for step in steps {
+    match step {
+      "sign" => history.mark(:sign_off)
+      "reopen" => history.mark(:reopen)
+      else => _ = history.record(step, :plain)
+    }
+  }
+
+  history.is_signed_off
+}
+
+test "a sign-off lasts through edits, undoing, rewrapping and an empty save" {
+  expect is_signed_off_after(["sign", fixed, "", fixed.replace(" ", "\n"), fixed + " bye", machine])
+}
+
+test "a regeneration ends a sign-off, and so does the machine adding words" {
+  expect not is_signed_off_after([each(machine, fixed), "sign", other])
+  expect not is_signed_off_after(["sign", machine + " and then some"])
+}
+
+test "a sign-off comes back with overwritten work, unless it was reopened" {
+  (work, returned) = each(
+    (fixed, fixed),
+    (fixed, "today John tells us how they run Kubernetes at work"),
+    (machine, "today Jon tells us\nhow they run cooper netties at work"),
+  )
+  accident = each(other, "today")
+  expect is_signed_off_after([work, "sign", accident, returned])
+  expect not is_signed_off_after([work, "sign", accident, "reopen", returned])
+}
+
+test "work that comes back doesn't get the sign-off of what overwrote it" {
+  expect not is_signed_off_after([fixed, other, "sign", fixed])
+  expect is_signed_off_after([fixed, other, "sign", fixed, other])
+}
+
+test "the machine's words don't bring back the sign-off of an edited version" {
+  expect not is_signed_off_after([fixed, "sign", other, machine])
+}
+
+table Save | text: Str {
+  first    | machine
+  edited   | fixed
+  longer   | "today Jon tells us how they run cooper netties at work and home"
+  rerun    | other
+  refixed  | "a wholly different look on the morning's news"
+  stub     | "today"
+}
+
+test "signing off and reopening change no edit, then or later" (steps: List<(Save, Mark?)>) {
+  var plain = History.new(machine), marked = History.new(machine)
+  for (save, mark) in steps {
+    if mark is some(it) { marked.mark(it) }
+    expect marked.record(save.text, :plain) == plain.record(save.text, :plain)
+    expect marked.draft == plain.draft
+  }
+}
+
+test "a working copy keeps a sign-off only if it began with the same machine's words" {
+  var history = History.new(machine)
+  _ = history.record(fixed, :plain)
+  var working = history.for_copy(:plain, fixed, :plain)
+  _ = working.record(fixed.replace("work", "home"), :plain)
+
+  (is_signed_first, is_overwritten) = (each(false, true), each(false, true))
+  if is_signed_first { history.mark(:sign_off) }
+  if is_overwritten { _ = history.record(other, :plain) }
+  if not is_signed_first { history.mark(:sign_off) }
+  history.absorb(working.draft, :plain, is_same_episode: true)
+  expect history.is_signed_off == (is_signed_first or not is_overwritten)
+}
