@@ -81,7 +81,13 @@ fn Episode.voted(edit self) -> List<Fix> {
   }
 
   voted = Fix.all.filter(fix => votes("news/next.txt", fix.right) == 1)
-  expect @files.all(file => is_reviewed(file.name) != voted.is_empty())
+  expect @files.all(file => {
+    Fix.all.all(fix => {
+      is_offered = voted.has(fix) and not file.fixes.has(fix)
+      votes(file.name, fix.right) == if is_offered { 1 } else { 0 }
+    })
+  })
+
   voted
 }
 
@@ -216,7 +222,8 @@ test "a file that was first seen empty can be a copy" {
 test "a file in another show is no copy" {
   var episode = Episode.fixed()
   episode.shelf.save("sport/5.txt", episode.files[0].text())
-  expect episode.voted() == [:john] and not is_reviewed("sport/5.txt")
+  episode.shelf.save("sport/next.txt", "Hi Jon")
+  expect episode.voted() == [:john] and votes("sport/next.txt", "John") == 0
 }
 
 type Chore = job(Job) | remove(u8) | convert(u8, Layout)

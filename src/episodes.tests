@@ -8,7 +8,15 @@ type Recording = Int where 0 <= it <= 2
 type Title = Int where 0 <= it <= 3
 type Show = news | sport
 
-data File { show: Show, title: Title, layout: Layout, recording: Recording, is_fixed: Bool }
+data File {
+  show: Show,
+  title: Title,
+  layout: Layout,
+  recording: Recording,
+  is_fixed: Bool,
+  is_signed_off: Bool,
+}
+
 type Files = List<File> where it.size <= 8
 
 fn File.name(self) -> Text { "{@show.name}/{@title}{@layout.extension}" }
@@ -43,13 +51,14 @@ test "an episode has one vote and one review, however many transcripts it has" (
   for file in files { library.save(file.name(), file.text("Jon")) }
   library.pass()
   for file in files.filter(file => file.is_fixed) { library.save(file.name(), file.text("John")) }
+  for file in files.filter(file => file.is_signed_off) { library.sign_off(file.name()) }
   library.pass()
 
   var voters = Set<(Show, List<Int>)>()
   for at, file in files {
     episode = episode_of(files, at)
     has_fix = episode.any(member => files[member].is_fixed)
-    expect is_reviewed(file.name()) == has_fix
+    expect is_reviewed(file.name()) == episode.any(member => files[member].is_signed_off)
     if has_fix { voters.add((file.show, episode)) }
   }
 

@@ -290,6 +290,7 @@ fn Library.follow_slow_moves(edit self, moves: Moves) {
   for twins in found {
     if @may_have_missed_a_file_of(@pass.listing[twins.present].size) { continue }
     @shows_to_count.extend([layout.show_of(twins.gone), layout.show_of(twins.present)])
+    _ = @published.swap_remove(twins.present)  // Which of its words were typed may change.
     @store.merge(@folder, twins)
     Log.line("{twins.present}: same episode as {twins.gone}, which has gone")
   }

@@ -62,7 +62,8 @@ test "no suggestions outlast the news of a save, and a pass puts them right" (ac
   ending = if votes == 0 { "none yet.\n" } else { "\"John\" ({votes.with_noun("episode")})\n" }
   for at, name in transcripts {
     expect not library.has_stale_suggestions(name)
-    expect library.suggestions_of(name)?.ends_with(ending) == if is_fixed[at] { none } else { true }
+    expected: Str = if is_fixed[at] { "none yet.\n" } else { ending }
+    expect library.suggestions_of(name)?.ends_with(expected) == true
   }
 }
 
@@ -176,7 +177,7 @@ fn Desk.expect_votes(self) {
   lines = @library.suggestions_of("news/next.txt") else panic("the next episode is unreviewed")
   expect lines.lines().filter_map(line => line.cut_text(": ").1).join("\n")
     == List.filled_by(@fixes, at => "\"bad{at}\" -> \"Fix{at}\" (1 episode)").join("\n")
-  expect (@library.suggestions_of(@name) is none) == (@fixes > 0)
+  expect @library.suggestions_of(@name)?.ends_with("none yet.\n") == true
 }
 
 test "a backup doesn't revive a moved working copy's vote while another file is busy" {

@@ -29,7 +29,7 @@ test "a fix in enough episodes is suggested for that show's unreviewed ones" wit
   with_library(() => {
     save("news/1.txt", fixed(1))
     expect pass() == "\"news/1.txt\": edited, 1 correction\n"
-    expect suggested() == nothing and suggested("news/1.txt") is none
+    expect suggested() == nothing and suggested("news/1.txt") == nothing
 
     save("news/2.txt", fixed(2))
     _ = pass()
@@ -38,7 +38,7 @@ test "a fix in enough episodes is suggested for that show's unreviewed ones" wit
   })
 }
 
-test "undoing takes the vote back, and the episode is unreviewed again" with scenarios {
+test "undoing takes the vote back" with scenarios {
   with_two_votes(() => {
     save("news/2.txt", machine(2))
     _ = pass()
@@ -54,14 +54,14 @@ test "a regenerated transcript teaches nothing" with scenarios {
   })
 }
 
-test "an episode's formats share one vote and one review" with scenarios {
+test "an episode's formats share one vote" with scenarios {
   with_library(() => {
     for text in [machine(1), fixed(1)] {
       save("news/1.srt", "1\n0:01 --> 0:02\n{text}")
       _ = pass()
     }
 
-    expect suggested("news/1.txt") is none
+    expect suggested("news/1.txt") == nothing
     save("news/1.txt", fixed(1))
     _ = pass()
     expect suggested() == nothing
@@ -91,7 +91,7 @@ test "a renamed transcript keeps its one vote, and can still take it back" with 
   with_two_votes(() => {
     move("news/1.txt", "news/final.txt")
     expect pass() == "\"news/final.txt\": moved from news/1.txt\n"
-    expect suggested() == john(2) and suggested("news/final.txt") is none
+    expect suggested() == john(2) and suggested("news/final.txt") == nothing
 
     save("news/final.txt", machine(1))
     _ = pass()
@@ -116,7 +116,7 @@ test "a working copy that's moved over its original doesn't vote twice" with sce
 
     move("news/copy.txt", "news/1.txt")
     _ = pass()
-    expect suggested() == nothing and suggested("news/1.txt") is none
+    expect suggested() == nothing and suggested("news/1.txt") == nothing
   })
 }
 
@@ -169,7 +169,7 @@ test "no vote is lost or doubled by a kill, a power cut or a failing disk" with 
     simulate(() => { _ = run_command(command) })
 
     _ = pass()
-    expect suggested() == john(2) and suggested("news/final.txt") is none
+    expect suggested() == john(2) and suggested("news/final.txt") == nothing
     expect suggested("news/2.txt") == `1:7: "Jon" -> "John" (2 episodes)`
     expect read_file("shows/news/final.txt") == fixed(1)
     expect read_file("shows/news/2.txt") == machine(2)
@@ -191,7 +191,7 @@ test "a move that takes two passes survives a kill, a power cut or a failing dis
     simulate(() => { _ = run_command(command) })
 
     _ = pass()
-    expect suggested() == john(2) and suggested("news/final.txt") is none
+    expect suggested() == john(2) and suggested("news/final.txt") == nothing
   })
 }
 
@@ -242,7 +242,11 @@ fn expect_votes(episodes: [Episode]) {
   }
 
   for episode in episodes {
-    expect (suggested(episode.name) is none) == (episode.has_name or episode.has_phrase)
+    lines = suggested(episode.name) else panic("nothing is signed off")
+    show = episode.name.cut('/').0
+    expect lines.contains("John") == (not episode.has_name and offered(show, "John") > 0)
+    expect lines.contains("Kubernetes")
+      == (not episode.has_phrase and offered(show, "Kubernetes") > 0)
     expect read_file("shows/{episode.name}") == episode.text()
   }
 }
@@ -323,7 +327,8 @@ test "a fix in a transcript and in its copy has one vote" with scenarios {
     save("news/3.txt", "Last week Kubernetes went down for a whole day.\n")
     expect pass_with(votes: 2).contains("edited")
     expect suggested("news/2.txt") == `1:4: "cooper netties" -> "Kubernetes" (2 episodes)`
-    expect (copies + ["news/raw.srt", "news/3.txt"]).all(name => suggested(name) is none)
+    expect (copies + ["news/3.txt"]).all(name => suggested(name) == nothing)
+    expect suggested("news/raw.srt") == `3:8: "cooper netties" -> "Kubernetes" (2 episodes)`
   })
 }
 
@@ -360,7 +365,7 @@ test "overwritten work comes back, and copies hold no vote that was taken back" 
   })
 }
 
-test "a change of layout casts no vote, and reviews nothing" with scenarios {
+test "a change of layout casts no vote" with scenarios {
   scenarios.run(main, autostart: false, () => {
     save("news/1.srt", srt_cue + "Today we talk\\Nabout the weather and the rest of it.\n")
     lunch = "Then we all go out for lunch.\n"
@@ -374,7 +379,7 @@ test "a change of layout casts no vote, and reviews nothing" with scenarios {
     save("news/3.txt", corrected)
     expect pass_with(votes: 1).contains("0 corrections")
     expect suggested("news/1.srt") == nothing and suggested("news/2.txt") == nothing
-    expect suggested("news/3.txt") is none
+    expect suggested("news/3.txt") == nothing
     expect suggested("news/4.srt") == `3:4: "cooper netties" -> "Kubernetes" (1 episode)`
   })
 }

@@ -1,6 +1,7 @@
 // A library on a fake disk, for the tests that draw what editors do with their files.
 import io
 import ./library { Library }
+import ./store { Store }
 
 // Ways to write the same words.
 pub table Layout | extension: Str {
@@ -36,6 +37,13 @@ pub fn Shelf.save(edit self, name: Str, text: Str) {
 }
 
 pub fn Shelf.remove(self, name: Str) { io.Folder.open_to_edit("shows").remove(name) }
+
+pub fn Shelf.sign_off(edit self, name: Str) {
+  folder = io.Folder.open_to_edit("shows")
+  var histories = Store.open(folder)
+  histories.mark(folder, name, :sign_off)
+  @library = open()
+}
 
 pub fn Shelf.pass(edit self, unsettled: [Text] = []) {
   @library.begin_pass(Set.of(unsettled))

@@ -1,6 +1,6 @@
 // Keeps each transcript's history in a file of its own, and a summary of each in memory. A save
 // replaces one whole file, so a crash leaves a transcript's history either old or new.
-part handover
+part handover, review
 
 import bytes { Bytes }
 import error
@@ -8,7 +8,7 @@ import io
 import sha256
 import ./changes { Change }
 import ./episodes { Episodes, Versions }
-import ./history { Draft, History, Outcome, Survey }
+import ./history { Draft, History, Mark, Outcome, Survey }
 import ./layout
 import ./votes { Ballot, Lesson }
 import ./tokens { Format }
@@ -41,6 +41,9 @@ data Summary {
   source: Int?,
   undone: List<Change>,
   has_gone: Bool,
+  is_signed_off: Bool,
+  // The machine's words of the overwritten versions that would come back signed off.
+  kept_sign_offs: List<Wording>,
   draft: ProofOnly<Draft>,  // The versions that this sums up.
 }
 
@@ -91,6 +94,7 @@ fn format_of(transcript: Str) -> Format {
 fn Store.remember(edit self, number: Int, record: Record) {
   claim @differs_only_in(old self, [record.name])
   claim @draft_of(record.name) == record.history.draft
+  claim @is_signed_off(record.name) == record.history.is_signed_off
 
   Survey { machine, latest, own, borrowed, typed } =
     record.history.draft.survey(format_of(record.name))
@@ -107,6 +111,8 @@ fn Store.remember(edit self, number: Int, record: Record) {
     source: record.source,
     undone: record.undone,
     has_gone: record.has_gone,
+    is_signed_off: record.history.is_signed_off,
+    kept_sign_offs: record.history.kept_sign_offs(format_of(record.name)),
     draft: proof_only(record.history.draft),
   }
 
@@ -375,33 +381,6 @@ fn Store.ballots(self, show: Str, grouped: Episodes) -> List<Ballot> {
   })
 }
 
-// The show's transcripts whose episode has an edited one.
-pub fn Store.reviewed(self, show: Str) -> Set<Text> {
-  claim any grouped: Episodes {
-    @has_episodes(grouped, show) and @are_reviewed(result, grouped)
-  }
-
-  @reviewed_among(episodes.group(@versions(show)))
-}
-
-fn Store.reviewed_among(self, grouped: Episodes) -> Set<Text> {
-  claim @are_reviewed(result, grouped)
-
-  var edited = Set<Text>()
-  for name, episode in grouped {
-    invariant every wanted: Text {
-      edited.has(wanted) == any done: Text {
-        not _rest.has(done) and grouped.get(done) == wanted and @is_edited(done)
-      }
-    }
-
-    prove if @summaries.get(name) is some(summary) { @is_edited(name) == summary.is_edited() }
-    if @summaries[name].is_edited() { edited.add(episode) }
-  }
-
-  Set.of(grouped.keys().filter(name => edited.has(grouped[name])))
-}
-
 // The rest of this file defines the terms of the claims above.
 
 spec fn is_true_summary(summary: Summary, name: Str) -> Bool {
@@ -419,18 +398,6 @@ spec fn has_own_edit(draft: Draft, name: Str, change: Change) -> Bool {
 // counts here.
 spec fn has_correction(draft: Draft, name: Str, change: Change) -> Bool {
   has_own_edit(draft, name, change) and 1 <= change.from.size <= 4 and 1 <= change.to.size <= 4
-}
-
-spec fn Store.is_edited(self, name: Text) -> Bool {
-  @draft_of(name) is some(draft) and any change: Change { has_own_edit(draft, name, change) }
-}
-
-spec fn Store.are_reviewed(self, names: Set<Text>, grouped: Episodes) -> Bool {
-  every name: Text {
-    names.has(name)
-      == (grouped.get(name) is some(episode)
-        and any other: Text { grouped.get(other) == episode and @is_edited(other) })
-  }
 }
 
 spec fn has_machine(draft: Draft, name: Str, machine: Wording) -> Bool {

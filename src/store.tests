@@ -26,9 +26,10 @@ fn Store.contents(self) -> (Map<Text, (Int, [Digest; 4], Int?, [List<Change>; 2]
 
 test "histories outlive the program" {
   folder = io.Folder.open_or_create("shows")
-  store = with_one_fix(folder)
+  var store = with_one_fix(folder)
+  store.mark(folder, "news/2.txt", :sign_off)
   expect Store.open(folder).contents() == store.contents()
-  expect store.reviewed("news").keys() == ["news/1.txt"]
+  expect Store.open(folder).reviewed("news").keys() == ["news/2.txt"]
   expect store.all_ballots("news").map(ballot => ballot.corrections)
     == [[Change { from: ["jon"], to: ["John"] }], []]
   expect store.all_ballots("sport").is_empty()
@@ -58,4 +59,22 @@ test "a history that an earlier version marked as superseded is dropped" {
   file = layout.history_file(1)
   folder.save(file, bytes.encode(Record { ..load(folder, 1), is_superseded: true }))
   expect not Store.open(folder).has("news/1.txt") and not folder.exists(file)
+}
+
+test "reopening reaches the whole episode, and its overwritten versions, but no other" {
+  folder = io.Folder.open_or_create("shows")
+  var store = Store.open(folder)
+  for name in ["news/1.txt", "news/a.txt", "news/b.txt", "sport/1.txt"] {
+    store.add(folder, name, "so Jon said hi")
+    store.mark(folder, name, :sign_off)
+  }
+
+  expect store.update(folder, "news/b.txt", "a wholly different take") == :regenerated
+  store.mark(folder, "news/b.txt", :sign_off)
+  for (name, mark) in store.reopenings(["news/a.txt"]) { store.mark(folder, name, mark) }
+  expect store.reviewed("news").keys() == ["news/b.txt"] and store.is_signed_off("sport/1.txt")
+  expect store.reopenings(["news/a.txt"]).is_empty()
+
+  _ = store.update(folder, "news/b.txt", "so Jon said hi")
+  expect store.reviewed("news").is_empty()
 }

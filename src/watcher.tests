@@ -126,7 +126,7 @@ test "any run of saves and restarts matches a simple model" (steps: Steps) with 
       for at, episode in episodes {
         place = if episode.is_wrapped { "2:1" } else { "1:7" }
         offer: Text = if votes >= 2 { "{place}: \"Jon\" -> \"John\" (2 episodes)" } else { nothing }
-        expect suggested("news/{at + 1}.txt") == if episode.is_fixed { none } else { offer }
+        expect suggested("news/{at + 1}.txt") == if episode.is_fixed { nothing } else { offer }
         expect read_file("shows/news/{at + 1}.txt") == episode.text()
       }
     }
@@ -186,6 +186,6 @@ test "a copy that's saved just before its original is still its copy" with scena
     wait(1s)
     fix([1])
     wait(4s)
-    expect suggested() == john(3) and suggested("news/copy.txt") is none
+    expect suggested() == john(3) and suggested("news/copy.txt") == nothing
   })
 }

@@ -62,16 +62,13 @@ assert log.count(": edited") == third and log.count(": regenerated") == third, l
 
 for number in range(EPISODES):
     path = show / f"{number}.srt.suggestions"
-    assert path.exists() == (number >= third)
-    if number < third:
-        continue
     lines = (show / f"{number}.srt").read_text().split("\n")
     expected = [
         f'{row + 1}:{match.start() + 1}: "Shivon" -> "Siobhan" ({third:,} episodes)'
         for row, line in enumerate(lines)
         for match in re.finditer("Shivon", line)
     ]
-    assert path.read_text().splitlines()[1:] == expected, number
+    assert path.read_text().splitlines()[1:] == (expected or ["# There are none yet."]), number
 assert run("restart") == ""
 
 
