@@ -51,7 +51,7 @@ test "an episode has one vote and one review, however many transcripts it has" (
   for file in files { library.save(file.name(), file.text("Jon")) }
   library.pass()
   for file in files.filter(file => file.is_fixed) { library.save(file.name(), file.text("John")) }
-  for file in files.filter(file => file.is_signed_off) { library.sign_off(file.name()) }
+  for file in files.filter(file => file.is_signed_off) { library.ask(:sign_off, [file.name()]) }
   library.pass()
 
   var voters = Set<(Show, List<Int>)>()

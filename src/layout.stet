@@ -3,12 +3,14 @@
 import ./tokens { Format }
 
 pub const state_folder = ".transcript-fixes"
+pub const request_folder = ".transcript-fixes/requests"
 pub const history_ending = ".history"
+pub const request_ending = ".request"
 const suggestions_ending = ".suggestions"
 
 // The only files that the program writes or removes.
 pub spec fn is_own_file(name: Str) -> Bool {
-  name.ends_with(".history") or name.ends_with(".suggestions")
+  name.ends_with(".history") or name.ends_with(".request") or name.ends_with(".suggestions")
 }
 
 pub fn is_hidden(name: Str) -> Bool { name.starts_with(".") or name.contains("/.") }
@@ -66,4 +68,10 @@ pub fn history_file(number: Int) -> Text {
   claim is_own_file(result)
 
   "{state_folder}/{number}" + history_ending
+}
+
+pub fn request_file(number: Int) -> Text {
+  claim is_own_file(result)
+
+  "{request_folder}/{number}" + request_ending
 }

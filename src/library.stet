@@ -1,10 +1,14 @@
 // Brings a folder of transcripts up to date: learns from the ones that have changed, and then makes
 // the suggestions files match. Each pass starts from what's on the disk, so it also repairs
 // whatever a crash, a missed event or a careless hand has left.
+part obeying
+
 import io
 import system
+import ./history { Mark }
 import ./layout
 import ./moves { Moves }
+import ./requests { Queued }
 import ./store { Store }
 import ./suggestions
 import ./votes { Lesson }
@@ -43,6 +47,14 @@ spec fn was_just_read(transcript: Str, text: Str) -> Bool {
   last io.Folder.read_text(_, name, _) returned contents and name == transcript and contents == text
 }
 
+spec fn is_version_of(transcript: Str, text: Str, pinned: Map<Text, Frozen<Text>>) -> Bool {
+  if pinned.get(transcript) is some(held) {
+    held.value == text
+  } else {
+    was_just_read(transcript, text)
+  }
+}
+
 spec fn is_publishing(pass: Pass) -> Bool {
   any step in pass.steps { step is :publish(_) }
 }
@@ -64,13 +76,26 @@ data Pass {
   has_saves: Bool = false,
   // For each show, the words of the saves that this pass has had to leave for a later one.
   awaited: Map<Text, List<Wording>> = Map(),
+  // The requests that are still to be carried out, and the versions that are learned from first,
+  // whatever their transcripts hold by now.
+  requests: Deque<Queued> = Deque(),
+  pinned: Map<Text, Frozen<Text>> = Map(),
 }
 
 // `start` is for a new transcript, which `learn` leaves unless it finds its history or its
 // original.
-type Step = learn(Text) | peek(Text) | start(Text) | count | withdraw(Text) | publish(Text)
+type Step =
+  | learn(Text)
+  | peek(Text)
+  | start(Text)
+  | mark(Text, Mark)
+  | close_request
+  | count
+  | withdraw(Text)
+  | publish(Text)
 
 pub fn Library.open(take folder: io.Folder, min_votes: Int) -> Library {
+  requests.make_folder(folder)
   store = Store.open(folder)
   var library = Library { folder, min_votes, store }
   library.sync_folders()
@@ -80,6 +105,7 @@ pub fn Library.open(take folder: io.Folder, min_votes: Int) -> Library {
 // A run that was killed may have left a rename that isn't on the disk yet. This run would find that
 // file in order and leave it, and a power cut could then bring back the one before.
 fn Library.sync_folders(edit self) {
+  @folder.sync(layout.request_folder)
   @folder.sync(layout.state_folder)
   @folder.sync()
   for name, stat in @list() {
@@ -118,14 +144,26 @@ pub fn Library.begin_pass(edit self, unsettled: Set<Text> = Set()) {
     @seen.has(name) and listing.get(layout.suggestions_for(name)) == stat
   })
 
-  var changed =
-    listing.keys().filter(name => is_transcript(name, listing[name]) and not @seen.has(name))
+  @pass.listing = listing
+  @pass.requests = requests.pending(@folder)
+  @plan_learning()
+}
+
+fn Library.plan_learning(edit self) {
+  proved require @pass.steps.is_empty()
+
+  @pin_requested_versions()
+  @pass.awaited.clear()
+  var changed = @pass.listing.keys().filter(name => {
+    is_transcript(name, @pass.listing[name]) and not (@seen.has(name) or @pass.pinned.has(name))
+  })
+
+  changed = @pass.pinned.keys() + changed
 
   // New names go first, so that a renamed transcript claims its history before a known one with the
   // same text can be mistaken for it, and a copy finds its original before that moves on. They're
   // tried again at the end, since a copy may have been saved along with its original.
   changed.sort_by(name => (@store.has(name), not @store.is_new(name)))
-  @pass.listing = listing
   @pass.has_saves = changed.any(name => not @store.is_new(name))
   for name in changed { @pass.steps.push_back(:learn(name)) }
 
@@ -153,9 +191,13 @@ pub fn Library.step(edit self, moves: Moves = Moves.new()) {
     :learn(name) => if @pass.has_saves or not moves.former_names(name).is_empty() {
       @learn_from(name, moves, may_start: false)
     }
-    :peek(name) => if not @seen.has(name) { @peek(name) }
+    :peek(name) => if not (@seen.has(name) or @pass.pinned.has(name)) { @peek(name) }
     :start(name) => @learn_from(name, moves, may_start: true)
-    :count => {
+    :mark(name, mark) => @mark(name, mark)
+    :close_request => @close_request()
+    :count => if @has_requests_in_hand() {
+      @take_up_request()
+    } else {
       @follow_slow_moves(moves)
       @count_votes()
       @plan_publishing()
@@ -179,17 +221,23 @@ fn Library.list(edit self) -> Listing {
 fn Library.learn_from(edit self, name: Str, moves: Moves, may_start: Bool) {
   proved require not is_publishing(@pass)
 
-  // A history is only given the text that was just read from its own transcript.
-  claim before Store.add(_, _, known, version) { was_just_read(known, version) }
-  claim before Store.add_copy(_, _, known, version, _) { was_just_read(known, version) }
-  claim before Store.update(_, _, known, version) { was_just_read(known, version) }
+  // A history is only given the text that was just read from its own transcript, or is pinned for
+  // it.
+  spec pinned = (old @pass).pinned
+  claim before Store.add(_, _, known, version) { is_version_of(known, version, pinned) }
+  claim before Store.add_copy(_, _, known, version, _) { is_version_of(known, version, pinned) }
+  claim before Store.update(_, _, known, version) { is_version_of(known, version, pinned) }
 
-  if @seen.has(name) or @pass.unsettled.has(name) { return }
-  text = @read_whole(name) else return
+  text = @version_to_learn(name) else return
   @shows_to_count.add(layout.show_of(name))
   if not @store.is_up_to_date(name, text) {
     if @pass.listing.has(layout.suggestions_for(name)) { @withdraw(name) }
-    if @former_name(name, text, moves) is some(former) { @follow_rename(former, name) }
+    if @former_name(name, text, moves) is some(former) {
+      // It was renamed after a request, which needs the history under the old name.
+      if @pass.pinned.has(former) { return }
+      @follow_rename(former, name)
+    }
+
     if @store.is_new(name) and @store.original_of(name, text) is some(original) {
       @store.add_copy(@folder, name, text, original)
       Log.line("{name}: new, a copy of {original}")
@@ -203,7 +251,12 @@ fn Library.learn_from(edit self, name: Str, moves: Moves, may_start: Bool) {
     }
   }
 
-  @seen[name] = @pass.listing[name]
+  if not @pass.pinned.has(name) { @seen[name] = @pass.listing[name] }
+}
+
+fn Library.version_to_learn(edit self, name: Str) -> Text? {
+  if @pass.pinned.get(name) is some(text) { return text.value }
+  if @seen.has(name) or @pass.unsettled.has(name) { none } else { @read_whole(name) }
 }
 
 // Looks at a save that isn't ready to be learned from, so that its copy or its original can wait
@@ -220,6 +273,7 @@ fn Library.peek(edit self, name: Str) {
 }
 
 fn Library.is_awaited(self, name: Str, said: fn() -> Wording) -> Bool {
+  if @is_requested_first(name) { return false }
   awaited = @pass.awaited.get(layout.show_of(name)) else return false
   wanted = said()
   awaited.any(wording => wording.matches(wanted))
@@ -240,6 +294,7 @@ fn Library.former_name(self, name: Str, text: Str, moves: Moves) -> Text? {
 fn Library.could_be(self, former: Str, name: Str) -> Bool {
   @store.has(former)
     and not @pass.listing.has(former)
+    and not (@pass.pinned.has(former) and @is_requested_first(name))
     and layout.format_of(former) == layout.format_of(name)
 }
 

@@ -8,6 +8,7 @@ import sockets
 import tasks
 import ./layout
 import ./library { Library }
+import ./requests
 import ./store { Store }
 import ./watcher
 
@@ -16,12 +17,12 @@ import ./watcher
 claim before io.Folder.save(_, name, _, _, _) { layout.format_of(name) is none }
 claim before io.Folder.remove(_, name, _) { layout.format_of(name) is none }
 
-// That doesn't depend on telling transcripts by their names: it only touches its own two kinds.
+// That doesn't depend on telling transcripts by their names: it only touches its own three kinds.
 claim before io.Folder.save(_, name, _, _, _) { layout.is_own_file(name) }
 claim before io.Folder.remove(_, name, _) { layout.is_own_file(name) }
 
-// So that the claims on these two cover every file that's written.
-claim never uses io.Folder.save except [Library.publish, Store.save]
+// So that the claims on these cover every file that's written.
+claim never uses io.Folder.save except [Library.publish, Store.save, requests.add]
 
 claim never uses files except [
   files.read,

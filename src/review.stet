@@ -22,9 +22,32 @@ pub fn Store.mark(edit self, folder: io.Folder, name: Str, mark: Mark) {
   @save(folder, @summaries[name].number, record)
 }
 
+// What a request comes to. It's none until each of its versions is its transcript's latest.
+pub fn Store.marks_for(self, request: Request) -> List<(Text, Mark)>? {
+  // Nothing is signed off but the versions that were asked for.
+  claim if result is some(marks) {
+    every (name, mark) in marks {
+      if mark is :sign_off {
+        request.action is :sign_off
+          and request.versions.get(name) is some(text)
+          and @is_up_to_date(name, text.value)
+      }
+    }
+  }
+
+  if not request.versions.all((name, text) => @is_up_to_date(name, text.value)) { return none }
+  names = request.versions.keys()
+  match request.action {
+    :sign_off => names.filter(name => not @is_signed_off(name)).map(name => (copy name, :sign_off))
+    :reopen => @reopenings(names)
+  }
+}
+
 // What it takes to end every sign-off in these transcripts' episodes. A transcript that was
 // overwritten may be in another episode for now, and its old version would come back to this one.
-pub fn Store.reopenings(self, names: [Text]) -> List<(Text, Mark)> {
+fn Store.reopenings(self, names: [Text]) -> List<(Text, Mark)> {
+  claim every (_, mark) in result { mark is not :sign_off }
+
   var marks = List<(Text, Mark)>()
   for show, named in names.group_by(name => copy layout.show_of(name)) {
     grouped = episodes.group(@versions(show))

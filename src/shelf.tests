@@ -1,7 +1,7 @@
 // A library on a fake disk, for the tests that draw what editors do with their files.
 import io
 import ./library { Library }
-import ./store { Store }
+import ./requests { Action, Request }
 
 // Ways to write the same words.
 pub table Layout | extension: Str {
@@ -38,11 +38,16 @@ pub fn Shelf.save(edit self, name: Str, text: Str) {
 
 pub fn Shelf.remove(self, name: Str) { io.Folder.open_to_edit("shows").remove(name) }
 
-pub fn Shelf.sign_off(edit self, name: Str) {
+// Leaves a request, as a command does.
+pub fn Shelf.ask(self, action: Action, names: [Str]) {
   folder = io.Folder.open_to_edit("shows")
-  var histories = Store.open(folder)
-  histories.mark(folder, name, :sign_off)
-  @library = open()
+  versions = Map.of(names, name => (copy name, Frozen.of(folder.read_text(name))))
+  requests.add(folder, Request { action, versions })
+}
+
+pub fn Shelf.rename(edit self, from: Str, to: Str) {
+  io.Folder.open_to_edit("shows").rename(from, to)
+  @library.expect_new_version(to)
 }
 
 pub fn Shelf.pass(edit self, unsettled: [Text] = []) {

@@ -10,6 +10,7 @@ import ./changes { Change }
 import ./episodes { Episodes, Versions }
 import ./history { Draft, History, Mark, Outcome, Survey }
 import ./layout
+import ./requests { Request }
 import ./votes { Ballot, Lesson }
 import ./tokens { Format }
 import ./wording { Digest, Wording }
