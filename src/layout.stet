@@ -75,3 +75,7 @@ pub fn request_file(number: Int) -> Text {
 
   "{request_folder}/{number}" + request_ending
 }
+
+pub fn is_request(name: Str) -> Bool {
+  name.starts_with(request_folder) and name.ends_with(request_ending)
+}

@@ -15,8 +15,9 @@ import ./votes { Lesson }
 import ./wording { Wording }
 
 pub type Library {
-  folder: io.Folder,
+  pub readonly folder: io.Folder,
   min_votes: Int,
+  is_quiet: Bool,  // It logs nothing but problems.
   store: Store,
   pass: Pass = Pass {},
   // The transcripts whose current version has been learned from, as they were when they were read.
@@ -94,10 +95,10 @@ type Step =
   | withdraw(Text)
   | publish(Text)
 
-pub fn Library.open(take folder: io.Folder, min_votes: Int) -> Library {
+pub fn Library.open(take folder: io.Folder, min_votes: Int, is_quiet: Bool = false) -> Library {
   requests.make_folder(folder)
   store = Store.open(folder)
-  var library = Library { folder, min_votes, store }
+  var library = Library { folder, min_votes, is_quiet, store }
   library.sync_folders()
   library
 }
@@ -240,7 +241,7 @@ fn Library.learn_from(edit self, name: Str, moves: Moves, may_start: Bool) {
 
     if @store.is_new(name) and @store.original_of(name, text) is some(original) {
       @store.add_copy(@folder, name, text, original)
-      Log.line("{name}: new, a copy of {original}")
+      @note("{name}: new, a copy of {original}")
     } else {
       if @store.is_new(name)
           and (not may_start or @is_awaited(name, () => store.wording_of(name, text))) {
@@ -315,7 +316,7 @@ fn Library.follow_rename(edit self, from: Str, to: Str) {
   // If a working copy that's moved over its original kept its own votes, the episode would vote
   // twice.
   if @store.has(to) { @store.absorb(@folder, from, to) } else { @store.rename(@folder, from, to) }
-  Log.line("{to}: moved from {from}")
+  @note("{to}: moved from {from}")
 }
 
 // A move may be a copy and a later removal, so that a pass sees both names. Without this, the
@@ -336,7 +337,7 @@ fn Library.follow_slow_moves(edit self, moves: Moves) {
     @shows_to_count.add(layout.show_of(handover.gone))
     @store.hand_over(@folder, handover)
     if handover.moves_edits() {
-      Log.line("{handover.gone}: gone, and handed over to its copies")
+      @note("{handover.gone}: gone, and handed over to its copies")
     }
   }
 
@@ -347,7 +348,7 @@ fn Library.follow_slow_moves(edit self, moves: Moves) {
     @shows_to_count.extend([layout.show_of(twins.gone), layout.show_of(twins.present)])
     _ = @published.swap_remove(twins.present)  // Which of its words were typed may change.
     @store.merge(@folder, twins)
-    Log.line("{twins.present}: same episode as {twins.gone}, which has gone")
+    @note("{twins.present}: same episode as {twins.gone}, which has gone")
   }
 }
 
@@ -360,24 +361,27 @@ fn Library.record_version(edit self, name: Str, text: Str) {
 
   if not @store.has(name) {
     @store.add(@folder, name, text)
-    Log.line("{name}: new")
+    @note("{name}: new")
     return
   }
 
   outcome = @store.update(@folder, name, text)
   if outcome is :unchanged { return }
   corrections = @store.correction_count(name).with_noun("correction", "corrections")
-  Log.line("{name}: {system.unquoted_line("{outcome.name.replace("_", " ")}, {corrections}")}")
+  @note("{name}: {system.unquoted_line("{outcome.name.replace("_", " ")}, {corrections}")}")
 }
 
-// Returns none, and reports why, unless the transcript is complete and is still as it was listed.
+// Fails unless the transcript is complete, and is still as it was listed.
+pub fn read_unchanged(folder: io.Folder, name: Str, listed: io.Stat) -> Text {
+  if folder.is_open_for_writing(name) == true { fail folder.error(name, :busy) }
+  text = folder.read_text(name)
+  if folder.stat(name) != listed { fail folder.error(name, :changed) }
+  text
+}
+
+// Returns none if the transcript can't be read, and reports why.
 fn Library.read_whole(edit self, name: Str) -> Text? {
-  {
-    if @folder.is_open_for_writing(name) == true { fail @folder.error(name, :busy) }
-    text = @folder.read_text(name)
-    if @folder.stat(name) != @pass.listing[name] { fail @folder.error(name, :changed) }
-    text
-  } catch e {
+  read_unchanged(@folder, name, @pass.listing[name]) catch e {
     @report(e)
     none
   }
@@ -456,6 +460,10 @@ fn Library.publish(edit self, transcript: Str) {
 fn Library.withdraw(edit self, transcript: Str) {
   _ = @published.swap_remove(transcript)
   @folder.remove(layout.suggestions_for(transcript)) catch e { @report(e) }
+}
+
+fn Library.note(self, line: LogLine) {
+  if not @is_quiet { Log.line(line) }
 }
 
 fn Library.report(edit self, failure: io.Error) {

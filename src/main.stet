@@ -1,13 +1,15 @@
-// transcript-fixes FOLDER [--votes N] [--settle DURATION] [--once]
+// transcript-fixes FOLDER [--votes N] [--settle DURATION] [COMMAND]
 //
 // Learns the corrections that editors make to the transcripts in FOLDER, and suggests them for the
-// episodes that nobody has reviewed.
+// episodes that nobody has signed off.
 import cli
 import io
 import sockets
 import tasks
+import ./commands
 import ./layout
 import ./library { Library }
+import ./locks
 import ./requests
 import ./store { Store }
 import ./watcher
@@ -27,6 +29,7 @@ claim never uses io.Folder.save except [Library.publish, Store.save, requests.ad
 claim never uses files except [
   files.read,
   io.Folder.open_to_edit,
+  io.Folder.subfolder,
   io.Folder.lock,
   io.Folder.make_folders,
   io.Folder.sync,
@@ -40,10 +43,16 @@ data Options {
   votes: Votes = 3,         // how many episodes have to make a correction before it's suggested
   settle: SettleTime = 2s,  // how long a transcript has to be left alone before it's read
   once: Bool,               // catch up and exit, instead of watching
+  sign_off: Bool,           // mark each FILE finished, as it is now
+  reopen: Bool,             // end every sign-off in each FILE's episode
+  files: List<cli.File>,    // the transcripts to sign off or reopen
 }
+  where [once, sign_off, reopen].count(it => it) <= 1, "give only one command, or --once",
+    (sign_off or reopen) != files.is_empty(),
+    "a FILE goes with --sign-off or --reopen, which need one"
 
 Options is cli.Cli {
-  folder as "FOLDER", votes as "--votes N", settle as "--settle DURATION"
+  folder as "FOLDER", files as "FILE", votes as "--votes N", settle as "--settle DURATION"
 }
 
 type Votes = Int where it >= 1
@@ -53,21 +62,29 @@ type SettleTime = Duration where it > 0s
 const grace = 5s
 
 fn run(options: Options) -> u8 {
-  folder = io.Folder.open_to_edit(options.folder.path())
-
-  // The system releases the lock however this process ends, so it's never left stale.
-  _lock = folder.lock(wait: 0s) catch io.Error { reason: :busy, .. } {
-    return io.report(1, "transcript-fixes: another copy is using {options.folder}")
+  top = options.folder.path()
+  if options.sign_off {
+    return commands.ask(top, :sign_off, options.files, options.votes)
   }
 
-  var shows = Library.open(folder, options.votes)
+  if options.reopen {
+    return commands.ask(top, :reopen, options.files, options.votes)
+  }
+
+  folder = io.Folder.open_to_edit(top)
+  requests.make_folder(folder)
+  turn = locks.requests(folder, forever)
+  _lock = locks.library(folder)
+    else return io.report(1, "transcript-fixes: another copy is using {options.folder}")
+
   if not options.once {
-    watcher.run(options.folder.path(), shows, options.settle)
+    _ = take turn
+    watcher.run(top, Library.open(folder, options.votes), options.settle)
     return 0
   }
 
-  shows.begin_pass()
-  while shows.is_in_pass() and tasks.yield_now() { shows.step() }
+  var shows = Library.open(folder, options.votes)
+  commands.catch_up(edit shows)
   if shows.has_problems() { 1 } else { 0 }
 }
 

@@ -1,5 +1,7 @@
 // These tests run single passes of the real main on a simulated machine.
-import server/scenarios { CommandResult, read_file, remove_file, run_command, write_file }
+import server/scenarios {
+  CommandResult, power_loss, read_file, remove_file, run_command, write_file,
+}
 import ./shows { fix, fixed, john, machine, nothing, regenerated, save, suggested }
 
 const command = "shows --votes 2 --once"
@@ -419,5 +421,93 @@ test "a conversion survives a kill, a power cut or a failing disk" with scenario
 
     _ = pass()
     expect suggested() == nothing
+  })
+}
+
+fn command_line(words: Str) -> CommandResult { run_command("shows --votes 2 {words}") }
+
+test "a command prints each file as it was given, catches up, and can be repeated" with scenarios {
+  with_library(() => {
+    fix([1, 2])
+    for _ in 0..2 {
+      expect command_line("--sign-off ./shows/news/3.txt shows/sport/../news/1.txt")
+        == CommandResult {
+          stdout: "signed off ./shows/news/3.txt\nsigned off shows/sport/../news/1.txt\n",
+        }
+
+      expect suggested("news/1.txt") is none and suggested("news/3.txt") is none
+      expect suggested("news/2.txt") == nothing and suggested() == john(2)
+    }
+
+    for _ in 0..2 {
+      expect command_line("--reopen shows/news/1.txt")
+        == CommandResult { stdout: "reopened shows/news/1.txt\n" }
+      expect suggested("news/1.txt") == nothing and suggested("news/3.txt") is none
+    }
+  })
+}
+
+test "one file that isn't a transcript with words stops the whole command" with scenarios {
+  with_library(() => {
+    for name in ["shows2/1.txt", "shows/.old/1.txt", "shows/notes.md", "shows/dir.txt/1.txt"] {
+      write_file(name, machine(9))
+    }
+
+    write_file("shows/latin-1.txt", [0xff])
+    save("empty.vtt", "WEBVTT\n")
+    expect command_line("--sign-off shows/news/2.txt").exit_code == 0
+
+    verb = each("--sign-off", "--reopen")
+    for bad in [
+      "2/1.txt", "/.old/1.txt", "/notes.md", "/dir.txt", "/latin-1.txt", "/empty.vtt", "/x.txt",
+    ] {
+      outcome = command_line("{verb} shows/news/1.txt shows{bad} shows/news/2.txt")
+      expect outcome.exit_code == 1
+        and outcome.stdout == ""
+        and outcome.stderr.contains("shows{bad}")
+    }
+
+    _ = pass(exit_code: 1)
+    expect suggested("news/1.txt") == nothing and suggested("news/2.txt") is none
+  })
+}
+
+test "a command only logs a file that it skips" with scenarios {
+  with_library(() => {
+    write_file("shows/news/2.txt", [0xff])
+    outcome = command_line("--sign-off shows/news/1.txt")
+    expect outcome.exit_code == 0 and outcome.stderr.contains("news/2.txt")
+  })
+}
+
+test "commands don't go together, and only some take files" with scenarios {
+  with_library(() => {
+    for words in [
+      "--sign-off",
+      "--reopen",
+      "shows/news/1.txt",
+      "--once shows/news/1.txt",
+      "--sign-off --reopen shows/news/1.txt",
+      "--sign-off shows/news/1.txt --once",
+    ] {
+      expect command_line(words).exit_code == 2
+    }
+  })
+}
+
+test "a sign-off or reopening that was printed outlasts a kill or a power cut" with scenarios {
+  with_library(() => {
+    is_reopening = each(false, true)
+    names = "shows/news/1.txt shows/news/2.txt"
+    fix([1, 2])
+    if is_reopening { _ = command_line("--sign-off {names}") }
+    verb: Str = if is_reopening { "--reopen" } else { "--sign-off" }
+    var printed = ""
+    simulate(() => { printed = command_line("{verb} {names}").stdout })
+    power_loss()
+
+    _ = pass()
+    expect suggested("news/1.txt") == suggested("news/2.txt") and suggested() == john(2)
+    if not printed.is_empty() { expect (suggested("news/1.txt") is none) != is_reopening }
   })
 }

@@ -40,7 +40,7 @@ fn Library.mark(edit self, name: Str, mark: Mark) {
 
   @shows_to_count.add(layout.show_of(name))
   @store.mark(@folder, name, mark)
-  if mark is :sign_off { Log.line("{name}: signed off") } else { Log.line("{name}: reopened") }
+  if mark is :sign_off { @note("{name}: signed off") } else { @note("{name}: reopened") }
 }
 
 // If this stops first, the next run finds the same latest versions, and only repeats the request.

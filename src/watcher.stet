@@ -8,6 +8,7 @@ import tasks
 import unix
 import ./layout
 import ./library { Library }
+import ./locks
 import ./moves { Moves }
 
 // How often to look without an event, to retry what failed and to notice changes that the kernel
@@ -50,12 +51,16 @@ pub fn run(top: Path, take library: Library, settle_time: Duration) {
 
     if Clock.monotonic() < watcher.next_work() { continue }
     if not watcher.library.is_in_pass() { watcher.begin_pass() }
-    watcher.work()
+    if watcher.library.is_in_pass() { watcher.work() }
   }
 }
 
 fn is_ignored(path: [u8], is_folder: Bool) -> Bool {
   name = system.decode_file_name(path)
+  if name == layout.state_folder or name == layout.request_folder or layout.is_request(name) {
+    return false
+  }
+
   if is_folder { return layout.is_hidden(name) }
   layout.format_of(name) is none and layout.transcript_of(name) is none
 }
@@ -69,6 +74,12 @@ fn Watcher.next_work(self) -> MonotonicTime {
 
 fn Watcher.notice(edit self, change: unix.Change) {
   name = system.decode_file_name(change.name)
+  if layout.is_request(name) {
+    // It's whole as soon as it has its name.
+    if change.kind is not :removed { @settling[name] = Clock.monotonic() }
+    return
+  }
+
   quiet_time = if change.kind is :written { max(@settle_time, writer_pause) } else { @settle_time }
   @settling[name] = Clock.monotonic() + quiet_time
   if change.kind is :moved_away { @moves.begin(change.move_id, name) }
@@ -81,7 +92,9 @@ fn Watcher.notice(edit self, change: unix.Change) {
   }
 }
 
+// If a command has its turn, this leaves the pass due, and events are read in the meantime.
 fn Watcher.begin_pass(edit self) {
+  _turn = locks.requests(@library.folder, wait: 0s) else return
   now = Clock.monotonic()
   @settling.retain((_, due) => due > now)
   @library.begin_pass(unsettled: Set.of(@settling.keys()))

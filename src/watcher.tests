@@ -189,3 +189,54 @@ test "a copy that's saved just before its original is still its copy" with scena
     expect suggested() == john(3) and suggested("news/copy.txt") == nothing
   })
 }
+
+fn ask(verb: Str, episode: Int) {
+  expect run_command("shows --votes 2 {verb} shows/news/{episode}.txt").exit_code == 0
+}
+
+test "a watcher acts on a sign-off and a reopening at once" with scenarios {
+  with_watcher(_ => {
+    ask("--sign-off", 1)
+    wait(500ms)
+    expect suggested("news/1.txt") is none
+    ask("--reopen", 1)
+    wait(500ms)
+    expect suggested("news/1.txt") == nothing
+  })
+}
+
+test "a sign-off beside a watcher covers what was just saved, and not what comes next"
+    with scenarios {
+  with_watcher(process => {
+    fix([1, 2])
+    for episode in [1, 2] { ask("--sign-off", episode) }
+    save("news/2.txt", shows.regenerated)
+    if each(false, true) {
+      process.signal(:kill)
+      _ = process.wait_for_exit(1s)
+      _ = start_command("shows --votes 2")
+    }
+
+    wait(3s)
+    expect suggested("news/1.txt") is none and suggested("news/2.txt") == nothing
+    fix([2])
+    wait(3s)
+    expect suggested("news/2.txt") is none and suggested() == john(2)
+  })
+}
+
+test "commands that run together are all carried out, and keep no watcher from starting"
+    with scenarios {
+  scenarios.run(main.main, autostart: false, files: shows.files, () => {
+    has_watcher = each(false, true)
+    simulate(only: [], () => {
+      commands = [1, 2, 3].map(at => start_command("shows --sign-off shows/news/{at}.txt"))
+      watching = if has_watcher { start_command("shows") } else { none }
+      for command in commands { expect command.wait_for_exit(1m) == 0 }
+      wait(10s)
+      expect watching?.exit_code() is none
+    })
+
+    expect [1, 2, 3].all(at => suggested("news/{at}.txt") is none) and suggested() == nothing
+  })
+}
