@@ -81,11 +81,14 @@ data Pass {
   // whatever their transcripts hold by now.
   requests: Deque<Queued> = Deque(),
   pinned: Map<Text, Frozen<Text>> = Map(),
+  // The words of the new transcripts among those, if their originals may be unsettled.
+  wanted: List<Wording> = [],
 }
 
 // `start` is for a new transcript, which `learn` leaves unless it finds its history or its
 // original.
 type Step =
+  | hasten(Text)
   | learn(Text)
   | peek(Text)
   | start(Text)
@@ -159,6 +162,7 @@ fn Library.plan_learning(edit self) {
     is_transcript(name, @pass.listing[name]) and not (@seen.has(name) or @pass.pinned.has(name))
   })
 
+  @plan_hastening(changed.filter(name => @pass.unsettled.has(name)))
   changed = @pass.pinned.keys() + changed
 
   // New names go first, so that a renamed transcript claims its history before a known one with the
@@ -189,6 +193,7 @@ pub fn Library.is_in_pass(self) -> Bool { not @pass.steps.is_empty() }
 // a history can't be read or saved, since the votes in memory may then differ from those on disk.
 pub fn Library.step(edit self, moves: Moves = Moves.new()) {
   match @pass.steps.pop_front() else return {
+    :hasten(name) => @hasten(name)
     :learn(name) => if @pass.has_saves or not moves.former_names(name).is_empty() {
       @learn_from(name, moves, may_start: false)
     }

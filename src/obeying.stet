@@ -15,6 +15,33 @@ fn Library.pin_requested_versions(edit self) {
   @pass.pinned = pinned
 }
 
+// A requested version is learned from at once, but its copy or its original may have been saved
+// just before it. Those can't be left to settle, or they'd never be seen with the same words.
+fn Library.plan_hastening(edit self, unsettled: [Text]) {
+  proved require @pass.steps.is_empty()
+  claim every step in @pass.steps { step is :hasten(_) }
+
+  if unsettled.is_empty() { return }
+  unread =
+    @pass.pinned.keys().filter(name => not @store.is_up_to_date(name, @pass.pinned[name].value))
+  if unread.is_empty() { return }
+  @pass.wanted = unread
+    .filter(name => @store.is_new(name))
+    .map(name => store.wording_of(name, @pass.pinned[name].value))
+  for name in unsettled { @pass.steps.push_back(:hasten(name)) }
+}
+
+// A save that has just the words of a whole version is whole too.
+fn Library.hasten(edit self, name: Str) {
+  // If it stays unreadable, learning from it reports that.
+  text = @folder.read_text(name) catch _ { return }
+  said = store.wording_of(name, text)
+  if @pass.wanted.any(wording => wording.matches(said))
+      or (@store.is_new(name) and @store.original_of(name, text) is not none) {
+    @pass.pinned[name] = Frozen.of(text)
+  }
+}
+
 // Such a transcript waits for no other, so that each round of learning readies a request.
 fn Library.is_requested_first(self, name: Str) -> Bool {
   @pass.requests.first() is some(queued) and queued.request.versions.has(name)

@@ -79,3 +79,36 @@ test "a reopening under a new name ends the sign-off that was asked for under th
   shelf.pass()
   expect not is_reviewed("news/0.txt")
 }
+
+test "signing off a copy of an unsettled save leaves them one episode" {
+  var shelf = with_one_episode()
+  for name in [first, "news/copy.txt"] { shelf.save(name, fixed(1)) }
+  shelf.ask(:sign_off, ["news/copy.txt"])
+  shelf.pass(unsettled: [first, "news/copy.txt"])
+  shelf.pass()
+  expect is_reviewed(first) and is_reviewed("news/copy.txt")
+  expect votes("news/next.txt", "John") == 1
+}
+
+test "signing off a save leaves it one episode with an unsettled backup of the one before" {
+  var shelf = with_one_episode()
+  shelf.save(first, fixed(1))
+  shelf.pass()
+  shelf.save("news/backup.txt", fixed(1))
+  shelf.save(first, fixed(1).replace("cooper netties", "Kubernetes"))
+  shelf.ask(:sign_off, [first])
+  shelf.pass(unsettled: [first, "news/backup.txt"])
+  shelf.pass()
+  expect is_reviewed("news/backup.txt")
+}
+
+test "a sign-off doesn't hurry half a save" {
+  var shelf = with_one_episode()
+  shelf.save(first, fixed(1))
+  shelf.pass()
+  shelf.save(first, "today")
+  shelf.save("news/2.txt", machine(2))
+  shelf.ask(:sign_off, ["news/2.txt"])
+  shelf.pass(unsettled: [first, "news/2.txt"])
+  expect votes("news/next.txt", "John") == 1
+}
