@@ -1,6 +1,6 @@
 // When a transcript goes, the others with its machine's words take over the edits that they have
-// too. It would otherwise keep votes that nobody could take back. Its history is also marked, so
-// that a new copy may take its name.
+// too. It would otherwise keep votes that nobody could take back. Its sign-off passes to those that
+// have just its words. Its history is also marked, so that a new copy may take its name.
 part of store
 
 // An heir gets some of the edits that it had borrowed.
@@ -13,11 +13,13 @@ pub type Handover {
   pub readonly size: Size,
   shares: List<Share>,
   released: Set<Change>,  // The edits that are to count in it no longer.
+  signed: List<Text>,     // The transcripts that its sign-off passes to.
 }
-  // Votes stay in their show.
+  // Votes and sign-offs stay in their show.
   claim every share in @shares { layout.show_of(share.heir) == layout.show_of(@gone) }
+  claim every heir in @signed { layout.show_of(heir) == layout.show_of(@gone) }
 
-pub fn Handover.moves_edits(self) -> Bool { not @released.is_empty() }
+pub fn Handover.moves_anything(self) -> Bool { not (@released.is_empty() and @signed.is_empty()) }
 
 // The transcripts that are still there.
 data Survivors {
@@ -64,8 +66,10 @@ fn Store.handover(self, gone: Str, survivors: Survivors) -> Handover? {
     if not edits.is_empty() { shares.push(Share { heir, edits }) }
   }
 
-  if released.is_empty() and summary.has_gone { return none }
-  Handover { gone, latest: summary.latest, size: summary.size, shares, released }
+  signed =
+    kin.filter(name => summary.is_signed_off and @summaries[name].latest.matches(summary.latest))
+  if released.is_empty() and signed.is_empty() and summary.has_gone { return none }
+  Handover { gone, latest: summary.latest, size: summary.size, shares, released, signed }
 }
 
 fn Store.are_kin(self, name: Str, other: Str) -> Bool {
@@ -93,7 +97,10 @@ pub fn Store.hand_over(edit self, folder: io.Folder, handover: Handover) {
     @save(folder, @summaries[share.heir].number, record)
   }
 
+  for heir in handover.signed { @mark(folder, heir, :sign_off) }
+
   var record = @record_of(folder, handover.gone)
+  if not handover.signed.is_empty() { record.history.mark(:pass_on) }
   record.has_gone = true
   record.history.release(handover.released, format_of(handover.gone))
   @save(folder, @summaries[handover.gone].number, record)

@@ -341,7 +341,7 @@ fn Library.follow_slow_moves(edit self, moves: Moves) {
     if @is_awaited(handover.gone, () => handover.latest.value) { continue }
     @shows_to_count.add(layout.show_of(handover.gone))
     @store.hand_over(@folder, handover)
-    if handover.moves_edits() {
+    if handover.moves_anything() {
       @note("{handover.gone}: gone, and handed over to its copies")
     }
   }

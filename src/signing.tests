@@ -1,6 +1,6 @@
 // These tests leave requests for a pass, with saves before and after them that it hasn't yet read.
 import system { FakeDisk, FakeLog }
-import ./shelf { Shelf, is_reviewed, votes }
+import ./shelf { Layout, Shelf, is_reviewed, votes }
 import ./shows { fixed, machine, regenerated }
 
 with Fs, Disk, FileInfo, FileControl = FakeDisk.new(), Log = FakeLog.new()
@@ -111,4 +111,83 @@ test "a sign-off doesn't hurry half a save" {
   shelf.ask(:sign_off, ["news/2.txt"])
   shelf.pass(unsettled: [first, "news/2.txt"])
   expect votes("news/next.txt", "John") == 1
+}
+
+fn Shelf.sign_off(edit self, name: Str) {
+  @ask(:sign_off, [name])
+  @pass()
+}
+
+fn Shelf.save_and_pass(edit self, name: Str, text: Str) {
+  @save(name, text)
+  @pass()
+}
+
+test "a removed transcript's sign-off passes to a copy with just its words, and ends there" {
+  var shelf = with_one_episode()
+  (text, layout) = (each(machine(1), fixed(1)), each(Layout.plain, :timed, :vtt))
+  heir = "news/final{layout.extension}"
+  shelf.save_and_pass("news/raw.txt", "\n" + machine(1).replace("Jon", "Jon,"))
+  shelf.save_and_pass("news/raw.txt", machine(1).replace("work", "home"))
+  shelf.save_and_pass(first, text)
+  shelf.sign_off(first)
+
+  is_copied_first = each(true, false)
+  if is_copied_first { shelf.save_and_pass(heir, layout.write(text)) }
+  shelf.remove(first)
+  shelf.pass()
+  if not is_copied_first { shelf.save_and_pass(heir, layout.write(text)) }
+  expect is_reviewed(heir) and is_reviewed("news/raw.txt")
+
+  shelf.save_and_pass(heir, layout.write(regenerated))
+  expect not is_reviewed(heir) and not is_reviewed("news/raw.txt")
+}
+
+test "with no such copy it stays with the last version, until the episode is reopened" {
+  var shelf = with_one_episode()
+  shelf.save_and_pass("news/raw.txt", machine(1))
+  shelf.save_and_pass(first, fixed(1).replace("us", "us all"))
+  shelf.save_and_pass("news/raw.txt", fixed(1))
+  shelf.sign_off(first)
+  shelf.remove(first)
+  for text in [fixed(1), regenerated, machine(1)] { shelf.save_and_pass("news/raw.txt", text) }
+  expect is_reviewed("news/raw.txt")
+
+  shelf.ask(:reopen, ["news/raw.txt"])
+  shelf.pass()
+  expect not is_reviewed("news/raw.txt")
+}
+
+test "a copy doesn't keep a sign-off that a regeneration of its original has ended" {
+  var shelf = with_one_episode()
+  shelf.save_and_pass(first, each(machine(1), fixed(1)))
+  shelf.sign_off(first)
+  shelf.save_and_pass("news/copy.txt", fixed(1))
+  shelf.save_and_pass(first, regenerated)
+  expect not is_reviewed("news/copy.txt")
+}
+
+test "a working copy and its original are signed off together once it's moved over it" {
+  var shelf = with_one_episode()
+  working = "news/working.txt"
+  start = each(machine(1), fixed(1))
+  for name in [first, working] { shelf.save_and_pass(name, start) }
+  text = each(copy start, start.replace("work", "home"))
+  shelf.save_and_pass(working, text)
+  shelf.sign_off(each(first, working))
+  if each(false, true) { shelf.save_and_pass(first, text) }
+  shelf.rename(working, first)
+  shelf.pass()
+  expect is_reviewed(first)
+}
+
+test "a signed-off transcript that was out for editing comes back signed off" {
+  var shelf = with_one_episode()
+  shelf.save_and_pass("news/working.txt", machine(1))
+  shelf.save_and_pass("news/working.txt", fixed(1))
+  shelf.sign_off(first)
+  shelf.remove(first)
+  shelf.pass()
+  shelf.save_and_pass(first, each(machine(1), fixed(1), machine(1).replace("Jon", "Joan")))
+  expect is_reviewed(first)
 }

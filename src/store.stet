@@ -200,7 +200,10 @@ pub fn Store.add_copy(edit self, folder: io.Folder, name: Str, text: Str, origin
   }
 
   source = @summaries[original].number
-  copied = load(folder, source).history.for_copy(format_of(original), text, format_of(name))
+  var copied = load(folder, source).history.for_copy(format_of(original), text, format_of(name))
+
+  // It has come back with more edits, which another of its episode's transcripts has too.
+  if @is_signed_off(name) and @are_kin(name, original) { copied.mark(:sign_off) }
   number = @summaries.get(name)?.number else @next_number
   @save(folder, number, Record { name, history: copied, source })
 }
@@ -242,7 +245,7 @@ pub fn Store.rename(edit self, folder: io.Folder, from: Str, to: Str) {
   _ = @summaries.swap_remove(from)
 }
 
-// Puts a working copy's edits in its original's history, and drops its own.
+// Puts a working copy's edits and sign-off in its original's history, and drops its own.
 pub fn Store.absorb(edit self, folder: io.Folder, from: Str, into: Str) {
   require @has(from) and @has(into)
   claim @differs_only_in(old self, [from, into])
@@ -254,8 +257,12 @@ pub fn Store.absorb(edit self, folder: io.Folder, from: Str, into: Str) {
     source = if is_same_episode { kept.source } else { moved.source }
     var updated = load(folder, kept.number).history
     updated.absorb(load(folder, moved.number).history.draft, format_of(into), is_same_episode)
+    if moved.is_signed_off { updated.mark(:sign_off) }
     undone = @undone_in(into, updated)
     @save(folder, kept.number, Record { name: into, history: updated, source, undone })
+  } else if moved.is_signed_off {
+    _ = @update(folder, into, load(folder, moved.number).history.draft.latest)
+    @mark(folder, into, :sign_off)
   }
 
   @forget(folder, from)
@@ -310,6 +317,8 @@ fn Store.is_twin(self, name: Str, other: Str) -> Bool {
     return own.differs_from_machine() or theirs.differs_from_machine()
   }
 
+  // A sign-off stays with the last version, if no other has its words.
+  if own.is_signed_off { return false }
   own.is_edited() and own.original_digest == theirs.original_digest and theirs.has_edits_of(own)
 }
 
@@ -329,6 +338,12 @@ pub fn Store.merge(edit self, folder: io.Folder, twins: Twins) {
 
   Twins { gone, present } = twins
   has_same_text = @summaries[gone].digest == @summaries[present].digest
+
+  // Either history may be the one that's kept.
+  if has_same_text and @is_signed_off(gone) != @is_signed_off(present) {
+    @mark(folder, if @is_signed_off(gone) { present } else { gone }, :sign_off)
+  }
+
   if has_same_text
       and @is_older(gone, present)
       and @summaries[gone].borrowed.is_empty()
