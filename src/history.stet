@@ -91,7 +91,7 @@ pub fn Draft.edits(self, format: Format) -> Set<Change> {
   changes.compare(@heard(format), spoken_in(@latest, format)).changes
 }
 
-fn Draft.places(self, format: Format) -> Map<Change, Int> {
+pub fn Draft.places(self, format: Format) -> Map<Change, Int> {
   claim every _, count in result { count >= 1 }
 
   changes.places(@heard(format), spoken_in(@latest, format))

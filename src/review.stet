@@ -1,4 +1,5 @@
-// Which transcripts are signed off, and which episodes that makes reviewed.
+// Which transcripts are signed off, which episodes that makes reviewed, and what those say
+// about a show's corrections.
 part of store
 
 pub fn Store.is_signed_off(self, name: Str) -> Bool {
@@ -90,6 +91,89 @@ fn Store.reviewed_among(self, grouped: Episodes) -> Set<Text> {
   }
 
   Set.of(grouped.keys().filter(name => finished.has(grouped[name])))
+}
+
+// The digests of a transcript's machine's version and its latest.
+pub type VersionId = (Digest, Digest)
+
+// These include the transcripts that have since been removed.
+pub fn Store.signed_off_versions(self, show: Str) -> Map<Text, VersionId> {
+  var signed = Map<Text, VersionId>()
+  for name, summary in @summaries {
+    if summary.is_signed_off and layout.show_of(name) == show {
+      signed[name] = (summary.original_digest, summary.digest)
+    }
+  }
+
+  signed
+}
+
+// Counts each correction's places in a transcript's latest version.
+pub fn Store.places_in(self, folder: io.Folder, name: Str, corrections: [Change]) -> List<Places> {
+  (summary, format) = (@summaries[name], format_of(name))
+  draft = load(folder, summary.number).history.draft
+  left =
+    suggestions.count_places(words.spoken_in(draft.latest, format), corrections, @typed_in(name))
+
+  // Comparing the versions is slow, and a new correction has been made in few transcripts.
+  edits = Set.of(summary.own + summary.borrowed)
+  made = if corrections.any(it => edits.has(it)) { draft.places(format) } else { Map() }
+  List.filled_by(corrections.size, at => Places {
+    correction: corrections[at],
+    made: made.get(corrections[at]) else 0,
+    left: left[at],
+  })
+}
+
+// `stances` has those of each of the show's signed-off transcripts.
+pub fn Store.judge(
+  self,
+  show: Str,
+  lessons: [Lesson],
+  stances: Map<Text, Stances>,
+) -> List<Verdict> {
+  claim any grouped: Episodes {
+    @has_episodes(grouped, show) and @only_reviewed_count(result, grouped)
+  }
+
+  @judge_among(episodes.group(@versions(show)), show, lessons, stances)
+}
+
+fn Store.judge_among(
+  self,
+  grouped: Episodes,
+  show: Str,
+  lessons: [Lesson],
+  stances: Map<Text, Stances>,
+) -> List<Verdict> {
+  claim @only_reviewed_count(result, grouped)
+
+  var favoring = List<Ballot>(), opposing = List<Ballot>()
+  for name, episode in grouped {
+    if not @is_signed_off(name) { continue }
+    favoring.push(Ballot { show, episode, corrections: stances[name].favored })
+    opposing.push(Ballot { show, episode, corrections: stances[name].opposed })
+  }
+
+  verdicts.judge(lessons, favoring, opposing, show)
+}
+
+// The rest of this file defines the terms of the claims above.
+
+// An episode that counts is signed off, and is on just one side.
+spec fn Store.only_reviewed_count(self, judged: [Verdict], grouped: Episodes) -> Bool {
+  every verdict in judged {
+    every episode: Text {
+      if verdict.in_favor.has(episode) or verdict.against.has(episode) {
+        verdict.in_favor.has(episode) != verdict.against.has(episode)
+          and @has_sign_off(grouped, episode)
+      }
+    }
+  }
+}
+
+spec fn Store.has_sign_off(self, grouped: Episodes, episode: Text) -> Bool {
+  any name: Text { grouped.get(name) == episode and @is_signed_off(name) }
 }
 
 spec fn Store.are_reviewed(self, names: Set<Text>, grouped: Episodes) -> Bool {

@@ -11,6 +11,8 @@ import ./episodes { Episodes, Versions }
 import ./history { Draft, History, Mark, Outcome, Survey }
 import ./layout
 import ./requests { Request }
+import ./suggestions
+import ./verdicts { Places, Stances, Verdict }
 import ./votes { Ballot, Lesson }
 import ./tokens { Format }
 import ./wording { Digest, Wording }

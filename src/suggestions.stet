@@ -27,6 +27,14 @@ pub fn file_text(transcript: Str, format: Format, lessons: [Lesson], typed: Set<
   heading + describe_all(find_suggestions(speech.words, lessons, typed), speech, lessons)
 }
 
+// How many places each correction would be suggested in.
+pub fn count_places(spoken: [Word], corrections: [changes.Change], typed: Set<Int>) -> List<Int> {
+  lessons = corrections.map(correction => Lesson { correction, episodes: Set() })
+  var counts = List.filled(corrections.size, 0)
+  for place in find_suggestions(spoken, lessons, typed) { counts[place.lesson] += 1 }
+  counts
+}
+
 fn find_suggestions(spoken: [Word], lessons: [Lesson], typed: Set<Int>) -> List<Suggestion> {
   // Every place that has a lesson's misheard phrase, in words that no editor typed, and doesn't
   // have its fix yet, is listed once. No other place is.

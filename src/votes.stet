@@ -15,11 +15,11 @@ pub spec fn has_made(ballots: [Ballot], show: Str, episode: Text, correction: Ch
   }
 }
 
-spec fn has_vote(voters: Map<Change, Set<Text>>, episode: Text, correction: Change) -> Bool {
+pub spec fn has_vote(voters: Map<Change, Set<Text>>, episode: Text, correction: Change) -> Bool {
   voters.get(correction) is some(episodes) and episodes.has(episode)
 }
 
-fn tally(ballots: [Ballot], show: Str) -> Map<Change, Set<Text>> {
+pub fn tally(ballots: [Ballot], show: Str) -> Map<Change, Set<Text>> {
   claim every episode: Text, correction: Change {
     has_vote(result, episode, correction) == has_made(ballots, show, episode, correction)
   }

@@ -1,0 +1,33 @@
+import system { FakeDisk }
+
+with Fs, Disk, FileInfo, FileControl = FakeDisk.new()
+
+fn lesson(from: Str, to: Str) -> Lesson {
+  Lesson { correction: Change { from: [from], to: [to] }, episodes: Set() }
+}
+
+// Returns how many transcripts were weighed, and how many episodes are for and against each lesson.
+fn Scales.sum_up(edit self, histories: Store, folder: io.Folder, lessons: [Lesson]) -> Text {
+  names = @prepare(histories, "news", lessons)
+  for name in names { @weigh(histories, folder, name) }
+  sides = @judge(histories, "news", lessons).map(it => "+{it.in_favor.size} -{it.against.size}")
+  "{names.size}: {sides.join(", ")}"
+}
+
+test "a signed-off transcript is weighed again for a new version or a new lesson, and only then" {
+  folder = io.Folder.open_or_create("shows")
+  var histories = Store.open(folder), scales = Scales.new()
+  for name in ["news/1.txt", "news/2.txt", "news/3.txt", "sport/1.txt"] {
+    histories.add(folder, name, "so Jon went there and there again, says {name}")
+    if name != "news/3.txt" { histories.mark(folder, name, :sign_off) }
+  }
+
+  (their, john) = (lesson("there", "their"), lesson("jon", "John"))
+  expect scales.sum_up(histories, folder, [their]) == "2: +0 -2"
+  expect scales.sum_up(histories, folder, [their]) == "0: +0 -2"
+  _ = histories.update(folder, "news/1.txt", "so Joan went their and there again, says news/1.txt")
+  expect scales.sum_up(histories, folder, [their]) == "1: +1 -1"
+  expect scales.sum_up(histories, folder, [john, their]) == "2: +0 -1, +1 -1"
+  histories.mark(folder, "news/2.txt", :reopen)
+  expect scales.sum_up(histories, folder, [john, their]) == "0: +0 -0, +1 -0"
+}
