@@ -54,16 +54,22 @@ test "an episode has one vote and one review, however many transcripts it has" (
   for file in files.filter(file => file.is_signed_off) { library.ask(:sign_off, [file.name()]) }
   library.pass()
 
-  var voters = Set<(Show, List<Int>)>()
+  var voters = Set<(Show, List<Int>)>(), leads = Map<(Show, List<Int>), Int>()
   for at, file in files {
     episode = episode_of(files, at)
     has_fix = episode.any(member => files[member].is_fixed)
     expect is_reviewed(file.name()) == episode.any(member => files[member].is_signed_off)
     if has_fix { voters.add((file.show, episode)) }
+    if file.is_signed_off {
+      is_for = episode.any(member => files[member].is_signed_off and files[member].is_fixed)
+      leads[(file.show, episode)] = if is_for { 1 } else { -1 }
+    }
   }
 
   for show in Show.all {
-    expect votes("{show.name}/next.txt", "John") == voters.count(voter => voter.0 == show)
+    is_withheld = leads.filter_map((key, lead) => if key.0 == show { lead } else { none }).sum() < 0
+    offered = if is_withheld { 0 } else { voters.count(voter => voter.0 == show) }
+    expect votes("{show.name}/next.txt", "John") == offered
   }
 }
 

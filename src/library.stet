@@ -5,12 +5,15 @@ part obeying
 
 import io
 import system
+import ./changes { Change }
 import ./history { Mark }
 import ./layout
 import ./moves { Moves }
 import ./requests { Queued }
+import ./scales { Scales }
 import ./store { Store }
 import ./suggestions
+import ./verdicts
 import ./votes { Lesson }
 import ./wording { Wording }
 
@@ -27,6 +30,9 @@ pub type Library {
   lessons: Map<Text, List<Lesson>> = Map(),
   reviewed: Map<Text, Set<Text>> = Map(),
   shows_to_count: Set<Text> = Set(),
+  // What each show's signed-off transcripts say of its lessons, and those that they've turned down.
+  scales: Map<Text, Scales> = Map(),
+  withheld: Map<Text, Set<Change>> = Map(),
   // The transcripts whose suggestions are up to date, with how that file was left.
   published: Map<Text, io.Stat> = Map(),
   // What went wrong in the latest pass, and in the one before, which needn't be logged again.
@@ -39,9 +45,9 @@ pub type Library {
   }
 
   // Counting ends the learning, and suggestions are only written once it's done.
-  claim every at, step in @pass.steps { step is not :count or at == @pass.steps.size - 1 }
+  claim every at, step in @pass.steps { step is not :count | :judge or at == @pass.steps.size - 1 }
   claim if is_publishing(@pass) {
-    @shows_to_count.is_empty() and every step in @pass.steps { step is :withdraw(_) | :publish(_) }
+    @shows_to_count.is_empty() and every step in @pass.steps { follows_counting(step) }
   }
 
 spec fn was_just_read(transcript: Str, text: Str) -> Bool {
@@ -57,7 +63,11 @@ spec fn is_version_of(transcript: Str, text: Str, pinned: Map<Text, Frozen<Text>
 }
 
 spec fn is_publishing(pass: Pass) -> Bool {
-  any step in pass.steps { step is :publish(_) }
+  any step in pass.steps { step is :judge | :publish(_) }
+}
+
+spec fn follows_counting(step: Step) -> Bool {
+  step is :weigh(_) | :judge | :withdraw(_) | :publish(_)
 }
 
 // Everything in the library, by name, apart from what's inside hidden folders.
@@ -83,6 +93,7 @@ data Pass {
   pinned: Map<Text, Frozen<Text>> = Map(),
   // The words of the new transcripts among those, if their originals may be unsettled.
   wanted: List<Wording> = [],
+  counted: List<Text> = [],  // The shows whose votes this pass has counted.
 }
 
 // `start` is for a new transcript, which `learn` leaves unless it finds its history or its
@@ -95,6 +106,8 @@ type Step =
   | mark(Text, Mark)
   | close_request
   | count
+  | weigh(Text)
+  | judge
   | withdraw(Text)
   | publish(Text)
 
@@ -206,6 +219,11 @@ pub fn Library.step(edit self, moves: Moves = Moves.new()) {
     } else {
       @follow_slow_moves(moves)
       @count_votes()
+      @plan_weighing()
+    }
+    :weigh(name) => @scales[layout.show_of(name)].weigh(@store, @folder, name)
+    :judge => {
+      @judge_lessons()
       @plan_publishing()
     }
     :withdraw(name) => @withdraw(name)
@@ -396,6 +414,7 @@ fn Library.count_votes(edit self) {
   claim @shows_to_count.is_empty()
 
   shows = replace(edit @shows_to_count, Set())
+  @pass.counted = shows.keys()
   for show in shows {
     invariant every other, known in @lessons {
       _rest.has(other) or @store.teaches(known, other, @min_votes)
@@ -408,6 +427,28 @@ fn Library.count_votes(edit self) {
 
     @lessons[show] = lessons
     @reviewed[show] = @store.reviewed(show)
+  }
+}
+
+fn Library.plan_weighing(edit self) {
+  proved require @pass.steps.is_empty() and @shows_to_count.is_empty()
+
+  for show in @pass.counted {
+    unweighed = @scales.get_or_insert(show, Scales.new()).prepare(@store, show, @lessons[show])
+    for name in unweighed { @pass.steps.push_back(:weigh(name)) }
+  }
+
+  @pass.steps.push_back(:judge)
+}
+
+fn Library.judge_lessons(edit self) {
+  for show in @pass.counted {
+    withheld = verdicts.withheld(@scales[show].judge(@store, show, @lessons[show]), @min_votes)
+    if @withheld.get(show) != withheld {
+      @published.retain((name, _) => layout.show_of(name) != show)
+    }
+
+    @withheld[show] = withheld
   }
 }
 
@@ -440,16 +481,23 @@ fn Library.publish(edit self, transcript: Str) {
       and layout.format_of(transcript) is some(format)
       and (old @lessons).get(layout.show_of(transcript)) is some(lessons)
       and (old @store).teaches(lessons, layout.show_of(transcript), old @min_votes)
+      and (old @withheld).get(layout.show_of(transcript)) is some(withheld)
       and last io.Folder.read_text(_, source, _) returned text
       and source == transcript
       and contents
-        == suggestions.file_text(text, format, lessons, (old @store).typed_in(transcript))
+        == suggestions.file_text(text, format, lessons, withheld, (old @store).typed_in(transcript))
   }
 
   text = @read_whole(transcript) else return @withdraw(transcript)
   format = layout.format_of(transcript) else panic("only transcripts are seen")
-  lessons = @lessons[layout.show_of(transcript)]
-  contents = suggestions.file_text(text, format, lessons, @store.typed_in(transcript))
+  show = layout.show_of(transcript)
+  contents = suggestions.file_text(
+    text,
+    format,
+    @lessons[show],
+    @withheld[show],
+    @store.typed_in(transcript),
+  )
   name = layout.suggestions_for(transcript)
   {
     // Saving the same text again would disturb an editor who has the file open.

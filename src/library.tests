@@ -72,7 +72,7 @@ test "a save that has no event isn't read until the next pass, wherever it falls
   library.folder.save("news/1.txt", fixed(1))
   library.folder.save("news/3.txt", "\n" + machine(3))
   library.begin_pass()
-  for _ in 0..each(0..=5) { library.step() }
+  for _ in 0..each(0..=6) { library.step() }
 
   // That's before the pass has written the suggestions for news/3.txt, which is its last step.
   library.folder.save("news/3.txt", "today Joan tells us how they run cooper netties at work")

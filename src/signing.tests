@@ -107,7 +107,7 @@ test "a sign-off doesn't hurry half a save" {
   shelf.save(first, fixed(1))
   shelf.pass()
   shelf.save(first, "today")
-  shelf.save("news/2.txt", machine(2))
+  shelf.save("news/2.txt", regenerated)
   shelf.ask(:sign_off, ["news/2.txt"])
   shelf.pass(unsettled: [first, "news/2.txt"])
   expect votes("news/next.txt", "John") == 1
@@ -190,4 +190,39 @@ test "a signed-off transcript that was out for editing comes back signed off" {
   shelf.pass()
   shelf.save_and_pass(first, each(machine(1), fixed(1), machine(1).replace("Jon", "Joan")))
   expect is_reviewed(first)
+}
+
+test "a correction is withheld while signed-off episodes are against it, and then returns" {
+  var shelf = with_one_episode()
+  shelf.save_and_pass(first, fixed(1))
+  for name in ["news/2.txt", "news/2-copy.txt"] {
+    shelf.save_and_pass(name, machine(2))
+    expect votes("news/next.txt", "John") == if is_reviewed("news/2.txt") { 0 } else { 1 }
+    shelf.sign_off(name)
+    expect votes("news/next.txt", "John") == 0
+  }
+
+  // One for and one against is a tie, however many transcripts each has.
+  shelf.sign_off(first)
+  expect votes("news/next.txt", "John") == 1
+
+  // A removed transcript still counts, by its last version.
+  shelf.save_and_pass("news/3.txt", machine(3))
+  shelf.sign_off("news/3.txt")
+  shelf.remove("news/3.txt")
+  shelf = Shelf.new()
+  shelf.pass()
+  expect votes("news/next.txt", "John") == 0
+
+  shelf.save_and_pass("news/2.txt", fixed(2))
+  expect votes("news/next.txt", "John") == 2
+}
+
+test "a signed-off copy is for the fixes that it came with, though they have no vote there" {
+  var shelf = with_one_episode()
+  shelf.save_and_pass(first, fixed(1))
+  shelf.save_and_pass("news/export.srt", Layout.srt.write(fixed(1)))
+  shelf.save_and_pass("news/2.txt", machine(2))
+  for name in ["news/2.txt", "news/export.srt"] { shelf.sign_off(name) }
+  expect votes("news/next.txt", "John") == 1
 }

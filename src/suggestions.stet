@@ -2,7 +2,7 @@
 import codec
 import sha256
 import unicode
-import ./changes { without_case }
+import ./changes { Change, without_case }
 import ./tokens { Format }
 import ./votes { Lesson }
 import ./words { Speech, Word }
@@ -11,24 +11,48 @@ import ./words { Speech, Word }
 data Suggestion { word: Size, lesson: Size }
 
 // `typed` has the positions of the words that editors changed or added.
-pub fn file_text(transcript: Str, format: Format, lessons: [Lesson], typed: Set<Int>) -> Text {
+pub fn file_text(
+  transcript: Str,
+  format: Format,
+  lessons: [Lesson],
+  withheld: Set<Change>,
+  typed: Set<Int>,
+) -> Text {
   // The file names this version, and has a line for each suggestion and for nothing else.
   spec parsed = words.parse(transcript, format)
   claim result
     == "# Suggestions for the version with SHA-256 "
       + codec.hex(sha256.sha256(transcript))
       + "\n"
-      + lines_for(find_suggestions(parsed.words, lessons, typed), parsed, lessons)
+      + lines_for(find_offers(parsed.words, lessons, withheld, typed), parsed, lessons)
 
   speech = words.parse(transcript, format)
 
   // The checksum lets a reader tell a file that went stale while the watcher was stopped.
   heading = "# Suggestions for the version with SHA-256 {codec.hex(sha256.sha256(transcript))}\n"
-  heading + describe_all(find_suggestions(speech.words, lessons, typed), speech, lessons)
+  heading + describe_all(find_offers(speech.words, lessons, withheld, typed), speech, lessons)
 }
 
-// How many places each correction would be suggested in.
-pub fn count_places(spoken: [Word], corrections: [changes.Change], typed: Set<Int>) -> List<Int> {
+fn find_offers(
+  spoken: [Word],
+  lessons: [Lesson],
+  withheld: Set<Change>,
+  typed: Set<Int>,
+) -> List<Suggestion> {
+  claim every place: Suggestion {
+    result.has(place)
+      == (applies(place, spoken, lessons, typed)
+        and not withheld.has(lessons[place.lesson].correction))
+  }
+
+  claim result.all_distinct(place => place)
+
+  find_suggestions(spoken, lessons, typed)
+    .filter(place => not withheld.has(lessons[place.lesson].correction))
+}
+
+// How many places each correction would be suggested in, if it were offered.
+pub fn count_places(spoken: [Word], corrections: [Change], typed: Set<Int>) -> List<Int> {
   lessons = corrections.map(correction => Lesson { correction, episodes: Set() })
   var counts = List.filled(corrections.size, 0)
   for place in find_suggestions(spoken, lessons, typed) { counts[place.lesson] += 1 }
@@ -45,7 +69,7 @@ fn find_suggestions(spoken: [Word], lessons: [Lesson], typed: Set<Int>) -> List<
     .filter(place => is_left(spoken, place.word, lessons[place.lesson].correction, typed))
 }
 
-fn is_left(spoken: [Word], start: Size, correction: changes.Change, typed: Set<Int>) -> Bool {
+fn is_left(spoken: [Word], start: Size, correction: Change, typed: Set<Int>) -> Bool {
   not is_already_made(spoken, start, correction)
     and every at in start..start + correction.from.size { not typed.has(at) }
 }
@@ -137,7 +161,7 @@ fn by_first_word(lessons: [Lesson]) -> Map<Text, List<Size>> {
 }
 
 // Since matching ignores capitals, "jon" -> "Jon Smith" also matches inside "Jon Smith" itself.
-fn is_already_made(spoken: [Word], start: Size, correction: changes.Change) -> Bool {
+fn is_already_made(spoken: [Word], start: Size, correction: Change) -> Bool {
   claim result == is_inside_fix(spoken, start, correction)
 
   fix = correction.to
@@ -166,7 +190,7 @@ spec fn applies(place: Suggestion, spoken: [Word], lessons: [Lesson], typed: Set
 }
 
 // The phrase at `start` is within words that are exactly the correction's new ones.
-spec fn is_inside_fix(spoken: [Word], start: Size, correction: changes.Change) -> Bool {
+spec fn is_inside_fix(spoken: [Word], start: Size, correction: Change) -> Bool {
   any first in 0..start + 1 {
     start + correction.from.size <= first + correction.to.size <= spoken.size
       and every at in 0..correction.to.size { spoken[first + at].text == correction.to[at] }

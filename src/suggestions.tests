@@ -1,18 +1,17 @@
 fn lesson(from: Str, to: Str, count: Size = 3) -> Lesson {
-  correction = changes.Change {
-    from: from.words().map(w => copy w),
-    to: to.words().map(w => copy w),
-  }
+  correction = Change { from: from.words().map(w => copy w), to: to.words().map(w => copy w) }
 
   Lesson { correction, episodes: Set.of(List.filled_by(count, number => "{number}")) }
 }
 
 fn suggested(transcript: Str, lessons: [Lesson], format: Format = :plain) -> List<Text> {
-  file_text(transcript, format, lessons, typed: Set()).lines()[1..].map(line => copy line)
+  file_text(transcript, format, lessons, withheld: Set(), typed: Set())
+    .lines()[1..]
+    .map(line => copy line)
 }
 
 test "the file names the version that it's for" {
-  expect file_text("abc", :plain, [], typed: Set()) == """
+  expect file_text("abc", :plain, [], withheld: Set(), typed: Set()) == """
     # Suggestions for the version with SHA-256 ba7816bf8f01cfea414140de5dae2223b00361a396177a9cb410ff61f20015ad
     # There are none yet.
 
@@ -47,7 +46,7 @@ test "text that's already right is left alone" {
 fn places_after(machine: Str, latest: Str) -> List<Text> {
   typed = changes.compare(words.spoken_in(machine, :plain), words.spoken_in(latest, :plain)).typed
   lessons = [lesson("there", "their"), lesson("cooper netties", "Kubernetes")]
-  lines = file_text(latest, :plain, lessons, Set.of(typed)).lines().map(line => copy line)
+  lines = file_text(latest, :plain, lessons, Set(), Set.of(typed)).lines().map(line => copy line)
   lines.filter_map(line => if line.starts_with("#") { none } else { copy line.cut(' ').0 })
 }
 
