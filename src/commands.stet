@@ -7,10 +7,14 @@ import tasks
 import ./layout
 import ./library { Library }
 import ./locks
+import ./report
 import ./requests { Action, Request }
 import ./store
 
-// Makes one pass. The caller has the library's lock.
+// How often a report looks again while a watcher has requests to carry out.
+const retry_interval = 20ms
+
+// Makes one pass. The caller has the locks on the library and its histories.
 pub fn catch_up(edit shows: Library) {
   shows.begin_pass()
   while shows.is_in_pass() and tasks.yield_now() { shows.step() }
@@ -82,6 +86,30 @@ fn submit(
   requests.add(folder, request)
   _ = take request
   _lock = locks.library(folder) else return
+  _learning = locks.histories(folder, forever)
   var shows = Library.open(folder, min_votes, is_quiet: true)
   catch_up(edit shows)
+}
+
+pub fn print_report(top: Path, min_votes: Int) {
+  loop {
+    if make_report(top, min_votes) is some(text) { return io.write_stdout(text) }
+    if tasks.sleep(retry_interval) is not :woke { return }
+  }
+}
+
+// Returns none if a watcher has yet to carry out a request, which the report mustn't leave out.
+fn make_report(top: Path, min_votes: Int) -> List<u8>? {
+  folder = io.Folder.open_to_edit(top)
+  requests.make_folder(folder)
+  var turn = locks.requests(folder, forever)
+  library_lock = locks.library(folder)
+  has_watcher = library_lock is none
+  if has_watcher { _ = turn.take() }
+
+  _reading = locks.histories(folder, forever)
+  if has_watcher and not requests.numbers(folder).is_empty() { return none }
+  var shows = Library.open(folder, min_votes, is_quiet: true)
+  if not has_watcher { catch_up(edit shows) }
+  report.text(shows.judge_all(), min_votes)
 }

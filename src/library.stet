@@ -13,7 +13,7 @@ import ./requests { Queued }
 import ./scales { Scales }
 import ./store { Store }
 import ./suggestions
-import ./verdicts
+import ./verdicts { Verdict }
 import ./votes { Lesson }
 import ./wording { Wording }
 
@@ -450,6 +450,19 @@ fn Library.judge_lessons(edit self) {
 
     @withheld[show] = withheld
   }
+}
+
+// The verdicts of each show by its histories, even if all of its transcripts have gone.
+pub fn Library.judge_all(edit self) -> Map<Text, List<Verdict>> {
+  var judged = Map<Text, List<Verdict>>()
+  for show in @store.shows() {
+    lessons = @store.lessons(show, @min_votes)
+    edit known = @scales.get_or_insert(show, Scales.new())
+    for name in known.prepare(@store, show, lessons) { known.weigh(@store, @folder, name) }
+    judged[show] = known.judge(@store, show, lessons)
+  }
+
+  judged
 }
 
 fn Library.plan_publishing(edit self) {

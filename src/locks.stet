@@ -16,6 +16,12 @@ pub fn requests(folder: io.Folder, wait: Duration) -> io.Lock? {
   lock(folder.subfolder(layout.request_folder), wait)
 }
 
+// A pass has this from start to end, and so does a report, which sees only the work of whole
+// passes.
+pub fn histories(folder: io.Folder, wait: Duration) -> io.Lock? {
+  lock(folder.subfolder(layout.state_folder), wait)
+}
+
 fn lock(folder: io.Folder, wait: Duration) -> io.Lock? {
   folder.lock(wait) catch io.Error { reason: :busy, .. } { none }
 }

@@ -45,9 +45,10 @@ data Options {
   once: Bool,               // catch up and exit, instead of watching
   sign_off: Bool,           // mark each FILE finished, as it is now
   reopen: Bool,             // end every sign-off in each FILE's episode
+  report: Bool,             // list what's been learned
   files: List<cli.File>,    // the transcripts to sign off or reopen
 }
-  where [once, sign_off, reopen].count(it => it) <= 1, "give only one command, or --once",
+  where [once, sign_off, reopen, report].count(it => it) <= 1, "give only one command, or --once",
     (sign_off or reopen) != files.is_empty(),
     "a FILE goes with --sign-off or --reopen, which need one"
 
@@ -71,15 +72,21 @@ fn run(options: Options) -> u8 {
     return commands.ask(top, :reopen, options.files, options.votes)
   }
 
+  if options.report {
+    commands.print_report(top, options.votes)
+    return 0
+  }
+
   folder = io.Folder.open_to_edit(top)
   requests.make_folder(folder)
   turn = locks.requests(folder, forever)
   _lock = locks.library(folder)
     else return io.report(1, "transcript-fixes: another copy is using {options.folder}")
 
+  learning = locks.histories(folder, forever)
   if not options.once {
     _ = take turn
-    watcher.run(top, Library.open(folder, options.votes), options.settle)
+    watcher.run(top, Library.open(folder, options.votes), learning, options.settle)
     return 0
   }
 

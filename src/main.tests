@@ -489,6 +489,9 @@ test "commands don't go together, and only some take files" with scenarios {
       "--once shows/news/1.txt",
       "--sign-off --reopen shows/news/1.txt",
       "--sign-off shows/news/1.txt --once",
+      "--report --once",
+      "--report shows/news/1.txt",
+      "--report --reopen shows/news/1.txt",
     ] {
       expect command_line(words).exit_code == 2
     }
@@ -509,5 +512,119 @@ test "a sign-off or reopening that was printed outlasts a kill or a power cut" w
     _ = pass()
     expect suggested("news/1.txt") == suggested("news/2.txt") and suggested() == john(2)
     if not printed.is_empty() { expect (suggested("news/1.txt") is none) != is_reopening }
+  })
+}
+
+test "the report has a show whose transcripts have all gone" with scenarios {
+  with_two_votes(() => {
+    for name in ["1", "2", "3", "next"] { remove_file("shows/news/{name}.txt") }
+    expect command_line("--report").stdout
+      == "news: \"jon\" -> \"John\": votes 2, for 0, against 0, offered\n"
+  })
+}
+
+fn expect_output(words: Str, lines: [Str]) {
+  expect command_line(words) == CommandResult { stdout: lines.map(line => "{line}\n").join("") }
+}
+
+// The news episodes that have a suggestions file, each with the places that it lists.
+fn places() -> Text {
+  found = ["1.txt", "2.txt", "3.txt", "4.txt", "5.txt", "export.srt"].filter_map(name => {
+    lines = (try suggested("news/{name}")).lines().map(line => copy line.cut(' ').0)
+    "{name} [{lines.filter(line => line != "#").join(" ")}]"
+  })
+
+  found.join(", ")
+}
+
+test "a season is edited, signed off, regenerated and reopened" with scenarios {
+  scenarios.run(main, autostart: false, () => {
+    save(
+      "news/1.txt",
+      "They run cooper netties on there own, and there is a team there for it all week.\n",
+    )
+    save(
+      "news/2.txt",
+      "We like cooper netties and there team, but cooper netties is not there yet for us.\n",
+    )
+    save(
+      "news/3.txt",
+      "I hear there is a new version out this week, with a lot of small changes.\n",
+    )
+    save(
+      "news/4.txt",
+      "Last week cooper netties was down, and there was nothing that we could do about it.\n",
+    )
+    save(
+      "news/5.txt",
+      "We went over they're to see the new studio on Monday with the whole team.\n",
+    )
+    save("x.txt", "Today we have shivon with us to talk about the news.\n")
+    save("y.txt", "Thanks to shivon for all of her help with this one.\n")
+    expect_output("--report", [])
+
+    save(
+      "news/1.txt",
+      "They run Kubernetes on their own, and there is a team there for it all week.\n",
+    )
+    save(
+      "news/2.txt",
+      "We like Kubernetes and their team, but cooper netties is not there yet for us.\n",
+    )
+    save("news/5.txt", "We went over there to see the new studio on Monday with the whole team.\n")
+    save("x.txt", "Today we have Siobhan with us to talk about the news.\n")
+    save("y.txt", "Thanks to Siobhan for all of her help with this one.\n")
+    expect_output("--report", [
+      `.: "shivon" -> "Siobhan": votes 2, for 0, against 0, offered`,
+      `news: "cooper netties" -> "Kubernetes": votes 2, for 0, against 0, offered`,
+      `news: "there" -> "their": votes 2, for 0, against 0, offered`,
+    ])
+    expect places()
+      == "1.txt [1:39: 1:55:], 2.txt [1:40: 1:62:], 3.txt [1:8:], 4.txt [1:11: 1:40:], 5.txt []"
+
+    expect_output("--sign-off shows/news/3.txt shows/news/1.txt shows/news/2.txt", [
+      `signed off shows/news/3.txt`,
+      `signed off shows/news/1.txt`,
+      `signed off shows/news/2.txt`,
+    ])
+
+    expect_output("--report", [
+      `.: "shivon" -> "Siobhan": votes 2, for 0, against 0, offered`,
+      `news: "cooper netties" -> "Kubernetes": votes 2, for 2, against 0, offered`,
+      `news: "there" -> "their": votes 2, for 1, against 2, withheld`,
+    ])
+    expect places() == "4.txt [1:11:], 5.txt []"
+
+    refused = command_line("--sign-off shows/news/4.txt shows/news/missing.txt")
+    expect refused.exit_code == 1
+      and refused.stdout == ""
+      and refused.stderr.contains("missing.txt")
+    expect places() == "4.txt [1:11:], 5.txt []"
+
+    save("news/3.txt", "Something quite different came from the second run, and there it stays.\n")
+    save(
+      "news/1.txt",
+      "They run Kubernetes on their own,\nand there is a team there for it all week.\n",
+    )
+    save(
+      "news/export.srt",
+      "1\n00:00:01,000 --> 00:00:05,000\nThey run Kubernetes on their own, and there is a team there for it all week.\n",
+    )
+    expect_output("--report", [
+      `.: "shivon" -> "Siobhan": votes 2, for 0, against 0, offered`,
+      `news: "cooper netties" -> "Kubernetes": votes 2, for 2, against 0, offered`,
+      `news: "there" -> "their": votes 2, for 1, against 1, offered`,
+    ])
+    expect places() == "3.txt [1:57:], 4.txt [1:11: 1:40:], 5.txt []"
+
+    expect_output("--reopen shows/news/export.srt", [`reopened shows/news/export.srt`])
+
+    expect_output("--report", [
+      `.: "shivon" -> "Siobhan": votes 2, for 0, against 0, offered`,
+      `news: "cooper netties" -> "Kubernetes": votes 2, for 1, against 0, offered`,
+      `news: "there" -> "their": votes 2, for 1, against 0, offered`,
+    ])
+    expect places()
+      == "1.txt [2:5: 2:21:], 3.txt [1:57:], 4.txt [1:11: 1:40:], 5.txt [], export.srt [3:39: 3:55:]"
   })
 }

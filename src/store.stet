@@ -367,6 +367,10 @@ pub fn Store.correction_count(self, name: Str) -> Size {
   (summary.own + summary.borrowed).count(change => change.is_correction())
 }
 
+pub fn Store.shows(self) -> Set<Text> {
+  Set.of(@summaries.map((name, _) => copy layout.show_of(name)))
+}
+
 pub fn Store.typed_in(self, name: Str) -> Set<Int> { Set.of(@summaries[name].typed) }
 
 pub fn Store.lessons(self, show: Str, min_votes: Int) -> List<Lesson> {

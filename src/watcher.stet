@@ -28,6 +28,8 @@ const min_wait = 10ms
 
 type Watcher {
   library: Library,
+  // The lock on the histories, from when a pass is due until it ends.
+  learning: io.Lock?,
   settle_time: Duration,
   // The names that have changed lately, and when each will have been quiet for long enough.
   settling: Map<Text, MonotonicTime> = Map(),
@@ -35,11 +37,12 @@ type Watcher {
   next_rescan: MonotonicTime = MonotonicTime.distant_past(),
 }
 
-// Keeps the library at `top` up to date until the task is canceled.
-pub fn run(top: Path, take library: Library, settle_time: Duration) {
+// Keeps the library at `top` up to date until the task is canceled. `learning` is the first pass's
+// lock.
+pub fn run(top: Path, take library: Library, take learning: io.Lock?, settle_time: Duration) {
   // The watch begins before the first pass, so that no save can fall between the two.
   var watch = file_watch.watch_tree_filtered(top, [], is_ignored)
-  var watcher = Watcher { library, settle_time }
+  var watcher = Watcher { library, learning, settle_time }
   Log.line("watching {top.display()}")
 
   while not tasks.is_canceled() {
@@ -94,6 +97,10 @@ fn Watcher.notice(edit self, change: unix.Change) {
 
 // If a command has its turn, this leaves the pass due, and events are read in the meantime.
 fn Watcher.begin_pass(edit self) {
+  if @learning is none {
+    @learning = locks.histories(@library.folder, wait: 0s) else return
+  }
+
   _turn = locks.requests(@library.folder, wait: 0s) else return
   now = Clock.monotonic()
   @settling.retain((_, due) => due > now)
@@ -108,6 +115,7 @@ fn Watcher.work(edit self) {
     @library.step(@moves)
   }
 
+  @learning = none
   @moves.forget_all_but(Set.of(@settling.keys()))
   @next_rescan = Clock.monotonic() + rescan_interval
 }

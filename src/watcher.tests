@@ -240,3 +240,22 @@ test "commands that run together are all carried out, and keep no watcher from s
     expect [1, 2, 3].all(at => suggested("news/{at}.txt") is none) and suggested() == nothing
   })
 }
+
+test "a report beside a watcher has each sign-off that was printed, and no half of a save"
+    with scenarios {
+  scenarios.run(main.main, autostart: false, files: shows.files, () => {
+    expect run_command("shows --once").exit_code == 0
+    fix([1, 2])
+    _ = start_command("shows --settle 1h")
+    wait(each(100ms, 1s))
+    report = "shows --votes 1 --report"
+    expect run_command(report).stdout.ends_with(": votes 2, for 0, against 0, offered\n")
+
+    save("news/1.txt", "today")
+    ask("--sign-off", 3)
+    expect run_command(report).stdout.ends_with(": votes 2, for 0, against 1, withheld\n")
+    fix([3])
+    ask("--sign-off", 3)
+    expect run_command(report).stdout.ends_with(": votes 3, for 1, against 0, offered\n")
+  })
+}
