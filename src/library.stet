@@ -169,8 +169,8 @@ pub fn Library.begin_pass(edit self, unsettled: Set<Text> = Set()) {
 fn Library.plan_learning(edit self) {
   proved require @pass.steps.is_empty()
 
-  @pin_requested_versions()
   @pass.awaited.clear()
+  @pin_requested_versions()
   var changed = @pass.listing.keys().filter(name => {
     is_transcript(name, @pass.listing[name]) and not (@seen.has(name) or @pass.pinned.has(name))
   })
@@ -210,7 +210,7 @@ pub fn Library.step(edit self, moves: Moves = Moves.new()) {
     :learn(name) => if @pass.has_saves or not moves.former_names(name).is_empty() {
       @learn_from(name, moves, may_start: false)
     }
-    :peek(name) => if not (@seen.has(name) or @pass.pinned.has(name)) { @peek(name) }
+    :peek(name) => if @pass.listing.has(name) and not @seen.has(name) { @peek(name) }
     :start(name) => @learn_from(name, moves, may_start: true)
     :mark(name, mark) => @mark(name, mark)
     :close_request => @close_request()
@@ -292,7 +292,10 @@ fn Library.peek(edit self, name: Str) {
     return
   }
 
-  if @store.is_up_to_date(name, text) { return }
+  if not @store.is_up_to_date(name, text) { @await_version(name, text) }
+}
+
+fn Library.await_version(edit self, name: Str, text: Str) {
   @pass.awaited.get_or_insert(layout.show_of(name), []).push(store.wording_of(name, text))
 }
 

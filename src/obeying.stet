@@ -2,15 +2,18 @@
 // those are learned from before it, and whatever has been saved over them only after it.
 part of library
 
-// Gives each transcript the version of the first request that names it.
+// Gives each transcript the version of the first request that names it. A new file with the words
+// of a later one waits for that, as it may be its copy or its new name.
 fn Library.pin_requested_versions(edit self) {
   var pinned = Map<Text, Frozen<Text>>()
+  var later = List<(Text, Frozen<Text>)>()
   for queued in @pass.requests {
     for name, text in queued.request.versions {
-      if not pinned.has(name) { pinned[name] = text }
+      if pinned.get_or_insert(name, text) != text { later.push((copy name, text)) }
     }
   }
 
+  for (name, text) in later { @await_version(name, text.value) }
   @seen.retain((name, _) => not pinned.has(name))
   @pass.pinned = pinned
 }

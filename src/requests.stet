@@ -4,6 +4,7 @@ import bytes { Bytes }
 import error
 import io
 import ./layout
+import ./words
 
 pub type Action = sign_off | reopen
 
@@ -45,9 +46,14 @@ pub fn pending(folder: io.Folder) -> Deque<Queued> {
 fn load(folder: io.Folder, number: Int) -> Request {
   file = layout.request_file(number)
   if bytes.try_decode<Request>(folder.read(file)) is some(request)
-      and request.versions.all((name, _) => layout.format_of(name) is not none) {
+      and request.versions.all((name, text) => is_transcript(name, text.value)) {
     return request
   }
 
   fail error.other("{folder.name_of(file)} is damaged. Remove it, and give that command again")
+}
+
+// A pass would wait forever for any other version to become a transcript's latest.
+fn is_transcript(name: Str, text: Str) -> Bool {
+  layout.format_of(name) is some(format) and not words.spoken_in(text, format).is_empty()
 }

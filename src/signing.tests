@@ -1,4 +1,5 @@
 // These tests leave requests for a pass, with saves before and after them that it hasn't yet read.
+import error
 import system { FakeDisk, FakeLog }
 import ./shelf { Layout, Shelf, is_reviewed, votes }
 import ./shows { fixed, machine, regenerated }
@@ -225,4 +226,30 @@ test "a signed-off copy is for the fixes that it came with, though they have no 
   shelf.save_and_pass("news/2.txt", machine(2))
   for name in ["news/2.txt", "news/export.srt"] { shelf.sign_off(name) }
   expect votes("news/next.txt", "John") == 1
+}
+
+test "a copy or a new name of a save that follows a request isn't taken for a new episode" {
+  var shelf = with_one_episode()
+  shelf.ask(:sign_off, [first])
+  shelf.save(first, fixed(1))
+  if each(false, true) {
+    shelf.save("news/0.txt", fixed(1))
+  } else {
+    shelf.ask(:sign_off, [first])
+    shelf.rename(first, "news/0.txt")
+  }
+
+  shelf.pass()
+  expect is_reviewed("news/0.txt")
+  shelf.ask(:reopen, ["news/0.txt"])
+  for name in [first, "news/0.txt"] { shelf.save(name, machine(1)) }
+  shelf.pass()
+  expect not is_reviewed(first) and votes("news/next.txt", "John") == 0
+}
+
+test "a request for a version without words, which no command makes, is reported as damaged" {
+  var shelf = with_one_episode()
+  shelf.save(first, "")
+  shelf.ask(:sign_off, [first])
+  expect shelf.pass() fails error.Error { .. }
 }

@@ -1,0 +1,170 @@
+// These tests draw what editors, machines and commands do in a season, and compare it with a model.
+import io
+import system { FakeDisk, FakeLog }
+import ./library { Library }
+import ./shelf { Layout, Shelf, is_reviewed, votes }
+
+with Fs, Disk, FileInfo, FileControl = FakeDisk.new(), Log = FakeLog.new()
+
+type Index = Int where 0 <= it <= 2
+
+// Each of a version's three places has the machine's word, the fix, or another that an editor
+// typed.
+table Spelling | text: Str {
+  heard        | "there"
+  fixed        | "their"
+  rival        | "they're"
+}
+
+data Version { run: Int, places: [Spelling; 3] = [:heard; 3], is_signed_off: Bool = false }
+
+fn Version.count(self, spelling: Spelling) -> Int { @places.count(it => it == spelling) }
+
+data Episode {
+  name: Text,
+  version: Version,
+  overwritten: Version? = none,
+  is_wrapped: Bool = false,
+  is_unread: Bool = false,  // Neither a pass nor a command has read its last save.
+}
+
+fn Episode.text(self) -> Text {
+  text = @version.places.map(it => it.text + " run{@version.run}".repeat(3)).join(" ")
+  if @is_wrapped { text.replace(" ", "\n") } else { text }
+}
+
+type Job = respell(Index, Spelling) | rewrap | regenerate | put_back | rename
+type Event = work(Index, Job) | sign_off(Index) | reopen(Index) | pass | restart
+type Events = List<Event> where it.size <= 24
+
+type Season { shelf: Shelf, episodes: List<Episode>, runs: Int = 3 }
+
+fn Season.new() -> Season {
+  episodes = List.filled_by(3, run => Episode { name: "news/{run}.txt", version: Version { run } })
+  var season = Season { shelf: Shelf.new(), episodes }
+  season.shelf.save("news/next.txt", "over there")
+  for episode in season.episodes { season.shelf.save(episode.name, episode.text()) }
+  season.pass()
+  season
+}
+
+fn Season.pass(edit self) {
+  @shelf.pass()
+  for edit episode in @episodes {
+    episode.is_unread = false
+    expect is_reviewed(episode.name) == episode.version.is_signed_off
+  }
+
+  signed = @episodes.map(episode => episode.version).filter(version => version.is_signed_off)
+  for fix in [Spelling.fixed, :rival] {
+    against = signed.count(it => it.count(:heard) > it.count(fix))
+    in_favor = signed.count(it => it.count(fix) >= max(it.count(:heard), 1))
+    voters = @episodes.count(episode => episode.version.count(fix) > 0)
+    expect votes("news/next.txt", fix.text) == if against > in_favor { 0 } else { voters }
+  }
+}
+
+fn Season.work(edit self, at: Index, job: Job) {
+  // Two saves in a row would count as one.
+  if @episodes[at].is_unread { @pass() }
+  @runs += 1
+  edit episode = @episodes[at]
+  match job {
+    :respell(place, spelling) => episode.version.places[place] = spelling
+    :rewrap => episode.is_wrapped = not episode.is_wrapped
+    :regenerate => episode.overwrite(Version { run: @runs })
+    :put_back => if episode.overwritten.take() is some(work) { episode.overwrite(work) }
+    :rename => {
+      name = "news/{100 - @runs}.txt"
+      @shelf.rename(replace(edit episode.name, name), name)
+    }
+  }
+
+  episode.is_unread = true
+  @shelf.save(episode.name, episode.text())
+}
+
+fn Episode.overwrite(edit self, version: Version) {
+  previous = replace(edit @version, version)
+  if previous.count(:heard) < 3 { @overwritten = previous }
+}
+
+fn Season.ask(edit self, at: Index, is_sign_off: Bool) {
+  edit episode = @episodes[at]
+  @shelf.ask(if is_sign_off { :sign_off } else { :reopen }, [episode.name])
+  episode.is_unread = false
+  episode.version.is_signed_off = is_sign_off
+  if not is_sign_off and edit episode.overwritten is some(work) { work.is_signed_off = false }
+}
+
+fn try_events(events: [Event]) {
+  var season = Season.new()
+  for event in events {
+    match event {
+      :work(at, job) => season.work(at, job)
+      :sign_off(at) => season.ask(at, is_sign_off: true)
+      :reopen(at) => season.ask(at, is_sign_off: false)
+      :pass => season.pass()
+      :restart => season.shelf = Shelf.new()
+    }
+  }
+
+  season.pass()
+}
+
+test "sign-offs and verdicts match a model, however late the passes come" (events: Events) {
+  try_events(events)
+}
+
+// Any of these files may be given any words, or be moved over another in its format.
+table Name | path: Str    | layout: Layout {
+  first    | "news/1.txt" | :plain
+  second   | "news/2.txt" | :plain
+  third    | "news/3.txt" | :timed
+  export   | "news/4.srt" | :srt
+}
+
+table Speech  | text: Str {
+  machine     | "so we asked Jon about shivon today"
+  one_fix     | "so we asked John about shivon today"
+  two_fixes   | "so we asked John about Siobhan today"
+  longer      | "so we all asked John about shivon today"
+  rerun       | "here is Jon with the weather"
+  fixed_rerun | "here is John with the weather"
+}
+
+type Chore = save(Name, Speech) | remove(Name) | move(Name, Name) | sign_off(Name) | reopen(Name)
+type Chores = List<Chore> where it.size <= 16
+
+// The votes after each chore, by the histories on the disk.
+fn votes_through(chores: [Chore], has_commands: Bool) -> List<Map<Text, Size>> {
+  io.remove_tree("shows")
+  var desk = Shelf.new(), present = Set<Name>(), counts = List<Map<Text, Size>>()
+  for chore in chores {
+    match chore {
+      :save(name, speech) => {
+        desk.save(name.path, name.layout.write(speech.text))
+        present.add(name)
+      }
+      :remove(name) => if present.swap_remove(name) { desk.remove(name.path) }
+      :move(from, to) => if from.layout.extension == to.layout.extension
+          and present.swap_remove(from) {
+        desk.rename(from.path, to.path)
+        present.add(to)
+      }
+      :sign_off(name) => if has_commands and present.has(name) { desk.ask(:sign_off, [name.path]) }
+      :reopen(name) => if has_commands and present.has(name) { desk.ask(:reopen, [name.path]) }
+    }
+
+    desk.pass()
+    var reader = Library.open(io.Folder.open_to_edit("shows"), 1)
+    judged = reader.judge_all().get("news") else []
+    counts.push(Map.of(judged, it => ("{it.correction}", it.votes)))
+  }
+
+  counts
+}
+
+test "neither signing off nor reopening changes a vote, then or later" (chores: Chores) {
+  expect votes_through(chores, has_commands: true) == votes_through(chores, has_commands: false)
+}
