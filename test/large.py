@@ -33,12 +33,12 @@ def save(number, words, cut, shift=0):
     (show / f"{number}.srt").write_text("".join(cues))
 
 
-def run(title):
+def run(title, *arguments):
     began = time.monotonic()
-    command = [os.environ["PROGRAM"], "shows", "--once"]
-    log = subprocess.run(command, check=True, stderr=subprocess.PIPE, text=True).stderr
+    command = [os.environ["PROGRAM"], "shows", *(arguments or ["--once"])]
+    result = subprocess.run(command, check=True, capture_output=True, text=True)
     print(f"{title}: {time.monotonic() - began:.1f} s")
-    return log
+    return result.stdout + result.stderr
 
 
 episodes = [speech(10_000) for _ in range(EPISODES)]
@@ -70,6 +70,16 @@ for number in range(EPISODES):
     ]
     assert path.read_text().splitlines()[1:] == (expected or ["# There are none yet."]), number
 assert run("restart") == ""
+
+# The whole show is signed off. Only the edited third fixed the name.
+paths = [show / f"{number}.srt" for number in range(EPISODES)]
+against = sum("Shivon" in path.read_text() for path in paths)
+assert run("signing off", "--sign-off", *paths) == "".join(f"signed off {path}\n" for path in paths)
+assert not list(show.glob("*.suggestions"))
+verdict = f'news: "shivon" -> "Siobhan": votes {third}, for {third}, against {against}, withheld\n'
+assert run("report", "--report") == verdict
+assert run("reopening", "--reopen", *paths) == "".join(f"reopened {path}\n" for path in paths)
+assert len(list(show.glob("*.suggestions"))) == EPISODES
 
 
 def offered():
@@ -105,3 +115,4 @@ run("awkward files")
 for name, text in awkward.items():
     (show / name).write_text(" ".join(misheard(text.split(" "), 0.01)))
 run("awkward edits")
+run("awkward sign-offs", "--sign-off", *(show / name for name in awkward))

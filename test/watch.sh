@@ -22,7 +22,7 @@ fixed() { echo "here is John with all of the news in part $1"; }
 mkdir shows
 "$PROGRAM" shows --votes 1 --settle 100ms 2> log &
 watcher=$!
-trap 'kill $watcher 2> /dev/null || true' EXIT
+trap 'kill -KILL $watcher 2> /dev/null || true' EXIT
 wait_for grep -q watching log
 
 # A whole show arrives.
@@ -78,6 +78,27 @@ wait_for grep -q 'monday.txt": \(edited\|regenerated\)' log
 test "$(grep -c 'monday.txt": moved' log)" = 1
 has_votes 4
 exec 3>&-
+
+# Several editors sign off at once, and a report straight afterward has them all.
+report() { "$PROGRAM" shows --votes 1 --report | grep -F '"John"' | cut -d: -f3; }
+editors=
+for name in 1 2 3 final; do
+  "$PROGRAM" shows --sign-off shows/news/$name.txt &
+  editors="$editors $!"
+done
+for editor in $editors; do wait $editor; done
+test "$(report)" = ' votes 4, for 3, against 1, offered'
+test ! -e shows/news/1.txt.suggestions
+
+# The watcher is held up while a version is signed off, and a machine then writes over it.
+kill -STOP $watcher
+"$PROGRAM" shows --reopen shows/news/1.txt
+"$PROGRAM" shows --sign-off shows/news/monday.txt
+echo 'a later run heard nothing like that' > shows/news/monday.txt
+kill -CONT $watcher
+wait_for grep -q 'monday.txt": signed off' log
+wait_for grep -qs "$(sha256sum < shows/news/monday.txt | cut -d' ' -f1)" shows/news/monday.txt.suggestions
+test "$(report)" = ' votes 4, for 2, against 1, offered'
 
 kill -TERM $watcher
 status=0
