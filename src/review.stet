@@ -108,21 +108,32 @@ pub fn Store.signed_off_versions(self, show: Str) -> Map<Text, VersionId> {
   signed
 }
 
-// Counts each correction's places in a transcript's latest version.
-pub fn Store.places_in(self, folder: io.Folder, name: Str, corrections: [Change]) -> List<Places> {
-  (summary, format) = (@summaries[name], format_of(name))
-  draft = load(folder, summary.number).history.draft
-  left =
-    suggestions.count_places(words.spoken_in(draft.latest, format), corrections, @typed_in(name))
+// Whether one of these has been made in the transcript, or came with it.
+pub fn Store.has_any_edit(self, name: Str, wanted: Set<Change>) -> Bool {
+  summary = @summaries[name]
+  summary.own.any(it => wanted.has(it)) or summary.borrowed.any(it => wanted.has(it))
+}
+
+// Returns each correction's places in a transcript's latest version, and that version's words.
+pub fn Store.places_in(
+  self,
+  folder: io.Folder,
+  name: Str,
+  corrections: [Change],
+) -> (List<Places>, List<words.Word>) {
+  (draft, format) = (load(folder, @summaries[name].number).history.draft, format_of(name))
+  spoken = words.spoken_in(draft.latest, format)
+  left = suggestions.count_places(spoken, corrections, @typed_in(name))
 
   // Comparing the versions is slow, and a new correction has been made in few transcripts.
-  edits = Set.of(summary.own + summary.borrowed)
-  made = if corrections.any(it => edits.has(it)) { draft.places(format) } else { Map() }
-  List.filled_by(corrections.size, at => Places {
+  made = if @has_any_edit(name, Set.of(corrections)) { draft.places(format) } else { Map() }
+  places = List.filled_by(corrections.size, at => Places {
     correction: corrections[at],
     made: made.get(corrections[at]) else 0,
     left: left[at],
   })
+
+  (places, spoken)
 }
 
 // `stances` has those of each of the show's signed-off transcripts.

@@ -1,19 +1,29 @@
 // Remembers the stances of a show's signed-off transcripts. Working those out means reading a
-// transcript's history, so each version is weighed just once for each correction.
+// transcript's history, so each version is weighed just once for each correction, and only read
+// again for one that it may have a place for.
 import io
+import unicode
 import ./changes { Change }
 import ./store { Store, VersionId }
 import ./verdicts { Stances, Verdict }
 import ./votes { Lesson }
+import ./words { Word }
 
 pub type Scales {
   // Every correction that has had enough votes in this run, in the order that they got them.
   corrections: List<Change> = [],
   weighings: Map<Text, Weighing> = Map(),
+  // Every word of the transcripts that were weighed, in lower case.
+  word_numbers: Map<Text, u32> = Map(),
 }
 
 // A version's stances on the first `count` corrections.
-data Weighing { version: VersionId, count: Size = 0, stances: Stances = Stances {} }
+data Weighing {
+  version: VersionId,
+  count: Size = 0,
+  stances: Stances = Stances {},
+  vocabulary: List<u32>? = none,  // The numbers of its words, in order, once it has been read.
+}
 
 pub fn Scales.new() -> Scales { Scales {} }
 
@@ -31,11 +41,39 @@ pub fn Scales.prepare(edit self, histories: Store, show: Str, lessons: [Lesson])
 }
 
 pub fn Scales.weigh(edit self, histories: Store, folder: io.Folder, name: Str) {
+  fresh = copy @corrections[@weighings[name].count..]
+  @weighings[name].count = @corrections.size
+  if @weighings[name].vocabulary is some(vocabulary)
+      and not fresh.any(correction => @has_words(vocabulary, correction.from))
+      and not histories.has_any_edit(name, Set.of(fresh)) {
+    return
+  }
+
+  (places, spoken) = histories.places_in(folder, name, fresh)
+  found = verdicts.stances(places)
   edit weighing = @weighings[name]
-  found = verdicts.stances(histories.places_in(folder, name, @corrections[weighing.count..]))
   weighing.stances.favored.extend(found.favored)
   weighing.stances.opposed.extend(found.opposed)
-  weighing.count = @corrections.size
+  if weighing.vocabulary is none {
+    weighing.vocabulary = number_words(edit @word_numbers, spoken)
+  }
+}
+
+fn number_words(edit numbers: Map<Text, u32>, spoken: [Word]) -> List<u32> {
+  var found = List<u32>()
+  for word in Set.of(spoken.map(word => word.text)) {
+    next = u32(numbers.size)
+    found.push(numbers.get_or_insert(unicode.lower(word), next))
+  }
+
+  found.sorted()
+}
+
+fn Scales.has_words(self, vocabulary: [u32], phrase: [Text]) -> Bool {
+  phrase.all(word => {
+    number = @word_numbers.get(word) else return false
+    vocabulary.get(vocabulary.partition_point(it => it < number)) == number
+  })
 }
 
 pub fn Scales.judge(self, histories: Store, show: Str, lessons: [Lesson]) -> List<Verdict> {

@@ -31,3 +31,32 @@ test "a signed-off transcript is weighed again for a new version or a new lesson
   histories.mark(folder, "news/2.txt", :reopen)
   expect scales.sum_up(histories, folder, [john, their]) == "0: +0 -0, +1 -0"
 }
+
+table Said  | text: Str {
+  a         | "a"
+  capital_a | "A"
+  b         | "b"
+  c         | "c"
+}
+
+type Phrase = List<Said> where 1 <= it.size <= 2
+type Lessons = List<(Phrase, Said)> where it.size <= 6
+
+test "lessons that come one at a time are judged as if they'd come together" (
+  saves: [[Said; 5]; 2],
+  drawn: Lessons,
+) {
+  folder = io.Folder.open_or_create("shows")
+  var histories = Store.open(folder), scales = Scales.new(), lessons = List<Lesson>()
+  texts = saves.map(save => "x " + save.map(it => it.text).join(" ") + " y z w v")
+  histories.add(folder, "news/1.txt", texts[0])
+  _ = histories.update(folder, "news/1.txt", texts[1])
+  histories.mark(folder, "news/1.txt", :sign_off)
+  for (from, to) in drawn {
+    correction = Change { from: from.map(it => it.text.lower_ascii()), to: [to.text] }
+    lessons.push_unique(Lesson { correction, episodes: Set() })
+    var afresh = Scales.new()
+    expect scales.sum_up(histories, folder, lessons)[1..]
+      == afresh.sum_up(histories, folder, lessons)[1..]
+  }
+}
