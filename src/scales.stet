@@ -13,7 +13,7 @@ pub type Scales {
   // Every correction that has had enough votes in this run, in the order that they got them.
   corrections: List<Change> = [],
   weighings: Map<Text, Weighing> = Map(),
-  // Every word of the transcripts that were weighed, in lower case.
+  // Every word of the transcripts that were weighed. It has one number, whatever its capitals.
   word_numbers: Map<Text, u32> = Map(),
 }
 
@@ -61,12 +61,21 @@ pub fn Scales.weigh(edit self, histories: Store, folder: io.Folder, name: Str) {
 
 fn number_words(edit numbers: Map<Text, u32>, spoken: [Word]) -> List<u32> {
   var found = List<u32>()
-  for word in Set.of(spoken.map(word => word.text)) {
+  for word in spoken {
+    if numbers.get(word.text) is some(number) {
+      found.push(number)
+      continue
+    }
+
     next = u32(numbers.size)
-    found.push(numbers.get_or_insert(unicode.lower(word), next))
+    number = numbers.get_or_insert(unicode.lower(word.text), next)
+    numbers[word.text] = number
+    found.push(number)
   }
 
-  found.sorted()
+  found.sort_by_int(number => Int(number))
+  found.dedup()
+  copy found[..]  // That leaves the spare room behind.
 }
 
 fn Scales.has_words(self, vocabulary: [u32], phrase: [Text]) -> Bool {
