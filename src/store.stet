@@ -254,17 +254,20 @@ pub fn Store.absorb(edit self, folder: io.Folder, from: Str, into: Str) {
   claim if succeeds { @draft_of(from) is none }
 
   (moved, kept) = (@summaries[from], @summaries[into])
-  if moved.differs_from_machine() {
-    is_same_episode = moved.source == kept.number or moved.machine.matches(kept.machine)
-    source = if is_same_episode { kept.source } else { moved.source }
-    var updated = load(folder, kept.number).history
-    updated.absorb(load(folder, moved.number).history.draft, format_of(into), is_same_episode)
+  if moved.differs_from_machine() or moved.is_signed_off {
+    var updated = load(folder, kept.number).history, source = kept.source
+    working_copy = load(folder, moved.number).history.draft
+    if moved.differs_from_machine() {
+      is_same_episode = moved.source == kept.number or moved.machine.matches(kept.machine)
+      if not is_same_episode { source = moved.source }
+      updated.absorb(working_copy, format_of(into), is_same_episode)
+    } else {
+      _ = updated.record(working_copy.latest, format_of(into))
+    }
+
     if moved.is_signed_off { updated.mark(:sign_off) }
     undone = @undone_in(into, updated)
     @save(folder, kept.number, Record { name: into, history: updated, source, undone })
-  } else if moved.is_signed_off {
-    _ = @update(folder, into, load(folder, moved.number).history.draft.latest)
-    @mark(folder, into, :sign_off)
   }
 
   @forget(folder, from)

@@ -70,6 +70,10 @@ fn find_suggestions(spoken: [Word], lessons: [Lesson], typed: Set<Int>) -> List<
 }
 
 fn is_left(spoken: [Word], start: Size, correction: Change, typed: Set<Int>) -> Bool {
+  claim result
+    == (not is_inside_fix(spoken, start, correction)
+      and are_untyped(start, correction.from.size, typed))
+
   not is_already_made(spoken, start, correction)
     and every at in start..start + correction.from.size { not typed.has(at) }
 }
@@ -186,7 +190,13 @@ spec fn applies(place: Suggestion, spoken: [Word], lessons: [Lesson], typed: Set
   place.word + correction.from.size <= spoken.size
     and (every at, word in correction.from { word == unicode.lower(spoken[place.word + at].text) })
     and not is_inside_fix(spoken, place.word, correction)
-    and every at in typed { at < place.word or at >= place.word + correction.from.size }
+    and are_untyped(place.word, correction.from.size, typed)
+}
+
+spec fn are_untyped(start: Int, count: Int, typed: Set<Int>) -> Bool {
+  every at: Int {
+    if typed.has(at) { at < start or at >= start + count }
+  }
 }
 
 // The phrase at `start` is within words that are exactly the correction's new ones.
