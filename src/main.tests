@@ -628,3 +628,29 @@ test "a season is edited, signed off, regenerated and reopened" with scenarios {
       == "1.txt [2:5: 2:21:], 3.txt [1:57:], 4.txt [1:11: 1:40:], 5.txt [], export.srt [3:39: 3:55:]"
   })
 }
+
+test "requests and a handover that a pass has in hand survive a kill, a power cut or a failing disk"
+    with scenarios {
+  with_library(() => {
+    expect command_line("--sign-off shows/news/3.txt").exit_code == 0
+    remove_file("shows/news/3.txt")
+    save("news/final.srt", srt_cue + machine(3))
+
+    // Commands have left these beside a watcher, and a machine has since written over one.
+    fix([1, 2])
+    folder = io.Folder.open_to_edit("shows")
+    for (action, episode) in [(requests.Action.sign_off, 1), (:sign_off, 2), (:reopen, 2)] {
+      versions = Map.of_pairs([("news/{episode}.txt", Frozen.of(fixed(episode)))])
+      requests.add(folder, requests.Request { action, versions })
+    }
+
+    save("news/1.txt", regenerated)
+    simulate(() => { _ = run_command(command) })
+
+    _ = pass()
+    expect suggested("news/1.txt") == nothing and suggested("news/2.txt") == nothing
+    expect suggested("news/final.srt") is none
+    fix([1])
+    expect_output("--report", [`news: "jon" -> "John": votes 2, for 1, against 1, offered`])
+  })
+}
