@@ -36,10 +36,11 @@
 - A sign-off survives restarts, later edits, rewrapping and renames. A regeneration of that transcript ends it, as does the machine adding words. A copy doesn't start with one.
 - When overwritten work comes back, so does its sign-off, unless the episode was reopened meanwhile, through that transcript or one with the overwritten machine's words.
 - A removed transcript's sign-off passes to the copies that have just its words, then or later, and stays with its last version until there is one.
-- A transcript that's moved over another brings its sign-off. The other's lasts only if the result is an edit of the same machine's version.
+- A transcript that's moved over another brings its sign-off. The other's lasts just as it would through a save of that file's first version, or, if the file came with edits, only if they're edits of the same machine's words.
 - Reopening ends every sign-off in the episode.
 - A version that's named in a command is learned from at once, as a save of its own. So is an unsettled save that's a new copy, or the original of a named one.
 - A FILE may be reached through linked folders, but can't be a link itself. A command that refuses a FILE doesn't catch up.
+- Beside a watcher, a report waits for the pass in hand, and for every sign-off and reopening that's been printed.
 
 ### For and against
 - In a signed-off transcript's latest version, a correction has places where it's been made, including those that a copy came with, and places left, where it would be suggested if it were offered.
@@ -69,11 +70,11 @@
 ### Files
 - Transcripts at the top of the folder make up one more show. Hidden names and symbolic links are passed over.
 - Votes outlive a transcript's removal. They stay under its old name, so they don't follow a show that's renamed later.
-- A new file under an old name, such as today.txt, counts as a regeneration, unless it's a copy. The earlier episode loses the votes that no copy took over if it was removed, or if it was renamed and no pass came in between, as when episodes are renumbered.
+- A new file under an old name, such as today.txt, counts as a regeneration, unless it's a copy. The earlier episode loses the votes and the sign-off that no copy took over if it was removed, or if it was renamed and no pass came in between, as when episodes are renumbered.
 - A renamed transcript keeps its history, and its votes go to the show that it's now in. It's recognized if the watcher saw the rename, or if its text is just that of a transcript that has gone, and only if its old name isn't in use again by the next pass. If several have gone with that text, one with the same file name is chosen, or else an edited one.
 - A transcript that's moved over another gives up its own votes. Its first version counts as a save of the other, and its edits stay edits, however many there are. One that came with edits brings its machine's version along.
 - A move may be a copy and a later removal. So a transcript that has gone is merged with one in its show and format that has just its edited text, or has made all of its corrections to the same machine's version. That waits while a new file of the same size can't be read, and one that's signed off is only merged with one that has its text.
 - An unreviewed transcript has a suggestions file even when there's nothing to suggest. Any file named TRANSCRIPT.suggestions belongs to the program, which rewrites or removes it.
 - A transcript that can't be read, or is still open for writing, is logged, keeps its votes and has no suggestions file. For another user's file, a writer that pauses for over a minute is taken to have finished.
 - The watcher also looks every minute, to retry what failed and to find changes that had no event.
-- The program stops if a history can't be read or saved, if the folder is moved away, or if another watcher is using it. A run that starts while a command or `--once` is catching up waits for that to finish.
+- The program stops if a history or a command's request can't be read or saved, if the folder is moved away, or if another watcher is using it. A run that starts while a command or `--once` is catching up waits for that to finish.

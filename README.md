@@ -1,16 +1,19 @@
 # transcript-fixes
-Watches a folder of podcast transcripts on Linux, notices when editors make the same correction in several episodes of a show, and suggests it for the episodes that nobody has reviewed yet.
+Watches a folder of podcast transcripts on Linux, notices when editors make the same correction in several episodes of a show, and suggests it for the episodes that nobody has signed off yet. It stops suggesting one that editors mostly leave alone.
 
 ## Running it
 Build it with `stet build`, which writes tmp/main.
 
-    tmp/main FOLDER [--votes N] [--settle DURATION] [--once]
+    tmp/main FOLDER [--votes N] [--settle DURATION] [--once | --sign-off FILE... | --reopen FILE... | --report]
 
 | Option | Default | Meaning |
 |-|-|-|
 | `--votes N` | 3 | How many episodes have to make a correction before it's suggested |
 | `--settle DURATION` | 2s | How long a transcript has to be left alone before it's read |
 | `--once` | | Catch up and exit, instead of watching |
+| `--sign-off FILE...` | | Mark these transcripts finished, as they are on disk now |
+| `--reopen FILE...` | | End every sign-off in their episodes |
+| `--report` | | List the corrections that have enough votes |
 
 Each folder in FOLDER is a show. Its transcripts are UTF-8 `.srt`, `.vtt` or `.txt` files, at any depth. The first version that the program sees counts as the machine's, so start it before the editors do. To try it:
 
@@ -26,39 +29,55 @@ That prints the line and column of each suggestion:
     # Suggestions for the version with SHA-256 6719159542f818756140fe1da06efa4392291ddffa6ff67d23ea266dd61365df
     1:20: "cooper netties" -> "Kubernetes" (3 episodes)
 
-While it's watching, a suggestions file goes as soon as its transcript changes, and comes back once the save has settled, unless the episode is now reviewed. While it's stopped, the checksum tells whether the file is still current.
+While it's watching, a suggestions file goes as soon as its transcript changes, and comes back once the save has settled. There's none while its episode is signed off. While the program is stopped, the checksum tells whether the file is still current.
 
-It logs to standard error, and keeps what it has learned in FOLDER/.transcript-fixes, which is about twice the size of the transcripts. It exits with 1 if it can't go on, or if `--once` had to skip a file, and with 2 for a wrong command line. NOTES.md has the finer rules, such as what counts as reviewed or regenerated.
+    tmp/main tmp/shows --sign-off tmp/shows/news/[14].txt
+    tmp/main tmp/shows --report
+
+The report says how many signed-off episodes are for each correction, and how many left it in more places than they made it:
+
+    news: "cooper netties" -> "Kubernetes": votes 3, for 1, against 1, offered
+
+A correction is `withheld` while at least `--votes` episodes are against it, and they outnumber those for it. The three commands work beside a watcher, and otherwise catch up, as `--once` does. Give them the watcher's `--votes`.
+
+It logs to standard error, and keeps what it has learned in FOLDER/.transcript-fixes, which is about twice the size of the transcripts. It exits with 1 if it can't go on, if `--once` had to skip a file, or if a FILE isn't a readable transcript with words, and with 2 for a wrong command line. NOTES.md has the finer rules, such as how long a sign-off lasts, or what counts as regenerated.
 
 Copies of a transcript in one show are one episode, whatever their names and formats, and a fix can be undone in a converted file.
 
 ## Limits
-- A rerun that changes under about 5% of an untimed .txt file is taken for editing, and a heavier edit in one save is taken for a rerun.
+- A rerun that changes under about 5% of an untimed .txt file is taken for editing, and a heavier edit in one save is taken for a rerun. What's taken for editing keeps a sign-off, and so do words that a machine adds to an edited transcript.
 - A file that's first seen with other words, under another name, is another episode, unless its rename was seen.
 - Two watchers can't share a folder, even if one watches only part of it. A second one on the same folder is refused, but one on a part of it isn't noticed, and they keep rewriting each other's suggestions.
+- Commands have to be run as the watcher's user, since FOLDER/.transcript-fixes is private.
+- A report reads every history, which takes as long as starting. Meanwhile a watcher removes stale suggestions, but writes no new ones.
 
 ## What's proved
 The numbers are those of the rules in NOTES.md. Apart from the first, the proofs are about calls that return, and don't rule out a panic.
 
-- **Transcripts aren't altered (1).** It only saves or removes files whose names end in `.history` or `.suggestions`. Its only other changes to the disk are to make folders, lock and sync. What happens when one of those names is a link is only tested.
+- **Transcripts aren't altered (1).** It only saves or removes files whose names end in `.history`, `.request` or `.suggestions`. Its only other changes to the disk are to make folders, lock and sync. What happens when one of those names is a link is only tested.
 - **Corrections are real.** Each one is a place where the machine's version has the old words and the latest has the new ones, with an unchanged word or the transcript's edge on each side. There are no changes just when the words are the same, apart from the capital that starts a sentence. That a change is as short as it could be, and so that undoing one among several takes back just that one, is only tested.
-- **Votes are counted from the histories (2, 6).** Whenever a suggestions file is saved, it's made from exactly the corrections that count in the histories of enough episodes of that show, with one vote for each episode. A save only gives a history the text that was just read from its transcript. Telling a rename from a new episode, merging a working copy's history into its original's, and that a history reads back as it was saved, are only tested.
+- **Votes are counted from the histories (2, 6).** Whenever a suggestions file is saved, it's made from exactly the corrections that count in the histories of enough episodes of that show, with one vote for each episode, less those that are marked as withheld. A save only gives a history the text that was just read from its transcript, or one that the pass has set aside for it because of a command. That it sets the right one aside, telling a rename from a new episode, merging a working copy's history into its original's, and that a history reads back as it was saved, are only tested.
 - **Episodes (2).** Transcripts are one episode just when a chain joins them, in which each has the same path as the next without its extension, or is in the same show with a matching fingerprint of its machine's words. That fingerprints match just when the words do is only tested.
 - **Copies (2, 3).** A new transcript that's taken for a copy starts with the machine's words of the history that was loaded for its original, and with no vote. Nothing counts in a transcript but its edits, and they all do unless they're marked as borrowed. Finding the original, keeping those marks right through later saves, and handing over a removed transcript's votes, are only tested.
 - **Undoing (3).** An edit is always measured against a machine's version, and saving the same text again changes nothing. Saving the machine's words again, in any layout, leaves that transcript no corrections.
 - **Regeneration (4).** A version that's taken for one has no votes, and becomes the machine's version. A save that's over the thresholds is never taken for an edit of the version before it, and that version is kept if it was edited. A working copy's saves are judged one at a time, and not again when it's moved. Counting the words that were kept, and the threshold for new cue lengths, are only tested.
 - **Overwritten work.** A save that would be an ordinary edit of the kept version, with under 10 different changes and one of its corrections, is never taken for the machine's, unless it has the words of the machine's current version. Only such a save, or the exact text, brings the kept version back.
-- **Suggestions (5).** A file is made from the text that was just read from its transcript, and has that text's checksum. It has one line for each place that has a learned phrase and doesn't have its fix yet, and no other suggestion. The line has that place's words, fix and votes, and the position that the reader gave its first word. That those positions are right, and the order of the lines, are only tested.
+- **Suggestions (5).** A file is made from the text that was just read from its transcript, and has that text's checksum. It has one line for each place that has an offered phrase, doesn't have its fix yet, and has no word that's marked as typed, and no other suggestion. The line has that place's words, fix and votes, and the position that the reader gave its first word. A comparison marks just the words in the runs that differ. That those positions are right, that the marks kept for a transcript are its latest version's, and the order of the lines, are only tested.
+- **Sign-offs (8).** A request only signs off transcripts that it names, once their latest versions have the checksums of the texts that it holds. A save that's taken for an edit keeps the sign-off, and restored work gets the one that was kept with it. One that's taken for the machine's isn't signed off, unless it has the words of the version that's kept as signed off unedited. A transcript is reviewed just when one in its episode is signed off. What's kept when a version is overwritten, what a reopening reaches, and carrying a sign-off through moves and removals, are only tested.
+- **Commands (9).** `--sign-off` and `--reopen` print nothing to standard output until a durable save of a request has succeeded. That a later pass carries it out, whatever stops in between, is only tested.
+- **For and against (10).** Only an episode with a signed-off transcript counts, once and on one side. Given the counts of places, a transcript's side, an episode's side and whether a correction is withheld follow the rules. Signing off or reopening saves a history with the versions that it was loaded with. Counting the places, keeping the sides up to date, that no later vote depends on a sign-off, and the report's text, are only tested.
 - **Layout (7).** Two versions have the same words if their speech has the same runs of text between spaces and line breaks, whatever their cue numbers, timings and free-standing timestamps. Saving one over the other leaves its corrections as they were. Finding where lines end, recognizing a timing or a timestamp, taking out markup and `\N`, splitting those runs into words, and wrapping at a hyphen are only tested.
 
 The comparison uses a diff library. That its matches are in order and in range is checked on every call.
 
 ## What's only tested
-Besides what's named above, all that touches the system: noticing a save, which episodes get a suggestions file, rewriting or removing one that has gone stale, and recovery from a kill, a power cut or a failing disk. Generated runs of edits, retimings, regenerations, renames, working copies, backups, conversions, removals and restarts are compared with simple models, and another test puts saves between any two steps of a pass.
+Besides what's named above, all that touches the system: noticing a save, commands taking turns with a watcher, which episodes get a suggestions file, rewriting or removing one that has gone stale, and recovery from a kill, a power cut or a failing disk. Generated runs of edits, retimings, regenerations, renames, working copies, backups, conversions, removals, sign-offs, reopenings and restarts are compared with simple models, and another test puts saves between any two steps of a pass.
 
 Recognizing a regeneration is a heuristic. It's tested at its thresholds and on made-up episodes, but not on a real recognizer's output.
 
 With 3,000 hour-long episodes in one show, it started in 11 s. Once a third of them had been converted, it used 230 MB. Bringing 2,000 suggestions files up to date after a save took 5 s.
+
+On a machine that was half as fast, signing nearly all of them off in one command took 90 s and 540 MB. It then started in 35 s, against 25 s before, and a watcher acted on a sign-off or a save in under half a second. A newly learned correction took as little, unless most of the episodes had its words, which took 12 s.
 
 | In src/ | What it has |
 |-|-|
@@ -66,6 +85,8 @@ With 3,000 hour-long episodes in one show, it started in 11 s. Once a third of t
 | wording, episodes | A fingerprint of a version's words, and which transcripts are one episode |
 | regeneration, history | What a new version is, and what's remembered of it |
 | votes, suggestions | What a show has learned, and where it applies |
-| layout, store, handover | File names, the saved histories, and what a removed transcript leaves to its copies |
-| library | One pass over the folder |
+| verdicts, scales, report | What signed-off episodes say of each correction, a cache of that, and the report's text |
+| layout, store, handover, review | File names, the saved histories, what a removed transcript leaves to its copies, and sign-offs |
+| library, obeying | One pass over the folder, and the requests that it carries out |
+| commands, requests, locks | The runs that end by themselves, what they leave for a pass, and how they take turns with a watcher |
 | watcher, moves, main | The event loop, renames, options and signals |
