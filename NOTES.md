@@ -1,9 +1,8 @@
 # Notes
 
 ## Open questions
-- **Is a sign-off with no edits "work" that can come back?** Here it is. If a transcript that was signed off unedited is overwritten, and a later machine's version has just its words, that's signed off again. It's kept apart from the last edited version, so no vote depends on it.
-- **Can a transcript be signed off while it's open for writing?** Here it can't, since it may be half a save. The command names it and exits with 1, as it does if the transcript changes while the command waits for another to finish.
-- **What does "only logging files that it skips" leave out?** Here a command's catching up logs nothing but the files that it skips, and those don't change its exit code.
+- **Does "either spelling" include one that has no votes?** Here it does. If editors have only typed "the Times" for "times", a place that says "The Times" gets no suggestion and isn't counted as left. A fix that a copy came with counts as made in either spelling too.
+- **Should the Turkish İ and ı be joined with i and I?** Here they aren't, since "Izmir" and "İzmir" would both be the capital spelling of "izmir". Two first letters are joined only if each is the other's one other case in Unicode, so ß isn't either.
 
 ## Rules that must always hold
 1. My transcripts are never altered.
@@ -16,6 +15,8 @@
 8. A sign-off covers only the version that I signed and later edits of it, never a machine's later text, even if that arrives before the watcher next looks.
 9. Once a command has printed its line, no kill or restart loses that sign-off or reopening.
 10. Only signed-off episodes count for or against a correction, each at most once, and neither signing off nor reopening changes a vote.
+11. I'm only offered a spelling that an editor typed in that show, and that still has a vote.
+12. No place is offered both spellings of one correction.
 
 ## Other rules
 ### Words and corrections
@@ -25,21 +26,33 @@
 - A subtitle tag may be wrapped. One that has a space in it has to start with a name and be at most 200 bytes, or it's read as speech. A cue's times may be negative.
 - In a .txt file, anything like 1:02, 00:01:02.500, 00;01;02;12, 62.5s, 1m02s, 1h01m02s or [62.5] is a timestamp, even if it was spoken, or is joined to a word by a hyphen, as in pre-9:00. So 10:30-slot is a time and "slot", even on one line. The one exception is a time before "-ish", which is a word however it's wrapped. A bare 62.5 or 62s is a word.
 - A correction replaces one to four words with one to four. Insertions, deletions and longer rewrites teach nothing.
-- A fix is the whole run of changed words, as it was typed. So deleting the "um" before a fixed "Jon" turns its vote into one for "um Jon" -> "John", and "Kubectl" at the start of a sentence is a rival to "kubectl". Naming "Speaker 1" in a .txt file is a fix.
+- A fix is the whole run of changed words, as it was typed. So deleting the "um" before a fixed "Jon" turns its vote into one for "um Jon" -> "John". Naming "Speaker 1" in a .txt file is a fix.
 - No suggestion covers a word that editors changed or added in that transcript, or in its original before it was copied. A phrase that a deletion has only closed up is still suggested.
 - A change of capitals is a correction, except for the capital that starts a sentence. The misheard phrase matches whatever its capitals.
 - A vote stays until the correction is undone, or joined to a change beside it, in every place, and in every transcript of the episode that it counts in.
-- Rival corrections for one place are all listed, with the most votes first.
+- Rival corrections for one place are all listed, with the most votes first, and then by their usual spellings.
+
+### Spellings
+- Within a show, two fixes for one misheard phrase are spellings of one correction if they differ only in whether their first character is a capital. Fixes that only change capitals, such as "apple" to "Apple", are never joined.
+- Their votes count together. An episode that has both gives each spelling a vote, and the correction just one.
+- The usual spelling is the one with more votes, or the small letter on a tie. The report has one line for the correction, in that spelling.
+- A place gets one suggestion for it: the capital spelling at a sentence's start, and otherwise the usual one. While only one spelling has votes, it's suggested as typed.
+- A sentence starts at a transcript's first word, and after a full stop, an ellipsis, "!", "?" or ":".
+- A place that already has either spelling gets no suggestion. For and against, a place that was fixed in either counts as made.
+- Undoing a correction in either spelling takes back the vote of a removed transcript with the same machine's words. Otherwise, the rules for recognizing overwritten work, copies and moves compare fixes as they were typed.
 
 ### Signing off
 - An episode is reviewed while any of its transcripts is signed off, edited or not, even one that has gone. Until then, they all have suggestions files.
 - A sign-off survives restarts, later edits, rewrapping and renames. A regeneration of that transcript ends it, as does the machine adding words. A copy doesn't start with one.
 - When overwritten work comes back, so does its sign-off, unless the episode was reopened meanwhile, through that transcript or one with the overwritten machine's words.
+- A sign-off with no edits comes back too, if a later machine's version has just its words. No vote depends on that.
 - A removed transcript's sign-off passes to the copies that have just its words, then or later, and stays with its last version until there is one.
 - A transcript that's moved over another brings its sign-off. The other's lasts just as it would through a save of that file's first version, or, if the file came with edits, only if they're edits of the same machine's words.
 - Reopening ends every sign-off in the episode.
 - A version that's named in a command is learned from at once, as a save of its own. So is an unsettled save that's a new copy, or the original of a named one.
 - A FILE may be reached through linked folders, but can't be a link itself. A command that refuses a FILE doesn't catch up.
+- A FILE that's open for writing may be half a save, so the command names it and exits with 1, as it does if the FILE changes while the command waits for another to finish.
+- A command's catching up logs nothing but the files that it skips, and those don't change its exit code.
 - Beside a watcher, a report waits for the pass in hand, and for every sign-off and reopening that's been printed.
 
 ### For and against
