@@ -20,6 +20,37 @@ pub fn Change.is_correction(self) -> Bool {
   1 <= @from.size <= max_phrase_words and 1 <= @to.size <= max_phrase_words
 }
 
+// The same correction, with or without a capital first letter: "Podcast" for "podcast", and back. A
+// fix that only changes capitals has no other spelling.
+pub fn Change.other_spelling(self) -> Change? {
+  other = try @with_initial_flipped()
+
+  // A few letters don't flip back: İ gives i, whose capital is I.
+  if other.with_initial_flipped() != self or other.is_capital() == @is_capital() { return none }
+  if @only_changes_capitals() or other.only_changes_capitals() { none } else { other }
+}
+
+pub fn Change.spellings(self) -> List<Change> {
+  if @other_spelling() is some(other) { [self, other] } else { [self] }
+}
+
+// Whether the fix starts with a capital.
+pub fn Change.is_capital(self) -> Bool {
+  @initial() is some(initial) and unicode.lower_char(initial) != initial
+}
+
+fn Change.initial(self) -> Char? { (try @to.first()).decode_char(0)?.0 }
+
+fn Change.with_initial_flipped(self) -> Change? {
+  initial = try @initial()
+  flipped = if @is_capital() { unicode.lower_char(initial) } else { unicode.upper_char(initial) }
+  var other = copy self
+  other.to[0] = "{flipped}{@to[0][initial.utf8_size()..]}"
+  other
+}
+
+fn Change.only_changes_capitals(self) -> Bool { @to.map(word => unicode.lower(word)) == @from }
+
 pub fn without_case(word: Word) -> Text { unicode.lower(word.text) }
 
 // A place between words, in both versions.

@@ -33,6 +33,31 @@ test "capitals count in a name, but not at the start of a sentence" {
   expect corrections("ask jon smyth now", "ask Jon Smith now") == ["jon smyth > Jon Smith"]
 }
 
+fn respelled(from: Str, to: Str) -> Text? {
+  change = Change { from: from.words().map(it => copy it), to: to.words().map(it => copy it) }
+  other = try change.other_spelling()
+  expect other.from == change.from and other.other_spelling() == change
+  other.to.join(" ")
+}
+
+test "a fix's other spelling differs in the case of its first character alone" {
+  expect respelled("pod cast", "podcast") == "Podcast"
+  expect respelled("ay claire", "Éclair") == "éclair"
+  expect respelled("get hub", "GitHub") == "gitHub"
+  expect respelled("times", "the Times") == "The Times"
+  expect respelled("x", "ⱥb") == "Ⱥb"  // Those take three bytes and two.
+}
+
+test "a fix that only changes capitals has no other spelling" {
+  for to in ["Apple pie", "apple pie", "apple Pie", "APPLE PIE"] {
+    expect respelled("apple pie", to) is none
+  }
+}
+
+test "a fix has no other spelling unless its first character has a partner of its own" {
+  for to in ["", "3D", ".NET", "東京", "İzmir", "ışık", "ß"] { expect respelled("x", to) is none }
+}
+
 test "punctuation, wrapping and timestamps aren't changes" {
   comparison = compare_texts("[0:01] a well-known, name", "[0:03] a well-\nknown\n[0:04] name!")
   expect comparison.changes.is_empty() and comparison.kept == 3

@@ -108,8 +108,9 @@ pub fn Store.signed_off_versions(self, show: Str) -> Map<Text, VersionId> {
   signed
 }
 
-// Whether one of these has been made in the transcript, or came with it.
-pub fn Store.has_any_edit(self, name: Str, wanted: Set<Change>) -> Bool {
+// Whether one of these has been made in the transcript, or came with it, in either spelling.
+pub fn Store.has_any_edit(self, name: Str, corrections: [Change]) -> Bool {
+  wanted = Set.of(corrections.flat_map(correction => correction.spellings()))
   summary = @summaries[name]
   summary.own.any(it => wanted.has(it)) or summary.borrowed.any(it => wanted.has(it))
 }
@@ -126,10 +127,10 @@ pub fn Store.places_in(
   left = suggestions.count_places(spoken, corrections, @typed_in(name))
 
   // Comparing the versions is slow, and a new correction has been made in few transcripts.
-  made = if @has_any_edit(name, Set.of(corrections)) { draft.places(format) } else { Map() }
+  made = if @has_any_edit(name, corrections) { draft.places(format) } else { Map() }
   places = List.filled_by(corrections.size, at => Places {
     correction: corrections[at],
-    made: made.get(corrections[at]) else 0,
+    made: corrections[at].spellings().sum(spelling => made.get(spelling) else 0),
     left: left[at],
   })
 

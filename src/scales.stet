@@ -45,7 +45,7 @@ pub fn Scales.weigh(edit self, histories: Store, folder: io.Folder, name: Str) {
   @weighings[name].count = @corrections.size
   if @weighings[name].vocabulary is some(vocabulary)
       and not fresh.any(correction => @has_words(vocabulary, correction.from))
-      and not histories.has_any_edit(name, Set.of(fresh)) {
+      and not histories.has_any_edit(name, fresh) {
     return
   }
 

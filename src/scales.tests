@@ -32,6 +32,28 @@ test "a signed-off transcript is weighed again for a new version or a new lesson
   expect scales.sum_up(histories, folder, [john, their]) == "0: +0 -0, +1 -0"
 }
 
+test "a place that was fixed in either spelling counts as made" {
+  folder = io.Folder.open_or_create("shows")
+  var histories = Store.open(folder), scales = Scales.new()
+  for (name, heard, fixed) in [
+    ("news/1.txt", "There cat is in", "Their cat is in"),
+    ("news/2.txt", "There cat, there dog, there or there", "Their cat, their dog, there or there"),
+  ] {
+    histories.add(folder, name, heard)
+    _ = histories.update(folder, name, fixed)
+    histories.mark(folder, name, :sign_off)
+  }
+
+  // Once it has been read, the first is known to lack the misheard word.
+  if each(false, true) {
+    _ = scales.sum_up(histories, folder, [lesson("jon", "John")])
+  }
+
+  for fix in ["their", "Their"] {
+    expect scales.sum_up(histories, folder, [lesson("there", fix)]) == "2: +2 -0"
+  }
+}
+
 table Said  | text: Str {
   a         | "a"
   capital_a | "A"

@@ -61,7 +61,7 @@ pub fn count_places(spoken: [Word], corrections: [Change], typed: Set<Int>) -> L
 
 fn find_suggestions(spoken: [Word], lessons: [Lesson], typed: Set<Int>) -> List<Suggestion> {
   // Every place that has a lesson's misheard phrase, in words that no editor typed, and doesn't
-  // have its fix yet, is listed once. No other place is.
+  // have its fix yet in either spelling, is listed once. No other place is.
   claim every place: Suggestion { result.has(place) == applies(place, spoken, lessons, typed) }
   claim result.all_distinct(place => place)
 
@@ -71,10 +71,11 @@ fn find_suggestions(spoken: [Word], lessons: [Lesson], typed: Set<Int>) -> List<
 
 fn is_left(spoken: [Word], start: Size, correction: Change, typed: Set<Int>) -> Bool {
   claim result
-    == (not is_inside_fix(spoken, start, correction)
+    == (not has_either_spelling(spoken, start, correction)
       and are_untyped(start, correction.from.size, typed))
 
   not is_already_made(spoken, start, correction)
+    and not (correction.other_spelling() is some(other) and is_already_made(spoken, start, other))
     and every at in start..start + correction.from.size { not typed.has(at) }
 }
 
@@ -189,7 +190,7 @@ spec fn applies(place: Suggestion, spoken: [Word], lessons: [Lesson], typed: Set
   correction = lessons[place.lesson].correction
   place.word + correction.from.size <= spoken.size
     and (every at, word in correction.from { word == unicode.lower(spoken[place.word + at].text) })
-    and not is_inside_fix(spoken, place.word, correction)
+    and not has_either_spelling(spoken, place.word, correction)
     and are_untyped(place.word, correction.from.size, typed)
 }
 
@@ -197,6 +198,11 @@ spec fn are_untyped(start: Int, count: Int, typed: Set<Int>) -> Bool {
   every at: Int {
     if typed.has(at) { at < start or at >= start + count }
   }
+}
+
+spec fn has_either_spelling(spoken: [Word], start: Size, correction: Change) -> Bool {
+  is_inside_fix(spoken, start, correction)
+    or (correction.other_spelling() is some(other) and is_inside_fix(spoken, start, other))
 }
 
 // The phrase at `start` is within words that are exactly the correction's new ones.

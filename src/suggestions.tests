@@ -42,6 +42,12 @@ test "text that's already right is left alone" {
     == [`1:12: "who" -> "Dr Who" (3 episodes)`]
 }
 
+test "a place that has either spelling is left alone" {
+  fix = each("the Times", "The Times")
+  expect suggested("The Times, the Times, times", [lesson("times", fix)])
+    == ["1:23: \"times\" -> \"{fix}\" (3 episodes)"]
+}
+
 // The places that are suggested once an editor has turned the machine's version into the latest.
 fn places_after(machine: Str, latest: Str) -> List<Text> {
   typed = changes.compare(words.spoken_in(machine, :plain), words.spoken_in(latest, :plain)).typed
