@@ -523,8 +523,10 @@ test "the report has a show whose transcripts have all gone" with scenarios {
   })
 }
 
-fn expect_output(words: Str, lines: [Str]) {
-  expect command_line(words) == CommandResult { stdout: lines.map(line => "{line}\n").join("") }
+fn expect_output(words: Str, lines: [Str]) { expect_printed("shows --votes 2 {words}", lines) }
+
+fn expect_printed(words: Str, lines: [Str]) {
+  expect run_command(words) == CommandResult { stdout: lines.map(line => "{line}\n").join("") }
 }
 
 // The news episodes that have a suggestions file, each with the places that it lists.
@@ -652,5 +654,99 @@ test "requests and a handover that a pass has in hand survive a kill, a power cu
     expect suggested("news/final.srt") is none
     fix([1])
     expect_output("--report", [`news: "jon" -> "John": votes 2, for 1, against 1, offered`])
+  })
+}
+
+test "two spellings of a fix are voted for, weighed and undone as one" with scenarios {
+  scenarios.run(main, autostart: false, () => {
+    save("news/1.txt", "Hello all. Pod cast fans wrote in this week about the new studio.\n")
+    save("news/2.txt", "We made the pod cast at home this week, with the whole team.\n")
+    save("news/3.txt", "This is a pod cast about the news, and we hope you like it.\n")
+    save("news/4.txt", "Pod cast time again. Thanks for hearing the pod cast with us today.\n")
+    expect_printed("shows --report", [])
+
+    save("news/1.txt", "Hello all. Podcast fans wrote in this week about the new studio.\n")
+    save("news/2.txt", "We made the podcast at home this week, with the whole team.\n")
+    save("news/3.txt", "This is a podcast about the news, and we hope you like it.\n")
+    expect_printed("shows --report", [
+      `news: "pod cast" -> "podcast": votes 3, for 0, against 0, offered`,
+    ])
+    expect suggested("news/4.txt") == """
+      1:1: "Pod cast" -> "Podcast" (3 episodes)
+      1:45: "pod cast" -> "podcast" (3 episodes)
+      """
+
+    expect_printed("shows --sign-off shows/news/1.txt shows/news/2.txt shows/news/4.txt", [
+      `signed off shows/news/1.txt`,
+      `signed off shows/news/2.txt`,
+      `signed off shows/news/4.txt`,
+    ])
+
+    expect_printed("shows --report", [
+      `news: "pod cast" -> "podcast": votes 3, for 2, against 1, offered`,
+    ])
+
+    save("news/3.txt", "This is a pod cast about the news, and we hope you like it.\n")
+    expect_printed("shows --votes 1 --report", [
+      `news: "pod cast" -> "podcast": votes 2, for 2, against 1, offered`,
+    ])
+
+    save("news/2.txt", "We made the pod cast at home this week, with the whole team.\n")
+    expect_printed("shows --votes 1 --report", [
+      `news: "pod cast" -> "Podcast": votes 1, for 1, against 2, withheld`,
+    ])
+  })
+}
+
+test "a show is only offered the spellings that its editors typed" with scenarios {
+  scenarios.run(main, autostart: false, () => {
+    save(
+      "food/1.txt",
+      "Today shivon bakes for us. Ay Claire recipes are up on get hub now, and we thank apple for the loan of a kitchen.\n",
+    )
+    save(
+      "food/2.txt",
+      "We asked shivon for one ay Claire and a slice of Apple pie, and put the notes on get hub for you all.\n",
+    )
+    save(
+      "food/3.txt",
+      "Last week shivon dropped her eye phone in the soup, and we had to start again.\n",
+    )
+    save(
+      "food/4.txt",
+      "Eye phone photos, says shivon. Ay Claire fans want that ay Claire on camera.\n",
+    )
+    save("travel/1.txt", "We are in Paris. Ay Claire shops are on every corner of the old town.\n")
+    expect_printed("shows --votes 1 --report", [])
+
+    save(
+      "food/1.txt",
+      "Today Siobhan bakes for us. Éclair recipes are up on GitHub now, and we thank Apple for the loan of a kitchen.\n",
+    )
+    save(
+      "food/2.txt",
+      "We asked Siobhan for one éclair and a slice of apple pie, and put the notes on Github for you all.\n",
+    )
+    save(
+      "food/3.txt",
+      "Last week siobhan dropped her iPhone in the soup, and we had to start again.\n",
+    )
+    save("travel/1.txt", "We are in Paris. Éclair shops are on every corner of the old town.\n")
+    expect_printed("shows --votes 1 --report", [
+      `food: "shivon" -> "Siobhan": votes 3, for 0, against 0, offered`,
+      `food: "ay claire" -> "éclair": votes 2, for 0, against 0, offered`,
+      `food: "apple" -> "Apple": votes 1, for 0, against 0, offered`,
+      `food: "apple" -> "apple": votes 1, for 0, against 0, offered`,
+      `food: "eye phone" -> "iPhone": votes 1, for 0, against 0, offered`,
+      `food: "get hub" -> "GitHub": votes 1, for 0, against 0, offered`,
+      `food: "get hub" -> "Github": votes 1, for 0, against 0, offered`,
+      `travel: "ay claire" -> "Éclair": votes 1, for 0, against 0, offered`,
+    ])
+    expect suggested("food/4.txt") == """
+      1:1: "Eye phone" -> "iPhone" (1 episode)
+      1:24: "shivon" -> "Siobhan" (3 episodes)
+      1:32: "Ay Claire" -> "Éclair" (2 episodes)
+      1:57: "ay Claire" -> "éclair" (2 episodes)
+      """
   })
 }

@@ -463,6 +463,11 @@ spec fn Store.has_made(self, grouped: Episodes, episode: Text, correction: Chang
   }
 }
 
+spec fn Store.has_made_either(self, grouped: Episodes, episode: Text, correction: Change) -> Bool {
+  @has_made(grouped, episode, correction)
+    or (correction.other_spelling() is some(other) and @has_made(grouped, episode, other))
+}
+
 pub spec fn Store.teaches(self, lessons: [Lesson], show: Str, min_votes: Int) -> Bool {
   opaque
   any grouped: Episodes {
@@ -470,20 +475,30 @@ pub spec fn Store.teaches(self, lessons: [Lesson], show: Str, min_votes: Int) ->
   }
 }
 
-// These are just the corrections that enough separate episodes have made, once each, and each one's
-// votes are just those episodes.
+// These are just the corrections that enough separate episodes have made in either spelling, once
+// each, and each one's votes are just those episodes. Every spelling that they offer has a vote.
 spec fn Store.episodes_teach(self, grouped: Episodes, lessons: [Lesson], min_votes: Int) -> Bool {
   (every lesson in lessons { lesson.episodes.size >= min_votes })
     and (every lesson in lessons {
       every episode: Text {
-        lesson.episodes.has(episode) == @has_made(grouped, episode, lesson.correction)
+        lesson.episodes.has(episode) == @has_made_either(grouped, episode, lesson.correction)
+      }
+    })
+    and (every lesson in lessons {
+      every spelling: Change {
+        if lesson.offers(spelling) {
+          any episode: Text { @has_made(grouped, episode, spelling) }
+        }
       }
     })
     and lessons.all_distinct(lesson => lesson.correction)
+    and (every one in lessons, other in lessons {
+      one.correction.other_spelling() != other.correction
+    })
     and every correction: Change, voters: Set<Text> {
       if voters.size >= max(min_votes, 1)
-          and every episode in voters { @has_made(grouped, episode, correction) } {
-        any lesson in lessons { lesson.correction == correction }
+          and every episode in voters { @has_made_either(grouped, episode, correction) } {
+        any lesson in lessons { lesson.is_for(correction) }
       }
     }
 }

@@ -94,13 +94,18 @@ fn describe(suggestion: Suggestion, speech: Speech, lessons: [Lesson]) -> Text {
   (at, lesson) = (suggestion.word, lessons[suggestion.lesson])
   start = speech.positions[at]
   heard = speech.words[at..at + lesson.correction.from.size].map(word => word.text).join(" ")
-  fix = lesson.correction.to.join(" ")
+  fix = if speech.words[at].starts_sentence and lesson.capital is some(capital) {
+    capital.to.join(" ")
+  } else {
+    lesson.correction.to.join(" ")
+  }
+
   episodes = lesson.votes().with_noun("episode", "episodes")
   "{start.line}:{start.column}: \"{heard}\" -> \"{fix}\" ({episodes})\n"
 }
 
 // `heard` is the transcript's words in lower case. The matches are in the transcript's order, and
-// rivals for one place have the most votes first.
+// rivals for one place have the most votes first, and then go by their usual spellings.
 fn find_matches(heard: [Text], lessons: [Lesson]) -> List<Suggestion> {
   claim every suggestion in result { points_to_its_phrase(suggestion, heard, lessons) }
   claim every place: Suggestion {
@@ -224,13 +229,15 @@ spec fn line_for(place: Suggestion, speech: Speech, lessons: [Lesson]) -> [u8] {
   start = speech.positions.get(place.word) else return []
   end = place.word + lesson.correction.from.size
   if end > speech.words.size { return [] }
+  starts_sentence = speech.words.get(place.word)?.starts_sentence == true
+  spelling = if starts_sentence { lesson.capital else lesson.correction } else { lesson.correction }
   signed_decimal(start.line)
     + ":"
     + signed_decimal(start.column)
     + ": \""
     + speech.words[place.word..end].map(word => word.text).join(" ")
     + "\" -> \""
-    + lesson.correction.to.join(" ")
+    + spelling.to.join(" ")
     + "\" ("
     + decimal_with_commas(lesson.episodes.size)
     + if lesson.episodes.size == 1 { " episode)\n" } else { " episodes)\n" }

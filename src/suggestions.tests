@@ -31,6 +31,16 @@ test "rival corrections are all listed, with the most votes first" {
     == [`1:1: "Jon" -> "John" (4 episodes)`, `1:1: "Jon" -> "Joan" (1 episode)`]
 }
 
+test "a sentence starts with the capital spelling, and rivals still sort by their usual ones" {
+  joined = Lesson { ..lesson("jon", "john"), capital: lesson("jon", "John").correction }
+  expect suggested("jon or Jon", [joined, lesson("jon", "Juan")]) == [
+    `1:1: "jon" -> "Juan" (3 episodes)`,
+    `1:1: "jon" -> "John" (3 episodes)`,
+    `1:8: "Jon" -> "Juan" (3 episodes)`,
+    `1:8: "Jon" -> "john" (3 episodes)`,
+  ]
+}
+
 test "only whole words match" {
   expect suggested("Jonathan", [lesson("jon", "John")]) == ["# There are none yet."]
 }

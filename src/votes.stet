@@ -4,8 +4,12 @@ import ./changes { Change }
 // The corrections in one transcript. An episode may have several transcripts, in different formats.
 pub data Ballot { show: Text, episode: Text, corrections: List<Change> }
 
-// A correction that has enough votes. It has one from each of these episodes.
-pub data Lesson { correction: Change, episodes: Set<Text> }
+// A correction that has enough votes.
+pub data Lesson {
+  correction: Change,       // In its usual spelling.
+  episodes: Set<Text>,      // It has one vote from each of these, whichever spellings they used.
+  capital: Change? = none,  // Its capital spelling, if that has votes and isn't the usual one.
+}
 
 pub fn Lesson.votes(self) -> Size { @episodes.size }
 
@@ -55,43 +59,83 @@ pub fn lessons(ballots: [Ballot], show: Str, min_votes: Int) -> List<Lesson> {
   claim every lesson in result { lesson.episodes.size >= min_votes }
   claim every lesson in result {
     every episode: Text {
-      lesson.episodes.has(episode) == has_made(ballots, show, episode, lesson.correction)
+      lesson.episodes.has(episode) == has_made_either(ballots, show, episode, lesson.correction)
+    }
+  }
+
+  // Its spellings are chosen by their votes, and each was typed in this show.
+  claim every lesson in result { is_spelled_by_votes(lesson, tally(ballots, show)) }
+  claim every lesson in result {
+    every spelling: Change {
+      if lesson.offers(spelling) {
+        any episode: Text { has_made(ballots, show, episode, spelling) }
+      }
     }
   }
 
   // No correction with enough votes is left out.
   claim every correction, episodes in tally(ballots, show) {
     if episodes.size >= min_votes {
-      any lesson in result { lesson.correction == correction }
+      any lesson in result { lesson.is_for(correction) }
     }
   }
 
   claim every correction: Change, voters: Set<Text> {
     if voters.size >= max(min_votes, 1)
-        and every episode in voters { has_made(ballots, show, episode, correction) } {
-      any lesson in result { lesson.correction == correction }
+        and every episode in voters { has_made_either(ballots, show, episode, correction) } {
+      any lesson in result { lesson.is_for(correction) }
     }
   }
 
-  // No correction is learned twice.
+  // No correction is learned twice, even in different spellings.
   claim result.all_distinct(lesson => lesson.correction)
+  claim every one in result, other in result { one.correction.other_spelling() != other.correction }
 
+  tallied = tally(ballots, show)
   var learned = List<Lesson>()
-  for correction, episodes in tally(ballots, show) {
-    if episodes.size >= min_votes { learned.push(Lesson { correction, episodes }) }
-  }
-
-  spec tallied = tally(ballots, show)
-  prove every correction: Change, voters: Set<Text> {
-    if not voters.is_empty()
-        and every episode in voters { has_made(ballots, show, episode, correction) } {
-      tallied.get(correction) is some(episodes) and episodes.size >= voters.size
-    }
-  } by {
-    if tallied.get(correction) is some(episodes) {
-      pigeonhole(voters.keys(), episode => episode, episodes.keys())
+  for spelling, _ in tallied {
+    if lesson_spelled(spelling, tallied) is some(lesson) and lesson.votes() >= min_votes {
+      learned.push(lesson)
     }
   }
 
   learned
+}
+
+// Adds the votes of a correction's other spelling. It's none if that's the usual one.
+fn lesson_spelled(correction: Change, voters: Map<Change, Set<Text>>) -> Lesson? {
+  own = voters[correction]
+  other = correction.other_spelling() else return Lesson { correction, episodes: own }
+  theirs = voters.get(other) else return Lesson { correction, episodes: own }
+  if theirs.size > own.size or (theirs.size == own.size and correction.is_capital()) { return none }
+
+  capital = if other.is_capital() { other } else { none }
+  Lesson { correction, episodes: own.union(theirs), capital }
+}
+
+// The rest of this file defines the terms of the claims above.
+
+spec fn has_made_either(ballots: [Ballot], show: Str, episode: Text, correction: Change) -> Bool {
+  has_made(ballots, show, episode, correction)
+    or (correction.other_spelling() is some(other) and has_made(ballots, show, episode, other))
+}
+
+pub spec fn Lesson.is_for(self, correction: Change) -> Bool {
+  @correction == correction or @correction == correction.other_spelling()
+}
+
+pub spec fn Lesson.offers(self, spelling: Change) -> Bool {
+  @correction == spelling or @capital == spelling
+}
+
+// The usual spelling has more votes, or as many and the small letter.
+spec fn is_spelled_by_votes(lesson: Lesson, voters: Map<Change, Set<Text>>) -> Bool {
+  usual = voters.get(lesson.correction) else return false
+  other = lesson.correction.other_spelling() else return lesson.capital is none
+  rarer = voters.get(other) else return lesson.capital is none
+  if other.is_capital() {
+    usual.size >= rarer.size and lesson.capital == other
+  } else {
+    usual.size > rarer.size and lesson.capital is none
+  }
 }
