@@ -2,23 +2,24 @@
 import io
 import system { FakeDisk, FakeLog }
 import ./library { Library }
-import ./shelf { Layout, Shelf, is_reviewed, votes }
+import ./shelf { Layout, Shelf, is_reviewed }
 
 with Fs, Disk, FileInfo, FileControl = FakeDisk.new(), Log = FakeLog.new()
 
 type Index = Int where 0 <= it <= 2
 
-// Each of a version's three places has the machine's word, the fix, or another that an editor
-// typed.
+// Each of a version's three places has the machine's word, the fix in either spelling, or another
+// that an editor typed.
 table Spelling | text: Str {
   heard        | "there"
   fixed        | "their"
+  capital      | "Their"
   rival        | "they're"
 }
 
 data Version { run: Int, places: [Spelling; 3] = [:heard; 3], is_signed_off: Bool = false }
 
-fn Version.count(self, spelling: Spelling) -> Int { @places.count(it => it == spelling) }
+fn Version.count(self, spellings: [Spelling]) -> Int { @places.count(it => spellings.has(it)) }
 
 data Episode {
   name: Text,
@@ -42,7 +43,7 @@ type Season { shelf: Shelf, episodes: List<Episode>, runs: Int = 3 }
 fn Season.new() -> Season {
   episodes = List.filled_by(3, run => Episode { name: "news/{run}.txt", version: Version { run } })
   var season = Season { shelf: Shelf.new(), episodes }
-  season.shelf.save("news/next.txt", "over there")
+  season.shelf.save("news/next.txt", "there or There")
   for episode in season.episodes { season.shelf.save(episode.name, episode.text()) }
   season.pass()
   season
@@ -55,13 +56,37 @@ fn Season.pass(edit self) {
     expect is_reviewed(episode.name) == episode.version.is_signed_off
   }
 
+  // Each is offered with its votes, its usual spelling, and its spelling at a sentence's start.
+  (small, capital) = (@voters([:fixed]), @voters([:capital]))
+  usual: Spelling = if capital > small { :capital } else { :fixed }
+  opening: Spelling = if capital > 0 { :capital } else { :fixed }
+  var offers: List<(Int, Spelling, Spelling)> = [
+    (@offered([:fixed, :capital]), usual, opening),
+    (@offered([:rival]), :rival, :rival),
+  ]
+  offers.retain(offer => offer.0 > 0)
+  offers.sort_by(offer => (-offer.0, offer.1.text))
+
+  lines = io.read_text("shows/news/next.txt.suggestions").lines().map(line => copy line)
+  expect lines.filter(line => not line.starts_with("#"))
+    == offers.map(((votes, _, fix)) => suggestion(`1:1: "there"`, fix, votes))
+      + offers.map(((votes, fix, _)) => suggestion(`1:10: "There"`, fix, votes))
+}
+
+fn suggestion(place: Str, fix: Spelling, votes: Int) -> Text {
+  "{place} -> \"{fix.text}\" ({votes.with_noun("episode", "episodes")})"
+}
+
+fn Season.voters(self, fix: [Spelling]) -> Int {
+  @episodes.count(episode => episode.version.count(fix) > 0)
+}
+
+// The votes for a correction with these spellings, or 0 if it's withheld.
+fn Season.offered(self, fix: [Spelling]) -> Int {
   signed = @episodes.map(episode => episode.version).filter(version => version.is_signed_off)
-  for fix in [Spelling.fixed, :rival] {
-    against = signed.count(it => it.count(:heard) > it.count(fix))
-    in_favor = signed.count(it => it.count(fix) >= max(it.count(:heard), 1))
-    voters = @episodes.count(episode => episode.version.count(fix) > 0)
-    expect votes("news/next.txt", fix.text) == if against > in_favor { 0 } else { voters }
-  }
+  against = signed.count(it => it.count([:heard]) > it.count(fix))
+  in_favor = signed.count(it => it.count(fix) >= max(it.count([:heard]), 1))
+  if against > in_favor { 0 } else { @voters(fix) }
 }
 
 fn Season.work(edit self, at: Index, job: Job) {
@@ -86,7 +111,7 @@ fn Season.work(edit self, at: Index, job: Job) {
 
 fn Episode.overwrite(edit self, version: Version) {
   previous = replace(edit @version, version)
-  if previous.count(:heard) < 3 { @overwritten = previous }
+  if previous.count([:heard]) < 3 { @overwritten = previous }
 }
 
 fn Season.ask(edit self, at: Index, is_sign_off: Bool) {
@@ -114,6 +139,17 @@ fn try_events(events: [Event]) {
 
 test "sign-offs and verdicts match a model, however late the passes come" (events: Events) {
   try_events(events)
+}
+
+test "suggestions follow a spelling that comes, takes the lead and goes, though no count changes" {
+  try_events([
+    :work(0, :respell(1, :fixed)),
+    :work(0, :respell(0, :capital)),
+    :sign_off(0),
+    :work(0, :respell(1, :capital)),
+    :work(0, :respell(0, :fixed)),
+    :work(0, :respell(1, :fixed)),
+  ])
 }
 
 // Any of these files may be given any words, or be moved over another in its format.
