@@ -111,19 +111,24 @@ fn Store.record_of(self, folder: io.Folder, name: Str) -> Record {
 }
 
 // The edits that a transcript has had and `updated` lacks, if they still count in one of its kin.
+// Undoing one spelling undoes the other too, unless `updated` has that.
 fn Store.undone_in(self, name: Str, updated: History) -> List<Change> {
   summary = @summaries[name]
   var had = Set.of(summary.own + summary.borrowed + summary.undone)
   if had.is_empty() { return [] }
 
+  spelled = Set.of(had.keys().flat_map(change => change.spellings()))
   var held = Set<Change>()
   for other, theirs in @summaries {
     if theirs.machine.spelling == summary.machine.spelling
         and other != name
         and @are_kin(name, other) {
-      held.extend(theirs.own.filter(change => had.has(change)))
+      held.extend(theirs.own.filter(change => spelled.has(change)))
     }
   }
 
-  if held.is_empty() { [] } else { held.difference(updated.edits(format_of(name))).keys() }
+  if held.is_empty() { return [] }
+  edits = updated.edits(format_of(name))
+  lost = had.difference(edits)
+  held.difference(edits).keys().filter(change => change.spellings().any(it => lost.has(it)))
 }

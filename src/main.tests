@@ -750,3 +750,33 @@ test "a show is only offered the spellings that its editors typed" with scenario
       """
   })
 }
+
+test "a fix can be undone in a converted file that has its other spelling" with scenarios {
+  scenarios.run(main, autostart: false, () => {
+    save("news/2.txt", "Is this pod cast any good?")
+    for phrase in ["Pod cast", "Podcast"] {
+      save("news/1.txt", "Hello all. {phrase} fans wrote in this week.")
+      _ = pass_with(votes: 1)
+    }
+
+    // Joining the sentences changes no word, so this is a copy.
+    converted = srt_cue + "Hello all, podcast fans wrote in this week."
+    save("news/1.srt", converted)
+    goes_first = each(false, true)
+    if goes_first { remove_file("shows/news/1.txt") }
+    _ = pass_with(votes: 1)
+
+    save("news/1.srt", converted.replace("week", "month"))
+    _ = pass_with(votes: 1)
+    expect suggested("news/2.txt") == `1:9: "pod cast" -> "Podcast" (1 episode)`
+
+    save("news/1.srt", converted.replace("podcast", "pod cast"))
+    _ = pass_with(votes: 1)
+    if not goes_first {
+      remove_file("shows/news/1.txt")
+      _ = pass_with(votes: 1)
+    }
+
+    expect suggested("news/2.txt") == nothing
+  })
+}
