@@ -30,6 +30,19 @@ pub fn Change.other_spelling(self) -> Change? {
   if @only_changes_capitals() or other.only_changes_capitals() { none } else { other }
 }
 
+// The other spelling, for claims. Unlike the code, this is known to have a value for every fix.
+pub spec fn Change.partner(self) -> Change? {
+  opaque
+  @other_spelling()
+}
+
+// Spellings come in pairs, so no third fix is ever joined to them.
+pub proof fn spellings_pair_up(one: Change) {
+  claim if one.partner() is some(other) {
+    other.partner() == one and other.is_capital() != one.is_capital()
+  }
+}
+
 pub fn Change.spellings(self) -> List<Change> {
   if @other_spelling() is some(other) { [self, other] } else { [self] }
 }

@@ -379,7 +379,16 @@ pub fn Store.typed_in(self, name: Str) -> Set<Int> { Set.of(@summaries[name].typ
 pub fn Store.lessons(self, show: Str, min_votes: Int) -> List<Lesson> {
   claim @teaches(result, show, min_votes)
 
-  votes.lessons(@ballots(show, episodes.group(@versions(show))), show, min_votes)
+  grouped = episodes.group(@versions(show))
+  ballots = @ballots(show, grouped)
+  prove every episode: Text, correction: Change {
+    votes.has_made_either(ballots, show, episode, correction)
+      == @has_made_either(grouped, episode, correction)
+  }
+
+  learned = votes.lessons(ballots, show, min_votes)
+  prove @episodes_teach(grouped, learned, min_votes)
+  learned
 }
 
 // These include the transcripts that have since been removed.
@@ -465,7 +474,7 @@ spec fn Store.has_made(self, grouped: Episodes, episode: Text, correction: Chang
 
 spec fn Store.has_made_either(self, grouped: Episodes, episode: Text, correction: Change) -> Bool {
   @has_made(grouped, episode, correction)
-    or (correction.other_spelling() is some(other) and @has_made(grouped, episode, other))
+    or (correction.partner() is some(other) and @has_made(grouped, episode, other))
 }
 
 pub spec fn Store.teaches(self, lessons: [Lesson], show: Str, min_votes: Int) -> Bool {
@@ -492,9 +501,7 @@ spec fn Store.episodes_teach(self, grouped: Episodes, lessons: [Lesson], min_vot
       }
     })
     and lessons.all_distinct(lesson => lesson.correction)
-    and (every one in lessons, other in lessons {
-      one.correction.other_spelling() != other.correction
-    })
+    and votes.keeps_spellings_together(lessons)
     and every correction: Change, voters: Set<Text> {
       if voters.size >= max(min_votes, 1)
           and every episode in voters { @has_made_either(grouped, episode, correction) } {
