@@ -283,6 +283,7 @@ pub fn History.record(edit self, text: Str, format: Format) -> Outcome {
     }
   }
 
+  // Without this step, the claims above need a much longer search.
   proof if tokens.spoken(text, format) == tokens.spoken(before.latest, format) {
     layout_changes_no_edits(before, @draft, format)
   }

@@ -380,13 +380,7 @@ pub fn Store.lessons(self, show: Str, min_votes: Int) -> List<Lesson> {
   claim @teaches(result, show, min_votes)
 
   grouped = episodes.group(@versions(show))
-  ballots = @ballots(show, grouped)
-  prove every episode: Text, correction: Change {
-    votes.has_made_either(ballots, show, episode, correction)
-      == @has_made_either(grouped, episode, correction)
-  }
-
-  learned = votes.lessons(ballots, show, min_votes)
+  learned = votes.lessons(@ballots(show, grouped), show, min_votes)
   prove @episodes_teach(grouped, learned, min_votes)
   learned
 }

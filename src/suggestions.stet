@@ -119,7 +119,6 @@ fn find_matches(heard: [Text], lessons: [Lesson]) -> List<Suggestion> {
   for at, word in heard {
     candidates = index.get(word) else continue
     for tried, lesson in candidates {
-      invariant found.all_distinct(place => place)
       invariant every place: Suggestion {
         found.has(place)
           == (points_to_its_phrase(place, heard, lessons)

@@ -171,12 +171,7 @@ fn lesson_spelled(correction: Change, voters: Map<Change, Set<Text>>) -> Lesson?
 
 // The rest of this file defines the terms of the claims above.
 
-pub spec fn has_made_either(
-  ballots: [Ballot],
-  show: Str,
-  episode: Text,
-  correction: Change,
-) -> Bool {
+spec fn has_made_either(ballots: [Ballot], show: Str, episode: Text, correction: Change) -> Bool {
   has_made(ballots, show, episode, correction)
     or (correction.partner() is some(other) and has_made(ballots, show, episode, other))
 }
@@ -212,6 +207,8 @@ spec fn is_spelled_by_votes(lesson: Lesson, voters: Map<Change, Set<Text>>) -> B
     usual.size > rarer.size and lesson.capital is none
   }
 }
+
+// These are only for the proof of `lessons`.
 
 spec fn is_usual(spelling: Change, voters: Map<Change, Set<Text>>) -> Bool {
   own = voters.get(spelling) else return false
@@ -259,8 +256,6 @@ proof fn lesson_has_them_all(lesson: Lesson, voters: Map<Change, Set<Text>>, min
     if every episode in episodes { lesson.episodes.has(episode) } {
       lesson.episodes.size >= episodes.size
     }
-  } by {
-    pigeonhole(episodes.keys(), episode => episode, lesson.episodes.keys())
   }
 }
 
@@ -272,6 +267,7 @@ proof fn one_spelling_is_usual(correction: Change, voters: Map<Change, Set<Text>
       and is_usual(other, voters)
       and has_enough(other, voters, min_votes))
 
+  // Each is the other's partner, and just one has the small letter that wins a tie.
   changes.spellings_pair_up(correction)
 }
 
@@ -279,12 +275,4 @@ proof fn usual_spellings_are_apart(lessons: [Lesson], voters: Map<Change, Set<Te
   require every lesson in lessons { is_spelled_by_votes(lesson, voters) }
 
   claim keeps_spellings_together(lessons)
-
-  prove every one: Change {
-    if one.partner() is some(other) {
-      other.partner() == one and other.is_capital() != one.is_capital()
-    }
-  } by {
-    changes.spellings_pair_up(one)
-  }
 }
