@@ -99,6 +99,13 @@ for number in range(third):
 run("undoing")
 assert offered() == set()
 
+# It's made again, with a small letter in three episodes out of four.
+for number in range(third):
+    path = show / f"final-{number}.vtt"
+    path.write_text(path.read_text().replace("Shivon", "siobhan" if number % 4 else "Siobhan"))
+run("two spellings")
+assert offered() == {("siobhan", f"{third:,}")}
+
 # None of these may take quadratic time.
 awkward = {
     "one-line.txt": " ".join(speech(500_000)),
@@ -112,6 +119,8 @@ awkward = {
 for name, text in awkward.items():
     (show / name).write_text(text)
 run("awkward files")
+fixes = re.findall(r'-> "(.*)"', (show / "one-word.txt.suggestions").read_text())
+assert fixes == ["Siobhan"] + ["siobhan"] * 199_999
 for name, text in awkward.items():
     (show / name).write_text(" ".join(misheard(text.split(" "), 0.01)))
 run("awkward edits")
