@@ -29,6 +29,8 @@ That prints the line and column of each suggestion:
     # Suggestions for the version with SHA-256 6719159542f818756140fe1da06efa4392291ddffa6ff67d23ea266dd61365df
     1:20: "cooper netties" -> "Kubernetes" (3 episodes)
 
+Fixes that differ only in a capital first letter, such as "Podcast" and "podcast" for "pod cast", are one correction, and their votes count together. Once both have votes, the capital is suggested at a sentence's start. Elsewhere, and in the report, it's the one with more votes, or the small letter on a tie.
+
 While it's watching, a suggestions file goes as soon as its transcript changes, and comes back once the save has settled. There's none while its episode is signed off. While the program is stopped, the checksum tells whether the file is still current.
 
     tmp/main tmp/shows --sign-off tmp/shows/news/[14].txt
@@ -56,13 +58,14 @@ The numbers are those of the rules in NOTES.md. Apart from the first, the proofs
 
 - **Transcripts aren't altered (1).** It only saves or removes files whose names end in `.history`, `.request` or `.suggestions`. Its only other changes to the disk are to make folders, lock and sync. What happens when one of those names is a link is only tested.
 - **Corrections are real.** Each one is a place where the machine's version has the old words and the latest has the new ones, with an unchanged word or the transcript's edge on each side. There are no changes just when the words are the same, apart from the capital that starts a sentence. That a change is as short as it could be, and so that undoing one among several takes back just that one, is only tested.
-- **Votes are counted from the histories (2, 6).** Whenever a suggestions file is saved, it's made from exactly the corrections that count in the histories of enough episodes of that show, with one vote for each episode, less those that are marked as withheld. A save only gives a history the text that was just read from its transcript, or one that the pass has set aside for it because of a command. That it sets the right one aside, telling a rename from a new episode, merging a working copy's history into its original's, and that a history reads back as it was saved, are only tested.
+- **Votes are counted from the histories (2, 6).** Whenever a suggestions file is saved, it's made from exactly the corrections that count in the histories of enough episodes of that show, with one vote for each episode that has either spelling, less those that are marked as withheld. A save only gives a history the text that was just read from its transcript, or one that the pass has set aside for it because of a command. That it sets the right one aside, telling a rename from a new episode, merging a working copy's history into its original's, and that a history reads back as it was saved, are only tested.
+- **Spellings (11, 12).** Every spelling that's offered counts in the history of an episode of that show. A fix has at most one other spelling, and the two are never offered as separate corrections, so a place gets one line for them. The usual one has more votes, or as many and the small letter. Which fixes are each other's spellings, which letters are capitals, and where a sentence starts, are only tested.
 - **Episodes (2).** Transcripts are one episode just when a chain joins them, in which each has the same path as the next without its extension, or is in the same show with a matching fingerprint of its machine's words. That fingerprints match just when the words do is only tested.
 - **Copies (2, 3).** A new transcript that's taken for a copy starts with the machine's words of the history that was loaded for its original, and with no vote. Nothing counts in a transcript but its edits, and they all do unless they're marked as borrowed. Finding the original, keeping those marks right through later saves, and handing over a removed transcript's votes, are only tested.
 - **Undoing (3).** An edit is always measured against a machine's version, and saving the same text again changes nothing. Saving the machine's words again, in any layout, leaves that transcript no corrections.
 - **Regeneration (4).** A version that's taken for one has no votes, and becomes the machine's version. A save that's over the thresholds is never taken for an edit of the version before it, and that version is kept if it was edited. A working copy's saves are judged one at a time, and not again when it's moved. Counting the words that were kept, and the threshold for new cue lengths, are only tested.
 - **Overwritten work.** A save that would be an ordinary edit of the kept version, with under 10 different changes and one of its corrections, is never taken for the machine's, unless it has the words of the machine's current version. Only such a save, or the exact text, brings the kept version back.
-- **Suggestions (5).** A file is made from the text that was just read from its transcript, and has that text's checksum. It has one line for each place that has an offered phrase, doesn't have its fix yet, and has no word that's marked as typed, and no other suggestion. The line has that place's words, fix and votes, and the position that the reader gave its first word. A comparison marks just the words in the runs that differ. That those positions are right, that the marks kept for a transcript are its latest version's, and the order of the lines, are only tested.
+- **Suggestions (5).** A file is made from the text that was just read from its transcript, and has that text's checksum. It has one line for each place that has an offered phrase, doesn't have its fix yet in either spelling, and has no word that's marked as typed, and no other suggestion. The line has that place's words, fix and votes, and the position that the reader gave its first word. The fix is in its capital spelling if that has votes and the place starts a sentence, and otherwise in its usual one. A comparison marks just the words in the runs that differ. That those positions are right, that the marks kept for a transcript are its latest version's, and the order of the lines, are only tested.
 - **Sign-offs (8).** A request only signs off transcripts that it names, once their latest versions have the checksums of the texts that it holds. A save that's taken for an edit keeps the sign-off, and restored work gets the one that was kept with it. One that's taken for the machine's isn't signed off, unless it has the words of the version that's kept as signed off unedited. A transcript is reviewed just when one in its episode is signed off. What's kept when a version is overwritten, what a reopening reaches, and carrying a sign-off through moves and removals, are only tested.
 - **Commands (9).** `--sign-off` and `--reopen` print nothing to standard output until a durable save of a request has succeeded. That a later pass carries it out, whatever stops in between, is only tested.
 - **For and against (10).** Only an episode with a signed-off transcript counts, once and on one side. Given the counts of places, a transcript's side, an episode's side and whether a correction is withheld follow the rules. Signing off or reopening saves a history with the versions that it was loaded with. Counting the places, keeping the sides up to date, that no later vote depends on a sign-off, and the report's text, are only tested.
