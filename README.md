@@ -54,22 +54,41 @@ Copies of a transcript in one show are one episode, whatever their names and for
 - A report reads every history, which takes as long as starting. Meanwhile a watcher removes stale suggestions, but writes no new ones.
 
 ## What's proved
-The numbers are those of the rules in NOTES.md. Apart from the first, the proofs are about calls that return, and don't rule out a panic.
+The numbers are those of the rules in NOTES.md. A transcript's *history* holds its latest version and its *machine's version*, which is the first one seen, or a later one that was taken for a machine's work.
 
-- **Transcripts aren't altered (1).** It only saves or removes files whose names end in `.history`, `.request` or `.suggestions`. Its only other changes to the disk are to make folders, lock and sync. What happens when one of those names is a link is only tested.
-- **Corrections are real.** Each one is a place where the machine's version has the old words and the latest has the new ones, with an unchanged word or the transcript's edge on each side. There are no changes just when the words are the same, apart from the capital that starts a sentence. That a change is as short as it could be, and so that undoing one among several takes back just that one, is only tested.
-- **Votes are counted from the histories (2, 6).** Whenever a suggestions file is saved, it's made from exactly the corrections that count in the histories of enough episodes of that show, with one vote for each episode that has either spelling, less those that are marked as withheld. A save only gives a history the text that was just read from its transcript, or one that the pass has set aside for it because of a command. That it sets the right one aside, telling a rename from a new episode, merging a working copy's history into its original's, and that a history reads back as it was saved, are only tested.
-- **Spellings (11, 12).** Every spelling that's offered counts in the history of an episode of that show. A fix has at most one other spelling, and the two are never offered as separate corrections, so a place gets one line for them. The usual one has more votes, or as many and the small letter. Which fixes are each other's spellings, which letters are capitals, and where a sentence starts, are only tested.
-- **Episodes (2).** Transcripts are one episode just when a chain joins them, in which each has the same path as the next without its extension, or is in the same show with a matching fingerprint of its machine's words. That fingerprints match just when the words do is only tested.
-- **Copies (2, 3).** A new transcript that's taken for a copy starts with the machine's words of the history that was loaded for its original, and with no vote. Nothing counts in a transcript but its edits, and they all do unless they're marked as borrowed. Finding the original, keeping those marks right through later saves, and handing over a removed transcript's votes, are only tested.
+Apart from the proof that transcripts aren't altered, the proofs share three gaps:
+- They start from the words that were read from a file. Which characters belong to a word, where it is, and where a sentence starts are only tested. So it isn't proved that a fix is offered just as it was typed.
+- They go by what a save was taken for. Telling an editor's work from a machine's is a guess, which can be wrong either way (see Limits).
+- They don't rule out a crash.
+
+What they show:
+- **Transcripts aren't altered (1).** The program only saves or removes files whose names end in `.history`, `.request` or `.suggestions`. Its only other changes to the disk are to make folders, lock and sync.
+  - Only tested: what happens when one of those names is a link.
+- **Corrections are real.** Each is a place where the machine's version has the old words and the latest has the new ones, with an unchanged word or the transcript's edge on each side. Some change is found whenever the words differ, apart from the capital that starts a sentence.
+  - Only tested: that a change is as short as it could be, so that undoing one of several takes back just that one.
+- **Votes (2, 6).** A suggestions file is made from just those corrections that enough of its show's episodes vote for, less any that are withheld. An episode gives one vote, whichever spellings it has. A save is learned from that transcript's own text, or from a text that was set aside for it by a command.
+  - Only tested: setting the right text aside, telling a rename from a new episode, merging a working copy's history into its original's, and reading a history back as it was saved.
+- **Spellings (11, 12).** Every spelling that's offered has a vote in that show. A fix has at most one other spelling, and no place is offered both. When votes are counted, the usual spelling is the one with more, or the small letter on a tie.
+  - Only tested: which fixes are each other's spellings, which letters are capitals, and that the count's choice of usual and capital spellings reaches the suggestions file.
+- **Episodes (2).** Transcripts are one episode just when they match, directly or through a chain of others.
+  - Only tested: whether two match, by their names or by their machine's words.
+- **Copies (2, 3).** A new transcript that's taken for a copy starts with its original's machine's words, and with no vote. A transcript votes for just its corrections, less those that are marked as belonging to another copy.
+  - Only tested: finding the original, keeping those marks right through later saves, and handing over a removed transcript's votes.
 - **Undoing (3).** An edit is always measured against a machine's version, and saving the same text again changes nothing. Saving the machine's words again, in any layout, leaves that transcript no corrections.
-- **Regeneration (4).** A version that's taken for one has no votes, and becomes the machine's version. A save that's over the thresholds is never taken for an edit of the version before it, and that version is kept if it was edited. A working copy's saves are judged one at a time, and not again when it's moved. Counting the words that were kept, and the threshold for new cue lengths, are only tested.
-- **Overwritten work.** A save that would be an ordinary edit of the kept version, with under 10 different changes and one of its corrections, is never taken for the machine's, unless it has the words of the machine's current version. Only such a save, or the exact text, brings the kept version back.
-- **Suggestions (5).** A file is made from the text that was just read from its transcript, and has that text's checksum. It has one line for each place that has an offered phrase, doesn't have its fix yet in either spelling, and has no word that's marked as typed, and no other suggestion. The line has that place's words, fix and votes, and the position that the reader gave its first word. The fix is in its capital spelling if that has votes and the place starts a sentence, and otherwise in its usual one. A comparison marks just the words in the runs that differ. That those positions are right, that the marks kept for a transcript are its latest version's, and the order of the lines, are only tested.
-- **Sign-offs (8).** A request only signs off transcripts that it names, once their latest versions have the checksums of the texts that it holds. A save that's taken for an edit keeps the sign-off, and restored work gets the one that was kept with it. One that's taken for the machine's isn't signed off, unless it has the words of the version that's kept as signed off unedited. A transcript is reviewed just when one in its episode is signed off. What's kept when a version is overwritten, what a reopening reaches, and carrying a sign-off through moves and removals, are only tested.
-- **Commands (9).** `--sign-off` and `--reopen` print nothing to standard output until a durable save of a request has succeeded. That a later pass carries it out, whatever stops in between, is only tested.
-- **For and against (10).** Only an episode with a signed-off transcript counts, once and on one side. Given the counts of places, a transcript's side, an episode's side and whether a correction is withheld follow the rules. Signing off or reopening saves a history with the versions that it was loaded with. Counting the places, keeping the sides up to date, that no later vote depends on a sign-off, and the report's text, are only tested.
-- **Layout (7).** Two versions have the same words if their speech has the same runs of text between spaces and line breaks, whatever their cue numbers, timings and free-standing timestamps. Saving one over the other leaves its corrections as they were. Finding where lines end, recognizing a timing or a timestamp, taking out markup and `\N`, splitting those runs into words, and wrapping at a hyphen are only tested.
+- **Regeneration (4).** A version that's taken for one has no votes, and becomes the machine's version. A save that's over the thresholds in NOTES.md is never taken for an edit of the version before it, and that version is kept if it was edited. A working copy's saves are judged one at a time, and not again when it's moved.
+  - Only tested: that a smaller change is taken for an edit, noticing that a machine has only added words, counting the words that were kept, and the threshold for new cue lengths.
+- **Overwritten work.** A save carries on from the kept version if it's an ordinary edit of it, with under 10 different changes, and still has one of its corrections. Such a save is never taken for a machine's work, unless it has the words of the machine's current version. Nothing else brings the kept version back, except its exact text.
+  - Only tested: that the exact text does bring it back.
+- **Suggestions (5).** A file is made from the text that was just read from its transcript, and has that text's checksum. It has one line for each place that has an offered correction's phrase, and for no other. A place is left out if it already has the fix in either spelling, or has a word that was changed or added since the machine's version. Each line has the place's words, the fix and its votes. The fix is in its capital spelling at a sentence's start, if that has votes, and otherwise in its usual one.
+  - Only tested: keeping the list of changed words up to date, and the order of the lines.
+- **Sign-offs (8).** A command only signs off the transcripts that it names, in the versions that it read. An edit keeps the sign-off, and overwritten work comes back with the one that was kept for it. A save that's taken for a machine's isn't signed off, unless it has the words of an earlier version that was signed off unedited. A transcript is reviewed just when one in its episode is signed off.
+  - Only tested: which sign-off is kept when a version is overwritten, which ones a reopening ends, and carrying one through moves and removals.
+- **Commands (9).** `--sign-off` and `--reopen` print nothing to standard output until they've saved a request safely on the disk.
+  - Only tested: that the request has the right files and texts, and that it's carried out later, whatever stops in between.
+- **For and against (10).** Only an episode with a signed-off transcript counts, once and on one side. Given how many places were fixed and left, each transcript's side, each episode's side and whether a correction is withheld follow the rules. Signing off or reopening leaves a history's versions as they were.
+  - Only tested: counting the places, keeping the sides up to date, that no later vote depends on a sign-off, and the report's text.
+- **Layout (7).** Two versions in one format have the same words if they differ only in the spaces or line breaks between words, cue numbers, timings and free-standing timestamps. Saving one over the other leaves its corrections as they were.
+  - Only tested: recognizing a line's end, a cue number, a timing or a timestamp, taking out markup and `\N`, and wrapping at a hyphen.
 
 The comparison uses a diff library. That its matches are in order and in range is checked on every call.
 
