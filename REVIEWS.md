@@ -61,3 +61,57 @@ Suggestions mislead, or are missing:
 - 16 sign-offs at once, a show renamed beside a watcher, signed-off edited work that was cut short and put back, and a damaged history.
 - A symbolic link, a hard link and a pipe in place of a suggestions file, a library reached through a link, a byte order mark, and names that are too long, have a newline or aren't UTF-8.
 - A regenerated transcript of 300,000 words took 1 s. With 2,000 hour-long episodes, the first pass took 17 s and a report 8 s.
+
+## 2027-01-08, at b5a6e1a
+A second review of the same code, which looked mostly at how two versions are compared. It found six more bugs, each seen in the built program. Unless a case says otherwise, it has one show with N.txt for N from 1 to 4, edits the first three, and uses three votes and a pass after each step.
+
+### Bugs, worst first
+**1. Cutting a long passage teaches fixes that nobody made, and loses the votes of real ones.**
+- Input: N.txt is the line `Episode N is with jon today.`, the GPL version 3 (the usual 674 lines), and the line `Thanks to shivon for that.` Change "jon" to "John", "shivon" to "Siobhan", and the first "embodied" to "embedded". Each gets three votes. Then delete lines 101 to 250 of the licence, which are 1,238 words.
+- Right: the same three corrections. NOTES.md says that deletions teach nothing, and that a vote stays until it's undone or joined to a change beside it. Seven unchanged words lie between the cut and "embedded".
+- Got: "embedded" has no votes, though it's still in all three files. 4.txt has `132:50: "compiler" -> "durable physical medium customarily" (3 episodes)`, against rules 6 and 11.
+- It's common. In 40 passages of 9,000 words of technical prose, I made five fixes and one cut of 1,000 words. Two fixes were near the ends, and three within 200 words after the cut. 19 passages got false corrections, and 32 of the 200 real votes were lost. Cuts of 500 words were all right. Inserting two passages of 1,500 words gives false corrections too.
+
+**2. An ordinary edit in one show takes a vote and a sign-off from another show.**
+- Input: s/N.txt is `In episode N we talk about cooper netties with shivon and all of the team.` Episode 1 also goes out on a second show, so b/x.txt has the same machine's text. Fix "Kubernetes" in s/1.txt to s/3.txt, sign off s/1.txt, and remove it. Then make the same fix in b/x.txt, in place.
+- Right: s keeps three votes, since votes outlive a removal, and b/x.txt stays unreviewed. NOTES.md recognizes a rename by its text, but b/x.txt already had a history, and this is one small edit of it.
+- Got: the log says `"b/x.txt": moved from s/1.txt`. The report is empty, and s/4.txt loses its suggestion. b/x.txt has no suggestions file, though nobody signed it off.
+
+**3. A fix casts no vote if the next word is the same as the misheard one.**
+- Input: N.txt is `In episode N I think there there for the week.` Change `there there` to `they're there`.
+- Right: `"there" -> "they're" (3 episodes)`, as changing `there here` to `they're here` gives. One word was replaced with one.
+- Got: `edited, 0 corrections`, and no suggestions. So too with `your your` to `you're your`, and `to to` to `two to`, although `to two` is learned.
+
+**4. An insertion is taught as a fix if it starts with the next word in other capitals.**
+- Input: N.txt is `In episode N we read the news to all of the people there.` Insert `The Times and` after "read".
+- Right: no suggestions, since insertions teach nothing. Inserting `Le Monde and` gives none.
+- Got: `"the" -> "The Times and the" (3 episodes)` for every "the" in 4.txt, at 1:22 and 1:41.
+
+**5. Quotation marks take the dot off a word that starts with one.**
+- Input: N.txt is `In episode N we use .NET a lot.` Change `.NET` to `".NET"`.
+- Right: no correction, since punctuation around a word is ignored.
+- Got: `1:21: ".NET" -> "NET" (3 episodes)`. Likewise, typing `".5"` votes for `"point five" -> "5"`.
+
+**6. Wrapping a line at a Unicode hyphen (U+2010) or a slash is a correction.**
+- Input: N.txt is `In episode N we use a well‐known tool.`, with that hyphen. Break the line after it.
+- Right: no correction, by rule 7.
+- Got: `1:23: "well‐known" -> "well known" (3 episodes)`. Wrapping `and/or` votes for `"and/or" -> "and or"`.
+
+### For the owner to decide
+Each of these was tried, and could hurt a user. They follow from README.md or NOTES.md.
+- Placeholders join episodes. Once each N.txt had an N.srt that said "Captions coming soon", a correction with three votes left the report, and signing off 1.txt removed the suggestions file of 4.txt.
+- Moving a sentence counts as deleting it and typing it again. A fix in it loses its vote, and a misheard phrase in it gets no suggestion.
+- A long rewrite is split at any word that it happens to keep. Swapping one sponsor's message for another voted for `"the world" -> "town"` and three more, and a network may swap the same one in every episode.
+- Trimming a transcript to 65% and then to 40%, and putting it all back, is a regeneration. Its fix loses its vote, and undoing it teaches `"john" -> "jon"`, despite rule 3.
+- Some timestamps in a .txt file are words, so adjusting them casts votes, despite rule 7: `[0.00 --> 5.00]`, `#00:00:01-5#`, `@0:05` and `Ann:00:05`.
+- Once editors have changed "the Internet" to "the internet", `"Internet" -> "internet"` is offered at a sentence's start too.
+- A fix loses its commas and stars. `Earth, Wind & Fire` is offered without the comma, and `f***` as "f".
+- A sign-off that gives a show's folder as FOLDER prints `signed off` and exits with 0, but the library's watcher never hears of it.
+- Beside a watcher, a script that saved a fix, made a folder and moved the file there at once lost that vote, as the rename wasn't seen. With `mkdir` and `mv`, it was.
+
+### What else was tried, and held
+- 4,000 files of random markup, references, times and odd characters in the three formats, each then written over. Nothing panicked, and about 2,800 suggestions pointed at their words. A leading byte order mark isn't counted as a column.
+- Fixes among eight cuts or insertions of about 30 words, or three of about 300, all kept their votes.
+- A watcher that was paused through 12,000 writes and a show's rename, a show hidden and brought back, a show swapped with its copy, and 8 s of saves every 2 ms.
+- A watcher stops with a message if its histories are removed, or if a folder above the library is renamed.
+- A fix that's undone in a copy in another show and moved back, and very long and very short settle times.
