@@ -1,8 +1,7 @@
 # Notes
 
 ## Open questions
-- **Does "either spelling" include one that has no votes?** Here it does. If editors have only typed "the Times" for "times", a place that says "The Times" gets no suggestion and isn't counted as left. A fix that a copy came with counts as made in either spelling too.
-- **Should the Turkish İ and ı be joined with i and I?** Here they aren't, since "Izmir" and "İzmir" would both be the capital spelling of "izmir". Two first letters are joined only if each is the other's one other case in Unicode, so ß isn't either.
+None.
 
 ## Rules that must always hold
 1. My transcripts are never altered.
@@ -34,11 +33,13 @@
 
 ### Spellings
 - Within a show, two fixes for one misheard phrase are spellings of one correction if they differ only in whether their first character is a capital. Fixes that only change capitals, such as "apple" to "Apple", are never joined.
+- Two first letters are joined only if each is the other's one other case in Unicode. So the Turkish İ and ı aren't joined with i and I, and ß is joined with nothing.
 - Their votes count together. An episode that has both gives each spelling a vote, and the correction just one.
 - The usual spelling is the one with more votes, or the small letter on a tie. The report has one line for the correction, in that spelling.
 - A place gets one suggestion for it: the capital spelling at a sentence's start, and otherwise the usual one. While only one spelling has votes, it's suggested as typed.
 - A sentence starts at a transcript's first word, and after a full stop, an ellipsis, "!", "?" or ":".
-- A place that already has either spelling gets no suggestion. For and against, a place that was fixed in either counts as made.
+- A place that already has either spelling gets no suggestion. For and against, a place that was fixed in either counts as made, and so does one that a copy came with.
+- "Either spelling" includes one that has no votes. If editors have only typed "the Times" for "times", a place that says "The Times" gets no suggestion and isn't counted as left.
 - Undoing a correction in either spelling takes back the vote of a removed transcript with the same machine's words. Otherwise, the rules for recognizing overwritten work, copies and moves compare fixes as they were typed.
 
 ### Signing off
