@@ -25,6 +25,11 @@ test "insertions, deletions and long rewrites aren't corrections" {
   expect corrections("x f y", "x a b c d e y").is_empty()
 }
 
+test "a passage that starts with the next word in other capitals is no correction" {
+  (short, long) = ("we read the news", "we read The Times and the news")
+  expect corrections(short, long).is_empty() and corrections(long, short).is_empty()
+}
+
 test "capitals count in a name, but not at the start of a sentence" {
   expect corrections("on apple. github too", "on Apple. GitHub too")
     == ["apple github > Apple GitHub"]

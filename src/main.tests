@@ -780,3 +780,33 @@ test "a fix can be undone in a converted file that has its other spelling" with 
     expect suggested("news/2.txt") == nothing
   })
 }
+
+const cut_machine: [u8] = embed "samples/cut-machine.txt"
+const cut_edited: [u8] = embed "samples/cut-edited.txt"
+const longer_machine: [u8] = embed "samples/longer-machine.txt"
+const longer_edited: [u8] = embed "samples/longer-edited.txt"
+
+const full_report = "shows --votes 1 --report"
+
+test "five fixes keep their votes beside 800 words that are cut or inserted" with scenarios {
+  scenarios.run(main, autostart: false, () => {
+    write_file("shows/cut/1.txt", cut_machine)
+    write_file("shows/longer/1.txt", longer_machine)
+    expect_printed(full_report, [])
+
+    write_file("shows/cut/1.txt", cut_edited)
+    write_file("shows/longer/1.txt", longer_edited)
+    expect_printed(full_report, [
+      `cut: "cooper netties" -> "Kubernetes": votes 1, for 0, against 0, offered`,
+      `cut: "get hub" -> "GitHub": votes 1, for 0, against 0, offered`,
+      `cut: "jon" -> "John": votes 1, for 0, against 0, offered`,
+      `cut: "pod cast" -> "podcast": votes 1, for 0, against 0, offered`,
+      `cut: "shivon" -> "Siobhan": votes 1, for 0, against 0, offered`,
+      `longer: "cooper netties" -> "Kubernetes": votes 1, for 0, against 0, offered`,
+      `longer: "get hub" -> "GitHub": votes 1, for 0, against 0, offered`,
+      `longer: "jon" -> "John": votes 1, for 0, against 0, offered`,
+      `longer: "pod cast" -> "podcast": votes 1, for 0, against 0, offered`,
+      `longer: "shivon" -> "Siobhan": votes 1, for 0, against 0, offered`,
+    ])
+  })
+}
