@@ -116,3 +116,60 @@ test "each run of changed words is one change" (fates: List<Fate>) {
   kept = fates.count(fate => fate is :kept) + 1
   expect compare_texts(before, after) == Comparison { changes: expected, kept, typed }
 }
+
+// What an editor does at one place. A swap is a cut and an insertion there.
+type Revision = fix | cut | insertion | swap
+
+// Two versions of a made-up episode, and the fixes that were made between them.
+type Revised { rng: random.Rng, before: Text = "", after: Text = "", fixes: Set<Text> = Set() }
+
+// As in real speech, a few words are very common, and now and then one has a capital.
+fn Revised.speech(edit self, size: Int) -> Text {
+  var text = ""
+  for _ in 0..size {
+    rank = @rng.below(2 << @rng.below(12))
+    text.add(if @rng.below(10) == 0 { "W{rank} " } else { "w{rank} " })
+  }
+
+  text
+}
+
+fn Revised.passage(edit self, min_size: Int) -> Text {
+  size = min_size + @rng.below([5, 40, 400, 3000][@rng.below(4)])
+  @speech(size)
+}
+
+// Half of the time, this leaves just five words before the next revision.
+fn Revised.leave_alone(edit self) {
+  text = if @rng.below(2) == 0 { @speech(5) } else { @passage(5) }
+  @before.add(text)
+  @after.add(text)
+}
+
+fn Revised.revise(edit self, revision: Revision) {
+  min_size = if revision is :swap { 30 } else { 1 }
+  if revision is :cut | :swap { @before.add(@passage(min_size)) }
+  if revision is :insertion | :swap { @after.add(@passage(min_size)) }
+  if revision is :fix {
+    (from_size, to_size) = (1 + @rng.below(4), 1 + @rng.below(4))
+
+    // The fix has ordinary words, which a passage beside it may have too.
+    (from, to) = ("bad{@fixes.size} ".repeat(from_size), @speech(to_size))
+    @before.add(from)
+    @after.add(to)
+    @fixes.add("{from}> {to.trim()}")
+  }
+}
+
+// The seeds are fixed, since once in a long while chance repeats enough words to leave a doubt.
+test "whatever is cut or inserted, the corrections are just the fixes five or more words away" {
+  var episode = Revised { rng: random.new(u64(each(0..300))) }
+  episode.leave_alone()
+  for _ in 0..8 {
+    revision = if episode.rng.below(2) == 0 { :fix } else { Revision.all[episode.rng.below(4)] }
+    episode.revise(revision)
+    episode.leave_alone()
+  }
+
+  expect Set.of(corrections(episode.before, episode.after)) == episode.fixes
+}
