@@ -25,6 +25,8 @@ None.
 - A subtitle tag may be wrapped. One that has a space in it has to start with a name and be at most 200 bytes, or it's read as speech. A cue's times may be negative.
 - In a .txt file, anything like 1:02, 00:01:02.500, 00;01;02;12, 62.5s, 1m02s, 1h01m02s or [62.5] is a timestamp, even if it was spoken, or is joined to a word by a hyphen, as in pre-9:00. So 10:30-slot is a time and "slot", even on one line. The one exception is a time before "-ish", which is a word however it's wrapped. A bare 62.5 or 62s is a word.
 - A correction replaces one to four words with one to four. Insertions, deletions and longer rewrites teach nothing.
+- Short of a regeneration, that goes for a cut or an insertion of any length, and a fix that's five or more unchanged words from it keeps its vote. README.md has the limits.
+- A passage that's inserted where another was cut is one change, even if the two share a few words. That takes about 20 changed words with no four kept in a row, and a fix within three words of it is part of it. So is one that's a single word from a cut or an insertion of that size, if the passage has that word too.
 - A fix is the whole run of changed words, as it was typed. So deleting the "um" before a fixed "Jon" turns its vote into one for "um Jon" -> "John". Naming "Speaker 1" in a .txt file is a fix.
 - No suggestion covers a word that editors changed or added in that transcript, or in its original before it was copied. A phrase that a deletion has only closed up is still suggested.
 - A change of capitals is a correction, except for the capital that starts a sentence. The misheard phrase matches whatever its capitals.

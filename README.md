@@ -48,6 +48,8 @@ Copies of a transcript in one show are one episode, whatever their names and for
 
 ## Limits
 - A rerun that changes under about 5% of an untimed .txt file is taken for editing, and a heavier edit in one save is taken for a rerun. What's taken for editing keeps a sign-off, and so do words that a machine adds to an edited transcript.
+- Versions are lined up by the five-word phrases that each has just once, so repeated text can leave the match in doubt. A fix beside a cut or an insertion may lose its vote if the passage repeats five words in a row from beside the fix, or four and the fix itself. Rarely, a false fix is learned instead. The same goes for a cut and an insertion that are close together and share such phrases, and for cuts within a long stretch that only repeats itself.
+- Where a passage is replaced and either text is under about 20 words, a word that they share can make part of it look like a fix.
 - A file that's first seen with other words, under another name, is another episode, unless its rename was seen.
 - Two watchers can't share a folder, even if one watches only part of it. A second one on the same folder is refused, but one on a part of it isn't noticed, and they keep rewriting each other's suggestions.
 - Commands have to be run as the watcher's user, since FOLDER/.transcript-fixes is private.
@@ -65,7 +67,7 @@ What they show:
 - **Transcripts aren't altered (1).** The program only saves or removes files whose names end in `.history`, `.request` or `.suggestions`. Its only other changes to the disk are to make folders, lock and sync.
   - Only tested: what happens when one of those names is a link.
 - **Corrections are real.** Each is a place where the machine's version has the old words and the latest has the new ones, with an unchanged word or the transcript's edge on each side. Some change is found whenever the words differ, apart from the capital that starts a sentence.
-  - Only tested: that a change is as short as it could be, so that undoing one of several takes back just that one.
+  - Only tested: that a change is as short as it could be, so that undoing one of several takes back just that one, and that cuts and insertions teach nothing and cost no vote.
 - **Votes (2, 6).** A suggestions file is made from just those corrections that enough of its show's episodes vote for, less any that are withheld. An episode gives one vote, whichever spellings it has. A save is learned from that transcript's own text, or from a text that was set aside for it by a command.
   - Only tested: setting the right text aside, telling a rename from a new episode, merging a working copy's history into its original's, and reading a history back as it was saved.
 - **Spellings (11, 12).** Every spelling that's offered has a vote in that show. A fix has at most one other spelling, and no place is offered both. When votes are counted, the usual spelling is the one with more, or the small letter on a tie.
@@ -90,7 +92,7 @@ What they show:
 - **Layout (7).** Two versions in one format have the same words if they differ only in the spaces or line breaks between words, cue numbers, timings and free-standing timestamps. Saving one over the other leaves its corrections as they were.
   - Only tested: recognizing a line's end, a cue number, a timing or a timestamp, taking out markup and `\N`, and wrapping at a hyphen.
 
-The comparison uses a diff library. That its matches are in order and in range is checked on every call.
+How the comparison pairs up two versions' words isn't proved. That the pairs it uses are in order and in range is checked on every call.
 
 ## What's only tested
 Besides what's named above, all that touches the system: noticing a save, commands taking turns with a watcher, which episodes get a suggestions file, rewriting or removing one that has gone stale, and recovery from a kill, a power cut or a failing disk. Generated runs of edits, retimings, regenerations, renames, working copies, backups, conversions, removals, sign-offs, reopenings and restarts are compared with simple models, and another test puts saves between any two steps of a pass.
@@ -103,7 +105,7 @@ On a machine that was half as fast, signing nearly all of them off in one comman
 
 | In src/ | What it has |
 |-|-|
-| tokens, markup, words, changes | A transcript without its layout or markup, its words, and the replacements between two versions |
+| tokens, markup, words, changes, matching | A transcript without its layout or markup, its words, and the replacements between two versions |
 | wording, episodes | A fingerprint of a version's words, and which transcripts are one episode |
 | regeneration, history | What a new version is, and what's remembered of it |
 | votes, suggestions | What a show has learned, and where it applies |

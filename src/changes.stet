@@ -1,4 +1,6 @@
 // Compares two versions word by word, and picks out the short replacements.
+part matching
+
 import diff
 import unicode
 import ./words { Word }
@@ -122,14 +124,6 @@ pub fn places(before: [Word], after: [Word]) -> Map<Change, Int> {
   }
 
   counts
-}
-
-// Pairs up the words that the versions share. Nothing that's proved depends on how well it does so.
-fn common_words(before: [Word], after: [Word]) -> List<Point> {
-  diff.items(before.map(without_case), after.map(without_case)).filter_map(step => {
-    :same(before_at, after_at) = step else return none
-    Point { before: before_at, after: after_at }
-  })
 }
 
 fn differences(before: [Word], after: [Word], common: [Point]) -> List<Run> {

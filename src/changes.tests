@@ -86,6 +86,9 @@ test "a long episode with many fixes gives exactly those fixes" {
   expect Set.of(corrections(before, after)) == expected
 }
 
+// Words that come nowhere else.
+fn filler(name: Str, size: Int) -> Text { List.filled_by(size, at => "{name}{at}").join(" ") }
+
 // What a word became: itself, another word, or two others.
 type Fate = kept | respelled | split
 
@@ -172,4 +175,47 @@ test "whatever is cut or inserted, the corrections are just the fixes five or mo
   }
 
   expect Set.of(corrections(episode.before, episode.after)) == episode.fixes
+}
+
+test "a fix closer to a cut or an insertion keeps its vote, unless the match is in doubt" {
+  (opening, passage) = ("so {filler("a", 9)}", "{filler("b", 15)} the {filler("c", 15)}")
+  (between, is_sure) = each(("so", true), ("and the", true), ("the", false))
+  (cut, inserted) = each((copy passage, ""), ("", copy passage))
+  expect corrections(
+    "{opening} {cut} {between} jon left",
+    "{opening} {inserted} {between} John left",
+  ) == if is_sure { ["jon > John"] } else { [] }
+}
+
+test "a fix keeps its vote if the words before it are in the cut too" {
+  phrase = "welcome back to the show"
+  cut = each(
+    "welcome back to the {filler("b", 900)}",
+    "{filler("b", 900)} {phrase} {filler("c", 9)}",
+  )
+  (opening, ending) = (filler("a", 9), filler("d", 9))
+  expect corrections("{opening} {cut} {phrase} jon {ending}", "{opening} {phrase} John {ending}")
+    == ["jon > John"]
+}
+
+test "words that are left between two cuts weren't typed" {
+  (opening, ending) = ("the {filler("a", 9)}", filler("d", 9))
+  before = "{opening} {filler("b", 40)} the pod cast {filler("c", 40)} {ending}"
+  expect compare_texts(before, "{opening} the pod cast {ending}").typed.is_empty()
+}
+
+test "a cut or an insertion in one long refrain teaches nothing" {
+  (short, long) = ("and so it goes on ".repeat(2000), "and so it goes on ".repeat(2500))
+  expect corrections(short, long).is_empty() and corrections(long, short).is_empty()
+}
+
+test "a word is kept whatever its capitals, even if they all change" {
+  var episode = Revised { rng: random.new(1) }
+  size = each(3, 30, 3000)
+  text = episode.speech(size)
+  expect compare_texts(text.upper_ascii(), text.lower_ascii()).kept == size
+}
+
+test "a fix is found though the next word is the misheard one again" {
+  expect corrections("I think there there now", "I think they're there now") == ["there > they're"]
 }

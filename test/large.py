@@ -33,9 +33,9 @@ def save(number, words, cut, shift=0):
     (show / f"{number}.srt").write_text("".join(cues))
 
 
-def run(title, *arguments):
+def run(title, *arguments, folder="shows"):
     began = time.monotonic()
-    command = [os.environ["PROGRAM"], "shows", *(arguments or ["--once"])]
+    command = [os.environ["PROGRAM"], folder, *(arguments or ["--once"])]
     result = subprocess.run(command, check=True, capture_output=True, text=True)
     print(f"{title}: {time.monotonic() - began:.1f} s")
     return result.stdout + result.stderr
@@ -106,12 +106,24 @@ for number in range(third):
 run("two spellings")
 assert offered() == {("siobhan", f"{third:,}")}
 
+# A marathon loses 120,000 words and gains 100,000, with fixes just five words from each.
+marathon = pathlib.Path("marathon/1.txt")
+marathon.parent.mkdir()
+cut, inserted = speech(120_000), speech(100_000)
+opening, middle, ending = speech(100_000), speech(50_000), speech(50_000)
+for phrase, first, second in [("bad", cut, []), ("Fix", [], inserted)]:
+    opening[-6], middle[5], middle[-6], ending[5] = (f"{phrase}{at}" for at in range(4))
+    marathon.write_text(" ".join(opening + first + middle + second + ending))
+    report = run("a marathon", "--votes", "1", "--report", folder="marathon")
+assert re.findall(r'"(.*)" -> "(.*)"', report) == [(f"bad{at}", f"Fix{at}") for at in range(4)]
+
 # None of these may take quadratic time.
 awkward = {
     "one-line.txt": " ".join(speech(500_000)),
     "one-word.txt": "Shivon " * 200_000,
     "times.txt": "[62.5] 9:00-ish [ 1 " * 100_000,
     "breaks.srt": "0:01 --> 0:02\r" + "a\\Nb \r" * 200_000,
+    "refrains.txt": "".join(f"verse {at} " + "la " * 25 for at in range(8_000)),
     "hyphens.txt": "a- " * 200_000,
     "references.vtt": "0:01 --> 0:02\n" + "&amp;&#<i>a&b " * 200_000,
     "tags.srt": "0:01 --> 0:02\n" + "<a {\\b " * 200_000,
