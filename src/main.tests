@@ -810,3 +810,36 @@ test "five fixes keep their votes beside 800 words that are cut or inserted" wit
     ])
   })
 }
+
+test "a sentence may start after a bracket, a time or a space" with scenarios {
+  scenarios.run(main, autostart: false, () => {
+    save("talk/1.txt", "Ann (00:12): so this is the pod cast for today, and it is so good.\n")
+    save("talk/2.txt", "We start at 10:30 and then the pod cast goes on for an hour.\n")
+    save("talk/3.srt", srt_cue + "[Ann]: well, hello there. Pod cast fans wrote in this week.\n")
+    save(
+      "talk/4.txt",
+      """
+        [SPEAKER_00]: Pod cast fans, so good to see you.
+        Ann 00:12: Pod cast news is next.
+        Was it good (really)? Pod cast fans say yes.
+        Vraiment ? Pod cast fans say oui.
+        After 10:30 pod cast fans go home, and so do we.
+        """,
+    )
+    expect_printed(full_report, [])
+
+    save("talk/1.txt", "Ann (00:12): So this is the podcast for today, and it is so good.\n")
+    save("talk/2.txt", "We start at 10:30. And then the podcast goes on for an hour.\n")
+    save("talk/3.srt", srt_cue + "[Ann]: Well, hello there. Podcast fans wrote in this week.\n")
+    expect_printed(full_report, [
+      `talk: "pod cast" -> "podcast": votes 3, for 0, against 0, offered`,
+    ])
+    expect suggested("talk/4.txt") == """
+      1:15: "Pod cast" -> "Podcast" (3 episodes)
+      2:12: "Pod cast" -> "Podcast" (3 episodes)
+      3:23: "Pod cast" -> "Podcast" (3 episodes)
+      4:12: "Pod cast" -> "Podcast" (3 episodes)
+      5:13: "pod cast" -> "podcast" (3 episodes)
+      """
+  })
+}
