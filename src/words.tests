@@ -309,3 +309,40 @@ test "9:00-ish is a word, but a timestamp that ends in a hyphen isn't half of on
   expect speech.words.map(word => word.text) == ["Start", "at", "9:00-ish", "or", "today"]
   expect speech.positions[2] == Position { line: 1, column: 16 }
 }
+
+// What may come just before a sentence's mark. Some have marks inside, which end nothing.
+table Lead   | text: Str {
+  word       | "well"
+  quoted     | `"well"`
+  round      | "(really)"
+  square     | "[SPEAKER_00]"
+  space      | "Vraiment "
+  hard_space | "Vraiment\u{202f}"
+  line       | "well\n"
+  clock      | "10:30"
+  fraction   | "00:01:02.500"
+  comma      | "00:01:02,500"
+  range      | "1:02-1:07.250"
+  units      | "62.5s"
+  in_round   | "(00:12)"
+  in_square  | "[62.5]"
+}
+
+test "a word starts a sentence just if a mark comes between it and the word before" {
+  (lead, mark) = (each(Lead.all), each("", ",", ";", ".", "...", "…", "!", "?", ":", "?!"))
+  for gap in [" ", "\n", ") ", "” ", " “", " (", "“"] {
+    // With no space or bracket, a mark after a word or a time is inside a word.
+    if gap == "“" and lead is not :round | :square | :space | :in_round | :in_square { continue }
+    for format in Format.all {
+      text = "0:01 --> 0:02\nso {lead.text}{mark}{gap}next one"
+      found = parse(text, format).words.last_items(2)
+      expect found[0] == Word { text: "next", starts_sentence: not ["", ",", ";"].has(mark) }
+      expect not found[1].starts_sentence
+    }
+  }
+}
+
+test "the dot that starts a word ends no sentence" {
+  expect parse(`we use .NET, ".NET" and (.5) now`, :plain).words.count(it => it.starts_sentence)
+    == 1
+}
