@@ -39,7 +39,7 @@ None.
 - Their votes count together. An episode that has both gives each spelling a vote, and the correction just one.
 - The usual spelling is the one with more votes, or the small letter on a tie. The report has one line for the correction, in that spelling.
 - A place gets one suggestion for it: the capital spelling at a sentence's start, and otherwise the usual one. While only one spelling has votes, it's suggested as typed.
-- A sentence starts at a transcript's first word, and after a full stop, an ellipsis, "!", "?" or ":".
+- A sentence starts at a transcript's first word, and after a full stop, an ellipsis, "!", "?" or ":". That may follow a word, a bracket, a time or a space, in any format. A mark inside a word or a time ends nothing, and nor does a dot that's set against the front of a word.
 - A place that already has either spelling gets no suggestion. For and against, a place that was fixed in either counts as made, and so does one that a copy came with.
 - "Either spelling" includes one that has no votes. If editors have only typed "the Times" for "times", a place that says "The Times" gets no suggestion and isn't counted as left.
 - Undoing a correction in either spelling takes back the vote of a removed transcript with the same machine's words. Otherwise, the rules for recognizing overwritten work, copies and moves compare fixes as they were typed.

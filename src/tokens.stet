@@ -120,7 +120,11 @@ fn is_timestamp(token: Str, format: Format) -> Bool {
   if format is not :plain { return false }
   if bracketed_time_at(token)?.size == token.size { return true }
   inside = token.trim_chars(brackets)
-  inside.find_in(brackets) is none and timestamps_in(inside) is not none
+
+  // Punctuation after a time may end a sentence, so that token is left to be read with the words.
+  inside.bytes.last() is some('0'..='9' | 's')
+    and inside.find_in(brackets) is none
+    and timestamps_in(inside) is not none
 }
 
 const brackets = ascii_set("[]()")

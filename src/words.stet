@@ -133,20 +133,25 @@ fn separator_size(first: Char, text: Str) -> Int {
 
 fn Reader.read_piece(edit self, piece: Str, offset: Size) {
   (opening, word, closing) = split_punctuation(piece)
+
+  // A dot that's set against a word's front may be a name's, as in ".NET".
+  if ends_sentence(if word.is_empty() { opening } else { opening.trim_suffix(".") }) {
+    @is_sentence_start = true
+  }
+
   if @format is :plain and tokens.timestamps_in(word) is some(times) {
     @times.append(times)
     if closing == "-" {
       @open_time = Half { text: "{word}-", start: offset + opening.size }
     }
-
-    return
+  } else if not word.is_empty() {
+    @add_word(opening, word, closing, offset)
   }
 
-  if word.is_empty() {
-    if piece.has('.') or piece == "…" { @is_sentence_start = true }
-    return
-  }
+  if ends_sentence(closing) { @is_sentence_start = true }
+}
 
+fn Reader.add_word(edit self, opening: Str, word: Str, closing: Str, offset: Size) {
   // A time is only half of a word before "ish", which can't stand alone. Before any other word it
   // may be a line's timestamp, as in "0:05- and then".
   if @open_time.take() is some(half) and word.equals_no_case_ascii("ish") {
@@ -157,7 +162,7 @@ fn Reader.read_piece(edit self, piece: Str, offset: Size) {
   @add_part(opening, word, offset)
   @is_hyphenated = closing.ends_with("-")
   if @is_hyphenated { @words[@words.size - 1].text.add(standard_form(closing)) }
-  @is_sentence_start = closing.find_in(sentence_ends) is not none
+  @is_sentence_start = false
 }
 
 // Starts a word, or carries on with one that ended in a hyphen.
@@ -169,6 +174,10 @@ fn Reader.add_part(edit self, opening: Str, part: Str, offset: Size) {
     @words.push(Word { text: standard_form(part), starts_sentence: @is_sentence_start })
     @starts.push(offset + opening.size)
   }
+}
+
+fn ends_sentence(punctuation: Str) -> Bool {
+  punctuation.find_in(sentence_ends) is not none or punctuation == "…"
 }
 
 // The colon is there for the first word after a speaker's name.

@@ -318,7 +318,7 @@ table Lead   | text: Str {
   square     | "[SPEAKER_00]"
   space      | "Vraiment "
   hard_space | "Vraiment\u{202f}"
-  line       | "well\n"
+  line       | "well\n "
   clock      | "10:30"
   fraction   | "00:01:02.500"
   comma      | "00:01:02,500"
