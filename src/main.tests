@@ -843,3 +843,23 @@ test "a sentence may start after a bracket, a time or a space" with scenarios {
       """
   })
 }
+
+test "the same fix in another show takes no vote or sign-off from a removed transcript"
+    with scenarios {
+  scenarios.run(main, autostart: false, () => {
+    for name in ["s/1.txt", "b/x.txt"] { save(name, heard) }
+    expect_printed(full_report, [])
+    save("s/1.txt", corrected)
+    expect_printed("shows --votes 1 --sign-off shows/s/1.txt", ["signed off shows/s/1.txt"])
+    remove_file("shows/s/1.txt")
+    signed = `s: "cooper netties" -> "Kubernetes": votes 1, for 1, against 0, offered`
+    expect_printed(full_report, [signed])
+
+    save("b/x.txt", corrected)
+    expect_printed(full_report, [
+      `b: "cooper netties" -> "Kubernetes": votes 1, for 0, against 0, offered`,
+      signed,
+    ])
+    expect suggested("b/x.txt") == nothing
+  })
+}
