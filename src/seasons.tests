@@ -204,3 +204,47 @@ fn votes_through(chores: [Chore], has_commands: Bool) -> List<Map<Text, Size>> {
 test "neither signing off nor reopening changes a vote, then or later" (chores: Chores) {
   expect votes_through(chores, has_commands: true) == votes_through(chores, has_commands: false)
 }
+
+// An episode goes out on two shows, and each has its own transcript of it.
+table Outlet | show: Str | path: Str {
+  news       | "news"    | "news/1.txt"
+  sport      | "sport"   | "sport/x.txt"
+}
+
+// Each is an ordinary edit of the others, or has only grown.
+table Edition | text: Str {
+  machine     | "so we asked Jon about shivon today"
+  one_fix     | "so we asked John about shivon today"
+  two_fixes   | "so we asked John about Siobhan today"
+  grown       | "so we asked Jon about shivon today and then left"
+}
+
+data Turn { outlet: Outlet, edition: Edition, is_signed_off: Bool, is_removed: Bool }
+type Turns = List<Turn> where it.size <= 8
+
+// What the news has learned after each turn, and whether its transcript is reviewed.
+fn news_through(turns: [Turn], is_sport_edited: Bool) -> List<Text> {
+  io.remove_tree("shows")
+  var desk = Shelf.new(), states = List<Text>()
+  for outlet in Outlet.all { desk.save(outlet.path, Edition.machine.text) }
+  desk.pass()
+  for turn in turns {
+    if turn.outlet is :news or is_sport_edited {
+      desk.save(turn.outlet.path, turn.edition.text)
+      if turn.is_signed_off { desk.ask(:sign_off, [turn.outlet.path]) }
+      desk.pass()
+      if turn.is_removed { desk.remove(turn.outlet.path) }
+      desk.pass()
+    }
+
+    var reader = Library.open(io.Folder.open_to_edit("shows"), 1)
+    judged = reader.judge_all().get(Outlet.news.show) else []
+    states.push("{judged} {is_reviewed(Outlet.news.path)}")
+  }
+
+  states
+}
+
+test "a show's votes and sign-offs don't depend on what's edited in another" (turns: Turns) {
+  expect news_through(turns, is_sport_edited: true) == news_through(turns, is_sport_edited: false)
+}
