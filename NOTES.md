@@ -16,6 +16,8 @@ None.
 10. Only signed-off episodes count for or against a correction, each at most once, and neither signing off nor reopening changes a vote.
 11. I'm only offered a spelling that an editor typed in that show, and that still has a vote.
 12. No place is offered both spellings of one correction.
+13. Cutting or inserting a passage teaches nothing, and fixes away from it keep their votes.
+14. An ordinary edit never changes another show's votes or sign-offs.
 
 ## Other rules
 ### Words and corrections
@@ -87,7 +89,8 @@ None.
 - Transcripts at the top of the folder make up one more show. Hidden names and symbolic links are passed over.
 - Votes outlive a transcript's removal. They stay under its old name, so they don't follow a show that's renamed later.
 - A new file under an old name, such as today.txt, counts as a regeneration, unless it's a copy. The earlier episode loses the votes and the sign-off that no copy took over if it was removed, or if it was renamed and no pass came in between, as when episodes are renumbered.
-- A renamed transcript keeps its history, and its votes go to the show that it's now in. It's recognized if the watcher saw the rename, or if its text is just that of a transcript that has gone, and only if its old name isn't in use again by the next pass. If several have gone with that text, one with the same file name is chosen, or else an edited one.
+- A renamed transcript keeps its history, and its votes go to the show that it's now in. It's recognized if the watcher saw the rename, or if its text is just that of a transcript that has gone, and only if its old name isn't in use again by the next pass. If several have gone with that text, one with the same file name is chosen, or else an edited one, or else one in the same show.
+- An ordinary edit of a transcript's own last version is no move from another show, unless the watcher saw the rename. Nor is the machine adding words, or overwritten work coming back. That holds even if the transcript had gone for a while.
 - A transcript that's moved over another gives up its own votes. Its first version counts as a save of the other, and its edits stay edits, however many there are. One that came with edits brings its machine's version along.
 - A move may be a copy and a later removal. So a transcript that has gone is merged with one in its show and format that has just its edited text, or has made all of its corrections to the same machine's version. That waits while a new file of the same size can't be read, and one that's signed off is only merged with one that has its text.
 - An unreviewed transcript has a suggestions file even when there's nothing to suggest. Any file named TRANSCRIPT.suggestions belongs to the program, which rewrites or removes it.

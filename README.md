@@ -51,6 +51,7 @@ Copies of a transcript in one show are one episode, whatever their names and for
 - Versions are lined up by the five-word phrases that each has just once, so repeated text can leave the match in doubt. A fix beside a cut or an insertion may lose its vote if the passage repeats five words in a row from beside the fix, or four and the fix itself. Rarely, a false fix is learned instead. The same goes for a cut and an insertion that are close together and share such phrases, and for cuts within a long stretch that only repeats itself.
 - Where a passage is replaced and either text is under about 20 words, a word that they share can make part of it look like a fix.
 - A file that's first seen with other words, under another name, is another episode, unless its rename was seen.
+- If a file is moved over a similar transcript in another show while no watcher is running, that's taken for an edit there, and the first show keeps its votes and sign-off.
 - Two watchers can't share a folder, even if one watches only part of it. A second one on the same folder is refused, but one on a part of it isn't noticed, and they keep rewriting each other's suggestions.
 - Commands have to be run as the watcher's user, since FOLDER/.transcript-fixes is private.
 - A report reads every history, which takes as long as starting. Meanwhile a watcher removes stale suggestions, but writes no new ones.
@@ -67,9 +68,9 @@ What they show:
 - **Transcripts aren't altered (1).** The program only saves or removes files whose names end in `.history`, `.request` or `.suggestions`. Its only other changes to the disk are to make folders, lock and sync.
   - Only tested: what happens when one of those names is a link.
 - **Corrections are real.** Each is a place where the machine's version has the old words and the latest has the new ones, with an unchanged word or the transcript's edge on each side. Some change is found whenever the words differ, apart from the capital that starts a sentence.
-  - Only tested: that a change is as short as it could be, so that undoing one of several takes back just that one, and that cuts and insertions teach nothing and cost no vote.
+  - Only tested: that a change is as short as it could be, so that undoing one of several takes back just that one, and that cuts and insertions teach nothing and cost no vote (13).
 - **Votes (2, 6).** A suggestions file is made from just those corrections that enough of its show's episodes vote for, less any that are withheld. An episode gives one vote, whichever spellings it has. A save is learned from that transcript's own text, or from a text that was set aside for it by a command.
-  - Only tested: setting the right text aside, telling a rename from a new episode, merging a working copy's history into its original's, and reading a history back as it was saved.
+  - Only tested: setting the right text aside, telling a rename from a new episode or from an edit in another show (14), merging a working copy's history into its original's, and reading a history back as it was saved.
 - **Spellings (11, 12).** Every spelling that's offered has a vote in that show. A fix has at most one other spelling, and no place is offered both. When votes are counted, the usual spelling is the one with more, or the small letter on a tie.
   - Only tested: which fixes are each other's spellings, which letters are capitals, and that the count's choice of usual and capital spellings reaches the suggestions file.
 - **Episodes (2).** Transcripts are one episode just when they match, directly or through a chain of others.

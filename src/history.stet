@@ -400,7 +400,7 @@ fn History.replace_draft(edit self, take draft: Draft, format: Format, is_signed
   }
 }
 
-fn History.classify(self, text: Str, format: Format) -> Outcome {
+pub fn History.classify(self, text: Str, format: Format) -> Outcome {
   claim (result is :unchanged) == (text == @draft.latest)
   claim if @draft.is_original(text) { result is :unchanged | :edited | :regenerated }
   claim if result is :emptied { spoken_in(text, format).is_empty() }

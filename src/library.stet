@@ -312,8 +312,15 @@ fn Library.former_name(self, name: Str, text: Str, moves: Moves) -> Text? {
     return former
   }
 
+  // An episode may go out on two shows, whose editors then make the same fixes.
+  show = layout.show_of(name)
+  var candidates = @store.names_with_latest(text, show).filter(former => @could_be(former, name))
+  if candidates.any(former => layout.show_of(former) != show)
+      and @store.carries_on(@folder, name, text) {
+    candidates.retain(former => layout.show_of(former) == show)
+  }
+
   // A transcript and its backup may have been moved together.
-  candidates = @store.names_with_latest(text).filter(former => @could_be(former, name))
   former = try candidates.min_by(it => layout.without_folders(it) != layout.without_folders(name))
   if @store.has(name) and @may_have_missed_a_file_of(text.size) { none } else { former }
 }

@@ -275,12 +275,13 @@ fn do_chore(chore: Chore, step: Int, edit episodes: List<Episode>) {
     :retime(at) => episodes[at].shift += 1
     :regenerate(at) => episodes[at] = Episode { number: at, name: episodes[at].name, run: step + 1 }
     :toggle_name_in_copy(at) => {
-      save("news/copy.srt", episodes[at].text())
+      working = "{episodes[at].name.cut('/').0}/copy.srt"
+      save(working, episodes[at].text())
       _ = pass()
       episodes[at].has_name = not episodes[at].has_name
-      save("news/copy.srt", episodes[at].text())
+      save(working, episodes[at].text())
       _ = pass()
-      move("news/copy.srt", episodes[at].name)
+      move(working, episodes[at].name)
     }
     :rename(at, to_sport) => {
       name = "{if to_sport { "sport" } else { "news" }}/renamed{step}.srt"
@@ -861,5 +862,32 @@ test "the same fix in another show takes no vote or sign-off from a removed tran
       signed,
     ])
     expect suggested("b/x.txt") == nothing
+  })
+}
+
+// Both shows have fixed the same episode, and the first has signed it off and removed it.
+test "a rename doesn't take the history of another show's transcript with the same text"
+    with scenarios {
+  scenarios.run(main, autostart: false, () => {
+    for text in [heard, corrected] {
+      for name in ["a/1.txt", "b/x.txt"] { save(name, text) }
+      _ = pass_with(votes: 1)
+    }
+
+    expect run_command("shows --sign-off shows/a/1.txt").exit_code == 0
+    remove_file("shows/a/1.txt")
+    _ = pass_with(votes: 1)
+    move("b/x.txt", "b/final.txt")
+    expect pass_with(votes: 1) == "\"b/final.txt\": moved from b/x.txt\n"
+  })
+}
+
+test "a transcript that's moved over another show's empty or unrelated one is still a move"
+    with scenarios {
+  with_two_votes(() => {
+    save("sport/1.txt", each("", "a wholly different take on the match"))
+    _ = pass()
+    move("news/1.txt", "sport/1.txt")
+    expect pass().contains("moved from news/1.txt") and suggested() == nothing
   })
 }

@@ -141,12 +141,19 @@ pub fn Store.is_up_to_date(self, name: Str, text: Str) -> Bool {
 }
 
 // Edited ones come first: if a renamed transcript took a mere copy's history, its own votes could
-// never be taken back.
-pub fn Store.names_with_latest(self, text: Str) -> List<Text> {
+// never be taken back. After that, those in this show do.
+pub fn Store.names_with_latest(self, text: Str, show: Str) -> List<Text> {
   digest = sha256.sha256(text)
   @summaries
     .filter_map((name, summary) => if summary.digest == digest { copy name } else { none })
-    .sorted_by(name => not @summaries[name].is_edited())
+    .sorted_by(name => (not @summaries[name].is_edited(), layout.show_of(name) != show))
+}
+
+// Whether the text carries on from words that this transcript has had, and isn't a fresh start.
+pub fn Store.carries_on(self, folder: io.Folder, name: Str, text: Str) -> Bool {
+  summary = @summaries.get(name) else return false
+  summary.latest.has_words()
+    and load(folder, summary.number).history.classify(text, format_of(name)) is not :regenerated
 }
 
 // Starts a history, with this text as the machine's version.

@@ -49,7 +49,7 @@ test "a forgotten history has no votes, and no rename can take it" {
   _ = store.update(folder, "news/2.txt", "so John said hi")
   store.forget(folder, "news/1.txt")
   expect store.all_ballots("news").map(ballot => ballot.corrections.size) == [1]
-  expect store.names_with_latest("so John said hi") == ["news/2.txt"]
+  expect store.names_with_latest("so John said hi", "news") == ["news/2.txt"]
   expect Store.open(folder).contents() == store.contents()
 }
 

@@ -53,8 +53,10 @@ pub fn run(top: Path, take library: Library, take learning: io.Lock?, settle_tim
     }
 
     if Clock.monotonic() < watcher.next_work() { continue }
-    if not watcher.library.is_in_pass() { watcher.begin_pass() }
-    if watcher.library.is_in_pass() { watcher.work() }
+
+    // Events are read between a pass's listing and its work, so that any rename that the listing
+    // shows is known for one.
+    if watcher.library.is_in_pass() { watcher.work() } else { watcher.begin_pass() }
   }
 }
 

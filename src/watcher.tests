@@ -259,3 +259,19 @@ test "a report beside a watcher has each sign-off that was printed, and no half 
     expect run_command(report).stdout.ends_with(": votes 3, for 1, against 0, offered\n")
   })
 }
+
+test "a rename over the same episode in another show is a move, if the watcher saw it"
+    with scenarios {
+  with_watcher(_ => {
+    save("sport/x.txt", machine(1))
+    fix([1, 2])
+    wait(3s)
+    ask("--sign-off", 1)
+
+    // The rename may come as the watcher begins its pass for that request.
+    wait(each(0ms, 5ms, 10ms, 20ms, 50ms, 1s))
+    io.rename("shows/news/1.txt", "shows/sport/x.txt")
+    wait(3s)
+    expect suggested() == nothing and suggested("sport/x.txt") is none
+  })
+}
