@@ -891,3 +891,38 @@ test "a transcript that's moved over another show's empty or unrelated one is st
     expect pass().contains("moved from news/1.txt") and suggested() == nothing
   })
 }
+
+test "a fix keeps its currency sign, its degree sign and its minus" with scenarios {
+  scenarios.run(main, autostart: false, () => {
+    save(
+      "money/1.txt",
+      "The ticket was fifty quid at the door, and the hall was ninety degrees by the end of the night.\n",
+    )
+    save(
+      "money/2.txt",
+      "In Paris we paid fifty quid for lunch, and it was minus five outside all of that day.\n",
+    )
+    save(
+      "money/3.txt",
+      "The bank said my balance was minus ten pounds on Friday, so we had to wait--5 more days in all.\n",
+    )
+    expect_printed(full_report, [])
+
+    save(
+      "money/1.txt",
+      "The ticket was £50 at the door, and the hall was 90° by the end of the night.\n",
+    )
+    save("money/2.txt", "In Paris we paid €50 for lunch, and it was -5 outside all of that day.\n")
+    save(
+      "money/3.txt",
+      "The bank said my balance was “-£10” on Friday, so we had to wait - 5 more days in all.\n",
+    )
+    expect_printed(full_report, [
+      `money: "fifty quid" -> "£50": votes 1, for 0, against 0, offered`,
+      `money: "fifty quid" -> "€50": votes 1, for 0, against 0, offered`,
+      `money: "minus five" -> "-5": votes 1, for 0, against 0, offered`,
+      `money: "minus ten pounds" -> "-£10": votes 1, for 0, against 0, offered`,
+      `money: "ninety degrees" -> "90°": votes 1, for 0, against 0, offered`,
+    ])
+  })
+}
