@@ -346,3 +346,48 @@ test "the dot that starts a word ends no sentence" {
   expect parse(`we use .NET, ".NET" and (.5) now`, :plain).words.count(it => it.starts_sentence)
     == 1
 }
+
+// What may be around an amount without being part of it.
+table Setting | opening: Str | closing: Str {
+  bare        | ""           | ""
+  stopped     | ""           | "."
+  quoted      | `"`          | `",`
+  curly       | "“‘"         | "’”"
+  bracketed   | "("          | ")"
+  dashed      | "— "         | " - "
+  unspaced    | "so—"        | "--"
+}
+
+test "an amount is read as it was typed, whatever is around it" {
+  (setting, format) = (each(Setting.all), each(Format.all))
+  ranges = unicode.category_ranges("Sc") else panic("Unicode has currency signs")
+  var signs: List<Text> = ["", "°"]
+  for at in 0..ranges.size by 2 {
+    for code in ranges[at]..=ranges[at + 1] {
+      signs.push("{Char.of(u32(code)) else panic("it's a character")}")
+    }
+  }
+
+  for sign in signs {
+    for minus in ["", "-", "−"] {
+      for amount in ["{minus}{sign}5", "{minus}1,000.5{sign}", "{minus}{sign}5-10"] {
+        speech = parse("0:01 --> 0:02\n{setting.opening}{amount}{setting.closing} now", format)
+        at = speech.words.size - 2
+        expect speech.words[at].text == amount
+        expect speech.positions[at]
+          == Position { line: 2, column: setting.opening.char_count() + 1 }
+      }
+    }
+  }
+}
+
+test "a dash that doesn't start a number is no part of one" {
+  expect spoken(
+    `wait--5 or - 5, –5, —5, -"5", -\n5, -so, -£ and 10-20 (555)-1234`.replace(`\n`, "\n")
+  ) == "wait|5|or|5|5|5|5|5|so|£|and|10-20|555|1234"
+}
+
+test "a time with a minus is still a time, and a number after a time may have one" {
+  expect spoken("-0:05 a −0:06 b -1:02-1:07 c [-5.5] d -62.5s e -9:00-ish") == "a|b|c|d|e|9:00-ish"
+  expect spoken("a [0:01]-5 (0:02)-.5 [3.5]-$.50 0:04 -6") == "a|-5|-.5|-$.50|-6"
+}
