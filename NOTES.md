@@ -22,6 +22,7 @@ None.
 ## Other rules
 ### Words and corrections
 - Words are separated by spaces, dashes and brackets, so a language that's written without spaces isn't served. Punctuation around a word, subtitle markup, cue numbers and WebVTT notes are ignored. A word that ends in a hyphen joins the next, with any punctuation between them.
+- Every currency sign, and °, belongs to its word, or is a word if it stands alone. So does a minus sign (- or −) that starts a number, as in -5, -£5 or -.5, also inside quotes. It's only a dash if a space or a line break follows it, if it's part of "--", or if it's a hyphen after a word's closing bracket, as in (555)-1234. A timestamp with a minus is still a timestamp.
 - In subtitles, a character reference such as `&amp;` is read as its character. A style or a karaoke time may be inside a word, and any other tag separates words, as `\N` does.
 - A line ends in LF, CR LF or CR alone. A `\N` doesn't start a new line in a suggestion's position.
 - A subtitle tag may be wrapped. One that has a space in it has to start with a name and be at most 200 bytes, or it's read as speech. A cue's times may be negative.

@@ -50,6 +50,7 @@ Copies of a transcript in one show are one episode, whatever their names and for
 - A rerun that changes under about 5% of an untimed .txt file is taken for editing, and a heavier edit in one save is taken for a rerun. What's taken for editing keeps a sign-off, and so do words that a machine adds to an edited transcript.
 - Versions are lined up by the five-word phrases that each has just once, so repeated text can leave the match in doubt. A fix beside a cut or an insertion may lose its vote if the passage repeats five words in a row from beside the fix, or four and the fix itself. Rarely, a false fix is learned instead. The same goes for a cut and an insertion that are close together and share such phrases, and for cuts within a long stretch that only repeats itself.
 - Where a passage is replaced and either text is under about 20 words, a word that they share can make part of it look like a fix.
+- A speaker's dash that's set against a digit, as in `-5 people came`, is taken for a minus.
 - A file that's first seen with other words, under another name, is another episode, unless its rename was seen.
 - If a file is moved over a similar transcript in another show while no watcher is running, that's taken for an edit there, and the first show keeps its votes and sign-off.
 - Two watchers can't share a folder, even if one watches only part of it. A second one on the same folder is refused, but one on a part of it isn't noticed, and they keep rewriting each other's suggestions.

@@ -72,6 +72,7 @@ type Reader {
   format: Format,
   words: List<Word> = [],
   starts: List<Size> = [],  // Each word's offset, in bytes.
+  last_end: Size? = none,   // Where the last word ends, with its punctuation.
   times: List<Int> = [],
   is_sentence_start: Bool = true,
   // The last word ended in a hyphen. The next word joins it, since a line may be wrapped there.
@@ -92,16 +93,26 @@ fn read_words(text: Str, format: Format) -> Reader {
       continue
     }
 
-    piece = rest[..piece_size(rest)]
-    if piece != " " { reader.read_piece(piece, text.size - rest.size) }
+    offset = text.size - rest.size
+    piece = rest[..if reader.is_hyphen_after_bracket(text, offset) { 1 } else { piece_size(rest) }]
+    if piece != " " { reader.read_piece(piece, offset) }
     rest = rest[piece.size..]
   }
 
   reader
 }
 
+// Such a hyphen is no minus, as in (555)-1234. One after a bracketed time may be.
+fn Reader.is_hyphen_after_bracket(self, text: Str, offset: Size) -> Bool {
+  text[offset] == '-'
+    and text.get(offset + 1) != '-'
+    and @last_end is some(end)
+    and text.bytes[end..offset].all(byte => byte is ')' | ']')
+}
+
 // The size of the separator that the text starts with, or else of all that comes before one. A
-// piece also ends after a hyphen, so that wrapping a line there makes no difference.
+// piece also ends after a hyphen, so that wrapping a line there makes no difference. A minus
+// isn't a hyphen.
 fn piece_size(text: Str) -> Int {
   if text.starts_with(" ") { return 1 }
   plain_size = text.bytes.skip(0, plain_bytes)
@@ -113,7 +124,10 @@ fn piece_size(text: Str) -> Int {
       return if at == 0 { size } else { at }
     }
 
-    if char == '-' { return at + 1 }
+    if char == '-'
+        and not (is_negative(text[at..]) and text[..at].chars.all(it => not is_spelling(it))) {
+      return at + 1
+    }
   }
 
   text.size
@@ -139,13 +153,15 @@ fn Reader.read_piece(edit self, piece: Str, offset: Size) {
     @is_sentence_start = true
   }
 
-  if @format is :plain and tokens.timestamps_in(word) is some(times) {
+  unsigned = after_minus(word) else word
+  if @format is :plain and tokens.timestamps_in(unsigned) is some(times) {
     @times.append(times)
     if closing == "-" {
-      @open_time = Half { text: "{word}-", start: offset + opening.size }
+      @open_time = Half { text: "{unsigned}-", start: offset + piece.size - 1 - unsigned.size }
     }
   } else if not word.is_empty() {
     @add_word(opening, word, closing, offset)
+    @last_end = offset + piece.size
   }
 
   if ends_sentence(closing) { @is_sentence_start = true }
@@ -190,14 +206,32 @@ fn split_punctuation(piece: Str) -> (Str, Str, Str) {
 
   // A lone dot in front is part of a name, as in .NET.
   if opening == "." and not word.is_empty() { return ("", piece[..word.size + 1], closing) }
+  for (at, _) in unicode.char_indices(opening) {
+    if is_negative(piece[at..]) {
+      return (piece[..at], piece[at..opening.size + word.size], closing)
+    }
+  }
+
   (opening, word, closing)
 }
 
-// Whether a word may begin or end with this character. The symbols are for C++, C#, $5 and so on.
+// Whether the text starts with a minus and a number, as in -5, -£5 or -.5.
+fn is_negative(text: Str) -> Bool {
+  amount = after_minus(text) else return false
+  number = unicode.split_prefix_where(amount, is_currency_sign).1.trim_prefix(".")
+  number.decode_char(0) is some((first, _))
+    and unicode.category(first) is :decimal_number | :other_number
+}
+
+fn after_minus(text: Str) -> Str? { text.strip_prefix("-") else text.strip_prefix("−") }
+
+fn is_currency_sign(char: Char) -> Bool { unicode.category(char) is :currency_symbol }
+
+// Whether a word may begin or end with this character. The symbols are for C++, C#, £5 and so on.
 fn is_spelling(char: Char) -> Bool {
   // Most are these, and Unicode's tables are slow.
   if char is 'a'..='z' | 'A'..='Z' | '0'..='9' { return true }
-  if char is '+' | '#' | '&' | '@' | '%' | '$' { return true }
+  if char is '+' | '#' | '&' | '@' | '%' | '°' or is_currency_sign(char) { return true }
   not (char.is_space() or char.is_unsafe_to_print() or unicode.is_punctuation_or_symbol(char))
 }
 

@@ -361,7 +361,7 @@ table Setting | opening: Str | closing: Str {
 test "an amount is read as it was typed, whatever is around it" {
   (setting, format) = (each(Setting.all), each(Format.all))
   ranges = unicode.category_ranges("Sc") else panic("Unicode has currency signs")
-  var signs: List<Text> = ["", "°"]
+  var signs: List<Text> = [""]
   for at in 0..ranges.size by 2 {
     for code in ranges[at]..=ranges[at + 1] {
       signs.push("{Char.of(u32(code)) else panic("it's a character")}")
@@ -370,10 +370,11 @@ test "an amount is read as it was typed, whatever is around it" {
 
   for sign in signs {
     for minus in ["", "-", "−"] {
-      for amount in ["{minus}{sign}5", "{minus}1,000.5{sign}", "{minus}{sign}5-10"] {
-        speech = parse("0:01 --> 0:02\n{setting.opening}{amount}{setting.closing} now", format)
+      for amount in ["{sign}5", "1,000.5{sign}", "{sign}5-10", "90°"] {
+        speech =
+          parse("0:01 --> 0:02\n{setting.opening}{minus}{amount}{setting.closing} now", format)
         at = speech.words.size - 2
-        expect speech.words[at].text == amount
+        expect speech.words[at].text == minus + amount
         expect speech.positions[at]
           == Position { line: 2, column: setting.opening.char_count() + 1 }
       }
