@@ -926,3 +926,37 @@ test "a fix keeps its currency sign, its degree sign and its minus" with scenari
     ])
   })
 }
+
+test "an upload that was cut short gets suggestions for the rest of its text" with scenarios {
+  scenarios.run(main, autostart: false, () => {
+    uploads: List<(Str, Text, Str)> = [
+      ("news/2.txt", "Welcome back to the show where we all ta", "lk about the pod cast.\n"),
+      (
+        "news/3.srt",
+        srt_cue + "Good evening to all of you out there tonight.\n\n2\n",
+        "00:00:04,000 --> 00:00:06,000\nOur new pod cast is here.\n",
+      ),
+      ("news/4.txt", "Thanks to all of you for lis", "tening.\n"),
+    ]
+
+    save("news/1.txt", "This is the pod cast about the news, and we hope you like it.\n")
+    for (name, start, _) in uploads { save(name, start) }
+    expect_printed(full_report, [])
+
+    save("news/1.txt", "This is the podcast about the news, and we hope you like it.\n")
+    for (name, start, rest) in uploads { save(name, start + rest) }
+    expect_printed(full_report, [
+      `news: "pod cast" -> "podcast": votes 1, for 0, against 0, offered`,
+    ])
+    expect suggested("news/2.txt") == `1:54: "pod cast" -> "podcast" (1 episode)`
+    expect suggested("news/3.srt") == `7:9: "pod cast" -> "podcast" (1 episode)`
+
+    expect_printed("shows --votes 1 --sign-off shows/news/2.txt shows/news/3.srt", [
+      `signed off shows/news/2.txt`,
+      `signed off shows/news/3.srt`,
+    ])
+    expect_printed(full_report, [
+      `news: "pod cast" -> "podcast": votes 1, for 0, against 2, withheld`,
+    ])
+  })
+}
