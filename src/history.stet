@@ -219,6 +219,14 @@ pub fn History.record(edit self, text: Str, format: Format) -> Outcome {
     @edits(format).is_empty() and @draft.original == text
   }
 
+  // An unedited transcript whose text only grows is still unedited, wherever it had been cut,
+  // unless that brings overwritten work back.
+  claim if text.starts_with(old @draft.latest) and result is not :restored | :restored_and_edited {
+    if (old self).edits(format) returns had and @edits(format) returns has {
+      not had.is_empty() or has.is_empty()
+    }
+  }
+
   // A save that looks like a regeneration is never taken for an editor's corrections.
   claim if result is :edited {
     not regeneration.is_regeneration(

@@ -263,3 +263,34 @@ test "a working copy keeps a sign-off only if it began with the same machine's w
   history.absorb(working.draft, :plain, is_same_episode: true)
   expect history.is_signed_off == (is_signed_first or not is_overwritten)
 }
+
+// These have all that a cut can fall inside: words, times, cue numbers, tags, notes and line ends.
+table Upload | format: Format | text: Str {
+  plain      | :plain         | "[0:01] Zoë: a well-known -£5 fee... [62.5] at 9:00-ish, or 1m02s so.\n"
+  srt        | :srt           | "1\r\n0:01 --> 0:02\r\n<i>Hi</i> R&amp;D\r\n\r\n12\r\n0:02 --> 0:03\r\nso\\Non\r\n"
+  vtt        | :vtt           | "WEBVTT\n\n0:01 --> 0:02\n<v Bo Li>Hi all\n\nNOTE a\n\nb\n0:02 --> 0:03\nso on\n"
+}
+
+// The second cut may come sooner than the first, as when the upload is started again.
+test "wherever an upload is cut, once or twice, all of its words end up the machine's" {
+  upload = each(Upload.all)
+  (text, format) = (upload.text, upload.format)
+  first = text.first_bytes(each(0..text.size))
+  for size in 0..=text.size {
+    var history = History.new(first)
+    for version in [text.first_bytes(size), text] { _ = history.record(version, format) }
+    expect history.draft.latest == text
+    expect history.draft.heard(format) == spoken_in(text, format)
+  }
+}
+
+test "an editor's change to the last word is a fix, unless it only lengthens the file's very end" {
+  expect after_saves([machine + "\n", machine + "shops\n"]) == "edited: workshops"
+  expect after_saves([machine, fixed, fixed + "shops"]) == "edited edited: John, workshops"
+  expect after_saves([machine, machine + "shops"]) == "extended: "
+}
+
+test "completing a word ends a sign-off, but adding only punctuation or layout doesn't" {
+  expect not is_signed_off_after(["sign", machine + "shops"])
+  expect is_signed_off_after(["sign", machine + ".\n[0:09]\n"])
+}
