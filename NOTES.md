@@ -18,6 +18,7 @@ None.
 12. No place is offered both spellings of one correction.
 13. Cutting or inserting a passage teaches nothing, and fixes away from it keep their votes.
 14. An ordinary edit never changes another show's votes or sign-offs.
+15. Wherever a machine's upload was cut, completing it casts no vote and loses no suggestion.
 
 ## Other rules
 ### Words and corrections
@@ -72,7 +73,7 @@ None.
 - It's also one if it makes at least 10 different changes, and one for every 20 words. One for every 100 is enough if most cues have new lengths too. The same change in many places counts once.
 - A rerun that stays under those thresholds is taken for an edit. A regeneration ends a transcript's votes and its sign-off.
 - Putting back the exact edited text that a regeneration replaced brings back its votes, unless it has the same words as the latest version or the machine's new one.
-- Words that are only added at the end of an unedited transcript count as the machine's.
+- Words that are only added at the end of an unedited transcript count as the machine's. If its text only grows at its end, so do any completed words, wherever the cut fell. That's also so if a second try at the upload was cut sooner than the first. Growth that changes no word keeps a sign-off.
 - A save that would count as a regeneration, or as the machine adding words, is instead an edit of the last edited version that was replaced, if it would be an ordinary edit of that version, with under 10 different changes, and still has one of its corrections. A save with the words of the machine's current version never is, by rules 3 and 4.
 - A version with no words is passed over, and the history stays as it was.
 - Saves that come within the settle time, or while the program is stopped, count as one, unless a command names the transcript in between.

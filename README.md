@@ -50,6 +50,7 @@ Copies of a transcript in one show are one episode, whatever their names and for
 - A rerun that changes under about 5% of an untimed .txt file is taken for editing, and a heavier edit in one save is taken for a rerun. What's taken for editing keeps a sign-off, and so do words that a machine adds to an edited transcript.
 - Versions are lined up by the five-word phrases that each has just once, so repeated text can leave the match in doubt. A fix beside a cut or an insertion may lose its vote if the passage repeats five words in a row from beside the fix, or four and the fix itself. Rarely, a false fix is learned instead. The same goes for a cut and an insertion that are close together and share such phrases, and for cuts within a long stretch that only repeats itself.
 - Where a passage is replaced and either text is under about 20 words, a word that they share can make part of it look like a fix.
+- An editor who only lengthens the very end of an unedited transcript is taken for the machine, even if that's by completing its last word. It casts no vote, and ends a sign-off.
 - A speaker's dash that's set against a digit, as in `-5 people came`, is taken for a minus.
 - A file that's first seen with other words, under another name, is another episode, unless its rename was seen.
 - If a file is moved over a similar transcript in another show while no watcher is running, that's taken for an edit there, and the first show keeps its votes and sign-off.
@@ -81,6 +82,8 @@ What they show:
 - **Undoing (3).** An edit is always measured against a machine's version, and saving the same text again changes nothing. Saving the machine's words again, in any layout, leaves that transcript no corrections.
 - **Regeneration (4).** A version that's taken for one has no votes, and becomes the machine's version. A save that's over the thresholds in NOTES.md is never taken for an edit of the version before it, and that version is kept if it was edited. A working copy's saves are judged one at a time, and not again when it's moved.
   - Only tested: that a smaller change is taken for an edit, noticing that a machine has only added words, counting the words that were kept, and the threshold for new cue lengths.
+- **Cut-short uploads (15).** If an unedited transcript's text only grows at its end, it still has no edits, unless that save brings overwritten work back.
+  - Only tested: that its new words get suggestions, and an upload whose second try is cut sooner than its first.
 - **Overwritten work.** A save carries on from the kept version if it's an ordinary edit of it, with under 10 different changes, and still has one of its corrections. Such a save is never taken for a machine's work, unless it has the words of the machine's current version. Nothing else brings the kept version back, except its exact text.
   - Only tested: that the exact text does bring it back.
 - **Suggestions (5).** A file is made from the text that was just read from its transcript, and has that text's checksum. It has one line for each place that has an offered correction's phrase, and for no other. A place is left out if it already has the fix in either spelling, or has a word that was changed or added since the machine's version. Each line has the place's words, the fix and its votes. The fix is in its capital spelling at a sentence's start, if that has votes, and otherwise in its usual one.

@@ -36,8 +36,8 @@ pub type History {
 
 pub History is Bytes
 
-// What a new version turned out to be. It's `extended` if words were only added at the end of a
-// transcript that nobody has edited, as by a machine that's still listening.
+// What a new version turned out to be. It's `extended` if words were only added or completed at the
+// end of a transcript that nobody has edited, as by a machine that's still listening or uploading.
 pub type Outcome =
   | unchanged
   | emptied
@@ -441,11 +441,9 @@ pub fn History.classify(self, text: Str, format: Format) -> Outcome {
   // A failed save often leaves an empty file, which shouldn't cost the episode its history.
   if after.words.is_empty() { return :emptied }
 
-  outcome = if only_grew(before.words, after.words) and @edits(format).is_empty() {
-    Outcome.extended
-  } else {
-    edit_or_regeneration(before, after)
-  }
+  is_extended = (only_grew(before.words, after.words) and @edits(format).is_empty())
+    or (before.words != after.words and @draft.is_completed_by(text, format))
+  outcome = if is_extended { Outcome.extended } else { edit_or_regeneration(before, after) }
 
   work = @replaced else return outcome
   is_exact = text == work.latest and not changes.are_alike(before.words, after.words)
@@ -457,6 +455,18 @@ pub fn History.classify(self, text: Str, format: Format) -> Outcome {
   }
 
   if is_exact { :restored } else { :restored_and_edited }
+}
+
+// Whether the text is the machine's with more at its end. This goes by the bytes, since a cut may
+// fall inside a word, a time or a tag, and leave other words than the whole has there.
+fn Draft.is_completed_by(self, text: Str, format: Format) -> Bool {
+  if not text.starts_with(@latest) { return false }
+
+  // An upload that was started again may have been cut sooner than the first time.
+  is_retry =
+    @other_format is none and @original.starts_with(@latest) and text.starts_with(@original)
+  (is_retry or @edits(format).is_empty())
+    and not changes.are_alike(@heard(format), spoken_in(text, format))
 }
 
 fn edit_or_regeneration(before: words.Speech, after: words.Speech) -> Outcome {
