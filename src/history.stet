@@ -2,6 +2,7 @@
 // are the difference between those two, so the saves in between can't add up, and a correction
 // that was undone isn't there.
 import bytes { Bytes }
+import unicode
 import ./changes { Change, have_same_words, was_made }
 import ./regeneration
 import ./tokens { Format }
@@ -378,6 +379,27 @@ pub fn History.release(edit self, edits: Set<Change>, format: Format) {
   for change, count in @draft.places(format) {
     if edits.has(change) { @draft.borrowed[change] = count }
   }
+}
+
+// Earlier versions of the program read some words differently, and lined versions up differently.
+// This marks as borrowed the edits that are now found among the words of those that no longer are.
+pub fn History.renew_borrowed(edit self, format: Format) {
+  places = @draft.places(format)
+  stale = @draft.borrowed.keys().filter(change => not places.has(change))
+  @draft.borrowed.retain((change, _) => places.has(change))
+
+  known = Set.of(stale.flat_map(change => bare_words(change)))
+  for change, count in places {
+    if known.has_all(Set.of(bare_words(change))) {
+      _ = @draft.borrowed.get_or_insert(change, count)
+    }
+  }
+}
+
+fn bare_words(change: Change) -> List<Text> {
+  (change.from + change.to)
+    .map(word => copy unicode.trim_where(word, unicode.is_punctuation_or_symbol))
+    .filter(word => not word.is_empty())
 }
 
 // This lets other modules' claims refer to what `record` does.

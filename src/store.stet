@@ -69,11 +69,17 @@ pub fn Store.open(folder: io.Folder) -> Store {
   var store = Store {}
   for file in folder.list_names(layout.state_folder) {
     number = file.strip_suffix(layout.history_ending)?.to_int() else continue
-    record = load(folder, number)
+    var record = load(folder, number)
     if record.is_superseded {
       folder.remove(layout.history_file(number))
-    } else {
-      store.remember(number, record)
+      continue
+    }
+
+    store.remember(number, record)
+    edits = Set.of(store.summaries[record.name].own + store.summaries[record.name].borrowed)
+    if record.history.draft.borrowed.any((change, _) => not edits.has(change)) {
+      record.history.renew_borrowed(format_of(record.name))
+      store.save(folder, number, record)
     }
   }
 

@@ -78,3 +78,25 @@ test "reopening reaches the whole episode, and its overwritten versions, but no 
   _ = store.update(folder, "news/b.txt", "so Jon said hi")
   expect store.reviewed("news").is_empty()
 }
+
+test "a backup that an earlier version read differently still holds no vote for what it came with" {
+  folder = io.Folder.open_or_create("shows")
+  _ = Store.open(folder)
+
+  // That version dropped the sign. The other fix was made in the backup itself.
+  backup = Draft {
+    original: "so Jon paid fifty quid at the door",
+    latest: "so John paid £50 at the door",
+    borrowed: Map.of_pairs([(Change { from: ["fifty", "quid"], to: ["50"] }, 1)]),
+  }
+
+  var saved = History.new(backup.original)
+  saved.absorb(backup, :plain, is_same_episode: false)
+  folder.save(layout.history_file(1), bytes.encode(Record { name: "news/1.txt", history: saved }))
+
+  var store = Store.open(folder)
+  for ending in ["", "\n"] {
+    _ = store.update(folder, "news/1.txt", backup.latest + ending)
+    expect store.summaries["news/1.txt"].own == [Change { from: ["jon"], to: ["John"] }]
+  }
+}
