@@ -446,6 +446,11 @@ pub fn History.classify(self, text: Str, format: Format) -> Outcome {
       and not have_same_words(@draft.heard(format), spoken_in(text, format))
   }
 
+  claim if result is :regenerated | :extended and @replaced is some(draft) {
+    not continues(text, draft, format)
+      or have_same_words(@draft.heard(format), spoken_in(text, format))
+  }
+
   claim if tokens.spoken(text, format) == tokens.spoken(@draft.latest, format) {
     result is :unchanged | :emptied | :edited
   }
