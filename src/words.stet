@@ -107,7 +107,7 @@ fn Reader.is_hyphen_after_bracket(self, text: Str, offset: Size) -> Bool {
   text[offset] == '-'
     and text.get(offset + 1) != '-'
     and @last_end is some(end)
-    and text.bytes[end..offset].all(byte => byte is ')' | ']')
+    and text.bytes[end..offset].find_last_where(byte => byte is not ')' | ']') is none
 }
 
 // The size of the separator that the text starts with, or else of all that comes before one. A

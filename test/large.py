@@ -125,6 +125,7 @@ awkward = {
     "breaks.srt": "0:01 --> 0:02\r" + "a\\Nb \r" * 200_000,
     "refrains.txt": "".join(f"verse {at} " + "la " * 25 for at in range(8_000)),
     "hyphens.txt": "a- " * 200_000,
+    "dashes.txt": "a" + ")" * 100_000 + " -" * 100_000,
     "references.vtt": "0:01 --> 0:02\n" + "&amp;&#<i>a&b " * 200_000,
     "tags.srt": "0:01 --> 0:02\n" + "<a {\\b " * 200_000,
 }
