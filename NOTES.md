@@ -1,9 +1,5 @@
 # Notes
 
-## Open questions
-- **Should a new backup be taken for a move from another show?** Here it is, as a new file with just the text of a transcript that has gone always has been. So if s/1.txt has gone and b/x.txt has the same text, a backup of b/x.txt takes s/1.txt's votes and sign-off to b. Taking it for a copy instead would leave votes behind when a transcript and its backup are really moved together.
-- **Is breaking a line right after a minus only rewrapping?** Here it isn't: the minus belongs to its word, so that splits a word, and "-5" becomes "5". Nothing tells it from a dash and a number that were wrapped at their space.
-
 ## Rules that must always hold
 1. My transcripts are never altered.
 2. One episode gives a correction at most one vote, however often I save it, and however many copies I keep.

@@ -53,7 +53,8 @@ Copies of a transcript in one show are one episode, whatever their names and for
 - An editor who only lengthens the very end of an unedited transcript is taken for the machine, even if that's by completing its last word. It casts no vote, and ends a sign-off.
 - A speaker's dash that's set against a digit, as in `-5 people came`, is taken for a minus.
 - A file that's first seen with other words, under another name, is another episode, unless its rename was seen.
-- A new file with the very text of a transcript that has gone from another show is taken for its move, even if it's only a backup.
+- Breaking a line after a minus counts as a correction, since "-5" becomes "5".
+- A new file with the very text of a transcript that has gone from another show is taken for its move, even if it's only a backup. It takes that transcript's votes and sign-off to its own show.
 - If a file is moved over a similar transcript in another show while no watcher is running, that's taken for an edit there, and the first show keeps its votes and sign-off.
 - Two watchers can't share a folder, even if one watches only part of it. A second one on the same folder is refused, but one on a part of it isn't noticed, and they keep rewriting each other's suggestions.
 - Commands have to be run as the watcher's user, since FOLDER/.transcript-fixes is private.
