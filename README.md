@@ -53,7 +53,12 @@ Copies of a transcript in one show are one episode, whatever their names and for
 - An editor who only lengthens the very end of an unedited transcript is taken for the machine, even if that's by completing its last word. It casts no vote, and ends a sign-off.
 - A speaker's dash that's set against a digit, as in `-5 people came`, is taken for a minus.
 - A file that's first seen with other words, under another name, is another episode, unless its rename was seen.
-- Breaking a line after a minus counts as a correction, since "-5" becomes "5".
+- Breaking a line after a Unicode hyphen (U+2010), a slash or a minus counts as a correction, as from "and/or" to "and or", or from "-5" to "5".
+- Quotation marks take the dot off .NET, so adding them counts as a correction to "NET".
+- In a .txt file, bare times such as `[0.00 --> 5.00]` are words, so adjusting them counts as a correction. A fix there also loses whatever looks like a time, so "John 3:16" is suggested as "John".
+- Moving a sentence loses the votes of the fixes in it.
+- Identical placeholder captions, such as "Captions coming soon", join separate episodes into one.
+- A suggestions file may be readable by people who can't read its transcript, and it quotes phrases from it.
 - A new file with the very text of a transcript that has gone from another show is taken for its move, even if it's only a backup. It takes that transcript's votes and sign-off to its own show.
 - If a file is moved over a similar transcript in another show while no watcher is running, that's taken for an edit there, and the first show keeps its votes and sign-off.
 - Two watchers can't share a folder, even if one watches only part of it. A second one on the same folder is refused, but one on a part of it isn't noticed, and they keep rewriting each other's suggestions.
