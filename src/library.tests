@@ -2,7 +2,7 @@
 import codec
 import sha256
 import system { FakeDisk, FakeLog }
-import ./shows { fixed, machine }
+import ./newsroom { fixed, machine }
 
 with Fs, Disk, FileInfo, FileControl = FakeDisk.new(), Log = FakeLog.new()
 

@@ -2,30 +2,11 @@
 import server/scenarios {
   CommandResult, power_loss, read_file, remove_file, run_command, write_file,
 }
-import ./shows { fix, fixed, john, machine, nothing, regenerated, save, suggested }
-
-const command = "shows --votes 2 --once"
-
-fn pass(exit_code: Int = 0) -> Text {
-  outcome = run_command(command)
-  expect outcome.exit_code == exit_code
-  outcome.stderr
+import ./newsroom {
+  corrected, fix, fixed, heard, john, machine, move, nothing, pass, printed, regenerated, save,
+  srt_cue, suggested, vtt_cue, with_library, with_no_files, with_two_votes,
 }
-
-fn with_library(scene: fn()) {
-  scenarios.run(main, autostart: false, files: shows.files, () => {
-    _ = pass()
-    scene()
-  })
-}
-
-fn with_two_votes(scene: fn()) {
-  with_library(() => {
-    fix([1, 2])
-    _ = pass()
-    scene()
-  })
-}
+import ./shelf { votes }
 
 test "a fix in enough episodes is suggested for that show's unreviewed ones" with scenarios {
   with_library(() => {
@@ -84,11 +65,6 @@ test "a removed transcript keeps its vote, and loses its suggestions" with scena
   })
 }
 
-fn move(from: Str, to: Str) {
-  save(to, read_file("shows/{from}") else panic("there's a file to move"))
-  remove_file("shows/{from}")
-}
-
 test "a renamed transcript keeps its one vote, and can still take it back" with scenarios {
   with_two_votes(() => {
     move("news/1.txt", "news/final.txt")
@@ -129,15 +105,15 @@ test "a working copy's vote doesn't come back with a later copy or a rename" wit
     if exit_code == 1 { write_file("shows/sport/latin-1.txt", [0xff]) }
     for text in [machine(1), fixed(1)] {
       save("news/0-copy.txt", text)
-      _ = pass(exit_code)
+      _ = pass(exit_code: exit_code)
     }
 
     move("news/0-copy.txt", "news/1.txt")
-    _ = pass(exit_code)
+    _ = pass(exit_code: exit_code)
 
     name = each("news/0-copy.txt", "news/backup.txt")
     if each(false, true) { move("news/1.txt", name) } else { save(name, fixed(1)) }
-    _ = pass(exit_code)
+    _ = pass(exit_code: exit_code)
     expect suggested() == nothing
   })
 }
@@ -146,8 +122,7 @@ test "a transcript that can't be read has no suggestions, and holds nobody up" w
   with_library(() => {
     write_file("shows/news/1.txt", [0xff])
     fix([2, 3])
-    outcome = run_command(command)
-    expect outcome.exit_code == 1 and outcome.stderr.contains("news/1.txt")
+    expect pass(exit_code: 1).contains("news/1.txt")
     expect suggested("news/1.txt") is none and suggested() == john(2)
   })
 }
@@ -168,7 +143,7 @@ test "no vote is lost or doubled by a kill, a power cut or a failing disk" with 
     save("news/2.txt", machine(2))
     save("news/3.txt", fixed(3))
     save("news/4.txt", machine(4))
-    simulate(() => { _ = run_command(command) })
+    simulate(() => { _ = run_command("shows --votes 2 --once") })
 
     _ = pass()
     expect suggested() == john(2) and suggested("news/final.txt") == nothing
@@ -190,7 +165,7 @@ test "a move that takes two passes survives a kill, a power cut or a failing dis
     save("news/final.txt", fixed(4))
     _ = pass()
     for name in ["a", "c"] { remove_file("shows/news/{name}.txt") }
-    simulate(() => { _ = run_command(command) })
+    simulate(() => { _ = run_command("shows --votes 2 --once") })
 
     _ = pass()
     expect suggested() == john(2) and suggested("news/final.txt") == nothing
@@ -228,33 +203,26 @@ fn Episode.text(self) -> Text {
   "1\n00:00:{@shift},000 --> 00:01:{@shift},000\n{wrapped}\n"
 }
 
-// The votes that a show's next episode is offered for a fix, or 0 if it isn't offered.
-fn offered(show: Str, fix: Str) -> Int {
-  lines = suggested("{show}/next.txt") else panic("the next episode is unreviewed")
-  (_, rest) = lines.cut_text("-> \"{fix}\" (")
-  rest?.cut(' ').0.to_int() else 0
-}
-
 fn expect_votes(episodes: [Episode]) {
-  expect run_command("shows --votes 1 --once").exit_code == 0
+  _ = pass(votes: 1)
   for show in ["news", "sport"] {
     own = episodes.filter(episode => episode.name.starts_with(show))
-    expect offered(show, "John") == own.count(episode => episode.has_name)
-    expect offered(show, "Kubernetes") == own.count(episode => episode.has_phrase)
+    expect votes("{show}/next.txt", "John") == own.count(episode => episode.has_name)
+    expect votes("{show}/next.txt", "Kubernetes") == own.count(episode => episode.has_phrase)
   }
 
   for episode in episodes {
     lines = suggested(episode.name) else panic("nothing is signed off")
     show = episode.name.cut('/').0
-    expect lines.contains("John") == (not episode.has_name and offered(show, "John") > 0)
+    expect lines.contains("John") == (not episode.has_name and votes("{show}/next.txt", "John") > 0)
     expect lines.contains("Kubernetes")
-      == (not episode.has_phrase and offered(show, "Kubernetes") > 0)
+      == (not episode.has_phrase and votes("{show}/next.txt", "Kubernetes") > 0)
     expect read_file("shows/{episode.name}") == episode.text()
   }
 }
 
 fn try_chores(chores: [Chore]) {
-  scenarios.run(main, autostart: false, () => {
+  with_no_files(() => {
     for show in ["news", "sport"] { save("{show}/next.txt", "Jon on cooper netties in {show}") }
     var episodes = List.filled_by(3, number => Episode { number, name: "news/{number}.srt" })
     for episode in episodes { save(episode.name, episode.text()) }
@@ -306,39 +274,26 @@ test "a renamed transcript doesn't take a removed backup's history for its own" 
   try_chores(others + [:toggle_name(2), :back_up(2), :rename(2, false), :toggle_name(2)])
 }
 
-const heard = "We run cooper netties with shivon and the rest of the team.\n"
-const corrected = "We run Kubernetes with shivon and the rest of the team.\n"
-const srt_cue = "1\n00:00:01,000 --> 00:00:04,000\n"
-
-// Returns the log.
-fn pass_with(votes: Int) -> Text {
-  outcome = run_command("shows --once --votes {votes}")
-  expect outcome.exit_code == 0 and outcome.stdout == ""
-  outcome.stderr
-}
-
 test "a fix in a transcript and in its copy has one vote" with scenarios {
-  scenarios.run(main, autostart: false, () => {
+  with_no_files(() => {
     copies: List<Str> = ["news/1.txt", "news/1 (copy).txt"]
     for name in copies { save(name, heard) }
     save("news/raw.srt", srt_cue + heard)
     save("news/2.txt", "Is cooper netties any good?\n")
     save("news/3.txt", "Last week cooper netties went down for a whole day.\n")
-    expect pass_with(votes: 2).contains("new")
+    expect pass().contains("new")
 
     for name in copies { save(name, corrected) }
     save("news/3.txt", "Last week Kubernetes went down for a whole day.\n")
-    expect pass_with(votes: 2).contains("edited")
+    expect pass().contains("edited")
     expect suggested("news/2.txt") == `1:4: "cooper netties" -> "Kubernetes" (2 episodes)`
     expect (copies + ["news/3.txt"]).all(name => suggested(name) == nothing)
     expect suggested("news/raw.srt") == `3:8: "cooper netties" -> "Kubernetes" (2 episodes)`
   })
 }
 
-const vtt_cue = "WEBVTT\n\n00:01.000 --> 00:04.000\n"
-
 test "overwritten work comes back, and copies hold no vote that was taken back" with scenarios {
-  scenarios.run(main, autostart: false, () => {
+  with_no_files(() => {
     save("cut/2.txt", "Is cooper netties good for shivon?\n")
     for show in ["converted", "backup"] {
       save("{show}/2.txt", "Is cooper netties like Kubernetes?\n")
@@ -347,19 +302,19 @@ test "overwritten work comes back, and copies hold no vote that was taken back" 
     for (text, outcome) in [(heard, "new"), (corrected, "edited")] {
       for name in ["cut/1.txt", "backup/1.txt"] { save(name, text) }
       save("converted/1.srt", srt_cue + text)
-      expect pass_with(votes: 1).contains(outcome)
+      expect pass(votes: 1).contains(outcome)
     }
 
     save("cut/1.txt", "We run")
     save("converted/1.vtt", vtt_cue + corrected)
     save("backup/kept.txt", corrected)
-    expect pass_with(votes: 1).contains("regenerated")
+    expect pass(votes: 1).contains("regenerated")
 
     save("cut/1.txt", corrected.replace("shivon", "Siobhan"))
     save("converted/1.srt", srt_cue + heard)
     save("converted/1.vtt", vtt_cue + heard)
     save("backup/1.txt", heard)
-    expect pass_with(votes: 1).contains("2 corrections")
+    expect pass(votes: 1).contains("2 corrections")
     expect suggested("cut/2.txt") == """
       1:4: "cooper netties" -> "Kubernetes" (1 episode)
       1:28: "shivon" -> "Siobhan" (1 episode)
@@ -369,18 +324,18 @@ test "overwritten work comes back, and copies hold no vote that was taken back" 
 }
 
 test "a change of layout casts no vote" with scenarios {
-  scenarios.run(main, autostart: false, () => {
+  with_no_files(() => {
     save("news/1.srt", srt_cue + "Today we talk\\Nabout the weather and the rest of it.\n")
     lunch = "Then we all go out for lunch.\n"
     save("news/2.txt", "[1m02s] We start at 9:00-ish with the whole team.\n[62.5] {lunch}")
     save("news/3.txt", heard)
     save("news/4.srt", "1\r00:00:01,000 --> 00:00:04,000\rIs cooper netties any good?\r")
-    expect pass_with(votes: 1).contains("new")
+    expect pass(votes: 1).contains("new")
 
     save("news/1.srt", srt_cue + "Today we talk about the weather\\Nand the rest of it.\n")
     save("news/2.txt", "[1m03s] We start at 9:00-\nish with the whole team.\n[63.0] {lunch}")
     save("news/3.txt", corrected)
-    expect pass_with(votes: 1).contains("0 corrections")
+    expect pass(votes: 1).contains("0 corrections")
     expect suggested("news/1.srt") == nothing and suggested("news/2.txt") == nothing
     expect suggested("news/3.txt") == nothing
     expect suggested("news/4.srt") == `3:4: "cooper netties" -> "Kubernetes" (1 episode)`
@@ -388,21 +343,21 @@ test "a change of layout casts no vote" with scenarios {
 }
 
 test "a fix can be undone in a converted file" with scenarios {
-  scenarios.run(main, autostart: false, () => {
+  with_no_files(() => {
     save("news/2.txt", "Is cooper netties like Kubernetes?\n")
     for text in [heard, corrected] {
       save("news/1.srt", srt_cue + text)
-      _ = pass_with(votes: 1)
+      _ = pass(votes: 1)
     }
 
     save("news/1.vtt", vtt_cue + corrected)
-    if each(false, true) { _ = pass_with(votes: 1) }
+    if each(false, true) { _ = pass(votes: 1) }
     remove_file("shows/news/1.srt")
-    _ = pass_with(votes: 1)
+    _ = pass(votes: 1)
     expect suggested("news/2.txt") == `1:4: "cooper netties" -> "Kubernetes" (1 episode)`
 
     save("news/1.vtt", vtt_cue + heard)
-    _ = pass_with(votes: 1)
+    _ = pass(votes: 1)
     expect suggested("news/2.txt") == nothing and suggested("news/1.vtt") == nothing
   })
 }
@@ -412,7 +367,7 @@ test "a conversion survives a kill, a power cut or a failing disk" with scenario
     copies: List<(Str, Str)> = [("news/a.srt", srt_cue), ("news/b.vtt", vtt_cue)]
     for (name, cue) in copies { save(name, cue + fixed(1)) }
     remove_file("shows/news/1.txt")
-    simulate(() => { _ = run_command(command) })
+    simulate(() => { _ = run_command("shows --votes 2 --once") })
 
     for (name, cue) in copies {
       _ = pass()
@@ -425,13 +380,11 @@ test "a conversion survives a kill, a power cut or a failing disk" with scenario
   })
 }
 
-fn command_line(words: Str) -> CommandResult { run_command("shows --votes 2 {words}") }
-
 test "a command prints each file as it was given, catches up, and can be repeated" with scenarios {
   with_library(() => {
     fix([1, 2])
     for _ in 0..2 {
-      expect command_line("--sign-off ./shows/news/3.txt shows/sport/../news/1.txt")
+      expect run_command("shows --votes 2 --sign-off ./shows/news/3.txt shows/sport/../news/1.txt")
         == CommandResult {
           stdout: "signed off ./shows/news/3.txt\nsigned off shows/sport/../news/1.txt\n",
         }
@@ -441,7 +394,7 @@ test "a command prints each file as it was given, catches up, and can be repeate
     }
 
     for _ in 0..2 {
-      expect command_line("--reopen shows/news/1.txt")
+      expect run_command("shows --votes 2 --reopen shows/news/1.txt")
         == CommandResult { stdout: "reopened shows/news/1.txt\n" }
       expect suggested("news/1.txt") == nothing and suggested("news/3.txt") is none
     }
@@ -456,13 +409,13 @@ test "one file that isn't a transcript with words stops the whole command" with 
 
     write_file("shows/latin-1.txt", [0xff])
     save("empty.vtt", "WEBVTT\n")
-    expect command_line("--sign-off shows/news/2.txt").exit_code == 0
+    expect run_command("shows --votes 2 --sign-off shows/news/2.txt").exit_code == 0
 
     verb = each("--sign-off", "--reopen")
     for bad in [
       "2/1.txt", "/.old/1.txt", "/notes.md", "/dir.txt", "/latin-1.txt", "/empty.vtt", "/x.txt",
     ] {
-      outcome = command_line("{verb} shows/news/1.txt shows{bad} shows/news/2.txt")
+      outcome = run_command("shows --votes 2 {verb} shows/news/1.txt shows{bad} shows/news/2.txt")
       expect outcome.exit_code == 1
         and outcome.stdout == ""
         and outcome.stderr.contains("shows{bad}")
@@ -476,7 +429,7 @@ test "one file that isn't a transcript with words stops the whole command" with 
 test "a command only logs a file that it skips" with scenarios {
   with_library(() => {
     write_file("shows/news/2.txt", [0xff])
-    outcome = command_line("--sign-off shows/news/1.txt")
+    outcome = run_command("shows --votes 2 --sign-off shows/news/1.txt")
     expect outcome.exit_code == 0 and outcome.stderr.contains("news/2.txt")
   })
 }
@@ -494,7 +447,7 @@ test "commands don't go together, and only some take files" with scenarios {
       "--report shows/news/1.txt",
       "--report --reopen shows/news/1.txt",
     ] {
-      expect command_line(words).exit_code == 2
+      expect run_command("shows --votes 2 {words}").exit_code == 2
     }
   })
 }
@@ -504,30 +457,27 @@ test "a sign-off or reopening that was printed outlasts a kill or a power cut" w
     is_reopening = each(false, true)
     names = "shows/news/1.txt shows/news/2.txt"
     fix([1, 2])
-    if is_reopening { _ = command_line("--sign-off {names}") }
+    if is_reopening { _ = run_command("shows --votes 2 --sign-off {names}") }
     verb: Str = if is_reopening { "--reopen" } else { "--sign-off" }
-    var printed = ""
-    simulate(() => { printed = command_line("{verb} {names}").stdout })
+    var output = ""
+    simulate(() => {
+      output = run_command("shows --votes 2 {verb} {names}").stdout
+    })
+
     power_loss()
 
     _ = pass()
     expect suggested("news/1.txt") == suggested("news/2.txt") and suggested() == john(2)
-    if not printed.is_empty() { expect (suggested("news/1.txt") is none) != is_reopening }
+    if not output.is_empty() { expect (suggested("news/1.txt") is none) != is_reopening }
   })
 }
 
 test "the report has a show whose transcripts have all gone" with scenarios {
   with_two_votes(() => {
     for name in ["1", "2", "3", "next"] { remove_file("shows/news/{name}.txt") }
-    expect command_line("--report").stdout
+    expect run_command("shows --votes 2 --report").stdout
       == "news: \"jon\" -> \"John\": votes 2, for 0, against 0, offered\n"
   })
-}
-
-fn expect_output(words: Str, lines: [Str]) { expect_printed("shows --votes 2 {words}", lines) }
-
-fn expect_printed(words: Str, lines: [Str]) {
-  expect run_command(words) == CommandResult { stdout: lines.map(line => "{line}\n").join("") }
 }
 
 // The news episodes that have a suggestions file, each with the places that it lists.
@@ -541,7 +491,7 @@ fn places() -> Text {
 }
 
 test "a season is edited, signed off, regenerated and reopened" with scenarios {
-  scenarios.run(main, autostart: false, () => {
+  with_no_files(() => {
     save(
       "news/1.txt",
       "They run cooper netties on there own, and there is a team there for it all week.\n",
@@ -564,7 +514,7 @@ test "a season is edited, signed off, regenerated and reopened" with scenarios {
     )
     save("x.txt", "Today we have shivon with us to talk about the news.\n")
     save("y.txt", "Thanks to shivon for all of her help with this one.\n")
-    expect_output("--report", [])
+    expect run_command("shows --votes 2 --report") == printed([])
 
     save(
       "news/1.txt",
@@ -577,7 +527,7 @@ test "a season is edited, signed off, regenerated and reopened" with scenarios {
     save("news/5.txt", "We went over there to see the new studio on Monday with the whole team.\n")
     save("x.txt", "Today we have Siobhan with us to talk about the news.\n")
     save("y.txt", "Thanks to Siobhan for all of her help with this one.\n")
-    expect_output("--report", [
+    expect run_command("shows --votes 2 --report") == printed([
       `.: "shivon" -> "Siobhan": votes 2, for 0, against 0, offered`,
       `news: "cooper netties" -> "Kubernetes": votes 2, for 0, against 0, offered`,
       `news: "there" -> "their": votes 2, for 0, against 0, offered`,
@@ -585,20 +535,23 @@ test "a season is edited, signed off, regenerated and reopened" with scenarios {
     expect places()
       == "1.txt [1:39: 1:55:], 2.txt [1:40: 1:62:], 3.txt [1:8:], 4.txt [1:11: 1:40:], 5.txt []"
 
-    expect_output("--sign-off shows/news/3.txt shows/news/1.txt shows/news/2.txt", [
-      `signed off shows/news/3.txt`,
-      `signed off shows/news/1.txt`,
-      `signed off shows/news/2.txt`,
-    ])
+    expect run_command(
+      "shows --votes 2 --sign-off shows/news/3.txt shows/news/1.txt shows/news/2.txt"
+    )
+      == printed([
+        `signed off shows/news/3.txt`,
+        `signed off shows/news/1.txt`,
+        `signed off shows/news/2.txt`,
+      ])
 
-    expect_output("--report", [
+    expect run_command("shows --votes 2 --report") == printed([
       `.: "shivon" -> "Siobhan": votes 2, for 0, against 0, offered`,
       `news: "cooper netties" -> "Kubernetes": votes 2, for 2, against 0, offered`,
       `news: "there" -> "their": votes 2, for 1, against 2, withheld`,
     ])
     expect places() == "4.txt [1:11:], 5.txt []"
 
-    refused = command_line("--sign-off shows/news/4.txt shows/news/missing.txt")
+    refused = run_command("shows --votes 2 --sign-off shows/news/4.txt shows/news/missing.txt")
     expect refused.exit_code == 1
       and refused.stdout == ""
       and refused.stderr.contains("missing.txt")
@@ -613,16 +566,17 @@ test "a season is edited, signed off, regenerated and reopened" with scenarios {
       "news/export.srt",
       "1\n00:00:01,000 --> 00:00:05,000\nThey run Kubernetes on their own, and there is a team there for it all week.\n",
     )
-    expect_output("--report", [
+    expect run_command("shows --votes 2 --report") == printed([
       `.: "shivon" -> "Siobhan": votes 2, for 0, against 0, offered`,
       `news: "cooper netties" -> "Kubernetes": votes 2, for 2, against 0, offered`,
       `news: "there" -> "their": votes 2, for 1, against 1, offered`,
     ])
     expect places() == "3.txt [1:57:], 4.txt [1:11: 1:40:], 5.txt []"
 
-    expect_output("--reopen shows/news/export.srt", [`reopened shows/news/export.srt`])
+    expect run_command("shows --votes 2 --reopen shows/news/export.srt")
+      == printed([`reopened shows/news/export.srt`])
 
-    expect_output("--report", [
+    expect run_command("shows --votes 2 --report") == printed([
       `.: "shivon" -> "Siobhan": votes 2, for 0, against 0, offered`,
       `news: "cooper netties" -> "Kubernetes": votes 2, for 1, against 0, offered`,
       `news: "there" -> "their": votes 2, for 1, against 0, offered`,
@@ -635,7 +589,7 @@ test "a season is edited, signed off, regenerated and reopened" with scenarios {
 test "requests and a handover that a pass has in hand survive a kill, a power cut or a failing disk"
     with scenarios {
   with_library(() => {
-    expect command_line("--sign-off shows/news/3.txt").exit_code == 0
+    expect run_command("shows --votes 2 --sign-off shows/news/3.txt").exit_code == 0
     remove_file("shows/news/3.txt")
     save("news/final.srt", srt_cue + machine(3))
 
@@ -648,59 +602,57 @@ test "requests and a handover that a pass has in hand survive a kill, a power cu
     }
 
     save("news/1.txt", regenerated)
-    simulate(() => { _ = run_command(command) })
+    simulate(() => { _ = run_command("shows --votes 2 --once") })
 
     _ = pass()
     expect suggested("news/1.txt") == nothing and suggested("news/2.txt") == nothing
     expect suggested("news/final.srt") is none
     fix([1])
-    expect_output("--report", [`news: "jon" -> "John": votes 2, for 1, against 1, offered`])
+    expect run_command("shows --votes 2 --report")
+      == printed([`news: "jon" -> "John": votes 2, for 1, against 1, offered`])
   })
 }
 
 test "two spellings of a fix are voted for, weighed and undone as one" with scenarios {
-  scenarios.run(main, autostart: false, () => {
+  with_no_files(() => {
     save("news/1.txt", "Hello all. Pod cast fans wrote in this week about the new studio.\n")
     save("news/2.txt", "We made the pod cast at home this week, with the whole team.\n")
     save("news/3.txt", "This is a pod cast about the news, and we hope you like it.\n")
     save("news/4.txt", "Pod cast time again. Thanks for hearing the pod cast with us today.\n")
-    expect_printed("shows --report", [])
+    expect run_command("shows --report") == printed([])
 
     save("news/1.txt", "Hello all. Podcast fans wrote in this week about the new studio.\n")
     save("news/2.txt", "We made the podcast at home this week, with the whole team.\n")
     save("news/3.txt", "This is a podcast about the news, and we hope you like it.\n")
-    expect_printed("shows --report", [
-      `news: "pod cast" -> "podcast": votes 3, for 0, against 0, offered`,
-    ])
+    expect run_command("shows --report")
+      == printed([`news: "pod cast" -> "podcast": votes 3, for 0, against 0, offered`])
     expect suggested("news/4.txt") == """
       1:1: "Pod cast" -> "Podcast" (3 episodes)
       1:45: "pod cast" -> "podcast" (3 episodes)
       """
 
-    expect_printed("shows --sign-off shows/news/1.txt shows/news/2.txt shows/news/4.txt", [
-      `signed off shows/news/1.txt`,
-      `signed off shows/news/2.txt`,
-      `signed off shows/news/4.txt`,
-    ])
+    expect run_command("shows --sign-off shows/news/1.txt shows/news/2.txt shows/news/4.txt")
+      == printed([
+        `signed off shows/news/1.txt`,
+        `signed off shows/news/2.txt`,
+        `signed off shows/news/4.txt`,
+      ])
 
-    expect_printed("shows --report", [
-      `news: "pod cast" -> "podcast": votes 3, for 2, against 1, offered`,
-    ])
+    expect run_command("shows --report")
+      == printed([`news: "pod cast" -> "podcast": votes 3, for 2, against 1, offered`])
 
     save("news/3.txt", "This is a pod cast about the news, and we hope you like it.\n")
-    expect_printed("shows --votes 1 --report", [
-      `news: "pod cast" -> "podcast": votes 2, for 2, against 1, offered`,
-    ])
+    expect run_command("shows --votes 1 --report")
+      == printed([`news: "pod cast" -> "podcast": votes 2, for 2, against 1, offered`])
 
     save("news/2.txt", "We made the pod cast at home this week, with the whole team.\n")
-    expect_printed("shows --votes 1 --report", [
-      `news: "pod cast" -> "Podcast": votes 1, for 1, against 2, withheld`,
-    ])
+    expect run_command("shows --votes 1 --report")
+      == printed([`news: "pod cast" -> "Podcast": votes 1, for 1, against 2, withheld`])
   })
 }
 
 test "a show is only offered the spellings that its editors typed" with scenarios {
-  scenarios.run(main, autostart: false, () => {
+  with_no_files(() => {
     save(
       "food/1.txt",
       "Today shivon bakes for us. Ay Claire recipes are up on get hub now, and we thank apple for the loan of a kitchen.\n",
@@ -718,7 +670,7 @@ test "a show is only offered the spellings that its editors typed" with scenario
       "Eye phone photos, says shivon. Ay Claire fans want that ay Claire on camera.\n",
     )
     save("travel/1.txt", "We are in Paris. Ay Claire shops are on every corner of the old town.\n")
-    expect_printed("shows --votes 1 --report", [])
+    expect run_command("shows --votes 1 --report") == printed([])
 
     save(
       "food/1.txt",
@@ -733,7 +685,7 @@ test "a show is only offered the spellings that its editors typed" with scenario
       "Last week siobhan dropped her iPhone in the soup, and we had to start again.\n",
     )
     save("travel/1.txt", "We are in Paris. Éclair shops are on every corner of the old town.\n")
-    expect_printed("shows --votes 1 --report", [
+    expect run_command("shows --votes 1 --report") == printed([
       `food: "shivon" -> "Siobhan": votes 3, for 0, against 0, offered`,
       `food: "ay claire" -> "éclair": votes 2, for 0, against 0, offered`,
       `food: "apple" -> "Apple": votes 1, for 0, against 0, offered`,
@@ -753,11 +705,11 @@ test "a show is only offered the spellings that its editors typed" with scenario
 }
 
 test "a fix can be undone in a converted file that has its other spelling" with scenarios {
-  scenarios.run(main, autostart: false, () => {
+  with_no_files(() => {
     save("news/2.txt", "Is this pod cast any good?")
     for phrase in ["Pod cast", "Podcast"] {
       save("news/1.txt", "Hello all. {phrase} fans wrote in this week.")
-      _ = pass_with(votes: 1)
+      _ = pass(votes: 1)
     }
 
     // Joining the sentences changes no word, so this is a copy.
@@ -765,17 +717,17 @@ test "a fix can be undone in a converted file that has its other spelling" with 
     save("news/1.srt", converted)
     goes_first = each(false, true)
     if goes_first { remove_file("shows/news/1.txt") }
-    _ = pass_with(votes: 1)
+    _ = pass(votes: 1)
 
     save("news/1.srt", converted.replace("week", "month"))
-    _ = pass_with(votes: 1)
+    _ = pass(votes: 1)
     expect suggested("news/2.txt") == `1:9: "pod cast" -> "Podcast" (1 episode)`
 
     save("news/1.srt", converted.replace("podcast", "pod cast"))
-    _ = pass_with(votes: 1)
+    _ = pass(votes: 1)
     if not goes_first {
       remove_file("shows/news/1.txt")
-      _ = pass_with(votes: 1)
+      _ = pass(votes: 1)
     }
 
     expect suggested("news/2.txt") == nothing
@@ -787,17 +739,15 @@ const cut_edited: [u8] = embed "samples/cut-edited.txt"
 const longer_machine: [u8] = embed "samples/longer-machine.txt"
 const longer_edited: [u8] = embed "samples/longer-edited.txt"
 
-const full_report = "shows --votes 1 --report"
-
 test "five fixes keep their votes beside 800 words that are cut or inserted" with scenarios {
-  scenarios.run(main, autostart: false, () => {
+  with_no_files(() => {
     write_file("shows/cut/1.txt", cut_machine)
     write_file("shows/longer/1.txt", longer_machine)
-    expect_printed(full_report, [])
+    expect run_command("shows --votes 1 --report") == printed([])
 
     write_file("shows/cut/1.txt", cut_edited)
     write_file("shows/longer/1.txt", longer_edited)
-    expect_printed(full_report, [
+    expect run_command("shows --votes 1 --report") == printed([
       `cut: "cooper netties" -> "Kubernetes": votes 1, for 0, against 0, offered`,
       `cut: "get hub" -> "GitHub": votes 1, for 0, against 0, offered`,
       `cut: "jon" -> "John": votes 1, for 0, against 0, offered`,
@@ -813,7 +763,7 @@ test "five fixes keep their votes beside 800 words that are cut or inserted" wit
 }
 
 test "a sentence may start after a bracket, a time or a space" with scenarios {
-  scenarios.run(main, autostart: false, () => {
+  with_no_files(() => {
     save("talk/1.txt", "Ann (00:12): so this is the pod cast for today, and it is so good.\n")
     save("talk/2.txt", "We start at 10:30 and then the pod cast goes on for an hour.\n")
     save("talk/3.srt", srt_cue + "[Ann]: well, hello there. Pod cast fans wrote in this week.\n")
@@ -827,14 +777,13 @@ test "a sentence may start after a bracket, a time or a space" with scenarios {
         After 10:30 pod cast fans go home, and so do we.
         """,
     )
-    expect_printed(full_report, [])
+    expect run_command("shows --votes 1 --report") == printed([])
 
     save("talk/1.txt", "Ann (00:12): So this is the podcast for today, and it is so good.\n")
     save("talk/2.txt", "We start at 10:30. And then the podcast goes on for an hour.\n")
     save("talk/3.srt", srt_cue + "[Ann]: Well, hello there. Podcast fans wrote in this week.\n")
-    expect_printed(full_report, [
-      `talk: "pod cast" -> "podcast": votes 3, for 0, against 0, offered`,
-    ])
+    expect run_command("shows --votes 1 --report")
+      == printed([`talk: "pod cast" -> "podcast": votes 3, for 0, against 0, offered`])
     expect suggested("talk/4.txt") == """
       1:15: "Pod cast" -> "Podcast" (3 episodes)
       2:12: "Pod cast" -> "Podcast" (3 episodes)
@@ -847,17 +796,18 @@ test "a sentence may start after a bracket, a time or a space" with scenarios {
 
 test "the same fix in another show takes no vote or sign-off from a removed transcript"
     with scenarios {
-  scenarios.run(main, autostart: false, () => {
+  with_no_files(() => {
     for name in ["s/1.txt", "b/x.txt"] { save(name, heard) }
-    expect_printed(full_report, [])
+    expect run_command("shows --votes 1 --report") == printed([])
     save("s/1.txt", corrected)
-    expect_printed("shows --votes 1 --sign-off shows/s/1.txt", ["signed off shows/s/1.txt"])
+    expect run_command("shows --votes 1 --sign-off shows/s/1.txt")
+      == printed(["signed off shows/s/1.txt"])
     remove_file("shows/s/1.txt")
     signed = `s: "cooper netties" -> "Kubernetes": votes 1, for 1, against 0, offered`
-    expect_printed(full_report, [signed])
+    expect run_command("shows --votes 1 --report") == printed([signed])
 
     save("b/x.txt", corrected)
-    expect_printed(full_report, [
+    expect run_command("shows --votes 1 --report") == printed([
       `b: "cooper netties" -> "Kubernetes": votes 1, for 0, against 0, offered`,
       signed,
     ])
@@ -868,17 +818,17 @@ test "the same fix in another show takes no vote or sign-off from a removed tran
 // Both shows have fixed the same episode, and the first has signed it off and removed it.
 test "a rename doesn't take the history of another show's transcript with the same text"
     with scenarios {
-  scenarios.run(main, autostart: false, () => {
+  with_no_files(() => {
     for text in [heard, corrected] {
       for name in ["a/1.txt", "b/x.txt"] { save(name, text) }
-      _ = pass_with(votes: 1)
+      _ = pass(votes: 1)
     }
 
     expect run_command("shows --sign-off shows/a/1.txt").exit_code == 0
     remove_file("shows/a/1.txt")
-    _ = pass_with(votes: 1)
+    _ = pass(votes: 1)
     move("b/x.txt", "b/final.txt")
-    expect pass_with(votes: 1) == "\"b/final.txt\": moved from b/x.txt\n"
+    expect pass(votes: 1) == "\"b/final.txt\": moved from b/x.txt\n"
   })
 }
 
@@ -893,7 +843,7 @@ test "a transcript that's moved over another show's empty or unrelated one is st
 }
 
 test "a fix keeps its currency sign, its degree sign and its minus" with scenarios {
-  scenarios.run(main, autostart: false, () => {
+  with_no_files(() => {
     save(
       "money/1.txt",
       "The ticket was fifty quid at the door, and the hall was ninety degrees by the end of the night.\n",
@@ -906,7 +856,7 @@ test "a fix keeps its currency sign, its degree sign and its minus" with scenari
       "money/3.txt",
       "The bank said my balance was minus ten pounds on Friday, so we had to wait--5 more days in all.\n",
     )
-    expect_printed(full_report, [])
+    expect run_command("shows --votes 1 --report") == printed([])
 
     save(
       "money/1.txt",
@@ -917,7 +867,7 @@ test "a fix keeps its currency sign, its degree sign and its minus" with scenari
       "money/3.txt",
       "The bank said my balance was “-£10” on Friday, so we had to wait - 5 more days in all.\n",
     )
-    expect_printed(full_report, [
+    expect run_command("shows --votes 1 --report") == printed([
       `money: "fifty quid" -> "£50": votes 1, for 0, against 0, offered`,
       `money: "fifty quid" -> "€50": votes 1, for 0, against 0, offered`,
       `money: "minus five" -> "-5": votes 1, for 0, against 0, offered`,
@@ -928,7 +878,7 @@ test "a fix keeps its currency sign, its degree sign and its minus" with scenari
 }
 
 test "an upload that was cut short gets suggestions for the rest of its text" with scenarios {
-  scenarios.run(main, autostart: false, () => {
+  with_no_files(() => {
     uploads: List<(Str, Text, Str)> = [
       ("news/2.txt", "Welcome back to the show where we all ta", "lk about the pod cast.\n"),
       (
@@ -941,22 +891,18 @@ test "an upload that was cut short gets suggestions for the rest of its text" wi
 
     save("news/1.txt", "This is the pod cast about the news, and we hope you like it.\n")
     for (name, start, _) in uploads { save(name, start) }
-    expect_printed(full_report, [])
+    expect run_command("shows --votes 1 --report") == printed([])
 
     save("news/1.txt", "This is the podcast about the news, and we hope you like it.\n")
     for (name, start, rest) in uploads { save(name, start + rest) }
-    expect_printed(full_report, [
-      `news: "pod cast" -> "podcast": votes 1, for 0, against 0, offered`,
-    ])
+    expect run_command("shows --votes 1 --report")
+      == printed([`news: "pod cast" -> "podcast": votes 1, for 0, against 0, offered`])
     expect suggested("news/2.txt") == `1:54: "pod cast" -> "podcast" (1 episode)`
     expect suggested("news/3.srt") == `7:9: "pod cast" -> "podcast" (1 episode)`
 
-    expect_printed("shows --votes 1 --sign-off shows/news/2.txt shows/news/3.srt", [
-      `signed off shows/news/2.txt`,
-      `signed off shows/news/3.srt`,
-    ])
-    expect_printed(full_report, [
-      `news: "pod cast" -> "podcast": votes 1, for 0, against 2, withheld`,
-    ])
+    expect run_command("shows --votes 1 --sign-off shows/news/2.txt shows/news/3.srt")
+      == printed([`signed off shows/news/2.txt`, `signed off shows/news/3.srt`])
+    expect run_command("shows --votes 1 --report")
+      == printed([`news: "pod cast" -> "podcast": votes 1, for 0, against 2, withheld`])
   })
 }

@@ -1,8 +1,8 @@
 // These tests leave requests for a pass, with saves before and after them that it hasn't yet read.
 import error
 import system { FakeDisk, FakeLog }
+import ./newsroom { fixed, machine, regenerated }
 import ./shelf { Layout, Shelf, is_reviewed, votes }
-import ./shows { fixed, machine, regenerated }
 
 with Fs, Disk, FileInfo, FileControl = FakeDisk.new(), Log = FakeLog.new()
 

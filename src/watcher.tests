@@ -2,10 +2,10 @@
 import io
 import server/scenarios { HostProcess, read_file, remove_file, run_command, start_command, wait }
 import ./main
-import ./shows { fix, fixed, john, machine, nothing, save, suggested }
+import ./newsroom { fix, fixed, john, machine, nothing, regenerated, save, suggested }
 
 fn with_watcher(scene: fn(HostProcess)) {
-  scenarios.run(main.main, autostart: false, files: shows.files, () => {
+  scenarios.run(main.main, autostart: false, files: newsroom.files, () => {
     process = start_command("shows --votes 2")
     wait(1s)
     scene(process)
@@ -210,7 +210,7 @@ test "a sign-off beside a watcher covers what was just saved, and not what comes
   with_watcher(process => {
     fix([1, 2])
     for episode in [1, 2] { ask("--sign-off", episode) }
-    save("news/2.txt", shows.regenerated)
+    save("news/2.txt", regenerated)
     if each(false, true) {
       process.signal(:kill)
       _ = process.wait_for_exit(1s)
@@ -227,7 +227,7 @@ test "a sign-off beside a watcher covers what was just saved, and not what comes
 
 test "commands that run together are all carried out, and keep no watcher from starting"
     with scenarios {
-  scenarios.run(main.main, autostart: false, files: shows.files, () => {
+  scenarios.run(main.main, autostart: false, files: newsroom.files, () => {
     has_watcher = each(false, true)
     simulate(only: [], () => {
       commands = [1, 2, 3].map(at => start_command("shows --sign-off shows/news/{at}.txt"))
@@ -243,7 +243,7 @@ test "commands that run together are all carried out, and keep no watcher from s
 
 test "a report beside a watcher has each sign-off that was printed, and no half of a save"
     with scenarios {
-  scenarios.run(main.main, autostart: false, files: shows.files, () => {
+  scenarios.run(main.main, autostart: false, files: newsroom.files, () => {
     expect run_command("shows --once").exit_code == 0
     fix([1, 2])
     _ = start_command("shows --settle 1h")
