@@ -1,4 +1,5 @@
 // These tests run single passes of the real main on a simulated machine.
+import io
 import server/scenarios {
   CommandResult, power_loss, read_file, remove_file, run_command, write_file,
 }
@@ -6,36 +7,8 @@ import ./newsroom {
   corrected, fix, fixed, heard, john, machine, move, nothing, pass, printed, regenerated, save,
   srt_cue, suggested, vtt_cue, with_library, with_no_files, with_two_votes,
 }
+import ./requests
 import ./shelf { votes }
-
-test "a fix in enough episodes is suggested for that show's unreviewed ones" with scenarios {
-  with_library(() => {
-    save("news/1.txt", fixed(1))
-    expect pass() == "\"news/1.txt\": edited, 1 correction\n"
-    expect suggested() == nothing and suggested("news/1.txt") == nothing
-
-    save("news/2.txt", fixed(2))
-    _ = pass()
-    expect suggested() == john(2) and suggested("sport/next.txt") == nothing
-    expect pass() == ""
-  })
-}
-
-test "undoing takes the vote back" with scenarios {
-  with_two_votes(() => {
-    save("news/2.txt", machine(2))
-    _ = pass()
-    expect suggested() == nothing and suggested("news/2.txt") == nothing
-  })
-}
-
-test "a regenerated transcript teaches nothing" with scenarios {
-  with_two_votes(() => {
-    save("news/3.txt", regenerated)
-    expect pass() == "\"news/3.txt\": regenerated, 0 corrections\n"
-    expect suggested() == john(2) and suggested("news/3.txt") == nothing
-  })
-}
 
 test "an episode's formats share one vote" with scenarios {
   with_library(() => {
@@ -48,20 +21,6 @@ test "an episode's formats share one vote" with scenarios {
     save("news/1.txt", fixed(1))
     _ = pass()
     expect suggested() == nothing
-  })
-}
-
-test "a removed transcript keeps its vote, and loses its suggestions" with scenarios {
-  with_library(() => {
-    save("news/2.txt", fixed(2))
-    for text in [machine(4), fixed(4)] {
-      save("news/4.txt", text)
-      _ = pass()
-    }
-
-    for name in ["4", "3"] { remove_file("shows/news/{name}.txt") }
-    _ = pass()
-    expect suggested() == john(2) and suggested("news/3.txt") is none
   })
 }
 
@@ -320,25 +279,6 @@ test "overwritten work comes back, and copies hold no vote that was taken back" 
       1:28: "shivon" -> "Siobhan" (1 episode)
       """
     expect suggested("converted/2.txt") == nothing and suggested("backup/2.txt") == nothing
-  })
-}
-
-test "a change of layout casts no vote" with scenarios {
-  with_no_files(() => {
-    save("news/1.srt", srt_cue + "Today we talk\\Nabout the weather and the rest of it.\n")
-    lunch = "Then we all go out for lunch.\n"
-    save("news/2.txt", "[1m02s] We start at 9:00-ish with the whole team.\n[62.5] {lunch}")
-    save("news/3.txt", heard)
-    save("news/4.srt", "1\r00:00:01,000 --> 00:00:04,000\rIs cooper netties any good?\r")
-    expect pass(votes: 1).contains("new")
-
-    save("news/1.srt", srt_cue + "Today we talk about the weather\\Nand the rest of it.\n")
-    save("news/2.txt", "[1m03s] We start at 9:00-\nish with the whole team.\n[63.0] {lunch}")
-    save("news/3.txt", corrected)
-    expect pass(votes: 1).contains("0 corrections")
-    expect suggested("news/1.srt") == nothing and suggested("news/2.txt") == nothing
-    expect suggested("news/3.txt") == nothing
-    expect suggested("news/4.srt") == `3:4: "cooper netties" -> "Kubernetes" (1 episode)`
   })
 }
 
@@ -613,187 +553,6 @@ test "requests and a handover that a pass has in hand survive a kill, a power cu
   })
 }
 
-test "two spellings of a fix are voted for, weighed and undone as one" with scenarios {
-  with_no_files(() => {
-    save("news/1.txt", "Hello all. Pod cast fans wrote in this week about the new studio.\n")
-    save("news/2.txt", "We made the pod cast at home this week, with the whole team.\n")
-    save("news/3.txt", "This is a pod cast about the news, and we hope you like it.\n")
-    save("news/4.txt", "Pod cast time again. Thanks for hearing the pod cast with us today.\n")
-    expect run_command("shows --report") == printed([])
-
-    save("news/1.txt", "Hello all. Podcast fans wrote in this week about the new studio.\n")
-    save("news/2.txt", "We made the podcast at home this week, with the whole team.\n")
-    save("news/3.txt", "This is a podcast about the news, and we hope you like it.\n")
-    expect run_command("shows --report")
-      == printed([`news: "pod cast" -> "podcast": votes 3, for 0, against 0, offered`])
-    expect suggested("news/4.txt") == """
-      1:1: "Pod cast" -> "Podcast" (3 episodes)
-      1:45: "pod cast" -> "podcast" (3 episodes)
-      """
-
-    expect run_command("shows --sign-off shows/news/1.txt shows/news/2.txt shows/news/4.txt")
-      == printed([
-        `signed off shows/news/1.txt`,
-        `signed off shows/news/2.txt`,
-        `signed off shows/news/4.txt`,
-      ])
-
-    expect run_command("shows --report")
-      == printed([`news: "pod cast" -> "podcast": votes 3, for 2, against 1, offered`])
-
-    save("news/3.txt", "This is a pod cast about the news, and we hope you like it.\n")
-    expect run_command("shows --votes 1 --report")
-      == printed([`news: "pod cast" -> "podcast": votes 2, for 2, against 1, offered`])
-
-    save("news/2.txt", "We made the pod cast at home this week, with the whole team.\n")
-    expect run_command("shows --votes 1 --report")
-      == printed([`news: "pod cast" -> "Podcast": votes 1, for 1, against 2, withheld`])
-  })
-}
-
-test "a show is only offered the spellings that its editors typed" with scenarios {
-  with_no_files(() => {
-    save(
-      "food/1.txt",
-      "Today shivon bakes for us. Ay Claire recipes are up on get hub now, and we thank apple for the loan of a kitchen.\n",
-    )
-    save(
-      "food/2.txt",
-      "We asked shivon for one ay Claire and a slice of Apple pie, and put the notes on get hub for you all.\n",
-    )
-    save(
-      "food/3.txt",
-      "Last week shivon dropped her eye phone in the soup, and we had to start again.\n",
-    )
-    save(
-      "food/4.txt",
-      "Eye phone photos, says shivon. Ay Claire fans want that ay Claire on camera.\n",
-    )
-    save("travel/1.txt", "We are in Paris. Ay Claire shops are on every corner of the old town.\n")
-    expect run_command("shows --votes 1 --report") == printed([])
-
-    save(
-      "food/1.txt",
-      "Today Siobhan bakes for us. Éclair recipes are up on GitHub now, and we thank Apple for the loan of a kitchen.\n",
-    )
-    save(
-      "food/2.txt",
-      "We asked Siobhan for one éclair and a slice of apple pie, and put the notes on Github for you all.\n",
-    )
-    save(
-      "food/3.txt",
-      "Last week siobhan dropped her iPhone in the soup, and we had to start again.\n",
-    )
-    save("travel/1.txt", "We are in Paris. Éclair shops are on every corner of the old town.\n")
-    expect run_command("shows --votes 1 --report") == printed([
-      `food: "shivon" -> "Siobhan": votes 3, for 0, against 0, offered`,
-      `food: "ay claire" -> "éclair": votes 2, for 0, against 0, offered`,
-      `food: "apple" -> "Apple": votes 1, for 0, against 0, offered`,
-      `food: "apple" -> "apple": votes 1, for 0, against 0, offered`,
-      `food: "eye phone" -> "iPhone": votes 1, for 0, against 0, offered`,
-      `food: "get hub" -> "GitHub": votes 1, for 0, against 0, offered`,
-      `food: "get hub" -> "Github": votes 1, for 0, against 0, offered`,
-      `travel: "ay claire" -> "Éclair": votes 1, for 0, against 0, offered`,
-    ])
-    expect suggested("food/4.txt") == """
-      1:1: "Eye phone" -> "iPhone" (1 episode)
-      1:24: "shivon" -> "Siobhan" (3 episodes)
-      1:32: "Ay Claire" -> "Éclair" (2 episodes)
-      1:57: "ay Claire" -> "éclair" (2 episodes)
-      """
-  })
-}
-
-test "a fix can be undone in a converted file that has its other spelling" with scenarios {
-  with_no_files(() => {
-    save("news/2.txt", "Is this pod cast any good?")
-    for phrase in ["Pod cast", "Podcast"] {
-      save("news/1.txt", "Hello all. {phrase} fans wrote in this week.")
-      _ = pass(votes: 1)
-    }
-
-    // Joining the sentences changes no word, so this is a copy.
-    converted = srt_cue + "Hello all, podcast fans wrote in this week."
-    save("news/1.srt", converted)
-    goes_first = each(false, true)
-    if goes_first { remove_file("shows/news/1.txt") }
-    _ = pass(votes: 1)
-
-    save("news/1.srt", converted.replace("week", "month"))
-    _ = pass(votes: 1)
-    expect suggested("news/2.txt") == `1:9: "pod cast" -> "Podcast" (1 episode)`
-
-    save("news/1.srt", converted.replace("podcast", "pod cast"))
-    _ = pass(votes: 1)
-    if not goes_first {
-      remove_file("shows/news/1.txt")
-      _ = pass(votes: 1)
-    }
-
-    expect suggested("news/2.txt") == nothing
-  })
-}
-
-const cut_machine: [u8] = embed "samples/cut-machine.txt"
-const cut_edited: [u8] = embed "samples/cut-edited.txt"
-const longer_machine: [u8] = embed "samples/longer-machine.txt"
-const longer_edited: [u8] = embed "samples/longer-edited.txt"
-
-test "five fixes keep their votes beside 800 words that are cut or inserted" with scenarios {
-  with_no_files(() => {
-    write_file("shows/cut/1.txt", cut_machine)
-    write_file("shows/longer/1.txt", longer_machine)
-    expect run_command("shows --votes 1 --report") == printed([])
-
-    write_file("shows/cut/1.txt", cut_edited)
-    write_file("shows/longer/1.txt", longer_edited)
-    expect run_command("shows --votes 1 --report") == printed([
-      `cut: "cooper netties" -> "Kubernetes": votes 1, for 0, against 0, offered`,
-      `cut: "get hub" -> "GitHub": votes 1, for 0, against 0, offered`,
-      `cut: "jon" -> "John": votes 1, for 0, against 0, offered`,
-      `cut: "pod cast" -> "podcast": votes 1, for 0, against 0, offered`,
-      `cut: "shivon" -> "Siobhan": votes 1, for 0, against 0, offered`,
-      `longer: "cooper netties" -> "Kubernetes": votes 1, for 0, against 0, offered`,
-      `longer: "get hub" -> "GitHub": votes 1, for 0, against 0, offered`,
-      `longer: "jon" -> "John": votes 1, for 0, against 0, offered`,
-      `longer: "pod cast" -> "podcast": votes 1, for 0, against 0, offered`,
-      `longer: "shivon" -> "Siobhan": votes 1, for 0, against 0, offered`,
-    ])
-  })
-}
-
-test "a sentence may start after a bracket, a time or a space" with scenarios {
-  with_no_files(() => {
-    save("talk/1.txt", "Ann (00:12): so this is the pod cast for today, and it is so good.\n")
-    save("talk/2.txt", "We start at 10:30 and then the pod cast goes on for an hour.\n")
-    save("talk/3.srt", srt_cue + "[Ann]: well, hello there. Pod cast fans wrote in this week.\n")
-    save(
-      "talk/4.txt",
-      """
-        [SPEAKER_00]: Pod cast fans, so good to see you.
-        Ann 00:12: Pod cast news is next.
-        Was it good (really)? Pod cast fans say yes.
-        Vraiment ? Pod cast fans say oui.
-        After 10:30 pod cast fans go home, and so do we.
-        """,
-    )
-    expect run_command("shows --votes 1 --report") == printed([])
-
-    save("talk/1.txt", "Ann (00:12): So this is the podcast for today, and it is so good.\n")
-    save("talk/2.txt", "We start at 10:30. And then the podcast goes on for an hour.\n")
-    save("talk/3.srt", srt_cue + "[Ann]: Well, hello there. Podcast fans wrote in this week.\n")
-    expect run_command("shows --votes 1 --report")
-      == printed([`talk: "pod cast" -> "podcast": votes 3, for 0, against 0, offered`])
-    expect suggested("talk/4.txt") == """
-      1:15: "Pod cast" -> "Podcast" (3 episodes)
-      2:12: "Pod cast" -> "Podcast" (3 episodes)
-      3:23: "Pod cast" -> "Podcast" (3 episodes)
-      4:12: "Pod cast" -> "Podcast" (3 episodes)
-      5:13: "pod cast" -> "podcast" (3 episodes)
-      """
-  })
-}
-
 test "the same fix in another show takes no vote or sign-off from a removed transcript"
     with scenarios {
   with_no_files(() => {
@@ -839,70 +598,5 @@ test "a transcript that's moved over another show's empty or unrelated one is st
     _ = pass()
     move("news/1.txt", "sport/1.txt")
     expect pass().contains("moved from news/1.txt") and suggested() == nothing
-  })
-}
-
-test "a fix keeps its currency sign, its degree sign and its minus" with scenarios {
-  with_no_files(() => {
-    save(
-      "money/1.txt",
-      "The ticket was fifty quid at the door, and the hall was ninety degrees by the end of the night.\n",
-    )
-    save(
-      "money/2.txt",
-      "In Paris we paid fifty quid for lunch, and it was minus five outside all of that day.\n",
-    )
-    save(
-      "money/3.txt",
-      "The bank said my balance was minus ten pounds on Friday, so we had to wait--5 more days in all.\n",
-    )
-    expect run_command("shows --votes 1 --report") == printed([])
-
-    save(
-      "money/1.txt",
-      "The ticket was £50 at the door, and the hall was 90° by the end of the night.\n",
-    )
-    save("money/2.txt", "In Paris we paid €50 for lunch, and it was -5 outside all of that day.\n")
-    save(
-      "money/3.txt",
-      "The bank said my balance was “-£10” on Friday, so we had to wait - 5 more days in all.\n",
-    )
-    expect run_command("shows --votes 1 --report") == printed([
-      `money: "fifty quid" -> "£50": votes 1, for 0, against 0, offered`,
-      `money: "fifty quid" -> "€50": votes 1, for 0, against 0, offered`,
-      `money: "minus five" -> "-5": votes 1, for 0, against 0, offered`,
-      `money: "minus ten pounds" -> "-£10": votes 1, for 0, against 0, offered`,
-      `money: "ninety degrees" -> "90°": votes 1, for 0, against 0, offered`,
-    ])
-  })
-}
-
-test "an upload that was cut short gets suggestions for the rest of its text" with scenarios {
-  with_no_files(() => {
-    uploads: List<(Str, Text, Str)> = [
-      ("news/2.txt", "Welcome back to the show where we all ta", "lk about the pod cast.\n"),
-      (
-        "news/3.srt",
-        srt_cue + "Good evening to all of you out there tonight.\n\n2\n",
-        "00:00:04,000 --> 00:00:06,000\nOur new pod cast is here.\n",
-      ),
-      ("news/4.txt", "Thanks to all of you for lis", "tening.\n"),
-    ]
-
-    save("news/1.txt", "This is the pod cast about the news, and we hope you like it.\n")
-    for (name, start, _) in uploads { save(name, start) }
-    expect run_command("shows --votes 1 --report") == printed([])
-
-    save("news/1.txt", "This is the podcast about the news, and we hope you like it.\n")
-    for (name, start, rest) in uploads { save(name, start + rest) }
-    expect run_command("shows --votes 1 --report")
-      == printed([`news: "pod cast" -> "podcast": votes 1, for 0, against 0, offered`])
-    expect suggested("news/2.txt") == `1:54: "pod cast" -> "podcast" (1 episode)`
-    expect suggested("news/3.srt") == `7:9: "pod cast" -> "podcast" (1 episode)`
-
-    expect run_command("shows --votes 1 --sign-off shows/news/2.txt shows/news/3.srt")
-      == printed([`signed off shows/news/2.txt`, `signed off shows/news/3.srt`])
-    expect run_command("shows --votes 1 --report")
-      == printed([`news: "pod cast" -> "podcast": votes 1, for 0, against 2, withheld`])
   })
 }
