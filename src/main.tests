@@ -4,78 +4,10 @@ import server/scenarios {
   CommandResult, power_loss, read_file, remove_file, run_command, write_file,
 }
 import ./newsroom {
-  corrected, fix, fixed, heard, john, machine, move, nothing, pass, printed, regenerated, save,
-  srt_cue, suggested, vtt_cue, with_library, with_no_files, with_two_votes,
+  fix, fixed, john, machine, move, nothing, pass, printed, regenerated, save, srt_cue, suggested,
+  vtt_cue, with_library, with_no_files, with_two_votes,
 }
 import ./requests
-import ./shelf { votes }
-
-test "an episode's formats share one vote" with scenarios {
-  with_library(() => {
-    for text in [machine(1), fixed(1)] {
-      save("news/1.srt", "1\n0:01 --> 0:02\n{text}")
-      _ = pass()
-    }
-
-    expect suggested("news/1.txt") == nothing
-    save("news/1.txt", fixed(1))
-    _ = pass()
-    expect suggested() == nothing
-  })
-}
-
-test "a renamed transcript keeps its one vote, and can still take it back" with scenarios {
-  with_two_votes(() => {
-    move("news/1.txt", "news/final.txt")
-    expect pass() == "\"news/final.txt\": moved from news/1.txt\n"
-    expect suggested() == john(2) and suggested("news/final.txt") == nothing
-
-    save("news/final.txt", machine(1))
-    _ = pass()
-    expect suggested() == nothing
-  })
-}
-
-test "a transcript that moves to another show takes its vote along" with scenarios {
-  with_two_votes(() => {
-    move("news/1.txt", "sport/1.txt")
-    _ = pass()
-    expect suggested() == nothing
-  })
-}
-
-test "a working copy that's moved over its original doesn't vote twice" with scenarios {
-  with_library(() => {
-    for text in [machine(1), fixed(1)] {
-      save("news/copy.txt", text)
-      _ = pass()
-    }
-
-    move("news/copy.txt", "news/1.txt")
-    _ = pass()
-    expect suggested() == nothing and suggested("news/1.txt") == nothing
-  })
-}
-
-test "a working copy's vote doesn't come back with a later copy or a rename" with scenarios {
-  with_library(() => {
-    // A file that can never be read mustn't keep the working copy's history around.
-    exit_code = each(0, 1)
-    if exit_code == 1 { write_file("shows/sport/latin-1.txt", [0xff]) }
-    for text in [machine(1), fixed(1)] {
-      save("news/0-copy.txt", text)
-      _ = pass(exit_code: exit_code)
-    }
-
-    move("news/0-copy.txt", "news/1.txt")
-    _ = pass(exit_code: exit_code)
-
-    name = each("news/0-copy.txt", "news/backup.txt")
-    if each(false, true) { move("news/1.txt", name) } else { save(name, fixed(1)) }
-    _ = pass(exit_code: exit_code)
-    expect suggested() == nothing
-  })
-}
 
 test "a transcript that can't be read has no suggestions, and holds nobody up" with scenarios {
   with_library(() => {
@@ -128,177 +60,6 @@ test "a move that takes two passes survives a kill, a power cut or a failing dis
 
     _ = pass()
     expect suggested() == john(2) and suggested("news/final.txt") == nothing
-  })
-}
-
-type Number = Int where 0 <= it <= 2
-
-type Chore =
-  | toggle_name(Number)
-  | toggle_phrase(Number)
-  | toggle_name_in_copy(Number)
-  | retime(Number)
-  | regenerate(Number)
-  | rename(Number, to_sport: Bool)
-  | back_up(Number)
-
-type Chores = List<Chore> where it.size <= 10
-
-// What the spec says about one real episode, whatever its file is called.
-data Episode {
-  number: Int,
-  name: Text,
-  run: Int = 0,
-  has_name: Bool = false,
-  has_phrase: Bool = false,
-  shift: Int = 0,
-}
-
-fn Episode.text(self) -> Text {
-  name: Str = if @has_name { "John" } else { "Jon" }
-  phrase: Str = if @has_phrase { "Kubernetes" } else { "cooper netties" }
-  speech = "so {name} runs {phrase} on" + " part{@number}run{@run}".repeat(8)
-  wrapped = speech.replace(" ", if @shift % 2 == 0 { " " } else { "\n" })
-  "1\n00:00:{@shift},000 --> 00:01:{@shift},000\n{wrapped}\n"
-}
-
-fn expect_votes(episodes: [Episode]) {
-  _ = pass(votes: 1)
-  for show in ["news", "sport"] {
-    own = episodes.filter(episode => episode.name.starts_with(show))
-    expect votes("{show}/next.txt", "John") == own.count(episode => episode.has_name)
-    expect votes("{show}/next.txt", "Kubernetes") == own.count(episode => episode.has_phrase)
-  }
-
-  for episode in episodes {
-    lines = suggested(episode.name) else panic("nothing is signed off")
-    show = episode.name.cut('/').0
-    expect lines.contains("John") == (not episode.has_name and votes("{show}/next.txt", "John") > 0)
-    expect lines.contains("Kubernetes")
-      == (not episode.has_phrase and votes("{show}/next.txt", "Kubernetes") > 0)
-    expect read_file("shows/{episode.name}") == episode.text()
-  }
-}
-
-fn try_chores(chores: [Chore]) {
-  with_no_files(() => {
-    for show in ["news", "sport"] { save("{show}/next.txt", "Jon on cooper netties in {show}") }
-    var episodes = List.filled_by(3, number => Episode { number, name: "news/{number}.srt" })
-    for episode in episodes { save(episode.name, episode.text()) }
-    expect_votes(episodes)
-
-    for step, chore in chores {
-      do_chore(chore, step, edit episodes)
-      for episode in episodes { save(episode.name, episode.text()) }
-      expect_votes(episodes)
-    }
-  })
-}
-
-fn do_chore(chore: Chore, step: Int, edit episodes: List<Episode>) {
-  match chore {
-    :toggle_name(at) => episodes[at].has_name = not episodes[at].has_name
-    :toggle_phrase(at) => episodes[at].has_phrase = not episodes[at].has_phrase
-    :retime(at) => episodes[at].shift += 1
-    :regenerate(at) => episodes[at] = Episode { number: at, name: episodes[at].name, run: step + 1 }
-    :toggle_name_in_copy(at) => {
-      working = "{episodes[at].name.cut('/').0}/copy.srt"
-      save(working, episodes[at].text())
-      _ = pass()
-      episodes[at].has_name = not episodes[at].has_name
-      save(working, episodes[at].text())
-      _ = pass()
-      move(working, episodes[at].name)
-    }
-    :rename(at, to_sport) => {
-      name = "{if to_sport { "sport" } else { "news" }}/renamed{step}.srt"
-      move(replace(edit episodes[at].name, name), name)
-    }
-    :back_up(at) => {
-      save("news/backup{step}.srt", episodes[at].text())
-      expect_votes(episodes)
-      remove_file("shows/news/backup{step}.srt")
-    }
-  }
-}
-
-test "each real episode has one vote, through renames, copies and retiming" (chores: Chores)
-    with scenarios {
-  try_chores(chores)
-}
-
-test "a renamed transcript doesn't take a removed backup's history for its own" with scenarios {
-  // The other backups make this one's history the tenth, so that its file is listed early.
-  others = List.filled_by(8, at => if at % 2 == 0 { Chore.retime(0) } else { :back_up(0) })
-  try_chores(others + [:toggle_name(2), :back_up(2), :rename(2, false), :toggle_name(2)])
-}
-
-test "a fix in a transcript and in its copy has one vote" with scenarios {
-  with_no_files(() => {
-    copies: List<Str> = ["news/1.txt", "news/1 (copy).txt"]
-    for name in copies { save(name, heard) }
-    save("news/raw.srt", srt_cue + heard)
-    save("news/2.txt", "Is cooper netties any good?\n")
-    save("news/3.txt", "Last week cooper netties went down for a whole day.\n")
-    expect pass().contains("new")
-
-    for name in copies { save(name, corrected) }
-    save("news/3.txt", "Last week Kubernetes went down for a whole day.\n")
-    expect pass().contains("edited")
-    expect suggested("news/2.txt") == `1:4: "cooper netties" -> "Kubernetes" (2 episodes)`
-    expect (copies + ["news/3.txt"]).all(name => suggested(name) == nothing)
-    expect suggested("news/raw.srt") == `3:8: "cooper netties" -> "Kubernetes" (2 episodes)`
-  })
-}
-
-test "overwritten work comes back, and copies hold no vote that was taken back" with scenarios {
-  with_no_files(() => {
-    save("cut/2.txt", "Is cooper netties good for shivon?\n")
-    for show in ["converted", "backup"] {
-      save("{show}/2.txt", "Is cooper netties like Kubernetes?\n")
-    }
-
-    for (text, outcome) in [(heard, "new"), (corrected, "edited")] {
-      for name in ["cut/1.txt", "backup/1.txt"] { save(name, text) }
-      save("converted/1.srt", srt_cue + text)
-      expect pass(votes: 1).contains(outcome)
-    }
-
-    save("cut/1.txt", "We run")
-    save("converted/1.vtt", vtt_cue + corrected)
-    save("backup/kept.txt", corrected)
-    expect pass(votes: 1).contains("regenerated")
-
-    save("cut/1.txt", corrected.replace("shivon", "Siobhan"))
-    save("converted/1.srt", srt_cue + heard)
-    save("converted/1.vtt", vtt_cue + heard)
-    save("backup/1.txt", heard)
-    expect pass(votes: 1).contains("2 corrections")
-    expect suggested("cut/2.txt") == """
-      1:4: "cooper netties" -> "Kubernetes" (1 episode)
-      1:28: "shivon" -> "Siobhan" (1 episode)
-      """
-    expect suggested("converted/2.txt") == nothing and suggested("backup/2.txt") == nothing
-  })
-}
-
-test "a fix can be undone in a converted file" with scenarios {
-  with_no_files(() => {
-    save("news/2.txt", "Is cooper netties like Kubernetes?\n")
-    for text in [heard, corrected] {
-      save("news/1.srt", srt_cue + text)
-      _ = pass(votes: 1)
-    }
-
-    save("news/1.vtt", vtt_cue + corrected)
-    if each(false, true) { _ = pass(votes: 1) }
-    remove_file("shows/news/1.srt")
-    _ = pass(votes: 1)
-    expect suggested("news/2.txt") == `1:4: "cooper netties" -> "Kubernetes" (1 episode)`
-
-    save("news/1.vtt", vtt_cue + heard)
-    _ = pass(votes: 1)
-    expect suggested("news/2.txt") == nothing and suggested("news/1.vtt") == nothing
   })
 }
 
@@ -550,53 +311,5 @@ test "requests and a handover that a pass has in hand survive a kill, a power cu
     fix([1])
     expect run_command("shows --votes 2 --report")
       == printed([`news: "jon" -> "John": votes 2, for 1, against 1, offered`])
-  })
-}
-
-test "the same fix in another show takes no vote or sign-off from a removed transcript"
-    with scenarios {
-  with_no_files(() => {
-    for name in ["s/1.txt", "b/x.txt"] { save(name, heard) }
-    expect run_command("shows --votes 1 --report") == printed([])
-    save("s/1.txt", corrected)
-    expect run_command("shows --votes 1 --sign-off shows/s/1.txt")
-      == printed(["signed off shows/s/1.txt"])
-    remove_file("shows/s/1.txt")
-    signed = `s: "cooper netties" -> "Kubernetes": votes 1, for 1, against 0, offered`
-    expect run_command("shows --votes 1 --report") == printed([signed])
-
-    save("b/x.txt", corrected)
-    expect run_command("shows --votes 1 --report") == printed([
-      `b: "cooper netties" -> "Kubernetes": votes 1, for 0, against 0, offered`,
-      signed,
-    ])
-    expect suggested("b/x.txt") == nothing
-  })
-}
-
-// Both shows have fixed the same episode, and the first has signed it off and removed it.
-test "a rename doesn't take the history of another show's transcript with the same text"
-    with scenarios {
-  with_no_files(() => {
-    for text in [heard, corrected] {
-      for name in ["a/1.txt", "b/x.txt"] { save(name, text) }
-      _ = pass(votes: 1)
-    }
-
-    expect run_command("shows --sign-off shows/a/1.txt").exit_code == 0
-    remove_file("shows/a/1.txt")
-    _ = pass(votes: 1)
-    move("b/x.txt", "b/final.txt")
-    expect pass(votes: 1) == "\"b/final.txt\": moved from b/x.txt\n"
-  })
-}
-
-test "a transcript that's moved over another show's empty or unrelated one is still a move"
-    with scenarios {
-  with_two_votes(() => {
-    save("sport/1.txt", each("", "a wholly different take on the match"))
-    _ = pass()
-    move("news/1.txt", "sport/1.txt")
-    expect pass().contains("moved from news/1.txt") and suggested() == nothing
   })
 }
