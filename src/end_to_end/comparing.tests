@@ -117,3 +117,41 @@ test "five fixes keep their votes beside 800 words that are cut or inserted" wit
     ])
   })
 }
+
+test "fixes are learned from the speech of every transcript, and from no note, tag or other file"
+    with scenarios {
+  with_no_files(() => {
+    save(
+      "news/2027/jan/1.TXT",
+      "Today we ask are two dee two about the film, and then see three pee oh too joins us for the rest of the hour.\n",
+    )
+    save(
+      "news/2.vtt",
+      "WEBVTT\n\nNOTE ask shivon first\n\nintro\n00:01.000 --> 00:04.000\n<v Ann>We spoke to <i>a tea and tea</i> about the new phones this week.\n",
+    )
+    save("news/3.srt", srt_cue + "<i>Ask</i> are two\ndee two about a tea and tea, says jon.\n")
+    save("news/.drafts/4.txt", "Here is jon with the news of the day.\n")
+    save("news/notes.md", "Please ask jon about the running order.\n")
+    expect run_command("shows --votes 1 --report") == printed([])
+
+    // "C-3PO" replaces five words, which is one too many for a fix.
+    save(
+      "news/2027/jan/1.TXT",
+      "Today we ask R2-D2 about the film, and then C-3PO joins us for the rest of the hour.\n",
+    )
+    save(
+      "news/2.vtt",
+      "WEBVTT\n\nNOTE ask Siobhan first\n\nintro\n00:01.000 --> 00:04.000\n<v Bo>We spoke to AT&amp;T about the new phones this week.\n",
+    )
+    save("news/.drafts/4.txt", "Here is John with the news of the day.\n")
+    save("news/notes.md", "Please ask John about the running order.\n")
+    expect run_command("shows --votes 1 --report") == printed([
+      `news: "a tea and tea" -> "AT&T": votes 1, for 0, against 0, offered`,
+      `news: "are two dee two" -> "R2-D2": votes 1, for 0, against 0, offered`,
+    ])
+    expect suggested("news/3.srt") == """
+      3:12: "are two dee two" -> "R2-D2" (1 episode)
+      4:15: "a tea and tea" -> "AT&T" (1 episode)
+      """
+  })
+}

@@ -77,3 +77,38 @@ test "an upload that was cut short gets suggestions for the rest of its text" wi
       == printed([`news: "pod cast" -> "podcast": votes 1, for 0, against 2, withheld`])
   })
 }
+
+test "ten different changes are a regeneration, but nine keep their vote through accidents"
+    with scenarios {
+  with_no_files(() => {
+    hesitant = "So um we met jon at uh the er station, and like he told ah us that hmm the train well was late, and basically we actually walked home instead.\n"
+    for name in ["nine/1.txt", "ten/1.txt"] { save(name, hesitant) }
+    save(
+      "um/1.txt",
+      "So um we met jon at um the um station, and um he told um us that um the train um was late, and um we um walked um home instead.\n",
+    )
+    expect run_command("shows --votes 1 --report") == printed([])
+
+    // Deleting "um" ten times is one change.
+    fluent = "So we met John at the station, and he told us that the train was late, and we walked home instead.\n"
+    nearly_fluent = fluent.replace("we walked", "we actually walked")
+    save("nine/1.txt", nearly_fluent)
+    for name in ["ten/1.txt", "um/1.txt"] { save(name, fluent) }
+    um = `um: "jon" -> "John": votes 1, for 0, against 0, offered`
+    expect run_command("shows --votes 1 --report")
+      == printed([`nine: "jon" -> "John": votes 1, for 0, against 0, offered`, um])
+    expect run_command("shows --votes 1 --sign-off shows/nine/1.txt")
+      == printed(["signed off shows/nine/1.txt"])
+
+    save("nine/1.txt", "Something quite different came from a second run.\n")
+    save("um/1.txt", "")
+    expect run_command("shows --votes 1 --report") == printed([um])
+
+    save("nine/1.txt", nearly_fluent)
+    expect run_command("shows --votes 1 --report")
+      == printed([`nine: "jon" -> "John": votes 1, for 1, against 0, offered`, um])
+
+    refused = run_command("shows --votes 1 --sign-off shows/um/1.txt")
+    expect refused.exit_code == 1 and refused.stdout == "" and refused.stderr.contains("words")
+  })
+}
