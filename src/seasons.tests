@@ -2,7 +2,7 @@
 import io
 import system { FakeDisk, FakeLog }
 import ./library { Library }
-import ./shelf { Layout, Shelf, is_reviewed }
+import ./shelf { Layout, Shelf, folder, is_reviewed }
 
 with Fs, Disk, FileInfo, FileControl = FakeDisk.new(), Log = FakeLog.new()
 
@@ -193,7 +193,7 @@ fn votes_through(chores: [Chore], has_commands: Bool) -> List<Map<Text, Size>> {
     }
 
     desk.pass()
-    var reader = Library.open(io.Folder.open_to_edit("shows"), 1)
+    var reader = Library.open(folder(), 1)
     judged = reader.judge_all().get("news") else []
     counts.push(Map.of(judged, it => ("{it.correction}", it.votes)))
   }
@@ -237,7 +237,7 @@ fn news_through(turns: [Turn], is_sport_edited: Bool) -> List<Text> {
       desk.pass()
     }
 
-    var reader = Library.open(io.Folder.open_to_edit("shows"), 1)
+    var reader = Library.open(folder(), 1)
     judged = reader.judge_all().get(Outlet.news.show) else []
     states.push("{judged} {is_reviewed(Outlet.news.path)}")
   }

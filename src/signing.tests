@@ -16,6 +16,11 @@ fn with_one_episode() -> Shelf {
   shelf
 }
 
+fn Shelf.sign_off(edit self, name: Str) {
+  @ask(:sign_off, [name])
+  @pass()
+}
+
 test "a sign-off is for the version that was on the disk, settled or not" {
   var shelf = with_one_episode()
   shelf.save(first, each(fixed(1), copy regenerated))
@@ -114,16 +119,6 @@ test "a sign-off doesn't hurry half a save" {
   expect votes("news/next.txt", "John") == 1
 }
 
-fn Shelf.sign_off(edit self, name: Str) {
-  @ask(:sign_off, [name])
-  @pass()
-}
-
-fn Shelf.save_and_pass(edit self, name: Str, text: Str) {
-  @save(name, text)
-  @pass()
-}
-
 test "a removed transcript's sign-off passes to a copy with just its words, and ends there" {
   var shelf = with_one_episode()
   (text, layout) = (each(machine(1), fixed(1)), each(Layout.plain, :timed, :vtt))
@@ -135,8 +130,7 @@ test "a removed transcript's sign-off passes to a copy with just its words, and 
 
   is_copied_first = each(true, false)
   if is_copied_first { shelf.save_and_pass(heir, layout.write(text)) }
-  shelf.remove(first)
-  shelf.pass()
+  shelf.remove_and_pass(first)
   if not is_copied_first { shelf.save_and_pass(heir, layout.write(text)) }
   expect is_reviewed(heir) and is_reviewed("news/raw.txt")
 
@@ -187,8 +181,7 @@ test "a signed-off transcript that was out for editing comes back signed off" {
   shelf.save_and_pass("news/working.txt", machine(1))
   shelf.save_and_pass("news/working.txt", fixed(1))
   shelf.sign_off(first)
-  shelf.remove(first)
-  shelf.pass()
+  shelf.remove_and_pass(first)
   shelf.save_and_pass(first, each(machine(1), fixed(1), machine(1).replace("Jon", "Joan")))
   expect is_reviewed(first)
 }
