@@ -9,6 +9,7 @@ import ./changes { Change }
 import ./history { Mark }
 import ./layout
 import ./moves { Moves }
+import ./problems { Problems }
 import ./requests { Queued }
 import ./scales { Scales }
 import ./store { Store }
@@ -35,9 +36,7 @@ pub type Library {
   withheld: Map<Text, Set<Change>> = Map(),
   // The transcripts whose suggestions are up to date, with how that file was left.
   published: Map<Text, io.Stat> = Map(),
-  // What went wrong in the latest pass, and in the one before, which needn't be logged again.
-  problems: Set<Text> = Set(),
-  logged_problems: Set<Text> = Set(),
+  problems: Problems = Problems.new(),
 }
   // A show's lessons are those of its histories as they are now, unless it's due to be counted.
   claim every show, lessons in @lessons {
@@ -127,7 +126,7 @@ fn Library.sync_folders(edit self) {
   @folder.sync()
   for name, stat in @list() {
     if stat.kind is :folder and not layout.is_hidden(name) {
-      @folder.sync(name) catch e { @report(e) }
+      @folder.sync(name) catch e { @problems.log(e) }
     }
   }
 }
@@ -153,7 +152,7 @@ pub fn Library.expect_any_change(edit self) { @seen.clear() }
 pub fn Library.begin_pass(edit self, unsettled: Set<Text> = Set()) {
   require not @is_in_pass()
 
-  @logged_problems = replace(edit @problems, Set())
+  @problems.begin_pass()
   @pass = Pass { unsettled }
   listing = @list()
   @seen.retain((name, stat) => listing.get(name) == stat)
@@ -237,7 +236,7 @@ fn Library.list(edit self) -> Listing {
     enter: name => not layout.is_hidden(name),
     on_failure: (_, failure) => failures.push(failure),
   )
-  for failure in failures { @report(failure) }
+  for failure in failures { @problems.log(failure) }
   @pass.has_gaps = failures.any(failure => failure.reason is not :denied)
   Map.of(entries, entry => (entry.name, entry.stat))
 }
@@ -286,7 +285,7 @@ fn Library.version_to_learn(edit self, name: Str) -> Text? {
 // Looks at a save that isn't ready to be learned from, so that its copy or its original can wait
 // until it is.
 fn Library.peek(edit self, name: Str) {
-  // It may be halfway through a save. If it stays unreadable, learning from it reports that.
+  // It may be halfway through a save. If it stays unreadable, learning from it logs that.
   text = @folder.read_text(name) catch e {
     if @store.is_new(name) and e.reason is not :not_utf8 | :denied { @pass.has_gaps = true }
     return
@@ -412,10 +411,10 @@ pub fn read_unchanged(folder: io.Folder, name: Str, listed: io.Stat) -> Text {
   text
 }
 
-// Returns none if the transcript can't be read, and reports why.
+// Returns none if the transcript can't be read, and logs why.
 fn Library.read_whole(edit self, name: Str) -> Text? {
   read_unchanged(@folder, name, @pass.listing[name]) catch e {
-    @report(e)
+    @problems.log(e)
     none
   }
 }
@@ -528,23 +527,16 @@ fn Library.publish(edit self, transcript: Str) {
     if existing != contents.bytes { @folder.save(name, contents) }
     if @folder.stat(name) is some(saved) { @published[transcript] = saved }
   } catch e {
-    @report(e)
+    @problems.log(e)
     @withdraw(transcript)  // No suggestions are better than an older version's.
   }
 }
 
 fn Library.withdraw(edit self, transcript: Str) {
   _ = @published.swap_remove(transcript)
-  @folder.remove(layout.suggestions_for(transcript)) catch e { @report(e) }
+  @folder.remove(layout.suggestions_for(transcript)) catch e { @problems.log(e) }
 }
 
 fn Library.note(self, line: LogLine) {
   if not @is_quiet { Log.line(line) }
-}
-
-fn Library.report(edit self, failure: io.Error) {
-  if failure.reason is :canceled { return }
-  problem = "{failure}"
-  if not (@problems.has(problem) or @logged_problems.has(problem)) { Log.line("{failure}") }
-  @problems.add(problem)
 }

@@ -36,7 +36,7 @@ fn Library.plan_hastening(edit self, unsettled: [Text]) {
 
 // A save that has just the words of a whole version is whole too.
 fn Library.hasten(edit self, name: Str) {
-  // If it stays unreadable, learning from it reports that.
+  // If it stays unreadable, learning from it logs that.
   text = @folder.read_text(name) catch _ { return }
   said = store.wording_of(name, text)
   if @pass.wanted.any(wording => wording.matches(said))
