@@ -5,17 +5,15 @@ part obeying
 
 import io
 import system
-import ./changes { Change }
 import ./history { Mark }
 import ./layout
 import ./moves { Moves }
 import ./problems { Problems }
 import ./requests { Queued }
-import ./scales { Scales }
+import ./shows { Show }
 import ./store { Store }
 import ./suggestions
 import ./verdicts { Verdict }
-import ./votes { Lesson }
 import ./wording { Wording }
 
 pub type Library {
@@ -26,21 +24,14 @@ pub type Library {
   pass: Pass = Pass {},
   // The transcripts whose current version has been learned from, as they were when they were read.
   seen: Map<Text, io.Stat> = Map(),
-  // Each show's lessons and reviewed transcripts, and the shows whose histories may have changed
-  // since those were worked out.
-  lessons: Map<Text, List<Lesson>> = Map(),
-  reviewed: Map<Text, Set<Text>> = Map(),
+  shows: Map<Text, Show> = Map(),
+  // The shows whose histories may have changed since they were last counted.
   shows_to_count: Set<Text> = Set(),
-  // What each show's signed-off transcripts say of its lessons, and those that they've turned down.
-  scales: Map<Text, Scales> = Map(),
-  withheld: Map<Text, Set<Change>> = Map(),
-  // The transcripts whose suggestions are up to date, with how that file was left.
-  published: Map<Text, io.Stat> = Map(),
   problems: Problems = Problems.new(),
 }
   // A show's lessons are those of its histories as they are now, unless it's due to be counted.
-  claim every show, lessons in @lessons {
-    @shows_to_count.has(show) or @store.teaches(lessons, show, @min_votes)
+  claim every name, show in @shows {
+    @shows_to_count.has(name) or @store.teaches(show.lessons, name, @min_votes)
   }
 
   // Counting ends the learning, and suggestions are only written once it's done.
@@ -156,9 +147,11 @@ pub fn Library.begin_pass(edit self, unsettled: Set<Text> = Set()) {
   @pass = Pass { unsettled }
   listing = @list()
   @seen.retain((name, stat) => listing.get(name) == stat)
-  @published.retain((name, stat) => {
-    @seen.has(name) and listing.get(layout.suggestions_for(name)) == stat
-  })
+  for _, edit show in @shows {
+    show.published.retain((name, stat) => {
+      @seen.has(name) and listing.get(layout.suggestions_for(name)) == stat
+    })
+  }
 
   @pass.listing = listing
   @pass.requests = requests.pending(@folder)
@@ -220,9 +213,9 @@ pub fn Library.step(edit self, moves: Moves = Moves.new()) {
       @count_votes()
       @plan_weighing()
     }
-    :weigh(name) => @scales[layout.show_of(name)].weigh(@store, @folder, name)
+    :weigh(name) => @shows[layout.show_of(name)].weigh(@store, @folder, name)
     :judge => {
-      @judge_lessons()
+      for name in @pass.counted { _ = @shows[name].judge(@store, name, @min_votes) }
       @plan_publishing()
     }
     :withdraw(name) => @withdraw(name)
@@ -378,7 +371,7 @@ fn Library.follow_slow_moves(edit self, moves: Moves) {
   for twins in found {
     if @may_have_missed_a_file_of(@pass.listing[twins.present].size) { continue }
     @shows_to_count.extend([layout.show_of(twins.gone), layout.show_of(twins.present)])
-    _ = @published.swap_remove(twins.present)  // Which of its words were typed may change.
+    @forget_published(twins.present)  // Which of its words were typed may change.
     @store.merge(@folder, twins)
     @note("{twins.present}: same episode as {twins.gone}, which has gone")
   }
@@ -422,53 +415,40 @@ fn Library.read_whole(edit self, name: Str) -> Text? {
 fn Library.count_votes(edit self) {
   claim @shows_to_count.is_empty()
 
-  shows = replace(edit @shows_to_count, Set())
-  @pass.counted = shows.keys()
-  for show in shows {
-    invariant every other, known in @lessons {
-      _rest.has(other) or @store.teaches(known, other, @min_votes)
+  due = replace(edit @shows_to_count, Set())
+  @pass.counted = due.keys()
+  for name in due {
+    invariant every other, show in @shows {
+      _rest.has(other) or @store.teaches(show.lessons, other, @min_votes)
     }
 
-    lessons = @store.lessons(show, @min_votes)
-    if @lessons.get(show) != lessons {
-      @published.retain((name, _) => layout.show_of(name) != show)
-    }
-
-    @lessons[show] = lessons
-    @reviewed[show] = @store.reviewed(show)
+    @shows.get_or_insert(name, Show.new()).count(@store, name, @min_votes)
   }
 }
 
 fn Library.plan_weighing(edit self) {
   proved require @pass.steps.is_empty() and @shows_to_count.is_empty()
 
-  for show in @pass.counted {
-    unweighed = @scales.get_or_insert(show, Scales.new()).prepare(@store, show, @lessons[show])
-    for name in unweighed { @pass.steps.push_back(:weigh(name)) }
+  for name in @pass.counted {
+    unweighed = @shows[name].prepare_weighing(@store, name)
+    for transcript in unweighed { @pass.steps.push_back(:weigh(transcript)) }
   }
 
   @pass.steps.push_back(:judge)
 }
 
-fn Library.judge_lessons(edit self) {
-  for show in @pass.counted {
-    withheld = verdicts.withheld(@scales[show].judge(@store, show, @lessons[show]), @min_votes)
-    if @withheld.get(show) != withheld {
-      @published.retain((name, _) => layout.show_of(name) != show)
-    }
-
-    @withheld[show] = withheld
-  }
-}
-
 // The verdicts of each show by its histories, even if all of its transcripts have gone.
 pub fn Library.judge_all(edit self) -> Map<Text, List<Verdict>> {
   var judged = Map<Text, List<Verdict>>()
-  for show in @store.shows() {
-    lessons = @store.lessons(show, @min_votes)
-    edit known = @scales.get_or_insert(show, Scales.new())
-    for name in known.prepare(@store, show, lessons) { known.weigh(@store, @folder, name) }
-    judged[show] = known.judge(@store, show, lessons)
+  for name in @store.shows() {
+    is_counted = @shows.has(name) and not @shows_to_count.has(name)
+    edit show = @shows.get_or_insert(name, Show.new())
+    if not is_counted { show.count(@store, name, @min_votes) }
+    for transcript in show.prepare_weighing(@store, name) {
+      show.weigh(@store, @folder, transcript)
+    }
+
+    judged[name] = show.judge(@store, name, @min_votes)
   }
 
   judged
@@ -477,7 +457,7 @@ pub fn Library.judge_all(edit self) -> Map<Text, List<Verdict>> {
 fn Library.plan_publishing(edit self) {
   proved require @pass.steps.is_empty() and @shows_to_count.is_empty()
 
-  unreviewed = Set.of(@seen.keys().filter(name => not @reviewed[layout.show_of(name)].has(name)))
+  unreviewed = Set.of(@seen.keys().filter(name => not @show_of(name).reviewed.has(name)))
 
   for name, _ in @pass.listing {
     transcript = layout.transcript_of(name) else continue
@@ -485,7 +465,7 @@ fn Library.plan_publishing(edit self) {
   }
 
   for name in unreviewed {
-    if not @published.has(name) { @pass.steps.push_back(:publish(name)) }
+    if not @show_of(name).published.has(name) { @pass.steps.push_back(:publish(name)) }
   }
 }
 
@@ -501,31 +481,30 @@ fn Library.publish(edit self, transcript: Str) {
   claim before io.Folder.save(_, name, contents, _, _) {
     name == layout.suggestions_for(transcript)
       and layout.format_of(transcript) is some(format)
-      and (old @lessons).get(layout.show_of(transcript)) is some(lessons)
-      and (old @store).teaches(lessons, layout.show_of(transcript), old @min_votes)
-      and (old @withheld).get(layout.show_of(transcript)) is some(withheld)
+      and (old @shows).get(layout.show_of(transcript)) is some(known)
+      and (old @store).teaches(known.lessons, layout.show_of(transcript), old @min_votes)
       and last io.Folder.read_text(_, source, _) returned text
       and source == transcript
-      and contents
-        == suggestions.file_text(text, format, lessons, withheld, (old @store).typed_in(transcript))
+      and contents == suggestions.file_text(
+        text,
+        format,
+        known.lessons,
+        known.withheld,
+        (old @store).typed_in(transcript),
+      )
   }
 
   text = @read_whole(transcript) else return @withdraw(transcript)
   format = layout.format_of(transcript) else panic("only transcripts are seen")
-  show = layout.show_of(transcript)
-  contents = suggestions.file_text(
-    text,
-    format,
-    @lessons[show],
-    @withheld[show],
-    @store.typed_in(transcript),
-  )
+  edit show = @shows[layout.show_of(transcript)]
+  contents =
+    suggestions.file_text(text, format, show.lessons, show.withheld, @store.typed_in(transcript))
   name = layout.suggestions_for(transcript)
   {
     // Saving the same text again would disturb an editor who has the file open.
     existing = @folder.read(name) catch io.Error { reason: :missing, .. } { [] }
     if existing != contents.bytes { @folder.save(name, contents) }
-    if @folder.stat(name) is some(saved) { @published[transcript] = saved }
+    if @folder.stat(name) is some(saved) { show.published[transcript] = saved }
   } catch e {
     @problems.log(e)
     @withdraw(transcript)  // No suggestions are better than an older version's.
@@ -533,9 +512,17 @@ fn Library.publish(edit self, transcript: Str) {
 }
 
 fn Library.withdraw(edit self, transcript: Str) {
-  _ = @published.swap_remove(transcript)
+  @forget_published(transcript)
   @folder.remove(layout.suggestions_for(transcript)) catch e { @problems.log(e) }
 }
+
+// Has the next pass work out a transcript's suggestions again.
+fn Library.forget_published(edit self, transcript: Str) {
+  edit show = @shows.get(layout.show_of(transcript)) else return
+  _ = show.published.swap_remove(transcript)
+}
+
+fn Library.show_of(self, transcript: Str) -> read Show { @shows[layout.show_of(transcript)] }
 
 fn Library.note(self, line: LogLine) {
   if not @is_quiet { Log.line(line) }
