@@ -1,27 +1,25 @@
 // Brings a folder of transcripts up to date: learns from the ones that have changed, and then makes
 // the suggestions files match. Each pass starts from what's on the disk, so it also repairs
 // whatever a crash, a missed event or a careless hand has left.
-part obeying
-
 import io
 import system
 import ./history { Mark }
 import ./layout
 import ./moves { Moves }
+import ./passes { Listing, Pass }
 import ./problems { Problems }
-import ./requests { Queued }
+import ./requests
 import ./shows { Show }
 import ./store { Store }
 import ./suggestions
 import ./verdicts { Verdict }
-import ./wording { Wording }
 
 pub type Library {
   pub readonly folder: io.Folder,
   min_votes: Int,
   is_quiet: Bool,  // It logs nothing but problems.
   store: Store,
-  pass: Pass = Pass {},
+  pass: Pass = Pass.new(),
   // The transcripts whose current version has been learned from, as they were when they were read.
   seen: Map<Text, io.Stat> = Map(),
   shows: Map<Text, Show> = Map(),
@@ -34,11 +32,8 @@ pub type Library {
     @shows_to_count.has(name) or @store.teaches(show.lessons, name, @min_votes)
   }
 
-  // Counting ends the learning, and suggestions are only written once it's done.
-  claim every at, step in @pass.steps { step is not :count | :judge or at == @pass.steps.size - 1 }
-  claim if is_publishing(@pass) {
-    @shows_to_count.is_empty() and every step in @pass.steps { follows_counting(step) }
-  }
+  // Suggestions are only written once every show has been counted.
+  claim if @pass.is_publishing() { @shows_to_count.is_empty() }
 
 spec fn was_just_read(transcript: Str, text: Str) -> Bool {
   last io.Folder.read_text(_, name, _) returned contents and name == transcript and contents == text
@@ -51,55 +46,6 @@ spec fn is_version_of(transcript: Str, text: Str, pinned: Map<Text, Frozen<Text>
     was_just_read(transcript, text)
   }
 }
-
-spec fn is_publishing(pass: Pass) -> Bool {
-  any step in pass.steps { step is :judge | :publish(_) }
-}
-
-spec fn follows_counting(step: Step) -> Bool {
-  step is :weigh(_) | :judge | :withdraw(_) | :publish(_)
-}
-
-// Everything in the library, by name, apart from what's inside hidden folders.
-type Listing = Map<Text, io.Stat>
-
-fn is_transcript(name: Str, stat: io.Stat) -> Bool {
-  stat.kind is :file and layout.format_of(name) is not none
-}
-
-data Pass {
-  listing: Listing = Map(),
-  unsettled: Set<Text> = Set(),
-  steps: Deque<Step> = Deque(),
-  // Something couldn't be listed or looked at, and a later pass may do better.
-  has_gaps: Bool = false,
-  // A known transcript may have changed. Otherwise new ones needn't be read twice.
-  has_saves: Bool = false,
-  // For each show, the words of the saves that this pass has had to leave for a later one.
-  awaited: Map<Text, List<Wording>> = Map(),
-  // The requests that are still to be carried out, and the versions that are learned from first,
-  // whatever their transcripts hold by now.
-  requests: Deque<Queued> = Deque(),
-  pinned: Map<Text, Frozen<Text>> = Map(),
-  // The words of the new transcripts among those, if their originals may be unsettled.
-  wanted: List<Wording> = [],
-  counted: List<Text> = [],  // The shows whose votes this pass has counted.
-}
-
-// `start` is for a new transcript, which `learn` leaves unless it finds its history or its
-// original.
-type Step =
-  | hasten(Text)
-  | learn(Text)
-  | peek(Text)
-  | start(Text)
-  | mark(Text, Mark)
-  | close_request
-  | count
-  | weigh(Text)
-  | judge
-  | withdraw(Text)
-  | publish(Text)
 
 pub fn Library.open(take folder: io.Folder, min_votes: Int, is_quiet: Bool = false) -> Library {
   requests.make_folder(folder)
@@ -115,7 +61,7 @@ fn Library.sync_folders(edit self) {
   @folder.sync(layout.request_folder)
   @folder.sync(layout.state_folder)
   @folder.sync()
-  for name, stat in @list() {
+  for name, stat in @list().0 {
     if stat.kind is :folder and not layout.is_hidden(name) {
       @folder.sync(name) catch e { @problems.log(e) }
     }
@@ -127,7 +73,7 @@ pub fn Library.has_problems(self) -> Bool { not @problems.is_empty() }
 // Withdraws a transcript's suggestions at once, and has it read again even if its size and time
 // turn out to be the same.
 pub fn Library.expect_new_version(edit self, name: Str) {
-  @pass.unsettled.add(name)
+  @pass.unsettle(name)
   _ = @seen.swap_remove(name)
 
   // One that hasn't been seen may have suggestions too, from an earlier run or before events were
@@ -144,8 +90,7 @@ pub fn Library.begin_pass(edit self, unsettled: Set<Text> = Set()) {
   require not @is_in_pass()
 
   @problems.begin_pass()
-  @pass = Pass { unsettled }
-  listing = @list()
+  (listing, has_gaps) = @list()
   @seen.retain((name, stat) => listing.get(name) == stat)
   for _, edit show in @shows {
     show.published.retain((name, stat) => {
@@ -153,41 +98,8 @@ pub fn Library.begin_pass(edit self, unsettled: Set<Text> = Set()) {
     })
   }
 
-  @pass.listing = listing
-  @pass.requests = requests.pending(@folder)
-  @plan_learning()
-}
-
-fn Library.plan_learning(edit self) {
-  proved require @pass.steps.is_empty()
-
-  @pass.awaited.clear()
-  @pin_requested_versions()
-  var changed = @pass.listing.keys().filter(name => {
-    is_transcript(name, @pass.listing[name]) and not (@seen.has(name) or @pass.pinned.has(name))
-  })
-
-  @plan_hastening(changed.filter(name => @pass.unsettled.has(name)))
-  changed = @pass.pinned.keys() + changed
-
-  // New names go first, so that a renamed transcript claims its history before a known one with the
-  // same text can be mistaken for it, and a copy finds its original before that moves on. They're
-  // tried again at the end, since a copy may have been saved along with its original.
-  changed.sort_by(name => (@store.has(name), not @store.is_new(name)))
-  @pass.has_saves = changed.any(name => not @store.is_new(name))
-  for name in changed { @pass.steps.push_back(:learn(name)) }
-
-  // One that has come back may be the original of the others.
-  arrivals = changed.filter(name => @store.is_new(name)).sorted_by(name => not @store.has(name))
-  if not arrivals.is_empty() {
-    for name in changed.filter(name => not @store.is_new(name)) {
-      @pass.steps.push_back(:peek(name))
-    }
-  }
-
-  for name in arrivals { @pass.steps.push_back(:start(name)) }
-  for name in arrivals { @pass.steps.push_back(:peek(name)) }
-  @pass.steps.push_back(:count)
+  @pass = Pass.new(listing, has_gaps, unsettled, requests.pending(@folder))
+  @pass.plan_learning(@store, edit @seen)
 }
 
 pub fn Library.is_in_pass(self) -> Bool { not @pass.steps.is_empty() }
@@ -197,25 +109,24 @@ pub fn Library.is_in_pass(self) -> Bool { not @pass.steps.is_empty() }
 // Trouble with one transcript or its suggestions is logged, and the others carry on. This fails if
 // a history can't be read or saved, since the votes in memory may then differ from those on disk.
 pub fn Library.step(edit self, moves: Moves = Moves.new()) {
-  match @pass.steps.pop_front() else return {
-    :hasten(name) => @hasten(name)
+  match @pass.next_step() else return {
+    :hasten(name) => @pass.hasten(@store, @folder, name)
     :learn(name) => if @pass.has_saves or not moves.former_names(name).is_empty() {
       @learn_from(name, moves, may_start: false)
     }
-    :peek(name) => if @pass.listing.has(name) and not @seen.has(name) { @peek(name) }
+    :peek(name) => if not @seen.has(name) { @pass.peek(@store, @folder, name) }
     :start(name) => @learn_from(name, moves, may_start: true)
     :mark(name, mark) => @mark(name, mark)
-    :close_request => @close_request()
-    :count => if @has_requests_in_hand() {
-      @take_up_request()
+    :close_request => @pass.close_request(@folder)
+    :count => if @pass.has_requests_in_hand() {
+      @pass.take_up_request(@store, edit @seen)
     } else {
       @follow_slow_moves(moves)
-      @count_votes()
-      @plan_weighing()
+      @plan_judging(@count_votes())
     }
     :weigh(name) => @shows[layout.show_of(name)].weigh(@store, @folder, name)
-    :judge => {
-      for name in @pass.counted { _ = @shows[name].judge(@store, name, @min_votes) }
+    :judge(shows) => {
+      for name in shows { _ = @shows[name].judge(@store, name, @min_votes) }
       @plan_publishing()
     }
     :withdraw(name) => @withdraw(name)
@@ -223,19 +134,20 @@ pub fn Library.step(edit self, moves: Moves = Moves.new()) {
   }
 }
 
-fn Library.list(edit self) -> Listing {
+// Also returns whether something was left out that a later pass may be able to list.
+fn Library.list(edit self) -> (Listing, Bool) {
   var failures = List<io.Error>()
   entries = @folder.walk(
     enter: name => not layout.is_hidden(name),
     on_failure: (_, failure) => failures.push(failure),
   )
   for failure in failures { @problems.log(failure) }
-  @pass.has_gaps = failures.any(failure => failure.reason is not :denied)
-  Map.of(entries, entry => (entry.name, entry.stat))
+  has_gaps = failures.any(failure => failure.reason is not :denied)
+  (Map.of(entries, entry => (entry.name, entry.stat)), has_gaps)
 }
 
 fn Library.learn_from(edit self, name: Str, moves: Moves, may_start: Bool) {
-  proved require not is_publishing(@pass)
+  proved require not @pass.is_publishing()
 
   // A history is only given the text that was just read from its own transcript, or is pinned for
   // it.
@@ -259,7 +171,7 @@ fn Library.learn_from(edit self, name: Str, moves: Moves, may_start: Bool) {
       @note("{name}: new, a copy of {original}")
     } else {
       if @store.is_new(name)
-          and (not may_start or @is_awaited(name, () => store.wording_of(name, text))) {
+          and (not may_start or @pass.is_awaited(name, () => store.wording_of(name, text))) {
         return
       }
 
@@ -273,29 +185,6 @@ fn Library.learn_from(edit self, name: Str, moves: Moves, may_start: Bool) {
 fn Library.version_to_learn(edit self, name: Str) -> Text? {
   if @pass.pinned.get(name) is some(text) { return text.value }
   if @seen.has(name) or @pass.unsettled.has(name) { none } else { @read_whole(name) }
-}
-
-// Looks at a save that isn't ready to be learned from, so that its copy or its original can wait
-// until it is.
-fn Library.peek(edit self, name: Str) {
-  // It may be halfway through a save. If it stays unreadable, learning from it logs that.
-  text = @folder.read_text(name) catch e {
-    if @store.is_new(name) and e.reason is not :not_utf8 | :denied { @pass.has_gaps = true }
-    return
-  }
-
-  if not @store.is_up_to_date(name, text) { @await_version(name, text) }
-}
-
-fn Library.await_version(edit self, name: Str, text: Str) {
-  @pass.awaited.get_or_insert(layout.show_of(name), []).push(store.wording_of(name, text))
-}
-
-fn Library.is_awaited(self, name: Str, said: fn() -> Wording) -> Bool {
-  if @is_requested_first(name) { return false }
-  awaited = @pass.awaited.get(layout.show_of(name)) else return false
-  wanted = said()
-  awaited.any(wording => wording.matches(wanted))
 }
 
 // Finds the transcript that has gone from the library and turned up under this name.
@@ -314,26 +203,22 @@ fn Library.former_name(self, name: Str, text: Str, moves: Moves) -> Text? {
 
   // A transcript and its backup may have been moved together.
   former = try candidates.min_by(it => layout.without_folders(it) != layout.without_folders(name))
-  if @store.has(name) and @may_have_missed_a_file_of(text.size) { none } else { former }
+  if @store.has(name) and @pass.may_have_missed_a_file_of(@store, text.size) {
+    none
+  } else {
+    former
+  }
 }
 
 fn Library.could_be(self, former: Str, name: Str) -> Bool {
   @store.has(former)
     and not @pass.listing.has(former)
-    and not (@pass.pinned.has(former) and @is_requested_first(name))
+    and not (@pass.pinned.has(former) and @pass.is_requested_first(name))
     and layout.format_of(former) == layout.format_of(name)
 }
 
-// If so, a transcript of that size may only have been renamed, and its new name will need its
-// history.
-fn Library.may_have_missed_a_file_of(self, size: Int) -> Bool {
-  @pass.has_gaps or @pass.listing.any((other, stat) => {
-    stat.size == size and is_transcript(other, stat) and not @store.has(other)
-  })
-}
-
 fn Library.follow_rename(edit self, from: Str, to: Str) {
-  proved require not is_publishing(@pass) and @shows_to_count.has(layout.show_of(to))
+  proved require not @pass.is_publishing() and @shows_to_count.has(layout.show_of(to))
   claim @shows_to_count.has(layout.show_of(to))
 
   @shows_to_count.add(layout.show_of(from))
@@ -357,8 +242,8 @@ fn Library.follow_slow_moves(edit self, moves: Moves) {
   listed = @pass.listing.keys().sorted_by(name => @pass.listing[name].modified)
   handovers = @store.handovers(name => @is_gone(name, pending), listed)
   for handover in handovers {
-    if @may_have_missed_a_file_of(handover.size) { continue }
-    if @is_awaited(handover.gone, () => handover.latest.value) { continue }
+    if @pass.may_have_missed_a_file_of(@store, handover.size) { continue }
+    if @pass.is_awaited(handover.gone, () => handover.latest.value) { continue }
     @shows_to_count.add(layout.show_of(handover.gone))
     @store.hand_over(@folder, handover)
     if handover.moves_anything() {
@@ -369,7 +254,7 @@ fn Library.follow_slow_moves(edit self, moves: Moves) {
   present = @seen.keys().sorted_by(name => @seen[name].modified)
   found = @store.twins(name => @is_gone(name, pending), present)
   for twins in found {
-    if @may_have_missed_a_file_of(@pass.listing[twins.present].size) { continue }
+    if @pass.may_have_missed_a_file_of(@store, @pass.listing[twins.present].size) { continue }
     @shows_to_count.extend([layout.show_of(twins.gone), layout.show_of(twins.present)])
     @forget_published(twins.present)  // Which of its words were typed may change.
     @store.merge(@folder, twins)
@@ -412,11 +297,19 @@ fn Library.read_whole(edit self, name: Str) -> Text? {
   }
 }
 
-fn Library.count_votes(edit self) {
+fn Library.mark(edit self, name: Str, mark: Mark) {
+  proved require not @pass.is_publishing()
+
+  @shows_to_count.add(layout.show_of(name))
+  @store.mark(@folder, name, mark)
+  if mark is :sign_off { @note("{name}: signed off") } else { @note("{name}: reopened") }
+}
+
+// Returns the shows that were due.
+fn Library.count_votes(edit self) -> List<Text> {
   claim @shows_to_count.is_empty()
 
   due = replace(edit @shows_to_count, Set())
-  @pass.counted = due.keys()
   for name in due {
     invariant every other, show in @shows {
       _rest.has(other) or @store.teaches(show.lessons, other, @min_votes)
@@ -424,17 +317,19 @@ fn Library.count_votes(edit self) {
 
     @shows.get_or_insert(name, Show.new()).count(@store, name, @min_votes)
   }
+
+  due.keys()
 }
 
-fn Library.plan_weighing(edit self) {
+fn Library.plan_judging(edit self, counted: [Text]) {
   proved require @pass.steps.is_empty() and @shows_to_count.is_empty()
 
-  for name in @pass.counted {
-    unweighed = @shows[name].prepare_weighing(@store, name)
-    for transcript in unweighed { @pass.steps.push_back(:weigh(transcript)) }
+  var unweighed = List<Text>()
+  for name in counted {
+    unweighed.append(@shows[name].prepare_weighing(@store, name))
   }
 
-  @pass.steps.push_back(:judge)
+  @pass.plan_judging(unweighed, counted)
 }
 
 // The verdicts of each show by its histories, even if all of its transcripts have gone.
@@ -458,15 +353,11 @@ fn Library.plan_publishing(edit self) {
   proved require @pass.steps.is_empty() and @shows_to_count.is_empty()
 
   unreviewed = Set.of(@seen.keys().filter(name => not @show_of(name).reviewed.has(name)))
-
-  for name, _ in @pass.listing {
-    transcript = layout.transcript_of(name) else continue
-    if not unreviewed.has(transcript) { @pass.steps.push_back(:withdraw(transcript)) }
-  }
-
-  for name in unreviewed {
-    if not @show_of(name).published.has(name) { @pass.steps.push_back(:publish(name)) }
-  }
+  unwanted = @pass.listing.keys()
+    .filter_map(name => copy try layout.transcript_of(name))
+    .filter(name => not unreviewed.has(name))
+  outdated = unreviewed.keys().filter(name => not @show_of(name).published.has(name))
+  @pass.plan_publishing(unwanted, outdated)
 }
 
 fn Library.publish(edit self, transcript: Str) {
