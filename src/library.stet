@@ -116,14 +116,11 @@ pub fn Library.step(edit self, moves: Moves = Moves.new()) {
     }
     :peek(name) => if not @seen.has(name) { @pass.peek(@store, @folder, name) }
     :start(name) => @learn_from(name, moves, may_start: true)
+    :take_up_request => @pass.take_up_request(@store, edit @seen)
     :mark(name, mark) => @mark(name, mark)
     :close_request => @pass.close_request(@folder)
-    :count => if @pass.has_requests_in_hand() {
-      @pass.take_up_request(@store, edit @seen)
-    } else {
-      @follow_slow_moves(moves)
-      @plan_judging(@count_votes())
-    }
+    :follow_departures => @follow_departures(moves)
+    :count => @plan_judging(@count_votes())
     :weigh(name) => @shows[layout.show_of(name)].weigh(@store, @folder, name)
     :judge(shows) => {
       for name in shows { _ = @shows[name].judge(@store, name, @min_votes) }
@@ -231,9 +228,9 @@ fn Library.follow_rename(edit self, from: Str, to: Str) {
 
 // A move may be a copy and a later removal, so that a pass sees both names. Without this, the
 // removed one would keep votes that nobody could take back.
-fn Library.follow_slow_moves(edit self, moves: Moves) {
-  proved require @pass.steps.is_empty()
-  claim @pass.steps.is_empty()
+fn Library.follow_departures(edit self, moves: Moves) {
+  proved require not @pass.is_publishing()
+  claim identical(@pass, old @pass)
 
   // These may be halfway through a save, or have been renamed to a file that hasn't been read yet.
   var pending = copy @pass.unsettled

@@ -23,7 +23,7 @@ fn has_stale_suggestions(name: Str) -> Bool {
 
 type Episode = Int where 0 <= it <= 2
 type Action = save(Episode, is_fixed: Bool) | step | restart | lose_events
-type Actions = List<Action> where it.size <= 30
+type Actions = List<Action> where it.size <= 35
 
 test "no suggestions outlast the news of a save, and a pass puts them right" (actions: Actions) {
   var shelf = with_three_episodes(), is_fixed = [false; 3]
@@ -64,7 +64,7 @@ test "a save that has no event isn't read until the next pass, wherever it falls
   folder().save("news/1.txt", fixed(1))
   folder().save("news/3.txt", "\n" + machine(3))
   shelf.library.begin_pass()
-  for _ in 0..each(0..=6) { shelf.library.step() }
+  for _ in 0..each(0..=7) { shelf.library.step() }
 
   // That's before the pass has written the suggestions for news/3.txt, which is its last step.
   folder().save("news/3.txt", "today Joan tells us how they run cooper netties at work")

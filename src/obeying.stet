@@ -48,7 +48,7 @@ pub fn Pass.is_requested_first(self, name: Str) -> Bool {
   @requests.first() is some(queued) and queued.request.versions.has(name)
 }
 
-pub fn Pass.has_requests_in_hand(self) -> Bool { not (@requests.is_empty() and @pinned.is_empty()) }
+fn Pass.has_requests_in_hand(self) -> Bool { not (@requests.is_empty() and @pinned.is_empty()) }
 
 // Plans the next request, or else the learning that has to come before it or after the last.
 pub fn Pass.take_up_request(edit self, histories: Store, edit seen: Listing) {
@@ -59,7 +59,7 @@ pub fn Pass.take_up_request(edit self, histories: Store, edit seen: Listing) {
   marks = histories.marks_for(queued.request) else return @plan_learning(histories, edit seen)
   for (name, mark) in marks { @steps.push_back(:mark(name, mark)) }
   @steps.push_back(:close_request)
-  @steps.push_back(:count)
+  @steps.push_back(:take_up_request)
 }
 
 // If this stops first, the next run finds the same latest versions, and only repeats the request.

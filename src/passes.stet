@@ -12,19 +12,34 @@ import ./wording { Wording }
 // Everything in the library, by name, apart from what's inside hidden folders.
 pub type Listing = Map<Text, io.Stat>
 
-// `start` is for a new transcript, which `learn` leaves unless it finds its history or its
-// original.
+// A pass takes its steps in this order. While there are requests, it goes back to learning after
+// each one, and only goes on to `follow_departures` once it has learned what's on the disk now.
 pub type Step =
+  // Reads an unsettled save at once, if a request's version is its copy or it's a new copy itself.
   | hasten(Text)
+  // Records a changed transcript. A new one is left unless it turns out to be renamed or a copy.
   | learn(Text)
+  // Notes the words of a save that hasn't been learned from, so that its copies wait for it.
   | peek(Text)
+  // Gives a new transcript a history, unless it has to wait.
   | start(Text)
+  // Plans the oldest request's marks, or else the next round of learning.
+  | take_up_request
+  // Signs a transcript off or reopens it.
   | mark(Text, Mark)
+  // Removes the request whose marks have been saved.
   | close_request
+  // Passes on the votes and sign-offs of the transcripts that have gone.
+  | follow_departures
+  // Works out the lessons of each show that has changed, and plans their weighing and judging.
   | count
+  // Finds which lessons a signed-off transcript is for, and which it's against.
   | weigh(Text)
+  // Decides which of these shows' lessons are withheld, and plans the last two kinds of step.
   | judge(shows: List<Text>)
+  // Removes a transcript's suggestions file.
   | withdraw(Text)
+  // Brings a transcript's suggestions file up to date.
   | publish(Text)
 
 pub type Pass {
@@ -45,8 +60,12 @@ pub type Pass {
   // The words of the new transcripts among those, if their originals may be unsettled.
   wanted: List<Wording> = [],
 }
+  // A step that plans others is the last one so far.
+  claim every at, step in @steps {
+    step is not :take_up_request | :count | :judge(_) or at == @steps.size - 1
+  }
+
   // Counting ends the learning, and suggestions are only written once it's done.
-  claim every at, step in @steps { step is not :count | :judge(_) or at == @steps.size - 1 }
   claim if @is_publishing() {
     every step in @steps { follows_counting(step) }
   }
@@ -105,7 +124,12 @@ pub fn Pass.plan_learning(edit self, histories: Store, edit seen: Listing) {
 
   for name in arrivals { @steps.push_back(:start(name)) }
   for name in arrivals { @steps.push_back(:peek(name)) }
-  @steps.push_back(:count)
+  if @has_requests_in_hand() {
+    @steps.push_back(:take_up_request)
+  } else {
+    @steps.push_back(:follow_departures)
+    @steps.push_back(:count)
+  }
 }
 
 pub fn Pass.plan_judging(edit self, unweighed: [Text], shows: [Text]) {
