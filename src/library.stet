@@ -8,6 +8,7 @@ import ./layout
 import ./moves { Moves }
 import ./passes { Listing, Pass }
 import ./problems { Problems }
+import ./renames
 import ./requests
 import ./shows { Show }
 import ./store { Store }
@@ -157,7 +158,7 @@ fn Library.learn_from(edit self, name: Str, moves: Moves, may_start: Bool) {
   @shows_to_count.add(layout.show_of(name))
   if not @store.is_up_to_date(name, text) {
     if @pass.listing.has(layout.suggestions_for(name)) { @withdraw(name) }
-    if @former_name(name, text, moves) is some(former) {
+    if renames.former_name(name, text, moves, @pass, @store, @folder) is some(former) {
       // It was renamed after a request, which needs the history under the old name.
       if @pass.pinned.has(former) { return }
       @follow_rename(former, name)
@@ -182,36 +183,6 @@ fn Library.learn_from(edit self, name: Str, moves: Moves, may_start: Bool) {
 fn Library.version_to_learn(edit self, name: Str) -> Text? {
   if @pass.pinned.get(name) is some(text) { return text.value }
   if @seen.has(name) or @pass.unsettled.has(name) { none } else { @read_whole(name) }
-}
-
-// Finds the transcript that has gone from the library and turned up under this name.
-fn Library.former_name(self, name: Str, text: Str, moves: Moves) -> Text? {
-  if moves.former_names(name).first_where(former => @could_be(former, name)) is some(former) {
-    return former
-  }
-
-  // An episode may go out on two shows, whose editors then make the same fixes.
-  show = layout.show_of(name)
-  var candidates = @store.names_with_latest(text, show).filter(former => @could_be(former, name))
-  if candidates.any(former => layout.show_of(former) != show)
-      and @store.carries_on(@folder, name, text) {
-    candidates.retain(former => layout.show_of(former) == show)
-  }
-
-  // A transcript and its backup may have been moved together.
-  former = try candidates.min_by(it => layout.without_folders(it) != layout.without_folders(name))
-  if @store.has(name) and @pass.may_have_missed_a_file_of(@store, text.size) {
-    none
-  } else {
-    former
-  }
-}
-
-fn Library.could_be(self, former: Str, name: Str) -> Bool {
-  @store.has(former)
-    and not @pass.listing.has(former)
-    and not (@pass.pinned.has(former) and @pass.is_requested_first(name))
-    and layout.format_of(former) == layout.format_of(name)
 }
 
 fn Library.follow_rename(edit self, from: Str, to: Str) {
