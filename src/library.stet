@@ -1,6 +1,11 @@
 // Brings a folder of transcripts up to date: learns from the ones that have changed, and then makes
 // the suggestions files match. Each pass starts from what's on the disk, so it also repairs
 // whatever a crash, a missed event or a careless hand has left.
+//
+// A `Library` holds what lasts from one pass to the next, and hands each step to the code that does
+// it. passes.stet describes the steps.
+part learning, publishing
+
 import io
 import system
 import ./history { Mark }
@@ -35,18 +40,6 @@ pub type Library {
 
   // Suggestions are only written once every show has been counted.
   claim if @pass.is_publishing() { @shows_to_count.is_empty() }
-
-spec fn was_just_read(transcript: Str, text: Str) -> Bool {
-  last io.Folder.read_text(_, name, _) returned contents and name == transcript and contents == text
-}
-
-spec fn is_version_of(transcript: Str, text: Str, pinned: Map<Text, Frozen<Text>>) -> Bool {
-  if pinned.get(transcript) is some(held) {
-    held.value == text
-  } else {
-    was_just_read(transcript, text)
-  }
-}
 
 pub fn Library.open(take folder: io.Folder, min_votes: Int, is_quiet: Bool = false) -> Library {
   requests.make_folder(folder)
@@ -144,135 +137,6 @@ fn Library.list(edit self) -> (Listing, Bool) {
   (Map.of(entries, entry => (entry.name, entry.stat)), has_gaps)
 }
 
-fn Library.learn_from(edit self, name: Str, moves: Moves, may_start: Bool) {
-  proved require not @pass.is_publishing()
-
-  // A history is only given the text that was just read from its own transcript, or is pinned for
-  // it.
-  spec pinned = (old @pass).pinned
-  claim before Store.add(_, _, known, version) { is_version_of(known, version, pinned) }
-  claim before Store.add_copy(_, _, known, version, _) { is_version_of(known, version, pinned) }
-  claim before Store.update(_, _, known, version) { is_version_of(known, version, pinned) }
-
-  text = @version_to_learn(name) else return
-  @shows_to_count.add(layout.show_of(name))
-  if not @store.is_up_to_date(name, text) {
-    if @pass.listing.has(layout.suggestions_for(name)) { @withdraw(name) }
-    if renames.former_name(name, text, moves, @pass, @store, @folder) is some(former) {
-      // It was renamed after a request, which needs the history under the old name.
-      if @pass.pinned.has(former) { return }
-      @follow_rename(former, name)
-    }
-
-    if @store.is_new(name) and @store.original_of(name, text) is some(original) {
-      @store.add_copy(@folder, name, text, original)
-      @note("{name}: new, a copy of {original}")
-    } else {
-      if @store.is_new(name)
-          and (not may_start or @pass.is_awaited(name, () => store.wording_of(name, text))) {
-        return
-      }
-
-      @record_version(name, text)
-    }
-  }
-
-  if not @pass.pinned.has(name) { @seen[name] = @pass.listing[name] }
-}
-
-fn Library.version_to_learn(edit self, name: Str) -> Text? {
-  if @pass.pinned.get(name) is some(text) { return text.value }
-  if @seen.has(name) or @pass.unsettled.has(name) { none } else { @read_whole(name) }
-}
-
-fn Library.follow_rename(edit self, from: Str, to: Str) {
-  proved require not @pass.is_publishing() and @shows_to_count.has(layout.show_of(to))
-  claim @shows_to_count.has(layout.show_of(to))
-
-  @shows_to_count.add(layout.show_of(from))
-
-  // If a working copy that's moved over its original kept its own votes, the episode would vote
-  // twice.
-  if @store.has(to) { @store.absorb(@folder, from, to) } else { @store.rename(@folder, from, to) }
-  @note("{to}: moved from {from}")
-}
-
-// A move may be a copy and a later removal, so that a pass sees both names. Without this, the
-// removed one would keep votes that nobody could take back.
-fn Library.follow_departures(edit self, moves: Moves) {
-  proved require not @pass.is_publishing()
-  claim identical(@pass, old @pass)
-
-  // These may be halfway through a save, or have been renamed to a file that hasn't been read yet.
-  var pending = copy @pass.unsettled
-  for name in @pass.unsettled { pending.extend(moves.former_names(name)) }
-
-  listed = @pass.listing.keys().sorted_by(name => @pass.listing[name].modified)
-  handovers = @store.handovers(name => @is_gone(name, pending), listed)
-  for handover in handovers {
-    if @pass.may_have_missed_a_file_of(@store, handover.size) { continue }
-    if @pass.is_awaited(handover.gone, () => handover.latest.value) { continue }
-    @shows_to_count.add(layout.show_of(handover.gone))
-    @store.hand_over(@folder, handover)
-    if handover.moves_anything() {
-      @note("{handover.gone}: gone, and handed over to its copies")
-    }
-  }
-
-  present = @seen.keys().sorted_by(name => @seen[name].modified)
-  found = @store.twins(name => @is_gone(name, pending), present)
-  for twins in found {
-    if @pass.may_have_missed_a_file_of(@store, @pass.listing[twins.present].size) { continue }
-    @shows_to_count.extend([layout.show_of(twins.gone), layout.show_of(twins.present)])
-    @forget_published(twins.present)  // Which of its words were typed may change.
-    @store.merge(@folder, twins)
-    @note("{twins.present}: same episode as {twins.gone}, which has gone")
-  }
-}
-
-fn Library.is_gone(self, name: Str, pending: Set<Text>) -> Bool {
-  not (@pass.listing.has(name) or pending.has(name))
-}
-
-fn Library.record_version(edit self, name: Str, text: Str) {
-  proved require @shows_to_count.has(layout.show_of(name))
-
-  if not @store.has(name) {
-    @store.add(@folder, name, text)
-    @note("{name}: new")
-    return
-  }
-
-  outcome = @store.update(@folder, name, text)
-  if outcome is :unchanged { return }
-  corrections = @store.correction_count(name).with_noun("correction", "corrections")
-  @note("{name}: {system.unquoted_line("{outcome.name.replace("_", " ")}, {corrections}")}")
-}
-
-// Fails unless the transcript is complete, and is still as it was listed.
-pub fn read_unchanged(folder: io.Folder, name: Str, listed: io.Stat) -> Text {
-  if folder.is_open_for_writing(name) == true { fail folder.error(name, :busy) }
-  text = folder.read_text(name)
-  if folder.stat(name) != listed { fail folder.error(name, :changed) }
-  text
-}
-
-// Returns none if the transcript can't be read, and logs why.
-fn Library.read_whole(edit self, name: Str) -> Text? {
-  read_unchanged(@folder, name, @pass.listing[name]) catch e {
-    @problems.log(e)
-    none
-  }
-}
-
-fn Library.mark(edit self, name: Str, mark: Mark) {
-  proved require not @pass.is_publishing()
-
-  @shows_to_count.add(layout.show_of(name))
-  @store.mark(@folder, name, mark)
-  if mark is :sign_off { @note("{name}: signed off") } else { @note("{name}: reopened") }
-}
-
 // Returns the shows that were due.
 fn Library.count_votes(edit self) -> List<Text> {
   claim @shows_to_count.is_empty()
@@ -317,72 +181,18 @@ pub fn Library.judge_all(edit self) -> Map<Text, List<Verdict>> {
   judged
 }
 
-fn Library.plan_publishing(edit self) {
-  proved require @pass.steps.is_empty() and @shows_to_count.is_empty()
-
-  unreviewed = Set.of(@seen.keys().filter(name => not @show_of(name).reviewed.has(name)))
-  unwanted = @pass.listing.keys()
-    .filter_map(name => copy try layout.transcript_of(name))
-    .filter(name => not unreviewed.has(name))
-  outdated = unreviewed.keys().filter(name => not @show_of(name).published.has(name))
-  @pass.plan_publishing(unwanted, outdated)
+// Fails unless the transcript is complete, and is still as it was listed.
+pub fn read_unchanged(folder: io.Folder, name: Str, listed: io.Stat) -> Text {
+  if folder.is_open_for_writing(name) == true { fail folder.error(name, :busy) }
+  text = folder.read_text(name)
+  if folder.stat(name) != listed { fail folder.error(name, :changed) }
+  text
 }
 
-fn Library.publish(edit self, transcript: Str) {
-  proved require @shows_to_count.is_empty()
-
-  claim before io.Folder.save(_, name, _, _, _) {
-    layout.is_own_file(name) and layout.format_of(name) is none
-  }
-
-  // What's saved beside a transcript is made from the text that was just read from it, and from
-  // just the lessons that the histories of its show teach.
-  claim before io.Folder.save(_, name, contents, _, _) {
-    name == layout.suggestions_for(transcript)
-      and layout.format_of(transcript) is some(format)
-      and (old @shows).get(layout.show_of(transcript)) is some(known)
-      and (old @store).teaches(known.lessons, layout.show_of(transcript), old @min_votes)
-      and last io.Folder.read_text(_, source, _) returned text
-      and source == transcript
-      and contents == suggestions.file_text(
-        text,
-        format,
-        known.lessons,
-        known.withheld,
-        (old @store).typed_in(transcript),
-      )
-  }
-
-  text = @read_whole(transcript) else return @withdraw(transcript)
-  format = layout.format_of(transcript) else panic("only transcripts are seen")
-  edit show = @shows[layout.show_of(transcript)]
-  contents =
-    suggestions.file_text(text, format, show.lessons, show.withheld, @store.typed_in(transcript))
-  name = layout.suggestions_for(transcript)
-  {
-    // Saving the same text again would disturb an editor who has the file open.
-    existing = @folder.read(name) catch io.Error { reason: :missing, .. } { [] }
-    if existing != contents.bytes { @folder.save(name, contents) }
-    if @folder.stat(name) is some(saved) { show.published[transcript] = saved }
-  } catch e {
+// Returns none if the transcript can't be read, and logs why.
+fn Library.read_whole(edit self, name: Str) -> Text? {
+  read_unchanged(@folder, name, @pass.listing[name]) catch e {
     @problems.log(e)
-    @withdraw(transcript)  // No suggestions are better than an older version's.
+    none
   }
-}
-
-fn Library.withdraw(edit self, transcript: Str) {
-  @forget_published(transcript)
-  @folder.remove(layout.suggestions_for(transcript)) catch e { @problems.log(e) }
-}
-
-// Has the next pass work out a transcript's suggestions again.
-fn Library.forget_published(edit self, transcript: Str) {
-  edit show = @shows.get(layout.show_of(transcript)) else return
-  _ = show.published.swap_remove(transcript)
-}
-
-fn Library.show_of(self, transcript: Str) -> read Show { @shows[layout.show_of(transcript)] }
-
-fn Library.note(self, line: LogLine) {
-  if not @is_quiet { Log.line(line) }
 }
