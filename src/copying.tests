@@ -280,6 +280,14 @@ test "a removed original's fix counts until it's undone in each of its copies" {
   episode.expect_after([:toggle(1 - first, :john)], [])
 }
 
+test "a converted file inherits a fix, though its original is then merged with a copy" {
+  var episode = Episode.fixed()
+  episode.expect_after([:copy_file(0, :vtt), :copy_file(0, :plain)], [:john])
+  episode.remove(0)
+  episode.expect_after([:restart, :toggle(1, :john)], [:john])
+  episode.expect_after([:toggle(0, :john)], [])
+}
+
 test "a fix can be undone in one file as the other that had it is removed" {
   var episode = Episode.new()
   (copy_it, fix_it) = (Job.copy_file(0, :vtt), Job.toggle(0, :john))

@@ -77,8 +77,7 @@ fn Library.mark(edit self, name: Str, mark: Mark) {
   if mark is :sign_off { @note("{name}: signed off") } else { @note("{name}: reopened") }
 }
 
-// A move may be a copy and a later removal, so that a pass sees both names. Without this, the
-// removed one would keep votes that nobody could take back.
+// departures.stet says what these two do, and why they come in this order.
 fn Library.follow_departures(edit self, moves: Moves) {
   proved require not @pass.is_publishing()
   claim identical(@pass, old @pass)
@@ -87,17 +86,30 @@ fn Library.follow_departures(edit self, moves: Moves) {
   var pending = copy @pass.unsettled
   for name in @pass.unsettled { pending.extend(moves.former_names(name)) }
 
+  @hand_over_to_kin(pending)
+  @merge_twins(pending)
+}
+
+fn Library.hand_over_to_kin(edit self, pending: Set<Text>) {
+  proved require not @pass.is_publishing()
+
   listed = @pass.listing.keys().sorted_by(name => @pass.listing[name].modified)
   handovers = @store.handovers(name => @is_gone(name, pending), listed)
   for handover in handovers {
+    // It waits for a file that hasn't been read, and may be its new name or its copy.
     if @pass.may_have_missed_a_file_of(@store, handover.size) { continue }
     if @pass.is_awaited(handover.gone, () => handover.latest.value) { continue }
+
     @shows_to_count.add(layout.show_of(handover.gone))
     @store.hand_over(@folder, handover)
     if handover.moves_anything() {
       @note("{handover.gone}: gone, and handed over to its copies")
     }
   }
+}
+
+fn Library.merge_twins(edit self, pending: Set<Text>) {
+  proved require not @pass.is_publishing()
 
   present = @seen.keys().sorted_by(name => @seen[name].modified)
   found = @store.twins(name => @is_gone(name, pending), present)

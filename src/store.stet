@@ -1,6 +1,6 @@
 // Keeps each transcript's history in a file of its own, and a summary of each in memory. A save
 // replaces one whole file, so a crash leaves a transcript's history either old or new.
-part handover, review
+part departures, review
 
 import bytes { Bytes }
 import error
@@ -50,9 +50,10 @@ data Summary {
   draft: ProofOnly<Draft>,  // The versions that this sums up.
 }
 
-fn Summary.is_edited(self) -> Bool { not @own.is_empty() }
+// It's false for a copy that has only the edits that it came with.
+fn Summary.has_own_edits(self) -> Bool { not @own.is_empty() }
 
-fn Summary.differs_from_machine(self) -> Bool { @is_edited() or not @borrowed.is_empty() }
+fn Summary.has_edits(self) -> Bool { @has_own_edits() or not @borrowed.is_empty() }
 
 fn Summary.corrections(self) -> List<Change> { @own.filter(change => change.is_correction()) }
 
@@ -146,13 +147,13 @@ pub fn Store.is_up_to_date(self, name: Str, text: Str) -> Bool {
   not summary.has_gone and summary.digest == sha256.sha256(text)
 }
 
-// Edited ones come first: if a renamed transcript took a mere copy's history, its own votes could
-// never be taken back. After that, those in this show do.
+// Those with edits of their own come first: if a renamed transcript took a mere copy's history, its
+// own votes could never be taken back. After that, those in this show do.
 pub fn Store.names_with_latest(self, text: Str, show: Str) -> List<Text> {
   digest = sha256.sha256(text)
   @summaries
     .filter_map((name, summary) => if summary.digest == digest { copy name } else { none })
-    .sorted_by(name => (not @summaries[name].is_edited(), layout.show_of(name) != show))
+    .sorted_by(name => (not @summaries[name].has_own_edits(), layout.show_of(name) != show))
 }
 
 // Whether the text carries on from words that this transcript has had, and isn't a fresh start.
@@ -175,9 +176,7 @@ pub fn Store.add(edit self, folder: io.Folder, name: Str, text: Str) {
 // none, since it starts with those anyway.
 pub fn Store.original_of(self, name: Str, text: Str) -> Text? {
   candidates = @summaries.filter_map((other, summary) => {
-    if not summary.differs_from_machine() or layout.show_of(other) != layout.show_of(name) {
-      return none
-    }
+    if not summary.has_edits() or layout.show_of(other) != layout.show_of(name) { return none }
 
     copy other
   })
@@ -267,10 +266,10 @@ pub fn Store.absorb(edit self, folder: io.Folder, from: Str, into: Str) {
   claim if succeeds { @draft_of(from) is none }
 
   (moved, kept) = (@summaries[from], @summaries[into])
-  if moved.differs_from_machine() or moved.is_signed_off {
+  if moved.has_edits() or moved.is_signed_off {
     var updated = load(folder, kept.number).history, source = kept.source
     working_copy = load(folder, moved.number).history.draft
-    if moved.differs_from_machine() {
+    if moved.has_edits() {
       is_same_episode = moved.source == kept.number or moved.machine.matches(kept.machine)
       if not is_same_episode { source = moved.source }
       updated.absorb(working_copy, format_of(into), is_same_episode)
@@ -293,89 +292,6 @@ pub fn Store.forget(edit self, folder: io.Folder, name: Str) {
 
   folder.remove(layout.history_file(@summaries[name].number))
   _ = @summaries.swap_remove(name)
-}
-
-// A transcript that has gone, and one that's still there and is the same episode.
-pub data Twins { gone: Text, present: Text }
-
-// `present` is in the order that the files were last saved.
-pub fn Store.twins(self, is_gone: fn(Str) -> Bool, present: [Text]) -> List<Twins> {
-  var by_version = Map<Digest, List<Text>>()
-  for name in present {
-    summary = @summaries.get(name) else continue
-    by_version.get_or_insert(summary.digest, []).push(name)
-    by_version.get_or_insert(summary.original_digest, []).push(name)
-  }
-
-  @summaries.filter_map((gone, summary) => {
-    if not is_gone(gone) { return none }
-    var found = List<Text>()
-    for digest in [summary.original_digest, summary.digest] {
-      if by_version.get(digest) is some(names) {
-        found.append(names.filter(name => @is_twin(gone, name)))
-      }
-    }
-
-    // There may be backups too, which have no edits of their own, and were saved before this move
-    // began.
-    edited = found.last_where(name => @summaries[name].is_edited())
-    Twins { gone, present: try (edited else found.last()) }
-  })
-}
-
-// The other has its edited text, or has made all of its corrections to the same machine's version.
-// An unedited transcript may only be out for editing, so a copy of the machine's text isn't enough.
-fn Store.is_twin(self, name: Str, other: Str) -> Bool {
-  if layout.show_of(name) != layout.show_of(other) or format_of(name) != format_of(other) {
-    return false
-  }
-
-  (own, theirs) = (@summaries[name], @summaries[other])
-  if own.digest == theirs.digest {
-    return own.differs_from_machine() or theirs.differs_from_machine()
-  }
-
-  // A sign-off stays with the last version, if no other has its words.
-  if own.is_signed_off { return false }
-  own.is_edited() and own.original_digest == theirs.original_digest and theirs.has_edits_of(own)
-}
-
-fn Store.is_older(self, name: Str, other: Str) -> Bool {
-  @summaries[name].number < @summaries[other].number
-}
-
-fn Summary.has_edits_of(self, other: Summary) -> Bool {
-  @is_edited() and Set.of(@corrections()).has_all(Set.of(other.corrections()))
-}
-
-// Leaves the twins with one history, under the name that's still in use.
-pub fn Store.merge(edit self, folder: io.Folder, twins: Twins) {
-  require @has(twins.gone) and @has(twins.present) and twins.gone != twins.present
-  claim @differs_only_in(old self, [twins.gone, twins.present])
-  claim if succeeds { @draft_of(twins.gone) is none }
-
-  Twins { gone, present } = twins
-  has_same_text = @summaries[gone].digest == @summaries[present].digest
-
-  // Either history may be the one that's kept.
-  if has_same_text and @is_signed_off(gone) != @is_signed_off(present) {
-    @mark(folder, if @is_signed_off(gone) { present } else { gone }, :sign_off)
-  }
-
-  if has_same_text
-      and @is_older(gone, present)
-      and @summaries[gone].borrowed.is_empty()
-      and @summaries[gone].has_edits_of(@summaries[present]) {
-    // It was renamed. If this stops halfway, the next pass finds a new name with the same text.
-    @forget(folder, present)
-    @rename(folder, gone, present)
-  } else if has_same_text and not @summaries[present].has_edits_of(@summaries[gone]) {
-    // Its fixes don't all count there, as when it was copied back in a save that was taken for a
-    // regeneration.
-    @absorb(folder, gone, present)
-  } else {
-    @forget(folder, gone)
-  }
 }
 
 pub fn Store.correction_count(self, name: Str) -> Size {

@@ -1,6 +1,21 @@
-// When a transcript goes, the others with its machine's words take over the edits that they have
-// too. It would otherwise keep votes that nobody could take back. Its sign-off passes to those that
-// have just its words. Its history is also marked, so that a new copy may take its name.
+// What becomes of a transcript that has gone, and wasn't found under a new name. Its history stays,
+// since votes outlive a removal. But it may live on in other files, as when it was converted, or
+// moved by copying it and removing it later. Undoing a fix in those has to take the vote back.
+//
+// A pass does two things about that, in this order:
+//
+// 1. A *handover* is for every transcript that has gone. Its *kin*, which are those in its show
+//    with its machine's words, in any format, take over the edits that they came with. It gives
+//    those up, along with any that its kin have made or undone themselves. Its sign-off passes to
+//    the kin that have just its words. Its history keeps the rest, and is marked as gone, so that
+//    a new copy may take its name.
+// 2. A *merge* is for one that has a *twin*: a file in its show and format that stands in for all
+//    of it. The two are left with one history. Twins needn't be kin, since a file that was first
+//    seen with the edited text has that as its machine's version.
+//
+// The handover comes first because a merge removes the history, or gives it to the twin. Its other
+// copies could then inherit nothing, and a fix that they still have would lose its vote as soon as
+// the twin undid it.
 part of store
 
 // An heir gets some of the edits that it had borrowed.
@@ -131,4 +146,93 @@ fn Store.undone_in(self, name: Str, updated: History) -> List<Change> {
   edits = updated.edits(format_of(name))
   lost = had.difference(edits)
   held.difference(edits).keys().filter(change => change.spellings().any(it => lost.has(it)))
+}
+
+// A transcript that has gone, and the one that stands in for it.
+pub data Twins { gone: Text, present: Text }
+
+// `present` is in the order that the files were last saved.
+pub fn Store.twins(self, is_gone: fn(Str) -> Bool, present: [Text]) -> List<Twins> {
+  var by_version = Map<Digest, List<Text>>()
+  for name in present {
+    summary = @summaries.get(name) else continue
+    by_version.get_or_insert(summary.digest, []).push(name)
+    by_version.get_or_insert(summary.original_digest, []).push(name)
+  }
+
+  @summaries.filter_map((gone, summary) => {
+    if not is_gone(gone) { return none }
+    var found = List<Text>()
+    for digest in [summary.original_digest, summary.digest] {
+      if by_version.get(digest) is some(names) {
+        found.append(names.filter(name => @is_twin(gone, name)))
+      }
+    }
+
+    // There may be backups too, which have no edits of their own, and were saved before this move
+    // began.
+    edited = found.last_where(name => @summaries[name].has_own_edits())
+    Twins { gone, present: try (edited else found.last()) }
+  })
+}
+
+// The other has its edited text, or has made all of its corrections to the same machine's version.
+// An unedited transcript may only be out for editing, so a copy of the machine's text isn't enough.
+fn Store.is_twin(self, name: Str, other: Str) -> Bool {
+  if layout.show_of(name) != layout.show_of(other) or format_of(name) != format_of(other) {
+    return false
+  }
+
+  (gone, present) = (@summaries[name], @summaries[other])
+  if gone.digest == present.digest { return gone.has_edits() or present.has_edits() }
+
+  // A sign-off stays with the last version, if no other has its words.
+  if gone.is_signed_off { return false }
+  gone.has_own_edits() and gone.original_digest == present.original_digest and present.covers(gone)
+}
+
+// Whether this has been edited itself, and votes for every correction that the other does.
+fn Summary.covers(self, other: Summary) -> Bool {
+  @has_own_edits() and Set.of(@corrections()).has_all(Set.of(other.corrections()))
+}
+
+// What a merge does with the history of the twin that has gone.
+type Fate = replaces_other | absorbed | forgotten
+
+fn fate_of(gone: Summary, present: Summary) -> Fate {
+  // A twin with other text has made all of its corrections, or it wouldn't be one.
+  if gone.digest != present.digest { return :forgotten }
+
+  // It was renamed. Its history came first, has handed nothing over, and has all of the votes.
+  is_original = gone.number < present.number and gone.borrowed.is_empty()
+  if is_original and gone.covers(present) { return :replaces_other }
+
+  // It was a working copy or a backup. Its fixes may not count in the other yet, as when it was
+  // copied back in a save that was taken for a regeneration.
+  if present.covers(gone) { :forgotten } else { :absorbed }
+}
+
+// Leaves the twins with one history, under the name that's still in use.
+pub fn Store.merge(edit self, folder: io.Folder, twins: Twins) {
+  require @has(twins.gone) and @has(twins.present) and twins.gone != twins.present
+  claim @differs_only_in(old self, [twins.gone, twins.present])
+  claim if succeeds { @draft_of(twins.gone) is none }
+
+  Twins { gone, present } = twins
+
+  // Either history may be the one that's kept, so both get a sign-off of the text that they share.
+  if @summaries[gone].digest == @summaries[present].digest
+      and @is_signed_off(gone) != @is_signed_off(present) {
+    @mark(folder, if @is_signed_off(gone) { present } else { gone }, :sign_off)
+  }
+
+  match fate_of(@summaries[gone], @summaries[present]) {
+    :replaces_other => {
+      // If this stops halfway, the next pass finds a new name with the same text.
+      @forget(folder, present)
+      @rename(folder, gone, present)
+    }
+    :absorbed => @absorb(folder, gone, present)
+    :forgotten => @forget(folder, gone)
+  }
 }
