@@ -124,6 +124,7 @@ pub fn Pass.plan_learning(edit self, histories: Store, edit seen: Listing) {
 
   for name in arrivals { @steps.push_back(:start(name)) }
   for name in arrivals { @steps.push_back(:peek(name)) }
+  prove every step in @steps { step is :hasten(_) | :learn(_) | :peek(_) | :start(_) }
   if @has_requests_in_hand() {
     @steps.push_back(:take_up_request)
   } else {
