@@ -109,7 +109,7 @@ pub fn Store.hand_over(edit self, folder: io.Folder, handover: Handover) {
   for share in handover.shares {
     var record = @record_of(folder, share.heir)
     record.history.take_over(share.edits)
-    @save(folder, @summaries[share.heir].number, record)
+    @save_changes(folder, record)
   }
 
   for heir in handover.signed { @mark(folder, heir, :sign_off) }
@@ -118,11 +118,7 @@ pub fn Store.hand_over(edit self, folder: io.Folder, handover: Handover) {
   if not handover.signed.is_empty() { record.history.mark(:pass_on) }
   record.has_gone = true
   record.history.release(handover.released, format_of(handover.gone))
-  @save(folder, @summaries[handover.gone].number, record)
-}
-
-fn Store.record_of(self, folder: io.Folder, name: Str) -> Record {
-  Record { ..load(folder, @summaries[name].number), name }
+  @save_changes(folder, record)
 }
 
 // The edits that a transcript has had and `updated` lacks, if they still count in one of its kin.

@@ -20,7 +20,7 @@ pub fn Store.mark(edit self, folder: io.Folder, name: Str, mark: Mark) {
 
   var record = @record_of(folder, name)
   record.history.mark(mark)
-  @save(folder, @summaries[name].number, record)
+  @save_changes(folder, record)
 }
 
 // What a request comes to. It's none until each of its versions is its transcript's latest.
@@ -122,7 +122,7 @@ pub fn Store.places_in(
   name: Str,
   corrections: [Change],
 ) -> (List<Places>, List<words.Word>) {
-  (draft, format) = (load(folder, @summaries[name].number).history.draft, format_of(name))
+  (draft, format) = (@record_of(folder, name).history.draft, format_of(name))
   spoken = words.spoken_in(draft.latest, format)
   left = suggestions.count_places(spoken, corrections, @typed_in(name))
 

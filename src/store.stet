@@ -134,6 +134,22 @@ fn Store.save(edit self, folder: io.Folder, number: Int, record: Record) {
   @remember(number, record)
 }
 
+// Every change to a record starts from this, so that it keeps the fields that it doesn't set.
+fn Store.record_of(self, folder: io.Folder, name: Str) -> Record {
+  Record { ..load(folder, @summaries[name].number), name }
+}
+
+fn Store.save_changes(edit self, folder: io.Folder, record: Record) {
+  @save(folder, @summaries[record.name].number, record)
+}
+
+// For a history that has been given a version from the disk, which shows that its transcript is
+// there.
+fn Store.save_new_version(edit self, folder: io.Folder, take record: Record) {
+  undone = @undone_in(record.name, record.history)
+  @save_changes(folder, Record { ..record, undone, has_gone: false })
+}
+
 pub fn Store.has(self, name: Str) -> Bool { @summaries.has(name) }
 
 // Whether a file under this name may be a new transcript, and so a copy.
@@ -160,7 +176,7 @@ pub fn Store.names_with_latest(self, text: Str, show: Str) -> List<Text> {
 pub fn Store.carries_on(self, folder: io.Folder, name: Str, text: Str) -> Bool {
   summary = @summaries.get(name) else return false
   summary.latest.has_words()
-    and load(folder, summary.number).history.classify(text, format_of(name)) is not :regenerated
+    and @record_of(folder, name).history.classify(text, format_of(name)) is not :regenerated
 }
 
 // Starts a history, with this text as the machine's version.
@@ -214,10 +230,13 @@ pub fn Store.add_copy(edit self, folder: io.Folder, name: Str, text: Str, origin
   }
 
   source = @summaries[original].number
-  var copied = load(folder, source).history.for_copy(format_of(original), text, format_of(name))
+  var copied =
+    @record_of(folder, original).history.for_copy(format_of(original), text, format_of(name))
 
   // It has come back with more edits, which another of its episode's transcripts has too.
   if @is_signed_off(name) and @are_kin(name, original) { copied.mark(:sign_off) }
+
+  // Nothing else is kept of an earlier transcript with this name, so the record is a new one.
   number = @summaries.get(name)?.number else @next_number
   @save(folder, number, Record { name, history: copied, source })
 }
@@ -236,11 +255,9 @@ pub fn Store.update(edit self, folder: io.Folder, name: Str, text: Str) -> Outco
     every correction: Change { not @votes_for(name, correction) }
   }
 
-  number = @summaries[name].number
-  var updated = load(folder, number).history
-  outcome = updated.record(text, format_of(name))
-  (source, undone) = (@summaries[name].source, @undone_in(name, updated))
-  @save(folder, number, Record { name, history: updated, source, undone })
+  var record = @record_of(folder, name)
+  outcome = record.history.record(text, format_of(name))
+  @save_new_version(folder, record)
   outcome
 }
 
@@ -254,8 +271,10 @@ pub fn Store.rename(edit self, folder: io.Folder, from: Str, to: Str) {
     @draft_of(from) is none and last load returned saved and @draft_of(to) == saved.history.draft
   }
 
-  number = @summaries[from].number
-  @save(folder, number, Record { ..load(folder, number), name: to, has_gone: false })
+  var record = @record_of(folder, from)
+  record.name = to
+  record.has_gone = false
+  @save(folder, @summaries[from].number, record)
   _ = @summaries.swap_remove(from)
 }
 
@@ -267,19 +286,18 @@ pub fn Store.absorb(edit self, folder: io.Folder, from: Str, into: Str) {
 
   (moved, kept) = (@summaries[from], @summaries[into])
   if moved.has_edits() or moved.is_signed_off {
-    var updated = load(folder, kept.number).history, source = kept.source
-    working_copy = load(folder, moved.number).history.draft
+    var record = @record_of(folder, into)
+    working_copy = @record_of(folder, from).history.draft
     if moved.has_edits() {
       is_same_episode = moved.source == kept.number or moved.machine.matches(kept.machine)
-      if not is_same_episode { source = moved.source }
-      updated.absorb(working_copy, format_of(into), is_same_episode)
+      if not is_same_episode { record.source = moved.source }
+      record.history.absorb(working_copy, format_of(into), is_same_episode)
     } else {
-      _ = updated.record(working_copy.latest, format_of(into))
+      _ = record.history.record(working_copy.latest, format_of(into))
     }
 
-    if moved.is_signed_off { updated.mark(:sign_off) }
-    undone = @undone_in(into, updated)
-    @save(folder, kept.number, Record { name: into, history: updated, source, undone })
+    if moved.is_signed_off { record.history.mark(:sign_off) }
+    @save_new_version(folder, record)
   }
 
   @forget(folder, from)

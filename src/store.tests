@@ -53,6 +53,25 @@ test "a forgotten history has no votes, and no rename can take it" {
   expect Store.open(folder).contents() == store.contents()
 }
 
+test "a transcript is only marked as gone until a version of it is read" {
+  folder = io.Folder.open_or_create("shows")
+  var store = with_one_fix(folder), name = "news/1.txt"
+  for handover in store.handovers(it => it == name, []) { store.hand_over(folder, handover) }
+  store.mark(folder, name, :sign_off)
+  expect store.is_new(name)
+
+  match each("saved", "renamed", "moved over") {
+    "saved" => _ = store.update(folder, name, "so John said hi")
+    "renamed" => store.rename(folder, replace(edit name, "news/3.txt"), "news/3.txt")
+    else => {
+      _ = store.update(folder, "news/2.txt", "so John said hi")
+      store.absorb(folder, "news/2.txt", name)
+    }
+  }
+
+  expect not store.is_new(name) and not Store.open(folder).is_new(name)
+}
+
 test "a history that an earlier version marked as superseded is dropped" {
   folder = io.Folder.open_or_create("shows")
   _ = with_one_fix(folder)
