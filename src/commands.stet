@@ -7,6 +7,7 @@ import tasks
 import ./layout
 import ./library { Library }
 import ./locks
+import ./private_folder
 import ./report
 import ./requests { Action, Request }
 import ./store
@@ -75,7 +76,7 @@ fn submit(
   stats: Map<Text, io.Stat>,
   min_votes: Int,
 ) {
-  requests.make_folder(folder)
+  private_folder.make(folder)
   _turn = locks.requests(folder, forever)
 
   // A later version may have been learned from during that wait.
@@ -101,7 +102,7 @@ pub fn print_report(top: Path, min_votes: Int) {
 // Returns none if a watcher has yet to carry out a request, which the report mustn't leave out.
 fn make_report(top: Path, min_votes: Int) -> List<u8>? {
   folder = io.Folder.open_to_edit(top)
-  requests.make_folder(folder)
+  private_folder.make(folder)
   var turn = locks.requests(folder, forever)
   library_lock = locks.library(folder)
   has_watcher = library_lock is none

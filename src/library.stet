@@ -12,6 +12,7 @@ import ./history { Mark }
 import ./layout
 import ./moves { Moves }
 import ./passes { Listing, Pass }
+import ./private_folder
 import ./problems { Problems }
 import ./renames
 import ./requests
@@ -42,7 +43,7 @@ pub type Library {
   claim if @pass.is_publishing() { @shows_to_count.is_empty() }
 
 pub fn Library.open(take folder: io.Folder, min_votes: Int, is_quiet: Bool = false) -> Library {
-  requests.make_folder(folder)
+  private_folder.make(folder)
   store = Store.open(folder)
   var library = Library { folder, min_votes, is_quiet, store }
   library.sync_folders()

@@ -10,6 +10,7 @@ import ./commands
 import ./layout
 import ./library { Library }
 import ./locks
+import ./private_folder
 import ./requests
 import ./store { Store }
 import ./watcher
@@ -78,7 +79,7 @@ fn run(options: Options) -> u8 {
   }
 
   folder = io.Folder.open_to_edit(top)
-  requests.make_folder(folder)
+  private_folder.make(folder)
   turn = locks.requests(folder, forever)
   _lock = locks.library(folder)
     else return io.report(1, "transcript-fixes: another copy is using {options.folder}")

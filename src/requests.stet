@@ -16,12 +16,6 @@ pub Request is Bytes { is_saved = true }
 // An earlier request has a lower number.
 pub data Queued { number: Int, request: Request }
 
-pub fn make_folder(folder: io.Folder) {
-  // Requests and histories hold whole transcripts, which not everyone may be allowed to read.
-  folder.make_folders(layout.state_folder, mode: 0o700)
-  folder.make_folders(layout.request_folder, mode: 0o700)
-}
-
 pub fn numbers(folder: io.Folder) -> List<Int> {
   names = folder.list_names(layout.request_folder)
   names.filter_map(name => name.strip_suffix(layout.request_ending)?.to_int()).sorted()

@@ -1,4 +1,5 @@
 import system { FakeDisk }
+import ./shelf { empty_library }
 
 with Fs, Disk, FileInfo, FileControl = FakeDisk.new()
 
@@ -15,7 +16,7 @@ fn Scales.sum_up(edit self, histories: Store, folder: io.Folder, lessons: [Lesso
 }
 
 test "a signed-off transcript is weighed again for a new version or a new lesson, and only then" {
-  folder = io.Folder.open_or_create("shows")
+  folder = empty_library()
   var histories = Store.open(folder), scales = Scales.new()
   for name in ["news/1.txt", "news/2.txt", "news/3.txt", "sport/1.txt"] {
     histories.add(folder, name, "so Jon went there and there again, says {name}")
@@ -33,7 +34,7 @@ test "a signed-off transcript is weighed again for a new version or a new lesson
 }
 
 test "a place that was fixed in either spelling counts as made" {
-  folder = io.Folder.open_or_create("shows")
+  folder = empty_library()
   var histories = Store.open(folder), scales = Scales.new()
   for (name, heard, fixed) in [
     ("news/1.txt", "There cat is in", "Their cat is in"),
@@ -68,7 +69,7 @@ test "lessons that come one at a time are judged as if they'd come together" (
   saves: [[Said; 5]; 2],
   drawn: Lessons,
 ) {
-  folder = io.Folder.open_or_create("shows")
+  folder = empty_library()
   var histories = Store.open(folder), scales = Scales.new(), lessons = List<Lesson>()
   texts = saves.map(save => "x " + save.map(it => it.text).join(" ") + " y z w v")
   histories.add(folder, "news/1.txt", texts[0])

@@ -2,6 +2,7 @@
 import io
 import ./library { Library }
 import ./moves { Moves }
+import ./private_folder
 import ./requests { Action, Request }
 
 // Ways to write the same words.
@@ -37,6 +38,13 @@ pub fn Shelf.new(is_busy: Bool = false) -> Shelf {
 
 // What's done through this has no event.
 pub fn folder() -> io.Folder { io.Folder.open_to_edit("shows") }
+
+// For the tests that open a store by itself.
+pub fn empty_library() -> io.Folder {
+  library = io.Folder.open_or_create("shows")
+  private_folder.make(library)
+  library
+}
 
 pub fn Shelf.save(edit self, name: Str, text: Str) {
   folder().save(name, text)

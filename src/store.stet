@@ -1,6 +1,6 @@
 // Keeps each transcript's history in a file of its own, and a summary of each in memory. A save
 // replaces one whole file, so a crash leaves a transcript's history either old or new.
-part departures, review
+part departures, review, upgrades
 
 import bytes { Bytes }
 import error
@@ -64,24 +64,12 @@ pub type Store { summaries: Map<Text, Summary> = Map(), next_number: Int = 1 }
   // A new history never takes another's file.
   claim every _, summary in @summaries { summary.number < @next_number }
 
+// The library has to have its private folder already.
 pub fn Store.open(folder: io.Folder) -> Store {
-  // Histories hold whole transcripts, which not everyone may be allowed to read.
-  folder.make_folders(layout.state_folder, mode: 0o700)
   var store = Store {}
   for file in folder.list_names(layout.state_folder) {
     number = file.strip_suffix(layout.history_ending)?.to_int() else continue
-    var record = load(folder, number)
-    if record.is_superseded {
-      folder.remove(layout.history_file(number))
-      continue
-    }
-
-    store.remember(number, record)
-    edits = Set.of(store.summaries[record.name].own + store.summaries[record.name].borrowed)
-    if record.history.draft.borrowed.any((change, _) => not edits.has(change)) {
-      record.history.renew_borrowed(format_of(record.name))
-      store.save(folder, number, record)
-    }
+    store.admit(folder, number, load(folder, number))
   }
 
   store

@@ -1,4 +1,5 @@
 import system { FakeDisk }
+import ./shelf { empty_library }
 
 with Fs, Disk, FileInfo, FileControl = FakeDisk.new()
 
@@ -25,7 +26,7 @@ fn Store.contents(self) -> (Map<Text, (Int, [Digest; 4], Int?, [List<Change>; 2]
 }
 
 test "histories outlive the program" {
-  folder = io.Folder.open_or_create("shows")
+  folder = empty_library()
   var store = with_one_fix(folder)
   store.mark(folder, "news/2.txt", :sign_off)
   expect Store.open(folder).contents() == store.contents()
@@ -36,7 +37,7 @@ test "histories outlive the program" {
 }
 
 test "a damaged history is reported, and not written over" {
-  folder = io.Folder.open_or_create("shows")
+  folder = empty_library()
   _ = with_one_fix(folder)
   folder.save(layout.history_file(1), "junk")
   expect Store.open(folder) fails error.Error { .. }
@@ -44,7 +45,7 @@ test "a damaged history is reported, and not written over" {
 }
 
 test "a forgotten history has no votes, and no rename can take it" {
-  folder = io.Folder.open_or_create("shows")
+  folder = empty_library()
   var store = with_one_fix(folder)
   _ = store.update(folder, "news/2.txt", "so John said hi")
   store.forget(folder, "news/1.txt")
@@ -54,7 +55,7 @@ test "a forgotten history has no votes, and no rename can take it" {
 }
 
 test "a transcript is only marked as gone until a version of it is read" {
-  folder = io.Folder.open_or_create("shows")
+  folder = empty_library()
   var store = with_one_fix(folder), name = "news/1.txt"
   for handover in store.handovers(it => it == name, []) { store.hand_over(folder, handover) }
   store.mark(folder, name, :sign_off)
@@ -73,7 +74,7 @@ test "a transcript is only marked as gone until a version of it is read" {
 }
 
 test "a history that an earlier version marked as superseded is dropped" {
-  folder = io.Folder.open_or_create("shows")
+  folder = empty_library()
   _ = with_one_fix(folder)
   file = layout.history_file(1)
   folder.save(file, bytes.encode(Record { ..load(folder, 1), is_superseded: true }))
@@ -81,7 +82,7 @@ test "a history that an earlier version marked as superseded is dropped" {
 }
 
 test "reopening reaches the whole episode, and its overwritten versions, but no other" {
-  folder = io.Folder.open_or_create("shows")
+  folder = empty_library()
   var store = Store.open(folder)
   for name in ["news/1.txt", "news/a.txt", "news/b.txt", "sport/1.txt"] {
     store.add(folder, name, "so Jon said hi")
@@ -99,8 +100,7 @@ test "reopening reaches the whole episode, and its overwritten versions, but no 
 }
 
 test "a backup that an earlier version read differently still holds no vote for what it came with" {
-  folder = io.Folder.open_or_create("shows")
-  _ = Store.open(folder)
+  folder = empty_library()
 
   // That version dropped the sign. The other fix was made in the backup itself.
   backup = Draft {
