@@ -430,6 +430,12 @@ fn History.replace_draft(edit self, take draft: Draft, format: Format, is_signed
   }
 }
 
+// Decides what a save is. The first of these that fits applies:
+// 1. It's the latest version again, the machine's very text, or a file without words.
+// 2. It brings back the work that was overwritten. That would otherwise look like a machine's text,
+//    since it's as far from what overwrote it as that was from it.
+// 3. A machine has added to a transcript that nobody has edited.
+// 4. It's a regeneration or an edit, by how much has changed.
 pub fn History.classify(self, text: Str, format: Format) -> Outcome {
   claim (result is :unchanged) == (text == @draft.latest)
   claim if @draft.is_original(text) { result is :unchanged | :edited | :regenerated }
@@ -468,28 +474,64 @@ pub fn History.classify(self, text: Str, format: Format) -> Outcome {
   // A failed save often leaves an empty file, which shouldn't cost the episode its history.
   if after.words.is_empty() { return :emptied }
 
-  is_extended = (only_grew(before.words, after.words) and @edits(format).is_empty())
-    or (before.words != after.words and @draft.is_completed_by(text, format))
-  outcome = if is_extended { Outcome.extended } else { edit_or_regeneration(before, after) }
-
-  work = @replaced else return outcome
-  is_exact = text == work.latest and not changes.are_alike(before.words, after.words)
-  is_near = outcome is not :edited and work.is_continued_by(text, format)
-
-  // Going back to the machine's words is an undo, even if the replaced version had them too.
-  if not (is_exact or is_near) or changes.are_alike(@draft.heard(format), after.words) {
+  is_extended = @draft.is_extended_by(text, format, before.words, after.words)
+  is_machine_like = is_extended or regeneration.is_regeneration(before, after)
+  if @restoration_by(text, format, before.words, after.words, is_machine_like) is some(outcome) {
     return outcome
   }
 
+  if is_extended { :extended } else if is_machine_like { :regenerated } else { :edited }
+}
+
+// How a save brings the overwritten work back, if it does. `before` has the words of the latest
+// version, and `after` those of the text.
+fn History.restoration_by(
+  self,
+  text: Str,
+  format: Format,
+  before: [words.Word],
+  after: [words.Word],
+  is_machine_like: Bool,
+) -> Outcome? {
+  work = try @replaced
+
+  // Its very text does, however small the change is, unless that only rewraps the latest version.
+  is_exact = text == work.latest and not changes.are_alike(before, after)
+
+  // So does a little more editing of it, unless that could as well be an edit of the latest.
+  is_near = is_machine_like and work.is_continued_by(text, format)
+  if not (is_exact or is_near) { return none }
+
+  // Going back to the machine's words is an undo, even if the replaced version had them too.
+  if changes.are_alike(@draft.heard(format), after) { return none }
   if is_exact { :restored } else { :restored_and_edited }
 }
 
-// Whether the text is the machine's with more at its end. This goes by the bytes, since a cut may
-// fall inside a word, a time or a tag, and leave other words than the whole has there.
-fn Draft.is_completed_by(self, text: Str, format: Format) -> Bool {
+// Whether a machine has only added to the end. That takes two tests, as each misses what the other
+// finds. A recognizer that's still listening may write its file afresh, with other line breaks or
+// times, so only the words show that it grew. An upload may have been cut inside a word, a time or
+// a tag, as in "we all ta", so only the bytes show that it was completed.
+fn Draft.is_extended_by(
+  self,
+  text: Str,
+  format: Format,
+  before: [words.Word],
+  after: [words.Word],
+) -> Bool {
+  (only_adds_words(before, after) and @edits(format).is_empty())
+    or (before != after and @only_adds_bytes(text, format))
+}
+
+fn only_adds_words(before: [words.Word], after: [words.Word]) -> Bool {
+  before.size < after.size and every at in 0..before.size { before[at].text == after[at].text }
+}
+
+// Whether the text is the machine's with more at its end, and that changes its words.
+fn Draft.only_adds_bytes(self, text: Str, format: Format) -> Bool {
   if not text.starts_with(@latest) { return false }
 
-  // An upload that was started again may have been cut sooner than the first time.
+  // An upload that was started again may have been cut sooner than the first time. That looked like
+  // an edit, but this text has all of the first try too.
   is_retry =
     @other_format is none and @original.starts_with(@latest) and text.starts_with(@original)
   (is_retry or @edits(format).is_empty())
@@ -498,8 +540,4 @@ fn Draft.is_completed_by(self, text: Str, format: Format) -> Bool {
 
 fn edit_or_regeneration(before: words.Speech, after: words.Speech) -> Outcome {
   if regeneration.is_regeneration(before, after) { :regenerated } else { :edited }
-}
-
-fn only_grew(before: [words.Word], after: [words.Word]) -> Bool {
-  before.size < after.size and every at in 0..before.size { before[at].text == after[at].text }
 }

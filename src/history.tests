@@ -61,6 +61,10 @@ test "a transcript that's still growing isn't being edited" {
   expect after_saves([machine, fixed, fixed + " bye"]) == "edited edited: John, bye"
 }
 
+test "a machine that's still listening may wrap its earlier words afresh" {
+  expect after_saves([machine, machine.replace(" ", "\n") + " and home"]) == "extended: "
+}
+
 table Name | text: Str {
   jon      | "Jon"
   john     | "John"
