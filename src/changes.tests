@@ -187,6 +187,18 @@ test "a fix closer to a cut or an insertion keeps its vote, unless the match is 
   ) == if is_sure { ["jon > John"] } else { [] }
 }
 
+test "a swapped passage teaches nothing by the words that it shares, unless it's short" {
+  (opening, ending) = (filler("a", 9), filler("d", 9))
+  for (cut, inserted, expected) in [
+    ("world and ships them for free", "single morning before you wake up", 0),
+    ("world", "day", 3),
+  ] {
+    before = "{opening} Acme makes the best anvils in the whole wide {cut} {ending}"
+    after = "{opening} Zenith bakes the freshest bread in our town every {inserted} {ending}"
+    expect corrections(before, after).size == expected
+  }
+}
+
 test "a fix keeps its vote if the words before it are in the cut too" {
   phrase = "welcome back to the show"
   cut = each(

@@ -113,31 +113,43 @@ const recased_score = 1
 const change_cost = 4
 const rewrite_cost = 5
 
-// The pairs with the best score, or none if there are too many to choose from.
+// The pairs with the best score, or none if there are too many to choose from. A chain of pairs
+// scores for each of its words, and pays for each change that it leaves around them.
+//
+// Say that "jon and shivon" became "John and Siobhan". Pairing "and" scores 6 and leaves two
+// changes at 4 each, which comes to -2. Pairing nothing leaves one change, at -4. So they're two
+// fixes.
 fn Matcher.best_pairs_in(self, run: Run) -> List<Point>? {
   candidates = try @all_pairs_in(run)
-  is_kept = candidates.map(pair => @is_kept(pair))
-
-  // The best score of the pairs up to each one, and then up to the run's end.
-  var scores = List<Int>(), previous = List<Size?>()
-  for at, end in candidates + [run.end] {
-    ends_kept = at == candidates.size or is_kept[at]
-    var best = -cost_of(Run { start: run.start, end }, ends_kept), came_from: Size? = none
-    for earlier, pair in candidates[..at] {
-      if pair.before >= end.before or pair.after >= end.after { continue }
-
-      // A word with new capitals is inside a change that has been paid for.
-      cost = if is_kept[earlier] { cost_of(Run { start: pair.next(), end }, ends_kept) } else { 0 }
-      if scores[earlier] - cost > best { (best, came_from) = (scores[earlier] - cost, earlier) }
-    }
-
-    scores.push(best + if ends_kept { kept_score } else { recased_score })
-    previous.push(came_from)
+  var chains = List<Chain>()
+  for pair in candidates {
+    chains.push(best_chain(run.start, chains, pair, @is_kept(pair)))
   }
 
-  chain_to(previous[candidates.size], previous, candidates)
+  // The run's end is treated as one more kept word, so that the last change is paid for too.
+  whole = best_chain(run.start, chains, run.end, is_kept: true)
+  chain_to(whole.previous, chains.map(chain => chain.previous), candidates)
 }
 
+// The best chain that ends with a pair. `previous` is the position of the one that it adds that to.
+data Chain { end: Point, is_kept: Bool, score: Int, previous: Size? }
+
+// Reaches `end` straight from `start`, or else from whichever earlier chain scores most.
+fn best_chain(start: Point, earlier: [Chain], end: Point, is_kept: Bool) -> Chain {
+  var best = -cost_of(Run { start, end }, is_kept), previous: Size? = none
+  for at, chain in earlier {
+    if chain.end.before >= end.before or chain.end.after >= end.after { continue }
+
+    // A word with new capitals is inside a change that has been paid for.
+    cost = if chain.is_kept { cost_of(Run { start: chain.end.next(), end }, is_kept) } else { 0 }
+    if chain.score - cost > best { (best, previous) = (chain.score - cost, at) }
+  }
+
+  Chain { end, is_kept, score: best + if is_kept { kept_score } else { recased_score }, previous }
+}
+
+// What it costs to skip these words on the way to a pair. One with new capitals starts a change
+// even if nothing is skipped.
 fn cost_of(skipped: Run, ends_kept: Bool) -> Int {
   if skipped.size() == 0 and ends_kept { return 0 }
   if skipped.is_long() and not skipped.is_one_sided() { rewrite_cost } else { change_cost }
@@ -197,35 +209,56 @@ fn Matcher.without_chance_pairs(self, pairs: [Point], whole: Run) -> List<Point>
   found
 }
 
-// Whether a pair is in a row that's long enough, or that starts or ends both versions.
+// Whether a pair is in a row that's long enough, or that starts or ends both versions. A row is
+// pairs with no other word between them in either version.
 fn is_in_sure_row(pairs: [Point], at: Size, end: Point) -> Bool {
-  if pairs[at].before + pairs[at].after == 2 * at { return true }
-  if Run { start: pairs[at], end }.size() == 2 * (pairs.size - at) { return true }
+  if is_row(Point {}, pairs[at], at) or is_row(pairs[at], end, pairs.size - at) { return true }
   span = min_sure_words - 1
   any first in max(at - span, 0)..min(at + 1, pairs.size - span) {
-    Run { start: pairs[first], end: pairs[first + span] }.size() == 2 * span
+    is_row(pairs[first], pairs[first + span], span)
   }
 }
 
-// Whether the pairs may be chance, and leave a fix among many changed words and a long change.
+// There are `pairs` pairs from `start` up to `end`, and each takes a word from both versions. So
+// they're a row if neither has any more words there.
+fn is_row(start: Point, end: Point, pairs: Int) -> Bool {
+  end.before - start.before == pairs and end.after - start.after == pairs
+}
+
+// Whether a stretch is one passage in another's place, so that its pairs are chance. Here "the" and
+// "in" are paired, which would make fixes of "Acme makes" and "best anvils":
+//
+//   Acme makes   the best anvils    in the whole wide world and ships them for free
+//   Zenith bakes the freshest bread in our town every single morning before you wake up
+//
+// What gives it away is that much has changed, and that beside those there's a change that's too
+// long for a fix.
 fn Matcher.is_swap(self, stretch: Run, pairs: [Point]) -> Bool {
+  // A word that each version has just once is hardly there by chance.
   if not pairs.any(pair => @is_repeated(pair)) { return false }
-  var runs = List.filled_by(pairs.size + 1, at => Run {
+
+  var runs = runs_around(pairs, stretch)
+  if @separate_cut(runs, pairs) is some(at) { _ = runs.remove(at) }
+  runs.sum(run => run.size()) >= min_swapped_words
+    and runs.any(run => run.is_long())
+    and runs.any(run => run.could_be_a_fix())
+}
+
+// The words before the first pair, between each two, and after the last.
+fn runs_around(pairs: [Point], stretch: Run) -> List<Run> {
+  List.filled_by(pairs.size + 1, at => Run {
     start: if at == 0 { stretch.start } else { pairs[at - 1].next() },
     end: pairs.get(at) else stretch.end,
   })
+}
 
-  // An editor may well make a fix near a cut or an insertion, so the longest doesn't count. But one
-  // word can't show that, if the passage has it too.
-  if runs.find_max_by(run => (run.is_one_sided(), run.size())) is some(at)
-      and runs[at].is_one_sided()
-      and (pairs.size > 1 or not @has_word_of(runs[at], pairs[0])) {
-    _ = runs.remove(at)
-  }
-
-  runs.sum(run => run.size()) >= min_swapped_words
-    and runs.any(run => run.is_long())
-    and runs.any(run => not (run.is_long() or run.is_one_sided()))
+// An editor may well make a fix near a cut or an insertion, so the longest of those is no sign of a
+// swap. This finds it, unless all that parts it from the rest is one word that it has too, as that
+// word could as well have been paired inside it.
+fn Matcher.separate_cut(self, runs: [Run], pairs: [Point]) -> Size? {
+  at = try runs.find_max_by(run => (run.is_one_sided(), run.size()))
+  if not runs[at].is_one_sided() { return none }
+  if pairs.size == 1 and @has_word_of(runs[at], pairs[0]) { none } else { at }
 }
 
 fn Matcher.is_repeated(self, pair: Point) -> Bool {
@@ -253,6 +286,9 @@ fn Run.added(self) -> Int { @end.after - @start.after }
 
 fn Run.size(self) -> Int { @removed() + @added() }
 
+// Whether it's only a cut or only an insertion, if it's anything.
 fn Run.is_one_sided(self) -> Bool { @removed() == 0 or @added() == 0 }
 
 fn Run.is_long(self) -> Bool { max(@removed(), @added()) > max_phrase_words }
+
+fn Run.could_be_a_fix(self) -> Bool { not (@is_long() or @is_one_sided()) }
