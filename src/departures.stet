@@ -48,9 +48,7 @@ data Survivors {
 // `present` is in the order that the files were last saved.
 pub fn Store.handovers(self, is_gone: fn(Str) -> Bool, present: [Text]) -> List<Handover> {
   known = present.filter(name => @has(name))
-  var survivors = Survivors {
-    by_machine: known.group_by(name => @summaries[name].machine.spelling),
-  }
+  var survivors = Survivors { by_machine: known.group_by(name => @summaries[name].machine.digest) }
 
   for at, name in known {
     survivors.saved_at[name] = at
@@ -63,7 +61,7 @@ pub fn Store.handovers(self, is_gone: fn(Str) -> Bool, present: [Text]) -> List<
 
 fn Store.handover(self, gone: Str, survivors: Survivors) -> Handover? {
   summary = @summaries[gone]
-  alike = survivors.by_machine.get(summary.machine.spelling)
+  alike = survivors.by_machine.get(summary.machine.digest)
   kin = alike.map(names => names.filter(name => @are_kin(gone, name))) else []
   if kin.is_empty() and summary.has_gone { return none }
 
@@ -131,9 +129,7 @@ fn Store.undone_in(self, name: Str, updated: History) -> List<Change> {
   spelled = Set.of(had.keys().flat_map(change => change.spellings()))
   var held = Set<Change>()
   for other, theirs in @summaries {
-    if theirs.machine.spelling == summary.machine.spelling
-        and other != name
-        and @are_kin(name, other) {
+    if theirs.machine.digest == summary.machine.digest and other != name and @are_kin(name, other) {
       held.extend(theirs.own.filter(change => spelled.has(change)))
     }
   }

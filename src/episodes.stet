@@ -36,7 +36,7 @@ fn candidates(versions: Versions) -> List<List<Text>> {
   names = versions.keys()
   by_name = names.group_by(name => copy layout.episode_of(name))
   by_words =
-    names.filter(name => versions[name].has_words()).group_by(name => versions[name].spelling)
+    names.filter(name => versions[name].has_words()).group_by(name => versions[name].digest)
 
   prove every one in names {
     by_name.get(layout.episode_of(one)) is some(list) and list.has(one)
@@ -44,7 +44,7 @@ fn candidates(versions: Versions) -> List<List<Text>> {
 
   prove every one in names {
     if versions[one].has_words() {
-      by_words.get(versions[one].spelling) is some(list) and list.has(one)
+      by_words.get(versions[one].digest) is some(list) and list.has(one)
     }
   }
 

@@ -10,16 +10,16 @@ type Index = Int where 0 <= it <= 2
 
 // Each of a version's three places has the machine's word, the fix in either spelling, or another
 // that an editor typed.
-table Spelling | text: Str {
-  heard        | "there"
-  fixed        | "their"
-  capital      | "Their"
-  rival        | "they're"
+table Choice | text: Str {
+  heard      | "there"
+  fixed      | "their"
+  capital    | "Their"
+  rival      | "they're"
 }
 
-data Version { run: Int, places: [Spelling; 3] = [:heard; 3], is_signed_off: Bool = false }
+data Version { run: Int, places: [Choice; 3] = [:heard; 3], is_signed_off: Bool = false }
 
-fn Version.count(self, spellings: [Spelling]) -> Int { @places.count(it => spellings.has(it)) }
+fn Version.count(self, choices: [Choice]) -> Int { @places.count(it => choices.has(it)) }
 
 data Episode {
   name: Text,
@@ -34,7 +34,7 @@ fn Episode.text(self) -> Text {
   if @is_wrapped { text.replace(" ", "\n") } else { text }
 }
 
-type Job = respell(Index, Spelling) | rewrap | regenerate | put_back | rename
+type Job = retype(Index, Choice) | rewrap | regenerate | put_back | rename
 type Event = work(Index, Job) | sign_off(Index) | reopen(Index) | pass | restart
 type Events = List<Event> where it.size <= 24
 
@@ -58,9 +58,9 @@ fn Season.pass(edit self) {
 
   // Each is offered with its votes, its usual spelling, and its spelling at a sentence's start.
   (small, capital) = (@voters([:fixed]), @voters([:capital]))
-  usual: Spelling = if capital > small { :capital } else { :fixed }
-  opening: Spelling = if capital > 0 { :capital } else { :fixed }
-  var offers: List<(Int, Spelling, Spelling)> = [
+  usual: Choice = if capital > small { :capital } else { :fixed }
+  opening: Choice = if capital > 0 { :capital } else { :fixed }
+  var offers: List<(Int, Choice, Choice)> = [
     (@offered([:fixed, :capital]), usual, opening),
     (@offered([:rival]), :rival, :rival),
   ]
@@ -73,16 +73,16 @@ fn Season.pass(edit self) {
       + offers.map(((votes, fix, _)) => suggestion(`1:10: "There"`, fix, votes))
 }
 
-fn suggestion(place: Str, fix: Spelling, votes: Int) -> Text {
+fn suggestion(place: Str, fix: Choice, votes: Int) -> Text {
   "{place} -> \"{fix.text}\" ({votes.with_noun("episode", "episodes")})"
 }
 
-fn Season.voters(self, fix: [Spelling]) -> Int {
+fn Season.voters(self, fix: [Choice]) -> Int {
   @episodes.count(episode => episode.version.count(fix) > 0)
 }
 
 // The votes for a correction with these spellings, or 0 if it's withheld.
-fn Season.offered(self, fix: [Spelling]) -> Int {
+fn Season.offered(self, fix: [Choice]) -> Int {
   signed = @episodes.map(episode => episode.version).filter(version => version.is_signed_off)
   against = signed.count(it => it.count([:heard]) > it.count(fix))
   in_favor = signed.count(it => it.count(fix) >= max(it.count([:heard]), 1))
@@ -95,7 +95,7 @@ fn Season.work(edit self, at: Index, job: Job) {
   @runs += 1
   edit episode = @episodes[at]
   match job {
-    :respell(place, spelling) => episode.version.places[place] = spelling
+    :retype(place, choice) => episode.version.places[place] = choice
     :rewrap => episode.is_wrapped = not episode.is_wrapped
     :regenerate => episode.overwrite(Version { run: @runs })
     :put_back => if episode.overwritten.take() is some(work) { episode.overwrite(work) }
@@ -143,12 +143,12 @@ test "sign-offs and verdicts match a model, however late the passes come" (event
 
 test "suggestions follow a spelling that comes, takes the lead and goes, though no count changes" {
   try_events([
-    :work(0, :respell(1, :fixed)),
-    :work(0, :respell(0, :capital)),
+    :work(0, :retype(1, :fixed)),
+    :work(0, :retype(0, :capital)),
     :sign_off(0),
-    :work(0, :respell(1, :capital)),
-    :work(0, :respell(0, :fixed)),
-    :work(0, :respell(1, :fixed)),
+    :work(0, :retype(1, :capital)),
+    :work(0, :retype(0, :fixed)),
+    :work(0, :retype(1, :fixed)),
   ])
 }
 

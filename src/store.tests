@@ -18,7 +18,7 @@ fn Store.all_ballots(self, show: Str) -> List<Ballot> {
 // Every field but the one that only proofs keep, which can't be compared.
 fn Store.contents(self) -> (Map<Text, (Int, [Digest; 4], Int?, [List<Change>; 2])>, Int) {
   summaries = @summaries.map((name, it) => {
-    digests = [it.digest, it.original_digest, it.machine.spelling, it.latest.spelling]
+    digests = [it.digest, it.original_digest, it.machine.digest, it.latest.digest]
     (copy name, (it.number, digests, it.source, [copy it.own, copy it.borrowed]))
   })
 

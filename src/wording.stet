@@ -9,7 +9,7 @@ import ./words { Word }
 pub type Digest = [u8; 32]
 
 pub type Wording {
-  pub readonly spelling: Digest,  // Of the words, each with a capital first letter.
+  pub readonly digest: Digest,  // Of the words, each with a capital first letter.
   initials: List<Initial>,
 }
 
@@ -31,7 +31,7 @@ pub fn Wording.of(words: [Word]) -> Wording {
     letters.push(' ')
   }
 
-  Wording { spelling: sha256.sha256(letters), initials }
+  Wording { digest: sha256.sha256(letters), initials }
 }
 
 fn add_capitalized(edit letters: List<u8>, word: Str) {
@@ -48,7 +48,7 @@ pub fn Wording.has_words(self) -> Bool { not @initials.is_empty() }
 
 // Whether both have words, and the same ones, apart from the capital that starts a sentence.
 pub fn Wording.matches(self, other: Wording) -> Bool {
-  @spelling == other.spelling
+  @digest == other.digest
     and @has_words()
     and @initials.size == other.initials.size
     and every at in 0..@initials.size { may_be_alike(@initials[at], other.initials[at]) }

@@ -125,7 +125,7 @@ fn piece_size(text: Str) -> Int {
     }
 
     if char == '-'
-        and not (is_negative(text[at..]) and text[..at].chars.all(it => not is_spelling(it))) {
+        and not (is_negative(text[at..]) and text[..at].chars.all(it => not is_word_char(it))) {
       return at + 1
     }
   }
@@ -201,8 +201,8 @@ const sentence_ends = ascii_set(".!?:")
 
 // Returns the punctuation before a word, the word, and the punctuation after it.
 fn split_punctuation(piece: Str) -> (Str, Str, Str) {
-  (opening, rest) = unicode.split_prefix_where(piece, char => not is_spelling(char))
-  (word, closing) = unicode.split_suffix_where(rest, char => not is_spelling(char))
+  (opening, rest) = unicode.split_prefix_where(piece, char => not is_word_char(char))
+  (word, closing) = unicode.split_suffix_where(rest, char => not is_word_char(char))
 
   // A lone dot in front is part of a name, as in .NET.
   if opening == "." and not word.is_empty() { return ("", piece[..word.size + 1], closing) }
@@ -228,7 +228,7 @@ fn after_minus(text: Str) -> Str? { text.strip_prefix("-") else text.strip_prefi
 fn is_currency_sign(char: Char) -> Bool { unicode.category(char) is :currency_symbol }
 
 // Whether a word may begin or end with this character. The symbols are for C++, C#, £5 and so on.
-fn is_spelling(char: Char) -> Bool {
+fn is_word_char(char: Char) -> Bool {
   // Most are these, and Unicode's tables are slow.
   if char is 'a'..='z' | 'A'..='Z' | '0'..='9' { return true }
   if char is '+' | '#' | '&' | '@' | '%' | '°' or is_currency_sign(char) { return true }
