@@ -2,6 +2,7 @@
 // The words are read from its tokens alone, so they can't depend on its layout.
 import unicode
 import ./markup
+import ./timestamps
 import ./tokens { Format, Position }
 
 pub data Word { text: Text, starts_sentence: Bool }
@@ -60,7 +61,7 @@ fn times_in_plain_text(text: Str) -> List<Int> {
   var times = List<Int>(), rest = text.trim_start()
   while rest.words().first() is some(first) {
     // A time may have spaces inside its brackets.
-    token = rest[..tokens.bracketed_time_at(rest)?.size else first.size]
+    token = rest[..timestamps.bracketed_at(rest)?.size else first.size]
     if token.bytes.any(byte => byte.is_digit()) { times.append(read_words(token, :plain).times) }
     rest = rest[token.size..].trim_start()
   }
@@ -87,7 +88,7 @@ data Half { text: Text, start: Size }
 fn read_words(text: Str, format: Format) -> Reader {
   var reader = Reader { format }, rest = text
   while not rest.is_empty() {
-    if format is :plain and tokens.bracketed_time_at(rest) is some(found) {
+    if format is :plain and timestamps.bracketed_at(rest) is some(found) {
       reader.times.push(found.time)
       rest = rest[found.size..]
       continue
@@ -154,7 +155,7 @@ fn Reader.read_piece(edit self, piece: Str, offset: Size) {
   }
 
   unsigned = after_minus(word) else word
-  if @format is :plain and tokens.timestamps_in(unsigned) is some(times) {
+  if @format is :plain and timestamps.in_word(unsigned) is some(times) {
     @times.append(times)
     if closing == "-" {
       @open_time = Half { text: "{unsigned}-", start: offset + piece.size - 1 - unsigned.size }
