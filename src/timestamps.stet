@@ -1,4 +1,15 @@
 // The ways that a time may be written. All are read as milliseconds.
+//
+// In a subtitle file, times have lines of their own. In a .txt file they may be anywhere among the
+// words, and they're taken out in two stages:
+// 1. `tokens.read` drops each token that `stands_alone`. Those are layout, so it's proved that
+//    adjusting them changes no word.
+// 2. `pieces.for_each` finds those that touch a word or a mark, as in "[62.5]Hi" or "10:30.", by
+//    `bracketed_at` and `in_word`. Those become no word either, except in "9:00-ish", but a mark
+//    beside one may still end a sentence.
+//
+// What the times say only matters for telling a regeneration. Since the first stage has dropped
+// most of them, `pieces.times_in` gets them all by running the second on the file's own text.
 
 // Whether a token of a .txt file is nothing but a time, as in [1:02] or (1:02-1:07).
 pub fn stands_alone(token: Str) -> Bool {

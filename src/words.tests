@@ -75,7 +75,7 @@ test "a word's column counts the markup before it" {
   expect speech.positions.map(start => start.column) == [10, 25, 42]
 }
 
-table Piece | text: Str {
+table Token | text: Str {
   word      | "word"
   name      | "Zoë,"
   number    | "42"
@@ -101,15 +101,15 @@ fn Gap.text(self) -> Text {
   }
 }
 
-test "wrapping and timing don't change the words" (pieces: List<(Piece, Gap)>, format: Format) {
+test "wrapping and timing don't change the words" (drawn: List<(Token, Gap)>, format: Format) {
   cue = "\n\n7\n00:00:00.000 --> 00:00:01.000\n"
   var wrapped = copy cue
-  for (piece, gap) in pieces {
-    wrapped.add(piece.text)
+  for (token, gap) in drawn {
+    wrapped.add(token.text)
     wrapped.add(gap.text())
   }
 
-  one_line = cue + pieces.map(((piece, _)) => piece.text).join(" ")
+  one_line = cue + drawn.map(((token, _)) => token.text).join(" ")
   expect spoken(wrapped, format) == spoken(one_line, format)
 }
 
@@ -227,10 +227,10 @@ test "any text can be read, and each word is where it's said to be" (text: Text,
 
 // Random text seldom has a cue, so this puts it in some.
 test "each word in a cue is where it's said to be" (
-  parts: List<(Text, Piece, Gap)>,
+  parts: List<(Text, Token, Gap)>,
   format: Format,
 ) {
-  text = parts.map(((noise, piece, gap)) => noise + piece.text + gap.text()).join("")
+  text = parts.map(((noise, token, gap)) => noise + token.text + gap.text()).join("")
   expect_true_positions("\u{feff}0:00 --> 0:01\n" + text, format)
 }
 
@@ -258,16 +258,16 @@ table Ending | text: Str {
   cr         | "\r"
 }
 
-test "words, positions and times don't depend on how lines end" (pieces: List<(Piece, Gap)>) {
-  body = pieces.map(((piece, gap)) => piece.text + gap.text().replace("\r", "")).join("")
+test "words, positions and times don't depend on how lines end" (drawn: List<(Token, Gap)>) {
+  body = drawn.map(((token, gap)) => token.text + gap.text().replace("\r", "")).join("")
   text = "WEBVTT\n\n0:01 --> 0:02\n{body}\nbye\n\nNOTE aside\n"
   format = each(Format.all)
   expect parse(text.replace("\n", each(Ending.all).text), format) == parse(text, format)
 }
 
-test "a break inside a subtitle's line is read as a space" (pieces: List<(Piece, Bool)>) {
-  broken = pieces.map(((piece, has_break)) => piece.text + if has_break { `\N` } else { " " })
-  spaced = pieces.map(((piece, _)) => piece.text + " ")
+test "a break inside a subtitle's line is read as a space" (drawn: List<(Token, Bool)>) {
+  broken = drawn.map(((token, has_break)) => token.text + if has_break { `\N` } else { " " })
+  spaced = drawn.map(((token, _)) => token.text + " ")
   (cue, format) = ("0:01 --> 0:02\n", each(Format.srt, :vtt))
   expect parse(cue + broken.join(""), format).words == parse(cue + spaced.join(""), format).words
   expect_true_positions(cue + broken.join(""), format)
