@@ -474,6 +474,11 @@ pub fn History.classify(self, text: Str, format: Format) -> Outcome {
   // A failed save often leaves an empty file, which shouldn't cost the episode its history.
   if after.words.is_empty() { return :emptied }
 
+  // Without this step, the claim about layout needs a much longer search.
+  prove if tokens.spoken(text, format) == tokens.spoken(@draft.latest, format) {
+    before.words == after.words and have_same_words(before.words, after.words)
+  }
+
   is_extended = @draft.is_extended_by(text, format, before.words, after.words)
   is_machine_like = is_extended or regeneration.is_regeneration(before, after)
   if @restoration_by(text, format, before.words, after.words, is_machine_like) is some(outcome) {
@@ -493,6 +498,20 @@ fn History.restoration_by(
   after: [words.Word],
   is_machine_like: Bool,
 ) -> Outcome? {
+  claim if result is some(outcome) {
+    @replaced is some(draft)
+      and not have_same_words(@draft.heard(format), after)
+      and match outcome {
+        :restored => text == draft.latest and not have_same_words(before, after)
+        :restored_and_edited => is_machine_like and continues(text, draft, format)
+        else => false
+      }
+  }
+
+  claim if result is none and is_machine_like and @replaced is some(draft) {
+    not continues(text, draft, format) or have_same_words(@draft.heard(format), after)
+  }
+
   work = try @replaced
 
   // Its very text does, however small the change is, unless that only rewraps the latest version.
@@ -518,6 +537,8 @@ fn Draft.is_extended_by(
   before: [words.Word],
   after: [words.Word],
 ) -> Bool {
+  claim if before == after { not result }
+
   (only_adds_words(before, after) and @edits(format).is_empty())
     or (before != after and @only_adds_bytes(text, format))
 }

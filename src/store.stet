@@ -128,6 +128,8 @@ fn Store.record_of(self, folder: io.Folder, name: Str) -> Record {
 }
 
 fn Store.save_changes(edit self, folder: io.Folder, record: Record) {
+  claim @differs_only_in(old self, [record.name])
+
   @save(folder, @summaries[record.name].number, record)
 }
 
