@@ -44,7 +44,7 @@ README.md explains the terms, and has the main rules and the limits.
 - An unreviewed transcript has a suggestions file even when there's nothing to suggest. Any file named TRANSCRIPT.suggestions belongs to the program, which rewrites or removes it.
 
 ### Regeneration and overwritten work
-- A save is a regeneration if it keeps under half of the words of the longer version. It's also one if it makes at least 10 different changes, and one for every 20 words. One for every 100 is enough if most cues have new lengths too. The same change in many places counts once.
+- A save is a regeneration if it keeps under half of the words of the longer version. It's also one if it makes at least 10 different changes, and one for every 20 words. One for every 100 is enough if most cues have new lengths too. The same change in many places counts once. A regeneration ends that transcript's votes.
 - Words that are only added at the end of an unedited transcript count as the machine's. If its text only grows at its end, so do any completed words, wherever the cut fell, even if a second try at the upload was cut sooner than the first.
 - Overwritten work is the last edited version that was replaced. Its exact text brings it back, unless that has the same words as the latest version. So does a save that would otherwise count as the machine's, if it's an ordinary edit of that work, with under 10 different changes, and still has one of its corrections. A save with the words of the machine's current version never does, by rules 3 and 4.
 - A version with no words is passed over, and the history stays as it was.
