@@ -74,13 +74,21 @@ fn reference_at(text: Str) -> Markup? {
   if not text.starts_with("&") { return none }
   end = text.bytes.skip(1, name_bytes)
   if text.get(end) != ';' { return none }
-  shown = if text[1] == '#' {
-    html.unescape(text[..end + 1])
-  } else {
-    try html.entity(text[1..end])
+  if text[1] != '#' {
+    return Markup { size: end + 1, shown: try html.entity(text[1..end]) }
   }
 
-  Markup { size: end + 1, shown }
+  // A number ends with its digits. Whatever else comes before the semicolon is ordinary text.
+  digits_end = if text[2] is 'x' | 'X' {
+    text.bytes.skip(3, hex_digits)
+  } else {
+    text.bytes.skip(2, digits)
+  }
+
+  size = if digits_end == end { end + 1 } else { digits_end }
+  Markup { size, shown: html.unescape(text[..size]) }
 }
 
+const digits = ascii_set("0123456789")
+const hex_digits = ascii_set("0123456789abcdefABCDEF")
 const name_bytes = ascii_set_where(byte => byte.is_letter() or byte.is_digit() or byte == '#')

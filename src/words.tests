@@ -75,6 +75,14 @@ test "a word's column counts the markup before it" {
   expect speech.positions.map(start => start.column) == [10, 25, 42]
 }
 
+test "a word that runs on from a numbered reference is where it's said to be" {
+  (reference, column) = each(("&#9", 4), ("&#32", 5), ("&#x20", 6))
+  speech = parse("0:01 --> 0:02\n{reference}jon; left", each(Format.srt, :vtt))
+  expect speech.words.map(word => word.text) == ["jon", "left"]
+  expect speech.positions.map(start => start.column) == [column, column + 5]
+  expect_true_positions("0:01 --> 0:02\n&#9a;&gt;&#90;o&euml;", :vtt)
+}
+
 table Token | text: Str {
   word      | "word"
   name      | "Zoë,"
